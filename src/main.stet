@@ -1,3 +1,3 @@
-import ./facts
+import ./memory
 
 fn main() {}

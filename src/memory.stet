@@ -1,0 +1,130 @@
+// What she has in her head, and how she takes a reply. The real life isn't here, so nothing that
+// she doesn't know can sway her.
+import ./facts { Fact, conflicts }
+
+// What a reply commits you to.
+pub data Speech {
+  assumed: List<Fact> = [],  // what it takes for granted
+  stated: List<Fact> = [],   // what it says outright
+}
+
+pub fn Speech.facts(self) -> List<Fact> { @assumed + @stated }
+
+// What a reply conflicts with.
+pub type Ground = knowledge | earlier_words | same_reply
+
+pub data Objection { said: Fact, against: Fact, ground: Ground }
+
+pub type Reaction = accepts | queries(Fact) | objects(Objection)
+
+pub spec fn agree(some_facts: [Fact], others: [Fact]) -> Bool {
+  every a in some_facts {
+    every b in others { not conflicts(a, b) }
+  }
+}
+
+pub type Memory {
+  pub readonly known: List<Fact>,  // what she knew before you got in
+  pub readonly story: List<Fact>,  // all that's been accepted since, in order
+}
+  claim agree(@story, @story), agree(@story, @known)
+
+pub fn Memory.new(known: List<Fact>) -> Memory { Memory { known, story: [] } }
+
+// Finds a fact of `said` that conflicts with one of `others`.
+fn find_conflict(said: [Fact], others: [Fact], ground: Ground) -> Objection? {
+  claim (result is none) == agree(said, others)
+  claim if result is some(found) {
+    said.has(found.said)
+      and others.has(found.against)
+      and conflicts(found.said, found.against)
+      and found.ground == ground
+  }
+
+  for fact in said {
+    if others.first_where(other => conflicts(fact, other)) is some(against) {
+      return Objection { said: fact, against, ground }
+    }
+  }
+
+  none
+}
+
+pub spec fn Memory.allows(self, said: [Fact]) -> Bool {
+  agree(said, @known) and agree(said, @story) and agree(said, said)
+}
+
+// Whether what she objects to was really said, and really conflicts with what she says it does.
+pub spec fn Memory.justifies(self, objection: Objection, said: [Fact]) -> Bool {
+  is_grounded = match objection.ground {
+    :knowledge => @known.has(objection.against)
+    :earlier_words => @story.has(objection.against)
+    :same_reply => said.has(objection.against)
+  }
+
+  is_grounded and said.has(objection.said) and conflicts(objection.said, objection.against)
+}
+
+pub fn Memory.objection_to(self, said: [Fact]) -> Objection? {
+  claim (result is none) == @allows(said)
+  claim if result is some(objection) { @justifies(objection, said) }
+
+  find_conflict(said, @known, :knowledge)
+    else find_conflict(said, @story, :earlier_words)
+    else find_conflict(said, said, :same_reply)
+}
+
+pub fn Memory.believes(self, fact: Fact) -> Bool {
+  @known.any(each => each.implies(fact)) or @story.any(each => each.implies(fact))
+}
+
+// Whether a reply goes against this assumption of hers, or against the existence of its subject.
+pub fn is_challenged(assumption: Fact, all_assumptions: [Fact], said: [Fact]) -> Bool {
+  said.any(fact => conflicts(fact, assumption)) or all_assumptions.any(ground => {
+    assumption.rests_on(ground) and said.any(fact => conflicts(fact, ground))
+  })
+}
+
+// Takes a reply to a question that has these assumptions. The reply is accepted whole or not at
+// all, and whichever it is, the assumptions that it doesn't challenge are accepted.
+pub fn Memory.hear(edit self, assumptions: [Fact], reply: Speech) -> Reaction {
+  require @objection_to(assumptions) is none
+
+  // She objects to every conflict, and to nothing else.
+  claim (result is :objects(_)) == not (old self).allows(reply.facts())
+  claim if result is :objects(found) { (old self).justifies(found, reply.facts()) }
+
+  // She queries only what the reply took for granted, and only if it's news to her.
+  claim if result is :queries(fact) { reply.assumed.has(fact) and not @believes(fact) }
+
+  // Nothing is ever forgotten.
+  claim @known == old @known and @story.starts_with(old @story)
+  claim if result is :accepts {
+    every fact in reply.facts() { @story.has(fact) }
+  }
+
+  claim every each in assumptions {
+    is_challenged(each, assumptions, reply.facts()) or @story.has(each)
+  }
+
+  // You're never held to an assumption that you challenged, or to a reply that she didn't accept.
+  claim every fact in @story {
+    (old @story).has(fact)
+      or (assumptions.has(fact) and not is_challenged(fact, assumptions, reply.facts()))
+      or (result is :accepts and reply.facts().has(fact))
+  }
+
+  said = reply.facts()
+  objection = @objection_to(said)
+  @story.extend(assumptions.filter(each => not is_challenged(each, assumptions, said)))
+  if objection is some(found) { return :objects(found) }
+
+  news = reply.assumed.first_where(fact => {
+    not @believes(fact) and not reply.stated.any(each => each.implies(fact))
+  })
+
+  if news is some(fact) { return :queries(fact) }
+
+  @story.extend(said)
+  :accepts
+}
