@@ -1,0 +1,93 @@
+// What the game knows about nouns. Any other noun is just a thing that somebody can have.
+import ./facts { Fact, Who, family_of }
+import ./verbs
+import ./words { Word, word_set }
+
+table standard_word(word: Str) -> Str {
+  "mum" or "mom" or "mummy" or "mommy" => "mother"
+  "dad" or "daddy"                     => "father"
+  "granny" or "grandma" or "gran"      => "grandmother"
+  "grandpa" or "grandad"               => "grandfather"
+  "kid" or "children" or "baby"        => "child"
+  "wive"                               => "wife"
+  "puppy"                              => "dog"
+  "kitten"                             => "cat"
+  "neighbour"                          => "neighbor"
+  "teeth"                              => "tooth"
+  "people"                             => "person"
+  "veterinarian"                       => "vet"
+  "aviator"                            => "pilot"
+  else                                 => word
+}
+
+// The form in which a noun is compared.
+pub fn noun_key(word: Str) -> Text { standard_word(verbs.without_s(word)) }
+
+const men = word_set("brother father husband son uncle nephew grandfather boyfriend")
+const women = word_set("sister mother wife daughter aunt niece grandmother girlfriend")
+const other_people = word_set("""
+  sibling spouse child parent twin cousin partner friend boss neighbor doctor lawyer landlord
+  """)
+
+pub fn is_person(noun: Str) -> Bool { men.has(noun) or women.has(noun) or other_people.has(noun) }
+
+pub fn is_being(noun: Str) -> Bool { is_person(noun) or family_of(noun) == "pet" }
+
+// Whether you have this person for good, so that even "my brother crashed" says that you have one.
+pub fn is_for_life(noun: Str) -> Bool {
+  is_person(noun) and family_of(noun) != "spouse" and noun is not "boyfriend" | "girlfriend"
+}
+
+// Everybody has these, so "my head" takes nothing for granted.
+pub const commonplace = word_set("""
+  age arm back bag bed best birthday body business car day dear dream eye face family father fault
+  favorite favourite foot feet friend god goodness hair hand head heart home house idea job knee
+  leg life memory mind mistake money mother name neighbor nose opinion own parent past phone secret
+  stomach time tooth turn way week word work
+  """)
+
+// These describe a noun without changing which one is meant.
+pub const ornaments = word_set("""
+  awful baby beautiful beloved big darling dear elder eldest enormous little lovely new old older
+  oldest pet poor silly small stupid tiny wonderful young younger youngest
+  """)
+
+pub const determiners = word_set("""
+  a an the some any my his her their our one two three four five six seven eight nine ten several
+  many
+  """)
+
+pub const jobs = word_set("""
+  accountant actor architect artist astronaut baker banker barber builder butcher carpenter chef
+  clown cook dentist detective doctor driver electrician engineer farmer firefighter florist
+  gardener judge journalist lawyer librarian locksmith magician mechanic musician nurse pilot
+  plumber postman professor programmer scientist soldier spy surgeon tailor teacher vet waiter
+  writer
+  """)
+
+pub fn can_refer_to(pronoun: Str, noun: Str) -> Bool {
+  match pronoun {
+    "he" | "him" | "his" => not women.has(noun)
+    "she" | "her" => not men.has(noun)
+    "it" | "its" => not is_person(noun)
+    else => true
+  }
+}
+
+// The form in which an object is compared, so that "the tuba" and "tubas" are the same.
+pub fn object_key(phrase: [Word]) -> Text {
+  phrase.filter(word => not determiners.has(word.text)).map(word => noun_key(word.text)).join(" ")
+}
+
+pub fn with_article(noun: Str) -> Text {
+  if noun.get(0) is some('a' | 'e' | 'i' | 'o' | 'u') { "an {noun}" } else { "a {noun}" }
+}
+
+pub fn having(owner: Who, noun: Str) -> Fact {
+  Fact { who: owner, verb: "have", object: noun, wording: with_article(noun) }
+}
+
+// A fact whose object is written as it should be shown.
+pub fn doing(who: Who, verb: Str, object: Str = "") -> Fact {
+  Fact { who, verb, object: object_key(words.split_words(object)), wording: object }
+}

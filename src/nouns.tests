@@ -1,0 +1,5 @@
+expect noun_key("kids") == "child" and noun_key("wives") == "wife" and noun_key("boss") == "boss"
+expect noun_key("tortoises") == "tortoise" and noun_key("witches") == "witch"
+expect doing([], "play", "the tuba").implies(doing([], "play", "Tubas"))
+expect can_refer_to("he", "parrot") and not can_refer_to("she", "brother")
+expect having([], "otter").wording == "an otter"
