@@ -87,7 +87,34 @@ pub fn having(owner: Who, noun: Str) -> Fact {
   Fact { who: owner, verb: "have", object: noun, wording: with_article(noun) }
 }
 
-// A fact whose object is written as it should be shown.
-pub fn doing(who: Who, verb: Str, object: Str = "") -> Fact {
-  Fact { who, verb, object: object_key(words.split_words(object)), wording: object }
+// These end a verb's object, and begin a detail.
+pub const detail_starters = word_set("""
+  about after ago around as at before behind by daily during every for from in inside into last
+  like near occasionally off on once outside over professionally since sometimes through to today
+  tonight twice under until when where which who with without yesterday
+  """)
+
+// A fact about the words that follow a verb, as they should be shown.
+pub fn with_complement(who: Who, verb: Str, complement: [Word]) -> Fact {
+  end = complement.find_where(word => detail_starters.has(word.text)) else complement.size
+  Fact {
+    who,
+    verb,
+    object: object_key(complement[..end]),
+    detail: object_key(complement[end..]),
+    wording: words.typed_text(complement).replace(" 's", "'s"),
+  }
+}
+
+pub fn doing(who: Who, verb: Str, complement: Str = "") -> Fact {
+  with_complement(who, verb, words.split_words(complement))
+}
+
+const titles = word_set("mr mrs miss ms dr sir lady lord")
+
+// Only the first name is compared, so "Mr Theo Finch" is Theo.
+pub fn named(who: Who, name: [Word]) -> Fact {
+  first = name.first_where(word => not titles.has(word.text)) else name[0]
+  wording = name.map(word => words.capitalized(word.typed)).join(" ")
+  Fact { who, verb: "be called", object: noun_key(first.text), wording }
 }

@@ -1,0 +1,117 @@
+// The shapes of her questions, and what each shape takes for granted.
+import ./facts { Attribute, Fact, Who }
+import ./nouns
+import ./verbs
+import ./wording
+
+pub data YesOrNo {
+  yes: Fact,     // what "yes" says. "No" says the opposite.
+  topic: Fact,   // what a reply such as "he never did" leaves unsaid
+  helper: Text,  // the verb that a short answer echoes, as "have" in "he hasn't"
+}
+
+pub type Asks = whether(YesOrNo) | which(Who, Attribute) | anything
+
+pub data Question {
+  preamble: Text = "",  // what she says first, and doesn't repeat
+  words: Text,
+  assumptions: List<Fact> = [],
+  asks: Asks,
+}
+
+pub fn Question.after(self, preamble: Str) -> Question { Question { ..self, preamble } }
+
+// Whom "he" or "she" means at the start of a reply.
+pub fn Question.subject(self) -> Who {
+  match @asks {
+    :whether(choice) => choice.topic.who
+    :which(who, _) => who
+    :anything => []
+  }
+}
+
+pub fn Question.is_answered_by(self, fact: Fact) -> Bool {
+  match @asks {
+    :whether(choice) => fact.implies(choice.yes) or fact.implies(choice.yes.opposite())
+    :which(who, attribute) =>
+      fact.who == who and fact.verb == attribute.verb and fact.time == :now and fact.holds
+    :anything => true
+  }
+}
+
+// What it takes for someone to exist: that you have a brother, and that he has a dog.
+pub fn existence(who: Who) -> List<Fact> {
+  List
+    .filled_by(who.size, depth => nouns.having(who[..depth], who[depth]))
+    .filter(fact => not nouns.commonplace.has(fact.object))
+}
+
+// The opening of a question, such as "Does your brother" or "Do you".
+fn opening(who: Who, for_you: Str, for_others: Str) -> Text {
+  "{if who.is_empty() { for_you } else { for_others }} {wording.subject(who)}"
+}
+
+fn verb_phrase(verb: Str, fact: Fact) -> Text { "{verb} {fact.wording}".trim() }
+
+fn in_progress(fact: Fact) -> Text { verb_phrase(verbs.gerund(fact.verb), fact) }
+
+// A question that takes for granted that its topic was once true.
+fn about_the_past(words: Str, choice: YesOrNo) -> Question {
+  assumptions = existence(choice.topic.who) + [choice.topic.at(:before)]
+  Question { words, assumptions, asks: :whether(choice) }
+}
+
+pub fn stopped(habit: Fact) -> Question {
+  words = "{opening(habit.who, "Have", "Has")} stopped {in_progress(habit)}?"
+  about_the_past(words, YesOrNo { yes: habit.opposite(), topic: habit, helper: "have" })
+}
+
+pub fn still(habit: Fact) -> Question {
+  words = "{opening(habit.who, "Do", "Does")} still {verb_phrase(habit.verb, habit)}?"
+  about_the_past(words, YesOrNo { yes: habit, topic: habit, helper: "do" })
+}
+
+pub fn again(habit: Fact) -> Question {
+  words = "{opening(habit.who, "Are", "Is")} {in_progress(habit)} again?"
+  about_the_past(words, YesOrNo { yes: habit, topic: habit, helper: "be" })
+}
+
+pub fn regretting(deed: Fact) -> Fact { nouns.doing(deed.who, "regret", in_progress(deed)) }
+
+pub fn regrets(deed: Fact) -> Question {
+  words = "{opening(deed.who, "Do", "Does")} regret {in_progress(deed)}?"
+  about_the_past(words, YesOrNo { yes: regretting(deed), topic: deed, helper: "do" })
+}
+
+pub fn knowing(who: Who, news: Fact) -> Fact {
+  clause = wording.describe(news)
+  Fact { who, verb: "know", object: clause.lower_ascii(), wording: "that {clause}" }
+}
+
+// Uses someone's name, and leaves you to work out who that is.
+pub fn knows(name: Fact, news: Fact) -> Question {
+  yes = knowing(name.who, news)
+  Question {
+    words: "Does {name.wording} know {yes.wording}?",
+    assumptions: existence(name.who) + [name, news],
+    asks: :whether(YesOrNo { yes, topic: yes, helper: "do" }),
+  }
+}
+
+pub fn whether(fact: Fact) -> Question {
+  Question {
+    words: "{opening(fact.who, "Do", "Does")} {verb_phrase(fact.verb, fact)}?",
+    assumptions: existence(fact.who),
+    asks: :whether(YesOrNo { yes: fact, topic: fact, helper: "do" }),
+  }
+}
+
+pub fn which(who: Who, attribute: Attribute) -> Question {
+  words = match attribute {
+    :called => "What {opening(who, "are", "is")} called?"
+    :home => "Where {opening(who, "do", "does")} live?"
+    :job => "What {opening(who, "do", "does")} do for a living?"
+  }
+
+  Question { words, assumptions: existence(who), asks: :which(who, attribute) }
+}
