@@ -1,0 +1,163 @@
+// Reads the verbs and adverbs that follow a subject, as in "has not really been racing anymore".
+import ./verbs { read_verb }
+import ./words { Word, plain_text, text_at, word_set }
+
+pub data Predicate {
+  helper: Text = "",  // the first auxiliary verb, in its plain form
+  verb: Text = "",    // the main verb in its plain form, or "" if it's left unsaid
+  complement: List<Word> = [],
+  is_negated: Bool = false,
+  is_never: Bool = false,
+  is_past: Bool = false,
+  is_perfect: Bool = false,    // "has raced"
+  is_lapsed: Bool = false,     // "used to"
+  is_hedged: Bool = false,     // "might" and the like, which state nothing
+  assumes_past: Bool = false,  // "still", "again" and "anymore"
+}
+
+const modals = word_set("will would might may could should must shall")
+const hedges = word_set("almost nearly probably maybe perhaps possibly hopefully")
+const plain_adverbs = word_set("""
+  absolutely actually already also always both certainly completely currently definitely even ever
+  finally hardly honestly just now often only quite rarely rather really recently secretly simply
+  sometimes sure then totally usually very
+  """)
+
+// These can end a clause without adding to it.
+const tails = word_set("""
+  actually already also anyway auntie completely constantly dear either finally lately now nowadays
+  obviously really sadly though too unfortunately yet
+  """)
+
+const long_tails: List<Text> = [
+  "at all", "these days", "very much", "a lot", "of course", "all the time", "for good", "as well",
+  "right now", "i think",
+]
+
+// These look like verbs after "is" or "'s", but describe the subject.
+const adjectives = word_set("""
+  amazing boring called charming divorced exciting interesting lost married named retired worried
+  """)
+
+table helper_base(word: Str) -> Str? {
+  "do" or "does" or "did"  => "do"
+  "have" or "has" or "had" => "have"
+  "am" or "is" or "are" or "was" or "were" or "be" or "been" => "be"
+  "'s"                     => "be"
+  else                     => none
+}
+
+pub fn is_helper(word: Str) -> Bool {
+  helper_base(word) is not none or modals.has(word) or word == "can"
+}
+
+pub fn is_adverb(word: Str) -> Bool {
+  plain_adverbs.has(word)
+    or hedges.has(word)
+    or word is "not" | "never" | "still" | "again" | "anymore" | "once"
+}
+
+pub fn is_tail(word: Str) -> Bool { tails.has(word) }
+
+pub fn looks_like_verb(word: Str) -> Bool {
+  verb = read_verb(word)
+  is_helper(word) or verb.is_listed or verb.form != :plain
+}
+
+// Returns the words without any adverbs at their end.
+fn Predicate.read_tail(edit self, phrase: [Word]) -> [Word] {
+  var end = phrase.size
+  while end > 0 {
+    ending = plain_text(phrase[..end].last_items(3))
+    last = phrase[end - 1].text
+    if last is "again" | "anymore" | "still" {
+      @assumes_past = true
+      end -= 1
+    } else if ending.ends_with("any more") or ending.ends_with("any longer") {
+      @assumes_past = true
+      end -= 2
+    } else if long_tails.first_where(tail => " {ending}".ends_with(" {tail}")) is some(tail) {
+      end -= tail.words().count()
+    } else if tails.has(last) {
+      end -= 1
+    } else {
+      break
+    }
+  }
+
+  phrase[..end]
+}
+
+fn Predicate.read_adverb(edit self, word: Str) {
+  if word is "not" | "never" { @is_negated = true }
+  if word == "never" { @is_never = true }
+  if word == "once" { @is_past = true }
+  if word is "still" | "again" | "anymore" { @assumes_past = true }
+  if hedges.has(word) { @is_hedged = true }
+}
+
+// Reads a form of "do", "have" or "be". `next` is the word after it and any adverbs, and the result
+// is its plain form if it turns out to be the main verb.
+fn Predicate.read_helper(edit self, word: Str, base: Str, next: Str) -> Text? {
+  if word is "did" | "had" | "was" | "were" { @is_past = true }
+  next_verb = read_verb(next)
+  means_has = word == "'s" and next_verb.is_listed and not adjectives.has(next)
+  is_perfect = (base == "have" or means_has) and @helper != "do" and verbs.is_participle(next)
+  is_progressive = base == "be" and next_verb.form == :gerund and not adjectives.has(next)
+  is_emphatic = base == "do" and @helper == "" and (next_verb.is_listed or @is_negated)
+  if not (next == "" or is_perfect or is_progressive or is_emphatic) { return base }
+
+  if @helper == "" {
+    @helper = if is_perfect { "have" } else { base }
+  }
+
+  if is_perfect or (base == "have" and next == "") { @is_perfect = true }
+  if is_progressive { @is_perfect = false }
+  none
+}
+
+pub fn read_predicate(all_words: [Word]) -> Predicate {
+  var found = Predicate {}, at = 0
+  clause = found.read_tail(all_words)
+  while at < clause.size and found.verb == "" {
+    word = clause[at].text
+    at += 1
+    if is_adverb(word) {
+      found.read_adverb(word)
+    } else if word == "no" and text_at(clause, at) == "longer" {
+      found = Predicate { ..found, is_negated: true, assumes_past: true }
+      at += 1
+    } else if word is "used" | "use" and text_at(clause, at) == "to" {
+      found = Predicate { ..found, is_past: true, is_lapsed: true }
+      at += 1
+    } else if modals.has(word)
+        or (word is "going" | "have" | "has" and text_at(clause, at) == "to") {
+      found.is_hedged = true
+      if not modals.has(word) { at += 1 }
+    } else if word == "can" {
+      found.helper = "do"  // The game treats "can swim" as "swims".
+    } else if helper_base(word) is some(base) {
+      while is_adverb(text_at(clause, at)) {
+        found.read_adverb(clause[at].text)
+        at += 1
+      }
+
+      is_no_longer = text_at(clause, at) == "no" and text_at(clause, at + 1) == "longer"
+      if is_no_longer {
+        found = Predicate { ..found, is_negated: true, assumes_past: true }
+        at += 2
+      }
+
+      if found.read_helper(word, base, text_at(clause, at)) is some(main) { found.verb = main }
+    } else if word == "got" and found.is_perfect and not verbs.is_participle(text_at(clause, at)) {
+      found = Predicate { ..found, verb: "have", is_perfect: false }
+    } else {
+      verb = read_verb(word)
+      found.verb = verb.base
+      if verb.form == :past and not found.is_perfect { found.is_past = true }
+    }
+  }
+
+  found.complement = clause[at..]
+  found
+}
