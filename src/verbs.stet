@@ -111,7 +111,7 @@ fn guess_base(stem: Str) -> Text {
 
 // Removes the "-s" of a plural noun, or of a verb in the third person.
 pub fn without_s(word: Str) -> Text {
-  if word.size <= 3 or word.ends_with("ss") or word.ends_with("us") { return word }
+  if word.size <= 3 or ["ss", "us", "is"].any(end => word.ends_with(end)) { return word }
   if word.size > 4 and word.strip_suffix("ies") is some(stem) { return "{stem}y" }
   if word.strip_suffix("es") is some(stem) and ends_in_hiss(stem) { return stem }
   word.trim_suffix("s")

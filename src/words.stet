@@ -8,7 +8,8 @@ pub data Word {
 
 pub fn Word.new(typed: Str) -> Word { Word { text: unicode.lower(typed), typed } }
 
-pub fn Word.is_capitalized(self) -> Bool { @text != @typed and @text != "i" }
+// Shouting doesn't count.
+pub fn Word.is_capitalized(self) -> Bool { @text != @typed and unicode.upper(@typed) != @typed }
 
 // The words between two punctuation marks.
 pub data Phrase { words: List<Word>, ends_sentence: Bool, is_question: Bool }
@@ -75,7 +76,8 @@ fn expanded(typed: Str) -> List<Word> {
 }
 
 pub fn split_words(text: Str) -> List<Word> {
-  parts = unicode.split_where(text, c => {
+  joined = text.replace(" in law", "-in-law")
+  parts = unicode.split_where(joined, c => {
     not (unicode.is_letter(c) or c.is_digit() or c is '\'' | '-')
   })
 

@@ -1,0 +1,143 @@
+// Works out whom a pronoun, a name or a phrase such as "my brother's dog" refers to, and what it
+// takes for granted to speak of them.
+import ./facts { Fact, Who }
+import ./nouns { noun_key }
+import ./predicates
+import ./questions
+import ./verbs
+import ./words { Word, text_at, word_set }
+
+// The people and things that a reply can refer to.
+pub data Cast {
+  beliefs: List<Fact>,
+  recent: List<Who>,  // those mentioned so far, with the latest last
+}
+
+pub data Mention {
+  who: Who,
+  size: Int,  // how many words it takes up
+  assumed: List<Fact> = [],
+}
+
+pub const conjunctions = word_set("and but or because so although though while whereas if unless")
+
+const function_words = word_set("""
+  i me we us he him she it they them you your this that there here no up down out back away what how
+  why
+  """)
+
+// These make a different person, so that a first wife isn't the wife.
+const qualifiers = word_set("other ex former first late step half")
+
+pub fn Cast.by_name(self, word: Str) -> Who? {
+  key = noun_key(word)
+  name =
+    try @beliefs.last_where(fact => fact.verb == "be called" and fact.holds and fact.object == key)
+  name.who
+}
+
+fn Cast.by_pronoun(self, pronoun: Str, other_than: Who) -> Who? {
+  try @recent.last_where(who => {
+    who != other_than and who.last() is some(noun) and nouns.can_refer_to(pronoun, noun)
+  })
+}
+
+fn can_be_in_noun(word: Str) -> Bool {
+  word is not "" | "'s"
+    and not (function_words.has(word) or conjunctions.has(word) or nouns.determiners.has(word))
+    and not nouns.detail_starters.has(word)
+    and not (predicates.is_helper(word) or predicates.is_adverb(word) or predicates.is_tail(word))
+}
+
+// Whether the word at `at` carries on the noun before it, as in "tennis shoes".
+fn continues_noun(phrase: [Word], at: Int) -> Bool {
+  (previous, word, next) = (text_at(phrase, at - 1), text_at(phrase, at), text_at(phrase, at + 1))
+  if not can_be_in_noun(word) { return false }
+  if nouns.is_being(noun_key(word)) { return true }
+  if nouns.is_being(noun_key(previous)) or verbs.without_s(previous) != previous { return false }
+
+  verb = verbs.read_verb(word)
+  is_plural = verb.form == :third_person and not verb.is_listed
+  verb.form == :plain
+    or (is_plural and (predicates.is_helper(next) or verbs.read_verb(next).is_listed))
+}
+
+// Reads the noun that starts `phrase`, and returns the fact that `owner` has it, with its length.
+pub fn read_noun(owner: Who, phrase: [Word]) -> (Fact, Int)? {
+  var start = 0
+  while nouns.ornaments.has(text_at(phrase, start)) and continues_noun(phrase, start + 1) {
+    start += 1
+  }
+
+  if not can_be_in_noun(text_at(phrase, start)) { return none }
+
+  var end = start + 1
+  while continues_noun(phrase, end) { end += 1 }
+  last = phrase[end - 1].text
+  if nouns.is_being(noun_key(last)) and not qualifiers.has(phrase[start].text) { start = end - 1 }
+
+  var fact = nouns.having(owner, nouns.object_key(phrase[start..end]))
+  if verbs.without_s(last) != last { fact.wording = words.plain_text(phrase[start..end]) }
+  (fact, end)
+}
+
+// Whether the "'s" that starts `phrase` is a possessive, and doesn't stand for "is" or "has".
+fn is_possessive(phrase: [Word], is_subject: Bool) -> Bool {
+  if text_at(phrase, 0) != "'s" { return false }
+  if not is_subject { return true }
+
+  (_, size) = read_noun([], phrase[1..]) else return false
+  next = text_at(phrase, 1 + size)
+  verbs.read_verb(phrase[1].text).form is :plain | :third_person
+    and (predicates.looks_like_verb(next) or predicates.is_adverb(next))
+}
+
+// Reads the mention that starts `phrase`. `subject` is the clause's subject, if that's been read.
+pub fn Cast.read_mention(self, phrase: [Word], subject: Who? = none) -> Mention? {
+  first = text_at(phrase, 0)
+  if first is "i" | "we" | "me" { return Mention { who: [], size: 1 } }
+
+  is_owner = first is "my" | "our" | "his" | "its" | "their"
+    or (first == "her" and can_be_in_noun(text_at(phrase, 1)))
+  is_pronoun = not is_owner and first is "he" | "she" | "it" | "they" | "him" | "her"
+  who: Who = try if first is "my" | "our" {
+    some([])
+  } else if is_owner or is_pronoun {
+    @by_pronoun(first, if is_owner { [] } else { subject else [] })
+  } else {
+    @by_name(first)
+  }
+
+  var mention = Mention { who, size: 1, assumed: questions.existence(who) }
+  if is_pronoun { return mention }
+  if is_owner { mention.add_noun(try read_noun(who, phrase[1..])) }
+  while is_possessive(phrase[mention.size..], subject is none)
+      and read_noun(mention.who, phrase[mention.size + 1..]) is some(noun) {
+    mention.size += 1
+    mention.add_noun(noun)
+  }
+
+  // "My brother Theo" takes his name for granted too.
+  if mention.who.last() is some(noun)
+      and nouns.is_being(noun)
+      and is_owner
+      and phrase.get(mention.size) is some(word)
+      and @is_name(word) {
+    mention.assumed.push(nouns.named(mention.who, [word]))
+    mention.size += 1
+  }
+
+  mention
+}
+
+pub fn Cast.is_name(self, word: Word) -> Bool {
+  can_be_in_noun(word.text) and (word.is_capitalized() or @by_name(word.text) is not none)
+}
+
+fn Mention.add_noun(edit self, noun: (Fact, Int)) {
+  (fact, size) = noun
+  (start, last) = fact.object.cut_last(' ')
+  if not nouns.commonplace.has(last else start) { @assumed.push(fact) }
+  @who.push(fact.object)
+  @size += size
+}
