@@ -1,0 +1,123 @@
+// Turns a verb and the words after it into facts, so that different ways to say a thing agree.
+import ./facts { Fact, Who }
+import ./mentions { Cast }
+import ./nouns { having, noun_key, with_complement }
+import ./words { Word, plain_text, text_at, word_set }
+
+// "I live in Peru" doesn't rule out any town, since the game doesn't know where its towns are.
+const wide_places = word_set("""
+  africa america asia australia britain canada china england europe france germany india ireland
+  italy japan peru portugal scotland spain wales bed fear hope luxury peace sin squalor town
+  """)
+
+// These take a capital without being anybody's name.
+const origins = word_set("""
+  african american asian australian belgian buddhist canadian catholic christian dutch european
+  french german greek hindu indian italian mexican muslim norwegian russian swiss welsh
+  """)
+
+// The game can't tell what these point at, so it holds nobody to them.
+const pointers = word_set("it that this them those these so you your him her what how why")
+
+table spoken_back(word: Str) -> Str? {
+  "my" or "our"       => "your"
+  "i" or "me" or "we" => "you"
+  "myself"            => "yourself"
+  "you" or "your"     => "her"
+  else                => none
+}
+
+// The words up to the first detail, or to a word such as "called".
+fn leading_object(phrase: [Word]) -> [Word] {
+  end = phrase.find_where(word => {
+    nouns.detail_starters.has(word.text) or word.text is "called" | "named" | "that"
+  })
+
+  phrase[..end else phrase.size]
+}
+
+// "A dentist" in "I'm a dentist", with the trade's name alone as its object.
+pub fn working_as(who: Who, phrase: [Word]) -> Fact {
+  title = leading_object(phrase)
+  trade = title.last_where(word => nouns.jobs.has(noun_key(word.text)))
+  Fact {
+    who,
+    verb: "work as",
+    object: if trade is some(word) { noun_key(word.text) } else { nouns.object_key(title) },
+    wording: if text_at(phrase, 0) is "a" | "an" | "the" {
+      words.typed_text(phrase)
+    } else {
+      nouns.with_article(words.typed_text(phrase))
+    },
+  }
+}
+
+// The phrase is what follows "live in".
+pub fn living_in(who: Who, phrase: [Word]) -> Fact {
+  town = leading_object(phrase)
+  first = text_at(town, 0)
+  if first == "" or nouns.determiners.has(first) or wide_places.has(first) {
+    return with_complement(who, "live", [Word("in")] + phrase)
+  }
+
+  wording = town.map(word => words.capitalized(word.typed)).join(" ")
+  Fact { who, verb: "live in", object: nouns.object_key(town), wording }
+}
+
+fn being(cast: Cast, who: Who, phrase: [Word]) -> List<Fact> {
+  (first, text) = (phrase[0].text, plain_text(phrase))
+  spouse = having(who, "spouse")
+  if first is "called" | "named" and phrase.size > 1 { return [nouns.named(who, phrase[1..])] }
+  if text == "married" { return [spouse] }
+  if text is "single" | "unmarried" { return [spouse.opposite()] }
+  if text == "divorced" { return [spouse.at(:before), spouse.opposite()] }
+  if text == "an only child" { return [having(who, "sibling").opposite()] }
+  if first is "a" | "an"
+      and leading_object(phrase).last() is some(last)
+      and nouns.jobs.has(noun_key(last.text)) {
+    job = working_as(who, phrase)
+    return [if text_at(phrase, 1) is "retired" | "former" { job.at(:before) } else { job }]
+  }
+
+  is_origin = origins.has(first) or first.ends_with("ish") or first.ends_with("ese")
+  if phrase.size == 1 and cast.is_name(phrase[0]) and not is_origin {
+    return [nouns.named(who, phrase)]
+  }
+
+  [with_complement(who, "be", phrase)]
+}
+
+// "Have a big dog called Rex" comes to having a dog, and its name.
+fn owning(who: Who, phrase: [Word]) -> List<Fact> {
+  plain = with_complement(who, "have", phrase)
+  start = phrase.find_where(word => not nouns.determiners.has(word.text)) else return []
+  (owned, size) = mentions.read_noun(who, phrase[start..]) else return [plain]
+  rest = phrase[start + size..]
+  if text_at(rest, 0) is "called" | "named" and rest.size > 1 {
+    return [owned, nouns.named(who + [owned.object], rest[1..])]
+  }
+
+  [if leading_object(rest).is_empty() { Fact { ..plain, object: owned.object } } else { plain }]
+}
+
+// The facts that it would state in the present tense, with no "not". There are none if the game
+// can't tell what's meant.
+pub fn meaning(cast: Cast, who: Who, verb: Str, complement: [Word]) -> List<Fact> {
+  if leading_object(complement).any(word => pointers.has(word.text)) { return [] }
+  if text_at(complement, 0) == "that" { return [] }
+
+  phrase = complement.map(word => Word { ..word, typed: spoken_back(word.text) else word.typed })
+  match (verb, text_at(phrase, 0)) {
+    ("be" | "have" | "own" | "do", "") => []
+    ("be", "to") => [with_complement(who, "go", phrase)]
+    ("be", _) => being(cast, who, phrase)
+    ("have" | "own", _) => owning(who, phrase)
+    ("live", "in") if phrase.size > 1 => [living_in(who, phrase[1..])]
+    ("work", "as") if phrase.size > 1 => [working_as(who, phrase[1..])]
+    ("love" | "adore" | "enjoy", _) => [with_complement(who, "like", phrase)]
+    ("hate" | "dislike" | "loathe" | "detest", _) => [
+      with_complement(who, "like", phrase).opposite(),
+    ]
+    else => [with_complement(who, verb, phrase)]
+  }
+}

@@ -1,0 +1,34 @@
+import ./wording
+
+const cast = Cast { beliefs: [], recent: [] }
+
+fn facts_of(verb: Str, complement: Str) -> List<Fact> {
+  meaning(cast, [], verb, words.split_words(complement))
+}
+
+fn said(verb: Str, complement: Str) -> Text {
+  facts_of(verb, complement).map(fact => wording.describe(fact)).join("; ")
+}
+
+expect said("be", "a dentist") == "you work as a dentist"
+expect said("be", "a coward") == "you are a coward"
+expect said("be", "an only child") == "you don't have a sibling"
+expect said("be", "Dave") == "you are called Dave" and said("be", "French") == "you are French"
+expect said("have", "a big dog called rex") == "you have a dog; your dog is called Rex"
+expect said("hate", "my job") == "you don't like your job"
+expect said("live", "in saltby with a friend") == "you live in Saltby"
+expect said("love", "it") == "" and said("be", "") == ""
+
+test "these say the same thing" {
+  (a, b) = each(
+    (facts_of("be", "a very good veterinarian"), facts_of("work", "as a vet in town")),
+    (facts_of("own", "two little dogs"), facts_of("have", "a dog")),
+    (facts_of("adore", "olives"), facts_of("like", "an olive")),
+  )
+  expect a[0].implies(b[0]) and b[0].implies(a[0])
+}
+
+test "a country or a kind of house doesn't rule out a town" {
+  place = facts_of("live", each("in Peru", "in a lighthouse"))
+  expect not facts.conflicts(place[0], facts_of("live", "in Saltby")[0])
+}
