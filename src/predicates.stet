@@ -158,6 +158,8 @@ pub fn read_predicate(all_words: [Word]) -> Predicate {
     }
   }
 
+  // "I still don't swim" doesn't suppose that I ever did.
+  if found.is_negated and all_words.any(word => word.text == "still") { found.assumes_past = false }
   found.complement = clause[at..]
   found
 }

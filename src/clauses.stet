@@ -1,0 +1,320 @@
+// Reads a clause, and sorts what it says from what it takes for granted.
+import ./complements
+import ./facts { Fact, Who, conflicts }
+import ./memory { Speech }
+import ./mentions { Cast }
+import ./nouns
+import ./predicates { Predicate, read_predicate }
+import ./questions { Question, YesOrNo }
+import ./verbs { read_verb }
+import ./words { Word, plain_text, text_at, word_set }
+
+// What becomes of a clause's main point. What it takes for granted is kept in every mood.
+pub type Mood =
+  | stating
+  | hedging   // after "maybe" or "if", or in a question, where it's dropped
+  | assuming  // after "he knows that", where it's taken for granted too
+
+// Collects the meaning of one reply, a clause at a time.
+pub type Listener {
+  pub readonly question: Question,
+  pub readonly cast: Cast,
+  assumed: List<Fact> = [],
+  had: List<Fact> = [],  // possessions that were spoken of in the past tense
+  stated: List<Fact> = [],
+  suggested: List<Fact> = [],  // stated, unless the reply goes on to say otherwise
+}
+
+pub fn Listener.new(question: Question, beliefs: [Fact]) -> Listener {
+  cast = Cast { beliefs: beliefs + question.assumptions, recent: [question.subject()] }
+  Listener { question, cast }
+}
+
+pub fn Listener.speech(self) -> Speech {
+  // "My boat leaked" supposes that you have a boat, unless it's clear that you don't any more.
+  possessions = @had.map(fact => {
+    is_gone =
+      @stated.any(each => conflicts(each, fact)) or @cast.beliefs.any(each => conflicts(each, fact))
+    if is_gone { fact.at(:before) } else { fact }
+  })
+
+  assumed = @assumed + possessions
+  firm = assumed + @stated
+  kept = @suggested.filter(fact => not firm.any(each => conflicts(each, fact)))
+  Speech { assumed, stated: kept + @stated }
+}
+
+pub fn Listener.state(edit self, fact: Fact, mood: Mood = :stating) {
+  match mood {
+    :stating => @stated.push(fact)
+    :hedging => {}
+    :assuming => @assumed.push(fact)
+  }
+
+  if fact.verb == "have" and fact.holds and nouns.is_being(fact.object) {
+    @cast.recent.push(fact.who + [fact.object])
+  }
+}
+
+pub fn Listener.suggest(edit self, fact: Fact) {
+  @suggested.retain(earlier => not conflicts(earlier, fact))
+  @suggested.push(fact)
+}
+
+fn Listener.yes_or_no(self) -> YesOrNo? {
+  if @question.asks is :whether(choice) { choice } else { none }
+}
+
+// After one of these, "my boat" is a boat that you no longer have.
+const partings = word_set("die divorce escape explode leave lose sell sink")
+
+fn Listener.assume_all(edit self, assumed: [Fact], predicate: Predicate) {
+  for fact in assumed {
+    is_past = predicate.is_past or predicate.is_perfect
+    if not is_past or fact.verb != "have" or nouns.is_for_life(fact.object) {
+      @assumed.push(fact)
+    } else if partings.has(predicate.verb) and not @believes(fact) {
+      @assumed.push(fact.at(:before))
+    } else {
+      @had.push(fact)
+    }
+  }
+}
+
+fn Listener.believes(self, fact: Fact) -> Bool { @cast.beliefs.any(each => each.implies(fact)) }
+
+// Takes for granted each "my brother" and "his dog" in the phrase. Returns whether there were any.
+pub fn Listener.hear_possessives(
+  edit self,
+  phrase: [Word],
+  predicate: Predicate = Predicate {},
+) -> Bool {
+  var is_any = false
+  for at, word in phrase {
+    if word.text is not "my" | "our" | "his" { continue }
+    mention = @cast.read_mention(phrase[at..], subject: []) else continue
+    @assume_all(mention.assumed, predicate)
+    if not mention.assumed.is_empty() { @cast.recent.push(mention.who) }
+    is_any = true
+  }
+
+  is_any
+}
+
+// What a verb and its complement would state in the present tense, with no "not".
+fn Listener.activity(self, who: Who, verb: Str, complement: [Word]) -> List<Fact> {
+  // "I still play" and "I regret it" leave her question to say what.
+  if plain_text(complement) is "" | "it" | "that" | "them" and @yes_or_no() is some(choice) {
+    for asked in [choice.topic, choice.yes] {
+      if verb == asked.verb or verb == "do" { return [Fact { ..asked, who, holds: true }] }
+    }
+
+    if choice.topic.verb == "like" and not complement.is_empty() {
+      return complements.meaning(@cast, who, verb, words.split_words(choice.topic.wording))
+    }
+  }
+
+  // "He's my brother" adds nothing to what it takes for granted.
+  if verb == "be"
+      and @cast.read_mention(complement, subject: who) is some(same)
+      and same.who == who
+      and text_at(complement, 0) == "my" {
+    return []
+  }
+
+  // "Him" and "Theo" both come to "my brother".
+  if text_at(complement, 0) != "it"
+      and verb != "be"
+      and @cast.read_mention(complement, subject: who) is some(mention)
+      and mention.size == 1
+      and not mention.who.is_empty() {
+    spelled_out = words.split_words("my {mention.who.join("'s ")}")
+    return complements.meaning(@cast, who, verb, spelled_out + complement[1..])
+  }
+
+  complements.meaning(@cast, who, verb, complement)
+}
+
+// "Still", "again" and "stopped" all suppose that it was so before.
+fn Listener.assume_past(edit self, fact: Fact) {
+  if fact.holds and not @believes(fact) { @assumed.push(fact.at(:before)) }
+}
+
+// Applies the predicate's tense and "not" to a fact.
+fn Listener.hear_fact(edit self, fact: Fact, predicate: Predicate, mood: Mood) {
+  if predicate.is_negated and not fact.holds { return }  // Not hating isn't liking.
+  if predicate.assumes_past { @assume_past(fact) }
+  signed = if predicate.is_negated { fact.opposite() } else { fact }
+  if not (predicate.is_past or predicate.is_perfect) { return @state(signed, mood) }
+
+  // "He hasn't raced for years" is about the present.
+  if predicate.is_perfect and fact.detail.words().first() is some("for" | "since") {
+    end = predicate.complement.find_where(word => word.text is "for" | "since")
+    wording = words.typed_text(predicate.complement[..end else 0])
+    if predicate.is_negated { @assume_past(Fact { ..fact, detail: "", wording }) }
+    return @state(Fact { ..signed, detail: "", wording }, mood)
+  }
+
+  @state(signed.at(:before), mood)
+  if predicate.is_never { @state(signed, mood) }
+  if predicate.is_lapsed and not predicate.is_negated and mood == :stating {
+    @suggest(fact.opposite())
+  }
+}
+
+// Reads a short answer, such as "he hasn't" or "I never did".
+fn Listener.hear_echo(edit self, who: Who, predicate: Predicate, mood: Mood) -> Bool {
+  choice = @yes_or_no() else return false
+  if choice.helper == "have" and predicate.helper == "have" and not predicate.is_never {
+    answer = if predicate.is_negated { choice.yes.opposite() } else { choice.yes }
+    @state(Fact { ..answer, who }, mood)
+    return true
+  }
+
+  asked = if predicate.is_past or predicate.is_perfect { choice.topic } else { choice.yes }
+  @hear_fact(Fact { ..asked, who, holds: true }, predicate, mood)
+  true
+}
+
+type Change = stop | start | carry_on
+
+// Recognizes "stopped racing", "took it up" and the like, and returns the words that say what.
+fn read_change(predicate: Predicate) -> (Change, List<Word>)? {
+  rest = predicate.complement
+  particle = rest.first_items(2).find_where(word => word.text == "up")
+  what = if particle is some(at) { rest[..at] + rest[at + 1..] } else { rest }
+  match predicate.verb {
+    "stop" | "quit" | "retire" => (:stop, what)
+    "give" if particle is not none => (:stop, what)
+    "start" | "begin" => (:start, what)
+    "take" if particle is not none => (:start, what)
+    "keep" | "continue" if read_verb(text_at(rest, 0)).form == :gerund => (:carry_on, what)
+    else => none
+  }
+}
+
+// The habit that was stopped or started, with no detail, since that says when it changed.
+fn Listener.habit(self, who: Who, what: [Word]) -> Fact? {
+  end = what.find_where(
+    word => nouns.detail_starters.has(word.text) or word.text is "years" | "ages"
+  )
+  named = what[..end else what.size]
+  verb = read_verb(text_at(named, 0))
+  if verb.form == :gerund { return try @activity(who, verb.base, named[1..]).first() }
+
+  topic = (try @yes_or_no()).topic
+  is_topic = plain_text(named) is "" | "it" | "that"
+    or nouns.object_key(named) == topic.object
+    or plain_text(what).ends_with("ago")
+  if is_topic { Fact { ..topic, who } } else { none }
+}
+
+fn Listener.hear_change(edit self, change: Change, habit: Fact, predicate: Predicate, mood: Mood) {
+  if change != :start or predicate.assumes_past { @assume_past(habit) }
+  goes_on = (change == :stop) == predicate.is_negated
+  outcome = if goes_on { habit } else { habit.opposite() }
+  if mood != :stating or @stated.any(earlier => conflicts(earlier, outcome)) {
+    @state(outcome, mood)
+  } else {
+    @suggest(outcome)  // "He stopped, but he's started again" isn't a contradiction.
+  }
+}
+
+// Reads "knows that I smoke" or "regrets smoking", which take the smoking for granted.
+fn Listener.hear_attitude(edit self, who: Who, predicate: Predicate, mood: Mood) -> Bool {
+  rest = predicate.complement
+  first = read_verb(text_at(rest, 0))
+  if predicate.verb is "regret" | "remember" and first.form == :gerund {
+    for deed in @activity(who, first.base, rest[1..]) { @assumed.push(deed.at(:before)) }
+  }
+
+  is_feeling = predicate.verb == "be" and text_at(rest, 0) is "glad" | "happy" | "proud" | "sad"
+  is_knowing = predicate.verb is "know" | "realize" | "realise" | "remember" | "forget" | "regret"
+  if mood == :assuming or not (is_feeling or is_knowing) { return false }
+
+  after = if is_feeling { rest[1..] } else { rest[..] }
+  clause = if text_at(after, 0) == "that" { after[1..] } else { after }
+  mention = @cast.read_mention(clause) else return false
+  if mention.size == clause.size { return false }
+
+  before = @assumed.size
+  _ = @hear_clause(clause, :assuming)
+  if predicate.verb == "know" and @assumed.size > before {
+    @hear_fact(questions.knowing(who, @assumed[@assumed.size - 1]), predicate, mood)
+  }
+
+  true
+}
+
+// Reads what's said of `who`, and returns whether that made sense.
+pub fn Listener.hear_predicate(
+  edit self,
+  who: Who,
+  take predicate: Predicate,
+  outer: Mood,
+) -> Bool {
+  mood = if predicate.is_hedged { :hedging } else { outer }
+  if predicate.verb == "" { return @hear_echo(who, predicate, mood) }
+  if @hear_attitude(who, predicate, mood) { return true }
+
+  _ = @hear_possessives(predicate.complement, predicate)
+  if read_change(predicate) is some((change, what)) and @habit(who, what) is some(habit) {
+    // "He'll never stop" says that he hasn't.
+    is_vow = predicate.is_hedged and predicate.is_negated and change == :stop
+    @hear_change(change, habit, predicate, if is_vow { outer } else { mood })
+    return true
+  }
+
+  if text_at(predicate.complement, 0) == "no" and predicate.complement.size > 1 {
+    noun = predicate.complement[1].text
+    is_countable = nouns.is_being(noun) and nouns.noun_key(noun) == noun
+    predicate.complement[0] = Word(if is_countable { "a" } else { "any" })
+    predicate.is_negated = true
+  }
+
+  found = @activity(who, predicate.verb, predicate.complement)
+
+  // Denying two things at once, or a big dog, denies neither thing, nor any dog.
+  is_narrowed =
+    predicate.verb == "have" and predicate.complement.any(word => nouns.ornaments.has(word.text))
+  if predicate.is_negated and (found.size > 1 or is_narrowed) { return true }
+  for fact in found { @hear_fact(fact, predicate, mood) }
+  true
+}
+
+// Reads "Theo is my brother", whether or not the name is one that she's heard.
+fn Listener.hear_introduction(edit self, phrase: [Word], mood: Mood) -> Bool {
+  [name, link, ..] = phrase else return false
+  if link.text is not "is" | "'s" or not @cast.is_name(name) { return false }
+  is_negated = text_at(phrase, 2) == "not"
+  rest = phrase[if is_negated { 3 } else { 2 }..]
+  mention = @cast.read_mention(rest, subject: []) else return false
+  noun = mention.who.last() else return false
+  if text_at(rest, 0) != "my" or not nouns.is_being(noun) { return false }
+
+  _ = @hear_possessives(rest)
+  @hear_fact(nouns.named(mention.who, [name]), Predicate { is_negated }, mood)
+  true
+}
+
+// Reads a clause that starts with its subject, and returns whom it's about if it made sense.
+pub fn Listener.hear_clause(edit self, phrase: [Word], mood: Mood) -> Who? {
+  if @hear_introduction(phrase, mood) { return some([]) }
+  mention = try @cast.read_mention(phrase)
+  var predicate = read_predicate(phrase[mention.size..]), who = copy mention.who
+  if mention.size == phrase.size { return none }
+
+  // "It's a long story" isn't about the parrot.
+  is_naming = text_at(predicate.complement, 0) is "called" | "named"
+  if phrase[0].text == "it" and predicate.verb == "be" and not is_naming { return none }
+  if who.last() is some("name") and predicate.verb == "be" and not predicate.complement.is_empty() {
+    _ = who.pop()
+    predicate.complement.insert(0, Word("called"))
+  }
+
+  if predicate.verb == "" and @yes_or_no() is none { return none }
+  @assume_all(mention.assumed, predicate)
+  _ = @hear_predicate(who, predicate, mood)
+  if not who.is_empty() and predicate.verb != "have" { @cast.recent.push(who) }
+  who
+}
