@@ -23,6 +23,7 @@ pub type Listener {
   had: List<Fact> = [],  // possessions that were spoken of in the past tense
   stated: List<Fact> = [],
   suggested: List<Fact> = [],  // stated, unless the reply goes on to say otherwise
+  pub readonly last_clause: (Who, Predicate)? = none,
 }
 
 pub fn Listener.new(question: Question, beliefs: [Fact]) -> Listener {
@@ -61,7 +62,7 @@ pub fn Listener.suggest(edit self, fact: Fact) {
   @suggested.push(fact)
 }
 
-fn Listener.yes_or_no(self) -> YesOrNo? {
+pub fn Listener.yes_or_no(self) -> YesOrNo? {
   if @question.asks is :whether(choice) { choice } else { none }
 }
 
@@ -112,6 +113,15 @@ fn Listener.activity(self, who: Who, verb: Str, complement: [Word]) -> List<Fact
     if choice.topic.verb == "like" and not complement.is_empty() {
       return complements.meaning(@cast, who, verb, words.split_words(choice.topic.wording))
     }
+  }
+
+  // "He's bob" is a name if she asked for one.
+  if verb == "be"
+      and @question.asks is :which(asked, attribute)
+      and asked == who
+      and complements.is_introduced(attribute, complement)
+      and complements.value_of(who, attribute, complement) is some(value) {
+    return [value]
   }
 
   // "He's my brother" adds nothing to what it takes for granted.
@@ -165,6 +175,7 @@ fn Listener.hear_fact(edit self, fact: Fact, predicate: Predicate, mood: Mood) {
 // Reads a short answer, such as "he hasn't" or "I never did".
 fn Listener.hear_echo(edit self, who: Who, predicate: Predicate, mood: Mood) -> Bool {
   choice = @yes_or_no() else return false
+  if choice.topic.verb == "have" and who != choice.topic.who { return false }
   if choice.helper == "have" and predicate.helper == "have" and not predicate.is_never {
     answer = if predicate.is_negated { choice.yes.opposite() } else { choice.yes }
     @state(Fact { ..answer, who }, mood)
@@ -254,6 +265,7 @@ pub fn Listener.hear_predicate(
   outer: Mood,
 ) -> Bool {
   mood = if predicate.is_hedged { :hedging } else { outer }
+  @last_clause = (who, predicate)
   if predicate.verb == "" { return @hear_echo(who, predicate, mood) }
   if @hear_attitude(who, predicate, mood) { return true }
 
@@ -270,7 +282,10 @@ pub fn Listener.hear_predicate(
     is_countable = nouns.is_being(noun) and nouns.noun_key(noun) == noun
     predicate.complement[0] = Word(if is_countable { "a" } else { "any" })
     predicate.is_negated = true
+    @last_clause = (who, predicate)
   }
+
+  if predicate.is_negated and predicate.verb == "stand" { predicate.verb = "like" }
 
   found = @activity(who, predicate.verb, predicate.complement)
 

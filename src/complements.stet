@@ -1,5 +1,5 @@
 // Turns a verb and the words after it into facts, so that different ways to say a thing agree.
-import ./facts { Fact, Who }
+import ./facts { Attribute, Fact, Who }
 import ./mentions { Cast }
 import ./nouns { having, noun_key, with_complement }
 import ./words { Word, plain_text, text_at, word_set }
@@ -17,7 +17,9 @@ const origins = word_set("""
   """)
 
 // The game can't tell what these point at, so it holds nobody to them.
-const pointers = word_set("it that this them those these so you your him her what how why")
+const pointers = word_set("""
+  i he she we they it that this them those these so you your him her what how why
+  """)
 
 table spoken_back(word: Str) -> Str? {
   "my" or "our"       => "your"
@@ -37,7 +39,7 @@ fn leading_object(phrase: [Word]) -> [Word] {
 }
 
 // "A dentist" in "I'm a dentist", with the trade's name alone as its object.
-pub fn working_as(who: Who, phrase: [Word]) -> Fact {
+fn working_as(who: Who, phrase: [Word]) -> Fact {
   title = leading_object(phrase)
   trade = title.last_where(word => nouns.jobs.has(noun_key(word.text)))
   Fact {
@@ -53,7 +55,7 @@ pub fn working_as(who: Who, phrase: [Word]) -> Fact {
 }
 
 // The phrase is what follows "live in".
-pub fn living_in(who: Who, phrase: [Word]) -> Fact {
+fn living_in(who: Who, phrase: [Word]) -> Fact {
   town = leading_object(phrase)
   first = text_at(town, 0)
   if first == "" or nouns.determiners.has(first) or wide_places.has(first) {
@@ -62,6 +64,27 @@ pub fn living_in(who: Who, phrase: [Word]) -> Fact {
 
   wording = town.map(word => words.capitalized(word.typed)).join(" ")
   Fact { who, verb: "live in", object: nouns.object_key(town), wording }
+}
+
+// Whether these words, coming after "is", would give this attribute.
+pub fn is_introduced(attribute: Attribute, phrase: [Word]) -> Bool {
+  match attribute {
+    :called => phrase.size == 1
+    :home => text_at(phrase, 0) == "in"
+    :job => text_at(phrase, 0) is "a" | "an"
+  }
+}
+
+// Reads a bare answer, such as "Theo", "in Saltby" or "a dentist".
+pub fn value_of(who: Who, attribute: Attribute, answer: [Word]) -> Fact? {
+  phrase = if text_at(answer, 0) is "in" | "as" | "called" { answer[1..] } else { answer }
+  value = leading_object(phrase)
+  if value.is_empty() or value.any(word => pointers.has(word.text)) { return none }
+  match attribute {
+    :called => nouns.named(who, value)
+    :home => living_in(who, phrase)
+    :job => working_as(who, phrase)
+  }
 }
 
 fn being(cast: Cast, who: Who, phrase: [Word]) -> List<Fact> {
@@ -97,6 +120,7 @@ fn owning(who: Who, phrase: [Word]) -> List<Fact> {
     return [owned, nouns.named(who + [owned.object], rest[1..])]
   }
 
+  if phrase.size == 1 and nouns.is_being(owned.object) { return [owned] }
   [if leading_object(rest).is_empty() { Fact { ..plain, object: owned.object } } else { plain }]
 }
 

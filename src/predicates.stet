@@ -88,6 +88,11 @@ fn Predicate.read_tail(edit self, phrase: [Word]) -> [Word] {
   phrase[..end]
 }
 
+pub fn without_tail(phrase: [Word]) -> [Word] {
+  var unused = Predicate {}
+  unused.read_tail(phrase)
+}
+
 fn Predicate.read_adverb(edit self, word: Str) {
   if word is "not" | "never" { @is_negated = true }
   if word == "never" { @is_never = true }

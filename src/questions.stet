@@ -24,6 +24,7 @@ pub fn Question.after(self, preamble: Str) -> Question { Question { ..self, prea
 // Whom "he" or "she" means at the start of a reply.
 pub fn Question.subject(self) -> Who {
   match @asks {
+    :whether(choice) if choice.topic.verb == "have" => choice.topic.who + [choice.topic.object]
     :whether(choice) => choice.topic.who
     :which(who, _) => who
     :anything => []

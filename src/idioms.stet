@@ -1,0 +1,106 @@
+// Stock phrases, which mean what they mean without any grammar.
+import ./words { Word, plain_text }
+
+pub type Idiom =
+  | yes
+  | no
+  | goes_on         // "all the time", whichever way round she asked
+  | has_ended       // "not anymore"
+  | never_happened  // a challenge to what she asked about
+  | shrug
+  | confession
+  | chatter
+
+fn phrase_list(text: Str) -> List<Text> {
+  text.split(',').map(each => each.words().list().join(" "))
+}
+
+const idioms: List<(Idiom, List<Text>)> = [
+  (
+    :yes,
+    phrase_list("""
+      yes, y, yeah, yep, yup, aye, sure, certainly, absolutely, definitely, indeed, of course,
+      naturally, correct, true, exactly, that is right, that is true, it is true, it is, it has,
+      it does, afraid so, i am afraid so, i think so, i suppose so, i guess so, i believe so, mostly
+      """),
+  ),
+  (
+    :no,
+    phrase_list("""
+      no, n, nope, nah, never, not yet, not really, not at all, not a bit, not quite, no way, hardly,
+      of course not, certainly not, absolutely not, definitely not, i do not think so, afraid not,
+      i am afraid not, sadly not, that is not true, that is wrong, that is a lie, not true, nonsense,
+      it is not, it has not, it does not, kidding, just kidding, only joking, just joking,
+      i am joking, i was joking, i am kidding, i was kidding, i take it back, i take that back,
+      i misspoke, i lied, never mind, forget it
+      """),
+  ),
+  (
+    :goes_on,
+    phrase_list("""
+      still, always, sometimes, often, every day, all the time, constantly, a bit, a little, deeply,
+      very much, more than ever, occasionally
+      """),
+  ),
+  (:has_ended, phrase_list("not anymore, not any more, no longer, not these days, not lately")),
+  (
+    :never_happened,
+    phrase_list("""
+      that never happened, it never happened, never happened, that did not happen, that was not me,
+      it was not me
+      """),
+  ),
+  (
+    :shrug,
+    phrase_list("""
+      maybe, perhaps, possibly, i do not know, do not know, no idea, i have no idea, who knows,
+      not sure, i am not sure, i forget, i forgot, i have forgotten, i can not remember,
+      i do not remember, pass, hard to say, i can not say, i would rather not say, no comment,
+      sort of, kind of, it depends, nothing, not much, nothing much, you tell me, i do not care,
+      nobody knows, no one knows, it is complicated, it is a long story
+      """),
+  ),
+  (
+    :confession,
+    phrase_list("""
+      this is not my car, it is not my car, wrong car, i am in the wrong car, this is the wrong car,
+      i got into the wrong car, i got in the wrong car, you have the wrong person,
+      you have got the wrong person, i am not who you think i am, stop the car, let me out
+      """),
+  ),
+  (
+    :chatter,
+    phrase_list("""
+      thanks, thank you, please, good, fine, great, really, i see, i know, you know, sorry,
+      i am sorry, thank goodness, thank god, she is wrong, she is mistaken, she is lying,
+      she is right, bless him, bless her, as always, as ever
+      """),
+  ),
+]
+
+pub fn idiom_of(phrase: [Word]) -> Idiom? {
+  text = plain_text(phrase).replace("'s", "is")
+  (try idioms.first_where(((_, phrases)) => phrases.has(text))).0
+}
+
+// These lead into a clause, and leave it as it is.
+pub const openers = phrase_list("""
+  well, oh, ah, um, umm, er, erm, uh, hmm, hm, ha, haha, hey, hi, hello, ok, okay, right, look, wait,
+  listen, actually, honestly, frankly, sadly, luckily, unfortunately, obviously, apparently, anyway,
+  also, plus, then, now, so, aunt, auntie, dear, sorry, alas, gosh, of course, in fact, to be honest,
+  by the way, you see, i think that, i think, i guess, i suppose, i believe, i mean, i swear,
+  i am afraid, i am sorry, these days
+  """)
+
+// These lead into a clause, and keep it from being stated.
+pub const hedges = phrase_list("""
+  maybe, perhaps, possibly, probably, hopefully, suppose, i wish, i hope, i doubt, i wonder,
+  i do not think
+  """)
+
+// What's left of the phrase after the first of these that it starts with.
+pub fn after_any(starts: [Text], phrase: [Word]) -> [Word]? {
+  text = plain_text(phrase.first_items(4)) + " "
+  start = try starts.first_where(each => text.starts_with("{each} "))
+  phrase[start.words().count()..]
+}

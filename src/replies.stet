@@ -1,0 +1,254 @@
+// Reads a whole typed line as a reply to a question.
+import ./clauses { Listener, Mood }
+import ./complements
+import ./facts { Fact, conflicts }
+import ./idioms { Idiom }
+import ./memory { Speech }
+import ./mentions
+import ./nouns
+import ./predicates { Predicate, is_helper, read_predicate }
+import ./questions { Question }
+import ./verbs { read_verb }
+import ./words { Word, text_at }
+
+pub data Reading {
+  speech: Speech = Speech {},
+  is_understood: Bool = false,  // whether any of it made sense
+  is_challenge: Bool = false,   // whether it goes against something that she took for granted
+  is_shrug: Bool = false,
+  is_confession: Bool = false,
+  asks_back: Bool = false,
+  unheard: List<Text> = [],  // the parts that made no sense
+}
+
+type Reader {
+  listener: Listener,
+  reading: Reading = Reading {},
+  short_answer: Fact? = none,  // what the first "yes" or "no" came to
+  has_value: Bool = false,     // whether there's been a bare answer, such as "Theo"
+}
+
+fn starts_subject(word: Str) -> Bool {
+  word is "i" | "we" | "he" | "she" | "they" | "it" | "my" | "our" | "his" | "her"
+}
+
+// A clause, or a part of one, and whether it follows a word such as "and".
+data Piece { words: List<Word>, is_joined: Bool }
+
+fn split_at_conjunctions(phrase: [Word]) -> List<Piece> {
+  var pieces = List<Piece>(), start = 0
+  for at, word in phrase {
+    is_break = word.text is "and" | "or" | "but" | "if" | "unless"
+      or (mentions.conjunctions.has(word.text) and starts_subject(text_at(phrase, at + 1)))
+    if is_break {
+      pieces.push(Piece { words: phrase[start..at], is_joined: start > 0 })
+      start = at + 1
+    }
+  }
+
+  pieces.push(Piece { words: phrase[start..], is_joined: start > 0 })
+  pieces.filter(piece => not piece.words.is_empty())
+}
+
+fn Reader.deny_ever(edit self, fact: Fact) {
+  @listener.state(fact.at(:before).opposite())
+  @listener.state(fact.at(:now).opposite())
+}
+
+fn Reader.hear_idiom(edit self, idiom: Idiom) {
+  @reading.is_understood = true
+  if idiom == :confession { @reading.is_confession = true }
+  if idiom == :shrug or (idiom == :no and @listener.question.asks is :anything) {
+    @reading.is_shrug = true
+  }
+
+  choice = @listener.yes_or_no() else return
+  ongoing = Fact { ..choice.yes, holds: true }
+  answer = match idiom {
+    :yes => choice.yes
+    :no => choice.yes.opposite()
+    :goes_on => ongoing
+    :has_ended => ongoing.opposite()
+    :never_happened => return @deny_ever(choice.topic)
+    :shrug | :confession | :chatter => return
+  }
+
+  if @short_answer is none { @short_answer = answer }
+}
+
+// Reads "what brother?", "what racing?" or "who's Theo?".
+fn Reader.hear_challenge(edit self, piece: [Word]) -> Bool {
+  is_name = text_at(piece, 0) == "who" and text_at(piece, 1) is "is" | "'s"
+  if not is_name and text_at(piece, 0) is not "what" | "which" | "no" { return false }
+  rest = piece[if is_name { 2 } else { 1 }..]
+  if rest.is_empty() { return false }
+
+  (key, verb) = (nouns.object_key(rest), read_verb(rest[0].text))
+  target = @listener.question.assumptions.first_where(fact => {
+    key == fact.object or (verb.form == :gerund and verb.base == fact.verb)
+  }) else return false
+
+  if target.verb == "be called" { @listener.state(target.opposite()) } else { @deny_ever(target) }
+  true
+}
+
+// Reads a bare answer to "what?" or "where?".
+fn Reader.hear_value(edit self, piece: [Word], mood: Mood) -> Bool {
+  :which(who, attribute) = @listener.question.asks else return false
+  is_introduced = text_at(piece, 0) is "it" | "that" and text_at(piece, 1) is "is" | "'s"
+  answer = predicates.without_tail(piece[if is_introduced { 2 } else { 0 }..])
+  is_clause = answer.size > 1 and answer.any(word => {
+    verb = read_verb(word.text)
+    starts_subject(word.text)
+      or is_helper(word.text)
+      or word.text == "not"
+      or (verb.is_listed and verb.form is :third_person | :past)
+  })
+
+  if @has_value or is_clause or answer.size > 4 { return false }
+
+  value = complements.value_of(who, attribute, answer) else return false
+  @listener.state(value, mood)
+  @has_value = true
+  true
+}
+
+// Reads a question of yours. It states nothing, but may take plenty for granted.
+fn Reader.hear_question(edit self, piece: [Word]) -> Bool {
+  is_open = text_at(piece, 0) is "what" | "who" | "where" | "when" | "why" | "how" | "which"
+  rest = piece[if is_open { 1 } else { 0 }..]
+  skipped = if text_at(rest, 1) == "not" { 2 } else { 1 }
+  is_inverted = is_helper(text_at(rest, 0))
+    and (starts_subject(text_at(rest, skipped)) or text_at(rest, skipped) == "you")
+  if rest.is_empty() or not (is_open or is_inverted) { return false }
+
+  @reading.asks_back = true
+  if is_inverted and @listener.cast.read_mention(rest[skipped..]) is some(subject) {
+    end = skipped + subject.size
+    _ = @listener.hear_clause(rest[skipped..end] + rest[..skipped] + rest[end..], :hedging)
+  } else {
+    _ = @listener.hear_possessives(piece)
+  }
+
+  true
+}
+
+// Reads "you know I smoke" or "how did you know that I smoke?".
+fn Reader.hear_reminder(edit self, piece: [Word]) -> Bool {
+  at = piece.find_where(word => word.text is "know" | "remember") else return false
+  if text_at(piece, at - 1) != "you" { return false }
+  clause = piece[at + if text_at(piece, at + 1) == "that" { 2 } else { 1 }..]
+  @listener.hear_clause(clause, :assuming) is not none
+}
+
+fn has_verb(piece: [Word]) -> Bool {
+  piece.any(word => is_helper(word.text) or read_verb(word.text).is_listed)
+}
+
+// Reads a piece with no subject, such as "never raced", or "a cat" after "I have a dog and".
+fn Reader.hear_remnant(edit self, piece: [Word], is_joined: Bool, mood: Mood) -> Bool {
+  (first, verb) = (piece[0].text, read_verb(piece[0].text))
+  last_clause = copy @listener.last_clause
+  starts_predicate = predicates.is_adverb(first)
+    or is_helper(first)
+    or first == "no"
+    or (verb.is_listed and (verb.form != :plain or is_joined or first is "love" | "hate" | "quit"))
+  if starts_predicate {
+    who = if last_clause is some((subject, _)) { subject } else { @listener.question.subject() }
+    predicate = read_predicate(piece)
+    if predicate.verb != "" and not has_verb(piece) { return false }
+    if not @listener.hear_predicate(who, predicate, mood) { return false }
+    for fact in questions.existence(who) { @listener.state(fact, :assuming) }
+    return true
+  }
+
+  (who, predicate) = last_clause else return false
+  is_object = (is_joined or first is "a" | "an") and not has_verb(piece[1..])
+  if not is_object or predicate.complement.is_empty() or starts_subject(first) { return false }
+  if predicate.complement.any(word => nouns.detail_starters.has(word.text)) { return false }
+  @listener.hear_predicate(who, Predicate { ..predicate, complement: piece }, mood)
+}
+
+// Small talk, such as "the road is wet", makes sense but says nothing of your life.
+fn is_small_talk(piece: [Word]) -> Bool {
+  piece[0].text is not "he" | "she" | "i"
+    and piece.size > 1
+    and (has_verb(piece[1..])
+      or nouns.detail_starters.has(piece[0].text)
+      or piece.any(word => word.text == "ago"))
+}
+
+// `mood` lasts to the end of the sentence, so that "maybe" covers all that follows it.
+fn Reader.hear_piece(edit self, piece: Piece, is_question: Bool, edit mood: Mood) {
+  var rest = piece.words[..]
+  loop {
+    if rest.is_empty() { return @hear_idiom(:chatter) }
+    if rest.size <= 8 and idioms.idiom_of(rest) is some(idiom) {
+      return @hear_idiom(if mood == :hedging { :shrug } else { idiom })
+    }
+
+    if rest.size <= 4 and @hear_challenge(rest) { return @hear_idiom(:chatter) }
+    if idioms.after_any(idioms.openers, rest) is some(after) {
+      rest = after
+    } else if idioms.after_any(idioms.hedges, rest) is some(after) {
+      @hear_idiom(:shrug)
+      mood = :hedging
+      rest = after
+    } else if rest[0].text is "yes" | "yeah" | "yep" | "yup" | "no" | "nope" | "nah"
+        and text_at(rest, 1) is not "longer" | "one" {
+      @hear_idiom(if rest[0].text.starts_with("y") { :yes } else { :no })
+      rest = rest[1..]
+    } else {
+      break
+    }
+  }
+
+  clause_mood = if is_question { :hedging } else { mood }
+  makes_sense = @hear_reminder(rest)
+    or @hear_question(rest)
+    or @hear_value(rest, mood)
+    or @listener.hear_clause(rest, clause_mood) is not none
+    or @hear_remnant(rest, piece.is_joined, clause_mood)
+    or @listener.hear_possessives(rest)
+    or is_small_talk(rest)
+  if makes_sense {
+    @reading.is_understood = true
+  } else {
+    @reading.unheard.push(words.typed_text(rest).replace(" 's", "'s"))
+  }
+}
+
+// "If" states neither of its sides, and nor does "or", unless it's as in "I have no dog or cat".
+fn is_undecided(phrase: [Word]) -> Bool {
+  is_negated = phrase.any(word => word.text is "not" | "no" | "never")
+  phrase.any(word => word.text is "if" | "unless") or any at in 0..phrase.size {
+    phrase[at].text == "or" and (not is_negated or starts_subject(text_at(phrase, at + 1)))
+  }
+}
+
+// `beliefs` says whom a name belongs to, and what needs no introduction.
+pub fn read_reply(line: Str, question: Question, beliefs: [Fact]) -> Reading {
+  var reader = Reader { listener: Listener(question, beliefs) }, mood = Mood.stating
+  for phrase in words.phrases(line) {
+    if is_undecided(phrase.words) { mood = :hedging }
+    for piece in split_at_conjunctions(phrase.words) {
+      reader.hear_piece(piece, phrase.is_question, edit mood)
+    }
+
+    if phrase.ends_sentence { mood = :stating }
+  }
+
+  var speech = reader.listener.speech()
+  said = speech.facts()
+  is_challenge = question.assumptions.any(each => said.any(fact => conflicts(fact, each)))
+
+  // The "no" of "no, he never raced" belongs to the challenge, and that of "no, he stopped" is
+  // explained by what follows it.
+  if reader.short_answer is some(answer)
+      and not is_challenge
+      and not said.any(fact => conflicts(fact, answer)) {
+    speech.stated.insert(0, answer)
+  }
+
+  Reading { ..reader.reading, speech, is_challenge }
+}

@@ -1,0 +1,83 @@
+import ./wording
+
+const racing = questions.stopped(nouns.doing(["brother"], "race"))
+const theo = nouns.named(["brother"], [Word("Theo")])
+
+fn listed(found: [Fact]) -> Text { found.map(fact => wording.describe(fact)).join("; ") }
+
+fn stated(line: Str, question: Question = racing) -> Text {
+  listed(read_reply(line, question, [theo]).speech.stated)
+}
+
+fn assumed(line: Str) -> Text { listed(read_reply(line, racing, []).speech.assumed) }
+
+test "a denial is an answer, and no challenge" {
+  line = each(
+    "No",
+    "nope.",
+    "Well, no, not yet",
+    "That's not true!",
+    "All the time",
+    "still racing",
+    "He stopped, but he's started again",
+    "Yes, he still races",
+    "No, and he never will",
+  )
+  expect stated(line) == "your brother races" and not read_reply(line, racing, []).is_challenge
+}
+
+test "ways to say yes" {
+  line = each("Yes", "yeah, years ago", "Not anymore", "I think so", "No, he quit", "gave it up")
+  expect stated(line) == "your brother doesn't race"
+}
+
+test "a challenge takes the place of an answer" {
+  (line, denied) = each(
+    ("What brother?", "you never had a brother; you don't have a brother"),
+    ("No, I don't have a brother", "you don't have a brother"),
+    ("no i'm an only child", "you don't have a sibling"),
+    ("No, he never raced", "your brother never raced; your brother doesn't race"),
+    ("What racing?", "your brother never raced; your brother doesn't race"),
+    ("That never happened", "your brother never raced; your brother doesn't race"),
+  )
+  expect stated(line) == denied and read_reply(line, racing, []).is_challenge
+}
+
+expect stated("Who's Theo?", questions.knows(theo, nouns.doing([], "smoke")))
+  == "your brother isn't called Theo"
+
+test "what's taken for granted survives a question, an if and a maybe" {
+  line = each(
+    "Have you met my llama?",
+    "How is my llama?",
+    "Does my llama spit?",
+    "Maybe my llama spits",
+    "If my llama spits, I scream",
+    "The vet is fond of my llama",
+    "My llama spits or it doesn't",
+  )
+  expect stated(line) == "" and assumed(line).starts_with("you have a llama")
+}
+
+expect assumed("How did you know that I smoke?") == "you smoke"
+expect stated("I have a dog, a cat and an owl") == "you have a dog; you have a cat; you have an owl"
+expect stated("I have no dog or cat") == "you don't have a dog; you don't have a cat"
+expect stated("He stopped and took up knitting") == "your brother doesn't race; your brother knits"
+expect stated("I have a llama. He spits.") == "you have a llama; your llama spits"
+expect stated("I can't stand olives") == "you don't like olives"
+
+test "bare answers" {
+  name = each("Theo", "um, theo?", "It's Theo of course", "he's theo", "His name is Theo")
+  expect stated(name, questions.which(["brother"], :called)) == "your brother is called Theo"
+  town = each("saltby", "In Saltby, near the sea", "I live in Saltby")
+  expect stated(town, questions.which([], :home)) == "you live in Saltby"
+  job = each("zookeeper", "I'm a zookeeper", "I work as a zookeeper")
+  expect stated(job, questions.which([], :job)) == "you work as a zookeeper"
+}
+
+test "nonsense isn't understood, and is pointed out beside what is" {
+  expect not read_reply(each("", "?!", "asdf qwer", "she races", "what?"), racing, []).is_understood
+  expect read_reply("No. Blorp!", racing, []).unheard == ["Blorp"]
+}
+
+test "any line can be read" (line: Text) { _ = read_reply(line, racing, [theo]) }
