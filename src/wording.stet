@@ -14,29 +14,65 @@ pub fn subject(who: Who, voice: Voice = :you) -> Text {
   }
 }
 
-fn inflected(verb: Str, fact: Fact, is_you: Bool) -> Text {
-  // "Once" would be wrong beside a detail such as "last week".
-  adverb = if not fact.holds { "never " } else if fact.detail == "" { "once " } else { "" }
-  match (fact.time, verb == "be", fact.holds) {
-    (:before, true, _) => "{if is_you { "were" } else { "was" }} {adverb}".trim()
-    (:before, false, _) => "{adverb}{verbs.past(verb)}"
-    (:now, true, true) => if is_you { "are" } else { "is" }
-    (:now, true, false) => if is_you { "aren't" } else { "isn't" }
-    (:now, false, true) => if is_you { verb } else { verbs.third_person(verb) }
-    (:now, false, false) => "{if is_you { "don't" } else { "doesn't" }} {verb}"
+// `is_contrast` says that the same thing was so in the past.
+fn inflected(verb: Str, fact: Fact, is_you: Bool, is_contrast: Bool) -> Text {
+  present = if is_you {
+    if verb == "be" { "are" } else { verb }
+  } else {
+    verbs.third_person(verb)
   }
+
+  (form, adverb): (Text, Text) = if fact.time == :before {
+    past = if verb == "be" and is_you { "were" } else { verbs.past(verb) }
+
+    // "Once" would be wrong beside a detail such as "last week".
+    (past, if not fact.holds { "never" } else if fact.detail == "" { "once" } else { "" })
+  } else if is_contrast {
+    (present, if fact.holds { "still" } else { "no longer" })
+  } else if fact.holds {
+    (present, "")
+  } else if verb == "be" {
+    ("{present}n't", "")
+  } else {
+    (verb, if is_you { "don't" } else { "doesn't" })
+  }
+
+  (if verb == "be" { "{form} {adverb}" } else { "{adverb} {form}" }).trim()
 }
 
 // A clause such as "your brother once raced".
-pub fn describe(fact: Fact, voice: Voice = :you) -> Text {
+pub fn describe(fact: Fact, voice: Voice = :you, is_contrast: Bool = false) -> Text {
   (verb, particle) = fact.verb.cut(' ')
   parts: List<Text> = [
     subject(fact.who, voice),
-    inflected(verb, fact, fact.who.is_empty() and voice == :you),
+    inflected(verb, fact, fact.who.is_empty() and voice == :you, is_contrast),
     particle else "",
     fact.wording,
   ]
   parts.filter(part => part != "").join(" ")
+}
+
+// Describes each fact once, and has one clause do for both the past and the present where it can.
+pub fn summarize(all_facts: [Fact], voice: Voice = :you) -> List<Text> {
+  bare = Set.of(all_facts.map(fact => Fact { ..fact, wording: "" }))
+  var seen = Set<Fact>(), clauses = List<Text>()
+  for fact in all_facts {
+    key = Fact { ..fact, wording: "" }
+    was_so = Fact { ..key, time: :before, holds: true }
+    is_covered = match (fact.time, fact.holds) {
+      (:before, true) => bare.has(key.at(:now)) or bare.has(key.at(:now).opposite())
+      (:now, false) => bare.has(was_so.opposite())
+      else => false
+    }
+
+    if not is_covered and not seen.has(key) {
+      clauses.push(describe(fact, voice, bare.has(was_so)))
+    }
+
+    seen.add(key)
+  }
+
+  clauses
 }
 
 pub fn wrapped(text: Str, columns: Int) -> List<Text> {

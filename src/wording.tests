@@ -15,3 +15,10 @@ expect describe(doing(["brother", "dog"], "be called", "Rex"), :named("Robin"))
   == "Robin's brother's dog is called Rex"
 
 expect wrapped("one two three", 7) == ["one two", "three"]
+
+const raced = races.at(:before)
+
+expect summarize([raced, races, races]) == ["your brother still races"]
+expect summarize([raced, races.opposite()]) == ["your brother no longer races"]
+expect summarize([races.opposite(), raced.opposite()]) == ["your brother never raced"]
+expect summarize([raced, doing([], "race")]) == ["your brother once raced", "you race"]
