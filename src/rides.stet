@@ -1,0 +1,190 @@
+// One ride: whose turn it is, and what each reply leads to.
+import ./facts { Fact, conflicts }
+import ./lives { Life }
+import ./memory { Memory, Objection, Speech }
+import ./questions { Question, YesOrNo }
+import ./remarks { Exchange, Line, Outcome }
+import ./replies { Reading, read_reply }
+import ./wording
+
+// A reply that she has queried. It isn't part of the story unless you stand by it.
+data Held { news: Fact, typed: Text, reading: Reading }
+
+pub type Ride {
+  pub readonly life: Life,
+  pub readonly memory: Memory,
+  pub readonly question: Question? = none,  // none once you've arrived
+  pub readonly slips: List<Objection> = [],
+  pub readonly dodge_count: Int = 0,
+  agenda: List<Question>,
+  has_pressed: Bool = false,  // She asks each question twice at most.
+  held: Held? = none,
+  exchanges: List<(Exchange, Int)> = [],  // each with the size of the story after it
+}
+
+// A ride, and how it opens.
+pub fn start(seed: Int) -> (Ride, List<Line>) {
+  (life, agenda) = lives.draw(seed)
+  var ride = Ride { life, memory: Memory(life.known), agenda }
+  opening: List<Line> = [
+    :narration(
+      "It's raining, you're late, and one gray hatchback looks much like another. This one has pulled away before you notice the old lady in the back seat, under a hat like a cake."
+    ),
+    :speech(
+      "You must be {life.name}! I'm your Great-Aunt Odile. Fancy our never meeting until a wedding. Now, I want to hear everything."
+    ),
+  ]
+  lines = opening + ride.move_on([])
+  (ride, lines)
+}
+
+fn Ride.can_ask(self, question: Question) -> Bool {
+  @memory.objection_to(question.assumptions) is none
+}
+
+// Asks the next question that still makes sense, and that you haven't just answered.
+fn Ride.move_on(edit self, just_said: [Fact]) -> List<Line> {
+  @has_pressed = false
+  while not @agenda.is_empty() {
+    next = @agenda.remove(0)
+    is_answered = next.asks is not :anything and just_said.any(fact => next.is_answered_by(fact))
+    if @can_ask(next) and not is_answered {
+      @question = next
+      return [:speech("{next.preamble} {next.words}".trim())]
+    }
+  }
+
+  @question = none
+  []
+}
+
+fn confirmation(news: Fact) -> Question {
+  Question {
+    words: "Is it true that {wording.describe(news)}?",
+    asks: :whether(YesOrNo { yes: news, topic: news, helper: "do" }),
+  }
+}
+
+// What she's waiting for you to answer.
+pub fn Ride.prompt(self) -> Question? {
+  if @held is some(held) { confirmation(held.news) } else { @question }
+}
+
+// Joins a queried reply to the one that follows it, or returns none if that takes it back.
+fn stand_by(held: Held, next: Reading) -> Reading? {
+  said = next.speech.facts()
+  is_confirmed = said.any(fact => fact.implies(held.news))
+  if said.any(fact => conflicts(fact, held.news)) or (next.is_shrug and not is_confirmed) {
+    return none
+  }
+
+  speech = Speech { ..next.speech, stated: held.reading.speech.facts() + next.speech.stated }
+  Reading { ..held.reading, speech, unheard: next.unheard }
+}
+
+fn Ride.source_of(self, fact: Fact) -> Exchange? {
+  at = try @memory.story.find(fact)
+  (try @exchanges.first_where(((_, story_size)) => at < story_size)).0
+}
+
+// Lists what the story has gained since it had this size, so that you can see how you were taken.
+fn Ride.notes_since(self, size: Int, stated: [Fact]) -> List<Line> {
+  (earlier, added) = (@memory.story[..size], @memory.story[size..])
+  outright = added.filter(fact => stated.has(fact))
+  granted = added.filter(fact => {
+    not (earlier.any(each => each.implies(fact)) or outright.any(each => each.implies(fact)))
+  })
+
+  var notes = List<Line>()
+  for (label, group) in [("Taken for granted", granted), ("Taken as said", outright)] {
+    if not group.is_empty() {
+      notes.push(:note("{label}: {wording.summarize(group).join("; ")}."))
+    }
+  }
+
+  notes
+}
+
+fn Ride.outcome(self, question: Question, reading: Reading, earlier: [Fact]) -> Outcome {
+  if reading.is_challenge { return :challenged }
+
+  stated = reading.speech.stated
+  invention = stated.first_where(fact => {
+    (question.asks is :anything or not question.is_answered_by(fact))
+      and not (@life.known + earlier + question.assumptions).any(each => each.implies(fact))
+  })
+
+  if invention is some(fact) { return :invented(fact) }
+
+  answer = stated.first_where(fact => question.is_answered_by(fact)) else return :dodged
+  if (@life.known + earlier).any(each => each.implies(answer)) { :recognized } else { :answered }
+}
+
+// Takes a line that you typed, and returns what happens next.
+pub fn Ride.reply(edit self, line: Str) -> List<Line> {
+  (some(question), some(prompt)) = (@question, @prompt()) else panic("the ride is over")
+  pending = @held.map(held => held.reading.speech.facts()) else []
+  var reading = read_reply(line, prompt, @memory.known + @memory.story + pending)
+  if not reading.is_understood {
+    return [
+      :note("She didn't catch that. Try a short, plain sentence, or type help."),
+      :speech("Speak up, dear. {prompt.words}"),
+    ]
+  }
+
+  var typed = Text(line), lines = List<Line>()
+  for part in reading.unheard {
+    lines.push(:note("Lost in the traffic: {remarks.quoted(part)}."))
+  }
+
+  held = @held.take()
+  if held is some(first) and stand_by(first, reading) is some(joined) {
+    (reading, typed) = (joined, "{first.typed} ... {line}")
+  }
+
+  said = reading.speech.facts()
+  is_settled =
+    reading.is_challenge or reading.speech.stated.any(fact => question.is_answered_by(fact))
+  is_last_word = is_settled or @has_pressed or (reading.is_shrug and held is none)
+
+  // Small talk puts off her question, and leaves you free to challenge it.
+  takes_up_question = held is none and (is_last_word or not said.is_empty())
+  earlier = copy @memory.story
+  reaction = @memory.hear(if takes_up_question { question.assumptions } else { [] }, reading.speech)
+  @exchanges.push((Exchange { question: question.words, reply: typed }, @memory.story.size))
+  lines += @notes_since(earlier.size, if reaction == :accepts { reading.speech.stated } else { [] })
+
+  turn = @exchanges.size
+  match reaction {
+    :queries(news) => {
+      @held = Held { news, typed, reading }
+      return lines + [:speech("{remarks.query(news, turn)} Is that right?")]
+    }
+    :objects(found) => {
+      lines.push(:speech(remarks.objection(found, @source_of(found.against))))
+      lines.push(:narration(remarks.glance(@slips.size)))
+      @slips.push(found)
+    }
+    :accepts => {
+      is_taken_back = held is some(first) and not said.has(first.news)
+      outcome = @outcome(question, reading, earlier)
+      lines.push(
+        :speech(
+          if is_taken_back {
+            "Then I misheard."
+          } else {
+            remarks.acceptance(outcome, reading, turn)
+          }
+        )
+      )
+    }
+  }
+
+  if not is_last_word and @can_ask(question) {
+    @has_pressed = true
+    return lines + [:speech("But you haven't told me. {question.words}")]
+  }
+
+  if not is_settled { @dodge_count += 1 }
+  lines + @move_on(if reaction == :accepts { said } else { [] })
+}

@@ -1,0 +1,165 @@
+import random
+import ./words
+
+// With seed 0, she opens with "Has your brother stopped racing?".
+fn new_ride() -> Ride { start(0).0 }
+
+// What's printed, without the line breaks.
+fn Ride.say(edit self, line: Str) -> Text { remarks.layout(@reply(line)).words().list().join(" ") }
+
+fn Ride.story(self) -> List<Text> { @memory.story.map(fact => wording.describe(fact)) }
+
+fn Ride.asked(self) -> Text { @prompt()?.words else "" }
+
+fn Ride.shrug_until(edit self, text: Str) {
+  while @question is some(next) and not "{next.preamble} {next.words}".contains(text) {
+    _ = @say("maybe")
+  }
+}
+
+test "saying no accepts the brother and his past" {
+  var ride = new_ride()
+  expect ride.asked() == "Has your brother stopped racing?"
+  expect ride.say("No").starts_with(
+    "[Taken for granted: you have a brother; your brother once raced.] [Taken as said: your brother races.]"
+  )
+}
+
+test "in every ride, yes and no both accept all that each question takes for granted" (
+  seed: Int,
+  answers: [Bool; 20],
+) {
+  var ride = start(seed).0
+  for is_yes in answers {
+    question = ride.question else break
+    _ = ride.say(if is_yes { "Yes" } else { "No" })
+    if question.asks is :whether(_) {
+      expect question.assumptions.all(fact => ride.memory.story.has(fact))
+    }
+  }
+}
+
+test "she objects to a challenge of what she knows" {
+  var ride = new_ride()
+  expect ride.say("I don't have a brother")
+    .contains("But you have a brother! I know that for a fact.")
+  expect ride.story() == [] and ride.slips.size == 1
+}
+
+test "she gives way on gossip, whether or not it's true" {
+  var ride = start(each(0..10)).0
+  ride.shrug_until("Cousin Maud")
+  gossip = (ride.question else panic("no gossip")).assumptions[0]
+  _ = ride.say("The road is wet")
+  expect ride.say("I never did").contains("Maud has muddled you")
+  expect ride.memory.story.has(gossip.opposite()) and ride.slips == []
+}
+
+test "gossip that you've already ruled out isn't raised" {
+  var ride = new_ride()
+  _ = ride.say("No. I'm not married.")
+  ride.shrug_until("another of Maud's")
+  expect ride.question is none
+}
+
+test "an invention stays true, and she quotes it back" {
+  var ride = new_ride()
+  expect ride.say("No. I juggle.").contains("You juggle!")
+  ride.shrug_until("Christmas")
+  expect ride.say("I don't juggle").contains(
+    "But I asked you 'Has your brother stopped racing?' and you said 'No. I juggle.', so you juggle."
+  )
+}
+
+test "what you let pass counts as your earlier words" {
+  var ride = new_ride()
+  ride.shrug_until("another of Maud's")
+  _ = ride.say("No")
+  expect ride.say("I'm single").contains("and you said 'No', so you have a")
+}
+
+test "a queried reply is accepted if you stand by it" {
+  var ride = new_ride()
+  expect ride.say("No, and my llama is worse").contains("Wait. You have a llama?")
+  expect ride.story() == ["you have a brother", "your brother once raced"]
+  _ = ride.say(each("Yes", "I do", "He's called Gerald"))
+  expect ["you have a llama", "your brother races"].all(fact => ride.story().has(fact))
+  expect ride.slips == [] and not ride.asked().contains("racing")
+}
+
+test "a queried reply can be taken back, and then she asks again" {
+  var ride = new_ride()
+  _ = ride.say("No, and my llama is worse")
+  _ = ride.say(each("No", "just kidding", "I don't have a llama", "I don't know"))
+  expect not ride.story().has("you have a llama") and not ride.story().has("your brother races")
+  expect ride.slips == [] and ride.asked() == "Has your brother stopped racing?"
+}
+
+test "she presses once, and then moves on" {
+  var ride = new_ride()
+  expect ride.say("The road is wet").contains("But you haven't told me.")
+  expect not ride.say("The road is wet").contains("racing?")
+  expect ride.dodge_count == 1 and ride.story().has("you have a brother")
+}
+
+const vocabulary = words.split_words("""
+  I he she it my his no yes not never still again stopped have has is am do does a and or but if
+  brother wife llama parrot Theo name called race racing smoke live in Saltby dentist know that
+  what who to used up gave regret maybe you for like hate them work as married 's
+  """)
+    .map(word => word.typed)
+  + [",", ".", "?", "'s"]
+
+const sentences: List<Text> = [
+  "yes",
+  "no",
+  "maybe",
+  "I never did",
+  "what wife?",
+  "I'm single",
+  "my wife smokes",
+  "I have a llama",
+  "my llama spits",
+  "I have no pets",
+  "I still smoke",
+  "I have never smoked",
+  "Theo",
+  "blorp blorp blorp blorp blorp",
+]
+
+type Typed = sentence(u8) | jumble(List<u8>)
+
+fn Typed.text(self) -> Text {
+  match self {
+    :sentence(at) => sentences[Int(at) % sentences.size]
+    :jumble(picks) => picks.map(at => vocabulary[Int(at) % vocabulary.size]).join(" ")
+  }
+}
+
+test "whatever you type, the story only grows, and a line that isn't understood costs nothing" (
+  seed: u8,
+  lines: List<Typed>,
+) {
+  var ride = start(seed).0
+  for line in lines {
+    if ride.question is none { break }
+    before = copy ride
+    printed = ride.say(line.text())
+    expect ride.memory.story.starts_with(before.memory.story)
+    if printed.contains("didn't catch that") { expect ride == before }
+  }
+}
+
+test "a ride of jumbled words still arrives" {
+  set_time_limit(120s)
+  var rng = random.new(1)
+  for seed in 0..300 {
+    var ride = start(seed).0
+    for _ in 0..200 {
+      if ride.question is none { break }
+      _ = ride.say(Typed.jumble(rng.bytes(rng.between(1, 7))).text())
+    }
+
+    expect ride.question is none
+  }
+}
