@@ -43,7 +43,7 @@ pub fn Question.is_answered_by(self, fact: Fact) -> Bool {
 // What it takes for someone to exist: that you have a brother, and that he has a dog.
 pub fn existence(who: Who) -> List<Fact> {
   List
-    .filled_by(who.size, depth => nouns.having(who[..depth], who[depth]))
+    .filled_by(who.size, depth => nouns.having(copy who[..depth], who[depth]))
     .filter(fact => not nouns.commonplace.has(fact.object))
 }
 

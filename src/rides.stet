@@ -109,9 +109,10 @@ fn Ride.outcome(self, question: Question, reading: Reading, earlier: [Fact]) -> 
   if reading.is_challenge { return :challenged }
 
   stated = reading.speech.stated
+  old_news = @life.known + earlier + question.assumptions
   invention = stated.first_where(fact => {
     (question.asks is :anything or not question.is_answered_by(fact))
-      and not (@life.known + earlier + question.assumptions).any(each => each.implies(fact))
+      and not old_news.any(each => each.implies(fact))
   })
 
   if invention is some(fact) { return :invented(fact) }
@@ -150,6 +151,8 @@ pub fn Ride.reply(edit self, line: Str) -> List<Line> {
   // Small talk puts off her question, and leaves you free to challenge it.
   takes_up_question = held is none and (is_last_word or not said.is_empty())
   earlier = copy @memory.story
+
+  // allow(slow-guard): a question has three assumptions at most, and this runs once for each line.
   reaction = @memory.hear(if takes_up_question { question.assumptions } else { [] }, reading.speech)
   @exchanges.push((Exchange { question: question.words, reply: typed }, @memory.story.size))
   lines += @notes_since(earlier.size, if reaction == :accepts { reading.speech.stated } else { [] })

@@ -57,7 +57,7 @@ pub fn summarize(all_facts: [Fact], voice: Voice = :you) -> List<Text> {
   bare = Set.of(all_facts.map(fact => Fact { ..fact, wording: "" }))
   var seen = Set<Fact>(), clauses = List<Text>()
   for fact in all_facts {
-    key = Fact { ..fact, wording: "" }
+    key = Fact { ..fact, who: copy fact.who, wording: "" }
     was_so = Fact { ..key, time: :before, holds: true }
     is_covered = match (fact.time, fact.holds) {
       (:before, true) => bare.has(key.at(:now)) or bare.has(key.at(:now).opposite())
