@@ -176,7 +176,10 @@ fn Listener.hear_fact(edit self, fact: Fact, predicate: Predicate, mood: Mood) {
 fn Listener.hear_echo(edit self, who: Who, predicate: Predicate, mood: Mood) -> Bool {
   choice = @yes_or_no() else return false
   if choice.topic.verb == "have" and who != choice.topic.who { return false }
-  if choice.helper == "have" and predicate.helper == "have" and not predicate.is_never {
+
+  // After "Has he stopped?", both "he hasn't" and "he didn't" are about the stopping.
+  is_about_past = (predicate.is_past or predicate.is_perfect) and not predicate.is_lapsed
+  if choice.helper == "have" and is_about_past and not predicate.is_never {
     answer = if predicate.is_negated { choice.yes.opposite() } else { choice.yes }
     @state(Fact { ..answer, who }, mood)
     return true
@@ -221,6 +224,7 @@ fn Listener.habit(self, who: Who, what: [Word]) -> Fact? {
 }
 
 fn Listener.hear_change(edit self, change: Change, habit: Fact, predicate: Predicate, mood: Mood) {
+  if change == :start and predicate.is_never { @state(habit.at(:before).opposite(), mood) }
   if change != :start or predicate.assumes_past { @assume_past(habit) }
   goes_on = (change == :stop) == predicate.is_negated
   outcome = if goes_on { habit } else { habit.opposite() }
@@ -312,6 +316,16 @@ fn Listener.hear_introduction(edit self, phrase: [Word], mood: Mood) -> Bool {
   true
 }
 
+// Any word may be a verb, but not "the" in "I the", nor "tall" in "he very tall".
+fn is_plausible(predicate: Predicate, subject: [Word], rest: [Word]) -> Bool {
+  if predicate.verb == "" or read_verb(predicate.verb).is_listed { return true }
+
+  last = text_at(subject, subject.size - 1)
+  takes_plain_form = last is "i" | "we" | "they" or verbs.without_s(last) != last
+  mentions.can_be_in_noun(predicate.verb)
+    and (takes_plain_form or rest.any(word => predicates.looks_like_verb(word.text)))
+}
+
 // Reads a clause that starts with its subject, and returns whom it's about if it made sense.
 pub fn Listener.hear_clause(edit self, phrase: [Word], mood: Mood) -> Who? {
   if @hear_introduction(phrase, mood) { return some([]) }
@@ -328,6 +342,7 @@ pub fn Listener.hear_clause(edit self, phrase: [Word], mood: Mood) -> Who? {
   }
 
   if predicate.verb == "" and @yes_or_no() is none { return none }
+  if not is_plausible(predicate, phrase[..mention.size], phrase[mention.size..]) { return none }
   @assume_all(mention.assumed, predicate)
   _ = @hear_predicate(who, predicate, mood)
   if not who.is_empty() and predicate.verb != "have" { @cast.recent.push(who) }

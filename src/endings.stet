@@ -55,7 +55,7 @@ table Mark | sign: Str | label: Str {
 fn Row.mark(self, truths: [Fact]) -> Mark {
   if @yours.is_empty() { return :unspoken }
   if @yours.any(fact => truths.any(truth => conflicts(truth, fact))) { return :wrong }
-  if @yours.all(fact => truths.any(truth => truth.implies(fact))) { :right } else { :invented }
+  if @yours.any(fact => truths.any(truth => truth.implies(fact))) { :right } else { :invented }
 }
 
 const column_width = (remarks.page_width - 6) / 2
@@ -81,7 +81,14 @@ fn side_by_side(left: [Text], sign: Str, right: [Text]) -> Text {
 }
 
 fn chart(name: Str, truths: [Fact], story: [Fact]) -> Text {
-  rows = compare(truths, story)
+  // The heading gives the real name, so that needs a row only if you had something to say about it.
+  rows = compare(truths, story).filter(row => {
+    not (row.yours.is_empty()
+      and row.real is [fact]
+      and fact.who.is_empty()
+      and fact.verb == "be called")
+  })
+
   rule = "-".repeat(column_width)
   var text = side_by_side(["THE REAL {unicode.upper(name)}"], " ", ["THE ONE YOU INVENTED"])
   text.add("{rule}-+-+-{rule}\n")

@@ -42,7 +42,13 @@ const idioms: List<(Idiom, List<Text>)> = [
       very much, more than ever, occasionally
       """),
   ),
-  (:has_ended, phrase_list("not anymore, not any more, no longer, not these days, not lately")),
+  (
+    :has_ended,
+    phrase_list("""
+      not anymore, not any more, no longer, not these days, not lately, years ago, ages ago, long ago,
+      not for years
+      """),
+  ),
   (
     :never_happened,
     phrase_list("""
@@ -80,6 +86,12 @@ const idioms: List<(Idiom, List<Text>)> = [
 
 pub fn idiom_of(phrase: [Word]) -> Idiom? {
   text = plain_text(phrase).replace("'s", "is")
+
+  // "Only on Sundays" and "every single week" say how often, so they say that it goes on.
+  if ["only on ", "only at ", "only when ", "every "].any(start => text.starts_with(start)) {
+    return :goes_on
+  }
+
   (try idioms.first_where(((_, phrases)) => phrases.has(text))).0
 }
 

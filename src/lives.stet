@@ -3,6 +3,7 @@ import random { Rng }
 import ./facts { Fact, Who }
 import ./nouns { doing, having }
 import ./questions { Question }
+import ./wording
 import ./words { Word }
 
 pub type Life {
@@ -164,8 +165,14 @@ pub fn draw(seed: Int) -> (Life, List<Question>) {
   life.add_relation(sibling, exists: true, is_known: true)
   life.add(name, is_known: true)
   life.add_habit(habit, goes_on: rng.chance(0.5))
-  life.add(either_way(questions.knowing([sibling], home), rng.chance(0.5)), is_known: false)
+  knowing = Fact {
+    ..questions.knowing([sibling], home),
+    wording: "that {wording.describe(home, :named(life.name))}",
+  }
 
+  life.add(either_way(knowing, rng.chance(0.5)), is_known: false)
+
+  life.add_relation("mother", exists: true, is_known: true)
   pet = pick(edit rng, Pet.all)
   vice = act([pet.name], pet.vice)
   life.add_relation(pet.name, exists: true, is_known: true)

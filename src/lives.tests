@@ -1,6 +1,5 @@
 import ./facts { conflicts }
 import ./replies { read_reply }
-import ./wording
 
 fn is_gossip(question: Question) -> Bool { question.preamble.contains("Maud") }
 
@@ -74,7 +73,8 @@ fn in_first_person(fact: Fact) -> Text {
 test "each fact of a life is understood when you say it" {
   (life, _) = draw(each(0..60))
   for fact in life.truths {
-    said = read_reply(in_first_person(fact), Question { words: "", asks: :anything }, []).speech
+    said =
+      read_reply(in_first_person(fact), Question { words: "", asks: :anything }, life.known).speech
     expect said.stated.any(each => each.implies(fact))
     expect said.facts().all(each => life.truths.all(truth => not conflicts(each, truth)))
   }

@@ -42,7 +42,7 @@ fn Cast.by_pronoun(self, pronoun: Str, other_than: Who) -> Who? {
   })
 }
 
-fn can_be_in_noun(word: Str) -> Bool {
+pub fn can_be_in_noun(word: Str) -> Bool {
   word is not "" | "'s"
     and not (function_words.has(word) or conjunctions.has(word) or nouns.determiners.has(word))
     and not nouns.detail_starters.has(word)

@@ -42,8 +42,9 @@ pub fn is_for_life(noun: Str) -> Bool {
 pub const commonplace = word_set("""
   age arm back bag bed best birthday body business car day dear dream eye face family father fault
   favorite favourite foot feet friend god goodness hair hand head heart home house idea job knee
-  leg life memory mind mistake money mother name neighbor nose opinion own parent past phone secret
-  stomach time tooth turn way week word work
+  leg life memory mind mistake money name neighbor nose opinion own parent past phone secret
+  stomach time tooth turn way week word work apartment attic bath clothe flat garden kitchen mouth
+  office room
   """)
 
 // These describe a noun without changing which one is meant.

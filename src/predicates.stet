@@ -109,7 +109,10 @@ fn Predicate.read_helper(edit self, word: Str, base: Str, next: Str) -> Text? {
   means_has = word == "'s" and next_verb.is_listed and not adjectives.has(next)
   is_perfect = (base == "have" or means_has) and @helper != "do" and verbs.is_participle(next)
   is_progressive = base == "be" and next_verb.form == :gerund and not adjectives.has(next)
-  is_emphatic = base == "do" and @helper == "" and (next_verb.is_listed or @is_negated)
+  is_emphatic = base == "do"
+    and @helper == ""
+    and (next_verb.is_listed
+      or (@is_negated and not @is_never and next is not "it" | "that" | "so"))
   if not (next == "" or is_perfect or is_progressive or is_emphatic) { return base }
 
   if @helper == "" {

@@ -91,12 +91,17 @@ pub fn knowing(who: Who, news: Fact) -> Fact {
 
 // Uses someone's name, and leaves you to work out who that is.
 pub fn knows(name: Fact, news: Fact) -> Question {
-  yes = knowing(name.who, news)
+  question = has_heard(name.who, news)
   Question {
-    words: "Does {name.wording} know {yes.wording}?",
+    ..question,
+    words: question.words.replace("Does {wording.subject(name.who)}", "Does {name.wording}"),
     assumptions: existence(name.who) + [name, news],
-    asks: :whether(YesOrNo { yes, topic: yes, helper: "do" }),
   }
+}
+
+pub fn has_heard(who: Who, news: Fact) -> Question {
+  question = whether(knowing(who, news))
+  Question { ..question, assumptions: question.assumptions + [news] }
 }
 
 pub fn whether(fact: Fact) -> Question {

@@ -89,6 +89,7 @@ pub type Outcome =
   | recognized  // It's the answer that she knew.
   | answered
   | invented(Fact)  // It says more than she asked.
+  | taken_back
   | dodged
 
 pub fn acceptance(outcome: Outcome, reading: Reading, turn: Int) -> Text {
@@ -101,6 +102,7 @@ pub fn acceptance(outcome: Outcome, reading: Reading, turn: Int) -> Text {
     :recognized => "Of course! That's just what I was told."
     :answered => nods[turn % nods.size]
     :invented(fact) => "{capitalized(describe(fact))}! {delights[turn % delights.size]}"
+    :taken_back => "Then I misheard."
     :dodged if reading.asks_back => "Oh, never mind my opinion."
     :dodged if reading.is_shrug => sighs[turn % sighs.size]
     :dodged => "Mm."

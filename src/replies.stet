@@ -79,13 +79,13 @@ fn Reader.hear_idiom(edit self, idiom: Idiom) {
 // Reads "what brother?", "what racing?" or "who's Theo?".
 fn Reader.hear_challenge(edit self, piece: [Word]) -> Bool {
   is_name = text_at(piece, 0) == "who" and text_at(piece, 1) is "is" | "'s"
-  if not is_name and text_at(piece, 0) is not "what" | "which" | "no" { return false }
+  if not is_name and text_at(piece, 0) is not "what" | "no" { return false }
   rest = piece[if is_name { 2 } else { 1 }..]
   if rest.is_empty() { return false }
 
   (key, verb) = (nouns.object_key(rest), read_verb(rest[0].text))
   target = @listener.question.assumptions.first_where(fact => {
-    key == fact.object or (verb.form == :gerund and verb.base == fact.verb)
+    (key != "" and key == fact.object) or (verb.form == :gerund and verb.base == fact.verb)
   }) else return false
 
   if target.verb == "be called" { @listener.state(target.opposite()) } else { @deny_ever(target) }
@@ -171,11 +171,9 @@ fn Reader.hear_remnant(edit self, piece: [Word], is_joined: Bool, mood: Mood) ->
 
 // Small talk, such as "the road is wet", makes sense but says nothing of your life.
 fn is_small_talk(piece: [Word]) -> Bool {
-  piece[0].text is not "he" | "she" | "i"
-    and piece.size > 1
-    and (has_verb(piece[1..])
-      or nouns.detail_starters.has(piece[0].text)
-      or piece.any(word => word.text == "ago"))
+  if piece is [word] { return word.text.ends_with("ly") }
+  is_aside = piece.any(word => nouns.detail_starters.has(word.text))
+  piece[0].text is not "he" | "she" | "i" and (has_verb(piece[1..]) or is_aside)
 }
 
 // `mood` lasts to the end of the sentence, so that "maybe" covers all that follows it.
@@ -183,6 +181,7 @@ fn Reader.hear_piece(edit self, piece: Piece, is_question: Bool, edit mood: Mood
   var rest = piece.words[..]
   loop {
     if rest.is_empty() { return @hear_idiom(:chatter) }
+    if rest is [word] and word.text is "what" | "pardon" | "eh" | "huh" { return }
     if rest.size <= 8 and idioms.idiom_of(rest) is some(idiom) {
       return @hear_idiom(if mood == :hedging { :shrug } else { idiom })
     }
@@ -246,7 +245,7 @@ pub fn read_reply(line: Str, question: Question, beliefs: [Fact]) -> Reading {
   // explained by what follows it.
   if reader.short_answer is some(answer)
       and not is_challenge
-      and not said.any(fact => conflicts(fact, answer)) {
+      and not said.any(fact => conflicts(fact, answer) or fact == answer) {
     speech.stated.insert(0, answer)
   }
 

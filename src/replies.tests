@@ -81,3 +81,18 @@ test "nonsense isn't understood, and is pointed out beside what is" {
 }
 
 test "any line can be read" (line: Text) { _ = read_reply(line, racing, [theo]) }
+
+test "lines that went wrong in play" {
+  swan = questions.regrets(nouns.doing([], "steal", "a swan"))
+  reading = read_reply("What? I never did that!", swan, [])
+  expect reading.is_challenge and reading.unheard == []
+  expect stated("I never do yoga") == "you don't do yoga"
+  expect stated("Only on special occasions") == "your brother races"
+  expect stated(each("he very tall", "I the")) == ""
+  expect stated(each("Which one?", "What one?", "Which brother?")) == ""
+  expect read_reply("He never started", racing, []).is_challenge
+  expect stated("No he didn't") == "your brother races"
+  expect stated("Years ago") == "your brother doesn't race"
+  expect read_reply("Thankfully, yes, ever since the accident", racing, []).unheard == []
+  expect assumed("I keep pigeons in my attic") == ""
+}

@@ -2,6 +2,7 @@
 import ./facts { Fact, conflicts }
 import ./lives { Life }
 import ./memory { Memory, Objection, Speech }
+import ./nouns
 import ./questions { Question, YesOrNo }
 import ./remarks { Exchange, Line, Outcome }
 import ./replies { Reading, read_reply }
@@ -19,6 +20,8 @@ pub type Ride {
   agenda: List<Question>,
   has_pressed: Bool = false,  // She asks each question twice at most.
   held: Held? = none,
+  follow_up_count: Int = 0,
+  has_called_back: Bool = false,
   exchanges: List<(Exchange, Int)> = [],  // each with the size of the story after it
 }
 
@@ -42,11 +45,48 @@ fn Ride.can_ask(self, question: Question) -> Bool {
   @memory.objection_to(question.assumptions) is none
 }
 
+const max_follow_ups = 3
+
+// A question that takes an invention of yours for granted.
+fn Ride.follow_up(self, invention: Fact) -> Question? {
+  if not invention.holds or invention.verb is "be called" | "know" { return none }
+  if invention.verb == "have" and invention.time == :now and nouns.is_being(invention.object) {
+    who = invention.who + [invention.object]
+    question = questions.which(who, :called)
+    has_name = (@life.known + @memory.story).any(fact => question.is_answered_by(fact))
+    return if has_name { questions.which(who, :home) } else { question }
+  }
+
+  if invention.who != [] { return none }
+  questions.has_heard(["mother"], invention)
+}
+
+fn Ride.plan_follow_up(edit self, invention: Fact) {
+  if @follow_up_count < max_follow_ups and @follow_up(invention) is some(next) {
+    @agenda.insert(0, next)
+    @follow_up_count += 1
+  }
+}
+
+// Her last question, which checks that you remember a name that you made up.
+fn Ride.callback(self) -> Question? {
+  name = try @memory.story.first_where(fact => {
+    fact.verb == "be called" and fact.holds and not @life.known.any(each => each.implies(fact))
+  })
+
+  questions.which(name.who, :called)
+    .after("One last thing, for the Christmas card. You did tell me.")
+}
+
+fn Ride.next_question(edit self) -> Question? {
+  if not @agenda.is_empty() { return @agenda.remove(0) }
+  if replace(edit @has_called_back, true) { none } else { @callback() }
+}
+
 // Asks the next question that still makes sense, and that you haven't just answered.
 fn Ride.move_on(edit self, just_said: [Fact]) -> List<Line> {
   @has_pressed = false
-  while not @agenda.is_empty() {
-    next = @agenda.remove(0)
+  while @next_question() is some(next) {
     is_answered = next.asks is not :anything and just_said.any(fact => next.is_answered_by(fact))
     if @can_ask(next) and not is_answered {
       @question = next
@@ -71,14 +111,22 @@ pub fn Ride.prompt(self) -> Question? {
 }
 
 // Joins a queried reply to the one that follows it, or returns none if that takes it back.
-fn stand_by(held: Held, next: Reading) -> Reading? {
+fn Ride.stand_by(self, held: Held, next: Reading) -> Reading? {
   said = next.speech.facts()
   is_confirmed = said.any(fact => fact.implies(held.news))
   if said.any(fact => conflicts(fact, held.news)) or (next.is_shrug and not is_confirmed) {
     return none
   }
 
-  speech = Speech { ..next.speech, stated: held.reading.speech.facts() + next.speech.stated }
+  // What was news is now stated outright, so that she doesn't query it again.
+  first = held.reading.speech
+  speech = Speech {
+    assumed: first.assumed.filter(fact => @memory.believes(fact)) + next.speech.assumed,
+    stated: first.assumed.filter(fact => not @memory.believes(fact))
+      + first.stated
+      + next.speech.stated,
+  }
+
   Reading { ..held.reading, speech, unheard: next.unheard }
 }
 
@@ -139,7 +187,7 @@ pub fn Ride.reply(edit self, line: Str) -> List<Line> {
   }
 
   held = @held.take()
-  if held is some(first) and stand_by(first, reading) is some(joined) {
+  if held is some(first) and @stand_by(first, reading) is some(joined) {
     (reading, typed) = (joined, "{first.typed} ... {line}")
   }
 
@@ -170,16 +218,9 @@ pub fn Ride.reply(edit self, line: Str) -> List<Line> {
     }
     :accepts => {
       is_taken_back = held is some(first) and not said.has(first.news)
-      outcome = @outcome(question, reading, earlier)
-      lines.push(
-        :speech(
-          if is_taken_back {
-            "Then I misheard."
-          } else {
-            remarks.acceptance(outcome, reading, turn)
-          }
-        )
-      )
+      outcome = if is_taken_back { :taken_back } else { @outcome(question, reading, earlier) }
+      if outcome is :invented(fact) { @plan_follow_up(fact) }
+      lines.push(:speech(remarks.acceptance(outcome, reading, turn)))
     }
   }
 

@@ -163,3 +163,33 @@ test "a ride of jumbled words still arrives" {
     expect ride.question is none
   }
 }
+
+test "she builds her next question on what you invent" {
+  (line, follow_up) = each(
+    ("No. I have a llama.", "What is your llama called?"),
+    ("No. I have a llama called Gerald.", "Where does your llama live?"),
+    ("No. I juggle.", "Does your mother know that you juggle?"),
+  )
+  var ride = new_ride()
+  _ = ride.say(line)
+  expect ride.asked() == follow_up
+}
+
+test "her last question checks a name that you made up" {
+  (name, slip_count) = each(("Gerald", 0), ("Gordon", 1))
+  var ride = new_ride()
+  _ = ride.say("No. I have a llama called Gerald.")
+  ride.shrug_until("One last thing")
+  expect ride.asked() == "What is your llama called?"
+  _ = ride.say(name)
+  expect ride.slips.size == slip_count and ride.question is none
+}
+
+test "endless inventions don't make an endless ride" {
+  var ride = new_ride()
+  for at in 0..40 {
+    if ride.question is not none { _ = ride.say("I juggle {at} eggs") }
+  }
+
+  expect ride.question is none
+}

@@ -68,6 +68,7 @@ pub fn past(base: Str) -> Text {
 
 pub fn gerund(base: Str) -> Text {
   if base == "be" or base.ends_with("ee") { return "{base}ing" }
+  if base is "begin" | "forget" | "quit" | "regret" { return "{with_last_doubled(base)}ing" }
   if base.strip_suffix("ie") is some(stem) { return "{stem}ying" }
   if is_short(base) { "{with_last_doubled(base)}ing" } else { "{base.trim_suffix("e")}ing" }
 }
@@ -75,7 +76,7 @@ pub fn gerund(base: Str) -> Text {
 fn list_forms() -> Map<Text, Verb> {
   var forms = Map<Text, Verb>()
   for base in regular.keys() + irregular.map(entry => entry[0]) {
-    // The doubled spellings are for "travelled" and "quitting". The plain form wins any tie.
+    // The doubled spellings are for "travelled" and "travelling". The plain form wins any tie.
     spellings: List<(Text, Form)> = [
       ("{with_last_doubled(base)}ed", :past),
       ("{with_last_doubled(base)}ing", :gerund),

@@ -18,3 +18,4 @@ expect [third_person("fly"), past("stop"), gerund("lie")] == ["flies", "stopped"
 expect read_verb("yodelling").base == "yodel" and read_verb("quitting").base == "quit"
 expect read_verb("string").form == :plain and read_verb("red").form == :plain
 expect is_participle("quit") and is_participle("sworn") and not is_participle("race")
+expect gerund("forget") == "forgetting"
