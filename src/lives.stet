@@ -99,7 +99,9 @@ fn Life.add_job(edit self, edit rng: Rng) -> Thread {
   @add(doing([], "work as", nouns.with_article(job.name)), is_known: true)
   @add_habit(act([], job.clue), goes_on: true)
   Thread {
-    clue: questions.still(act([], job.clue)).after("They tell me you work too hard."),
+    clue: questions.still(act([], job.clue))
+      .after("They tell me you work too hard.")
+      .retorting("Somebody has to, I suppose.", "So you have people to do it for you."),
     sequel: questions.which([], :job).after(
       "I must introduce you properly, and the word has gone clean out of my head. I'll know it when I hear it."
     ),
@@ -112,7 +114,9 @@ fn Life.add_taste(edit self, edit rng: Rng) -> Thread {
   @add(either_way(act([], taste.phrase), is_so), is_known: true)
   @add_habit(clue, goes_on: rng.chance(0.5))
   Thread {
-    clue: questions.still(clue).after("I've heard such stories about you."),
+    clue: questions.still(clue)
+      .after("I've heard such stories about you.")
+      .retorting("At your age!", "A pity. It was my favorite thing about you."),
     sequel: questions.whether(act([], taste.phrase))
       .after("{taste.occasion} Your mother did tell me this, so let's see if I had it right."),
   }
@@ -131,9 +135,12 @@ fn Life.add_marriage(edit self, edit rng: Rng) -> Thread {
   }
 
   Thread {
-    clue: questions.stopped(clue).after("Weddings make me nosy."),
+    clue: questions.stopped(clue)
+      .after("Weddings make me nosy.")
+      .retorting("People do change, then.", "Your great-uncle was just the same."),
     sequel: questions.still(habit)
-      .after("This is another of Maud's, so it may be about somebody else entirely."),
+      .after("This is another of Maud's, so it may be about somebody else entirely.")
+      .retorting("So Maud was right. How tiresome.", "I expect the neighbors are relieved."),
   }
 }
 
@@ -144,8 +151,29 @@ fn Life.add_scandal(edit self, edit rng: Rng) -> Question {
     @add(either_way(questions.regretting(deed), rng.chance(0.5)), is_known: false)
   }
 
-  questions.regrets(deed).after("Now, I only have this from Cousin Maud, who muddles everyone.")
+  questions.regrets(deed)
+    .after("Now, I only have this from Cousin Maud, who muddles everyone.")
+    .retorting(
+      "So you did do it! I owe Maud five pounds.",
+      "Not even sorry! And I told Maud you'd never done it.",
+    )
 }
+
+// One for each question after the first.
+const scenery: List<Text> = [
+  "The doors lock themselves. A sign says that it's twelve miles to the hotel.",
+  "She offers you a mint from the bottom of her handbag.",
+  "The wipers squeak.",
+  "The town gives way to wet sheep. She lowers her voice.",
+  "Nine miles. You get stuck behind a tractor.",
+  "She rubs a hole in the mist on her window.",
+  "Six miles. The driver has turned the radio down to listen.",
+  "A level crossing. The train is a very long one.",
+  "Three miles. She gets out a seating plan and a small gold pencil.",
+  "Someone has tied balloons to a signpost.",
+  "One mile. She checks her hat in the driver's mirror.",
+  "Gravel crunches under the wheels.",
+]
 
 // The life, and her questions in the order that she'll ask them.
 pub fn draw(seed: Int) -> (Life, List<Question>) {
@@ -191,14 +219,22 @@ pub fn draw(seed: Int) -> (Life, List<Question>) {
     questions.which([], :home)
   }
 
-  agenda: List<Question> = [
-    questions.stopped(habit),
+  var agenda: List<Question> = [
+    questions.stopped(habit).retorting("That's a mercy.", "I was afraid of that."),
     job.clue,
-    questions.again(vice).after("Your mother sounded worn out on the telephone."),
-    questions.which([pet.name], :called).after("Nobody ever tells me the important things."),
+    questions.again(vice)
+      .after("Your mother sounded worn out on the telephone.")
+      .retorting("They get it from their owners.", "Biding its time, I expect."),
+    Question {
+      ..questions.which([pet.name], :called),
+      preamble: "Nobody ever tells me the important things.",
+      on_yes: "I was once engaged to someone of that name.",
+    },
     scandal,
     taste.clue,
-    questions.knows(name, home).after("You did move house very suddenly."),
+    questions.knows(name, home)
+      .after("You did move house very suddenly.")
+      .retorting("Then keep your door locked.", "I shan't breathe a word."),
     marriage.clue,
     Question {
       preamble: "But I'm doing all the talking.",
@@ -210,5 +246,6 @@ pub fn draw(seed: Int) -> (Life, List<Question>) {
     taste.sequel,
     recall.after("Oh, my memory. I had this not ten minutes ago."),
   ]
+  for at, scene in scenery { agenda[at + 1].scene = scene }
   (life, agenda)
 }

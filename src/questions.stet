@@ -17,6 +17,17 @@ pub data Question {
   words: Text,
   assumptions: List<Fact> = [],
   asks: Asks,
+  scene: Text = "",              // what happens in the car just before it
+  on_yes: Text = "Well, well.",  // what she says to yes, or to a name or a place
+  on_no: Text = "Well, well.",
+}
+
+pub fn Question.retorting(self, on_yes: Str, on_no: Str) -> Question {
+  Question { ..self, on_yes, on_no }
+}
+
+pub fn Question.retort(self, answer: Fact) -> Text {
+  if @asks is :whether(choice) and not answer.implies(choice.yes) { @on_no } else { @on_yes }
 }
 
 pub fn Question.after(self, preamble: Str) -> Question { Question { ..self, preamble } }

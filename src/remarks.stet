@@ -74,20 +74,13 @@ const delights: List<Text> = [
   "It explains a great deal.",
 ]
 
-const nods: List<Text> = [
-  "I thought as much.",
-  "Well, well.",
-  "There you are, then.",
-  "Fancy that.",
-]
-
 const sighs: List<Text> = ["You are a closed book.", "Suit yourself.", "So discreet."]
 
 // How a reply that she accepts has left her question.
 pub type Outcome =
   | challenged
-  | recognized  // It's the answer that she knew.
-  | answered
+  | recognized      // It's the answer that she knew.
+  | answered(Text)  // with her retort
   | invented(Fact)  // It says more than she asked.
   | taken_back
   | dodged
@@ -99,11 +92,11 @@ pub fn acceptance(outcome: Outcome, reading: Reading, turn: Int) -> Text {
 
   match outcome {
     :challenged => "No? Then Maud has muddled you with somebody. I shall speak to her."
-    :recognized => "Of course! That's just what I was told."
-    :answered => nods[turn % nods.size]
+    :recognized => "Of course! I knew that."
+    :answered(retort) => retort
     :invented(fact) => "{capitalized(describe(fact))}! {delights[turn % delights.size]}"
     :taken_back => "Then I misheard."
-    :dodged if reading.asks_back => "Oh, never mind my opinion."
+    :dodged if reading.asks_back => "I'm ninety-one, dear. I ask the questions."
     :dodged if reading.is_shrug => sighs[turn % sighs.size]
     :dodged => "Mm."
   }

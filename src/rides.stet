@@ -59,6 +59,7 @@ fn Ride.follow_up(self, invention: Fact) -> Question? {
 
   if invention.who != [] { return none }
   questions.has_heard(["mother"], invention)
+    .retorting("And she never told me!", "Then I shall enjoy telling her.")
 }
 
 fn Ride.plan_follow_up(edit self, invention: Fact) {
@@ -90,7 +91,8 @@ fn Ride.move_on(edit self, just_said: [Fact]) -> List<Line> {
     is_answered = next.asks is not :anything and just_said.any(fact => next.is_answered_by(fact))
     if @can_ask(next) and not is_answered {
       @question = next
-      return [:speech("{next.preamble} {next.words}".trim())]
+      asking = Line.speech("{next.preamble} {next.words}".trim())
+      return if next.scene == "" { [asking] } else { [:narration(next.scene), asking] }
     }
   }
 
@@ -166,7 +168,11 @@ fn Ride.outcome(self, question: Question, reading: Reading, earlier: [Fact]) -> 
   if invention is some(fact) { return :invented(fact) }
 
   answer = stated.first_where(fact => question.is_answered_by(fact)) else return :dodged
-  if (@life.known + earlier).any(each => each.implies(answer)) { :recognized } else { :answered }
+  if (@life.known + earlier).any(each => each.implies(answer)) {
+    :recognized
+  } else {
+    :answered(question.retort(answer))
+  }
 }
 
 // Takes a line that you typed, and returns what happens next.

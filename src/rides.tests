@@ -193,3 +193,10 @@ test "endless inventions don't make an endless ride" {
 
   expect ride.question is none
 }
+
+test "her retort follows what you meant, and the scenery moves on" {
+  (line, retort) =
+    each(("He gave it up", "That's a mercy."), ("He still does", "I was afraid of that."))
+  var ride = new_ride()
+  expect ride.say(line).contains("\"{retort}\" The doors lock themselves.")
+}
