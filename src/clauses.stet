@@ -185,8 +185,11 @@ fn Listener.hear_echo(edit self, who: Who, predicate: Predicate, mood: Mood) -> 
     return true
   }
 
-  asked = if predicate.is_past or predicate.is_perfect { choice.topic } else { choice.yes }
-  @hear_fact(Fact { ..asked, who, holds: true }, predicate, mood)
+  // After "Do you still?", "I haven't" means not lately, and doesn't challenge the past.
+  is_lately = predicate.is_perfect and not predicate.is_never and choice.topic == choice.yes
+  tensed = if is_lately { Predicate { ..predicate, is_perfect: false } } else { predicate }
+  asked = if tensed.is_past or tensed.is_perfect { choice.topic } else { choice.yes }
+  @hear_fact(Fact { ..asked, who, holds: true }, tensed, mood)
   true
 }
 
@@ -287,6 +290,10 @@ pub fn Listener.hear_predicate(
     predicate.complement[0] = Word(if is_countable { "a" } else { "any" })
     predicate.is_negated = true
     @last_clause = (who, predicate)
+  }
+
+  if predicate.verb == "have" and plain_text(predicate.complement) is "any idea" | "any clue" {
+    predicate = Predicate { ..predicate, verb: "know", complement: [] }
   }
 
   if predicate.is_negated and predicate.verb == "stand" { predicate.verb = "like" }

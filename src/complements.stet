@@ -41,15 +41,21 @@ fn leading_object(phrase: [Word]) -> [Word] {
 // "A dentist" in "I'm a dentist", with the trade's name alone as its object.
 fn working_as(who: Who, phrase: [Word]) -> Fact {
   title = leading_object(phrase)
-  trade = title.last_where(word => nouns.jobs.has(noun_key(word.text)))
+  trade = title.first_where(word => nouns.jobs.has(noun_key(word.text)))
   Fact {
     who,
     verb: "work as",
     object: if trade is some(word) { noun_key(word.text) } else { nouns.object_key(title) },
     wording: if text_at(phrase, 0) is "a" | "an" | "the" {
-      words.typed_text(phrase)
+      words.typed_text([Word(phrase[0].text)] + phrase[1..])
     } else {
-      nouns.with_article(words.typed_text(phrase))
+      nouns.with_article(
+        if trade is some(word) and phrase.size == 1 {
+          noun_key(word.text)
+        } else {
+          plain_text(phrase)
+        }
+      )
     },
   }
 }

@@ -33,6 +33,7 @@ pub table family_of(noun: Str) -> Str {
   "son" or "daughter"   => "child"
   "dog" or "cat" or "parrot" or "tortoise" or "ferret" or "goat" => "pet"
   "rabbit" or "hamster" or "goldfish" or "snake" or "llama" => "pet"
+  "horse" or "pony" or "donkey" or "pig" or "iguana" or "lizard" => "pet"
   else                  => noun
 }
 

@@ -1,5 +1,5 @@
 // Stock phrases, which mean what they mean without any grammar.
-import ./words { Word, plain_text }
+import ./words { Word, plain_text, text_at }
 
 pub type Idiom =
   | yes
@@ -63,7 +63,7 @@ const idioms: List<(Idiom, List<Text>)> = [
       not sure, i am not sure, i forget, i forgot, i have forgotten, i can not remember,
       i do not remember, pass, hard to say, i can not say, i would rather not say, no comment,
       sort of, kind of, it depends, nothing, not much, nothing much, you tell me, i do not care,
-      nobody knows, no one knows, it is complicated, it is a long story
+      good question, guess, have a guess, let me think, nobody knows, no one knows, it is complicated, it is a long story
       """),
   ),
   (
@@ -114,5 +114,12 @@ pub const hedges = phrase_list("""
 pub fn after_any(starts: [Text], phrase: [Word]) -> [Word]? {
   text = plain_text(phrase.first_items(4)) + " "
   start = try starts.first_where(each => text.starts_with("{each} "))
-  phrase[start.words().count()..]
+  rest = phrase[start.words().count()..]
+
+  // "I'm afraid of spoons" and "I believe in ghosts" are clauses in their own right.
+  if start.starts_with("i ") and text_at(rest, 0) is "of" | "in" | "at" | "for" | "about" {
+    return none
+  }
+
+  rest
 }

@@ -15,7 +15,10 @@ table standard_word(word: Str) -> Str {
   "neighbour"                          => "neighbor"
   "teeth"                              => "tooth"
   "people"                             => "person"
-  "veterinarian"                       => "vet"
+  "dentistry" or "dental"              => "dentist"
+  "plumbing"                           => "plumber"
+  "floristry"                          => "florist"
+  "veterinary" or "veterinarian"       => "vet"
   "aviator"                            => "pilot"
   else                                 => word
 }

@@ -20,7 +20,7 @@ const hedges = word_set("almost nearly probably maybe perhaps possibly hopefully
 const plain_adverbs = word_set("""
   absolutely actually already also always both certainly completely currently definitely even ever
   finally hardly honestly just now often only quite rarely rather really recently secretly simply
-  sometimes sure then totally usually very
+  sometimes sure then totally usually very deeply happily mostly regularly truly
   """)
 
 // These can end a clause without adding to it.
@@ -154,6 +154,14 @@ pub fn read_predicate(all_words: [Word]) -> Predicate {
       if is_no_longer {
         found = Predicate { ..found, is_negated: true, assumes_past: true }
         at += 2
+      }
+
+      // In "I haven't for years", the verb is left unsaid, and the rest only says when.
+      if base != "be"
+          and text_at(clause, at) is "for" | "since" | "in" | "on" | "at" | "every" | "when"
+          and found.helper == ""
+          and word != "'s" {
+        return Predicate { ..found, helper: base, is_past: word is "did" | "had" }
       }
 
       if found.read_helper(word, base, text_at(clause, at)) is some(main) { found.verb = main }

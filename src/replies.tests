@@ -94,5 +94,17 @@ test "lines that went wrong in play" {
   expect stated("No he didn't") == "your brother races"
   expect stated("Years ago") == "your brother doesn't race"
   expect read_reply("Thankfully, yes, ever since the accident", racing, []).unheard == []
+  tango = questions.still(nouns.doing([], "dance"))
+  expect stated(each("I haven't for years", "I haven't"), tango) == "you don't dance"
+  expect stated("He does on Sundays") == "your brother races"
+  expect stated("I'm afraid of spoons") == "you are afraid of spoons"
+  expect stated("I'm happily married") == "you have a spouse"
+  for line in ["Dentistry", "A dentist?"] {
+    expect stated(line, questions.which([], :job)) == "you work as a dentist"
+  }
+
+  expect read_reply("Good question", questions.which([], :job), []).is_shrug
+  expect stated("He has no idea", questions.knows(theo, nouns.doing([], "smoke")))
+    == "your brother doesn't know that you smoke"
   expect assumed("I keep pigeons in my attic") == ""
 }
