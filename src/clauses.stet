@@ -319,7 +319,13 @@ fn Listener.hear_introduction(edit self, phrase: [Word], mood: Mood) -> Bool {
   if text_at(rest, 0) != "my" or not nouns.is_being(noun) { return false }
 
   _ = @hear_possessives(rest)
-  @hear_fact(nouns.named(mention.who, [name]), Predicate { is_negated }, mood)
+  fact = if nouns.one_of_many(noun, name) is some(which) {
+    nouns.having(mention.who[..mention.who.size - 1], which)
+  } else {
+    nouns.named(mention.who, [name])
+  }
+
+  @hear_fact(fact, Predicate { is_negated }, mood)
   true
 }
 

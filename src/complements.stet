@@ -123,6 +123,7 @@ fn owning(who: Who, phrase: [Word]) -> List<Fact> {
   (owned, size) = mentions.read_noun(who, phrase[start..]) else return [plain]
   rest = phrase[start + size..]
   if text_at(rest, 0) is "called" | "named" and rest.size > 1 {
+    if nouns.one_of_many(owned.object, rest[1]) is some(which) { return [having(who, which)] }
     return [owned, nouns.named(who + [owned.object], rest[1..])]
   }
 

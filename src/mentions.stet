@@ -123,7 +123,13 @@ pub fn Cast.read_mention(self, phrase: [Word], subject: Who? = none) -> Mention?
       and is_owner
       and phrase.get(mention.size) is some(word)
       and @is_name(word) {
-    mention.assumed.push(nouns.named(mention.who, [word]))
+    if nouns.one_of_many(noun, word) is some(which) {
+      mention.who[mention.who.size - 1] = which
+      mention.assumed = questions.existence(mention.who)
+    } else {
+      mention.assumed.push(nouns.named(mention.who, [word]))
+    }
+
     mention.size += 1
   }
 

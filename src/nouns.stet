@@ -36,6 +36,15 @@ pub fn is_person(noun: Str) -> Bool { men.has(noun) or women.has(noun) or other_
 
 pub fn is_being(noun: Str) -> Bool { is_person(noun) or family_of(noun) == "pet" }
 
+// People have several of these, so a name says which one is meant, as in "friend Bob".
+pub fn one_of_many(noun: Str, name: Word) -> Text? {
+  if noun is not "friend" | "neighbor" | "cousin" | "uncle" | "aunt" | "nephew" | "niece" {
+    return none
+  }
+
+  "{noun} {words.capitalized(name.text)}"
+}
+
 // Whether you have this person for good, so that even "my brother crashed" says that you have one.
 pub fn is_for_life(noun: Str) -> Bool {
   is_person(noun) and family_of(noun) != "spouse" and noun is not "boyfriend" | "girlfriend"

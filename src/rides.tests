@@ -200,3 +200,13 @@ test "her retort follows what you meant, and the scenery moves on" {
   var ride = new_ride()
   expect ride.say(line).contains("\"{retort}\" The doors lock themselves.")
 }
+
+test "two friends aren't one friend with two names" {
+  var ride = new_ride()
+  _ = ride.say(each("I have a friend called Bob.", "Bob is my friend.") + " My friend Bob smokes.")
+  _ = ride.say("I have a friend called Sue. My friend Sue doesn't smoke.")
+  expect ride.slips == []
+  expect ["your friend Bob smokes", "your friend Sue doesn't smoke"].all(
+    fact => ride.story().has(fact)
+  )
+}
