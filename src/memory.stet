@@ -107,6 +107,15 @@ pub fn Memory.hear(edit self, assumptions: [Fact], reply: Speech) -> Reaction {
     is_challenged(each, assumptions, reply.facts()) or @story.has(each)
   }
 
+  // These two pin down `is_challenged`: only a conflict is a challenge, and a direct one always is.
+  claim if agree(reply.facts(), assumptions) {
+    every each in assumptions { @story.has(each) }
+  }
+
+  claim every each in assumptions {
+    if not agree(reply.facts(), [each]) { (old @story).has(each) or not @story.has(each) }
+  }
+
   // You're never held to an assumption that you challenged, or to a reply that she didn't accept.
   claim every fact in @story {
     (old @story).has(fact)
