@@ -18,3 +18,22 @@
 5. What she knows is true of the real person, and the clues come before the questions that test them.
 6. A line that the game can't read costs me nothing.
 7. At the destination I see all of the real life, beside all of the one that I made up.
+
+## Other rules
+- A reply is accepted whole or not at all. Her question's unchallenged assumptions are accepted even
+  if she objects to the reply.
+- Challenging someone's existence also drops whatever the question assumed about them.
+- If a reply doesn't answer her, she asks once more, and then moves on. Small talk leaves the question
+  open to a challenge until then. A shrug such as "I don't know" moves her on at once, and accepts it.
+- A queried reply stands unless your next line denies the news or shrugs.
+- If only part of a line makes sense, that part counts, and the game says which part was lost.
+- Words beat a bare yes or no, so "No, he stopped" means that he stopped.
+- Questions, "if" and "maybe" state nothing, but what they take for granted counts.
+- Everyone has one name, one home town and one job at a time. "My dog" is always the same dog, so a
+  second one is "my other dog". Friends, neighbors, cousins, aunts, uncles, nieces and nephews are told
+  apart by name.
+- She skips a question whose assumptions you've ruled out, or that your last reply answered.
+- She follows up at most three inventions, and ends by asking for a name that you made up, if any.
+- The ending: with three objections she has seen through you. Otherwise, with four questions dodged
+  she has learned nothing, with any objection she suspected you, and with none she prefers you to the
+  real one. `quit`, or the end of the input, skips to the destination.
