@@ -210,3 +210,32 @@ test "two friends aren't one friend with two names" {
     fact => ride.story().has(fact)
   )
 }
+
+fn after_shrugs(count: Int, seed: Int = 0) -> Ride {
+  var ride = start(seed).0
+  for _ in 0..count { _ = ride.say("maybe") }
+  ride
+}
+
+test "calling the gossip a lie is no confession" {
+  var ride = after_shrugs(4)
+  expect ride.asked() == "Do you regret stealing a swan?"
+  expect ride.say(each("That's a lie", "That's not true", "I did no such thing", "Maud is wrong"))
+    .starts_with("[Taken as said: you never stole a swan.] \"No? Then Maud has muddled you")
+  expect ride.slips == [] and not ride.story().has("you once stole a swan")
+  expect ride.asked() == "Do you still wear armbands?"
+}
+
+test "gossip in two parts stays open until you name the part that's wrong" {
+  var ride = after_shrugs(10)
+  expect ride.asked() == "Does your husband still write limericks?"
+  for _ in 0..3 { expect ride.say("Maud is wrong").contains("Name the part") }
+  expect ride == after_shrugs(10)
+  expect ride.say(each("What husband?", "My husband never did")).contains("Maud has muddled you")
+}
+
+test "she objects if you call what she knows a lie" {
+  var ride = new_ride()
+  expect ride.say("That's a lie").contains("But your brother once raced! I know that for a fact.")
+  expect ride.story() == ["you have a brother"] and ride.slips.size == 1
+}
