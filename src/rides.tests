@@ -239,3 +239,75 @@ test "she objects if you call what she knows a lie" {
   expect ride.say("That's a lie").contains("But your brother once raced! I know that for a fact.")
   expect ride.story() == ["you have a brother"] and ride.slips.size == 1
 }
+
+// The ride as it stands at each of her questions, if you shrug at those before it.
+fn stops(seed: Int) -> List<(Ride, Question)> {
+  var ride = start(seed).0, found = List<(Ride, Question)>()
+  while copy ride.question is some(question) {
+    found.push((ride, question))
+    _ = ride.reply("maybe")
+  }
+
+  found
+}
+
+fn Ride.after(self, line: Str) -> Ride {
+  var ride = copy self
+  _ = ride.reply(line)
+  ride
+}
+
+// Whether two lines leave the ride in the same state, apart from the words that she can quote.
+fn Ride.takes_alike(self, line: Str, other: Str) -> Bool {
+  Ride { ..@after(line), exchanges: [] } == Ride { ..@after(other), exchanges: [] }
+}
+
+const lie_callings: List<Text> = [
+  "That's a lie",
+  "That's not true",
+  "I did no such thing",
+  "No, that isn't true!",
+  "Not true",
+  "it's a lie",
+  "Well, that's just not true, auntie",
+  "That's a complete lie",
+  "That's wrong",
+]
+
+const maud_blamings: List<Text> = [
+  "Maud is wrong",
+  "maud's lying",
+  "Cousin Maud is mistaken",
+  "No, Maud lied",
+  "She's wrong",
+  "I think Maud must be mistaken",
+  "Maud was quite wrong about that",
+]
+
+test "at every question, calling it a lie never accepts the past that it assumes" {
+  for (ride, question) in stops(each(0..8)) {
+    has_past = question.assumptions.any(fact => fact.time == :before)
+    names_maud = question.preamble.contains("Maud")
+    for line in if names_maud { lie_callings + maud_blamings } else { lie_callings } {
+      if question.preamble.contains("another of Maud's") {
+        expect ride.after(line) == ride
+      } else {
+        expect ride.takes_alike(line, if has_past { "That never happened" } else { "No" })
+      }
+    }
+  }
+}
+
+test "blaming Maud is small talk where she wasn't named" {
+  for (ride, question) in stops(0) {
+    if question.preamble.contains("Maud") { continue }
+    for fault in ["wrong", "lying", "mistaken"] {
+      expect ride.takes_alike("Maud is {fault}", "The road is wet")
+    }
+  }
+}
+
+test "calling a queried reply a lie takes it back" {
+  ride = after_shrugs(each(0, 4, 10)).after(each("No, my llama is worse", "No, I still smoke"))
+  expect ride.held is not none and lie_callings.all(line => ride.takes_alike(line, "No"))
+}
