@@ -7,11 +7,13 @@
   granted ("my llama spits"), and accepts news that it states ("I have a llama").
 - **Does letting an assumption pass count as "your earlier words"?** Yes, since the spec says that
   even a denial accepts it.
+- **Is "That's a lie" as vague as "Maud is wrong"?** Yes. Against gossip in two parts, it, "That's not
+  true" and "I did no such thing" all get the request to name the part.
 - **Can you be thrown out?** No. Every ride reaches the destination, and objections change the ending.
 
 ## Rules that must always hold
 1. Saying no to her question still commits me to what it takes for granted, unless I challenge
-   that part.
+   that part. A direct challenge never commits me to it.
 2. She objects only when I contradict what she knows or what I've said, and then she always does.
 3. Once she has accepted something, it stays true for the rest of the ride.
 4. The story that she has accepted never contradicts itself, or what she knows.
@@ -23,6 +25,10 @@
 - A reply is accepted whole or not at all. Her question's unchallenged assumptions are accepted even
   if she objects to the reply.
 - Challenging someone's existence also drops whatever the question assumed about them.
+- "That's a lie" is a plain no where her question assumes no past, so it takes back a queried reply.
+  It gives way to words that name the false part, or that grant the past ("That's not true, he
+  stopped"). "Nonsense" is always a plain no.
+- Where a question names Maud, "She's wrong" is about Maud. Elsewhere, blaming her is small talk.
 - If a reply doesn't answer her, she asks once more, and then moves on. Small talk leaves the question
   open to a challenge until then. A shrug such as "I don't know" moves her on at once, and accepts it.
 - A queried reply stands unless your next line denies the news or shrugs.

@@ -105,7 +105,8 @@ pub fn Listener.hear_possessives(
 // What a verb and its complement would state in the present tense, with no "not".
 fn Listener.activity(self, who: Who, verb: Str, complement: [Word]) -> List<Fact> {
   // "I still play" and "I regret it" leave her question to say what.
-  if plain_text(complement) is "" | "it" | "that" | "them" and @yes_or_no() is some(choice) {
+  if plain_text(complement) is "" | "it" | "that" | "them" | "any such thing"
+      and @yes_or_no() is some(choice) {
     for asked in [choice.topic, choice.yes] {
       if verb == asked.verb or verb == "do" { return [Fact { ..asked, who, holds: true }] }
     }

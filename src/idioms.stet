@@ -1,5 +1,5 @@
 // Stock phrases, which mean what they mean without any grammar.
-import ./words { Word, plain_text, text_at }
+import ./words { Word, plain_text, text_at, word_set }
 
 pub type Idiom =
   | yes
@@ -7,6 +7,7 @@ pub type Idiom =
   | goes_on         // "all the time", whichever way round she asked
   | has_ended       // "not anymore"
   | never_happened  // a challenge to what she asked about
+  | untrue          // "that's a lie", which doesn't say what is
   | shrug
   | confession
   | chatter
@@ -29,7 +30,7 @@ const idioms: List<(Idiom, List<Text>)> = [
     phrase_list("""
       no, n, nope, nah, never, not yet, not really, not at all, not a bit, not quite, no way, hardly,
       of course not, certainly not, absolutely not, definitely not, i do not think so, afraid not,
-      i am afraid not, sadly not, that is not true, that is wrong, that is a lie, not true, nonsense,
+      i am afraid not, sadly not, nonsense,
       it is not, it has not, it does not, kidding, just kidding, only joking, just joking,
       i am joking, i was joking, i am kidding, i was kidding, i take it back, i take that back,
       i misspoke, i lied, never mind, forget it
@@ -54,6 +55,13 @@ const idioms: List<(Idiom, List<Text>)> = [
     phrase_list("""
       that never happened, it never happened, never happened, that did not happen, that was not me,
       it was not me
+      """),
+  ),
+  (
+    :untrue,
+    phrase_list("""
+      that is a lie, it is a lie, what a lie, that is not true, it is not true, not true,
+      that is untrue, that is false, that is wrong, i did no such thing
       """),
   ),
   (
@@ -84,15 +92,42 @@ const idioms: List<(Idiom, List<Text>)> = [
   ),
 ]
 
+fn spelled_out(phrase: [Word]) -> Text { plain_text(phrase).replace("'s", "is") }
+
+const emphasis = word_set("""
+  absolutely again all auntie complete completely dear just quite simply total totally utter
+  """)
+
+// "That's just not true about the swan" comes to "that is not true".
+fn bare_accusation(phrase: [Word]) -> Text {
+  end = phrase.find_where(word => word.text is "about" | "at") else phrase.size
+  spelled_out(phrase[..end].filter(word => not emphasis.has(word.text)))
+}
+
+fn listed_idiom(text: Str) -> Idiom? {
+  (try idioms.first_where(((_, phrases)) => phrases.has(text))).0
+}
+
 pub fn idiom_of(phrase: [Word]) -> Idiom? {
-  text = plain_text(phrase).replace("'s", "is")
+  text = spelled_out(phrase)
 
   // "Only on Sundays" and "every single week" say how often, so they say that it goes on.
   if ["only on ", "only at ", "only when ", "every "].any(start => text.starts_with(start)) {
     return :goes_on
   }
 
-  (try idioms.first_where(((_, phrases)) => phrases.has(text))).0
+  if listed_idiom(bare_accusation(phrase)) == :untrue { :untrue } else { listed_idiom(text) }
+}
+
+const faults = phrase_list("""
+  is wrong, was wrong, must be wrong, got it wrong, has got it wrong, is mistaken, was mistaken,
+  must be mistaken, is lying, was lying, must be lying, lied, lies, is a liar, made it up, made that up
+  """)
+
+// Whether the phrase says that the one who goes by this word is wrong, lying or mistaken.
+pub fn blames(phrase: [Word], name: Str) -> Bool {
+  bare_accusation(phrase).trim_prefix("cousin ").strip_prefix("{name} ") is some(fault)
+    and faults.has(fault)
 }
 
 // These lead into a clause, and leave it as it is.

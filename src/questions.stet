@@ -1,5 +1,5 @@
 // The shapes of her questions, and what each shape takes for granted.
-import ./facts { Attribute, Fact, Who }
+import ./facts { Attribute, Fact, Who, conflicts }
 import ./nouns
 import ./verbs
 import ./wording
@@ -31,6 +31,12 @@ pub fn Question.retort(self, answer: Fact) -> Text {
 }
 
 pub fn Question.after(self, preamble: Str) -> Question { Question { ..self, preamble } }
+
+pub fn Question.names_maud(self) -> Bool { @preamble.contains("Maud") }
+
+pub fn Question.is_challenged_by(self, fact: Fact) -> Bool {
+  @assumptions.any(each => conflicts(fact, each))
+}
 
 // Whom "he" or "she" means at the start of a reply.
 pub fn Question.subject(self) -> Who {

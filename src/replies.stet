@@ -15,6 +15,7 @@ pub data Reading {
   speech: Speech = Speech {},
   is_understood: Bool = false,  // whether any of it made sense
   is_challenge: Bool = false,   // whether it goes against something that she took for granted
+  is_vague: Bool = false,       // whether it disputes gossip without saying which part
   is_shrug: Bool = false,
   is_confession: Bool = false,
   asks_back: Bool = false,
@@ -26,6 +27,7 @@ type Reader {
   reading: Reading = Reading {},
   short_answer: Fact? = none,  // what the first "yes" or "no" came to
   has_value: Bool = false,     // whether there's been a bare answer, such as "Theo"
+  disputed: Fact? = none,      // the past that she took for granted, if it's been called a lie
 }
 
 fn starts_subject(word: Str) -> Bool {
@@ -58,15 +60,19 @@ fn Reader.deny_ever(edit self, fact: Fact) {
 fn Reader.hear_idiom(edit self, idiom: Idiom) {
   @reading.is_understood = true
   if idiom == :confession { @reading.is_confession = true }
-  if idiom == :shrug or (idiom == :no and @listener.question.asks is :anything) {
+  if idiom == :shrug or (idiom is :no | :untrue and @listener.question.asks is :anything) {
     @reading.is_shrug = true
+  }
+
+  if idiom == :untrue {
+    @disputed = @listener.question.assumptions.first_where(fact => fact.time == :before)
   }
 
   choice = @listener.yes_or_no() else return
   ongoing = Fact { ..choice.yes, holds: true }
   answer = match idiom {
     :yes => choice.yes
-    :no => choice.yes.opposite()
+    :no | :untrue => choice.yes.opposite()
     :goes_on => ongoing
     :has_ended => ongoing.opposite()
     :never_happened => return @deny_ever(choice.topic)
@@ -90,6 +96,17 @@ fn Reader.hear_challenge(edit self, piece: [Word]) -> Bool {
 
   if target.verb == "be called" { @listener.state(target.opposite()) } else { @deny_ever(target) }
   true
+}
+
+// "She" is Maud too, unless you've spoken of somebody since.
+fn Reader.blames_maud(self, piece: [Word]) -> Bool {
+  is_last_named = @listener.cast.recent.size == 1
+  @listener.question.names_maud()
+    and (idioms.blames(piece, "maud") or (is_last_named and idioms.blames(piece, "she")))
+}
+
+fn Reader.idiom_of(self, piece: [Word]) -> Idiom? {
+  if @blames_maud(piece) { :untrue } else { idioms.idiom_of(piece) }
 }
 
 // Reads a bare answer to "what?" or "where?".
@@ -182,7 +199,7 @@ fn Reader.hear_piece(edit self, piece: Piece, is_question: Bool, edit mood: Mood
   loop {
     if rest.is_empty() { return @hear_idiom(:chatter) }
     if rest is [word] and word.text is "what" | "pardon" | "eh" | "huh" { return }
-    if rest.size <= 8 and idioms.idiom_of(rest) is some(idiom) {
+    if rest.size <= 8 and @idiom_of(rest) is some(idiom) {
       return @hear_idiom(if mood == :hedging { :shrug } else { idiom })
     }
 
@@ -225,6 +242,14 @@ fn is_undecided(phrase: [Word]) -> Bool {
   }
 }
 
+// Whether the rest of the line shows what "that's a lie" meant, by naming the false part, or by
+// granting the past as "he stopped" does.
+fn Reader.explains_dispute(self, past: Fact) -> Bool {
+  @listener.speech().facts().any(fact => {
+    @listener.question.is_challenged_by(fact) or fact.at(:before).implies(past)
+  })
+}
+
 // `beliefs` says whom a name belongs to, and what needs no introduction.
 pub fn read_reply(line: Str, question: Question, beliefs: [Fact]) -> Reading {
   var reader = Reader { listener: Listener(question, beliefs) }, mood = Mood.stating
@@ -237,9 +262,14 @@ pub fn read_reply(line: Str, question: Question, beliefs: [Fact]) -> Reading {
     if phrase.ends_sentence { mood = :stating }
   }
 
+  if copy reader.disputed is some(past) and not reader.explains_dispute(past) {
+    if question.names_maud() and question.assumptions.size > 1 { return Reading { is_vague: true } }
+    reader.deny_ever(past)
+  }
+
   var speech = reader.listener.speech()
   said = speech.facts()
-  is_challenge = question.assumptions.any(each => said.any(fact => conflicts(fact, each)))
+  is_challenge = said.any(fact => question.is_challenged_by(fact))
 
   // The "no" of "no, he never raced" belongs to the challenge, and that of "no, he stopped" is
   // explained by what follows it.

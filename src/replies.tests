@@ -16,7 +16,7 @@ test "a denial is an answer, and no challenge" {
     "No",
     "nope.",
     "Well, no, not yet",
-    "That's not true!",
+    "That's not true, he still races",
     "All the time",
     "still racing",
     "He stopped, but he's started again",
@@ -37,11 +37,16 @@ test "a challenge takes the place of an answer" {
     ("No, I don't have a brother", "you don't have a brother"),
     ("no i'm an only child", "you don't have a sibling"),
     ("No, he never raced", "your brother never raced; your brother doesn't race"),
+    ("That's not true!", "your brother never raced; your brother doesn't race"),
+    ("That's a lie, I have no brother", "you don't have a brother"),
+    ("He did no such thing", "your brother never raced"),
     ("What racing?", "your brother never raced; your brother doesn't race"),
     ("That never happened", "your brother never raced; your brother doesn't race"),
   )
   expect stated(line) == denied and read_reply(line, racing, []).is_challenge
 }
+
+expect stated("That's not true, he stopped") == "your brother doesn't race"
 
 expect stated("Who's Theo?", questions.knows(theo, nouns.doing([], "smoke")))
   == "your brother isn't called Theo"

@@ -180,6 +180,16 @@ pub fn Ride.reply(edit self, line: Str) -> List<Line> {
   (some(question), some(prompt)) = (@question, @prompt()) else panic("the ride is over")
   pending = @held.map(held => held.reading.speech.facts()) else []
   var reading = read_reply(line, prompt, @memory.known + @memory.story + pending)
+  if reading.is_vague {
+    spouse = question.subject().join("'s ")
+    return [
+      :note(
+        "Maud's story has two parts. Name the part that's wrong: 'What {spouse}?' or 'My {spouse} never did'."
+      ),
+      :speech("Wrong about what, dear? {question.words}"),
+    ]
+  }
+
   if not reading.is_understood {
     return [
       :note("She didn't catch that. Try a short, plain sentence, or type help."),
