@@ -311,3 +311,40 @@ test "calling a queried reply a lie takes it back" {
   ride = after_shrugs(each(0, 4, 10)).after(each("No, my llama is worse", "No, I still smoke"))
   expect ride.held is not none and lie_callings.all(line => ride.takes_alike(line, "No"))
 }
+
+fn Ride.gain_from(self, line: Str) -> List<Fact> {
+  copy @after(line).memory.story[@memory.story.size..]
+}
+
+test "a name, a town or a job is picked out of a short answer" {
+  (seed, count, line, answer) = each(
+    (0, 12, "Still in Pellwick", "you live in Pellwick"),
+    (0, 12, "Still Pellwick", "you live in Pellwick"),
+    (0, 12, "Good old Pellwick", "you live in Pellwick"),
+    (6, 12, "Little Conrad", "your brother is called Conrad"),
+    (0, 3, "Just Bob", "your ferret is called Bob"),
+    (0, 9, "Still a dentist", "you work as a dentist"),
+  )
+  var ride = after_shrugs(count, seed)
+  expect ride.say(line).starts_with("[Taken as said: {answer}.]") and ride.slips == []
+}
+
+test "she objects to a different town or name" {
+  (seed, line, objection) = each(
+    (0, "Oslo", "You live in Oslo? But"),
+    (0, "Still in Oslo", "You live in Oslo? But"),
+    (6, "Theo", "Your brother is called Theo? But"),
+  )
+  var ride = after_shrugs(12, seed)
+  expect ride.say(line).contains(objection) and ride.slips.size == 1
+}
+
+test "an evasion isn't a town or a job" {
+  (count, line) = each((12, "Same as before"), (12, "Somewhere nice"), (9, "Same as always"))
+  ride = after_shrugs(count)
+  expect ride.gain_from(line) == [] and ride.after(line).slips == []
+}
+
+test "having no clue is a shrug" {
+  expect after_shrugs(12, each(0, 6)).takes_alike(each("No clue", "Can't remember"), "I don't know")
+}
