@@ -113,3 +113,25 @@ test "lines that went wrong in play" {
     == "your brother doesn't know that you smoke"
   expect assumed("I keep pigeons in my attic") == ""
 }
+
+test "no, not, still, just, same and somewhere are never part of a name, a town or a job" {
+  barred = ["no", "not", "still", "just", "Same", "somewhere"]
+  others = ["", "Bob", "a baker", "in", "the"]
+  (attribute, lead) = each(
+    (facts.Attribute.called, "I'm called"),
+    (facts.Attribute.called, "I have a dog called"),
+    (facts.Attribute.home, "I live in"),
+    (facts.Attribute.job, "I work as"),
+  )
+  start = each("", "I'm", lead)
+  for word in barred {
+    for before in others {
+      for after in others {
+        said = read_reply("{start} {before} {word} {after}", questions.which([], attribute), [])
+        for fact in said.speech.facts().filter(fact => facts.is_attribute(fact.verb)) {
+          expect not fact.wording.lower_ascii().words().has(word.lower_ascii())
+        }
+      }
+    }
+  }
+}

@@ -348,3 +348,84 @@ test "an evasion isn't a town or a job" {
 test "having no clue is a shrug" {
   expect after_shrugs(12, each(0, 6)).takes_alike(each("No clue", "Can't remember"), "I don't know")
 }
+
+// Each point in a ride at which she asks for a name, a town or a job that she already has, with
+// that answer. The llama's name is one that she has only from you.
+fn quizzes(seed: Int) -> List<(Ride, Fact)> {
+  name = ["Gerald", "Mr Bites", "Mary Jane"][seed % 3]
+  var ride = start(seed).0.after("No. I have a llama called {name}."), found = List<(Ride, Fact)>()
+  while copy ride.question is some(question) {
+    if question.asks is :which(_, _)
+        and (ride.life.known + ride.memory.story).first_where(fact => question.is_answered_by(fact))
+          is some(answer) {
+      found.push((ride, answer))
+    }
+
+    _ = ride.reply("maybe")
+  }
+
+  expect found.size == 3
+  found
+}
+
+// The answer goes in place of the _.
+const paddings: List<Text> = [
+  "_",
+  "Still _",
+  "Just _",
+  "Good old _",
+  "Same old _",
+  "It's still _",
+  "No, _",
+  "Easy, _",
+  "_ same as ever",
+  "_, as always",
+  "Still just good old _",
+  "_, not Blorp",
+  "Not Blorp but _",
+]
+
+test "however it's padded, she takes the answer that she has, and objects to another" {
+  for (ride, answer) in quizzes(each(0..8)) {
+    sentence = "{wording.describe(Fact { ..answer, wording: "" })} good old _"
+      .replace("your ", "my ")
+      .replace("you ", "I ")
+    for padding in paddings + [sentence] {
+      right = padding.replace("_", answer.wording)
+      expect ride.after(right).slips == [] and ride.gain_from(right).last() == answer
+      expect ride.after(padding.replace("_", "Quux")).slips.size == 1
+    }
+  }
+}
+
+test "a denied answer or an evasion is no answer, and draws no objection" {
+  lines: List<Text> = [
+    "Not _",
+    "No longer _",
+    "_ no longer",
+    "Anything but _",
+    "Nowhere near _",
+    "Maybe _",
+    "Same",
+    "The same",
+    "Much the same",
+    "Still the same as it was",
+    "Same old thing",
+    "Somewhere",
+    "Just somewhere nice to live",
+    "Nowhere special",
+    "The usual",
+    "No name",
+    "No one",
+    "Just",
+    "No clue",
+    "Can't quite remember",
+    "Absolutely no idea",
+  ]
+  for (ride, answer) in quizzes(each(0..8)) {
+    for line in lines.map(each => each.replace("_", answer.wording)) {
+      expect (line, ride.after(line).slips) == (line, [])
+      expect ride.gain_from(line).filter(fact => fact.verb != "have") == []
+    }
+  }
+}
