@@ -20,6 +20,8 @@
 5. What she knows is true of the real person, and the clues come before the questions that test them.
 6. A line that the game can't read costs me nothing.
 7. At the destination I see all of the real life, beside all of the one that I made up.
+8. She never objects to a short answer that gives the name, town or job that she already has, and
+   still objects to a different one.
 
 ## Other rules
 - A reply is accepted whole or not at all. Her question's unchallenged assumptions are accepted even
@@ -38,6 +40,12 @@
 - Everyone has one name, one home town and one job at a time. "My dog" is always the same dog, so a
   second one is "my other dog". Friends, neighbors, cousins, aunts, uncles, nieces and nephews are told
   apart by name.
+- No, not, still, just, same and somewhere are never part of a name, a town or a job, even in a whole
+  sentence. An evasion such as "Somewhere nice" is small talk.
+- The name, town or job that she has beats any other bare word in the line ("Easy, Pellwick"). It
+  doesn't count if it's denied, past or hedged, or in a sentence about something else ("I hate
+  Pellwick").
+- "No clue" and "Can't remember" are shrugs at every question.
 - She skips a question whose assumptions you've ruled out, or that your last reply answered.
 - She follows up at most three inventions, and ends by asking for a name that you made up, if any.
 - The ending: with three objections she has seen through you. Otherwise, with four questions dodged

@@ -1,4 +1,5 @@
 // Reads a clause, and sorts what it says from what it takes for granted.
+import ./answers
 import ./complements
 import ./facts { Fact, Who, conflicts }
 import ./memory { Speech }
@@ -19,6 +20,7 @@ pub type Mood =
 pub type Listener {
   pub readonly question: Question,
   pub readonly cast: Cast,
+  pub readonly expected: Fact? = none,  // the name, town or job that she asks for, if she has it
   assumed: List<Fact> = [],
   had: List<Fact> = [],  // possessions that were spoken of in the past tense
   stated: List<Fact> = [],
@@ -28,7 +30,13 @@ pub type Listener {
 
 pub fn Listener.new(question: Question, beliefs: [Fact]) -> Listener {
   cast = Cast { beliefs: beliefs + question.assumptions, recent: [question.subject()] }
-  Listener { question, cast }
+  var listener = Listener { question, cast }
+  if question.asks is :which(_, _)
+      and beliefs.first_where(fact => question.is_answered_by(fact)) is some(known) {
+    listener.expected = known
+  }
+
+  listener
 }
 
 pub fn Listener.speech(self) -> Speech {
@@ -144,6 +152,15 @@ fn Listener.activity(self, who: Who, verb: Str, complement: [Word]) -> List<Fact
   }
 
   complements.meaning(@cast, who, verb, complement)
+}
+
+// "I live in good old Pellwick" and "he's little Conrad" come to the answer that she expects.
+fn Listener.recognized(self, fact: Fact) -> Fact {
+  known = @expected else return fact
+  is_loosely_put = (known.verb == "be called" and fact.verb == "be" and fact.object != "")
+    or (known.verb == "live in" and fact.verb == "live")
+  is_answer = @question.is_answered_by(fact) or (is_loosely_put and fact.who == known.who)
+  if is_answer and answers.gives(words.split_words(fact.wording), known) { known } else { fact }
 }
 
 // "Still", "again" and "stopped" all suppose that it was so before.
@@ -305,7 +322,7 @@ pub fn Listener.hear_predicate(
   is_narrowed =
     predicate.verb == "have" and predicate.complement.any(word => nouns.ornaments.has(word.text))
   if predicate.is_negated and (found.size > 1 or is_narrowed) { return true }
-  for fact in found { @hear_fact(fact, predicate, mood) }
+  for fact in found { @hear_fact(@recognized(fact), predicate, mood) }
   true
 }
 

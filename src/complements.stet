@@ -1,4 +1,5 @@
 // Turns a verb and the words after it into facts, so that different ways to say a thing agree.
+import ./answers { value_words }
 import ./facts { Attribute, Fact, Who }
 import ./mentions { Cast }
 import ./nouns { having, noun_key, with_complement }
@@ -38,8 +39,11 @@ fn leading_object(phrase: [Word]) -> [Word] {
   phrase[..end else phrase.size]
 }
 
+fn named(who: Who, phrase: [Word]) -> Fact? { nouns.named(who, try value_words(phrase)) }
+
 // "A dentist" in "I'm a dentist", with the trade's name alone as its object.
-fn working_as(who: Who, phrase: [Word]) -> Fact {
+fn working_as(who: Who, said: [Word]) -> Fact? {
+  phrase = try value_words(said)
   title = leading_object(phrase)
   trade = title.first_where(word => nouns.jobs.has(noun_key(word.text)))
   Fact {
@@ -60,8 +64,9 @@ fn working_as(who: Who, phrase: [Word]) -> Fact {
   }
 }
 
-// The phrase is what follows "live in".
-fn living_in(who: Who, phrase: [Word]) -> Fact {
+// `said` is what follows "live in".
+fn living_in(who: Who, said: [Word]) -> Fact? {
+  phrase = try value_words(said)
   town = leading_object(phrase)
   first = text_at(town, 0)
   if first == "" or nouns.determiners.has(first) or wide_places.has(first) {
@@ -82,7 +87,8 @@ pub fn is_introduced(attribute: Attribute, phrase: [Word]) -> Bool {
 }
 
 // Reads a bare answer, such as "Theo", "in Saltby" or "a dentist".
-pub fn value_of(who: Who, attribute: Attribute, answer: [Word]) -> Fact? {
+pub fn value_of(who: Who, attribute: Attribute, said: [Word]) -> Fact? {
+  answer = try value_words(said)
   phrase = if text_at(answer, 0) is "in" | "as" | "called" { answer[1..] } else { answer }
   value = leading_object(phrase)
   if value.is_empty() or value.any(word => pointers.has(word.text)) { return none }
@@ -93,10 +99,14 @@ pub fn value_of(who: Who, attribute: Attribute, answer: [Word]) -> Fact? {
   }
 }
 
+fn if_any(fact: Fact?) -> List<Fact> {
+  if fact is some(found) { [found] } else { [] }
+}
+
 fn being(cast: Cast, who: Who, phrase: [Word]) -> List<Fact> {
   (first, text) = (phrase[0].text, plain_text(phrase))
   spouse = having(who, "spouse")
-  if first is "called" | "named" and phrase.size > 1 { return [nouns.named(who, phrase[1..])] }
+  if first is "called" | "named" and phrase.size > 1 { return if_any(named(who, phrase[1..])) }
   if text == "married" { return [spouse] }
   if text is "single" | "unmarried" { return [spouse.opposite()] }
   if text == "divorced" { return [spouse.at(:before), spouse.opposite()] }
@@ -104,13 +114,13 @@ fn being(cast: Cast, who: Who, phrase: [Word]) -> List<Fact> {
   if first is "a" | "an"
       and leading_object(phrase).last() is some(last)
       and nouns.jobs.has(noun_key(last.text)) {
-    job = working_as(who, phrase)
+    job = working_as(who, phrase) else return []
     return [if text_at(phrase, 1) is "retired" | "former" { job.at(:before) } else { job }]
   }
 
   is_origin = origins.has(first) or first.ends_with("ish") or first.ends_with("ese")
   if phrase.size == 1 and cast.is_name(phrase[0]) and not is_origin {
-    return [nouns.named(who, phrase)]
+    return if_any(named(who, phrase))
   }
 
   [with_complement(who, "be", phrase)]
@@ -123,8 +133,9 @@ fn owning(who: Who, phrase: [Word]) -> List<Fact> {
   (owned, size) = mentions.read_noun(who, phrase[start..]) else return [plain]
   rest = phrase[start + size..]
   if text_at(rest, 0) is "called" | "named" and rest.size > 1 {
-    if nouns.one_of_many(owned.object, rest[1]) is some(which) { return [having(who, which)] }
-    return [owned, nouns.named(who + [owned.object], rest[1..])]
+    name = value_words(rest[1..]) else return [owned]
+    if nouns.one_of_many(owned.object, name[0]) is some(which) { return [having(who, which)] }
+    return [owned, nouns.named(who + [owned.object], name)]
   }
 
   if phrase.size == 1 and nouns.is_being(owned.object) { return [owned] }
@@ -143,8 +154,8 @@ pub fn meaning(cast: Cast, who: Who, verb: Str, complement: [Word]) -> List<Fact
     ("be", "to") => [with_complement(who, "go", phrase)]
     ("be", _) => being(cast, who, phrase)
     ("have" | "own", _) => owning(who, phrase)
-    ("live", "in") if phrase.size > 1 => [living_in(who, phrase[1..])]
-    ("work", "as") if phrase.size > 1 => [working_as(who, phrase[1..])]
+    ("live", "in") if phrase.size > 1 => if_any(living_in(who, phrase[1..]))
+    ("work", "as") if phrase.size > 1 => if_any(working_as(who, phrase[1..]))
     ("love" | "adore" | "enjoy", _) => [with_complement(who, "like", phrase)]
     ("hate" | "dislike" | "loathe" | "detest", _) => [
       with_complement(who, "like", phrase).opposite(),

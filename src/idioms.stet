@@ -71,7 +71,8 @@ const idioms: List<(Idiom, List<Text>)> = [
       not sure, i am not sure, i forget, i forgot, i have forgotten, i can not remember,
       i do not remember, pass, hard to say, i can not say, i would rather not say, no comment,
       sort of, kind of, it depends, nothing, not much, nothing much, you tell me, i do not care,
-      good question, guess, have a guess, let me think, nobody knows, no one knows, it is complicated, it is a long story
+      good question, guess, have a guess, let me think, nobody knows, no one knows, it is complicated,
+      it is a long story, no clue, i have no clue, can not remember, do not remember, can not recall
       """),
   ),
   (

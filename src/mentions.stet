@@ -137,7 +137,9 @@ pub fn Cast.read_mention(self, phrase: [Word], subject: Who? = none) -> Mention?
 }
 
 pub fn Cast.is_name(self, word: Word) -> Bool {
-  can_be_in_noun(word.text) and (word.is_capitalized() or @by_name(word.text) is not none)
+  can_be_in_noun(word.text)
+    and word.text is not "same" | "somewhere"
+    and (word.is_capitalized() or @by_name(word.text) is not none)
 }
 
 fn Mention.add_noun(edit self, noun: (Fact, Int)) {

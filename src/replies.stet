@@ -1,4 +1,5 @@
 // Reads a whole typed line as a reply to a question.
+import ./answers
 import ./clauses { Listener, Mood }
 import ./complements
 import ./facts { Fact, conflicts }
@@ -26,7 +27,8 @@ type Reader {
   listener: Listener,
   reading: Reading = Reading {},
   short_answer: Fact? = none,  // what the first "yes" or "no" came to
-  has_value: Bool = false,     // whether there's been a bare answer, such as "Theo"
+  guess: Fact? = none,         // a bare answer, such as "Theo", that she doesn't expect
+  has_expected: Bool = false,  // whether there's been one that she does
   disputed: Fact? = none,      // the past that she took for granted, if it's been called a lie
 }
 
@@ -34,21 +36,25 @@ fn starts_subject(word: Str) -> Bool {
   word is "i" | "we" | "he" | "she" | "they" | "it" | "my" | "our" | "his" | "her"
 }
 
-// A clause, or a part of one, and whether it follows a word such as "and".
-data Piece { words: List<Word>, is_joined: Bool }
+// A clause, or a part of one, and the word such as "and" that it follows, if any.
+data Piece { words: List<Word>, link: Text }
 
 fn split_at_conjunctions(phrase: [Word]) -> List<Piece> {
   var pieces = List<Piece>(), start = 0
   for at, word in phrase {
     is_break = word.text is "and" | "or" | "but" | "if" | "unless"
       or (mentions.conjunctions.has(word.text) and starts_subject(text_at(phrase, at + 1)))
-    if is_break {
-      pieces.push(Piece { words: phrase[start..at], is_joined: start > 0 })
+
+    // "Anywhere but Oslo" is all one answer.
+    is_bound =
+      at == start + 1 and word.text == "but" and phrase[start].text is "anything" | "anywhere"
+    if is_break and not is_bound {
+      pieces.push(Piece { words: phrase[start..at], link: text_at(phrase, start - 1) })
       start = at + 1
     }
   }
 
-  pieces.push(Piece { words: phrase[start..], is_joined: start > 0 })
+  pieces.push(Piece { words: phrase[start..], link: text_at(phrase, start - 1) })
   pieces.filter(piece => not piece.words.is_empty())
 }
 
@@ -109,24 +115,68 @@ fn Reader.idiom_of(self, piece: [Word]) -> Idiom? {
   if @blames_maud(piece) { :untrue } else { idioms.idiom_of(piece) }
 }
 
-// Reads a bare answer to "what?" or "where?".
-fn Reader.hear_value(edit self, piece: [Word], mood: Mood) -> Bool {
-  :which(who, attribute) = @listener.question.asks else return false
-  is_introduced = text_at(piece, 0) is "it" | "that" and text_at(piece, 1) is "is" | "'s"
-  answer = predicates.without_tail(piece[if is_introduced { 2 } else { 0 }..])
-  is_clause = answer.size > 1 and answer.any(word => {
+// Whether it says something of somebody, as "Theo races" does and "my brother Theo" doesn't.
+fn Reader.is_sentence(self, piece: [Word]) -> Bool {
+  subject = @listener.cast.read_mention(piece) else return false
+  if words.plain_text(piece.last_items(2)) is "his name" | "her name" | "the name" { return false }
+  next = piece[subject.size..].first_where(word => not predicates.is_adverb(word.text))
+  piece[0].text is "i" | "we" | "they"
+    or (next is some(word) and predicates.looks_like_verb(word.text))
+}
+
+// Reads a short answer that has in it the name, town or job that she expects.
+fn Reader.hear_expected(edit self, answer: [Word], mood: Mood) -> Bool {
+  known = copy @listener.expected else return false
+  is_aside = @guess is not none and (mood == :hedging or answer.any(word => is_helper(word.text)))
+  if is_aside or @is_sentence(answer) or not answers.gives(answer, known) { return false }
+
+  // "With my llama" supposes a llama, but "my Theo" doesn't suppose a theo.
+  for part in answer.split_where(word => nouns.detail_starters.has(word.text)) {
+    if not answers.gives(part, known) { _ = @listener.hear_possessives(part) }
+  }
+
+  @listener.state(known, mood)
+  @has_expected = true
+  true
+}
+
+fn is_clause(piece: [Word]) -> Bool {
+  piece.size > 1 and piece.any(word => {
     verb = read_verb(word.text)
     starts_subject(word.text)
       or is_helper(word.text)
-      or word.text == "not"
+      or word.text is "not" | "never"
       or (verb.is_listed and verb.form is :third_person | :past)
   })
+}
 
-  if @has_value or is_clause or answer.size > 4 { return false }
+// Reads a bare answer to "what?" or "where?".
+fn Reader.hear_value(edit self, piece: [Word], mood: Mood) -> Bool {
+  :which(who, attribute) = copy @listener.question.asks else return false
+  is_introduced = text_at(piece, 0) is "it" | "that" and text_at(piece, 1) is "is" | "'s"
+  said = piece[if is_introduced { 2 } else { 0 }..]
+  if @hear_expected(said, mood) { return true }
+
+  // "Can't quite remember" is about you, whomever she asked about.
+  if text_at(said, 0) is "can" | "do"
+      and text_at(said, 1) == "not"
+      and read_predicate(said).verb is "remember" | "recall" | "know" | "say" {
+    @hear_idiom(:shrug)
+    return true
+  }
+
+  if answers.is_evasion(said) {
+    _ = @listener.hear_possessives(said)
+    return true
+  }
+
+  answer = answers.without_fillers(predicates.without_tail(said))
+  if @has_expected or @guess is not none { return false }
+  if is_clause(answer) or answer.size > 4 { return false }
 
   value = complements.value_of(who, attribute, answer) else return false
   @listener.state(value, mood)
-  @has_value = true
+  @guess = value
   true
 }
 
@@ -168,12 +218,16 @@ fn Reader.hear_remnant(edit self, piece: [Word], is_joined: Bool, mood: Mood) ->
   last_clause = copy @listener.last_clause
   starts_predicate = predicates.is_adverb(first)
     or is_helper(first)
-    or first == "no"
+    or (first == "no" and text_at(piece, 1) == "longer")
     or (verb.is_listed and (verb.form != :plain or is_joined or first is "love" | "hate" | "quit"))
   if starts_predicate {
     who = if last_clause is some((subject, _)) { subject } else { @listener.question.subject() }
     predicate = read_predicate(piece)
     if predicate.verb != "" and not has_verb(piece) { return false }
+
+    // An unknown word, such as the "Mr" of "no longer Mr Bites", is likelier a name than a verb.
+    is_unknown = predicate.verb != "" and not read_verb(predicate.verb).is_listed
+    if is_unknown and @listener.question.asks is :which(_, _) { return false }
     if not @listener.hear_predicate(who, predicate, mood) { return false }
     for fact in questions.existence(who) { @listener.state(fact, :assuming) }
     return true
@@ -191,6 +245,14 @@ fn is_small_talk(piece: [Word]) -> Bool {
   if piece is [word] { return word.text.ends_with("ly") }
   is_aside = piece.any(word => nouns.detail_starters.has(word.text))
   piece[0].text is not "he" | "she" | "i" and (has_verb(piece[1..]) or is_aside)
+}
+
+// Whether it opens with a "no" that belongs to the next word, as in "no name", and isn't an answer.
+fn Reader.is_bound_no(self, piece: [Word]) -> Bool {
+  [first, next, ..] = piece else return false
+  if next.text is "longer" | "one" { return true }
+  if first.text != "no" or not mentions.can_be_in_noun(next.text) { return false }
+  @listener.question.asks is :which(_, _) and not next.is_capitalized()
 }
 
 // `mood` lasts to the end of the sentence, so that "maybe" covers all that follows it.
@@ -211,7 +273,7 @@ fn Reader.hear_piece(edit self, piece: Piece, is_question: Bool, edit mood: Mood
       mood = :hedging
       rest = after
     } else if rest[0].text is "yes" | "yeah" | "yep" | "yup" | "no" | "nope" | "nah"
-        and text_at(rest, 1) is not "longer" | "one" {
+        and not @is_bound_no(rest) {
       @hear_idiom(if rest[0].text.starts_with("y") { :yes } else { :no })
       rest = rest[1..]
     } else {
@@ -220,11 +282,12 @@ fn Reader.hear_piece(edit self, piece: Piece, is_question: Bool, edit mood: Mood
   }
 
   clause_mood = if is_question { :hedging } else { mood }
+  is_ruled_out = piece.link == "or" and mood == :stating  // as in "not Oslo or Bergen"
   makes_sense = @hear_reminder(rest)
     or @hear_question(rest)
-    or @hear_value(rest, mood)
+    or (not is_ruled_out and @hear_value(rest, mood))
     or @listener.hear_clause(rest, clause_mood) is not none
-    or @hear_remnant(rest, piece.is_joined, clause_mood)
+    or @hear_remnant(rest, piece.link != "", clause_mood)
     or @listener.hear_possessives(rest)
     or is_small_talk(rest)
   if makes_sense {
@@ -268,6 +331,12 @@ pub fn read_reply(line: Str, question: Question, beliefs: [Fact]) -> Reading {
   }
 
   var speech = reader.listener.speech()
+
+  // The first word of "Easy, Pellwick" turns out not to have been a town.
+  if reader.has_expected and reader.guess is some(guess) and speech.stated.find(guess) is some(at) {
+    _ = speech.stated.remove(at)
+  }
+
   said = speech.facts()
   is_challenge = said.any(fact => question.is_challenged_by(fact))
 

@@ -76,7 +76,7 @@ test "bare answers" {
   expect stated(name, questions.which(["brother"], :called)) == "your brother is called Theo"
   town = each("saltby", "In Saltby, near the sea", "I live in Saltby")
   expect stated(town, questions.which([], :home)) == "you live in Saltby"
-  job = each("zookeeper", "I'm a zookeeper", "I work as a zookeeper")
+  job = each("zookeeper", "I work as just a zookeeper", "I'm a zookeeper", "I work as a zookeeper")
   expect stated(job, questions.which([], :job)) == "you work as a zookeeper"
 }
 
@@ -134,4 +134,15 @@ test "no, not, still, just, same and somewhere are never part of a name, a town 
       }
     }
   }
+}
+
+test "the answer that she expects can come in a sentence, but not in one about something else" {
+  (line, said) = each(
+    ("He's little Theo", "your brother is called Theo"),
+    ("Theo is his name", "your brother is called Theo"),
+    ("Our Theo", "your brother is called Theo"),
+    ("Theo races", "your brother races"),
+    ("He isn't called Theo", "your brother isn't called Theo"),
+  )
+  expect stated(line, questions.which(["brother"], :called)) == said
 }
