@@ -429,3 +429,20 @@ test "a denied answer or an evasion is no answer, and draws no objection" {
     }
   }
 }
+
+const swan_unregretted =
+  "[Taken for granted: you once stole a swan.] [Taken as said: you don't regret stealing a swan.]"
+
+const racing_granted = "[Taken for granted: you have a brother; your brother once raced.]"
+
+test "no regrets means that you don't regret it" {
+  var ride = after_shrugs(4)
+  expect ride.say("No regrets").starts_with(swan_unregretted)
+}
+
+test "someone who hasn't completely stopped still does it" {
+  var ride = new_ride()
+  expect ride.say("Not completely")
+    .starts_with("{racing_granted} [Taken as said: your brother races.]")
+  expect ride.asked() == "Do you still pull teeth?"
+}
