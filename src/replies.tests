@@ -146,3 +146,58 @@ test "the answer that she expects can come in a sentence, but not in one about s
   )
   expect stated(line, questions.which(["brother"], :called)) == said
 }
+
+// Each way in which she asks about each of a few habits, with the habit.
+fn habit_questions() -> List<(Question, Fact)> {
+  var found = List<(Question, Fact)>()
+  for habit in [
+    nouns.doing(["brother"], "race"),
+    nouns.doing([], "pull", "teeth"),
+    nouns.doing(["dog"], "howl"),
+  ] {
+    for question in [questions.stopped(habit), questions.still(habit), questions.again(habit)] {
+      found.push((question, habit))
+    }
+  }
+
+  found
+}
+
+test "a denial means the same whichever way round she asks" {
+  (line, goes_on) = each(
+    ("Not often", true),
+    ("Not always", true),
+    ("Not all the time", true),
+    ("Yes, but not very often", true),
+    ("Not now", false),
+    ("Not any longer", false),
+    ("No, not anymore", false),
+    ("No more", false),
+    ("No more _", false),
+    ("Not _ now", false),
+  )
+  for (question, habit) in habit_questions() {
+    expect stated(line.replace("_", "{verbs.gerund(habit.verb)} {habit.wording}"), question)
+      == wording.describe(Fact { ..habit, holds: goes_on })
+  }
+}
+
+test "a no that's softened is still a no" {
+  degree = each("completely", "entirely", "totally", "exactly", "quite yet", "just yet", "for good")
+  line = each("Not _", "Well, not _", "No, not _", "Still not _", "not _ dear").replace("_", degree)
+  for (question, _) in habit_questions() { expect stated(line, question) == stated("No", question) }
+}
+
+test "the word after a no is never affirmed" {
+  swan = questions.regrets(nouns.doing([], "steal", "a swan"))
+  start = each("No", "Absolutely no", "Yes, and no")
+  end = each("", "at all", "whatsoever", "about it")
+  expect stated("{start} regrets {end}", swan) == "you don't regret stealing a swan"
+  for word in ["worries", "smoking", "dreams"] {
+    said = read_reply("{start} {word} {end}", swan, []).speech.facts()
+    expect said.filter(fact => fact.holds and fact.verb != "regret") == []
+  }
+}
+
+expect stated("I have a dog and no cat") == "you have a dog; you don't have a cat"
+expect stated("He stopped, but not completely") == "your brother races"
