@@ -36,6 +36,10 @@
 - A queried reply stands unless your next line denies the news or shrugs.
 - If only part of a line makes sense, that part counts, and the game says which part was lost.
 - Words beat a bare yes or no, so "No, he stopped" means that he stopped.
+- "Not completely" and "Not just yet" are a no, so after "stopped?" the habit goes on. "Not often" says
+  that it goes on, and "No more" that it has ended, whichever way she asked.
+- A "no" with no comma can belong to the next word: "No regrets" denies regretting, and "a dog and no
+  cat" denies the cat.
 - Questions, "if" and "maybe" state nothing, but what they take for granted counts.
 - Everyone has one name, one home town and one job at a time. "My dog" is always the same dog, so a
   second one is "my other dog". Friends, neighbors, cousins, aunts, uncles, nieces and nephews are told

@@ -65,8 +65,13 @@ pub fn Listener.state(edit self, fact: Fact, mood: Mood = :stating) {
   }
 }
 
-pub fn Listener.suggest(edit self, fact: Fact) {
+// Drops whatever was only suggested, and goes against this.
+pub fn Listener.overrule(edit self, fact: Fact) {
   @suggested.retain(earlier => not conflicts(earlier, fact))
+}
+
+pub fn Listener.suggest(edit self, fact: Fact) {
+  @overrule(fact)
   @suggested.push(fact)
 }
 

@@ -2,13 +2,14 @@
 import ./answers
 import ./clauses { Listener, Mood }
 import ./complements
+import ./denials
 import ./facts { Fact, conflicts }
 import ./idioms { Idiom }
 import ./memory { Speech }
 import ./mentions
 import ./nouns
 import ./predicates { Predicate, is_helper, read_predicate }
-import ./questions { Question }
+import ./questions { Question, YesOrNo }
 import ./verbs { read_verb }
 import ./words { Word, text_at }
 
@@ -85,7 +86,34 @@ fn Reader.hear_idiom(edit self, idiom: Idiom) {
     :shrug | :confession | :chatter => return
   }
 
-  if @short_answer is none { @short_answer = answer }
+  // After "Has he stopped?", "no, not anymore" says that he has.
+  if @short_answer is none or (idiom == :has_ended and not choice.yes.holds) {
+    @short_answer = answer
+  }
+}
+
+// Whether a fragment is still about her question, which it isn't in "I smoke, but not often".
+fn Reader.is_on_topic(self, piece: [Word], choice: YesOrNo) -> Bool {
+  (who, predicate) = @listener.last_clause else return true
+  who == choice.topic.who
+    and (predicate.verb is "" | "stop" | "quit" | "give" | "retire" | "start"
+      or predicate.verb == choice.topic.verb
+      or predicate.verb == choice.yes.verb
+      or piece.any(word => read_verb(word.text).base == choice.yes.verb))
+}
+
+// Reads "no regrets" or "not completely".
+fn Reader.hear_denial(edit self, piece: [Word], mood: Mood) -> Bool {
+  choice = @listener.yes_or_no() else return false
+  idiom = denials.meaning(piece, choice) else return false
+  if mood == :hedging or not @is_on_topic(piece, choice) { return false }
+
+  // It outweighs an earlier "yes" or "he stopped", unless it only softens it, as in "yes, but not
+  // completely" after "Do you regret it?".
+  if idiom != :no or not choice.yes.holds { @short_answer = none }
+  @hear_idiom(idiom)
+  if @short_answer is some(answer) { @listener.overrule(answer) }
+  true
 }
 
 // Reads "what brother?", "what racing?" or "who's Theo?".
@@ -223,7 +251,7 @@ fn Reader.hear_remnant(edit self, piece: [Word], is_joined: Bool, mood: Mood) ->
   if starts_predicate {
     who = if last_clause is some((subject, _)) { subject } else { @listener.question.subject() }
     predicate = read_predicate(piece)
-    if predicate.verb != "" and not has_verb(piece) { return false }
+    if predicate.verb == "no" or (predicate.verb != "" and not has_verb(piece)) { return false }
 
     // An unknown word, such as the "Mr" of "no longer Mr Bites", is likelier a name than a verb.
     is_unknown = predicate.verb != "" and not read_verb(predicate.verb).is_listed
@@ -247,12 +275,17 @@ fn is_small_talk(piece: [Word]) -> Bool {
   piece[0].text is not "he" | "she" | "i" and (has_verb(piece[1..]) or is_aside)
 }
 
-// Whether it opens with a "no" that belongs to the next word, as in "no name", and isn't an answer.
-fn Reader.is_bound_no(self, piece: [Word]) -> Bool {
+// Whether it opens with a "no" that belongs to the next word, and isn't an answer, as in "no
+// worries", "a dog and no cat" or, when she asks for one, "no name".
+fn Reader.is_bound_no(self, piece: [Word], is_joined: Bool) -> Bool {
   [first, next, ..] = piece else return false
   if next.text is "longer" | "one" { return true }
   if first.text != "no" or not mentions.can_be_in_noun(next.text) { return false }
-  @listener.question.asks is :which(_, _) and not next.is_capitalized()
+
+  verb = read_verb(next.text)
+  (verb.is_listed and verb.form is :third_person | :gerund)
+    or (is_joined and @listener.last_clause is not none)
+    or (@listener.question.asks is :which(_, _) and not next.is_capitalized())
 }
 
 // `mood` lasts to the end of the sentence, so that "maybe" covers all that follows it.
@@ -266,6 +299,7 @@ fn Reader.hear_piece(edit self, piece: Piece, is_question: Bool, edit mood: Mood
     }
 
     if rest.size <= 4 and @hear_challenge(rest) { return @hear_idiom(:chatter) }
+    if @hear_denial(rest, if is_question { :hedging } else { mood }) { return }
     if idioms.after_any(idioms.openers, rest) is some(after) {
       rest = after
     } else if idioms.after_any(idioms.hedges, rest) is some(after) {
@@ -273,7 +307,7 @@ fn Reader.hear_piece(edit self, piece: Piece, is_question: Bool, edit mood: Mood
       mood = :hedging
       rest = after
     } else if rest[0].text is "yes" | "yeah" | "yep" | "yup" | "no" | "nope" | "nah"
-        and not @is_bound_no(rest) {
+        and not @is_bound_no(rest, piece.link != "") {
       @hear_idiom(if rest[0].text.starts_with("y") { :yes } else { :no })
       rest = rest[1..]
     } else {

@@ -201,3 +201,4 @@ test "the word after a no is never affirmed" {
 
 expect stated("I have a dog and no cat") == "you have a dog; you don't have a cat"
 expect stated("He stopped, but not completely") == "your brother races"
+expect stated("No still racing") == "your brother races"
