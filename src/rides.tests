@@ -446,3 +446,18 @@ test "someone who hasn't completely stopped still does it" {
     .starts_with("{racing_granted} [Taken as said: your brother races.]")
   expect ride.asked() == "Do you still pull teeth?"
 }
+
+test "not one bit is a no" {
+  var ride = after_shrugs(4)
+  expect ride.say("Not one bit").starts_with(swan_unregretted)
+}
+
+test "a fragment about a habit answers her, and states nothing else" {
+  (line, answer) = each(
+    ("Not since the crash", "your brother doesn't race"),
+    ("Not as often as I used to", "your brother races"),
+  )
+  var ride = new_ride()
+  expect ride.say(line).starts_with("{racing_granted} [Taken as said: {answer}.]")
+  expect ride.asked() == "Do you still pull teeth?"
+}
