@@ -202,3 +202,9 @@ test "the word after a no is never affirmed" {
 expect stated("I have a dog and no cat") == "you have a dog; you don't have a cat"
 expect stated("He stopped, but not completely") == "your brother races"
 expect stated("No still racing") == "your brother races"
+
+test "a word that can't be a verb isn't made one by a verb later on" {
+  start = each("Never", "Only", "Just", "Still not")
+  expect stated("{start} {each("one bit", "after the crash", "as I used to", "a quick look")}")
+    == ""
+}

@@ -461,3 +461,50 @@ test "a fragment about a habit answers her, and states nothing else" {
   expect ride.say(line).starts_with("{racing_granted} [Taken as said: {answer}.]")
   expect ride.asked() == "Do you still pull teeth?"
 }
+
+const fragment_words = """
+  a again always and any as bit crash day driving ever for have if in is it know like long married me
+  much my now often on once one or racing regret Pellwick since stealing stopped that the to used
+  when with years
+  """.words()
+  .map(word => Text(word))
+
+test "a fragment that begins with not either answers her, or changes nothing" {
+  set_time_limit(120s)
+  seed = each(0..6)
+  var rng = random.new(seed)
+  for (ride, question) in stops(seed) {
+    for _ in 0..100 {
+      picks = List.filled_by(rng.between(0, 5), _ => fragment_words[rng.below(fragment_words.size)])
+      line = "Not {picks.join(" ")}"
+
+      // Stock phrases, such as the shrug "not much", have meanings of their own.
+      if ["Not much", "Not a bit", "Not one bit", "Not for years"].any(
+        stock => line.starts_with(stock)
+      ) {
+        continue
+      }
+
+      after = ride.after(line)
+      if after == ride { continue }
+
+      said = ride.gain_from(line).filter(fact => not question.assumptions.has(fact))
+      is_answer = said.all(fact => question.is_answered_by(fact) or question.is_challenged_by(fact))
+      is_settled = after.question != question and after.dodge_count == ride.dodge_count
+      expect (line, question.asks is :whether(_), is_answer, is_settled) == (line, true, true, true)
+    }
+  }
+}
+
+test "not since anything means that the habit has ended" {
+  line = each("Not since", "No, not since", "Certainly not since")
+    + each(" 1990", " the crash", " I was a child", " my accident", " the crash and the fire")
+  for (ride, question) in stops(0) {
+    if question.asks is :whether(_) { expect ride.takes_alike(line, "Not anymore") }
+  }
+}
+
+test "a fragment that she didn't catch costs nothing, however politely it's put" {
+  line = each("Not on your life, dear", "Well, not if I can help it", "Oh not with my knees")
+  for (ride, _) in stops(0) { expect ride.after(line) == ride }
+}
