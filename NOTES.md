@@ -9,6 +9,8 @@
   even a denial accepts it.
 - **Is "That's a lie" as vague as "Maud is wrong"?** Yes. Against gossip in two parts, it, "That's not
   true" and "I did no such thing" all get the request to name the part.
+- **Are "Not sure" and "Not much" fragments, which must answer her or be free?** No. Stock phrases keep
+  their meanings, so those are shrugs, and "Not really" is a plain no wherever it's said.
 - **Can you be thrown out?** No. Every ride reaches the destination, and objections change the ending.
 
 ## Rules that must always hold
@@ -22,6 +24,7 @@
 7. At the destination I see all of the real life, beside all of the one that I made up.
 8. She never objects to a short answer that gives the name, town or job that she already has, and
    still objects to a different one.
+9. A fragment that begins with "not" never becomes a fact of its own.
 
 ## Other rules
 - A reply is accepted whole or not at all. Her question's unchallenged assumptions are accepted even
@@ -38,6 +41,9 @@
 - Words beat a bare yes or no, so "No, he stopped" means that he stopped.
 - "Not completely" and "Not just yet" are a no, so after "stopped?" the habit goes on. "Not often" says
   that it goes on, and "No more" that it has ended, whichever way she asked.
+- "Not since ..." does what "Not anymore" does at any yes-or-no question. Of the rest of it, only
+  people and pets ("since my wife left") are taken for granted.
+- A "not ..." that follows a remark about something else ("I smoke, but not often") is lost.
 - A "no" with no comma can belong to the next word: "No regrets" denies regretting, and "a dog and no
   cat" denies the cat.
 - Questions, "if" and "maybe" state nothing, but what they take for granted counts.

@@ -1,9 +1,10 @@
 // Reads a fragment that begins with "no" or "not" as an answer to a yes-or-no question.
+import ./clauses { Listener }
 import ./facts { Fact }
 import ./idioms { Idiom }
 import ./nouns
 import ./predicates
-import ./questions { YesOrNo }
+import ./questions { Question }
 import ./verbs { read_verb }
 import ./words { Word, plain_text, text_at, word_set }
 
@@ -24,10 +25,10 @@ const softeners = word_set("""
   totally unfortunately yet
   """)
 
-// What follows the "not" of "not completely" or "not just yet".
+// What follows the "not" of "not completely", "not just yet" or "I think not".
 fn is_degree(phrase: [Word]) -> Bool {
-  rest = plain_text(phrase).trim_prefix("at all").trim_prefix("for good")
-  not phrase.is_empty() and rest.words().all(word => softeners.has(word))
+  rest = plain_text(phrase).trim_prefix("at all").trim_prefix("for good").trim_prefix("one bit")
+  rest.words().all(word => softeners.has(word))
 }
 
 // What follows the "not" of "not very often", which says that it still happens.
@@ -40,16 +41,32 @@ fn is_frequency(phrase: [Word]) -> Bool {
     or (phrase[at].text == "much" and text_at(phrase, at - 1) == "as")
 }
 
+// Reads "not racing now" as if it had its subject, and keeps only what that does to her question.
+fn read_in_full(phrase: [Word], question: Question) -> Idiom? {
+  var listener = Listener(question, [])
+  _ = listener.hear_predicate(question.subject(), predicates.read_predicate(phrase), :stating)
+  stated = listener.speech().stated
+  if stated.any(fact => fact.time == :before and question.is_challenged_by(fact)) {
+    return :never_happened
+  }
+
+  answer = try stated.first_where(fact => question.is_answered_by(fact))
+  if answer.holds { :goes_on } else { :has_ended }
+}
+
 const emphasis = word_set("absolutely certainly definitely just really still")
 
 // The stock answer that the fragment comes to, if any.
-pub fn meaning(phrase: [Word], choice: YesOrNo) -> Idiom? {
+pub fn meaning(phrase: [Word], question: Question) -> Idiom? {
+  :whether(choice) = question.asks else return none
   start = try phrase.find_where(word => not emphasis.has(word.text))
   rest = phrase[start + 1..]
   match phrase[start].text {
     "no" if names_activity(rest, choice.yes) => :has_ended
     "not" if is_degree(rest) => :no
     "not" if is_frequency(rest) => :goes_on
+    "not" if text_at(rest, 0) == "since" and rest.size > 1 => :has_ended
+    "not" => read_in_full(phrase[start..], question)
     else => none
   }
 }

@@ -33,7 +33,7 @@ const idioms: List<(Idiom, List<Text>)> = [
       i am afraid not, sadly not, nonsense,
       it is not, it has not, it does not, kidding, just kidding, only joking, just joking,
       i am joking, i was joking, i am kidding, i was kidding, i take it back, i take that back,
-      i misspoke, i lied, never mind, forget it
+      i misspoke, i lied, never mind, forget it, not one bit
       """),
   ),
   (

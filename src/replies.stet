@@ -27,10 +27,11 @@ pub data Reading {
 type Reader {
   listener: Listener,
   reading: Reading = Reading {},
-  short_answer: Fact? = none,  // what the first "yes" or "no" came to
-  guess: Fact? = none,         // a bare answer, such as "Theo", that she doesn't expect
-  has_expected: Bool = false,  // whether there's been one that she does
-  disputed: Fact? = none,      // the past that she took for granted, if it's been called a lie
+  short_answer: Fact? = none,     // what the first "yes" or "no" came to
+  guess: Fact? = none,            // a bare answer, such as "Theo", that she doesn't expect
+  has_expected: Bool = false,     // whether there's been one that she does
+  has_lost_denial: Bool = false,  // whether a fragment that begins with "not" made no sense
+  disputed: Fact? = none,         // the past that she took for granted, if it's been called a lie
 }
 
 fn starts_subject(word: Str) -> Bool {
@@ -40,16 +41,27 @@ fn starts_subject(word: Str) -> Bool {
 // A clause, or a part of one, and the word such as "and" that it follows, if any.
 data Piece { words: List<Word>, link: Text }
 
+// Whether a fragment carries on past this conjunction, as in "anywhere but Oslo", "not drinking and
+// driving" and "not if I can help it".
+fn runs_on(piece: [Word], link: Str, rest: [Word]) -> Bool {
+  if piece is [word] and word.text is "anything" | "anywhere" { return link == "but" }
+  if piece is [word] and word.text == "not" { return true }
+
+  at = piece.first_items(3).find_where(word => word.text == "not") else return false
+  is_complete = at == piece.size - 1
+    or has_verb(piece[..at])
+    or (piece.size <= 8 and idioms.idiom_of(piece[at..]) is not none)
+  starts_clause = starts_subject(text_at(rest, 0))
+    and rest.first_items(4).any(word => predicates.looks_like_verb(word.text))
+  not is_complete and (link is "or" | "if" | "unless" or (link == "and" and not starts_clause))
+}
+
 fn split_at_conjunctions(phrase: [Word]) -> List<Piece> {
   var pieces = List<Piece>(), start = 0
   for at, word in phrase {
     is_break = word.text is "and" | "or" | "but" | "if" | "unless"
       or (mentions.conjunctions.has(word.text) and starts_subject(text_at(phrase, at + 1)))
-
-    // "Anywhere but Oslo" is all one answer.
-    is_bound =
-      at == start + 1 and word.text == "but" and phrase[start].text is "anything" | "anywhere"
-    if is_break and not is_bound {
+    if is_break and not runs_on(phrase[start..at], word.text, phrase[at + 1..]) {
       pieces.push(Piece { words: phrase[start..at], link: text_at(phrase, start - 1) })
       start = at + 1
     }
@@ -102,11 +114,20 @@ fn Reader.is_on_topic(self, piece: [Word], choice: YesOrNo) -> Bool {
       or piece.any(word => read_verb(word.text).base == choice.yes.verb))
 }
 
-// Reads "no regrets" or "not completely".
+// Reads "no regrets", "not completely" or "not since the crash".
 fn Reader.hear_denial(edit self, piece: [Word], mood: Mood) -> Bool {
   choice = @listener.yes_or_no() else return false
-  idiom = denials.meaning(piece, choice) else return false
+  idiom = denials.meaning(piece, @listener.question) else return false
   if mood == :hedging or not @is_on_topic(piece, choice) { return false }
+
+  // After "You once smoked?", "not since May" doesn't say that you never did.
+  if idiom == :has_ended and choice.yes.time == :before { return false }
+
+  // "Not since my wife left" supposes a wife, but "my accident" is nothing that you have.
+  if piece.any(word => nouns.is_being(nouns.noun_key(word.text))) {
+    event = Predicate { verb: read_verb(piece[piece.size - 1].text).base, is_past: true }
+    _ = @listener.hear_possessives(piece, event)
+  }
 
   // It outweighs an earlier "yes" or "he stopped", unless it only softens it, as in "yes, but not
   // completely" after "Do you regret it?".
@@ -240,6 +261,13 @@ fn has_verb(piece: [Word]) -> Bool {
   piece.any(word => is_helper(word.text) or read_verb(word.text).is_listed)
 }
 
+// The "one" of "never one bit" is no verb, though "bit" could be. And when she asks for a name, the
+// "Mr" of "no longer Mr Bites" is likelier to be part of that.
+fn Reader.is_main_verb(self, word: Str, piece: [Word]) -> Bool {
+  can_be_guessed = mentions.can_be_in_noun(word) and @listener.question.asks is not :which(_, _)
+  has_verb(piece) and (read_verb(word).is_listed or can_be_guessed)
+}
+
 // Reads a piece with no subject, such as "never raced", or "a cat" after "I have a dog and".
 fn Reader.hear_remnant(edit self, piece: [Word], is_joined: Bool, mood: Mood) -> Bool {
   (first, verb) = (piece[0].text, read_verb(piece[0].text))
@@ -251,11 +279,7 @@ fn Reader.hear_remnant(edit self, piece: [Word], is_joined: Bool, mood: Mood) ->
   if starts_predicate {
     who = if last_clause is some((subject, _)) { subject } else { @listener.question.subject() }
     predicate = read_predicate(piece)
-    if predicate.verb == "no" or (predicate.verb != "" and not has_verb(piece)) { return false }
-
-    // An unknown word, such as the "Mr" of "no longer Mr Bites", is likelier a name than a verb.
-    is_unknown = predicate.verb != "" and not read_verb(predicate.verb).is_listed
-    if is_unknown and @listener.question.asks is :which(_, _) { return false }
+    if predicate.verb != "" and not @is_main_verb(predicate.verb, piece) { return false }
     if not @listener.hear_predicate(who, predicate, mood) { return false }
     for fact in questions.existence(who) { @listener.state(fact, :assuming) }
     return true
@@ -288,6 +312,11 @@ fn Reader.is_bound_no(self, piece: [Word], is_joined: Bool) -> Bool {
     or (@listener.question.asks is :which(_, _) and not next.is_capitalized())
 }
 
+fn Reader.lose(edit self, piece: [Word]) {
+  @reading.unheard.push(words.typed_text(piece).replace(" 's", "'s"))
+  if piece[0].text == "not" { @has_lost_denial = true }
+}
+
 // `mood` lasts to the end of the sentence, so that "maybe" covers all that follows it.
 fn Reader.hear_piece(edit self, piece: Piece, is_question: Bool, edit mood: Mood) {
   var rest = piece.words[..]
@@ -315,6 +344,12 @@ fn Reader.hear_piece(edit self, piece: Piece, is_question: Bool, edit mood: Mood
     }
   }
 
+  if rest[0].text == "not" {
+    // The hedge of "probably not" has said it all.
+    if rest.size > 1 or not @reading.is_shrug { @lose(rest) }
+    return
+  }
+
   clause_mood = if is_question { :hedging } else { mood }
   is_ruled_out = piece.link == "or" and mood == :stating  // as in "not Oslo or Bergen"
   makes_sense = @hear_reminder(rest)
@@ -324,11 +359,7 @@ fn Reader.hear_piece(edit self, piece: Piece, is_question: Bool, edit mood: Mood
     or @hear_remnant(rest, piece.link != "", clause_mood)
     or @listener.hear_possessives(rest)
     or is_small_talk(rest)
-  if makes_sense {
-    @reading.is_understood = true
-  } else {
-    @reading.unheard.push(words.typed_text(rest).replace(" 's", "'s"))
-  }
+  if makes_sense { @reading.is_understood = true } else { @lose(rest) }
 }
 
 // "If" states neither of its sides, and nor does "or", unless it's as in "I have no dog or cat".
@@ -380,6 +411,13 @@ pub fn read_reply(line: Str, question: Question, beliefs: [Fact]) -> Reading {
       and not is_challenge
       and not said.any(fact => conflicts(fact, answer) or fact == answer) {
     speech.stated.insert(0, answer)
+  }
+
+  // Catching only the "dear" of "not on your life, dear" isn't catching the line.
+  if reader.has_lost_denial
+      and speech.facts().is_empty()
+      and not (reader.reading.is_shrug or reader.reading.is_confession) {
+    return Reading {}
   }
 
   Reading { ..reader.reading, speech, is_challenge }

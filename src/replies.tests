@@ -205,6 +205,10 @@ expect stated("No still racing") == "your brother races"
 
 test "a word that can't be a verb isn't made one by a verb later on" {
   start = each("Never", "Only", "Just", "Still not")
-  expect stated("{start} {each("one bit", "after the crash", "as I used to", "a quick look")}")
-    == ""
+  line = "{start} {each("one bit", "after the crash", "as I used to", "a quick look")}"
+  expect stated(line) == if line == "Still not one bit" { stated("No") } else { "" }
 }
+
+expect assumed("Not since my wife left") == "you once had a wife"
+expect stated("I smoke, but not since the crash") == "you smoke"
+expect stated("I think not") == "your brother races"
