@@ -1,5 +1,5 @@
 // Turns a verb and the words after it into facts, so that different ways to say a thing agree.
-import ./answers { value_words }
+import ./answers { value_words, without_fillers }
 import ./facts { Attribute, Fact, Who }
 import ./mentions { Cast }
 import ./nouns { having, noun_key, with_complement }
@@ -66,13 +66,13 @@ fn working_as(who: Who, said: [Word]) -> Fact? {
 
 // `said` is what follows "live in".
 fn living_in(who: Who, said: [Word]) -> Fact? {
-  phrase = try value_words(said)
-  town = leading_object(phrase)
-  first = text_at(town, 0)
+  first = Text(text_at(leading_object(without_fillers(said)), 0))
   if first == "" or nouns.determiners.has(first) or wide_places.has(first) {
-    return with_complement(who, "live", [Word("in")] + phrase)
+    return with_complement(who, "live", [Word("in")] + said)
   }
 
+  phrase = try value_words(said)
+  town = leading_object(phrase)
   wording = town.map(word => words.capitalized(word.typed)).join(" ")
   Fact { who, verb: "live in", object: nouns.object_key(town), wording }
 }

@@ -212,3 +212,10 @@ test "a word that can't be a verb isn't made one by a verb later on" {
 expect assumed("Not since my wife left") == "you once had a wife"
 expect stated("I smoke, but not since the crash") == "you smoke"
 expect stated("I think not") == "your brother races"
+
+test "still and same are left alone outside a name, a town or a job" {
+  name = questions.which(["brother"], :called)
+  expect stated("still smokes", name) == "your brother smokes"
+  expect stated("Just Will", name) == "your brother is called Will"
+  expect stated("I live in the same old house") == "you live in the same old house"
+}
