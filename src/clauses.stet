@@ -168,6 +168,14 @@ fn Listener.recognized(self, fact: Fact) -> Fact {
   if is_answer and answers.gives(words.split_words(fact.wording), known) { known } else { fact }
 }
 
+// Whether it only evades her question, as "I live somewhere nice" does.
+fn Listener.is_evaded_by(self, fact: Fact) -> Bool {
+  :which(who, attribute) = @question.asks else return false
+  fact.who == who
+    and fact.verb == attribute.verb.cut(' ').0
+    and answers.is_evasion(words.split_words(fact.wording))
+}
+
 // "Still", "again" and "stopped" all suppose that it was so before.
 fn Listener.assume_past(edit self, fact: Fact) {
   if fact.holds and not @believes(fact) { @assumed.push(fact.at(:before)) }
@@ -327,7 +335,10 @@ pub fn Listener.hear_predicate(
   is_narrowed =
     predicate.verb == "have" and predicate.complement.any(word => nouns.ornaments.has(word.text))
   if predicate.is_negated and (found.size > 1 or is_narrowed) { return true }
-  for fact in found { @hear_fact(@recognized(fact), predicate, mood) }
+  for fact in found.map(each => @recognized(each)) {
+    if not @is_evaded_by(fact) { @hear_fact(fact, predicate, mood) }
+  }
+
   true
 }
 

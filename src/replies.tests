@@ -219,3 +219,8 @@ test "still and same are left alone outside a name, a town or a job" {
   expect stated("Just Will", name) == "your brother is called Will"
   expect stated("I live in the same old house") == "you live in the same old house"
 }
+
+test "an evasion states nothing, even as a whole sentence" {
+  line = each("I live somewhere nice", "I still live in the same place")
+  expect stated(line, questions.which([], :home)) == ""
+}
