@@ -11,6 +11,8 @@ import ./words { Word, plain_text, text_at, word_set }
 // What follows the "no" of "no regrets" or "no more limericks".
 fn names_activity(phrase: [Word], asked: Fact) -> Bool {
   is_more = text_at(phrase, 0) == "more"
+  if not is_more and read_verb(text_at(phrase, 0)).base != asked.verb { return false }
+
   end = phrase.find_where(word => word.text is "whatsoever" | "about" | "since") else phrase.size
   named = predicates.without_tail(phrase[if is_more { 1 } else { 0 }..end])
   if named.is_empty() { return is_more }

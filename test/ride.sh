@@ -14,7 +14,7 @@ grep -q 'Taken as said: your brother races' bytes.txt
   "$PROGRAM" --seed 0 > inventions.txt
 grep -q 'She objected 1 time' inventions.txt
 
-for words in 'well ' 'he knows that ' 'my llama and ' 'x'; do
+for words in 'well ' 'he knows that ' 'my llama and ' 'x' 'no ' 'not x and '; do
   { yes "$words" | head -n 2000 | tr -d '\n'; echo; } | "$PROGRAM" --seed 0 > long.txt
   grep -q 'THE ONE YOU INVENTED' long.txt
 done
