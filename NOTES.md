@@ -41,9 +41,10 @@
 - Words beat a bare yes or no, so "No, he stopped" means that he stopped.
 - "Not completely" and "Not just yet" are a no, so after "stopped?" the habit goes on. "Not often" says
   that it goes on, and "No more" that it has ended, whichever way she asked.
-- "Not since ..." does what "Not anymore" does at any yes-or-no question. Of the rest of it, only
-  people and pets ("since my wife left") are taken for granted.
-- A "not ..." that follows a remark about something else ("I smoke, but not often") is lost.
+- "Not since ..." does what "Not anymore" does at any yes-or-no question about the present. Of the
+  rest of it, only people and pets ("since my wife left") are taken for granted.
+- A "not ..." that follows a remark about something else ("I smoke, but not often") is lost. If a lost
+  one has only small talk beside it ("Not on your life, dear"), she didn't catch the line at all.
 - A "no" with no comma can belong to the next word: "No regrets" denies regretting, and "a dog and no
   cat" denies the cat.
 - Questions, "if" and "maybe" state nothing, but what they take for granted counts.
