@@ -75,6 +75,58 @@ pub proof fn conflicts_are_fair(a: Fact, b: Fact) {
   claim if a.who != b.who or a.verb != b.verb or a.time != b.time { not conflicts(a, b) }
 }
 
+// Two statements conflict only if they give someone two names, homes or jobs now, and then they
+// always do. Two denials never conflict.
+pub proof fn one_name_home_and_job(a: Fact, b: Fact) {
+  claim if a.holds and b.holds {
+    conflicts(a, b)
+      == (a.who == b.who
+        and a.verb == b.verb
+        and a.verb is "be called" | "live in" | "work as"
+        and a.time == :now
+        and b.time == :now
+        and a.object != b.object)
+  }
+
+  claim if not a.holds and not b.holds { not conflicts(a, b) }
+}
+
+// The words that cover others, written out apart from `family_of` so that a slip there shows.
+spec fn is_word_for(wide: Str, noun: Str) -> Bool {
+  match wide {
+    "sibling" => noun is "brother" | "sister"
+    "spouse" => noun is "husband" | "wife"
+    "child" => noun is "daughter" | "son"
+    "pet" => noun is "cat" | "dog" | "donkey" | "ferret" | "goat" | "goldfish" | "hamster" | "horse"
+      or noun is "iguana" | "lizard" | "llama" | "parrot" | "pig" | "pony" | "rabbit" | "snake"
+      or noun == "tortoise"
+    else => false
+  }
+}
+
+// What a denial rules out, among statements about the same person, verb and time.
+pub proof fn reach_of_a_denial(denial: Fact, statement: Fact) {
+  require not denial.holds and statement.holds
+  require denial.who == statement.who and denial.verb == statement.verb
+  require denial.time == statement.time
+
+  // "I don't race" rules out racing anything, anywhere.
+  claim if denial.object == "" and denial.detail == "" { conflicts(denial, statement) }
+
+  // "I have no pets" rules out a parrot, but "I have no parrot" leaves room for a pet or a dog.
+  claim if denial.object != "" and denial.detail == "" {
+    conflicts(denial, statement)
+      == (denial.object == statement.object or is_word_for(denial.object, statement.object))
+  }
+
+  // "I don't walk dogs on Sundays" says nothing of other days.
+  claim if denial.detail != "" {
+    conflicts(denial, statement)
+      == (denial.detail == statement.detail
+        and (denial.object == statement.object or is_word_for(denial.object, statement.object)))
+  }
+}
+
 // Whether anyone who believes this has to believe `other`.
 pub fn Fact.implies(self, other: Fact) -> Bool { conflicts(self, other.opposite()) }
 
