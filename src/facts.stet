@@ -37,6 +37,20 @@ pub table family_of(noun: Str) -> Str {
   else                  => noun
 }
 
+// People have several of these, so a name says which one is meant, as in "friend Bob".
+pub fn is_one_of_many(noun: Str) -> Bool {
+  noun is "friend" | "neighbor" | "cousin" | "uncle" | "aunt" | "nephew" | "niece"
+}
+
+// The noun without whatever says which one: "friend Bob" is a friend, and "other dog" is a dog.
+fn kind_of(object: Str) -> Str {
+  claim if not object.has(' ') { result == object }
+
+  (first, some(rest)) = object.cut(' ') else return object
+  if first == "other" { return rest }
+  if is_one_of_many(first) and rest.get(0) is not some('a'..='z') { first } else { object }
+}
+
 pub fn Fact.opposite(self) -> Fact { Fact { ..self, holds: not @holds } }
 
 pub fn Fact.at(self, time: Time) -> Fact { Fact { ..self, time } }
@@ -47,10 +61,14 @@ pub fn Fact.shares_topic(self, other: Fact) -> Bool {
 
 // Whether `narrow` is a way of doing this, as racing bikes on Sundays is a way of racing.
 fn Fact.covers(self, narrow: Fact) -> Bool {
+  if not @shares_topic(narrow) { return false }
+
+  kind = kind_of(narrow.object)
   covers_object = @object == narrow.object
-    or @object == family_of(narrow.object)
+    or @object == kind
+    or @object == family_of(kind)
     or (@object == "" and @detail == "")
-  @shares_topic(narrow) and covers_object and (@detail == "" or @detail == narrow.detail)
+  covers_object and (@detail == "" or @detail == narrow.detail)
 }
 
 pub fn conflicts(a: Fact, b: Fact) -> Bool {
@@ -104,6 +122,10 @@ spec fn is_word_for(wide: Str, noun: Str) -> Bool {
   }
 }
 
+spec fn takes_in(wide: Str, object: Str) -> Bool {
+  wide == object or wide == kind_of(object) or is_word_for(wide, kind_of(object))
+}
+
 // What a denial rules out, among statements about the same person, verb and time.
 pub proof fn reach_of_a_denial(denial: Fact, statement: Fact) {
   require not denial.holds and statement.holds
@@ -115,15 +137,13 @@ pub proof fn reach_of_a_denial(denial: Fact, statement: Fact) {
 
   // "I have no pets" rules out a parrot, but "I have no parrot" leaves room for a pet or a dog.
   claim if denial.object != "" and denial.detail == "" {
-    conflicts(denial, statement)
-      == (denial.object == statement.object or is_word_for(denial.object, statement.object))
+    conflicts(denial, statement) == takes_in(denial.object, statement.object)
   }
 
   // "I don't walk dogs on Sundays" says nothing of other days.
   claim if denial.detail != "" {
     conflicts(denial, statement)
-      == (denial.detail == statement.detail
-        and (denial.object == statement.object or is_word_for(denial.object, statement.object)))
+      == (denial.detail == statement.detail and takes_in(denial.object, statement.object))
   }
 }
 

@@ -28,3 +28,11 @@ test "what's said of a brother, or of his dog, rests on having a brother" {
   expect not Fact { who: ["sister"], verb: "race" }.rests_on(has_brother)
   expect not has_brother.rests_on(has_brother)
 }
+
+test kind_of {
+  "cousin Sue"     => "cousin"
+  "other dog"      => "dog"
+  "friend request" => "friend request"
+  "ex wife"        => "ex wife"
+  "other"          => "other"
+}

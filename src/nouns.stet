@@ -36,12 +36,9 @@ pub fn is_person(noun: Str) -> Bool { men.has(noun) or women.has(noun) or other_
 
 pub fn is_being(noun: Str) -> Bool { is_person(noun) or family_of(noun) == "pet" }
 
-// People have several of these, so a name says which one is meant, as in "friend Bob".
+// Joins a name to its noun, as in "friend Bob", if it takes a name to say which one is meant.
 pub fn one_of_many(noun: Str, name: Word) -> Text? {
-  if noun is not "friend" | "neighbor" | "cousin" | "uncle" | "aunt" | "nephew" | "niece" {
-    return none
-  }
-
+  if not facts.is_one_of_many(noun) { return none }
   "{noun} {words.capitalized(name.text)}"
 }
 

@@ -518,3 +518,19 @@ test "a fragment that she didn't catch costs nothing, however politely it's put"
     each("Not on your life, dear", "Well, not if I can help it", "Oh not with my dog and my cat")
   for (ride, _) in stops(0) { expect ride.after(line) == ride }
 }
+
+test "a denial covers one of several, whichever is said first" {
+  (one, denial, slip_count) = each(
+    ("I have a cousin called Sue", "I have no cousins", 1),
+    ("I have a friend called Émile", "I don't have a friend", 1),
+    ("I have an other dog", "I don't have a dog", 1),
+    ("I have an other son", "I have no children", 1),
+    ("I have a cousin called Sue", "I have no friends", 0),
+    ("I have a cousin called Sue", "I don't have a cousin called Bob", 0),
+    ("I have a friend request", "I have no friends", 0),
+    ("I have a dog", "I have no other dog", 0),
+  )
+  (first, second) = each((one, denial), (denial, one))
+  ride = new_ride().after("No. {first}")
+  expect ride.slips == [] and ride.after(second).slips.size == slip_count
+}
