@@ -78,6 +78,16 @@ pub fn Memory.believes(self, fact: Fact) -> Bool {
   @known.any(each => each.implies(fact)) or @story.any(each => each.implies(fact))
 }
 
+// Whether these facts settle that `fact` is so, since denying it would conflict with one of them.
+pub spec fn settle(grounds: [Fact], fact: Fact) -> Bool {
+  any ground in grounds { conflicts(ground, Fact { ..fact, holds: not fact.holds }) }
+}
+
+// Whether she has this from nowhere, not even from what the reply says outright.
+spec fn Memory.is_news(self, fact: Fact, reply: Speech) -> Bool {
+  not (settle(@known, fact) or settle(@story, fact) or settle(reply.stated, fact))
+}
+
 // Whether a reply goes against this assumption of hers, or against the existence of its subject.
 pub fn is_challenged(assumption: Fact, all_assumptions: [Fact], said: [Fact]) -> Bool {
   said.any(fact => conflicts(fact, assumption)) or all_assumptions.any(ground => {
@@ -96,6 +106,12 @@ pub fn Memory.hear(edit self, assumptions: [Fact], reply: Speech) -> Reaction {
 
   // She queries only what the reply took for granted, and only if it's news to her.
   claim if result is :queries(fact) { reply.assumed.has(fact) and not @believes(fact) }
+  claim if result is :queries(fact) { @is_news(fact, reply) }
+
+  // She never lets news pass, unless her own question took it for granted too.
+  claim every fact in reply.assumed {
+    if (old self).is_news(fact, reply) and not settle(assumptions, fact) { result is not :accepts }
+  }
 
   // Nothing is ever forgotten.
   claim @known == old @known and @story.starts_with(old @story)

@@ -50,3 +50,8 @@ test "an accepted invention can't be denied later, or in the same breath" {
   expect memory.hear([], Speech { stated: [said] })
     == :objects(Objection { said, against: has_llama, ground: :earlier_words })
 }
+
+test "what her own question takes for granted isn't news" {
+  var memory = Memory.new([])
+  expect memory.hear(assumptions, Speech { assumed: [has_brother, raced] }) == :accepts
+}
