@@ -88,8 +88,23 @@ spec fn Memory.is_news(self, fact: Fact, reply: Speech) -> Bool {
   not (settle(@known, fact) or settle(@story, fact) or settle(reply.stated, fact))
 }
 
+// Whether `ground` says that somebody exists, and the fact is about them or something of theirs.
+spec fn needs(fact: Fact, ground: Fact) -> Bool {
+  ground.verb == "have" and (ground.who + [ground.object]).is_prefix_of(fact.who)
+}
+
+// Whether a reply leaves this part of her question alone. The claims use this and the code uses
+// `is_challenged`, so that each checks the other.
+pub spec fn is_left_standing(part: Fact, assumptions: [Fact], said: [Fact]) -> Bool {
+  agree(said, [part]) and every ground in assumptions {
+    if needs(part, ground) { agree(said, [ground]) }
+  }
+}
+
 // Whether a reply goes against this assumption of hers, or against the existence of its subject.
 pub fn is_challenged(assumption: Fact, all_assumptions: [Fact], said: [Fact]) -> Bool {
+  claim result == not is_left_standing(assumption, all_assumptions, said)
+
   said.any(fact => conflicts(fact, assumption)) or all_assumptions.any(ground => {
     assumption.rests_on(ground) and said.any(fact => conflicts(fact, ground))
   })
@@ -108,9 +123,13 @@ pub fn Memory.hear(edit self, assumptions: [Fact], reply: Speech) -> Reaction {
   claim if result is :queries(fact) { reply.assumed.has(fact) and not @believes(fact) }
   claim if result is :queries(fact) { @is_news(fact, reply) }
 
-  // She never lets news pass, unless her own question took it for granted too.
+  // She never lets news pass, unless an unchallenged part of her own question settles it.
   claim every fact in reply.assumed {
-    if (old self).is_news(fact, reply) and not settle(assumptions, fact) { result is not :accepts }
+    if (old self).is_news(fact, reply) and result is :accepts {
+      any part in assumptions {
+        is_left_standing(part, assumptions, reply.facts()) and settle([part], fact)
+      }
+    }
   }
 
   // Nothing is ever forgotten.
@@ -119,11 +138,22 @@ pub fn Memory.hear(edit self, assumptions: [Fact], reply: Speech) -> Reaction {
     every fact in reply.facts() { @story.has(fact) }
   }
 
-  claim every each in assumptions {
-    is_challenged(each, assumptions, reply.facts()) or @story.has(each)
+  // Challenging one part of her question still accepts the others.
+  claim every part in assumptions {
+    if is_left_standing(part, assumptions, reply.facts()) { @story.has(part) }
   }
 
-  // These two pin down `is_challenged`: only a conflict is a challenge, and a direct one always is.
+  // Challenging someone's existence drops all that she assumed about them.
+  claim every ground in assumptions {
+    every part in assumptions {
+      if needs(part, ground) and not agree(reply.facts(), [ground]) {
+        @story.has(part) == (old @story).has(part)
+          or (result is :accepts and reply.facts().has(part))
+      }
+    }
+  }
+
+  // Only a conflict is a challenge, and a direct one always is.
   claim if agree(reply.facts(), assumptions) {
     every each in assumptions { @story.has(each) }
   }
@@ -135,7 +165,7 @@ pub fn Memory.hear(edit self, assumptions: [Fact], reply: Speech) -> Reaction {
   // You're never held to an assumption that you challenged, or to a reply that she didn't accept.
   claim every fact in @story {
     (old @story).has(fact)
-      or (assumptions.has(fact) and not is_challenged(fact, assumptions, reply.facts()))
+      or (assumptions.has(fact) and is_left_standing(fact, assumptions, reply.facts()))
       or (result is :accepts and reply.facts().has(fact))
   }
 

@@ -55,3 +55,12 @@ test "what her own question takes for granted isn't news" {
   var memory = Memory.new([])
   expect memory.hear(assumptions, Speech { assumed: [has_brother, raced] }) == :accepts
 }
+
+test "challenging the brother takes his dog too, and leaves what isn't about him" {
+  has_dog = Fact { who: ["brother"], verb: "have", object: "dog" }
+  barks = Fact { who: ["brother", "dog"], verb: "bark" }
+  var memory = Memory.new([])
+  challenge = Speech { stated: [has_brother.opposite()] }
+  expect memory.hear([barks, has_llama, has_dog, has_brother], challenge) == :accepts
+  expect memory.story == [has_llama, has_brother.opposite()]
+}
