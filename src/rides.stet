@@ -203,8 +203,9 @@ pub fn Ride.reply(edit self, line: Str) -> List<Line> {
   }
 
   held = @held.take()
+  var is_taken_back = held is not none
   if held is some(first) and @stand_by(first, reading) is some(joined) {
-    (reading, typed) = (joined, "{first.typed} ... {line}")
+    (reading, typed, is_taken_back) = (joined, "{first.typed} ... {line}", false)
   }
 
   said = reading.speech.facts()
@@ -212,8 +213,14 @@ pub fn Ride.reply(edit self, line: Str) -> List<Line> {
     reading.is_challenge or reading.speech.stated.any(fact => question.is_answered_by(fact))
   is_last_word = is_settled or @has_pressed or (reading.is_shrug and held is none)
 
-  // Small talk puts off her question, and leaves you free to challenge it.
-  takes_up_question = held is none and (is_last_word or not said.is_empty())
+  // Small talk puts off her question, and leaves you free to challenge it. A queried reply has
+  // taken it up already, but any challenge goes with that reply if you take it back.
+  takes_up_question = if held is none {
+    is_last_word or not said.is_empty()
+  } else {
+    is_taken_back and is_settled
+  }
+
   earlier = copy @memory.story
 
   // allow(slow-guard): a question has three assumptions at most, and this runs once for each line.
@@ -233,7 +240,6 @@ pub fn Ride.reply(edit self, line: Str) -> List<Line> {
       @slips.push(found)
     }
     :accepts => {
-      is_taken_back = held is some(first) and not said.has(first.news)
       outcome = if is_taken_back { :taken_back } else { @outcome(question, reading, earlier) }
       if outcome is :invented(fact) { @plan_follow_up(fact) }
       lines.push(:speech(remarks.acceptance(outcome, reading, turn)))

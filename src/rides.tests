@@ -534,3 +534,11 @@ test "a denial covers one of several, whichever is said first" {
   ride = new_ride().after("No. {first}")
   expect ride.slips == [] and ride.after(second).slips.size == slip_count
 }
+
+test "an answer accepts her question, even in the line that takes back a challenge" {
+  ride = after_shrugs(10)
+    .after("What husband? My llama spits")
+    .after("I have no llama. My husband doesn't write limericks")
+  expect ride.story().has("you have a husband")
+  expect ride.story().has("your husband once wrote limericks")
+}

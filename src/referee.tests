@@ -1,0 +1,158 @@
+// Follows whole rides with its own record of what's been accepted, and says how she has to take
+// each line. It shares the reading of English with the game, and `conflicts`, which is proved. Keep
+// it apart from Ride and Memory, since they're what it checks.
+import random
+import ./facts { Fact, conflicts }
+import ./players
+import ./questions { Question }
+import ./remarks
+import ./replies { Reading, read_reply }
+import ./rides { Ride }
+
+type Ruling = not_caught | accepts | queries | objects
+
+// A reply that's waiting for you to stand by it.
+data Queried { news: Fact, said: List<Fact>, is_challenge: Bool }
+
+type Referee {
+  known: List<Fact>,
+  story: List<Fact> = [],
+  queried: Queried? = none,
+  is_pressing: Bool = false,
+  dodge_count: Int = 0,
+}
+
+fn goes_against(said: [Fact], others: [Fact]) -> Bool {
+  said.any(fact => others.any(other => conflicts(fact, other)))
+}
+
+fn bears_out(grounds: [Fact], fact: Fact) -> Bool { goes_against(grounds, [fact.opposite()]) }
+
+// Rule 1: what's left of her question once a reply's challenges are taken out.
+fn unchallenged(question: Question, said: [Fact]) -> List<Fact> {
+  denied = question.assumptions.filter(part => goes_against(said, [part]))
+  nobodies = denied.filter(part => part.verb == "have").map(part => part.who + [part.object])
+  question.assumptions.filter(part => {
+    not denied.has(part) and not nobodies.any(who => part.who.starts_with(who))
+  })
+}
+
+fn Queried.is_taken_back_by(self, reading: Reading) -> Bool {
+  said = reading.speech.facts()
+  goes_against(said, [@news]) or (reading.is_shrug and not bears_out(said, @news))
+}
+
+fn Referee.judge(edit self, question: Question, reading: Reading) -> Ruling {
+  if not reading.is_understood { return :not_caught }
+
+  // Standing by a reply says all of it outright.
+  var outright = copy reading.speech.stated, is_challenge = reading.is_challenge
+  queried = @queried.take()
+  if queried is some(first) and not first.is_taken_back_by(reading) {
+    (outright, is_challenge) = (first.said + outright, first.is_challenge)
+  }
+
+  said = reading.speech.assumed + outright
+  is_slip = goes_against(said, @known + @story + said)  // Rule 2.
+
+  // A line that follows a query is about the query, unless it answers her question.
+  is_answer = is_challenge or outright.any(fact => question.is_answered_by(fact))
+  is_shrug = reading.is_shrug and queried is none
+  is_put_off = queried is not none or (said.is_empty() and not is_shrug and not @is_pressing)
+  if is_answer or not is_put_off { @story += unchallenged(question, said) }
+
+  if not is_slip {
+    grounds = @known + @story + outright
+    if reading.speech.assumed.first_where(fact => not bears_out(grounds, fact)) is some(news) {
+      @queried = Queried { news, said, is_challenge }
+      return :queries
+    }
+
+    @story += said
+  }
+
+  @is_pressing =
+    not (is_answer or is_shrug or @is_pressing or goes_against(question.assumptions, @story))
+  if not is_answer and not @is_pressing { @dodge_count += 1 }
+  if is_slip { :objects } else { :accepts }
+}
+
+// How she took a line, going by what was printed.
+fn ruling_in(printed: Str) -> Ruling {
+  objections = ["I know that for a fact.", "But I asked you '", "Do make up your mind."]
+  if objections.any(words => printed.contains(words)) { return :objects }
+  if printed.contains("Is that right?") { return :queries }
+  if printed.contains("Speak up") or printed.contains("Wrong about what") { return :not_caught }
+  :accepts
+}
+
+// Types the line, and expects the game to take it as the referee does.
+fn Referee.check(edit self, edit ride: Ride, line: Str) -> Ruling {
+  (some(question), some(prompt)) = (copy ride.question, ride.prompt()) else panic("it's over")
+  reading = read_reply(line, prompt, @known + @story + (@queried?.said else []))
+  ruling = @judge(question, reading)
+
+  before = copy ride
+  printed = remarks.layout(ride.reply(line)).words().list().join(" ")
+  expect ruling_in(printed) == ruling
+  expect Set.of(ride.memory.story) == Set.of(@story)
+  expect ride.slips.size == before.slips.size + if ruling == :objects { 1 } else { 0 }
+  expect ride.dodge_count == @dodge_count
+  match ruling {
+    :not_caught => expect ride == before
+    :queries =>
+      expect ride.prompt()?.asks is some(:whether(choice)) and choice.yes == @queried?.news
+    :accepts | :objects => expect printed.contains("But you haven't told me.") == @is_pressing
+  }
+
+  ruling
+}
+
+// Checks a whole ride with a random player, and returns how she took each line.
+fn checked_ride(seed: Int) -> List<Ruling> {
+  var ride = rides.start(seed).0, rng = random.new(~seed), rulings = List<Ruling>()
+  var referee = Referee { known: ride.life.known }
+  while ride.question is not none {
+    rulings.push(referee.check(edit ride, players.next_line(edit rng, ride)))
+  }
+
+  rulings
+}
+
+test "through any ride, she objects, queries and accepts exactly when the rules say" (seed: Int) {
+  _ = checked_ride(seed)
+}
+
+// The pairs show that the player gets to such corners as an objection straight after a query.
+test "the rules hold through 300 rides, in which every ruling follows every other" {
+  set_time_limit(120s)
+  var pairs = Set<(Ruling, Ruling)>()
+  for seed in 0..300 {
+    rulings = checked_ride(seed)
+    for at in 1..rulings.size { pairs.add((rulings[at - 1], rulings[at])) }
+  }
+
+  expect pairs.size == Ruling.all.size * Ruling.all.size
+}
+
+// Random rides seldom put a challenge, a query and a change of mind together.
+test "the rules hold for every three of these lines, against gossip in two parts" {
+  set_time_limit(120s)
+  lines: List<Text> = [
+    "Yes",
+    "No",
+    "Maybe",
+    "The road is wet",
+    "My llama spits",
+    "I have no husband",
+    "I have no husband. My llama spits",
+    "My husband never wrote limericks. My llama spits",
+    "No. My husband doesn't write limericks",
+  ]
+  var ride = rides.start(0).0
+  var referee = Referee { known: ride.life.known }
+  for _ in 0..10 { _ = referee.check(edit ride, "Maybe") }
+  expect ride.question?.words == "Does your husband still write limericks?"
+
+  for _ in 0..3 { _ = referee.check(edit ride, each(lines)) }
+}
