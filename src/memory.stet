@@ -10,6 +10,8 @@ pub data Speech {
 
 pub fn Speech.facts(self) -> List<Fact> { @assumed + @stated }
 
+pub spec fn Speech.says(self, fact: Fact) -> Bool { @assumed.has(fact) or @stated.has(fact) }
+
 // What a reply conflicts with.
 pub type Ground = knowledge | earlier_words | same_reply
 

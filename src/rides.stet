@@ -1,7 +1,7 @@
 // One ride: whose turn it is, and what each reply leads to.
 import ./facts { Fact, conflicts }
 import ./lives { Life }
-import ./memory { Memory, Objection, Speech }
+import ./memory { Memory, Objection, Speech, agree, is_left_standing, settle }
 import ./nouns
 import ./questions { Question, YesOrNo }
 import ./remarks { Exchange, Line, Outcome }
@@ -24,6 +24,8 @@ pub type Ride {
   has_called_back: Bool = false,
   exchanges: List<(Exchange, Int)> = [],  // each with the size of the story after it
 }
+  // She goes by the known part of this life, and no other.
+  claim @memory.known == @life.known
 
 // A ride, and how it opens.
 pub fn start(seed: Int) -> (Ride, List<Line>) {
@@ -112,8 +114,23 @@ pub fn Ride.prompt(self) -> Question? {
   if @held is some(held) { confirmation(held.news) } else { @question }
 }
 
+// You take back a queried reply by denying its news, or by a shrug that doesn't confirm it.
+spec fn takes_back(next: Reading, news: Fact) -> Bool {
+  said = next.speech.assumed + next.speech.stated
+  not agree(said, [news]) or (next.is_shrug and not settle(said, news))
+}
+
 // Joins a queried reply to the one that follows it, or returns none if that takes it back.
 fn Ride.stand_by(self, held: Held, next: Reading) -> Reading? {
+  claim (result is none) == takes_back(next, held.news)
+
+  // The joined reply says all that the two lines did, and nothing else.
+  claim if result is some(joined) {
+    every fact: Fact {
+      joined.speech.says(fact) == (held.reading.speech.says(fact) or next.speech.says(fact))
+    }
+  }
+
   said = next.speech.facts()
   is_confirmed = said.any(fact => fact.implies(held.news))
   if said.any(fact => conflicts(fact, held.news)) or (next.is_shrug and not is_confirmed) {
@@ -175,11 +192,66 @@ fn Ride.outcome(self, question: Question, reading: Reading, earlier: [Fact]) -> 
   }
 }
 
+fn Ride.reading_of(self, line: Str) -> Reading {
+  prompt = @prompt() else panic("the ride is over")
+  pending = @held.map(held => held.reading.speech.facts()) else []
+  read_reply(line, prompt, @memory.known + @memory.story + pending)
+}
+
+// All that a line commits you to, which includes a queried reply that it stands by.
+spec fn Ride.with_queried(self, next: Reading) -> [Fact] {
+  said = next.speech.assumed + next.speech.stated
+  held = @held else return said
+  if takes_back(next, held.news) {
+    said
+  } else {
+    held.reading.speech.assumed + held.reading.speech.stated + said
+  }
+}
+
 // Takes a line that you typed, and returns what happens next.
 pub fn Ride.reply(edit self, line: Str) -> List<Line> {
+  spec before = old self
+  spec heard = before.reading_of(line)
+  spec is_caught = heard.is_understood and not heard.is_vague
+  spec meant = before.with_queried(heard)
+
+  // All that she has accepted stays in the story, and the real life doesn't change.
+  claim @memory.story.starts_with(before.memory.story) and @life == before.life
+
+  // A line that she didn't catch costs nothing.
+  claim if not is_caught { self == before }
+
+  // She objects to every other line that conflicts with something, and to nothing else.
+  claim @slips.size
+    == before.slips.size + if is_caught and not before.memory.allows(meant) { 1 } else { 0 }
+
+  // If she neither objects nor queries, she accepts all of it.
+  claim if is_caught and before.memory.allows(meant) and @held is none {
+    every fact in meant { @memory.story.has(fact) }
+  }
+
+  // Any answer, even no, commits you to each part of her question that it doesn't challenge.
+  claim if before.question is some(asked)
+      and before.held is none
+      and is_caught
+      and heard.speech.stated.size > 0 {
+    every part in asked.assumptions {
+      if is_left_standing(part, asked.assumptions, meant) { @memory.story.has(part) }
+    }
+  }
+
+  // You're held to nothing but what you said, and what you let pass.
+  claim if before.question is some(asked) {
+    every fact in @memory.story {
+      before.memory.story.has(fact)
+        or (meant.has(fact) and before.memory.allows(meant) and @held is none)
+        or (asked.assumptions.has(fact) and is_left_standing(fact, asked.assumptions, meant))
+    }
+  }
+
   (some(question), some(prompt)) = (@question, @prompt()) else panic("the ride is over")
-  pending = @held.map(held => held.reading.speech.facts()) else []
-  var reading = read_reply(line, prompt, @memory.known + @memory.story + pending)
+  var reading = @reading_of(line)
   if reading.is_vague {
     spouse = question.subject().join("'s ")
     return [
@@ -209,6 +281,10 @@ pub fn Ride.reply(edit self, line: Str) -> List<Line> {
   }
 
   said = reading.speech.facts()
+  prove every fact: Fact { reading.speech.says(fact) == meant.has(fact) }
+  prove every fact in said { meant.has(fact) }
+  prove every fact in meant { said.has(fact) }
+  prove @memory.allows(said) == @memory.allows(meant)
   is_settled =
     reading.is_challenge or reading.speech.stated.any(fact => question.is_answered_by(fact))
   is_last_word = is_settled or @has_pressed or (reading.is_shrug and held is none)
