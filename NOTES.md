@@ -36,7 +36,8 @@
 - Where a question names Maud, "She's wrong" is about Maud. Elsewhere, blaming her is small talk.
 - If a reply doesn't answer her, she asks once more, and then moves on. Small talk leaves the question
   open to a challenge until then. A shrug such as "I don't know" moves her on at once, and accepts it.
-- A queried reply stands unless your next line denies the news or shrugs.
+- A queried reply stands unless your next line denies the news or shrugs. Taking it back takes back
+  any challenge in it, so an answer in that line or a later one accepts her question.
 - If only part of a line makes sense, that part counts, and the game says which part was lost.
 - Words beat a bare yes or no, so "No, he stopped" means that he stopped.
 - "Not completely" and "Not just yet" are a no, so after "stopped?" the habit goes on. "Not often" says
@@ -57,7 +58,8 @@
   doesn't count if it's denied, past or hedged, or in a sentence about something else ("I hate
   Pellwick").
 - "No clue" and "Can't remember" are shrugs at every question.
-- She skips a question whose assumptions you've ruled out, or that your last reply answered.
+- She skips a question whose assumptions you've ruled out. She also skips one that your last reply
+  answered, unless it gives away something that she knows and that hasn't come up.
 - She follows up at most three inventions, and ends by asking for a name that you made up, if any.
 - The ending: with three objections she has seen through you. Otherwise, with four questions dodged
   she has learned nothing, with any objection she suspected you, and with none she prefers you to the

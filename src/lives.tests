@@ -1,5 +1,7 @@
 import ./facts { conflicts }
+import ./players
 import ./replies { read_reply }
+import ./rides
 
 fn is_gossip(question: Question) -> Bool { question.preamble.contains("Maud") }
 
@@ -63,6 +65,22 @@ test "if she knows a question's answer, an earlier question gave it away" (seed:
   }
 
   expect test_count == 3
+}
+
+// She skips and adds questions as she goes, so the order that's drawn isn't enough to go by.
+test "whatever you type, she gives the clue before she tests it" {
+  seed = each(0..300)
+  var ride = rides.start(seed).0, rng = random.new(~seed), learned = List<Text>()
+  while copy ride.question is some(question) {
+    if question.asks is not :anything
+        and ride.life.known.first_where(fact => question.is_answered_by(fact)) is some(answer) {
+      expect learned.has(wording.describe(answer))
+    }
+
+    clues = question.assumptions.map(fact => wording.describe(fact))
+    learned += clues.map(clue => Text(conclusion(clue) else clue))
+    _ = ride.reply(players.next_line(edit rng, ride))
+  }
 }
 
 // Turns "your brother races" into "my brother races".

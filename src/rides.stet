@@ -86,12 +86,18 @@ fn Ride.next_question(edit self) -> Question? {
   if replace(edit @has_called_back, true) { none } else { @callback() }
 }
 
-// Asks the next question that still makes sense, and that you haven't just answered.
+// Whether asking it would give away something that she knows, and that hasn't come up.
+fn Ride.has_clue(self, question: Question) -> Bool {
+  question.assumptions.any(fact => @life.known.has(fact) and not @memory.story.has(fact))
+}
+
+// Asks the next question that still makes sense. She skips one that you've just answered, unless it
+// has a clue, which a later question may test.
 fn Ride.move_on(edit self, just_said: [Fact]) -> List<Line> {
   @has_pressed = false
   while @next_question() is some(next) {
     is_answered = next.asks is not :anything and just_said.any(fact => next.is_answered_by(fact))
-    if @can_ask(next) and not is_answered {
+    if @can_ask(next) and (not is_answered or @has_clue(next)) {
       @question = next
       asking = Line.speech("{next.preamble} {next.words}".trim())
       return if next.scene == "" { [asking] } else { [:narration(next.scene), asking] }

@@ -542,3 +542,10 @@ test "an answer accepts her question, even in the line that takes back a challen
   expect ride.story().has("you have a husband")
   expect ride.story().has("your husband once wrote limericks")
 }
+
+test "she skips a question that you've just answered, unless it has something to give away" {
+  expect new_ride().after("No. I don't pull teeth").asked() == "Do you still pull teeth?"
+  expect after_shrugs(2).after("No. My ferret is called Bob").asked()
+    == "Do you regret stealing a swan?"
+  expect after_shrugs(3).after("Bob. I don't regret").asked() == "Do you still wear armbands?"
+}
