@@ -60,7 +60,8 @@
 - "No clue" and "Can't remember" are shrugs at every question.
 - She skips a question whose assumptions you've ruled out. She also skips one that your last reply
   answered, unless it gives away something that she knows and that hasn't come up.
-- She follows up at most three inventions, and ends by asking for a name that you made up, if any.
+- She follows up at most three inventions, and ends by asking for a name that you made up, if
+  somebody in your life still has one.
 - The ending: with three objections she has seen through you. Otherwise, with four questions dodged
   she has learned nothing, with any objection she suspected you, and with none she prefers you to the
   real one. `quit`, or the end of the input, skips to the destination.

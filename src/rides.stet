@@ -74,7 +74,11 @@ fn Ride.plan_follow_up(edit self, invention: Fact) {
 // Her last question, which checks that you remember a name that you made up.
 fn Ride.callback(self) -> Question? {
   name = try @memory.story.first_where(fact => {
-    fact.verb == "be called" and fact.holds and not @life.known.any(each => each.implies(fact))
+    fact.verb == "be called"
+      and fact.holds
+      and fact.time == :now
+      and not @life.known.any(each => each.implies(fact))
+      and questions.existence(fact.who).all(each => @memory.believes(each))
   })
 
   questions.which(name.who, :called)

@@ -1,4 +1,5 @@
 import random
+import ./players
 import ./words
 
 // With seed 0, she opens with "Has your brother stopped racing?".
@@ -548,4 +549,23 @@ test "she skips a question that you've just answered, unless it has something to
   expect after_shrugs(2).after("No. My ferret is called Bob").asked()
     == "Do you regret stealing a swan?"
   expect after_shrugs(3).after("Bob. I don't regret").asked() == "Do you still wear armbands?"
+}
+
+test "whatever you type, she assumes only what she knows or has accepted, unless she names Maud" {
+  seed = each(0..100)
+  var ride = start(seed).0, rng = random.new(~seed)
+  while copy ride.question is some(question) {
+    beliefs = ride.life.known + ride.memory.story
+    unfounded = question.assumptions.filter(fact => not beliefs.any(each => each.implies(fact)))
+    expect unfounded == [] or question.preamble.contains("Maud")
+    _ = ride.reply(players.next_line(edit rng, ride))
+  }
+}
+
+test "her last question isn't about a name that's in the past" {
+  line = each("I once had a dog called Rex", "My dog Rex died", "I was called Bob")
+  var ride = new_ride().after("No. {line}").after("Yes")
+  expect ride.memory.story.any(fact => fact.verb == "be called")
+  ride.shrug_until("One last thing")
+  expect ride.question is none
 }
