@@ -65,3 +65,6 @@
 - The ending: with three objections she has seen through you. Otherwise, with four questions dodged
   she has learned nothing, with any objection she suspected you, and with none she prefers you to the
   real one. `quit`, or the end of the input, skips to the destination.
+- A row of the ending has the past and the present of one subject. It's wrong (x) if anything of yours
+  in it conflicts with the real life, or else right (=) if the real life bears any of it out, or else
+  made up (+). A different name, home or job in the past is a subject of its own.

@@ -10,7 +10,8 @@ import ./words
 data Row { real: List<Fact> = [], yours: List<Fact> = [] }
 
 fn is_same_subject(a: Fact, b: Fact) -> Bool {
-  a.who == b.who and a.verb == b.verb and (a.object == b.object or facts.is_attribute(a.verb))
+  are_rivals = facts.is_attribute(a.verb) and a.time == :now and b.time == :now
+  a.who == b.who and a.verb == b.verb and (a.object == b.object or are_rivals)
 }
 
 fn Row.is_about(self, fact: Fact) -> Bool {
