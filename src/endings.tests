@@ -36,6 +36,8 @@ test "the two lives are set side by side, and marked" {
 expect verdict(true, 0, 3) == :believed and verdict(true, 2, 0) == :suspected
 expect verdict(true, 3, 9) == :seen_through and verdict(true, 0, 4) == :told_nothing
 expect verdict(false, 0, 0) == :left_early
+expect verdict(true, 1, 3) == :suspected and verdict(true, 2, 4) == :told_nothing
+expect verdict(false, 3, 4) == :left_early
 
 test "someone who knows the real life can always be believed, and gets nothing wrong" {
   var ride = rides.start(each(0..40)).0

@@ -122,6 +122,13 @@ pub fn doing(who: Who, verb: Str, complement: Str = "") -> Fact {
 
 const titles = word_set("mr mrs miss ms dr sir lady lord")
 
+// Whether it's a title and a name, as "mr bites" and "Lady Howls" are, but "Lord knows" isn't.
+pub fn is_titled_name(phrase: [Word]) -> Bool {
+  phrase is [title, name]
+    and titles.has(title.text)
+    and (name.is_capitalized() or title.text is "mr" | "mrs" | "ms" | "dr")
+}
+
 // Only the first name is compared, so "Mr Theo Finch" is Theo.
 pub fn named(who: Who, name: [Word]) -> Fact {
   first = name.first_where(word => not titles.has(word.text)) else name[0]

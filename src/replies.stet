@@ -222,8 +222,9 @@ fn Reader.hear_value(edit self, piece: [Word], mood: Mood) -> Bool {
   answer = answers.without_fillers(predicates.without_tail(said))
   if @has_expected or @guess is not none { return false }
 
-  // "Just Will" is a name, but "still smokes" isn't.
-  is_name = answer is [word] and word.is_capitalized()
+  // "Just Will" and "Mr Bites" are names, but "still smokes" isn't.
+  is_name = (answer is [word] and word.is_capitalized())
+    or (attribute == :called and nouns.is_titled_name(answer))
   if (is_clause(predicates.without_tail(said)) and not is_name) or answer.size > 4 { return false }
 
   value = complements.value_of(who, attribute, answer) else return false

@@ -224,3 +224,10 @@ test "an evasion states nothing, even as a whole sentence" {
   line = each("I live somewhere nice", "I still live in the same place")
   expect stated(line, questions.which([], :home)) == ""
 }
+
+test "a title makes a name of a word that looks like a verb" {
+  name = questions.which(["ferret"], :called)
+  expect stated(each("Mr Bites", "mr bites"), name) == "your ferret is called Mr Bites"
+  expect stated("Lady Howls", name) == "your ferret is called Lady Howls"
+  expect stated("Lord knows", name) == ""
+}

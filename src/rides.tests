@@ -569,3 +569,37 @@ test "her last question isn't about a name that's in the past" {
   ride.shrug_until("One last thing")
   expect ride.question is none
 }
+
+// The tests of padding use a few lives, and so only some of the names, towns and jobs.
+test "she takes every name, town and job that can be drawn, and none of them for another" {
+  var found = Map<Text, (Ride, Fact)>()
+  for seed in 0..150 {
+    for (ride, answer) in quizzes(seed) { found[answer.wording] = (ride, answer) }
+  }
+
+  expect found.size == 10 + 3 + 5 + 7  // siblings, llamas, towns and jobs
+  for _, (ride, answer) in found {
+    for said, (_, other) in found {
+      if other.verb != answer.verb { continue }
+      for line in [said, said.lower_ascii(), "Still {said}"] {
+        expect ride.after(line).slips.size == if said == answer.wording { 0 } else { 1 }
+      }
+    }
+  }
+}
+
+test "she follows up three inventions, and no more" {
+  var ride = new_ride(), follow_ups = List<Text>()
+  for hobby in ["juggle", "knit", "ski", "surf"] {
+    _ = ride.say("No. I {hobby}.")
+    if ride.asked().contains(hobby) { follow_ups.push(hobby) }
+  }
+
+  expect follow_ups == ["juggle", "knit", "ski"]
+}
+
+test "owning up gets you nowhere, and commits you to nothing" {
+  var ride = new_ride()
+  expect ride.say("This is not my car").contains("It's a taxi. But you haven't told me.")
+  expect ride.story() == [] and ride.slips == []
+}
