@@ -12,7 +12,7 @@ import ./rides { Ride }
 type Ruling = not_caught | accepts | queries | objects
 
 // A reply that's waiting for you to stand by it.
-data Queried { news: Fact, said: List<Fact>, is_challenge: Bool }
+data Queried { news: Fact, said: List<Fact>, outright: List<Fact>, is_challenge: Bool }
 
 type Referee {
   known: List<Fact>,
@@ -45,14 +45,15 @@ fn Queried.is_taken_back_by(self, reading: Reading) -> Bool {
 fn Referee.judge(edit self, question: Question, reading: Reading) -> Ruling {
   if not reading.is_understood { return :not_caught }
 
-  // Standing by a reply says all of it outright.
-  var outright = copy reading.speech.stated, is_challenge = reading.is_challenge
+  var said = reading.speech.facts(), outright = copy reading.speech.stated
+  var is_challenge = reading.is_challenge
   queried = @queried.take()
   if queried is some(first) and not first.is_taken_back_by(reading) {
-    (outright, is_challenge) = (first.said + outright, first.is_challenge)
+    said = first.said + said
+    outright += first.outright
+    is_challenge = first.is_challenge
   }
 
-  said = reading.speech.assumed + outright
   is_slip = goes_against(said, @known + @story + said)  // Rule 2.
 
   // A line that follows a query is about the query, unless it answers her question.
@@ -64,7 +65,9 @@ fn Referee.judge(edit self, question: Question, reading: Reading) -> Ruling {
   if not is_slip {
     grounds = @known + @story + outright
     if reading.speech.assumed.first_where(fact => not bears_out(grounds, fact)) is some(news) {
-      @queried = Queried { news, said, is_challenge }
+      // To stand by it is to say outright whatever was new to her.
+      outright += said.filter(fact => not bears_out(@known + @story, fact))
+      @queried = Queried { news, said, outright, is_challenge }
       return :queries
     }
 
@@ -155,4 +158,12 @@ test "the rules hold for every three of these lines, against gossip in two parts
   expect ride.question?.words == "Does your husband still write limericks?"
 
   for _ in 0..3 { _ = referee.check(edit ride, each(lines)) }
+}
+
+test "standing by a reply doesn't make an answer of old news that it took for granted" {
+  var ride = rides.start(0).0
+  var referee = Referee { known: ride.life.known }
+  for _ in 0..12 { _ = referee.check(edit ride, "Maybe") }
+  expect referee.check(edit ride, "My llama knows that I live in Pellwick") == :queries
+  expect referee.check(edit ride, "Yes") == :accepts and referee.is_pressing
 }
