@@ -11,6 +11,12 @@
   true" and "I did no such thing" all get the request to name the part.
 - **Are "Not sure" and "Not much" fragments, which must answer her or be free?** No. Stock phrases keep
   their meanings, so those are shrugs, and "Not really" is a plain no wherever it's said.
+- **Does "I didn't" deny the present?** No, so that "I didn't smoke, but I do now" is safe. But it's
+  shown as "never", so after "I didn't have a brother" the story reads as if it contradicted itself.
+  "I never had a brother" denies both, and she objects.
+- **How far does a denial reach?** Where it's in doubt, she lets it pass. "I don't race on Sundays"
+  leaves room for racing bikes on Sundays, as "I'm not in Paris" has to for being famous in Paris. And
+  "my car" or "my father" takes nothing for granted, so it doesn't conflict with "I have no car".
 - **Can you be thrown out?** No. Every ride reaches the destination, and objections change the ending.
 
 ## Rules that must always hold
@@ -51,7 +57,7 @@
 - Questions, "if" and "maybe" state nothing, but what they take for granted counts.
 - Everyone has one name, one home town and one job at a time. "My dog" is always the same dog, so a
   second one is "my other dog". Friends, neighbors, cousins, aunts, uncles, nieces and nephews are told
-  apart by name.
+  apart by name. "I have no dog" and "I have no cousins" deny every one of them.
 - No, not, still, just, same and somewhere are never part of a name, a town or a job, even in a whole
   sentence. An evasion such as "Somewhere nice" is small talk.
 - The name, town or job that she has beats any other bare word in the line ("Easy, Pellwick"). It
