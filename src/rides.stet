@@ -291,10 +291,13 @@ pub fn Ride.reply(edit self, line: Str) -> List<Line> {
   }
 
   said = reading.speech.facts()
+
+  // A joined reply has its facts in another order, which makes no difference to her.
   prove every fact: Fact { reading.speech.says(fact) == meant.has(fact) }
   prove every fact in said { meant.has(fact) }
   prove every fact in meant { said.has(fact) }
   prove @memory.allows(said) == @memory.allows(meant)
+
   is_settled =
     reading.is_challenge or reading.speech.stated.any(fact => question.is_answered_by(fact))
   is_last_word = is_settled or @has_pressed or (reading.is_shrug and held is none)
