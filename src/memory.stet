@@ -86,7 +86,7 @@ pub spec fn settle(grounds: [Fact], fact: Fact) -> Bool {
 }
 
 // Whether she has this from nowhere, not even from what the reply says outright.
-spec fn Memory.is_news(self, fact: Fact, reply: Speech) -> Bool {
+pub spec fn Memory.is_news(self, fact: Fact, reply: Speech) -> Bool {
   not (settle(@known, fact) or settle(@story, fact) or settle(reply.stated, fact))
 }
 

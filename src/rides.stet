@@ -141,6 +141,10 @@ fn Ride.stand_by(self, held: Held, next: Reading) -> Reading? {
     }
   }
 
+  claim if result is some(joined) {
+    every fact in next.speech.stated { joined.speech.stated.has(fact) }
+  }
+
   said = next.speech.facts()
   is_confirmed = said.any(fact => fact.implies(held.news))
   if said.any(fact => conflicts(fact, held.news)) or (next.is_shrug and not is_confirmed) {
@@ -235,6 +239,26 @@ pub fn Ride.reply(edit self, line: Str) -> List<Line> {
   // She objects to every other line that conflicts with something, and to nothing else.
   claim @slips.size
     == before.slips.size + if is_caught and not before.memory.allows(meant) { 1 } else { 0 }
+  claim if @slips.size > before.slips.size {
+    before.memory.justifies(@slips[@slips.size - 1], meant)
+  }
+
+  // She queries only news, and always does if a reply to her question takes some for granted.
+  claim if is_caught and @held is some(queried) {
+    meant.has(queried.news)
+      and queried.reading.speech.assumed.has(queried.news)
+      and @memory.is_news(queried.news, heard.speech)
+  }
+
+  claim if before.question is some(asked)
+      and before.held is none
+      and is_caught
+      and before.memory.allows(meant)
+      and @held is none {
+    every fact in heard.speech.assumed {
+      if before.memory.is_news(fact, heard.speech) { settle(asked.assumptions, fact) }
+    }
+  }
 
   // If she neither objects nor queries, she accepts all of it.
   claim if is_caught and before.memory.allows(meant) and @held is none {
