@@ -603,3 +603,8 @@ test "owning up gets you nowhere, and commits you to nothing" {
   expect ride.say("This is not my car").contains("It's a taxi. But you haven't told me.")
   expect ride.story() == [] and ride.slips == []
 }
+
+test "the second half of a sentence isn't turned into its opposite" {
+  line = each("I can't sing or swim", "I'm not a baker but a dentist", "I have no cat and a ferret")
+  expect after_shrugs(8).after(line).slips == []
+}
