@@ -231,3 +231,61 @@ test "a title makes a name of a word that looks like a verb" {
   expect stated("Lady Howls", name) == "your ferret is called Lady Howls"
   expect stated("Lord knows", name) == ""
 }
+
+const open_question = Question { words: "", asks: :anything }
+
+// What a line takes for granted and what it states, whatever their order and wording.
+fn gist(line: Str, question: Question = open_question) -> (Set<Fact>, Set<Fact>) {
+  speech = read_reply(line, question, []).speech
+  (unworded(speech.assumed), unworded(speech.stated))
+}
+
+fn unworded(found: [Fact]) -> Set<Fact> { Set.of(found.map(fact => Fact { ..fact, wording: "" })) }
+
+fn in_form(verb: Str, form: verbs.Form) -> Text {
+  match form {
+    :plain => verb
+    :third_person => verbs.third_person(verb)
+    :past => verbs.past(verb)
+    :gerund => verbs.gerund(verb)
+  }
+}
+
+test "two verbs that share their opening words each keep them" {
+  (start, link, form) = each(
+    ("I", "and", verbs.Form.plain),
+    ("I don't", "or", verbs.Form.plain),
+    ("I can't", "or", verbs.Form.plain),
+    ("I didn't", "or", verbs.Form.plain),
+    ("My wife doesn't", "or", verbs.Form.plain),
+    ("My wife never", "or", verbs.Form.third_person),
+    ("I have never", "or", verbs.Form.past),
+    ("I'm not", "or", verbs.Form.gerund),
+    ("I might", "and", verbs.Form.plain),
+    ("I used to", "and", verbs.Form.plain),
+    ("I want to", "and", verbs.Form.plain),
+    ("I stopped", "and", verbs.Form.gerund),
+    ("I gave up", "and", verbs.Form.gerund),
+    ("I hate", "and", verbs.Form.gerund),
+    ("I don't like", "or", verbs.Form.gerund),
+  )
+  (first, second) = (in_form(each("smoke", "knit"), form), in_form(each("gamble", "ski"), form))
+  expect gist("{start} {first} {link} {second}") == gist("{start} {first}. {start} {second}")
+}
+
+test "a denial reaches a second object only where it's meant to" {
+  (first, second) = (each("cat", "boat", "baker"), each("dog", "hat", "vet"))
+  (short, full) = each(
+    ("I'm not a {first} but a {second}", "I'm not a {first}. I'm a {second}"),
+    ("I'm not a {first} or a {second}", "I'm not a {first}. I'm not a {second}"),
+    ("I'm not a {first} or married", "I'm not a {first}. I'm not married"),
+    ("I don't have a {first} but a {second}", "I have no {first}. I have a {second}"),
+    ("I have no {first} and a {second}", "I have no {first}. I have a {second}"),
+    ("I have no {first} but two {second}s", "I have no {first}. I have two {second}s"),
+    ("I have no {first} or {second}", "I have no {first}. I have no {second}"),
+    ("I have no {first} or a {second}", "I have no {first}. I have no {second}"),
+    ("I have no {first}s and {second}s", "I have no {first}. I have no {second}"),
+    ("I have no {first} and no {second}", "I have no {first}. I have no {second}"),
+  )
+  expect gist(short) == gist(full)
+}
