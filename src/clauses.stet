@@ -320,7 +320,6 @@ pub fn Listener.hear_predicate(
     is_countable = nouns.is_being(noun) and nouns.noun_key(noun) == noun
     predicate.complement[0] = Word(if is_countable { "a" } else { "any" })
     predicate.is_negated = true
-    @last_clause = (who, predicate)
   }
 
   if predicate.verb == "have" and plain_text(predicate.complement) is "any idea" | "any clue" {

@@ -1,4 +1,5 @@
 // Reads the verbs and adverbs that follow a subject, as in "has not really been racing anymore".
+import ./nouns
 import ./verbs { read_verb }
 import ./words { Word, plain_text, text_at, word_set }
 
@@ -178,4 +179,47 @@ pub fn read_predicate(all_words: [Word]) -> Predicate {
   if found.is_negated and all_words.any(word => word.text == "still") { found.assumes_past = false }
   found.complement = clause[at..]
   found
+}
+
+// Reads a second verb that leans on this one's words, as in "don't smoke or drink", "used to smoke
+// and drink" and "gave up smoking and drinking". One that stands by itself gives none.
+pub fn Predicate.with_verb(self, piece: [Word], link: Str) -> Predicate? {
+  verb = read_verb(piece[0].text)
+  if link is not "and" | "or" or not verb.is_listed { return none }
+  if @verb == "be" and adjectives.has(piece[0].text) { return @with_object(piece, link) }
+
+  // There's no telling with "I used to smoke and have a llama", so it's taken as it stands.
+  if link == "and" and verb.form == :plain and piece.size > 1 { return none }
+
+  for at, word in @complement {
+    other = read_verb(word.text)
+    is_infinitive = other.is_listed and text_at(@complement, at - 1) == "to"
+    if other.form == verb.form and (verb.form == :gerund or is_infinitive) {
+      return Predicate { ..self, complement: @complement[..at] + piece }
+    }
+  }
+
+  own = read_predicate(piece)
+  leans = if link == "or" {
+    @is_negated
+  } else {
+    verb.form == :plain and (@is_hedged or @is_lapsed)
+  }
+
+  if not leans or own.helper != "" or own.is_negated { return none }
+  Predicate { ..self, verb: own.verb, complement: own.complement }
+}
+
+// Reads a second object, as in "have no dog or cat" and "am not a baker but a vet".
+pub fn Predicate.with_object(self, piece: [Word], link: Str) -> Predicate {
+  if link == "but" {
+    return Predicate { ..self, complement: piece, is_negated: false, is_never: false }
+  }
+
+  has_article = piece[0].text == "no" or nouns.determiners.has(piece[0].text)
+  if text_at(@complement, 0) == "no" and (link == "or" or not has_article) {
+    return Predicate { ..self, complement: [Word("no")] + piece[if has_article { 1 } else { 0 }..] }
+  }
+
+  Predicate { ..self, complement: piece }
 }

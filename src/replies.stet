@@ -273,9 +273,13 @@ fn Reader.is_main_verb(self, word: Str, piece: [Word]) -> Bool {
 }
 
 // Reads a piece with no subject, such as "never raced", or "a cat" after "I have a dog and".
-fn Reader.hear_remnant(edit self, piece: [Word], is_joined: Bool, mood: Mood) -> Bool {
-  (first, verb) = (piece[0].text, read_verb(piece[0].text))
+fn Reader.hear_remnant(edit self, piece: [Word], link: Str, mood: Mood) -> Bool {
+  (first, verb, is_joined) = (piece[0].text, read_verb(piece[0].text), link != "")
   last_clause = copy @listener.last_clause
+  if last_clause is some((subject, earlier)) and earlier.with_verb(piece, link) is some(shared) {
+    return @listener.hear_predicate(subject, shared, mood)
+  }
+
   starts_predicate = predicates.is_adverb(first)
     or is_helper(first)
     or (first == "no" and text_at(piece, 1) == "longer")
@@ -293,7 +297,7 @@ fn Reader.hear_remnant(edit self, piece: [Word], is_joined: Bool, mood: Mood) ->
   is_object = (is_joined or first is "a" | "an") and not has_verb(piece[1..])
   if not is_object or predicate.complement.is_empty() or starts_subject(first) { return false }
   if predicate.complement.any(word => nouns.detail_starters.has(word.text)) { return false }
-  @listener.hear_predicate(who, Predicate { ..predicate, complement: piece }, mood)
+  @listener.hear_predicate(who, predicate.with_object(piece, link), mood)
 }
 
 // Small talk, such as "the road is wet", makes sense but says nothing of your life.
@@ -360,7 +364,7 @@ fn Reader.hear_piece(edit self, piece: Piece, is_question: Bool, edit mood: Mood
     or @hear_question(rest)
     or (not is_ruled_out and @hear_value(rest, mood))
     or @listener.hear_clause(rest, clause_mood) is not none
-    or @hear_remnant(rest, piece.link != "", clause_mood)
+    or @hear_remnant(rest, piece.link, clause_mood)
     or @listener.hear_possessives(rest)
     or is_small_talk(rest)
   if makes_sense { @reading.is_understood = true } else { @lose(rest) }
