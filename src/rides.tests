@@ -608,3 +608,8 @@ test "the second half of a sentence isn't turned into its opposite" {
   line = each("I can't sing or swim", "I'm not a baker but a dentist", "I have no cat and a ferret")
   expect after_shrugs(8).after(line).slips == []
 }
+
+test "regretting nothing is a no" {
+  var ride = after_shrugs(4)
+  expect ride.say(each("I regret nothing", "I don't regret anything")).starts_with(swan_unregretted)
+}
