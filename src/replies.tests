@@ -289,3 +289,11 @@ test "a denial reaches a second object only where it's meant to" {
   )
   expect gist(short) == gist(full)
 }
+
+test "a word that only looks like a gerund is read as any noun is" {
+  start = each("I regret", "I remember", "I stopped", "I keep", "I started", "I am", "I gave up")
+  word = each("nothing", "something", "anything", "everything", "pudding", "herring", "morning")
+  said = read_reply("{start} {word}", open_question, []).speech.facts()
+  usual = read_reply("{start} cheese", open_question, []).speech.facts()
+  expect said.map(fact => fact.verb) == usual.map(fact => fact.verb)
+}
