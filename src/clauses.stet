@@ -129,6 +129,13 @@ fn Listener.activity(self, who: Who, verb: Str, complement: [Word]) -> List<Fact
     }
   }
 
+  // "I don't regret anything" takes in what she asked about.
+  if plain_text(complement) == "anything" and @yes_or_no() is some(choice) {
+    for asked in [choice.topic, choice.yes] {
+      if who == asked.who and verb == asked.verb { return [Fact { ..asked, holds: true }] }
+    }
+  }
+
   // "He's bob" is a name if she asked for one.
   if verb == "be"
       and @question.asks is :which(asked, attribute)
@@ -320,6 +327,10 @@ pub fn Listener.hear_predicate(
     is_countable = nouns.is_being(noun) and nouns.noun_key(noun) == noun
     predicate.complement[0] = Word(if is_countable { "a" } else { "any" })
     predicate.is_negated = true
+  }
+
+  if plain_text(predicate.complement) == "nothing" {
+    predicate = Predicate { ..predicate, complement: [Word("anything")], is_negated: true }
   }
 
   if predicate.verb == "have" and plain_text(predicate.complement) is "any idea" | "any clue" {

@@ -62,7 +62,17 @@ fn split_at_conjunctions(phrase: [Word]) -> List<Piece> {
     is_break = word.text is "and" | "or" | "but" | "if" | "unless"
       or (mentions.conjunctions.has(word.text) and starts_subject(text_at(phrase, at + 1)))
     if is_break and not runs_on(phrase[start..at], word.text, phrase[at + 1..]) {
-      pieces.push(Piece { words: phrase[start..at], link: text_at(phrase, start - 1) })
+      var piece = Piece { words: phrase[start..at], link: text_at(phrase, start - 1) }
+
+      // "Nothing but teeth" is teeth, and nothing else.
+      if text_at(phrase, at - 1) is "nothing" | "anything"
+          and word.text == "but"
+          and at > start + 1
+          and not starts_subject(text_at(phrase, at + 1)) {
+        piece.words.push(Word("else"))
+      }
+
+      pieces.push(piece)
       start = at + 1
     }
   }

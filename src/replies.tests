@@ -297,3 +297,6 @@ test "a word that only looks like a gerund is read as any noun is" {
   usual = read_reply("{start} cheese", open_question, []).speech.facts()
   expect said.map(fact => fact.verb) == usual.map(fact => fact.verb)
 }
+
+expect stated("He races nothing but bikes")
+  == "your brother races nothing else; your brother races bikes"

@@ -123,8 +123,15 @@ fn strip_ending(word: Str, ending: Str) -> Str? {
   if stem.size >= 3 and stem.bytes.any(letter => is_vowel(letter)) { stem } else { none }
 }
 
+const false_gerunds = word_set("""
+  anything ceiling darling during evening everything herring morning nothing pudding sibling
+  something wedding
+  """)
+
 pub fn read_verb(word: Str) -> Verb {
   if listed.get(word) is some(verb) { return verb }
+  if false_gerunds.has(word) { return Verb { base: word, form: :plain, is_listed: false } }
+
   (base, form): (Text, Form) = if strip_ending(word, "ing") is some(stem) {
     (guess_base(stem), :gerund)
   } else if strip_ending(word, "ied") is some(stem) {
