@@ -613,3 +613,16 @@ test "regretting nothing is a no" {
   var ride = after_shrugs(4)
   expect ride.say(each("I regret nothing", "I don't regret anything")).starts_with(swan_unregretted)
 }
+
+test "an emphatic or roundabout challenge is no confession" {
+  (count, line) = each(
+    (4, "I have never stolen a swan in my life"),
+    (10, "My husband doesn't exist"),
+    (10, "Never been married"),
+    (10, "I never married"),
+    (10, "I didn't have a husband"),
+  )
+  var ride = after_shrugs(count)
+  printed = ride.say(line)
+  expect printed.contains("Maud has muddled you") and not printed.contains("Taken for granted")
+}
