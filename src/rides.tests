@@ -1,5 +1,6 @@
 import random
 import ./players
+import ./verbs
 import ./words
 
 // With seed 0, she opens with "Has your brother stopped racing?".
@@ -625,4 +626,52 @@ test "an emphatic or roundabout challenge is no confession" {
   var ride = after_shrugs(count)
   printed = ride.say(line)
   expect printed.contains("Maud has muddled you") and not printed.contains("Taken for granted")
+}
+
+// Whether the line escapes this assumption, and draws an objection only if she knows better.
+fn Ride.is_challenge_to(self, part: Fact, line: Str) -> Bool {
+  after = @after(line)
+  if @memory.believes(part) {
+    after.slips.size == 1 and not @gain_from(line).has(part)
+  } else {
+    after.slips == [] and after.memory.believes(part.opposite())
+  }
+}
+
+test "at every question, denying the past that it assumes is a challenge, however it's stressed" {
+  for (ride, question) in stops(each(0..8)) {
+    past = question.assumptions.first_where(fact => fact.time == :before) else continue
+    subject = if past.who is [noun] { "My {noun}" } else { "I" }
+    start = "{subject} never {verbs.past(past.verb)}"
+    expect ride.is_challenge_to(past, "{start} anything")
+    if past.object != "" {
+      expect ride.is_challenge_to(past, "{start} that {past.object}")
+    }
+
+    for end in [
+      "", "ever", "before", "once", "in my life", "in his whole life", "before in my life",
+    ] {
+      expect ride.is_challenge_to(past, "{start} {past.wording} {end}")
+    }
+  }
+}
+
+test "at every question about somebody, denying that they exist is a challenge" {
+  line = each(
+    "My _ doesn't exist",
+    "They don't exist",
+    "There is no _",
+    "There's no such _",
+    "They aren't my _",
+    "I don't have one",
+    "I never had one",
+    "Never had one",
+    "Don't have a _",
+    "I didn't have a _",
+    "I've never had a _ in my life",
+  )
+  for (ride, question) in stops(each(0..4)) {
+    [noun] = question.subject() else continue
+    expect ride.is_challenge_to(nouns.having([], noun), line.replace("_", noun))
+  }
 }
