@@ -11,9 +11,10 @@
   true" and "I did no such thing" all get the request to name the part.
 - **Are "Not sure" and "Not much" fragments, which must answer her or be free?** No. Stock phrases keep
   their meanings, so those are shrugs, and "Not really" is a plain no wherever it's said.
-- **Does "I didn't" deny the present?** No, so that "I didn't smoke, but I smoke now" is safe. But
-  it's shown as "never", so after "I didn't have a brother" the story reads as if it contradicted
-  itself. "I never had a brother" denies both, and she objects.
+- **Does "I didn't" deny the present?** Only where her question assumes it, as with "I didn't have a
+  husband", so that "I didn't smoke, but I smoke now" is safe. It always denies the whole past, and is
+  shown as "never". So at another question, "I didn't have a brother" is accepted and reads like a
+  contradiction, and "I didn't sleep" rules out "I slept well". It could state nothing instead.
 - **How far does a denial reach?** Where it's in doubt, she lets it pass. "I don't race on Sundays"
   leaves room for racing bikes on Sundays, as "I'm not in Paris" has to for being famous in Paris. And
   "my car" or "my father" takes nothing for granted, so it doesn't conflict with "I have no car".

@@ -115,11 +115,25 @@ pub fn Listener.hear_possessives(
   is_any
 }
 
+// Whether the words leave it to her question to say what, as "it" and "that swan" do.
+fn points_back(complement: [Word], topic: Fact) -> Bool {
+  plain_text(complement) is "" | "it" | "that" | "them" | "any such thing"
+    or (complement[0].text is "that" | "those"
+      and nouns.object_key(complement[1..]) == topic.object)
+}
+
 // What a verb and its complement would state in the present tense, with no "not".
 fn Listener.activity(self, who: Who, verb: Str, complement: [Word]) -> List<Fact> {
+  // The "one" of "I don't have one" is whoever she asked about.
+  if verb == "have"
+      and plain_text(complement) == "one"
+      and questions.existence(@question.subject()).last() is some(owned)
+      and owned.who == who {
+    return [owned]
+  }
+
   // "I still play" and "I regret it" leave her question to say what.
-  if plain_text(complement) is "" | "it" | "that" | "them" | "any such thing"
-      and @yes_or_no() is some(choice) {
+  if @yes_or_no() is some(choice) and points_back(complement, choice.topic) {
     for asked in [choice.topic, choice.yes] {
       if verb == asked.verb or verb == "do" { return [Fact { ..asked, who, holds: true }] }
     }
@@ -204,9 +218,13 @@ fn Listener.hear_fact(edit self, fact: Fact, predicate: Predicate, mood: Mood) {
   }
 
   @state(signed.at(:before), mood)
-  if predicate.is_never { @state(signed, mood) }
-  if predicate.is_lapsed and not predicate.is_negated and mood == :stating {
-    @suggest(fact.opposite())
+  if predicate.is_never { return @state(signed, mood) }
+  if mood != :stating { return }
+  if predicate.is_lapsed and not predicate.is_negated { @suggest(fact.opposite()) }
+
+  // "I didn't have a husband" is aimed at the one that she's just spoken of.
+  if not predicate.is_lapsed and not signed.holds and @question.is_challenged_by(signed) {
+    @suggest(signed)
   }
 }
 
@@ -338,6 +356,9 @@ pub fn Listener.hear_predicate(
   }
 
   if predicate.is_negated and predicate.verb == "stand" { predicate.verb = "like" }
+  if predicate.is_never and predicate.verb == "marry" and predicate.complement.is_empty() {
+    predicate = Predicate { ..predicate, verb: "be", complement: [Word("married")] }
+  }
 
   found = @activity(who, predicate.verb, predicate.complement)
 
@@ -383,12 +404,27 @@ fn is_plausible(predicate: Predicate, subject: [Word], rest: [Word]) -> Bool {
     and (takes_plain_form or rest.any(word => predicates.looks_like_verb(word.text)))
 }
 
+// Whether it says that there's no such person, as "he doesn't exist" and "he's not my husband" do.
+fn denies_existence(who: Who, predicate: Predicate) -> Bool {
+  if not predicate.is_negated or predicate.is_hedged { return false }
+
+  rest = plain_text(predicate.complement)
+  is_present = not (predicate.is_past or predicate.is_perfect)
+  (predicate.verb == "exist" and rest == "")
+    or (predicate.verb == "be" and is_present and who is [noun] and rest == "my {noun}")
+}
+
 // Reads a clause that starts with its subject, and returns whom it's about if it made sense.
 pub fn Listener.hear_clause(edit self, phrase: [Word], mood: Mood) -> Who? {
   if @hear_introduction(phrase, mood) { return some([]) }
   mention = try @cast.read_mention(phrase)
   var predicate = read_predicate(phrase[mention.size..]), who = copy mention.who
   if mention.size == phrase.size { return none }
+
+  if denies_existence(who, predicate) and who.last() is some(noun) {
+    @state(nouns.having(who[..who.size - 1], noun).opposite(), mood)
+    return who
+  }
 
   // "It's a long story" isn't about the parrot.
   is_naming = text_at(predicate.complement, 0) is "called" | "named"

@@ -146,6 +146,11 @@ pub const hedges = phrase_list("""
   i do not think
   """)
 
+// These lead into the part of her question that's being challenged.
+pub const challenges = phrase_list("""
+  what, no, who is, who 's, there is no such, there 's no such, there is no, there 's no, there was no
+  """)
+
 // What's left of the phrase after the first of these that it starts with.
 pub fn after_any(starts: [Text], phrase: [Word]) -> [Word]? {
   text = plain_text(phrase.first_items(4)) + " "

@@ -125,6 +125,18 @@ fn Predicate.read_helper(edit self, word: Str, base: Str, next: Str) -> Text? {
   none
 }
 
+// Returns the words without any at their end that only stress a "never".
+fn without_emphasis(phrase: [Word]) -> [Word] {
+  var end = phrase.size
+  if text_at(phrase, end - 1) == "life" {
+    start = end - if text_at(phrase, end - 2) is "whole" | "entire" { 4 } else { 3 }
+    if text_at(phrase, start) == "in" { end = start }
+  }
+
+  while text_at(phrase, end - 1) is "before" | "ever" | "once" { end -= 1 }
+  phrase[..end]
+}
+
 pub fn read_predicate(all_words: [Word]) -> Predicate {
   var found = Predicate {}, at = 0
   clause = found.read_tail(all_words)
@@ -177,7 +189,8 @@ pub fn read_predicate(all_words: [Word]) -> Predicate {
 
   // "I still don't swim" doesn't suppose that I ever did.
   if found.is_negated and all_words.any(word => word.text == "still") { found.assumes_past = false }
-  found.complement = clause[at..]
+  denies_past = found.is_negated and (found.is_past or found.is_perfect)
+  found.complement = if denies_past { without_emphasis(clause[at..]) } else { clause[at..] }
   found
 }
 

@@ -3,7 +3,7 @@ import ./answers
 import ./clauses { Listener, Mood }
 import ./complements
 import ./denials
-import ./facts { Fact, conflicts }
+import ./facts { Fact, Who, conflicts }
 import ./idioms { Idiom }
 import ./memory { Speech }
 import ./mentions
@@ -149,10 +149,8 @@ fn Reader.hear_denial(edit self, piece: [Word], mood: Mood) -> Bool {
 
 // Reads "what brother?", "what racing?" or "who's Theo?".
 fn Reader.hear_challenge(edit self, piece: [Word]) -> Bool {
-  is_name = text_at(piece, 0) == "who" and text_at(piece, 1) is "is" | "'s"
-  if not is_name and text_at(piece, 0) is not "what" | "no" { return false }
-  rest = piece[if is_name { 2 } else { 1 }..]
-  if rest.is_empty() { return false }
+  rest = idioms.after_any(idioms.challenges, piece) else return false
+  if rest.is_empty() or rest.size > 3 { return false }
 
   (key, verb) = (nouns.object_key(rest), read_verb(rest[0].text))
   target = @listener.question.assumptions.first_where(fact => {
@@ -282,6 +280,18 @@ fn Reader.is_main_verb(self, word: Str, piece: [Word]) -> Bool {
   has_verb(piece) and (read_verb(word).is_listed or can_be_guessed)
 }
 
+// Whom a reply with no subject is about. It's whoever she asked about, unless it would be a
+// challenge if it were about you, as "never been married" is.
+fn unsaid_subject(piece: [Word], question: Question) -> Who {
+  if piece[0].text is "does" | "has" | "is" { return question.subject() }
+
+  var listener = Listener(question, [])
+  _ = listener.hear_predicate([], read_predicate(piece), :stating)
+  is_challenge =
+    listener.speech().stated.any(fact => not fact.holds and question.is_challenged_by(fact))
+  if is_challenge { [] } else { question.subject() }
+}
+
 // Reads a piece with no subject, such as "never raced", or "a cat" after "I have a dog and".
 fn Reader.hear_remnant(edit self, piece: [Word], link: Str, mood: Mood) -> Bool {
   (first, verb, is_joined) = (piece[0].text, read_verb(piece[0].text), link != "")
@@ -295,8 +305,13 @@ fn Reader.hear_remnant(edit self, piece: [Word], link: Str, mood: Mood) -> Bool 
     or (first == "no" and text_at(piece, 1) == "longer")
     or (verb.is_listed and (verb.form != :plain or is_joined or first is "love" | "hate" | "quit"))
   if starts_predicate {
-    who = if last_clause is some((subject, _)) { subject } else { @listener.question.subject() }
     predicate = read_predicate(piece)
+    who = if last_clause is some((subject, _)) {
+      subject
+    } else {
+      unsaid_subject(piece, @listener.question)
+    }
+
     if predicate.verb != "" and not @is_main_verb(predicate.verb, piece) { return false }
     if not @listener.hear_predicate(who, predicate, mood) { return false }
     for fact in questions.existence(who) { @listener.state(fact, :assuming) }
@@ -345,7 +360,7 @@ fn Reader.hear_piece(edit self, piece: Piece, is_question: Bool, edit mood: Mood
       return @hear_idiom(if mood == :hedging { :shrug } else { idiom })
     }
 
-    if rest.size <= 4 and @hear_challenge(rest) { return @hear_idiom(:chatter) }
+    if @hear_challenge(rest) { return @hear_idiom(:chatter) }
     if @hear_denial(rest, if is_question { :hedging } else { mood }) { return }
     if idioms.after_any(idioms.openers, rest) is some(after) {
       rest = after
