@@ -675,3 +675,12 @@ test "at every question about somebody, denying that they exist is a challenge" 
     expect ride.is_challenge_to(nouns.having([], noun), line.replace("_", noun))
   }
 }
+
+test "you can repeat her words in order to challenge them" {
+  (count, line) = each(
+    (10, "My husband? I'm not married"),
+    (10, "No he doesn't, I have no husband"),
+    (4, "I don't regret stealing a swan, because I never stole one"),
+  )
+  expect after_shrugs(count).after(line).slips == []
+}
