@@ -684,3 +684,37 @@ test "you can repeat her words in order to challenge them" {
   )
   expect after_shrugs(count).after(line).slips == []
 }
+
+test "a challenge to gossip stands beside a denial or an echo, but not beside an affirmation" {
+  (count, remark, is_affirmed) = each(
+    (10, "My husband?", false),
+    (10, "He doesn't.", false),
+    (10, "He never wrote limericks.", false),
+    (10, "My husband doesn't write anything.", false),
+    (10, "How could my husband write limericks?", false),
+    (10, "I've never met my husband.", false),
+    (10, "He does.", true),
+    (10, "My husband snores.", true),
+    (10, "I love my husband.", true),
+    (4, "I don't regret stealing a swan.", false),
+    (4, "I don't remember stealing a swan.", false),
+    (4, "I regret stealing a swan.", true),
+  )
+  ride = after_shrugs(count)
+  gossip = (ride.question else panic("no gossip")).assumptions[0]
+  challenge = if count == 4 {
+    each("What swan?", "I never stole a swan.")
+  } else {
+    each("What husband?", "I'm single.", "I have no husband.")
+  }
+
+  line = each("{remark} {challenge}", "{challenge} {remark}")
+  expect ride.is_challenge_to(gossip, line) == not is_affirmed
+  expect ride.after(line).slips.size == if is_affirmed { 1 } else { 0 }
+}
+
+test "a challenge to the past stands beside a denial that assumes it" {
+  remark =
+    each("He hasn't started again", "He doesn't anymore", "He hasn't written limericks for years")
+  expect after_shrugs(10).after("{remark}, because he never did").slips == []
+}
