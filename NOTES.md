@@ -37,6 +37,7 @@
 - A reply is accepted whole or not at all. Her question's unchallenged assumptions are accepted even
   if she objects to the reply.
 - Challenging someone's existence also drops whatever the question assumed about them.
+- A challenge can repeat her words, in a denial or by themselves: "My husband? I'm not married".
 - "That's a lie" is a plain no where her question assumes no past, so it takes back a queried reply.
   It gives way to words that name the false part, or that grant the past ("That's not true, he
   stopped"). "Nonsense" is always a plain no.

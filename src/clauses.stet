@@ -22,7 +22,8 @@ pub type Listener {
   pub readonly cast: Cast,
   pub readonly expected: Fact? = none,  // the name, town or job that she asks for, if she has it
   assumed: List<Fact> = [],
-  had: List<Fact> = [],  // possessions that were spoken of in the past tense
+  echoed: List<Fact> = [],  // her assumptions, repeated by a reply that may yet challenge them
+  had: List<Fact> = [],     // possessions that were spoken of in the past tense
   stated: List<Fact> = [],
   suggested: List<Fact> = [],  // stated, unless the reply goes on to say otherwise
   pub readonly last_clause: (Who, Predicate)? = none,
@@ -47,7 +48,9 @@ pub fn Listener.speech(self) -> Speech {
     if is_gone { fact.at(:before) } else { fact }
   })
 
-  assumed = @assumed + possessions
+  said = @stated + @suggested
+  echoes = @echoed.filter(fact => not said.any(each => conflicts(each, fact)))
+  assumed = echoes + @assumed + possessions
   firm = assumed + @stated
   kept = @suggested.filter(fact => not firm.any(each => conflicts(each, fact)))
   Speech { assumed, stated: kept + @stated }
@@ -82,10 +85,14 @@ pub fn Listener.yes_or_no(self) -> YesOrNo? {
 // After one of these, "my boat" is a boat that you no longer have.
 const partings = word_set("die divorce escape explode leave lose sell sink")
 
-fn Listener.assume_all(edit self, assumed: [Fact], predicate: Predicate) {
+// Takes these for granted, as the setting of what the predicate says.
+pub fn Listener.assume_all(edit self, assumed: [Fact], predicate: Predicate) {
+  affirms_nothing = predicate.is_negated or predicate.is_hedged or predicate == Predicate {}
   for fact in assumed {
     is_past = predicate.is_past or predicate.is_perfect
-    if not is_past or fact.verb != "have" or nouns.is_for_life(fact.object) {
+    if affirms_nothing and @question.assumptions.any(each => each.implies(fact)) {
+      @echoed.push_unique(fact)
+    } else if not is_past or fact.verb != "have" or nouns.is_for_life(fact.object) {
       @assumed.push(fact)
     } else if partings.has(predicate.verb) and not @believes(fact) {
       @assumed.push(fact.at(:before))
@@ -198,14 +205,14 @@ fn Listener.is_evaded_by(self, fact: Fact) -> Bool {
 }
 
 // "Still", "again" and "stopped" all suppose that it was so before.
-fn Listener.assume_past(edit self, fact: Fact) {
-  if fact.holds and not @believes(fact) { @assumed.push(fact.at(:before)) }
+fn Listener.assume_past(edit self, fact: Fact, predicate: Predicate) {
+  if fact.holds and not @believes(fact) { @assume_all([fact.at(:before)], predicate) }
 }
 
 // Applies the predicate's tense and "not" to a fact.
 fn Listener.hear_fact(edit self, fact: Fact, predicate: Predicate, mood: Mood) {
   if predicate.is_negated and not fact.holds { return }  // Not hating isn't liking.
-  if predicate.assumes_past { @assume_past(fact) }
+  if predicate.assumes_past { @assume_past(fact, predicate) }
   signed = if predicate.is_negated { fact.opposite() } else { fact }
   if not (predicate.is_past or predicate.is_perfect) { return @state(signed, mood) }
 
@@ -213,7 +220,10 @@ fn Listener.hear_fact(edit self, fact: Fact, predicate: Predicate, mood: Mood) {
   if predicate.is_perfect and fact.detail.words().first() is some("for" | "since") {
     end = predicate.complement.find_where(word => word.text is "for" | "since")
     wording = words.typed_text(predicate.complement[..end else 0])
-    if predicate.is_negated { @assume_past(Fact { ..fact, detail: "", wording }) }
+    if predicate.is_negated {
+      @assume_past(Fact { ..fact, detail: "", wording }, predicate)
+    }
+
     return @state(Fact { ..signed, detail: "", wording }, mood)
   }
 
@@ -284,7 +294,7 @@ fn Listener.habit(self, who: Who, what: [Word]) -> Fact? {
 
 fn Listener.hear_change(edit self, change: Change, habit: Fact, predicate: Predicate, mood: Mood) {
   if change == :start and predicate.is_never { @state(habit.at(:before).opposite(), mood) }
-  if change != :start or predicate.assumes_past { @assume_past(habit) }
+  if change != :start or predicate.assumes_past { @assume_past(habit, predicate) }
   goes_on = (change == :stop) == predicate.is_negated
   outcome = if goes_on { habit } else { habit.opposite() }
   if mood != :stating or @stated.any(earlier => conflicts(earlier, outcome)) {
@@ -299,7 +309,7 @@ fn Listener.hear_attitude(edit self, who: Who, predicate: Predicate, mood: Mood)
   rest = predicate.complement
   first = read_verb(text_at(rest, 0))
   if predicate.verb is "regret" | "remember" and first.form == :gerund {
-    for deed in @activity(who, first.base, rest[1..]) { @assumed.push(deed.at(:before)) }
+    @assume_all(@activity(who, first.base, rest[1..]).map(deed => deed.at(:before)), predicate)
   }
 
   is_feeling = predicate.verb == "be" and text_at(rest, 0) is "glad" | "happy" | "proud" | "sad"

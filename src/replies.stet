@@ -314,7 +314,7 @@ fn Reader.hear_remnant(edit self, piece: [Word], link: Str, mood: Mood) -> Bool 
 
     if predicate.verb != "" and not @is_main_verb(predicate.verb, piece) { return false }
     if not @listener.hear_predicate(who, predicate, mood) { return false }
-    for fact in questions.existence(who) { @listener.state(fact, :assuming) }
+    @listener.assume_all(questions.existence(who), predicate)
     return true
   }
 
