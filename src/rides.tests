@@ -718,3 +718,9 @@ test "a challenge to the past stands beside a denial that assumes it" {
     each("He hasn't started again", "He doesn't anymore", "He hasn't written limericks for years")
   expect after_shrugs(10).after("{remark}, because he never did").slips == []
 }
+
+test "not having raced lately is no challenge" {
+  var ride = new_ride()
+  expect ride.say(each("He hasn't raced lately", "He never raced again", "He never started again"))
+    .starts_with("{racing_granted} [Taken as said: your brother doesn't race.]")
+}
