@@ -300,3 +300,41 @@ test "a word that only looks like a gerund is read as any noun is" {
 
 expect stated("He races nothing but bikes")
   == "your brother races nothing else; your brother races bikes"
+
+test "a denial of recent times says that the habit has ended, and no more" {
+  form = each(
+    "have not _ lately",
+    "have not _ recently",
+    "have not recently _",
+    "have not _ in years",
+    "have not _ in a while",
+    "have not _ for ages",
+    "have not _ again",
+    "never _ again",
+  )
+  for (question, habit) in habit_questions() {
+    subject = if habit.who.is_empty() { "I" } else { "They" }
+    line = "{subject} {form.replace("_", "{verbs.past(habit.verb)} {habit.wording}")}"
+    expect stated(line, question) == wording.describe(habit.opposite())
+  }
+}
+
+test "a denial of some occasions takes nothing from the answer beside it" {
+  form = each(
+    "don't on Sundays",
+    "don't at night",
+    "don't every day",
+    "didn't on Monday",
+    "didn't for a while",
+    "don't always _",
+    "don't often _",
+    "don't only _",
+    "didn't always _",
+  )
+  answer = each("Yes", "No")
+  for (question, habit) in habit_questions() {
+    subject = if habit.who.is_empty() { "I" } else { "they" }
+    line = "{answer}, but {subject} {form.replace("_", "{habit.verb} {habit.wording}")}"
+    expect stated(line, question) == stated(answer, question)
+  }
+}
