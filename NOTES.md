@@ -52,6 +52,8 @@
   that it goes on, and "No more" that it has ended, whichever way she asked.
 - "Not since ..." does what "Not anymore" does at any yes-or-no question about the present. Of the
   rest of it, only people and pets ("since my wife left") are taken for granted.
+- "Hasn't lately", "hasn't in years" and "never again" deny only the present. "I don't always" and "I
+  don't on Sundays" state nothing.
 - A "not ..." that follows a remark about something else ("I smoke, but not often") is lost. If a lost
   one has only small talk beside it ("Not on your life, dear"), she didn't catch the line at all.
 - A "no" with no comma can belong to the next word: "No regrets" denies regretting, and "a dog and no

@@ -214,7 +214,7 @@ fn Listener.hear_fact(edit self, fact: Fact, predicate: Predicate, mood: Mood) {
   if predicate.is_negated and not fact.holds { return }  // Not hating isn't liking.
   if predicate.assumes_past { @assume_past(fact, predicate) }
   signed = if predicate.is_negated { fact.opposite() } else { fact }
-  if not (predicate.is_past or predicate.is_perfect) { return @state(signed, mood) }
+  if not predicate.is_about_past() { return @state(signed, mood) }
 
   // "He hasn't raced for years" is about the present.
   if predicate.is_perfect and fact.detail.words().first() is some("for" | "since") {
@@ -244,7 +244,7 @@ fn Listener.hear_echo(edit self, who: Who, predicate: Predicate, mood: Mood) -> 
   if choice.topic.verb == "have" and who != choice.topic.who { return false }
 
   // After "Has he stopped?", both "he hasn't" and "he didn't" are about the stopping.
-  is_about_past = (predicate.is_past or predicate.is_perfect) and not predicate.is_lapsed
+  is_about_past = predicate.is_about_past() and not predicate.is_lapsed
   if choice.helper == "have" and is_about_past and not predicate.is_never {
     answer = if predicate.is_negated { choice.yes.opposite() } else { choice.yes }
     @state(Fact { ..answer, who }, mood)
@@ -293,7 +293,10 @@ fn Listener.habit(self, who: Who, what: [Word]) -> Fact? {
 }
 
 fn Listener.hear_change(edit self, change: Change, habit: Fact, predicate: Predicate, mood: Mood) {
-  if change == :start and predicate.is_never { @state(habit.at(:before).opposite(), mood) }
+  if change == :start and predicate.is_never and not predicate.assumes_past {
+    @state(habit.at(:before).opposite(), mood)
+  }
+
   if change != :start or predicate.assumes_past { @assume_past(habit, predicate) }
   goes_on = (change == :stop) == predicate.is_negated
   outcome = if goes_on { habit } else { habit.opposite() }

@@ -12,9 +12,12 @@ pub data Predicate {
   is_past: Bool = false,
   is_perfect: Bool = false,    // "has raced"
   is_lapsed: Bool = false,     // "used to"
+  is_recent: Bool = false,     // "hasn't lately", which denies only the present
   is_hedged: Bool = false,     // "might" and the like, which state nothing
   assumes_past: Bool = false,  // "still", "again" and "anymore"
 }
+
+pub fn Predicate.is_about_past(self) -> Bool { (@is_past or @is_perfect) and not @is_recent }
 
 const modals = word_set("will would might may could should must shall")
 const hedges = word_set("almost nearly probably maybe perhaps possibly hopefully")
@@ -32,7 +35,8 @@ const tails = word_set("""
 
 const long_tails: List<Text> = [
   "at all", "these days", "very much", "a lot", "of course", "all the time", "for good", "as well",
-  "right now", "i think",
+  "right now", "i think", "at the moment", "at present", "in fact", "in general", "in the end",
+  "in the least", "in the slightest", "just now", "just yet",
 ]
 
 // These look like verbs after "is" or "'s", but describe the subject.
@@ -100,6 +104,9 @@ fn Predicate.read_adverb(edit self, word: Str) {
   if word == "once" { @is_past = true }
   if word is "still" | "again" | "anymore" { @assumes_past = true }
   if hedges.has(word) { @is_hedged = true }
+
+  // "I don't always win" doesn't say that I don't win.
+  if @is_negated and word is "always" | "often" | "usually" | "only" | "just" { @is_hedged = true }
 }
 
 // Reads a form of "do", "have" or "be". `next` is the word after it and any adverbs, and the result
@@ -135,6 +142,22 @@ fn without_emphasis(phrase: [Word]) -> [Word] {
 
   while text_at(phrase, end - 1) is "before" | "ever" | "once" { end -= 1 }
   phrase[..end]
+}
+
+const recent_spans: List<Text> = [
+  "recently", "in weeks", "in months", "in years", "in ages", "in a while", "in a long time",
+]
+
+// Works out how far back a denial of the past goes. "Hasn't raced lately" is about the present.
+fn Predicate.read_span(edit self, all_words: [Word]) {
+  ending = " {plain_text(@complement.last_items(4))}"
+  if recent_spans.first_where(span => ending.ends_with(" {span}")) is some(span) {
+    @complement.truncate(@complement.size - span.words().count())
+    @is_recent = true
+  } else {
+    @complement.truncate(without_emphasis(@complement).size)
+    @is_recent = @assumes_past or all_words.any(word => word.text is "lately" | "recently")
+  }
 }
 
 pub fn read_predicate(all_words: [Word]) -> Predicate {
@@ -174,6 +197,9 @@ pub fn read_predicate(all_words: [Word]) -> Predicate {
           and text_at(clause, at) is "for" | "since" | "in" | "on" | "at" | "every" | "when"
           and found.helper == ""
           and word != "'s" {
+        // "I don't on Sundays" and "I didn't for a while" leave room for other times.
+        is_occasion = word == "did" or (base == "do" and clause[at].text is not "for" | "since")
+        if found.is_negated and is_occasion { found.is_hedged = true }
         return Predicate { ..found, helper: base, is_past: word is "did" | "had" }
       }
 
@@ -189,8 +215,8 @@ pub fn read_predicate(all_words: [Word]) -> Predicate {
 
   // "I still don't swim" doesn't suppose that I ever did.
   if found.is_negated and all_words.any(word => word.text == "still") { found.assumes_past = false }
-  denies_past = found.is_negated and (found.is_past or found.is_perfect)
-  found.complement = if denies_past { without_emphasis(clause[at..]) } else { clause[at..] }
+  found.complement = clause[at..]
+  if found.is_negated and (found.is_past or found.is_perfect) { found.read_span(all_words) }
   found
 }
 

@@ -338,3 +338,5 @@ test "a denial of some occasions takes nothing from the answer beside it" {
     expect stated(line, question) == stated(answer, question)
   }
 }
+
+expect stated(each("He doesn't at the moment", "Not just now")) == "your brother doesn't race"
