@@ -724,3 +724,9 @@ test "not having raced lately is no challenge" {
   expect ride.say(each("He hasn't raced lately", "He never raced again", "He never started again"))
     .starts_with("{racing_granted} [Taken as said: your brother doesn't race.]")
 }
+
+test "denying one sort of a thing isn't denying them all" {
+  line = each("I don't have two brothers", "I don't have a black ferret", "I'm not a good dentist")
+  expect after_shrugs(8).after(line).slips == []
+  expect after_shrugs(8).after("I don't have a pet").slips.size == 1
+}
