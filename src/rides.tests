@@ -730,3 +730,14 @@ test "denying one sort of a thing isn't denying them all" {
   expect after_shrugs(8).after(line).slips == []
   expect after_shrugs(8).after("I don't have a pet").slips.size == 1
 }
+
+test "whatever narrows a denial, it rules out that sort and no other" {
+  (start, noun) = each(("have", "dog"), ("have", "cousin"), ("own", "boat"), ("keep", "bee"))
+  narrow =
+    each("two _s", "3 _s", "many _s", "a big _", "a white _", "a French _").replace("_", noun)
+  ride = after_shrugs(8)
+  expect ride.after("I {start} a {noun}").after("I don't {start} {narrow}").slips == []
+  expect ride.after("I don't {start} {narrow}").after("I {start} a {noun}").slips == []
+  expect ride.after("I {start} {narrow}").after("I don't {start} {narrow}").slips.size == 1
+  expect ride.after("I don't {start} {narrow}").after("I {start} {narrow}").slips.size == 1
+}
