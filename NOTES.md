@@ -58,6 +58,7 @@
   one has only small talk beside it ("Not on your life, dear"), she didn't catch the line at all.
 - A "no" with no comma can belong to the next word: "No regrets" denies regretting, and "a dog and no
   cat" denies the cat.
+- A number or an adjective narrows a denial, so "I don't have two dogs" leaves room for one.
 - Questions, "if" and "maybe" state nothing, but what they take for granted counts.
 - Everyone has one name, one home town and one job at a time. "My dog" is always the same dog, so a
   second one is "my other dog". Friends, neighbors, cousins, aunts, uncles, nieces and nephews are told

@@ -375,10 +375,8 @@ pub fn Listener.hear_predicate(
 
   found = @activity(who, predicate.verb, predicate.complement)
 
-  // Denying two things at once, or a big dog, denies neither thing, nor any dog.
-  is_narrowed =
-    predicate.verb == "have" and predicate.complement.any(word => nouns.ornaments.has(word.text))
-  if predicate.is_negated and (found.size > 1 or is_narrowed) { return true }
+  // Denying two things at once denies neither.
+  if predicate.is_negated and found.size > 1 { return true }
   for fact in found.map(each => @recognized(each)) {
     if not @is_evaded_by(fact) { @hear_fact(fact, predicate, mood) }
   }

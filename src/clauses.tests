@@ -56,7 +56,8 @@ expect heard("my llama might spit") == "you have a llama =>"
 expect heard("I sold my boat") == "you once had a boat => you once sold your boat"
 expect heard("my wife cried") == "you have a wife => your wife once cried"
 expect heard("I hate him") == "=> you don't like your brother"
-expect heard("I don't hate him") == "=>" and heard("I don't have a big dog") == "=>"
+expect heard("I don't hate him") == "=>"
+expect heard("I don't have a big dog") == "=> you don't have a big dog"
 expect heard("his name is Bob") == "you have a brother => your brother is called Bob"
 expect heard("Gus is my llama") == "you have a llama => your llama is called Gus"
 expect heard("the road is wet") == "nothing"

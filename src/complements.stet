@@ -142,6 +142,20 @@ fn owning(who: Who, phrase: [Word]) -> List<Fact> {
   [if leading_object(rest).is_empty() { Fact { ..plain, object: owned.object } } else { plain }]
 }
 
+// These come before a noun without narrowing it.
+const articles = word_set("a an the some any your his her their one single such pet as")
+
+// Keeps the "two white" of "two white dogs" as a detail, so that to deny those isn't to deny any
+// dog.
+fn narrowed(fact: Fact) -> Fact {
+  if fact.verb is "be called" | "live in" { return fact }
+
+  phrase = words.split_words(fact.wording)
+  at = phrase.find_where(word => noun_key(word.text) == fact.object.cut(' ').0) else return fact
+  modifiers = phrase[..at].filter(word => not articles.has(word.text))
+  Fact { ..fact, detail: "{plain_text(modifiers)} {fact.detail}".trim() }
+}
+
 // The facts that it would state in the present tense, with no "not". There are none if the game
 // can't tell what's meant.
 pub fn meaning(cast: Cast, who: Who, verb: Str, complement: [Word]) -> List<Fact> {
@@ -149,7 +163,7 @@ pub fn meaning(cast: Cast, who: Who, verb: Str, complement: [Word]) -> List<Fact
   if text_at(complement, 0) == "that" { return [] }
 
   phrase = complement.map(word => Word { ..word, typed: spoken_back(word.text) else word.typed })
-  match (verb, text_at(phrase, 0)) {
+  found: List<Fact> = match (verb, text_at(phrase, 0)) {
     ("be" | "have" | "own" | "do", "") => []
     ("be", "to") => [with_complement(who, "go", phrase)]
     ("be", _) => being(cast, who, phrase)
@@ -162,4 +176,6 @@ pub fn meaning(cast: Cast, who: Who, verb: Str, complement: [Word]) -> List<Fact
     ]
     else => [with_complement(who, verb, phrase)]
   }
+
+  found.map(fact => narrowed(fact))
 }

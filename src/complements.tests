@@ -20,12 +20,16 @@ expect said("live", "in saltby with a friend") == "you live in Saltby"
 expect said("love", "it") == "" and said("be", "") == ""
 
 test "these say the same thing" {
+  (a, b) = (facts_of("adore", "olives"), facts_of("like", "an olive"))
+  expect a[0].implies(b[0]) and b[0].implies(a[0])
+}
+
+test "the first of these is one way of being the second" {
   (a, b) = each(
     (facts_of("be", "a very good veterinarian"), facts_of("work", "as a vet in town")),
     (facts_of("own", "two little dogs"), facts_of("have", "a dog")),
-    (facts_of("adore", "olives"), facts_of("like", "an olive")),
   )
-  expect a[0].implies(b[0]) and b[0].implies(a[0])
+  expect a[0].implies(b[0]) and not b[0].implies(a[0])
 }
 
 test "a country or a kind of house doesn't rule out a town" {
