@@ -741,3 +741,8 @@ test "whatever narrows a denial, it rules out that sort and no other" {
   expect ride.after("I {start} {narrow}").after("I don't {start} {narrow}").slips.size == 1
   expect ride.after("I don't {start} {narrow}").after("I {start} {narrow}").slips.size == 1
 }
+
+test "a pet's name is still an ordinary word" {
+  expect after_shrugs(3).after("Lucky").after("No, I'm lucky").slips == []
+  expect after_shrugs(3).after("Olive").after("I like olives").story().has("you like olives")
+}
