@@ -746,3 +746,18 @@ test "a pet's name is still an ordinary word" {
   expect after_shrugs(3).after("Lucky").after("No, I'm lucky").slips == []
   expect after_shrugs(3).after("Olive").after("I like olives").story().has("you like olives")
 }
+
+test "whatever the pet is called, a remark about something else is taken the same way" {
+  line = each(
+    "I am happy",
+    "my brother is lucky",
+    "my brother nibbles biscuits",
+    "I eat pudding",
+    "the road is wet",
+  )
+  ride = after_shrugs(3)
+  for word in line.words().filter(word => word is not "I" | "am" | "is" | "my") {
+    named = ride.after("He's called {words.capitalized(word)}")
+    expect (word, named.gain_from(line)) == (word, ride.after("He's called Bob").gain_from(line))
+  }
+}
