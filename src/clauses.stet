@@ -387,12 +387,13 @@ pub fn Listener.hear_predicate(
 // Reads "Theo is my brother", whether or not the name is one that she's heard.
 fn Listener.hear_introduction(edit self, phrase: [Word], mood: Mood) -> Bool {
   [name, link, ..] = phrase else return false
-  if link.text is not "is" | "'s" or not @cast.is_name(name) { return false }
+  if link.text is not "is" | "'s" { return false }
   is_negated = text_at(phrase, 2) == "not"
   rest = phrase[if is_negated { 3 } else { 2 }..]
   mention = @cast.read_mention(rest, subject: []) else return false
   noun = mention.who.last() else return false
   if text_at(rest, 0) != "my" or not nouns.is_being(noun) { return false }
+  if not @cast.is_name(name, mention.who) and @cast.by_name(name.text) is none { return false }
 
   _ = @hear_possessives(rest)
   fact = if nouns.one_of_many(noun, name) is some(which) {

@@ -119,7 +119,7 @@ fn being(cast: Cast, who: Who, phrase: [Word]) -> List<Fact> {
   }
 
   is_origin = origins.has(first) or first.ends_with("ish") or first.ends_with("ese")
-  if phrase.size == 1 and cast.is_name(phrase[0]) and not is_origin {
+  if phrase.size == 1 and cast.is_name(phrase[0], who) and not is_origin {
     return if_any(named(who, phrase))
   }
 

@@ -30,9 +30,16 @@ const function_words = word_set("""
 const qualifiers = word_set("other ex former first late step half")
 
 pub fn Cast.by_name(self, word: Str) -> Who? {
+  if nouns.determiners.has(word) { return none }
+
   key = noun_key(word)
-  name =
-    try @beliefs.last_where(fact => fact.verb == "be called" and fact.holds and fact.object == key)
+  name = try @beliefs.last_where(fact => {
+    fact.verb == "be called"
+      and fact.holds
+      and fact.object == key
+      and words.split_words(fact.wording).any(each => each.text == word)
+  })
+
   name.who
 }
 
@@ -108,6 +115,11 @@ pub fn Cast.read_mention(self, phrase: [Word], subject: Who? = none) -> Mention?
     @by_name(first)
   }
 
+  // Pets get names like Pudding, so it takes a capital to eat one.
+  is_pet = who.last() is some(noun) and not nouns.is_person(noun)
+  is_bare_word = not (is_owner or is_pronoun or phrase[0].is_capitalized())
+  if is_pet and is_bare_word and subject is not none { return none }
+
   var mention = Mention { who, size: 1, assumed: questions.existence(who) }
   if is_pronoun { return mention }
   if is_owner { mention.add_noun(try read_noun(who, phrase[1..])) }
@@ -122,7 +134,7 @@ pub fn Cast.read_mention(self, phrase: [Word], subject: Who? = none) -> Mention?
       and nouns.is_being(noun)
       and is_owner
       and phrase.get(mention.size) is some(word)
-      and @is_name(word) {
+      and @is_name(word, mention.who) {
     if nouns.one_of_many(noun, word) is some(which) {
       mention.who[mention.who.size - 1] = which
       mention.assumed = questions.existence(mention.who)
@@ -136,10 +148,11 @@ pub fn Cast.read_mention(self, phrase: [Word], subject: Who? = none) -> Mention?
   mention
 }
 
-pub fn Cast.is_name(self, word: Word) -> Bool {
+// Whether the word is meant as a name for `who`. With no capital, it has to be theirs already.
+pub fn Cast.is_name(self, word: Word, who: Who) -> Bool {
   can_be_in_noun(word.text)
     and word.text is not "same" | "somewhere"
-    and (word.is_capitalized() or @by_name(word.text) is not none)
+    and (word.is_capitalized() or @by_name(word.text) == some(who))
 }
 
 fn Mention.add_noun(edit self, noun: (Fact, Int)) {
