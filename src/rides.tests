@@ -761,3 +761,9 @@ test "whatever the pet is called, a remark about something else is taken the sam
     expect (word, named.gain_from(line)) == (word, ride.after("He's called Bob").gain_from(line))
   }
 }
+
+test "a title may have a full stop" {
+  var ride = after_shrugs(3)
+  expect ride.say(each("Mr. Bites", "He's called Mr. Bites"))
+    .starts_with("[Taken as said: your ferret is called Mr Bites.]")
+}
