@@ -13,3 +13,11 @@ expect capitalized("élan") == "Élan" and capitalized("") == ""
 test "any line splits into words that aren't empty" (line: Text) {
   expect phrases(line).all(phrase => phrase.words.all(word => word.text != ""))
 }
+
+test "a mark inside a name or a number ends nothing" {
+  title = each("Mr", "mrs", "Ms", "DR", "St")
+  expect split("I met {title}.{each(" ", "")}Ives. Yes") == split("I met {title} Ives. Yes")
+  expect split("I met the {title}. I smoke").size == 2
+  number = each("1.8", "1,000", "5:30")
+  expect split("I like {number} best. 2, 3") == ["i like {number} best", "2", "3"]
+}
