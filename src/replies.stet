@@ -11,7 +11,7 @@ import ./nouns
 import ./predicates { Predicate, is_helper, read_predicate }
 import ./questions { Question, YesOrNo }
 import ./verbs { read_verb }
-import ./words { Word, text_at }
+import ./words { Word, starts_subject, text_at }
 
 pub data Reading {
   speech: Speech = Speech {},
@@ -32,10 +32,6 @@ type Reader {
   has_expected: Bool = false,     // whether there's been one that she does
   has_lost_denial: Bool = false,  // whether a fragment that begins with "not" made no sense
   disputed: Fact? = none,         // the past that she took for granted, if it's been called a lie
-}
-
-fn starts_subject(word: Str) -> Bool {
-  word is "i" | "we" | "he" | "she" | "they" | "it" | "my" | "our" | "his" | "her"
 }
 
 // A clause, or a part of one, and the word such as "and" that it follows, if any.

@@ -75,30 +75,56 @@ fn expanded(typed: Str) -> List<Word> {
   [word]
 }
 
+// As in "1,000.5". `phrases` leaves these in a word only between two digits.
+fn is_number_mark(c: Char) -> Bool { c is '.' | ',' | ':' }
+
 pub fn split_words(text: Str) -> List<Word> {
   joined = text.replace(" in law", "-in-law")
   parts = unicode.split_where(joined, c => {
-    not (unicode.is_letter(c) or c.is_digit() or c is '\'' | '-')
+    not (unicode.is_letter(c) or c.is_digit() or is_number_mark(c) or c is '\'' | '-')
   })
 
   parts.flat_map(part => expanded(part))
 }
 
+pub fn starts_subject(word: Str) -> Bool {
+  word is "i" | "we" | "he" | "she" | "they" | "it" | "my" | "our" | "his" | "her"
+}
+
+// Whether these are the two halves of a phrase such as "called Mr. Bites".
+fn is_cut_at_title(before: [Word], after: [Word]) -> Bool {
+  text_at(before, before.size - 1) is "mr" | "mrs" | "ms" | "dr" | "st"
+    and not starts_subject(text_at(after, 0))
+}
+
 pub fn phrases(line: Str) -> List<Phrase> {
   plain = unicode.nfc(line).replace("’", "'").replace(" - ", ",").replace("--", ",") + "."
-  var found = List<Phrase>(), pending = ""
-  for c in plain.chars {
+  chars = plain.char_list()
+  var found = List<Phrase>(), pending = "", last_mark: Char = '.'
+  for at, c in chars {
     ends_sentence = c is '.' | '!' | '?' | ';' | '…'
-    if not ends_sentence and c is not ',' | ':' | '—' | '–' | '(' | ')' {
+    is_mark = ends_sentence or c is ',' | ':' | '—' | '–' | '(' | ')'
+    is_in_number = is_number_mark(c)
+      and 0 < at < chars.size - 1
+      and chars[at - 1].is_digit()
+      and chars[at + 1].is_digit()
+    if is_in_number or not is_mark {
       pending.push_char(c)
       continue
     }
 
     words = split_words(pending)
     if not words.is_empty() {
-      found.push(Phrase { words, ends_sentence, is_question: c == '?' })
+      var phrase = Phrase { words, ends_sentence, is_question: c == '?' }
+      if last_mark == '.' and found.last() is some(last) and is_cut_at_title(last.words, words) {
+        phrase.words = last.words + words
+        _ = found.pop()
+      }
+
+      found.push(phrase)
     }
 
+    last_mark = c
     pending.clear()
   }
 
