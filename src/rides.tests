@@ -767,3 +767,10 @@ test "a title may have a full stop" {
   expect ride.say(each("Mr. Bites", "He's called Mr. Bites"))
     .starts_with("[Taken as said: your ferret is called Mr Bites.]")
 }
+
+test "a name doesn't go by its title" {
+  var ride = after_shrugs(3).after("The Admiral")
+  ride.shrug_until("One last thing")
+  expect ride.after("The Bishop").slips.size == 1
+  expect after_shrugs(3).after("Mr Bites").after("My ferret Mr Bites snores").slips == []
+}
