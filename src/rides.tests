@@ -774,3 +774,18 @@ test "a name doesn't go by its title" {
   expect ride.after("The Bishop").slips.size == 1
   expect after_shrugs(3).after("Mr Bites").after("My ferret Mr Bites snores").slips == []
 }
+
+test "whatever comes before two names, she tells them apart and knows each again" {
+  title = each("The", "Little", "Old", "Mr", "Sir", "Captain", "Princess", "The Old")
+  (name, slip_count) = each(("{title} Tom", 0), ("{title} Jim", 1))
+  var ride = after_shrugs(3).after("{title} Tom")
+  expect ride.after("My ferret is called {name}").slips.size == slip_count
+  if not title.starts_with("The") {
+    expect ride.after("My ferret {name} snores").slips.size == slip_count
+  }
+
+  with_cousin = ride.after("I have a cousin called {title} Tom")
+  expect with_cousin.after("I have no cousin called {name}").slips.size == 1 - slip_count
+  ride.shrug_until("One last thing")
+  expect ride.after(name).slips.size == slip_count
+}
