@@ -63,6 +63,7 @@
 - Everyone has one name, one home town and one job at a time. "My dog" is always the same dog, so a
   second one is "my other dog". Friends, neighbors, cousins, aunts, uncles, nieces and nephews are told
   apart by name. "I have no dog" and "I have no cousins" deny every one of them.
+- Only first names are compared, so Mary Jane is Mary Sue, and Tom is Old Tom and Captain Tom.
 - No, not, still, just, same and somewhere are never part of a name, a town or a job, even in a whole
   sentence. An evasion such as "Somewhere nice" is small talk.
 - The name, town or job that she has beats any other bare word in the line ("Easy, Pellwick"). It

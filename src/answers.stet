@@ -68,14 +68,12 @@ fn denies_what_precedes(rest: [Word]) -> Bool {
 // Whether the phrase has this name, town or job in it, as whole words and undenied.
 pub fn gives(phrase: [Word], known: Fact) -> Bool {
   keys = phrase.map(word => noun_key(word.text))
-  var spellings: List<List<Text>> = [
-    words.split_words(known.wording).map(word => noun_key(word.text)),
-  ]
 
-  // "Theo" is enough for Mr Theo Finch, but "old" isn't for Old Tom.
-  if not nouns.ornaments.has(known.object) and not nouns.determiners.has(known.object) {
-    spellings.push(known.object.split(' ').map(word => Text(word)))
-  }
+  // "Theo" is enough for Mr Theo Finch.
+  spellings: List<List<Text>> = [
+    words.split_words(known.wording).map(word => noun_key(word.text)),
+    known.object.split(' ').map(word => Text(word)),
+  ]
 
   any at in 0..keys.size {
     spellings.first_where(each => keys[at..].starts_with(each)) is some(found)

@@ -396,7 +396,7 @@ fn Listener.hear_introduction(edit self, phrase: [Word], mood: Mood) -> Bool {
   if not @cast.is_name(name, mention.who) and @cast.by_name(name.text) is none { return false }
 
   _ = @hear_possessives(rest)
-  fact = if nouns.one_of_many(noun, name) is some(which) {
+  fact = if nouns.one_of_many(noun, [name]) is some(which) {
     nouns.having(mention.who[..mention.who.size - 1], which)
   } else {
     nouns.named(mention.who, [name])

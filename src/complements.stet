@@ -134,7 +134,7 @@ fn owning(who: Who, phrase: [Word]) -> List<Fact> {
   rest = phrase[start + size..]
   if text_at(rest, 0) is "called" | "named" and rest.size > 1 {
     name = value_words(rest[1..]) else return [owned]
-    if nouns.one_of_many(owned.object, name[0]) is some(which) { return [having(who, which)] }
+    if nouns.one_of_many(owned.object, name) is some(which) { return [having(who, which)] }
     return [owned, nouns.named(who + [owned.object], name)]
   }
 

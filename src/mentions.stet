@@ -135,14 +135,17 @@ pub fn Cast.read_mention(self, phrase: [Word], subject: Who? = none) -> Mention?
       and is_owner
       and phrase.get(mention.size) is some(word)
       and @is_name(word, mention.who) {
-    if nouns.one_of_many(noun, word) is some(which) {
+    rest = phrase[mention.size..]
+    has_title = nouns.leads_name(word.text) and rest.size > 1 and @is_name(rest[1], mention.who)
+    name = rest[..if has_title { 2 } else { 1 }]
+    if nouns.one_of_many(noun, name) is some(which) {
       mention.who[mention.who.size - 1] = which
       mention.assumed = questions.existence(mention.who)
     } else {
-      mention.assumed.push(nouns.named(mention.who, [word]))
+      mention.assumed.push(nouns.named(mention.who, name))
     }
 
-    mention.size += 1
+    mention.size += name.size
   }
 
   mention

@@ -37,9 +37,9 @@ pub fn is_person(noun: Str) -> Bool { men.has(noun) or women.has(noun) or other_
 pub fn is_being(noun: Str) -> Bool { is_person(noun) or family_of(noun) == "pet" }
 
 // Joins a name to its noun, as in "friend Bob", if it takes a name to say which one is meant.
-pub fn one_of_many(noun: Str, name: Word) -> Text? {
+pub fn one_of_many(noun: Str, name: [Word]) -> Text? {
   if not facts.is_one_of_many(noun) { return none }
-  "{noun} {words.capitalized(name.text)}"
+  "{noun} {words.capitalized(first_name(name))}"
 }
 
 // Whether you have this person for good, so that even "my brother crashed" says that you have one.
@@ -120,7 +120,10 @@ pub fn doing(who: Who, verb: Str, complement: Str = "") -> Fact {
   with_complement(who, verb, words.split_words(complement))
 }
 
-const titles = word_set("mr mrs miss ms dr sir lady lord")
+const titles = word_set("""
+  mr mrs miss ms dr sir lady lord admiral captain colonel doctor general king major prince princess
+  professor queen saint st
+  """)
 
 // Whether it's a title and a name, as "mr bites" and "Lady Howls" are, but "Lord knows" isn't.
 pub fn is_titled_name(phrase: [Word]) -> Bool {
@@ -129,9 +132,17 @@ pub fn is_titled_name(phrase: [Word]) -> Bool {
     and (name.is_capitalized() or title.text is "mr" | "mrs" | "ms" | "dr")
 }
 
+// Whether a name can begin with this and go on, as "The Admiral" and "Old Tom" do.
+pub fn leads_name(word: Str) -> Bool {
+  titles.has(word) or ornaments.has(word) or word is "the" | "my" | "our"
+}
+
+fn first_name(name: [Word]) -> Text {
+  (name.first_where(word => not leads_name(word.text)) else name[name.size - 1]).text
+}
+
 // Only the first name is compared, so "Mr Theo Finch" is Theo.
 pub fn named(who: Who, name: [Word]) -> Fact {
-  first = name.first_where(word => not titles.has(word.text)) else name[0]
   wording = name.map(word => words.capitalized(word.typed)).join(" ")
-  Fact { who, verb: "be called", object: noun_key(first.text), wording }
+  Fact { who, verb: "be called", object: noun_key(first_name(name)), wording }
 }
