@@ -789,3 +789,13 @@ test "whatever comes before two names, she tells them apart and knows each again
   ride.shrug_until("One last thing")
   expect ride.after(name).slips.size == slip_count
 }
+
+test "a verb that's left unsaid can come from your own remark" {
+  (line, meant) = each(
+    ("No. I didn't smoke, but I do now", "you smoke"),
+    ("No. I never smoked, but I do now", "you smoke"),
+    ("No. I used to smoke, but I stopped", "you don't smoke"),
+  )
+  story = new_ride().after(line).story()
+  expect story.has(meant) and not story.has("you race")
+}
