@@ -340,3 +340,31 @@ test "a denial of some occasions takes nothing from the answer beside it" {
 }
 
 expect stated(each("He doesn't at the moment", "Not just now")) == "your brother doesn't race"
+
+test "a sentence says the same with its second verb left unsaid" {
+  (short, rest) = each(
+    ("I didn't smoke, but I do", "smoke"),
+    ("I didn't use to smoke, but I do", "smoke"),
+    ("I never used to smoke, but I do", "smoke"),
+    ("I used to smoke, and I still do", "smoke"),
+    ("I used to smoke, but I don't", "smoke"),
+    ("I used to keep bees, but I stopped", "keeping bees"),
+    ("My wife used to knit, but she gave up", "knitting"),
+  )
+  for question in habit_questions().map(((question, _)) => question) + [open_question] {
+    expect gist(short, question) == gist("{short} {rest}", question)
+  }
+}
+
+test "a reason or an afterthought leaves the unsaid verb to her question" {
+  (short, full) = each(
+    ("He has, but he's started again", "He has stopped racing, but he's started racing again"),
+    ("He crashed, so he stopped", "He crashed, so he stopped racing"),
+    ("He didn't like mud, so he quit", "He didn't like mud, so he quit racing"),
+    ("He promised, but he hasn't", "He promised, but he hasn't stopped racing"),
+    ("He never learned, but he does", "He never learned, but he races"),
+    ("He didn't want to, but he does", "He didn't want to, but he races"),
+    ("I'm timid, so I don't", "I'm timid, so I don't race"),
+  )
+  expect gist(short, racing).1 == gist(full, racing).1
+}
