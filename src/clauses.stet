@@ -25,7 +25,8 @@ pub type Listener {
   echoed: List<Fact> = [],  // her assumptions, repeated by a reply that may yet challenge them
   had: List<Fact> = [],     // possessions that were spoken of in the past tense
   stated: List<Fact> = [],
-  suggested: List<Fact> = [],  // stated, unless the reply goes on to say otherwise
+  suggested: List<Fact> = [],              // stated, unless the reply goes on to say otherwise
+  last_remark: (Fact, Predicate)? = none,  // the latest activity, and how it was put
   pub readonly last_clause: (Who, Predicate)? = none,
 }
 
@@ -228,7 +229,7 @@ fn Listener.hear_fact(edit self, fact: Fact, predicate: Predicate, mood: Mood) {
   }
 
   @state(signed.at(:before), mood)
-  if predicate.is_never { return @state(signed, mood) }
+  if predicate.is_never and not predicate.is_lapsed { return @state(signed, mood) }
   if mood != :stating { return }
   if predicate.is_lapsed and not predicate.is_negated { @suggest(fact.opposite()) }
 
@@ -238,8 +239,35 @@ fn Listener.hear_fact(edit self, fact: Fact, predicate: Predicate, mood: Mood) {
   }
 }
 
+// The remark of your own that "I do now" or "I stopped" picks up, if it isn't about her question.
+fn Listener.resumed_remark(self, who: Who, predicate: Predicate) -> Fact? {
+  (remark, earlier) = try @last_remark
+  if remark.who != who or not remark.holds or remark.detail == "to" { return none }
+
+  is_echo = predicate.verb == ""
+  if is_echo and predicate.is_about_past() { return none }
+
+  is_aside = @yes_or_no() is some(choice) and choice.topic.who != who
+  resumes = match (earlier.is_past, earlier.is_negated) {
+    (true, true) => is_echo
+      and not predicate.is_negated
+      and (earlier.is_lapsed or is_aside or not earlier.is_never)
+    (true, false) => earlier.is_lapsed or is_aside
+    (false, _) => is_aside and is_echo and predicate.is_negated == earlier.is_negated
+  }
+
+  if resumes { remark } else { none }
+}
+
 // Reads a short answer, such as "he hasn't" or "I never did".
 fn Listener.hear_echo(edit self, who: Who, predicate: Predicate, mood: Mood) -> Bool {
+  if @resumed_remark(who, predicate) is some(remark) {
+    // "I never smoked, but I do now" leaves the "never" in the past.
+    if not predicate.is_negated and @stated.last() == remark.opposite() { _ = @stated.pop() }
+    @hear_fact(remark, predicate, mood)
+    return true
+  }
+
   choice = @yes_or_no() else return false
   if choice.topic.verb == "have" and who != choice.topic.who { return false }
 
@@ -247,7 +275,7 @@ fn Listener.hear_echo(edit self, who: Who, predicate: Predicate, mood: Mood) -> 
   is_about_past = predicate.is_about_past() and not predicate.is_lapsed
   if choice.helper == "have" and is_about_past and not predicate.is_never {
     answer = if predicate.is_negated { choice.yes.opposite() } else { choice.yes }
-    @state(Fact { ..answer, who }, mood)
+    @hear_outcome(Fact { ..answer, who }, mood)
     return true
   }
 
@@ -277,7 +305,7 @@ fn read_change(predicate: Predicate) -> (Change, List<Word>)? {
 }
 
 // The habit that was stopped or started, with no detail, since that says when it changed.
-fn Listener.habit(self, who: Who, what: [Word]) -> Fact? {
+fn Listener.habit(self, who: Who, predicate: Predicate, what: [Word]) -> Fact? {
   end = what.find_where(
     word => nouns.detail_starters.has(word.text) or word.text is "years" | "ages"
   )
@@ -285,7 +313,7 @@ fn Listener.habit(self, who: Who, what: [Word]) -> Fact? {
   verb = read_verb(text_at(named, 0))
   if verb.form == :gerund { return try @activity(who, verb.base, named[1..]).first() }
 
-  topic = (try @yes_or_no()).topic
+  topic = @resumed_remark(who, predicate) else (try @yes_or_no()).topic
   is_topic = plain_text(named) is "" | "it" | "that"
     or nouns.object_key(named) == topic.object
     or plain_text(what).ends_with("ago")
@@ -299,7 +327,11 @@ fn Listener.hear_change(edit self, change: Change, habit: Fact, predicate: Predi
 
   if change != :start or predicate.assumes_past { @assume_past(habit, predicate) }
   goes_on = (change == :stop) == predicate.is_negated
-  outcome = if goes_on { habit } else { habit.opposite() }
+  @hear_outcome(if goes_on { habit } else { habit.opposite() }, mood)
+}
+
+// States how a habit stands after a change, which a later change can undo.
+fn Listener.hear_outcome(edit self, outcome: Fact, mood: Mood) {
   if mood != :stating or @stated.any(earlier => conflicts(earlier, outcome)) {
     @state(outcome, mood)
   } else {
@@ -346,7 +378,8 @@ pub fn Listener.hear_predicate(
   if @hear_attitude(who, predicate, mood) { return true }
 
   _ = @hear_possessives(predicate.complement, predicate)
-  if read_change(predicate) is some((change, what)) and @habit(who, what) is some(habit) {
+  if read_change(predicate) is some((change, what))
+      and @habit(who, predicate, what) is some(habit) {
     // "He'll never stop" says that he hasn't.
     is_vow = predicate.is_hedged and predicate.is_negated and change == :stop
     @hear_change(change, habit, predicate, if is_vow { outer } else { mood })
@@ -380,6 +413,8 @@ pub fn Listener.hear_predicate(
   for fact in found.map(each => @recognized(each)) {
     if not @is_evaded_by(fact) { @hear_fact(fact, predicate, mood) }
   }
+
+  if found.first() is some(remark) { @last_remark = (remark, predicate) }
 
   true
 }
@@ -446,7 +481,8 @@ pub fn Listener.hear_clause(edit self, phrase: [Word], mood: Mood) -> Who? {
     predicate.complement.insert(0, Word("called"))
   }
 
-  if predicate.verb == "" and @yes_or_no() is none { return none }
+  has_topic = @yes_or_no() is not none or @resumed_remark(who, predicate) is not none
+  if predicate.verb == "" and not has_topic { return none }
   if not is_plausible(predicate, phrase[..mention.size], phrase[mention.size..]) { return none }
   @assume_all(mention.assumed, predicate)
   _ = @hear_predicate(who, predicate, mood)
