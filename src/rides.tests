@@ -799,3 +799,7 @@ test "a verb that's left unsaid can come from your own remark" {
   story = new_ride().after(line).story()
   expect story.has(meant) and not story.has("you race")
 }
+
+test "having no father stays true" {
+  expect after_shrugs(8).after("I have no father").after("My father smokes").slips.size == 1
+}
