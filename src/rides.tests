@@ -803,3 +803,16 @@ test "a verb that's left unsaid can come from your own remark" {
 test "having no father stays true" {
   expect after_shrugs(8).after("I have no father").after("My father smokes").slips.size == 1
 }
+
+test "whatever it is, you can't both have none and say what yours is like" {
+  noun = each("llama", "boat", "father", "friend", "car", "garden")
+  (denial, remark) = ("I have no {noun}", "My {noun} is huge")
+  ride = after_shrugs(8)
+  expect ride.after(denial).after(remark).slips.size == 1
+  expect ride.after(remark).after("Yes").after(denial).slips.size == 1
+  expect ride.after("{remark}. {denial}").slips.size == 1
+  expect ride.after(remark).after("Yes").after("I have no purple {noun}").slips == []
+  if not nouns.is_person(noun) {
+    expect ride.after(denial).after("My {noun} was huge").slips == []
+  }
+}
