@@ -16,8 +16,7 @@
   shown as "never". So at another question, "I didn't have a brother" is accepted and reads like a
   contradiction, and "I didn't sleep" rules out "I slept well". It could state nothing instead.
 - **How far does a denial reach?** Where it's in doubt, she lets it pass. "I don't race on Sundays"
-  leaves room for racing bikes on Sundays, as "I'm not in Paris" has to for being famous in Paris. And
-  "my car" or "my father" takes nothing for granted, so it doesn't conflict with "I have no car".
+  leaves room for racing bikes on Sundays, as "I'm not in Paris" has to for being famous in Paris.
 - **Can you be thrown out?** No. Every ride reaches the destination, and objections change the ending.
 
 ## Rules that must always hold
@@ -59,6 +58,7 @@
 - A "no" with no comma can belong to the next word: "No regrets" denies regretting, and "a dog and no
   cat" denies the cat.
 - A number or an adjective narrows a denial, so "I don't have two dogs" leaves room for one.
+- She doesn't query "my car" or "my father", but "My car is red" conflicts with "I have no car".
 - Questions, "if" and "maybe" state nothing, but what they take for granted counts.
 - Everyone has one name, one home town and one job at a time. "My dog" is always the same dog, so a
   second one is "my other dog". Friends, neighbors, cousins, aunts, uncles, nieces and nephews are told

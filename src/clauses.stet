@@ -41,6 +41,36 @@ pub fn Listener.new(question: Question, beliefs: [Fact]) -> Listener {
   listener
 }
 
+// Whether the fact needs what the denial says that you haven't got, as "my car is red" needs a car.
+fn outlives(fact: Fact, denial: Fact) -> Bool {
+  fact.rests_on(denial)
+    and fact.holds
+    and fact.time == :now
+    and not (fact.verb == "be" and fact.object is "dead" | "gone")
+    and fact.verb != "be called"
+}
+
+fn denies_commonplace(fact: Fact) -> Bool {
+  not fact.holds
+    and fact.time == :now
+    and fact.detail == ""
+    and nouns.usual_belongings.has(fact.object)
+}
+
+// Having a car or a father goes without saying, so it's only put into words where it's disputed.
+fn disputed_commonplaces(said: [Fact], beliefs: [Fact]) -> List<Fact> {
+  everything = said + beliefs
+  denied_now = said.filter(denial => {
+    denies_commonplace(denial) and everything.any(fact => outlives(fact, denial))
+  })
+
+  denied_earlier = beliefs.filter(denial => {
+    denies_commonplace(denial) and said.any(fact => outlives(fact, denial))
+  })
+
+  (denied_now + denied_earlier).map(denial => nouns.having(denial.who, denial.object))
+}
+
 pub fn Listener.speech(self) -> Speech {
   // "My boat leaked" supposes that you have a boat, unless it's clear that you don't any more.
   possessions = @had.map(fact => {
@@ -51,7 +81,7 @@ pub fn Listener.speech(self) -> Speech {
 
   said = @stated + @suggested
   echoes = @echoed.filter(fact => not said.any(each => conflicts(each, fact)))
-  assumed = echoes + @assumed + possessions
+  assumed = echoes + @assumed + possessions + disputed_commonplaces(said + @assumed, @cast.beliefs)
   firm = assumed + @stated
   kept = @suggested.filter(fact => not firm.any(each => conflicts(each, fact)))
   Speech { assumed, stated: kept + @stated }

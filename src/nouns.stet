@@ -47,14 +47,18 @@ pub fn is_for_life(noun: Str) -> Bool {
   is_person(noun) and family_of(noun) != "spouse" and noun is not "boyfriend" | "girlfriend"
 }
 
-// Everybody has these, so "my head" takes nothing for granted.
-pub const commonplace = word_set("""
-  age arm back bag bed best birthday body business car day dear dream eye face family father fault
-  favorite favourite foot feet friend god goodness hair hand head heart home house idea job knee
-  leg life memory mind mistake money name neighbor nose opinion own parent past phone secret
-  stomach time tooth turn way week word work apartment attic bath clothe flat garden kitchen mouth
-  office room
+// Most people have these, but somebody might not.
+pub const usual_belongings = word_set("""
+  apartment attic bag bath bed car father flat friend garden house job kitchen neighbor office parent
+  phone
   """)
+
+// Having these goes without saying, so "my head" is no news.
+pub const commonplace = usual_belongings.union(word_set("""
+  age arm back best birthday body business clothe day dear dream eye face family fault favorite
+  favourite feet foot god goodness hair hand head heart home idea knee leg life memory mind mistake
+  money mouth name nose opinion own past room secret stomach time tooth turn way week word work
+  """))
 
 // These describe a noun without changing which one is meant.
 pub const ornaments = word_set("""

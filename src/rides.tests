@@ -816,3 +816,8 @@ test "whatever it is, you can't both have none and say what yours is like" {
     expect ride.after(denial).after("My {noun} was huge").slips == []
   }
 }
+
+test "a bereavement or a figure of speech is no contradiction" {
+  line = each("My father is dead. I have no father", "My life is dull. I have no life")
+  expect after_shrugs(8).after(line).slips == []
+}
