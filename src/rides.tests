@@ -821,3 +821,9 @@ test "a bereavement or a figure of speech is no contradiction" {
   line = each("My father is dead. I have no father", "My life is dull. I have no life")
   expect after_shrugs(8).after(line).slips == []
 }
+
+test "another dog can have another name" {
+  ride = after_shrugs(8).after("I have a dog called Rex")
+  expect ride.after("I have another dog called Fido").slips == []
+  expect ride.after("My other dog barks").after("Yes").story().has("you have another dog")
+}
