@@ -368,3 +368,10 @@ test "a reason or an afterthought leaves the unsaid verb to her question" {
   )
   expect gist(short, racing).1 == gist(full, racing).1
 }
+
+test "another one is my other one, and not the first" {
+  noun = each("dog", "brother", "cousin", "boat", "tennis racket")
+  expect gist("I have another {noun}").1 == gist("I like my other {noun}").0
+  expect gist("I have another {noun}") != gist("I have a {noun}")
+  expect gist("I don't have another {noun}") == gist("I have no other {noun}")
+}
