@@ -27,7 +27,7 @@ const function_words = word_set("""
   """)
 
 // These make a different person, so that a first wife isn't the wife.
-const qualifiers = word_set("other ex former first late step half")
+const qualifiers = word_set("another other ex former first late step half")
 
 pub fn Cast.by_name(self, word: Str) -> Who? {
   if nouns.determiners.has(word) { return none }

@@ -9,6 +9,7 @@ table standard_word(word: Str) -> Str {
   "granny" or "grandma" or "gran"      => "grandmother"
   "grandpa" or "grandad"               => "grandfather"
   "kid" or "children" or "baby"        => "child"
+  "another"                            => "other"
   "wive"                               => "wife"
   "puppy"                              => "dog"
   "kitten"                             => "cat"
@@ -94,6 +95,7 @@ pub fn object_key(phrase: [Word]) -> Text {
 }
 
 pub fn with_article(noun: Str) -> Text {
+  if noun.starts_with("other ") { return "an{noun}" }
   if noun.get(0) is some('a' | 'e' | 'i' | 'o' | 'u') { "an {noun}" } else { "a {noun}" }
 }
 
