@@ -827,3 +827,9 @@ test "another dog can have another name" {
   expect ride.after("I have another dog called Fido").slips == []
   expect ride.after("My other dog barks").after("Yes").story().has("you have another dog")
 }
+
+test "a phrase isn't always its last noun" {
+  ride = after_shrugs(8)
+  expect ride.after("I'm a terrible cook").slips == []
+  expect ride.after("I have a fear of children. I have no children").slips == []
+}
