@@ -36,3 +36,22 @@ test "a country or a kind of house doesn't rule out a town" {
   place = facts_of("live", each("in Peru", "in a lighthouse"))
   expect not facts.conflicts(place[0], facts_of("live", "in Saltby")[0])
 }
+
+test "how well you do something doesn't make it your job" {
+  pastime = each("cook", "driver", "gardener", "baker", "writer")
+  skill = each("a terrible", "a keen", "a very bad", "an amateur", "a good")
+  expect said("be", "{skill} {pastime}") == "you are {skill} {pastime}"
+  expect facts_of("be", each("a {pastime}", "a hotel {pastime}"))[0].verb == "work as"
+}
+
+test "having something of somebody isn't having them, unless it's a number of them" {
+  (noun, plural) = each(("dog", "dogs"), ("child", "children"), ("sister", "sisters"))
+  (start, is_owned) = each(
+    ("a fear", false),
+    ("a deep horror", false),
+    ("a photo", false),
+    ("a lot", true),
+    ("a couple", true),
+  )
+  expect facts_of("have", "{start} of {plural}")[0].implies(having([], noun)) == is_owned
+}
