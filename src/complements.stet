@@ -103,6 +103,13 @@ fn if_any(fact: Fact?) -> List<Fact> {
   if fact is some(found) { [found] } else { [] }
 }
 
+// Anyone can be a terrible cook or a keen gardener, whatever they do for a living.
+const pastimes = word_set("actor artist baker cook driver gardener judge magician musician writer")
+const skills = word_set("""
+  amateur awful bad brilliant careful decent dreadful excellent good great hopeless keen nervous poor
+  terrible wonderful
+  """)
+
 fn being(cast: Cast, who: Who, phrase: [Word]) -> List<Fact> {
   (first, text) = (phrase[0].text, plain_text(phrase))
   spouse = having(who, "spouse")
@@ -113,7 +120,8 @@ fn being(cast: Cast, who: Who, phrase: [Word]) -> List<Fact> {
   if text == "an only child" { return [having(who, "sibling").opposite()] }
   if first is "a" | "an"
       and leading_object(phrase).last() is some(last)
-      and nouns.jobs.has(noun_key(last.text)) {
+      and nouns.jobs.has(noun_key(last.text))
+      and not (pastimes.has(last.text) and phrase.any(word => skills.has(word.text))) {
     job = working_as(who, phrase) else return []
     return [if text_at(phrase, 1) is "retired" | "former" { job.at(:before) } else { job }]
   }

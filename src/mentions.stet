@@ -69,6 +69,16 @@ fn continues_noun(phrase: [Word], at: Int) -> Bool {
     or (is_plural and (predicates.is_helper(next) or verbs.read_verb(next).is_listed))
 }
 
+const amounts = word_set("bunch couple herd kind litter load lot number pack pair plenty sort")
+
+// Whether a dog is still a dog after these words, as it is after "a couple of" but not "a fear of".
+fn only_describes(lead: [Word]) -> Bool {
+  if qualifiers.has(text_at(lead, 0)) { return false }
+
+  at = lead.find_where(word => word.text == "of") else return true
+  at == 0 or amounts.has(lead[at - 1].text)
+}
+
 // Reads the noun that starts `phrase`, and returns the fact that `owner` has it, with its length.
 pub fn read_noun(owner: Who, phrase: [Word]) -> (Fact, Int)? {
   var start = 0
@@ -81,7 +91,7 @@ pub fn read_noun(owner: Who, phrase: [Word]) -> (Fact, Int)? {
   var end = start + 1
   while continues_noun(phrase, end) { end += 1 }
   last = phrase[end - 1].text
-  if nouns.is_being(noun_key(last)) and not qualifiers.has(phrase[start].text) { start = end - 1 }
+  if nouns.is_being(noun_key(last)) and only_describes(phrase[start..end - 1]) { start = end - 1 }
 
   var fact = nouns.having(owner, nouns.object_key(phrase[start..end]))
   if verbs.without_s(last) != last { fact.wording = words.plain_text(phrase[start..end]) }
