@@ -833,3 +833,7 @@ test "a phrase isn't always its last noun" {
   expect ride.after("I'm a terrible cook").slips == []
   expect ride.after("I have a fear of children. I have no children").slips == []
 }
+
+test "she knows that you have a parent" {
+  expect after_shrugs(8).after("I have no parents").slips.size == 1
+}
