@@ -114,6 +114,7 @@ spec fn is_word_for(wide: Str, noun: Str) -> Bool {
   match wide {
     "sibling" => noun is "brother" | "sister"
     "spouse" => noun is "husband" | "wife"
+    "parent" => noun is "father" | "mother"
     "child" => noun is "daughter" | "son"
     "pet" => noun is "cat" | "dog" | "donkey" | "ferret" | "goat" | "goldfish" | "hamster" | "horse"
       or noun is "iguana" | "lizard" | "llama" | "parrot" | "pig" | "pony" | "rabbit" | "snake"
