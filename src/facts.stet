@@ -30,6 +30,7 @@ pub fn is_attribute(verb: Str) -> Bool { verb is "be called" | "live in" | "work
 pub table family_of(noun: Str) -> Str {
   "brother" or "sister" => "sibling"
   "wife" or "husband"   => "spouse"
+  "mother" or "father"  => "parent"
   "son" or "daughter"   => "child"
   "dog" or "cat" or "parrot" or "tortoise" or "ferret" or "goat" => "pet"
   "rabbit" or "hamster" or "goldfish" or "snake" or "llama" => "pet"
