@@ -265,14 +265,33 @@ pub fn Ride.reply(edit self, line: Str) -> List<Line> {
     every fact in meant { @memory.story.has(fact) }
   }
 
-  // Any answer, even no, commits you to each part of her question that it doesn't challenge.
+  // Any answer, even no or a shrug, commits you to each part of her question that it doesn't
+  // challenge.
   claim if before.question is some(asked)
       and before.held is none
       and is_caught
-      and heard.speech.stated.size > 0 {
+      and (heard.is_shrug or meant.size > 0) {
     every part in asked.assumptions {
       if is_left_standing(part, asked.assumptions, meant) { @memory.story.has(part) }
     }
+  }
+
+  // So does an answer in the line that takes back a queried reply.
+  claim if before.question is some(asked)
+      and before.held is some(first)
+      and is_caught
+      and takes_back(heard, first.news)
+      and heard.speech.stated.any(fact => asked.is_answered_by(fact)) {
+    every part in asked.assumptions {
+      if is_left_standing(part, asked.assumptions, meant) { @memory.story.has(part) }
+    }
+  }
+
+  // Small talk commits you to nothing, unless she has already had to ask twice.
+  claim if before.held is none
+      and not (before.has_pressed or heard.is_shrug or heard.is_challenge)
+      and meant.size == 0 {
+    every fact in @memory.story { before.memory.story.has(fact) }
   }
 
   // You're held to nothing but what you said, and what you let pass.
