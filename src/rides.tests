@@ -837,3 +837,8 @@ test "a phrase isn't always its last noun" {
 test "she knows that you have a parent" {
   expect after_shrugs(8).after("I have no parents").slips.size == 1
 }
+
+test "he can be a boyfriend and not a husband" {
+  var ride = after_shrugs(10)
+  expect ride.say("He's not my husband, he's my boyfriend").contains("Wait. You have a boyfriend?")
+}
