@@ -842,3 +842,10 @@ test "he can be a boyfriend and not a husband" {
   var ride = after_shrugs(10)
   expect ride.say("He's not my husband, he's my boyfriend").contains("Wait. You have a boyfriend?")
 }
+
+test "once he isn't your husband, nothing that's said of him makes him one" {
+  rest = each("he's my lodger", "he just lives here", "his name is Bob", "I like him", "he does")
+  line = "He isn't my husband, {each("", "but")} {rest}"
+  ride = after_shrugs(10).after(line)
+  expect ride.slips == [] and not ride.story().has("you have a husband")
+}
