@@ -500,6 +500,7 @@ pub fn Listener.hear_clause(edit self, phrase: [Word], mood: Mood) -> Who? {
 
   if denies_existence(who, predicate) and who.last() is some(noun) {
     @state(nouns.having(who[..who.size - 1], noun).opposite(), mood)
+    @cast.recent.retain(each => each != who)
     return who
   }
 
