@@ -17,6 +17,13 @@
   contradiction, and "I didn't sleep" rules out "I slept well". It could state nothing instead.
 - **How far does a denial reach?** Where it's in doubt, she lets it pass. "I don't race on Sundays"
   leaves room for racing bikes on Sundays, as "I'm not in Paris" has to for being famous in Paris.
+- **What if she can't read a challenge?** It's lost, and the rest of the line accepts her question, as
+  with "No, since I never did" and "I have a wife, not a husband" (where rule 9 beats rule 1). She could
+  ask again whenever part of a line is unclear.
+- **Does "My husband?" accept the husband?** Yes, unless the same line challenges him, so "What
+  husband?" on the next line draws an objection. It could be small talk instead.
+- **May you list several answers?** Yes. "Baker, dentist, vet" passes if one is right, since it contains
+  the answer that she has. She could object to the others.
 - **Can you be thrown out?** No. Every ride reaches the destination, and objections change the ending.
 
 ## Rules that must always hold
@@ -59,10 +66,12 @@
   cat" denies the cat.
 - A number or an adjective narrows a denial, so "I don't have two dogs" leaves room for one.
 - She doesn't query "my car" or "my father", but "My car is red" conflicts with "I have no car".
+- "I do now" and "I stopped" pick up your own "I didn't ..." or "I used to ..." earlier in the line.
+- "I'm a terrible cook" isn't a job, but "I'm a cook" is.
 - Questions, "if" and "maybe" state nothing, but what they take for granted counts.
 - Everyone has one name, one home town and one job at a time. "My dog" is always the same dog, so a
-  second one is "my other dog". Friends, neighbors, cousins, aunts, uncles, nieces and nephews are told
-  apart by name. "I have no dog" and "I have no cousins" deny every one of them.
+  second one is "my other dog" or "another dog". Friends, neighbors, cousins, aunts, uncles, nieces and
+  nephews are told apart by name. "I have no dog" and "I have no cousins" deny every one of them.
 - Only first names are compared, so Mary Jane is Mary Sue, and Tom is Old Tom and Captain Tom.
 - No, not, still, just, same and somewhere are never part of a name, a town or a job, even in a whole
   sentence. An evasion such as "Somewhere nice" is small talk.
