@@ -1,30 +1,7 @@
 # Notes
 
 ## Open questions about the spec
-- **Can she be wrong?** If her questions assumed only what she knows, a challenge could never work.
-  So some rest on Cousin Maud's gossip, which she doesn't count as knowledge. Those name Maud.
-- **When does she query, and when does she just accept?** She queries news that a reply takes for
-  granted ("my llama spits"), and accepts news that it states ("I have a llama").
-- **Does letting an assumption pass count as "your earlier words"?** Yes, since the spec says that
-  even a denial accepts it.
-- **Is "That's a lie" as vague as "Maud is wrong"?** Yes. Against gossip in two parts, it, "That's not
-  true" and "I did no such thing" all get the request to name the part.
-- **Are "Not sure" and "Not much" fragments, which must answer her or be free?** No. Stock phrases keep
-  their meanings, so those are shrugs, and "Not really" is a plain no wherever it's said.
-- **Does "I didn't" deny the present?** Only where her question assumes it, as with "I didn't have a
-  husband", so that "I didn't smoke, but I smoke now" is safe. It always denies the whole past, and is
-  shown as "never". So at another question, "I didn't have a brother" is accepted and reads like a
-  contradiction, and "I didn't sleep" rules out "I slept well". It could state nothing instead.
-- **How far does a denial reach?** Where it's in doubt, she lets it pass. "I don't race on Sundays"
-  leaves room for racing bikes on Sundays, as "I'm not in Paris" has to for being famous in Paris.
-- **What if she can't read a challenge?** It's lost, and the rest of the line accepts her question, as
-  with "No, since I never did" and "I have a wife, not a husband" (where rule 9 beats rule 1). She could
-  ask again whenever part of a line is unclear.
-- **Does "My husband?" accept the husband?** Yes, unless the same line challenges him, so "What
-  husband?" on the next line draws an objection. It could be small talk instead.
-- **May you list several answers?** Yes. "Baker, dentist, vet" passes if one is right, since it contains
-  the answer that she has. She could object to the others.
-- **Can you be thrown out?** No. Every ride reaches the destination, and objections change the ending.
+None.
 
 ## Rules that must always hold
 1. Saying no to her question still commits me to what it takes for granted, unless I challenge
@@ -40,6 +17,10 @@
 9. A fragment that begins with "not" never becomes a fact of its own.
 
 ## Other rules
+- Cousin Maud's gossip isn't knowledge, and each question that rests on it names her.
+- She queries news that a reply takes for granted ("my llama spits"), and accepts news that it states
+  ("I have a llama").
+- An assumption that you let pass counts as your earlier words.
 - A reply is accepted whole or not at all. Her question's unchallenged assumptions are accepted even
   if she objects to the reply.
 - Challenging someone's existence also drops whatever the question assumed about them.
@@ -47,6 +28,8 @@
 - "That's a lie" is a plain no where her question assumes no past, so it takes back a queried reply.
   It gives way to words that name the false part, or that grant the past ("That's not true, he
   stopped"). "Nonsense" is always a plain no.
+- Against gossip in two parts, "That's a lie", "That's not true" and "I did no such thing" all get the
+  request to name the part.
 - Where a question names Maud, "She's wrong" is about Maud. Elsewhere, blaming her is small talk.
 - If a reply doesn't answer her, she asks once more, and then moves on. Small talk leaves the question
   open to a challenge until then. A shrug such as "I don't know" moves her on at once, and accepts it.
@@ -54,6 +37,10 @@
   any challenge in it, so an answer in that line or a later one accepts her question.
 - If only part of a line makes sense, that part counts, and the game says which part was lost.
 - Words beat a bare yes or no, so "No, he stopped" means that he stopped.
+- Stock phrases keep their meanings, so "Not sure" and "Not much" are shrugs, and "Not really" is a
+  plain no wherever it's said.
+- "I didn't" denies the present only where her question assumes it, as with "I didn't have a husband",
+  so "I didn't smoke, but I smoke now" is safe.
 - "Not completely" and "Not just yet" are a no, so after "stopped?" the habit goes on. "Not often" says
   that it goes on, and "No more" that it has ended, whichever way she asked.
 - "Not since ..." does what "Not anymore" does at any yes-or-no question about the present. Of the
@@ -64,6 +51,7 @@
   one has only small talk beside it ("Not on your life, dear"), she didn't catch the line at all.
 - A "no" with no comma can belong to the next word: "No regrets" denies regretting, and "a dog and no
   cat" denies the cat.
+- Where a denial's reach is in doubt, she lets it pass.
 - A number or an adjective narrows a denial, so "I don't have two dogs" leaves room for one.
 - She doesn't query "my car" or "my father", but "My car is red" conflicts with "I have no car".
 - "I do now" and "I stopped" pick up your own "I didn't ..." or "I used to ..." earlier in the line.
@@ -83,6 +71,7 @@
   answered, unless it gives away something that she knows and that hasn't come up.
 - She follows up at most three inventions, and ends by asking for a name that you made up, if
   somebody in your life still has one.
+- You can't be thrown out. Every ride reaches the destination.
 - The ending: with three objections she has seen through you. Otherwise, with four questions dodged
   she has learned nothing, with any objection she suspected you, and with none she prefers you to the
   real one. `quit`, or the end of the input, skips to the destination.
