@@ -849,3 +849,11 @@ test "once he isn't your husband, nothing that's said of him makes him one" {
   ride = after_shrugs(10).after(line)
   expect ride.slips == [] and not ride.story().has("you have a husband")
 }
+
+const swan_denied = "[Taken as said: you never stole a swan.] \"No? Then Maud has muddled you"
+
+test "a denial after since or as is no confession" {
+  var ride = after_shrugs(4)
+  expect ride.after("Yes, since it didn't fit in the car").story().has("you regret stealing a swan")
+  expect ride.say(each("No, since I never did", "No, as I never did")).starts_with(swan_denied)
+}
