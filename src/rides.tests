@@ -857,3 +857,33 @@ test "a denial after since or as is no confession" {
   expect ride.after("Yes, since it didn't fit in the car").story().has("you regret stealing a swan")
   expect ride.say(each("No, since I never did", "No, as I never did")).starts_with(swan_denied)
 }
+
+test "after any yes or no, since and as bring in a denial just as because does" {
+  set_time_limit(120s)
+  start = each("No,", "no", "Yes.", "Well not really", "No, dear,", "No I don't", "I don't,")
+  for (ride, question) in stops(0) {
+    var denials: List<Text> = [
+      "I never did",
+      "he didn't",
+      "I have no husband",
+      "it never happened",
+      "that never happened",
+    ]
+    if question.subject() == ["husband"] { denials.push("I'm single") }
+    for denial in denials {
+      for link in ["since", "as"] {
+        expect ride.takes_alike("{start} {link} {denial}", "{start} because {denial}")
+      }
+    }
+  }
+}
+
+test "a since that says when gives no reason" {
+  (line, plain) = each(
+    ("Yes, since I was a child", "Yes"),
+    ("Yes, since he stopped drinking", "Yes"),
+    ("Yes, since I was a child and I don't ski", "Yes, and I don't ski"),
+    ("No, not since he didn't win", "Not anymore"),
+  )
+  expect after_shrugs(each(0, 1, 10)).takes_alike(line, plain)
+}
