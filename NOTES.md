@@ -25,6 +25,7 @@ None.
   if she objects to the reply.
 - Challenging someone's existence also drops whatever the question assumed about them.
 - A challenge can repeat her words, in a denial or by themselves: "My husband? I'm not married".
+- After a yes or a no, "since" or "as" before a denial works as "because" does.
 - "That's a lie" is a plain no where her question assumes no past, so it takes back a queried reply.
   It gives way to words that name the false part, or that grant the past ("That's not true, he
   stopped"). "Nonsense" is always a plain no.

@@ -27,6 +27,7 @@ pub data Reading {
 type Reader {
   listener: Listener,
   reading: Reading = Reading {},
+  idioms_heard: Set<Idiom> = Set(),
   short_answer: Fact? = none,     // what the first "yes" or "no" came to
   guess: Fact? = none,            // a bare answer, such as "Theo", that she doesn't expect
   has_expected: Bool = false,     // whether there's been one that she does
@@ -84,6 +85,7 @@ fn Reader.deny_ever(edit self, fact: Fact) {
 
 fn Reader.hear_idiom(edit self, idiom: Idiom) {
   @reading.is_understood = true
+  @idioms_heard.add(idiom)
   if idiom == :confession { @reading.is_confession = true }
   if idiom == :shrug or (idiom is :no | :untrue and @listener.question.asks is :anything) {
     @reading.is_shrug = true
@@ -399,6 +401,48 @@ fn is_undecided(phrase: [Word]) -> Bool {
   }
 }
 
+// Whether the words are a yes or a no and nothing more, as "well no" and "no I don't" are.
+fn is_yes_or_no(phrase: [Word]) -> Bool {
+  if phrase.size > 8 { return false }
+  if idioms.after_any(idioms.openers, phrase) is some(rest) and is_yes_or_no(rest) { return true }
+
+  any end in 1..=phrase.size {
+    idioms.idiom_of(phrase[..end]) is some(:yes | :no) and phrase[end..].all(word => {
+      starts_subject(word.text)
+        or predicates.is_tail(word.text)
+        or word.text is "do" | "does" | "not"
+    })
+  }
+}
+
+// Whether the line so far has a yes or a no, or a short answer such as "I don't".
+fn Reader.has_answered(self) -> Bool {
+  @idioms_heard.any(idiom => idiom is :yes | :no | :untrue)
+    or (@listener.last_clause is some((_, predicate)) and predicate.verb == "")
+}
+
+// Whether the first clause is negative, or challenges her without that, as "I'm single" can.
+fn starts_with_denial(phrase: [Word], question: Question) -> Bool {
+  clause =
+    phrase[..phrase.find_where(word => mentions.conjunctions.has(word.text)) else phrase.size]
+  if clause.any(word => word.text is "not" | "never" | "no" | "nothing") { return true }
+
+  var listener = Listener(question, [])
+  _ = listener.hear_clause(clause, :stating)
+  listener.speech().stated.any(fact => question.is_challenged_by(fact))
+}
+
+// Turns a "since" or an "as" into "because", if it comes between a yes or a no and a denial.
+fn Reader.with_because(self, take phrase: List<Word>) -> List<Word> {
+  at = phrase.find_where(word => word.text is "since" | "as") else return phrase
+  follows_answer = if at == 0 { @has_answered() } else { is_yes_or_no(phrase[..at]) }
+  if follows_answer and starts_with_denial(phrase[at + 1..], @listener.question) {
+    phrase[at].text = "because"
+  }
+
+  phrase
+}
+
 // Whether the rest of the line shows what "that's a lie" meant, by naming the false part, or by
 // granting the past as "he stopped" does.
 fn Reader.explains_dispute(self, past: Fact) -> Bool {
@@ -412,7 +456,7 @@ pub fn read_reply(line: Str, question: Question, beliefs: [Fact]) -> Reading {
   var reader = Reader { listener: Listener(question, beliefs) }, mood = Mood.stating
   for phrase in words.phrases(line) {
     if is_undecided(phrase.words) { mood = :hedging }
-    for piece in split_at_conjunctions(phrase.words) {
+    for piece in split_at_conjunctions(reader.with_because(phrase.words)) {
       reader.hear_piece(piece, phrase.is_question, edit mood)
     }
 

@@ -862,6 +862,9 @@ test "after any yes or no, since and as bring in a denial just as because does" 
   set_time_limit(120s)
   start = each("No,", "no", "Yes.", "Well not really", "No, dear,", "No I don't", "I don't,")
   for (ride, question) in stops(0) {
+    // This is a no only if she asked for a yes or a no.
+    if start == "I don't," and question.asks is not :whether(_) { continue }
+
     var denials: List<Text> = [
       "I never did",
       "he didn't",
