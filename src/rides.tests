@@ -890,3 +890,10 @@ test "a since that says when gives no reason" {
   )
   expect after_shrugs(each(0, 1, 10)).takes_alike(line, plain)
 }
+
+test "a wife and not a husband isn't both" {
+  ride = after_shrugs(10)
+  line = "I have a wife, not a husband"
+  expect wording.summarize(ride.gain_from(line)) == ["you have a wife", "you don't have a husband"]
+  expect ride.after(line).slips == [] and ride.after(line).asked() == "Do you swim?"
+}
