@@ -897,3 +897,18 @@ test "a wife and not a husband isn't both" {
   expect wording.summarize(ride.gain_from(line)) == ["you have a wife", "you don't have a husband"]
   expect ride.after(line).slips == [] and ride.after(line).asked() == "Do you swim?"
 }
+
+test "having one thing and not another denies the other just where she assumes it" {
+  start = each("I have a boat", "No, I've got two boats", "I own a goat called Sue")
+  end = each(", not a _", " not a _", " and not a _", ", but not a _ actually", ". Not a _!")
+  for (ride, question) in stops(each(0, 1)) {
+    for noun in ["brother", "sister", "husband", "wife", "ferret"] {
+      (line, owned) = (start + end.replace("_", noun), nouns.having([], noun))
+      if question.assumptions.has(owned) {
+        expect ride.takes_alike(line, "{start}. I don't have a {noun}")
+      } else {
+        expect not ride.reading_of(line).speech.facts().any(fact => conflicts(fact, owned))
+      }
+    }
+  }
+}
