@@ -14,7 +14,8 @@ None.
 7. At the destination I see all of the real life, beside all of the one that I made up.
 8. She never objects to a short answer that gives the name, town or job that she already has, and
    still objects to a different one.
-9. A fragment that begins with "not" never becomes a fact of its own.
+9. A fragment that begins with "not" never becomes a fact of its own. But "I have X, not Y" challenges
+   Y where her question assumes Y.
 
 ## Other rules
 - Cousin Maud's gossip isn't knowledge, and each question that rests on it names her.

@@ -159,6 +159,33 @@ fn Reader.hear_challenge(edit self, piece: [Word]) -> Bool {
   true
 }
 
+// Reads the "not a husband" of "I have a wife, not a husband", if her question assumes one.
+fn Reader.hear_contrast(edit self, piece: [Word]) -> Bool {
+  (who, predicate) = @listener.last_clause else return false
+  if predicate.verb is not "have" | "own" or predicate.is_hedged { return false }
+
+  @listener.state(contrast(who, piece, @listener.question) else return false)
+  true
+}
+
+// The challenge that a "not" and a noun would make, as something that `who` doesn't have.
+fn contrast(who: Who, piece: [Word], question: Question) -> Fact? {
+  noun = nouns.object_key(predicates.without_tail(piece[1..]))
+  denial = nouns.having(who, noun).opposite()
+  if noun != "" and question.is_challenged_by(denial) { denial } else { none }
+}
+
+// Supplies the comma of "I have a wife not a husband".
+fn split_at_contrast(piece: Piece, question: Question) -> List<Piece> {
+  at = piece.words.find_where(word => word.text == "not") else return [piece]
+  (clause, rest) = (piece.words[..at], piece.words[at..])
+  is_contrast = clause.any(word => word.text is "have" | "own")
+    and mentions.can_be_in_noun(text_at(clause, at - 1))
+    and contrast([], rest, question) is not none
+  if not is_contrast { return [piece] }
+  [Piece { words: clause, link: piece.link }, Piece { words: rest, link: "" }]
+}
+
 // "She" is Maud too, unless you've spoken of somebody since.
 fn Reader.blames_maud(self, piece: [Word]) -> Bool {
   is_last_named = @listener.cast.recent.size == 1
@@ -375,13 +402,15 @@ fn Reader.hear_piece(edit self, piece: Piece, is_question: Bool, edit mood: Mood
     }
   }
 
+  clause_mood = if is_question { :hedging } else { mood }
   if rest[0].text == "not" {
+    if clause_mood == :stating and @hear_contrast(rest) { return }
+
     // The hedge of "probably not" has said it all.
     if rest.size > 1 or not @reading.is_shrug { @lose(rest) }
     return
   }
 
-  clause_mood = if is_question { :hedging } else { mood }
   is_ruled_out = piece.link == "or" and mood == :stating  // as in "not Oslo or Bergen"
   makes_sense = @hear_reminder(rest)
     or @hear_question(rest)
@@ -456,7 +485,8 @@ pub fn read_reply(line: Str, question: Question, beliefs: [Fact]) -> Reading {
   var reader = Reader { listener: Listener(question, beliefs) }, mood = Mood.stating
   for phrase in words.phrases(line) {
     if is_undecided(phrase.words) { mood = :hedging }
-    for piece in split_at_conjunctions(reader.with_because(phrase.words)) {
+    pieces = split_at_conjunctions(reader.with_because(phrase.words))
+    for piece in pieces.flat_map(whole => split_at_contrast(whole, question)) {
       reader.hear_piece(piece, phrase.is_question, edit mood)
     }
 
