@@ -912,3 +912,8 @@ test "having one thing and not another denies the other just where she assumes i
     }
   }
 }
+
+test "lies and filthy lies are lies" {
+  var ride = after_shrugs(4)
+  expect ride.say(each("Lies!", "All lies", "That's a filthy lie")).starts_with(swan_denied)
+}
