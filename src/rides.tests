@@ -917,3 +917,24 @@ test "lies and filthy lies are lies" {
   var ride = after_shrugs(4)
   expect ride.say(each("Lies!", "All lies", "That's a filthy lie")).starts_with(swan_denied)
 }
+
+test "at every question, a lie is a lie whatever it's called" {
+  var lines: List<Text> = ["Lies", "All lies!", "Lies, all lies", "It's all lies", "Oh, just lies"]
+  for lie in ["a filthy", "an outrageous", "an utter", "a bare-faced", "a stinking", "a blorpish"] {
+    for start in ["That's", "It is", "What"] { lines.push("{start} {lie} lie") }
+  }
+
+  lead = each("", "No, ", "My brother snores. ")
+  for (ride, _) in stops(0) {
+    for line in lines {
+      expect ride.takes_alike("{lead}{line}", "{lead}That's a lie")
+    }
+  }
+}
+
+test "saying that somebody lies isn't calling her question a lie" {
+  line =
+    each("He lies", "He cheats and lies", "He cheats, lies and snores", "He won, but lies about it")
+  ride = new_ride().after(line)
+  expect ride.slips == [] and ride.memory.believes(nouns.doing(["brother"], "lie"))
+}
