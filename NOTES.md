@@ -30,6 +30,8 @@ None.
 - "That's a lie" is a plain no where her question assumes no past, so it takes back a queried reply.
   It gives way to words that name the false part, or that grant the past ("That's not true, he
   stopped"). "Nonsense" is always a plain no.
+- "Lies", "All lies" and "That's a filthy lie", with any one adjective, mean "That's a lie". In "He
+  cheats and lies", it's still something that he does.
 - Against gossip in two parts, "That's a lie", "That's not true" and "I did no such thing" all get the
   request to name the part.
 - Where a question names Maud, "She's wrong" is about Maud. Elsewhere, blaming her is small talk.

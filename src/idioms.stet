@@ -61,7 +61,7 @@ const idioms: List<(Idiom, List<Text>)> = [
     :untrue,
     phrase_list("""
       that is a lie, it is a lie, what a lie, that is not true, it is not true, not true,
-      that is untrue, that is false, that is wrong, i did no such thing
+      that is untrue, that is false, that is wrong, i did no such thing, lies, that is lies, it is lies
       """),
   ),
   (
@@ -99,10 +99,18 @@ const emphasis = word_set("""
   absolutely again all auntie complete completely dear just quite simply total totally utter
   """)
 
-// "That's just not true about the swan" comes to "that is not true".
+// "That's just not true about the swan" comes to "that is not true", and "what an awful lie" to
+// "what a lie".
 fn bare_accusation(phrase: [Word]) -> Text {
   end = phrase.find_where(word => word.text is "about" | "at") else phrase.size
-  spelled_out(phrase[..end].filter(word => not emphasis.has(word.text)))
+  kept = phrase[..end].filter(word => not emphasis.has(word.text))
+  if text_at(kept, kept.size - 1) == "lie"
+      and kept.find_where(word => word.text is "a" | "an") is some(article)
+      and kept.size - article <= 3 {
+    return "{spelled_out(kept[..article])} a lie"
+  }
+
+  spelled_out(kept)
 }
 
 fn listed_idiom(text: Str) -> Idiom? {

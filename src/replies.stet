@@ -28,11 +28,12 @@ type Reader {
   listener: Listener,
   reading: Reading = Reading {},
   idioms_heard: Set<Idiom> = Set(),
-  short_answer: Fact? = none,     // what the first "yes" or "no" came to
-  guess: Fact? = none,            // a bare answer, such as "Theo", that she doesn't expect
-  has_expected: Bool = false,     // whether there's been one that she does
+  short_answer: Fact? = none,  // what the first "yes" or "no" came to
+  guess: Fact? = none,  // a bare answer, such as "Theo", that she doesn't expect
+  has_expected: Bool = false,  // whether there's been one that she does
   has_lost_denial: Bool = false,  // whether a fragment that begins with "not" made no sense
-  disputed: Fact? = none,         // the past that she took for granted, if it's been called a lie
+  disputed: Fact? = none,  // the past that she took for granted, if it's been called a lie
+  last_sentence_clause: (Who, Predicate)? = none,  // the last clause before this sentence
 }
 
 // A clause, or a part of one, and the word such as "and" that it follows, if any.
@@ -193,7 +194,17 @@ fn Reader.blames_maud(self, piece: [Word]) -> Bool {
     and (idioms.blames(piece, "maud") or (is_last_named and idioms.blames(piece, "she")))
 }
 
-fn Reader.idiom_of(self, piece: [Word]) -> Idiom? {
+// Whether it's the verb of "he cheats and lies", and not the protest of "He never did. Lies!".
+fn Reader.is_verb_lies(self, piece: [Word], is_joined: Bool) -> Bool {
+  (who, earlier) = @listener.last_clause else return false
+  is_in_list = @listener.last_clause != @last_sentence_clause and not earlier.is_negated
+  piece.first_where(word => not predicates.is_adverb(word.text))?.text == "lies"
+    and not who.is_empty()
+    and (is_joined or is_in_list)
+}
+
+fn Reader.idiom_of(self, piece: [Word], is_joined: Bool) -> Idiom? {
+  if @is_verb_lies(piece, is_joined) { return none }
   if @blames_maud(piece) { :untrue } else { idioms.idiom_of(piece) }
 }
 
@@ -381,7 +392,7 @@ fn Reader.hear_piece(edit self, piece: Piece, is_question: Bool, edit mood: Mood
   loop {
     if rest.is_empty() { return @hear_idiom(:chatter) }
     if rest is [word] and word.text is "what" | "pardon" | "eh" | "huh" { return }
-    if rest.size <= 8 and @idiom_of(rest) is some(idiom) {
+    if rest.size <= 8 and @idiom_of(rest, piece.link != "") is some(idiom) {
       return @hear_idiom(if mood == :hedging { :shrug } else { idiom })
     }
 
@@ -490,7 +501,10 @@ pub fn read_reply(line: Str, question: Question, beliefs: [Fact]) -> Reading {
       reader.hear_piece(piece, phrase.is_question, edit mood)
     }
 
-    if phrase.ends_sentence { mood = :stating }
+    if phrase.ends_sentence {
+      mood = :stating
+      reader.last_sentence_clause = reader.listener.last_clause
+    }
   }
 
   if copy reader.disputed is some(past) and not reader.explains_dispute(past) {
