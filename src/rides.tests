@@ -938,3 +938,13 @@ test "saying that somebody lies isn't calling her question a lie" {
   ride = new_ride().after(line)
   expect ride.slips == [] and ride.memory.believes(nouns.doing(["brother"], "lie"))
 }
+
+test "not guilty is no confession, however often it's said" {
+  var ride = after_shrugs(4)
+  line = each("No, not guilty", "No, not my doing")
+  for _ in 0..3 { expect ride.say(line).contains("She didn't catch that") }
+  expect not ride.story().any(fact => fact.contains("swan"))
+  expect ride.after("Yes, not a day goes by").story().has("you regret stealing a swan")
+  expect ride.after("No").story().has("you once stole a swan")
+  expect ride.say("I never did").starts_with(swan_denied) and ride.slips == []
+}
