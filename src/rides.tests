@@ -948,3 +948,51 @@ test "not guilty is no confession, however often it's said" {
   expect ride.after("No").story().has("you once stole a swan")
   expect ride.say("I never did").starts_with(swan_denied) and ride.slips == []
 }
+
+// The game loses some of these, takes some for small talk, and can't tell what the rest point at.
+const unread_protests: List<Text> = [
+  "not blorp",
+  "never blorp",
+  "blorp not",
+  "never in my life",
+  "that isn't what happened",
+  "it's not my doing",
+  "the story was never true",
+  "I never touched that thing",
+  "I told you I never did",
+]
+
+test "an unread protest against gossip is free, unless the line challenges her or says yes" {
+  set_time_limit(120s)
+  for (ride, question) in stops(each(0..4)) {
+    for protest in unread_protests {
+      if not question.preamble.contains("Maud") {
+        expect if question.asks is :whether(_) { ride.after("No, {protest}") != ride }
+        continue
+      }
+
+      for asked in [ride, ride.after("The road is wet")] {
+        for rest in ["", "No", "Not really", "Maybe", "I juggle", "No. My llama spits"] {
+          expect asked.after("{rest}. {protest}") == asked
+          expect asked.after("{protest}. {rest}") == asked
+        }
+
+        for rest in ["Yes", "Every day", "That never happened"] {
+          expect asked.after("{rest}, {protest}") != asked
+        }
+      }
+    }
+  }
+}
+
+test "a no to gossip accepts it if every not is read" {
+  line = each(
+    "No, I don't",
+    "No, not really",
+    "No, never",
+    "Not anymore",
+    "No, blorp",
+    "No. I don't ski",
+  )
+  expect after_shrugs(4).after(line).story().has("you once stole a swan")
+}
