@@ -1,7 +1,11 @@
 # Notes
 
 ## Open questions about the spec
-None.
+- **Which words "go unread" at a question that names Maud?** Those that are lost in the traffic, and
+  also those that only pass as small talk ("No, that's not what happened") or that point at something
+  unknown ("No, I never touched it"), since a refusal is free and a confession isn't. So "No, the road
+  isn't wet" is refused there too. "No, I would never" and "No, I'm not guilty" are read, as nothing
+  and as a description, so their no still accepts the gossip.
 
 ## Rules that must always hold
 1. Saying no to her question still commits me to what it takes for granted, unless I challenge
@@ -16,6 +20,7 @@ None.
    still objects to a different one.
 9. A fragment that begins with "not" never becomes a fact of its own. But "I have X, not Y" challenges
    Y where her question assumes Y.
+10. A protest against Maud's gossip that goes unread, as README.md describes, costs me nothing.
 
 ## Other rules
 - Cousin Maud's gossip isn't knowledge, and each question that rests on it names her.
@@ -39,7 +44,8 @@ None.
   open to a challenge until then. A shrug such as "I don't know" moves her on at once, and accepts it.
 - A queried reply stands unless your next line denies the news or shrugs. Taking it back takes back
   any challenge in it, so an answer in that line or a later one accepts her question.
-- If only part of a line makes sense, that part counts, and the game says which part was lost.
+- If only part of a line makes sense, that part counts, and the game says which part was lost. Rule 10
+  comes first.
 - Words beat a bare yes or no, so "No, he stopped" means that he stopped.
 - Stock phrases keep their meanings, so "Not sure" and "Not much" are shrugs, and "Not really" is a
   plain no wherever it's said.

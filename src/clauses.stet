@@ -28,6 +28,7 @@ pub type Listener {
   suggested: List<Fact> = [],              // stated, unless the reply goes on to say otherwise
   last_remark: (Fact, Predicate)? = none,  // the latest activity, and how it was put
   pub readonly last_clause: (Who, Predicate)? = none,
+  pub readonly blank_count: Int = 0,  // clauses that came to no fact, as "I never touched it" does
 }
 
 pub fn Listener.new(question: Question, beliefs: [Fact]) -> Listener {
@@ -437,6 +438,7 @@ pub fn Listener.hear_predicate(
   }
 
   found = @activity(who, predicate.verb, predicate.complement)
+  if found.is_empty() { @blank_count += 1 }
 
   // Denying two things at once denies neither.
   if predicate.is_negated and found.size > 1 { return true }

@@ -32,6 +32,7 @@ type Reader {
   guess: Fact? = none,  // a bare answer, such as "Theo", that she doesn't expect
   has_expected: Bool = false,  // whether there's been one that she does
   has_lost_denial: Bool = false,  // whether a fragment that begins with "not" made no sense
+  has_unread_protest: Bool = false,  // whether nothing was made of some "not" or "never"
   disputed: Fact? = none,  // the past that she took for granted, if it's been called a lie
   last_sentence_clause: (Who, Predicate)? = none,  // the last clause before this sentence
 }
@@ -381,7 +382,12 @@ fn Reader.is_bound_no(self, piece: [Word], is_joined: Bool) -> Bool {
     or (@listener.question.asks is :which(_, _) and not next.is_capitalized())
 }
 
+fn Reader.leave_unread(edit self, piece: [Word]) {
+  if piece.any(word => word.text is "not" | "never") { @has_unread_protest = true }
+}
+
 fn Reader.lose(edit self, piece: [Word]) {
+  @leave_unread(piece)
   @reading.unheard.push(words.typed_text(piece).replace(" 's", "'s"))
   if piece[0].text == "not" { @has_lost_denial = true }
 }
@@ -423,13 +429,15 @@ fn Reader.hear_piece(edit self, piece: Piece, is_question: Bool, edit mood: Mood
   }
 
   is_ruled_out = piece.link == "or" and mood == :stating  // as in "not Oslo or Bergen"
-  makes_sense = @hear_reminder(rest)
+  blank_count = @listener.blank_count
+  is_read = @hear_reminder(rest)
     or @hear_question(rest)
     or (not is_ruled_out and @hear_value(rest, mood))
     or @listener.hear_clause(rest, clause_mood) is not none
     or @hear_remnant(rest, piece.link, clause_mood)
-    or @listener.hear_possessives(rest)
-    or is_small_talk(rest)
+  if not is_read or @listener.blank_count > blank_count { @leave_unread(rest) }
+
+  makes_sense = is_read or @listener.hear_possessives(rest) or is_small_talk(rest)
   if makes_sense { @reading.is_understood = true } else { @lose(rest) }
 }
 
@@ -534,6 +542,13 @@ pub fn read_reply(line: Str, question: Question, beliefs: [Fact]) -> Reading {
   if reader.has_lost_denial
       and speech.facts().is_empty()
       and not (reader.reading.is_shrug or reader.reading.is_confession) {
+    return Reading {}
+  }
+
+  // What went unread may have been a challenge, and then the rest mustn't pass for a confession.
+  says_yes = reader.idioms_heard.has(:yes)
+    or (question.asks is :whether(choice) and speech.stated.any(fact => fact.implies(choice.yes)))
+  if question.names_maud() and reader.has_unread_protest and not (is_challenge or says_yes) {
     return Reading {}
   }
 
