@@ -996,3 +996,11 @@ test "a no to gossip accepts it if every not is read" {
   )
   expect after_shrugs(4).after(line).story().has("you once stole a swan")
 }
+
+test "being surprised at a husband doesn't accept him" {
+  var ride = after_shrugs(10)
+  expect ride.say(each("My husband?", "My husband writes limericks?"))
+    == "\"Mm. But you haven't told me. Does your husband still write limericks?\""
+  expect ride.after("Yes").story().has("your husband writes limericks")
+  expect ride.say("What husband?").contains("you never had a husband") and ride.slips == []
+}
