@@ -1004,3 +1004,37 @@ test "being surprised at a husband doesn't accept him" {
   expect ride.after("Yes").story().has("your husband writes limericks")
   expect ride.say("What husband?").contains("you never had a husband") and ride.slips == []
 }
+
+test "any stretch of any question, asked back, is small talk" {
+  set_time_limit(120s)
+  (seed, frame) = each((0, "_?"), (1, "Sorry, _?!"), (2, "What? _, dear?"), (6, "_!? Really?"))
+  for (ride, question) in stops(seed) {
+    hers = words.split_words(question.words.replace(" your ", " my ").replace(" you ", " I "))
+    for end in 1..=hers.size {
+      for start in 0..end {
+        // A bare "What?" asks her to say it again.
+        part = words.typed_text(hers[start..end])
+        line = frame.replace("_", part).replace(" 's", "'s")
+        if part is not "What" | "'s" {
+          expect (line, ride.takes_alike(line, "The road is wet")) == (line, true)
+        }
+      }
+    }
+  }
+}
+
+test "her words can be asked back in another form, but not with anything added" {
+  (count, line, is_small_talk) = each(
+    (4, "Me, steal a swan?", true),
+    (4, "I regretted stealing it?", true),
+    (10, "He still writes them?", true),
+    (10, "My husband's limericks?", true),
+    (10, "My husband? Yes", false),
+    (10, "My husband", false),
+    (10, "He does, right?", false),
+    (10, "My husband snores?", false),
+    (10, "My llama?", false),
+    (0, "Have I stopped racing?", false),
+  )
+  expect after_shrugs(count).takes_alike(line, "The road is wet") == is_small_talk
+}
