@@ -31,6 +31,8 @@
   if she objects to the reply.
 - Challenging someone's existence also drops whatever the question assumed about them.
 - A challenge can repeat her words, in a denial or by themselves: "My husband? I'm not married".
+- A line that only repeats part of her question as a question ("My husband?", "He writes limericks?")
+  is small talk. "My husband? Yes" and "My llama?" say more than that.
 - After a yes or a no, "since" or "as" before a denial works as "because" does.
 - "That's a lie" is a plain no where her question assumes no past, so it takes back a queried reply.
   It gives way to words that name the false part, or that grant the past ("That's not true, he
@@ -66,7 +68,7 @@
 - She doesn't query "my car" or "my father", but "My car is red" conflicts with "I have no car".
 - "I do now" and "I stopped" pick up your own "I didn't ..." or "I used to ..." earlier in the line.
 - "I'm a terrible cook" isn't a job, but "I'm a cook" is.
-- Questions, "if" and "maybe" state nothing, but what they take for granted counts.
+- Questions of your own, "if" and "maybe" state nothing, but what they take for granted counts.
 - Everyone has one name, one home town and one job at a time. "My dog" is always the same dog, so a
   second one is "my other dog" or "another dog". Friends, neighbors, cousins, aunts, uncles, nieces and
   nephews are told apart by name. "I have no dog" and "I have no cousins" deny every one of them.

@@ -69,6 +69,10 @@ pub fn looks_like_verb(word: Str) -> Bool {
   is_helper(word) or verb.is_listed or verb.form != :plain
 }
 
+pub fn has_verb(piece: [Word]) -> Bool {
+  piece.any(word => is_helper(word.text) or read_verb(word.text).is_listed)
+}
+
 // Returns the words without any adverbs at their end.
 fn Predicate.read_tail(edit self, phrase: [Word]) -> [Word] {
   var end = phrase.size

@@ -3,12 +3,13 @@ import ./answers
 import ./clauses { Listener, Mood }
 import ./complements
 import ./denials
+import ./echoes
 import ./facts { Fact, Who, conflicts }
 import ./idioms { Idiom }
 import ./memory { Speech }
 import ./mentions
 import ./nouns
-import ./predicates { Predicate, is_helper, read_predicate }
+import ./predicates { Predicate, has_verb, is_helper, read_predicate }
 import ./questions { Question, YesOrNo }
 import ./verbs { read_verb }
 import ./words { Word, starts_subject, text_at }
@@ -306,10 +307,6 @@ fn Reader.hear_reminder(edit self, piece: [Word]) -> Bool {
   @listener.hear_clause(clause, :assuming) is not none
 }
 
-fn has_verb(piece: [Word]) -> Bool {
-  piece.any(word => is_helper(word.text) or read_verb(word.text).is_listed)
-}
-
 // The "one" of "never one bit" is no verb, though "bit" could be. And when she asks for a name, the
 // "Mr" of "no longer Mr Bites" is likelier to be part of that.
 fn Reader.is_main_verb(self, word: Str, piece: [Word]) -> Bool {
@@ -529,6 +526,11 @@ pub fn read_reply(line: Str, question: Question, beliefs: [Fact]) -> Reading {
 
   said = speech.facts()
   is_challenge = said.any(fact => question.is_challenged_by(fact))
+
+  // "My husband?" is small talk, but "What husband?" isn't.
+  if not is_challenge and echoes.is_echo(line, question) {
+    return Reading { is_understood: true, asks_back: reader.reading.asks_back }
+  }
 
   // The "no" of "no, he never raced" belongs to the challenge, and that of "no, he stopped" is
   // explained by what follows it.

@@ -1009,14 +1009,14 @@ test "any stretch of any question, asked back, is small talk" {
   set_time_limit(120s)
   (seed, frame) = each((0, "_?"), (1, "Sorry, _?!"), (2, "What? _, dear?"), (6, "_!? Really?"))
   for (ride, question) in stops(seed) {
-    hers = words.split_words(question.words.replace(" your ", " my ").replace(" you ", " I "))
+    turned = question.words.replace(" your ", " my ").replace(" you ", " I ")
+    hers = words.split_words(turned.replace("What's", "What is"))
     for end in 1..=hers.size {
       for start in 0..end {
         // A bare "What?" asks her to say it again.
         part = words.typed_text(hers[start..end])
-        line = frame.replace("_", part).replace(" 's", "'s")
-        if part is not "What" | "'s" {
-          expect (line, ride.takes_alike(line, "The road is wet")) == (line, true)
+        if part != "What" {
+          expect ride.takes_alike(frame.replace("_", part), "The road is wet")
         }
       }
     }
