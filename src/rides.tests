@@ -1038,3 +1038,9 @@ test "her words can be asked back in another form, but not with anything added" 
   )
   expect after_shrugs(count).takes_alike(line, "The road is wet") == is_small_talk
 }
+
+test "she objects that you did have a brother" {
+  var ride = after_shrugs(1), other = after_shrugs(1)
+  expect ride.say("Yes. I didn't have a brother") == other.say("Yes. I never had a brother")
+  expect ride.slips.size == 1
+}
