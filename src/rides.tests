@@ -1044,3 +1044,17 @@ test "she objects that you did have a brother" {
   expect ride.say("Yes. I didn't have a brother") == other.say("Yes. I never had a brother")
   expect ride.slips.size == 1
 }
+
+test "at every question, close family that you didn't have is family that you never had" {
+  whom = each("a brother", "a sister", "a mother", "a dad", "any brothers", "a sister or brother")
+  for (ride, _) in stops(each(0..3)) {
+    (plain, emphatic) = (ride.after("I didn't have {whom}"), ride.after("I never had {whom}"))
+    expect plain.memory == emphatic.memory and plain.slips == emphatic.slips
+  }
+}
+
+test "you can have now what you once didn't" {
+  line =
+    each("I didn't have a ferret", "I didn't have a brother until 1990", "I didn't like my brother")
+  expect after_shrugs(1).after("{line}. I like my brother").slips == []
+}
