@@ -51,8 +51,9 @@
 - Words beat a bare yes or no, so "No, he stopped" means that he stopped.
 - Stock phrases keep their meanings, so "Not sure" and "Not much" are shrugs, and "Not really" is a
   plain no wherever it's said.
-- "I didn't" denies the present only where her question assumes it, as with "I didn't have a husband",
-  so "I didn't smoke, but I smoke now" is safe.
+- "I didn't have" a brother, sister, mother or father means "I never had" one, at any question.
+- Any other "I didn't" denies the present only where her question assumes it, as with "I didn't have a
+  husband", so "I didn't smoke, but I smoke now" is safe.
 - "Not completely" and "Not just yet" are a no, so after "stopped?" the habit goes on. "Not often" says
   that it goes on, and "No more" that it has ended, whichever way she asked.
 - "Not since ..." does what "Not anymore" does at any yes-or-no question about the present. Of the

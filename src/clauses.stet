@@ -241,6 +241,16 @@ fn Listener.assume_past(edit self, fact: Fact, predicate: Predicate) {
   if fact.holds and not @believes(fact) { @assume_all([fact.at(:before)], predicate) }
 }
 
+// Whether it's as in "I didn't have a brother", which means that you never had one.
+fn denies_close_family(fact: Fact, predicate: Predicate) -> Bool {
+  fact.who.is_empty()
+    and fact.verb == "have"
+    and fact.object is "brother" | "sister" | "mother" | "father"
+    and predicate.is_negated
+    and predicate.is_past
+    and not predicate.complement.any(word => nouns.detail_starters.has(word.text))
+}
+
 // Applies the predicate's tense and "not" to a fact.
 fn Listener.hear_fact(edit self, fact: Fact, predicate: Predicate, mood: Mood) {
   if predicate.is_negated and not fact.holds { return }  // Not hating isn't liking.
@@ -260,7 +270,8 @@ fn Listener.hear_fact(edit self, fact: Fact, predicate: Predicate, mood: Mood) {
   }
 
   @state(signed.at(:before), mood)
-  if predicate.is_never and not predicate.is_lapsed { return @state(signed, mood) }
+  is_never = predicate.is_never or denies_close_family(fact, predicate)
+  if is_never and not predicate.is_lapsed { return @state(signed, mood) }
   if mood != :stating { return }
   if predicate.is_lapsed and not predicate.is_negated { @suggest(fact.opposite()) }
 
