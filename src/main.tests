@@ -33,3 +33,9 @@ test "control characters aren't printed back" with scenarios {
   output = output_for("I juggle \u{1b}[2J\nI don't juggle\n")
   expect output.contains("I juggle \u{fffd}") and not output.contains("\u{1b}")
 }
+
+test "someone who smokes now is never said to have never smoked" with scenarios {
+  output = output_for("maybe\nYes. I didn't smoke, but I do now\nnotes\n").words().list().join(" ")
+  expect not output.contains("never smoked") and output.contains("She objected 0 times")
+  expect output.contains("you still pull teeth; you didn't smoke; you smoke.]")
+}
