@@ -39,3 +39,25 @@ test "someone who smokes now is never said to have never smoked" with scenarios 
   expect not output.contains("never smoked") and output.contains("She objected 0 times")
   expect output.contains("you still pull teeth; you didn't smoke; you smoke.]")
 }
+
+test "wherever a denial is printed, it says never just if the present is denied too"
+    with scenarios {
+  (past, ever) = each(
+    ("didn't smoke", "never smoked"),
+    ("didn't have a boat", "never had a boat"),
+    ("didn't live in Oslo", "never lived in Oslo"),
+    ("weren't happy", "were never happy"),
+  )
+  (said, unsaid) = each((past, ever), (ever, past))
+  (denial, statement) = ("We {said}", "We {ever.replace("never ", "")}")
+  (lines, count) = each(
+    ("Yes. {denial}\nnotes", 4),              // the note, her reply, the story so far and the chart
+    ("Yes. {denial}\n{statement}\nquit", 4),  // as the ground of an objection
+    ("Yes. {statement}\n{denial}", 2),        // an objection, and her last words
+    ("Yes. {denial}. {statement}", 2),
+    ("Yes. I'm glad {denial}\nhelp\nYes", 5),  // a query, and its reminder
+  )
+  rest = "Yes\nBob\nYes\nYes\nYes\nYes\nI have a ferret\nDentist\nYes\nNo\nPellwick\nBob\n"
+  output = output_for("maybe\n{lines}\n{rest}").words().list().join(" ").lower_ascii()
+  expect not output.contains("you {unsaid}") and output.count("you {said}") == count
+}
