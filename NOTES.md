@@ -21,6 +21,7 @@
 9. A fragment that begins with "not" never becomes a fact of its own. But "I have X, not Y" challenges
    Y where her question assumes Y.
 10. A protest against Maud's gossip that goes unread, as README.md describes, costs me nothing.
+11. The notes and the ending never say "never" of something that they also say is true of my life now.
 
 ## Other rules
 - Cousin Maud's gossip isn't knowledge, and each question that rests on it names her.
@@ -54,6 +55,8 @@
 - "I didn't have" a brother, sister, mother or father means "I never had" one, at any question.
 - Any other "I didn't" denies the present only where her question assumes it, as with "I didn't have a
   husband", so "I didn't smoke, but I smoke now" is safe.
+- A denial of the past alone is printed with "didn't" (or "wasn't"), in the real life too. "Never" is
+  for when the present is denied as well.
 - "Not completely" and "Not just yet" are a no, so after "stopped?" the habit goes on. "Not often" says
   that it goes on, and "No more" that it has ended, whichever way she asked.
 - "Not since ..." does what "Not anymore" does at any yes-or-no question about the present. Of the

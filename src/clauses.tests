@@ -2,7 +2,9 @@ import ./wording
 
 const racing = questions.stopped(nouns.doing(["brother"], "race"))
 
-fn listed(found: [Fact]) -> Text { found.map(fact => wording.describe(fact)).join("; ") }
+fn listed(found: [Fact]) -> Text {
+  found.map(fact => wording.describe(fact, among: found)).join("; ")
+}
 
 // What a clause takes for granted, and then what it states.
 fn heard(clause: Str, question: Question = racing) -> Text {
@@ -67,5 +69,5 @@ const mayor = questions.regrets(nouns.doing([], "bite", "the mayor"))
 
 expect heard("I hate them", olives) == "=> you don't like olives"
 expect heard(each("I do", "I regret it"), mayor) == "=> you regret biting the mayor"
-expect heard("I didn't", mayor) == "=> you never bit the mayor"
+expect heard("I didn't", mayor) == "=> you didn't bite the mayor"
 expect heard("he is my brother").ends_with("=>")

@@ -61,8 +61,8 @@ fn Row.mark(self, truths: [Fact]) -> Mark {
 
 const column_width = (remarks.page_width - 6) / 2
 
-fn cell(group: [Fact], voice: wording.Voice) -> List<Text> {
-  wording.summarize(group, voice).flat_map(clause => {
+fn cell(group: [Fact], voice: wording.Voice, life: [Fact]) -> List<Text> {
+  wording.summarize(group, voice, life).flat_map(clause => {
     var rows = wording.wrapped(words.capitalized(clause), column_width - 2)
     for at in 1..rows.size { rows[at] = "  {rows[at]}" }
     rows
@@ -94,9 +94,8 @@ fn chart(name: Str, truths: [Fact], story: [Fact]) -> Text {
   var text = side_by_side(["THE REAL {unicode.upper(name)}"], " ", ["THE ONE YOU INVENTED"])
   text.add("{rule}-+-+-{rule}\n")
   for row in rows {
-    text.add(
-      side_by_side(cell(row.real, :named(name)), row.mark(truths).sign, cell(row.yours, :you))
-    )
+    (real, yours) = (cell(row.real, :named(name), truths), cell(row.yours, :you, story))
+    text.add(side_by_side(real, row.mark(truths).sign, yours))
   }
 
   tally = Mark.all.map(mark => {
@@ -131,7 +130,7 @@ fn last_words(ride: Ride) -> List<Line> {
     :suspected => [
       :narration("She looks from one of you to the other."),
       :speech(
-        "I did wonder, when you told me {wording.describe(ride.slips[0].said)}. Come in anyway. There's far too much cake."
+        "I did wonder, when you told me {ride.first_slip}. Come in anyway. There's far too much cake."
       ),
     ]
     :believed => [

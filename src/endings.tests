@@ -89,7 +89,7 @@ fn bare(fact: Fact) -> Fact { Fact { ..fact, wording: "" } }
 fn meanings(life: [Fact], voice: wording.Voice, printed: [Text]) -> Map<Text, List<Fact>> {
   var found = Map<Text, List<Fact>>()
   for fact in life {
-    plain = words.capitalized(wording.describe(fact, voice))
+    plain = words.capitalized(wording.describe(fact, voice, among: life))
     found.get_or_insert(plain, []).push(bare(fact))
     if fact.time == :before { continue }
 
@@ -98,7 +98,8 @@ fn meanings(life: [Fact], voice: wording.Voice, printed: [Text]) -> Map<Text, Li
     if fact.holds or printed.has(plain) { continue }
 
     for denial in life.filter(each => bare(each) == bare(fact.at(:before))) {
-      found.get_or_insert(words.capitalized(wording.describe(denial, voice)), []).push(bare(fact))
+      found.get_or_insert(words.capitalized(wording.describe(denial, voice, among: life)), [])
+        .push(bare(fact))
     }
   }
 

@@ -45,7 +45,7 @@ test "wherever a denial is printed, it says never just if the present is denied 
   (past, ever) = each(
     ("didn't smoke", "never smoked"),
     ("didn't have a boat", "never had a boat"),
-    ("didn't live in Oslo", "never lived in Oslo"),
+    ("didn't live in oslo", "never lived in oslo"),
     ("weren't happy", "were never happy"),
   )
   (said, unsaid) = each((past, ever), (ever, past))
@@ -57,6 +57,8 @@ test "wherever a denial is printed, it says never just if the present is denied 
     ("Yes. {denial}. {statement}", 2),
     ("Yes. I'm glad {denial}\nhelp\nYes", 5),  // a query, and its reminder
   )
+
+  // These see the ride out, so that her last words can quote an objection.
   rest = "Yes\nBob\nYes\nYes\nYes\nYes\nI have a ferret\nDentist\nYes\nNo\nPellwick\nBob\n"
   output = output_for("maybe\n{lines}\n{rest}").words().list().join(" ").lower_ascii()
   expect not output.contains("you {unsaid}") and output.count("you {said}") == count

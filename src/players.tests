@@ -47,7 +47,12 @@ fn remark_on(edit rng: Rng, choices: [Fact]) -> Text {
     else => Fact { who: fact.who, verb: fact.verb, holds: false }
   }
 
-  " {wording.describe(said)}".replace(" you ", " I ").replace(" your ", " my ").trim()
+  // A denial of the past is put with "never" or with "didn't".
+  present: List<Fact> = if rng.chance(0.5) { [said.at(:now)] } else { [] }
+  " {wording.describe(said, among: present)}"
+    .replace(" you ", " I ")
+    .replace(" your ", " my ")
+    .trim()
 }
 
 fn sentence(edit rng: Rng, ride: Ride) -> Text {

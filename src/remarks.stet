@@ -36,9 +36,11 @@ pub data Exchange { question: Text, reply: Text }
 
 pub fn quoted(typed: Str) -> Text { "'{unicode.truncate(typed, 60, "...")}'" }
 
-// `source` is the exchange in which she accepted what you've now gone against.
-pub fn objection(found: Objection, source: Exchange?) -> Text {
-  (said, against) = (capitalized(describe(found.said)), describe(found.against))
+// The conflict is between a fact of `reply` and one of `grounds`. `source` is the exchange in which
+// she accepted what you've now gone against.
+pub fn objection(found: Objection, reply: [Fact], grounds: [Fact], source: Exchange?) -> Text {
+  said = capitalized(describe(found.said, among: reply))
+  against = describe(found.against, among: grounds)
   match (found.ground, source) {
     (:knowledge, _) => "{said}? But {against}! I know that for a fact."
     (:earlier_words, some(earlier)) => "{said}? But I asked you '{earlier.question}' and you said {quoted(earlier.reply)}, so {against}."
@@ -62,8 +64,8 @@ const surprises: List<Text> = [
   "Your mother never said a word.",
 ]
 
-pub fn query(fact: Fact, turn: Int) -> Text {
-  "Wait. {capitalized(describe(fact))}? {surprises[turn % surprises.size]}"
+pub fn query(fact: Fact, reply: [Fact], turn: Int) -> Text {
+  "Wait. {capitalized(describe(fact, among: reply))}? {surprises[turn % surprises.size]}"
 }
 
 const delights: List<Text> = [
@@ -94,7 +96,10 @@ pub fn acceptance(outcome: Outcome, reading: Reading, turn: Int) -> Text {
     :challenged => "No? Then Maud has muddled you with somebody. I shall speak to her."
     :recognized => "Of course! I knew that."
     :answered(retort) => retort
-    :invented(fact) => "{capitalized(describe(fact))}! {delights[turn % delights.size]}"
+    :invented(fact) => {
+      news = describe(fact, among: reading.speech.facts())
+      "{capitalized(news)}! {delights[turn % delights.size]}"
+    }
     :taken_back => "Then I misheard."
     :dodged if reading.asks_back => "I'm ninety-one, dear. I ask the questions."
     :dodged if reading.is_shrug => sighs[turn % sighs.size]

@@ -3,7 +3,9 @@ import ./wording
 const racing = questions.stopped(nouns.doing(["brother"], "race"))
 const theo = nouns.named(["brother"], [Word("Theo")])
 
-fn listed(found: [Fact]) -> Text { found.map(fact => wording.describe(fact)).join("; ") }
+fn listed(found: [Fact]) -> Text {
+  found.map(fact => wording.describe(fact, among: found)).join("; ")
+}
 
 fn stated(line: Str, question: Question = racing) -> Text {
   listed(read_reply(line, question, [theo]).speech.stated)
@@ -39,7 +41,7 @@ test "a challenge takes the place of an answer" {
     ("No, he never raced", "your brother never raced; your brother doesn't race"),
     ("That's not true!", "your brother never raced; your brother doesn't race"),
     ("That's a lie, I have no brother", "you don't have a brother"),
-    ("He did no such thing", "your brother never raced"),
+    ("He did no such thing", "your brother didn't race"),
     ("What racing?", "your brother never raced; your brother doesn't race"),
     ("That never happened", "your brother never raced; your brother doesn't race"),
   )

@@ -16,6 +16,7 @@ pub type Ride {
   pub readonly memory: Memory,
   pub readonly question: Question? = none,  // none once you've arrived
   pub readonly slips: List<Objection> = [],
+  pub readonly first_slip: Text = "",  // what you said then, as she put it
   pub readonly dodge_count: Int = 0,
   agenda: List<Question>,
   has_pressed: Bool = false,  // She asks each question twice at most.
@@ -112,16 +113,16 @@ fn Ride.move_on(edit self, just_said: [Fact]) -> List<Line> {
   []
 }
 
-fn confirmation(news: Fact) -> Question {
+fn Held.confirmation(self) -> Question {
   Question {
-    words: "Is it true that {wording.describe(news)}?",
-    asks: :whether(YesOrNo { yes: news, topic: news, helper: "do" }),
+    words: "Is it true that {wording.describe(@news, among: @reading.speech.facts())}?",
+    asks: :whether(YesOrNo { yes: @news, topic: @news, helper: "do" }),
   }
 }
 
 // What she's waiting for you to answer.
 pub fn Ride.prompt(self) -> Question? {
-  if @held is some(held) { confirmation(held.news) } else { @question }
+  if @held is some(held) { held.confirmation() } else { @question }
 }
 
 // You take back a queried reply by denying its news, or by a shrug that doesn't confirm it.
@@ -179,7 +180,7 @@ fn Ride.notes_since(self, size: Int, stated: [Fact]) -> List<Line> {
   var notes = List<Line>()
   for (label, group) in [("Taken for granted", granted), ("Taken as said", outright)] {
     if not group.is_empty() {
-      notes.push(:note("{label}: {wording.summarize(group).join("; ")}."))
+      notes.push(:note("{label}: {wording.summarize(group, life: added).join("; ")}."))
     }
   }
 
@@ -364,11 +365,18 @@ pub fn Ride.reply(edit self, line: Str) -> List<Line> {
   match reaction {
     :queries(news) => {
       @held = Held { news, typed, reading }
-      return lines + [:speech("{remarks.query(news, turn)} Is that right?")]
+      return lines + [:speech("{remarks.query(news, said, turn)} Is that right?")]
     }
     :objects(found) => {
-      lines.push(:speech(remarks.objection(found, @source_of(found.against))))
+      grounds = match found.ground {
+        :knowledge => @memory.known
+        :earlier_words => earlier
+        :same_reply => said
+      }
+
+      lines.push(:speech(remarks.objection(found, said, grounds, @source_of(found.against))))
       lines.push(:narration(remarks.glance(@slips.size)))
+      if @slips.is_empty() { @first_slip = wording.describe(found.said, among: said) }
       @slips.push(found)
     }
     :accepts => {

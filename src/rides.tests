@@ -9,7 +9,9 @@ fn new_ride() -> Ride { start(0).0 }
 // What's printed, without the line breaks.
 fn Ride.say(edit self, line: Str) -> Text { remarks.layout(@reply(line)).words().list().join(" ") }
 
-fn Ride.story(self) -> List<Text> { @memory.story.map(fact => wording.describe(fact)) }
+fn Ride.story(self) -> List<Text> {
+  @memory.story.map(fact => wording.describe(fact, among: @memory.story))
+}
 
 fn Ride.asked(self) -> Text { @prompt()?.words else "" }
 

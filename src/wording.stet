@@ -14,8 +14,14 @@ pub fn subject(who: Who, voice: Voice = :you) -> Text {
   }
 }
 
+// Whether one of these says the same as the fact does, but of the present.
+fn is_so_now(fact: Fact, among: [Fact]) -> Bool {
+  present = fact.at(:now)
+  among.any(each => each.implies(present) and present.implies(each))
+}
+
 // `is_contrast` says that the same thing was so in the past.
-fn inflected(verb: Str, fact: Fact, is_you: Bool, is_contrast: Bool) -> Text {
+fn inflected(verb: Str, fact: Fact, is_you: Bool, is_contrast: Bool, among: [Fact]) -> Text {
   present = if is_you {
     if verb == "be" { "are" } else { verb }
   } else {
@@ -24,9 +30,16 @@ fn inflected(verb: Str, fact: Fact, is_you: Bool, is_contrast: Bool) -> Text {
 
   (form, adverb): (Text, Text) = if fact.time == :before {
     past = if verb == "be" and is_you { "were" } else { verbs.past(verb) }
-
-    // "Once" would be wrong beside a detail such as "last week".
-    (past, if not fact.holds { "never" } else if fact.detail == "" { "once" } else { "" })
+    if fact.holds {
+      // "Once" would be wrong beside a detail such as "last week".
+      (past, if fact.detail == "" { "once" } else { "" })
+    } else if is_so_now(fact, among) {
+      (past, "never")
+    } else if verb == "be" {
+      ("{past}n't", "")
+    } else {
+      (verb, "didn't")
+    }
   } else if is_contrast {
     (present, if fact.holds { "still" } else { "no longer" })
   } else if fact.holds {
@@ -40,12 +53,18 @@ fn inflected(verb: Str, fact: Fact, is_you: Bool, is_contrast: Bool) -> Text {
   (if verb == "be" { "{form} {adverb}" } else { "{adverb} {form}" }).trim()
 }
 
-// A clause such as "your brother once raced".
-pub fn describe(fact: Fact, voice: Voice = :you, is_contrast: Bool = false) -> Text {
+// A clause such as "your brother once raced". A denial of the past says "never" if it's `among`
+// facts that deny the present too, and otherwise "didn't".
+pub fn describe(
+  fact: Fact,
+  voice: Voice = :you,
+  is_contrast: Bool = false,
+  among: [Fact] = [],
+) -> Text {
   (verb, particle) = fact.verb.cut(' ')
   parts: List<Text> = [
     subject(fact.who, voice),
-    inflected(verb, fact, fact.who.is_empty() and voice == :you, is_contrast),
+    inflected(verb, fact, fact.who.is_empty() and voice == :you, is_contrast, among),
     particle else "",
     fact.wording,
   ]
@@ -53,7 +72,8 @@ pub fn describe(fact: Fact, voice: Voice = :you, is_contrast: Bool = false) -> T
 }
 
 // Describes each fact once, and has one clause do for both the past and the present where it can.
-pub fn summarize(all_facts: [Fact], voice: Voice = :you) -> List<Text> {
+// `life` has all the facts, if these are only some.
+pub fn summarize(all_facts: [Fact], voice: Voice = :you, life: [Fact]? = none) -> List<Text> {
   bare = Set.of(all_facts.map(fact => Fact { ..fact, wording: "" }))
   var seen = Set<Fact>(), clauses = List<Text>()
   for fact in all_facts {
@@ -66,7 +86,7 @@ pub fn summarize(all_facts: [Fact], voice: Voice = :you) -> List<Text> {
     }
 
     if not is_covered and not seen.has(key) {
-      clauses.push(describe(fact, voice, bare.has(was_so)))
+      clauses.push(describe(fact, voice, bare.has(was_so), among: life else all_facts))
     }
 
     seen.add(key)

@@ -5,7 +5,11 @@ const races = doing(["brother"], "race")
 expect describe(races) == "your brother races"
 expect describe(races.opposite()) == "your brother doesn't race"
 expect describe(races.at(:before)) == "your brother once raced"
-expect describe(races.at(:before).opposite()) == "your brother never raced"
+expect describe(races.at(:before).opposite()) == "your brother didn't race"
+
+expect describe(races.at(:before).opposite(), among: [races.opposite()])
+  == "your brother never raced"
+
 expect describe(having([], "llama").opposite()) == "you don't have a llama"
 expect describe(having([], "llama"), :named("Robin")) == "Robin has a llama"
 expect describe(doing([], "be", "a spy").at(:before)) == "you were once a spy"
