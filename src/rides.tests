@@ -1060,3 +1060,10 @@ test "you can have now what you once didn't" {
     each("I didn't have a ferret", "I didn't have a brother until 1990", "I didn't like my brother")
   expect after_shrugs(1).after("{line}. I like my brother").slips == []
 }
+
+test "someone who can hardly swim hasn't said that they swim" {
+  var ride = after_shrugs(11)
+  expect ride.say(each("I can hardly swim", "I can barely swim"))
+    == "\"Mm. But you haven't told me. Do you swim?\""
+  expect ride.say("No").contains("Of course! I knew that.")
+}
