@@ -377,3 +377,31 @@ test "another one is my other one, and not the first" {
   expect gist("I have another {noun}") != gist("I have a {noun}")
   expect gist("I don't have another {noun}") == gist("I have no other {noun}")
 }
+
+test "hardly, barely and scarcely before any verb state nothing" {
+  adverb = each("hardly", "barely", "scarcely")
+  line = each(
+    "I _ swim",
+    "I can _ swim",
+    "I _ ever pull teeth",
+    "I _ slept",
+    "I have _ started",
+    "I _ have a boat",
+    "I'm _ racing",
+    "I _ ever do",
+    "I _ do on Sundays",
+    "I can _ sing and dance",
+    "My boat _ floats",
+    "My brother _ races anymore",
+    "_ ever races",
+  ).replace("_", adverb)
+  for question in habit_questions().map(((question, _)) => question) + [open_question] {
+    expect stated(line, question) == "" and read_reply(line, question, []).is_understood
+  }
+
+  expect assumed("My boat {adverb} floats") == "you have a boat"
+  expect stated("I'm {adverb} a baker") == "you are {adverb} a baker"
+}
+
+expect stated("Hardly") == stated("No") and stated("Hardly ever") == stated("Not often")
+expect stated(each("Barely", "Scarcely ever", "Only barely")) == "" and assumed("Barely") == ""
