@@ -63,6 +63,8 @@
   rest of it, only people and pets ("since my wife left") are taken for granted.
 - "Hasn't lately", "hasn't in years" and "never again" deny only the present. "I don't always" and "I
   don't on Sundays" state nothing.
+- A sentence with "hardly", "barely" or "scarcely" before its verb states nothing. A bare "Hardly" is a
+  no, and "Hardly ever" says that it goes on.
 - A "not ..." that follows a remark about something else ("I smoke, but not often") is lost. If a lost
   one has only small talk beside it ("Not on your life, dear"), she didn't catch the line at all.
 - A "no" with no comma can belong to the next word: "No regrets" denies regretting, and "a dog and no

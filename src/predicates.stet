@@ -21,9 +21,10 @@ pub fn Predicate.is_about_past(self) -> Bool { (@is_past or @is_perfect) and not
 
 const modals = word_set("will would might may could should must shall")
 const hedges = word_set("almost nearly probably maybe perhaps possibly hopefully")
+const minimizers = word_set("hardly barely scarcely")
 const plain_adverbs = word_set("""
   absolutely actually already also always both certainly completely currently definitely even ever
-  finally hardly honestly just now often only quite rarely rather really recently secretly simply
+  finally honestly just now often only quite rarely rather really recently secretly simply
   sometimes sure then totally usually very deeply happily mostly regularly truly
   """)
 
@@ -59,6 +60,7 @@ pub fn is_helper(word: Str) -> Bool {
 pub fn is_adverb(word: Str) -> Bool {
   plain_adverbs.has(word)
     or hedges.has(word)
+    or minimizers.has(word)
     or word is "not" | "never" | "still" | "again" | "anymore" | "once"
 }
 
@@ -164,6 +166,16 @@ fn Predicate.read_span(edit self, all_words: [Word]) {
   }
 }
 
+// Reads any "hardly" in the words that come before the complement, and returns where that starts.
+// "I can hardly swim" states nothing, but after the verb, as in "I'm hardly a baker", it's a part
+// of what's said. A bare "hardly ever" says that it still happens.
+fn Predicate.read_minimizer(edit self, opening: [Word]) -> Int {
+  at = opening.find_where(word => minimizers.has(word.text)) else return opening.size
+  if @verb != "" and opening[at..].all(word => is_adverb(word.text)) { return at }
+  if not opening.all(word => is_adverb(word.text)) { @is_hedged = true }
+  opening.size
+}
+
 pub fn read_predicate(all_words: [Word]) -> Predicate {
   var found = Predicate {}, at = 0
   clause = found.read_tail(all_words)
@@ -204,6 +216,7 @@ pub fn read_predicate(all_words: [Word]) -> Predicate {
         // "I don't on Sundays" and "I didn't for a while" leave room for other times.
         is_occasion = word == "did" or (base == "do" and clause[at].text is not "for" | "since")
         if found.is_negated and is_occasion { found.is_hedged = true }
+        _ = found.read_minimizer(clause[..at])
         return Predicate { ..found, helper: base, is_past: word is "did" | "had" }
       }
 
@@ -219,6 +232,7 @@ pub fn read_predicate(all_words: [Word]) -> Predicate {
 
   // "I still don't swim" doesn't suppose that I ever did.
   if found.is_negated and all_words.any(word => word.text == "still") { found.assumes_past = false }
+  at = found.read_minimizer(clause[..at])
   found.complement = clause[at..]
   if found.is_negated and (found.is_past or found.is_perfect) { found.read_span(all_words) }
   found

@@ -346,6 +346,9 @@ fn Reader.hear_remnant(edit self, piece: [Word], link: Str, mood: Mood) -> Bool 
       unsaid_subject(piece, @listener.question)
     }
 
+    // By itself, "barely" is neither a yes nor a no.
+    is_bare = predicate.verb == "" and predicate.helper == ""
+    if is_bare and piece.any(word => word.text is "barely" | "scarcely") { return false }
     if predicate.verb != "" and not @is_main_verb(predicate.verb, piece) { return false }
     if not @listener.hear_predicate(who, predicate, mood) { return false }
     @listener.assume_all(questions.existence(who), predicate)

@@ -396,7 +396,9 @@ test "hardly, barely and scarcely before any verb state nothing" {
     "_ ever races",
   ).replace("_", adverb)
   for question in habit_questions().map(((question, _)) => question) + [open_question] {
-    expect stated(line, question) == "" and read_reply(line, question, []).is_understood
+    expect stated(line, question) == ""
+    expect read_reply(line, question, []).is_understood
+      == read_reply(line.replace(adverb, ""), question, []).is_understood
   }
 
   expect assumed("My boat {adverb} floats") == "you have a boat"
