@@ -1067,3 +1067,10 @@ test "someone who can hardly swim hasn't said that they swim" {
     == "\"Mm. But you haven't told me. Do you swim?\""
   expect ride.say("No").contains("Of course! I knew that.")
 }
+
+test "being Brazilian isn't being called that" {
+  ride = after_shrugs(1)
+  expect ride.after("Yes. I'm Brazilian").story().has("you are Brazilian")
+  expect ride.after("Yes. My brother is Peruvian").story().has("your brother is Peruvian")
+  expect ride.after("Yes. I'm {each("Brian", "Julian", "Jordan", "Chad", "Finn")}").slips.size == 1
+}
