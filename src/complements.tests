@@ -55,3 +55,39 @@ test "having something of somebody isn't having them, unless it's a number of th
   )
   expect facts_of("have", "{start} of {plural}")[0].implies(having([], noun)) == is_owned
 }
+
+// Region by region, and apart from the game's list, so that a gap there shows.
+const peoples = """
+  Canadian American Mexican Guatemalan Belizean Honduran Salvadoran Nicaraguan Costa_Rican
+  Panamanian Cuban Jamaican Haitian Dominican Bahamian Barbadian Grenadian Antiguan Kittitian
+  Saint_Lucian Vincentian Trinidadian Colombian Venezuelan Guyanese Surinamese Ecuadorian Peruvian
+  Brazilian Bolivian Paraguayan Uruguayan Chilean Argentinian
+
+  Icelandic Irish British English Scottish Welsh Norwegian Swedish Finnish Danish Dutch Belgian
+  Luxembourgish French Monegasque Andorran Spanish Portuguese Italian Sammarinese Maltese Swiss
+  Liechtensteiner German Austrian Czech Slovak Polish Hungarian Slovenian Croatian Bosnian Serbian
+  Montenegrin Kosovar Albanian Macedonian Greek Cypriot Bulgarian Romanian Moldovan Ukrainian
+  Belarusian Lithuanian Latvian Estonian Russian
+
+  Moroccan Algerian Tunisian Libyan Egyptian Sudanese South_Sudanese Chadian Nigerien Malian
+  Mauritanian Senegalese Gambian Cape_Verdean Bissau-Guinean Guinean Sierra_Leonean Liberian Ivorian
+  Burkinabé Ghanaian Togolese Beninese Nigerian Cameroonian Central_African Equatoguinean Santomean
+  Gabonese Congolese Eritrean Djiboutian Ethiopian Somali Kenyan Ugandan Rwandan Burundian Tanzanian
+  Angolan Zambian Malawian Mozambican Zimbabwean Botswanan Namibian South_African Basotho Swazi
+  Malagasy Comorian Mauritian Seychellois
+
+  Turkish Georgian Armenian Azerbaijani Syrian Lebanese Israeli Palestinian Jordanian Iraqi Kuwaiti
+  Saudi Bahraini Qatari Emirati Omani Yemeni Iranian Afghan Turkmen Uzbek Tajik Kyrgyz Kazakh
+  Pakistani Indian Nepali Bhutanese Bangladeshi Sri_Lankan Maldivian Burmese Thai Laotian Cambodian
+  Vietnamese Malaysian Singaporean Bruneian Indonesian Timorese Filipino Chinese Taiwanese Mongolian
+  Korean Japanese
+
+  Australian Papuan Fijian Samoan Tongan Tuvaluan Nauruan Palauan Micronesian Marshallese I-Kiribati
+  Ni-Vanuatu a_New_Zealander a_Solomon_Islander
+  """
+
+test "the word for any country's people is a description" {
+  for people in peoples.words().map(word => word.replace("_", " ")) {
+    expect said("be", people) == "you are {people}"
+  }
+}
