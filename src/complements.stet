@@ -3,18 +3,13 @@ import ./answers { value_words, without_fillers }
 import ./facts { Attribute, Fact, Who }
 import ./mentions { Cast }
 import ./nouns { having, noun_key, with_complement }
+import ./origins { is_origin }
 import ./words { Word, plain_text, text_at, word_set }
 
 // "I live in Peru" doesn't rule out any town, since the game doesn't know where its towns are.
 const wide_places = word_set("""
   africa america asia australia britain canada china england europe france germany india ireland
   italy japan peru portugal scotland spain wales bed fear hope luxury peace sin squalor town
-  """)
-
-// These take a capital without being anybody's name.
-const origins = word_set("""
-  african american asian australian belgian buddhist canadian catholic christian dutch european
-  french german greek hindu indian italian mexican muslim norwegian russian swiss welsh
   """)
 
 // The game can't tell what these point at, so it holds nobody to them.
@@ -126,8 +121,7 @@ fn being(cast: Cast, who: Who, phrase: [Word]) -> List<Fact> {
     return [if text_at(phrase, 1) is "retired" | "former" { job.at(:before) } else { job }]
   }
 
-  is_origin = origins.has(first) or first.ends_with("ish") or first.ends_with("ese")
-  if phrase.size == 1 and cast.is_name(phrase[0], who) and not is_origin {
+  if phrase.size == 1 and cast.is_name(phrase[0], who) and not is_origin(first) {
     return if_any(named(who, phrase))
   }
 
