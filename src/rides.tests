@@ -1074,3 +1074,9 @@ test "being Brazilian isn't being called that" {
   expect ride.after("Yes. My brother is Peruvian").story().has("your brother is Peruvian")
   expect ride.after("Yes. I'm {each("Brian", "Julian", "Jordan", "Chad", "Finn")}").slips.size == 1
 }
+
+test "being a bit tired isn't a job" {
+  var ride = after_shrugs(9)
+  expect ride.say("I'm a bit tired").starts_with("[Taken as said: you are a bit tired.]")
+  expect ride.slips == [] and ride.asked() == "What do you do for a living?"
+}
