@@ -407,3 +407,13 @@ test "hardly, barely and scarcely before any verb state nothing" {
 
 expect stated("Hardly") == stated("No") and stated("Hardly ever") == stated("Not often")
 expect stated(each("Barely", "Scarcely ever", "Only barely")) == "" and assumed("Barely") == ""
+
+test "a description means the same when she asks for your job" {
+  job = questions.which([], :job)
+  degree = each("a bit", "a little", "a little bit", "just a bit")
+  quality = each("tired", "deaf", "French", "too old", "short of money", "of a mess")
+  expect gist("I'm {degree} {quality}", job) == gist("I'm {degree} {quality}")
+  expect stated("{degree} {quality}", job) == ""
+}
+
+expect stated("I'm a little baker", questions.which([], :job)) == "you work as a little baker"
