@@ -74,7 +74,8 @@
 - She doesn't query "my car" or "my father", but "My car is red" conflicts with "I have no car".
 - "I do now" and "I stopped" pick up your own "I didn't ..." or "I used to ..." earlier in the line.
 - The usual English word for any country's people is a description, so "I'm Brazilian" isn't a name.
-- "I'm a terrible cook" isn't a job, but "I'm a cook" is.
+- "I'm a terrible cook" isn't a job, but "I'm a cook" is. "I'm a bit tired" and "I'm a little tired"
+  are descriptions, even when she asks for your job.
 - Questions of your own, "if" and "maybe" state nothing, but what they take for granted counts.
 - Everyone has one name, one home town and one job at a time. "My dog" is always the same dog, so a
   second one is "my other dog" or "another dog". Friends, neighbors, cousins, aunts, uncles, nieces and

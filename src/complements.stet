@@ -81,6 +81,12 @@ pub fn is_introduced(attribute: Attribute, phrase: [Word]) -> Bool {
   }
 }
 
+// Whether it's as in "a bit tired", and names no trade, as "a little baker" does.
+fn is_description(phrase: [Word]) -> Bool {
+  plain_text(phrase.first_items(2)) is "a bit" | "a little"
+    and not phrase.any(word => nouns.jobs.has(noun_key(word.text)))
+}
+
 // Reads a bare answer, such as "Theo", "in Saltby" or "a dentist".
 pub fn value_of(who: Who, attribute: Attribute, said: [Word]) -> Fact? {
   answer = try value_words(said)
@@ -90,6 +96,7 @@ pub fn value_of(who: Who, attribute: Attribute, said: [Word]) -> Fact? {
   match attribute {
     :called => nouns.named(who, value)
     :home => living_in(who, phrase)
+    :job if is_description(value) => none
     :job => working_as(who, phrase)
   }
 }
