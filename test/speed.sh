@@ -11,5 +11,38 @@ play() {
 
 repeat() { yes "$2" | head -n "$1" | tr -d '\n'; }
 
+# Fills a line with an opening and then one phrase over and over, in which # counts up, and types it
+# at each shape of question.
+fill() {
+  line=$(awk -v line="$1" -v unit="$2" 'BEGIN {
+    for (i = 0; length(line) < 5000; i++) { more = unit; gsub("#", i, more); line = line more }
+    print substr(line, 1, 5000)
+  }')
+  for shrugs in 0 4 8 9 10; do play "$shrugs" "$line"; done
+}
+
+# Chains that grow by possessives, by pronouns and by clauses.
+for unit in "his dog's " 'his dog ' 'his x# ' 'his dog barks. ' 'he has a dog and ' 'he knows that '; do
+  fill '' "$unit"
+done
+
+fill 'I like my ' "x's "
+
+# As much as can be said of somebody at the end of a chain that she catches.
+owners="b's c's d's e's f's g's h's j's"
+fill 'I liked ' "my x#'s $owners dog "
+for unit in 'ran,' 'he x#s.' 'I liked his x#,' 'his x# '; do
+  fill "I like my $owners dog. He ran, " "$unit"
+done
+
+# Long words that many verbs share.
+fill "I want $(repeat 450 'my x ')to ski " 'and ski '
+fill "I like my $owners dog. I wanted $(repeat 400 'his x ')to ski " 'and ski '
+
+for unit in 'well ' 'no,' 'not ' 'not x and ' 'I used to x#. ' 'my x# ran. ' 'I have no car. ' \
+  'my husband? ' 'no, as I never ' 'I have x, not a husband. ' 'lies.' 'dentist not '; do
+  fill '' "$unit"
+done
+
 play 0 "No. $(repeat 400 "his dog's ")cat barks"
 grep -q 'Do you still pull teeth?' ride.txt
