@@ -72,9 +72,11 @@ fn disputed_commonplaces(said: [Fact], beliefs: [Fact]) -> List<Fact> {
   (denied_now + denied_earlier).map(denial => nouns.having(denial.who, denial.object))
 }
 
+fn distinct(found: [Fact]) -> List<Fact> { Set.of(found).keys() }
+
 pub fn Listener.speech(self) -> Speech {
   // "My boat leaked" supposes that you have a boat, unless it's clear that you don't any more.
-  possessions = @had.map(fact => {
+  possessions = distinct(@had).map(fact => {
     is_gone =
       @stated.any(each => conflicts(each, fact)) or @cast.beliefs.any(each => conflicts(each, fact))
     if is_gone { fact.at(:before) } else { fact }
@@ -82,7 +84,8 @@ pub fn Listener.speech(self) -> Speech {
 
   said = @stated + @suggested
   echoes = @echoed.filter(fact => not said.any(each => conflicts(each, fact)))
-  assumed = echoes + @assumed + possessions + disputed_commonplaces(said + @assumed, @cast.beliefs)
+  granted = distinct(@assumed)  // Every mention of somebody takes the same things for granted.
+  assumed = echoes + granted + possessions + disputed_commonplaces(said + granted, @cast.beliefs)
   firm = assumed + @stated
   kept = @suggested.filter(fact => not firm.any(each => conflicts(each, fact)))
   Speech { assumed, stated: kept + @stated }
@@ -415,11 +418,12 @@ pub fn Listener.hear_predicate(
   outer: Mood,
 ) -> Bool {
   mood = if predicate.is_hedged { :hedging } else { outer }
+  shared_size = replace(edit predicate.shared_size, 0)
   @last_clause = (who, predicate)
   if predicate.verb == "" { return @hear_echo(who, predicate, mood) }
   if @hear_attitude(who, predicate, mood) { return true }
 
-  _ = @hear_possessives(predicate.complement, predicate)
+  _ = @hear_possessives(predicate.complement[shared_size..], predicate)
   if read_change(predicate) is some((change, what))
       and @habit(who, predicate, what) is some(habit) {
     // "He'll never stop" says that he hasn't.

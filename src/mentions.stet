@@ -109,6 +109,22 @@ fn is_possessive(phrase: [Word], is_subject: Bool) -> Bool {
     and (predicates.looks_like_verb(next) or predicates.is_adverb(next))
 }
 
+// Each link of a chain takes all those before it for granted, so a long one is slow to follow.
+const max_owners = 10
+
+// A pronoun or a name can add to an earlier chain, so the whole has a limit too. It leaves room for
+// a "his" before the owners, and for what they own.
+const max_depth = max_owners + 2
+
+// Whether the words have a chain with more owners than she can follow.
+pub fn has_long_chain(phrase: [Word]) -> Bool {
+  chains = phrase.split_where(word => {
+    not (word.text == "'s" or can_be_in_noun(word.text) or nouns.determiners.has(word.text))
+  })
+
+  chains.any(chain => chain.count(word => word.text == "'s") > max_owners)
+}
+
 // Reads the mention that starts `phrase`. `subject` is the clause's subject, if that's been read.
 pub fn Cast.read_mention(self, phrase: [Word], subject: Who? = none) -> Mention? {
   first = text_at(phrase, 0)
@@ -125,6 +141,8 @@ pub fn Cast.read_mention(self, phrase: [Word], subject: Who? = none) -> Mention?
     @by_name(first)
   }
 
+  if who.size > max_depth { return none }
+
   // Pets get names like Pudding, so it takes a capital to eat one.
   is_pet = who.last() is some(noun) and not nouns.is_person(noun)
   is_bare_word = not (is_owner or is_pronoun or phrase[0].is_capitalized())
@@ -138,6 +156,8 @@ pub fn Cast.read_mention(self, phrase: [Word], subject: Who? = none) -> Mention?
     mention.size += 1
     mention.add_noun(noun)
   }
+
+  if mention.who.size > max_depth { return none }
 
   // "My brother Theo" takes his name for granted too.
   if mention.who.last() is some(noun)

@@ -7,6 +7,7 @@ pub data Predicate {
   helper: Text = "",  // the first auxiliary verb, in its plain form
   verb: Text = "",    // the main verb in its plain form, or "" if it's left unsaid
   complement: List<Word> = [],
+  shared_size: Size = 0,  // how many of the complement's words come from an earlier predicate
   is_negated: Bool = false,
   is_never: Bool = false,
   is_past: Bool = false,
@@ -252,7 +253,7 @@ pub fn Predicate.with_verb(self, piece: [Word], link: Str) -> Predicate? {
     other = read_verb(word.text)
     is_infinitive = other.is_listed and text_at(@complement, at - 1) == "to"
     if other.form == verb.form and (verb.form == :gerund or is_infinitive) {
-      return Predicate { ..self, complement: @complement[..at] + piece }
+      return Predicate { ..self, complement: @complement[..at] + piece, shared_size: at }
     }
   }
 

@@ -419,6 +419,8 @@ fn Reader.hear_piece(edit self, piece: Piece, is_question: Bool, edit mood: Mood
     }
   }
 
+  if mentions.has_long_chain(rest) { return @lose(rest) }
+
   clause_mood = if is_question { :hedging } else { mood }
   if rest[0].text == "not" {
     if clause_mood == :stating and @hear_contrast(rest) { return }

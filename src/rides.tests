@@ -1080,3 +1080,10 @@ test "being a bit tired isn't a job" {
   expect ride.say("I'm a bit tired").starts_with("[Taken as said: you are a bit tired.]")
   expect ride.slips == [] and ride.asked() == "What do you do for a living?"
 }
+
+test "she follows a chain of ten owners, and loses a longer one" {
+  start = each("My", "His", "I like my")
+  ride = new_ride()
+  expect ride.reading_of("{start} {"dog's ".repeat(10)}cat barks").speech.assumed.size >= 11
+  expect ride.after("{start} {"dog's ".repeat(each(11, 400))}cat barks") == ride
+}
