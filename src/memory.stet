@@ -43,8 +43,11 @@ fn find_conflict(said: [Fact], others: [Fact], ground: Ground) -> Objection? {
       and found.ground == ground
   }
 
+  // Most facts can conflict only with a denial, which spares a long story most of the search.
+  denials = others.filter(other => not other.holds)
   for fact in said {
-    if others.first_where(other => conflicts(fact, other)) is some(against) {
+    rivals = if fact.holds and not facts.is_attribute(fact.verb) { denials[..] } else { others }
+    if rivals.first_where(other => conflicts(fact, other)) is some(against) {
       return Objection { said: fact, against, ground }
     }
   }
