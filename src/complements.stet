@@ -81,10 +81,11 @@ pub fn is_introduced(attribute: Attribute, phrase: [Word]) -> Bool {
   }
 }
 
-// Whether it's as in "a bit tired", and names no trade, as "a little baker" does.
+// Whether it's as in "a bit tired" or "a bit of a clown". "A little baker" is a baker.
 fn is_description(phrase: [Word]) -> Bool {
+  head = phrase[..phrase.find_where(word => word.text == "of") else phrase.size]
   plain_text(phrase.first_items(2)) is "a bit" | "a little"
-    and not phrase.any(word => nouns.jobs.has(noun_key(word.text)))
+    and not head.any(word => nouns.jobs.has(noun_key(word.text)))
 }
 
 // Reads a bare answer, such as "Theo", "in Saltby" or "a dentist".
@@ -121,6 +122,7 @@ fn being(cast: Cast, who: Who, phrase: [Word]) -> List<Fact> {
   if text == "divorced" { return [spouse.at(:before), spouse.opposite()] }
   if text == "an only child" { return [having(who, "sibling").opposite()] }
   if first is "a" | "an"
+      and not is_description(phrase)
       and leading_object(phrase).last() is some(last)
       and nouns.jobs.has(noun_key(last.text))
       and not (pastimes.has(last.text) and phrase.any(word => skills.has(word.text))) {

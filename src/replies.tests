@@ -411,7 +411,7 @@ expect stated(each("Barely", "Scarcely ever", "Only barely")) == "" and assumed(
 test "a description means the same when she asks for your job" {
   job = questions.which([], :job)
   degree = each("a bit", "a little", "a little bit", "just a bit")
-  quality = each("tired", "deaf", "French", "too old", "short of money", "of a mess")
+  quality = each("tired", "deaf", "French", "too old", "short of money", "of a mess", "of a clown")
   expect gist("I'm {degree} {quality}", job) == gist("I'm {degree} {quality}")
   expect stated("{degree} {quality}", job) == ""
 }
