@@ -61,6 +61,7 @@ fn split_at_conjunctions(phrase: [Word]) -> List<Piece> {
   for at, word in phrase {
     is_break = word.text is "and" | "or" | "but" | "if" | "unless"
       or (mentions.conjunctions.has(word.text) and starts_subject(text_at(phrase, at + 1)))
+      or (word.text == "because" and text_at(phrase, at + 1) is "that" | "there")
     if is_break and not runs_on(phrase[start..at], word.text, phrase[at + 1..]) {
       var piece = Piece { words: phrase[start..at], link: text_at(phrase, start - 1) }
 
@@ -460,7 +461,8 @@ fn is_yes_or_no(phrase: [Word]) -> Bool {
     idioms.idiom_of(phrase[..end]) is some(:yes | :no) and phrase[end..].all(word => {
       starts_subject(word.text)
         or predicates.is_tail(word.text)
-        or word.text is "do" | "does" | "not"
+        or is_helper(word.text)
+        or word.text == "not"
     })
   }
 }

@@ -862,7 +862,16 @@ test "a denial after since or as is no confession" {
 
 test "after any yes or no, since and as bring in a denial just as because does" {
   set_time_limit(120s)
-  start = each("No,", "no", "Yes.", "Well not really", "No, dear,", "No I don't", "I don't,")
+  start = each(
+    "No,",
+    "no",
+    "Yes.",
+    "Well not really",
+    "No, dear,",
+    "No I don't",
+    "No he hasn't",
+    "I don't,",
+  )
   for (ride, question) in stops(0) {
     // This is a no only if she asked for a yes or a no.
     if start == "I don't," and question.asks is not :whether(_) { continue }
@@ -881,6 +890,11 @@ test "after any yes or no, since and as bring in a denial just as because does" 
       }
     }
   }
+}
+
+test "a reason can begin with that or there" {
+  reason = each("because that's a lie", "since that never happened", "as there was no swan")
+  expect after_shrugs(4).takes_alike("No {reason}", "I never did")
 }
 
 test "a since that says when gives no reason" {
