@@ -47,7 +47,7 @@
   open to a challenge until then. A shrug such as "I don't know" moves her on at once, and accepts it.
 - A queried reply stands unless your next line denies the news or shrugs. Taking it back takes back
   any challenge in it, so an answer in that line or a later one accepts her question.
-- Any line of up to 5,000 characters is answered within a second.
+- Any line of up to 5,000 characters is answered within a second. README.md gives the limit to that.
 - If only part of a line makes sense, that part counts, and the game says which part was lost. Rule 10
   comes first.
 - Words beat a bare yes or no, so "No, he stopped" means that he stopped.
