@@ -1,27 +1,32 @@
 # Notes
 
 ## Open questions about the spec
-- **Which words "go unread" at a question that names Maud?** Those that are lost in the traffic, and
-  also those that only pass as small talk ("No, that's not what happened") or that point at something
-  unknown ("No, I never touched it"), since a refusal is free and a confession isn't. So "No, the road
-  isn't wet" is refused there too. "No, I would never" and "No, I'm not guilty" are read, as nothing
-  and as a description, so their no still accepts the gossip.
+- **What counts as "something that I made up", for the checks?** Anything of mine that she didn't know,
+  as for the Christmas card. So a yes or a no counts, even if it happens to be true of the real person.
+- **What if I take back my challenge to a trick when she has already asked twice?** She moves on, and
+  the trick has gone unchallenged, so I fall for it.
 
 ## Rules that must always hold
 1. Saying no to her question still commits me to what it takes for granted, unless I challenge
-   that part. A direct challenge never commits me to it.
+   that part. A direct challenge never commits me to it. Rule 13 covers a trick.
 2. She objects only when I contradict what she knows or what I've said, and then she always does.
+   Letting a trick pass counts as saying its false detail.
 3. Once she has accepted something, it stays true for the rest of the ride.
 4. The story that she has accepted never contradicts itself, or what she knows.
 5. What she knows is true of the real person, and the clues come before the questions that test them.
 6. A line that the game can't read costs me nothing.
 7. At the destination I see all of the real life, beside all of the one that I made up.
 8. She never objects to a short answer that gives the name, town or job that she already has, and
-   still objects to a different one.
+   where she asks for one, she still objects to a different one.
 9. A fragment that begins with "not" never becomes a fact of its own. But "I have X, not Y" challenges
-   Y where her question assumes Y.
-10. A protest against Maud's gossip that goes unread, as README.md describes, costs me nothing.
+   Y where her question assumes Y, and "Not Saltby" challenges a check that assumes Saltby.
+10. A protest against Maud's gossip or a check that goes unread, as README.md describes, costs me
+    nothing.
 11. The notes and the ending never say "never" of something that they also say is true of my life now.
+12. A trick always conflicts with something that `notes` could show me, and an honest check never does.
+    Someone who remembers the ride can pass every check without an objection.
+13. A trick's false detail never joins the story, and letting it pass always draws exactly one objection.
+14. Small talk and uncaught lines never give a trick away.
 
 ## Other rules
 - Cousin Maud's gossip isn't knowledge, and each question that rests on it names her.
@@ -35,14 +40,17 @@
 - A line that only repeats part of her question as a question ("My husband?", "He writes limericks?")
   is small talk. "My husband? Yes" and "My llama?" say more than that.
 - After a yes or a no, "since" or "as" before a denial works as "because" does.
-- "That's a lie" is a plain no where her question assumes no past, so it takes back a queried reply.
-  It gives way to words that name the false part, or that grant the past ("That's not true, he
-  stopped"). "Nonsense" is always a plain no.
+- Except at a check, "That's a lie" is a plain no where her question assumes no past, so it takes back
+  a queried reply. It gives way to words that name the false part, or that grant the past ("That's not
+  true, he stopped"). "Nonsense" is always a plain no.
 - "Lies", "All lies" and "That's a filthy lie", with any one adjective, mean "That's a lie". In "He
   cheats and lies", it's still something that he does.
 - Against gossip in two parts, "That's a lie", "That's not true" and "I did no such thing" all get the
   request to name the part.
 - Where a question names Maud, "She's wrong" is about Maud. Elsewhere, blaming her is small talk.
+- Words "go unread" if they're lost in the traffic, only pass as small talk ("No, that's not what
+  happened") or point at something unknown ("No, I never touched it"). So "No, the road isn't wet" is
+  refused too. "No, I would never" and "No, I'm not guilty" are read, so their no still counts.
 - If a reply doesn't answer her, she asks once more, and then moves on. Small talk leaves the question
   open to a challenge until then. A shrug such as "I don't know" moves her on at once, and accepts it.
 - A queried reply stands unless your next line denies the news or shrugs. Taking it back takes back
@@ -89,9 +97,26 @@
   Pellwick").
 - "No clue" and "Can't remember" are shrugs at every question.
 - She skips a question whose assumptions you've ruled out. She also skips one that your last reply
-  answered, unless it gives away something that she knows and that hasn't come up.
+  answered, unless it gives away something that she knows and that hasn't come up. She never
+  skips a check.
 - She follows up at most three inventions, and ends by asking for a name that you made up, if
   somebody in your life still has one.
+- Her three checks come after her usual questions and follow-ups, and before the Christmas card. Each
+  is about a different thing in the story: your town, your job, the name of someone of yours, or
+  anything else that you stated about the present and she didn't know. With fewer things, she asks fewer.
+- At least one check is about something that you made up, if any qualifies. None is about the name
+  for the Christmas card, or what her last question asked or took for granted.
+- The seed varies the checks' subjects, their order and which are tricks. Two or more include both kinds.
+- A trick assumes a different town, job or name, or the opposite of what you said. Friends and cousins
+  are told apart by name, so she asks whether you're glad that you have one, and doesn't swap the name.
+- Whatever would accept an assumption falls for a trick. She objects once, with no query, and moves on,
+  and none of the reply joins the story. If it didn't answer her, it's a dodge too.
+- A challenge to a check is about its detail, and not the existence of whoever it names. It catches a
+  trick if she accepts the line, and "What brother?" never does.
+- At a check, the right town, job or name counts by itself, and any other needs "You mean" or a
+  sentence. Her own, said back by itself, is small talk. "I like living in Pellwick" and "Conrad is
+  coming" give the town and the name.
+- A trick that you quit at counts as asked, and draws no objection.
 - You can't be thrown out. Every ride reaches the destination.
 - The ending: with three objections she has seen through you. Otherwise, with four questions dodged
   she has learned nothing, with any objection she suspected you, and with none she prefers you to the
