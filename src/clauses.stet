@@ -117,6 +117,11 @@ pub fn Listener.yes_or_no(self) -> YesOrNo? {
   if @question.asks is :whether(choice) { choice } else { none }
 }
 
+// What "I'm glad" says, if that's what she asked.
+fn Listener.gladness(self) -> Fact? {
+  if @question.asks_if_glad() { @yes_or_no()?.yes } else { none }
+}
+
 // After one of these, "my boat" is a boat that you no longer have.
 const partings = word_set("die divorce escape explode leave lose sell sink")
 
@@ -172,6 +177,13 @@ fn Listener.activity(self, who: Who, verb: Str, complement: [Word]) -> List<Fact
       and questions.existence(@question.subject()).last() is some(owned)
       and owned.who == who {
     return [owned]
+  }
+
+  if verb == "be"
+      and who.is_empty()
+      and plain_text(complement) is "glad" | "glad of it" | "glad of that" | "glad about it"
+      and @gladness() is some(glad) {
+    return [glad]
   }
 
   // "I still play" and "I regret it" leave her question to say what.
@@ -314,6 +326,16 @@ fn Listener.hear_echo(edit self, who: Who, predicate: Predicate, mood: Mood) -> 
   }
 
   choice = @yes_or_no() else return false
+
+  // After "Are you glad that he races?", "I'm not" answers her, and "he doesn't" is about the
+  // racing.
+  if @gladness() is some(glad) {
+    asked = if who.is_empty() and predicate.helper == "be" { glad } else { choice.topic }
+    if who != asked.who { return false }
+    @hear_fact(asked, Predicate { ..predicate, is_perfect: false }, mood)
+    return true
+  }
+
   if choice.topic.verb == "have" and who != choice.topic.who { return false }
 
   // After "Has he stopped?", both "he hasn't" and "he didn't" are about the stopping.
@@ -405,6 +427,14 @@ fn Listener.hear_attitude(edit self, who: Who, predicate: Predicate, mood: Mood)
   _ = @hear_clause(clause, :assuming)
   if predicate.verb == "know" and @assumed.size > before {
     @hear_fact(questions.knowing(who, @assumed[@assumed.size - 1]), predicate, mood)
+  }
+
+  if is_feeling
+      and rest[0].text == "glad"
+      and who.is_empty()
+      and (@gladness(), @question.detail) is (some(glad), some(detail))
+      and @assumed[before..].any(fact => fact.implies(detail)) {
+    @hear_fact(glad, predicate, mood)
   }
 
   true

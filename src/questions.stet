@@ -16,6 +16,7 @@ pub data Question {
   preamble: Text = "",  // what she says first, and doesn't repeat
   words: Text,
   assumptions: List<Fact> = [],
+  detail: Fact? = none,  // in a check, the assumption that may be false
   asks: Asks,
   scene: Text = "",              // what happens in the car just before it
   on_yes: Text = "Well, well.",  // what she says to yes, or to a name or a place
@@ -34,6 +35,10 @@ pub fn Question.after(self, preamble: Str) -> Question { Question { ..self, prea
 
 pub fn Question.names_maud(self) -> Bool { @preamble.contains("Maud") }
 
+pub fn Question.asks_if_glad(self) -> Bool {
+  @detail is not none and @asks is :whether(choice) and choice.yes.verb == "be"
+}
+
 pub fn Question.is_challenged_by(self, fact: Fact) -> Bool {
   @assumptions.any(each => conflicts(fact, each))
 }
@@ -41,6 +46,8 @@ pub fn Question.is_challenged_by(self, fact: Fact) -> Bool {
 // Whom "he" or "she" means at the start of a reply.
 pub fn Question.subject(self) -> Who {
   match @asks {
+    // Nobody is meant in "Are you glad that you don't have a dog?".
+    :whether(choice) if @detail?.holds == false => choice.topic.who
     :whether(choice) if choice.topic.verb == "have" => choice.topic.who + [choice.topic.object]
     :whether(choice) => choice.topic.who
     :which(who, _) => who
@@ -137,4 +144,40 @@ pub fn which(who: Who, attribute: Attribute) -> Question {
   }
 
   Question { words, assumptions: existence(who), asks: :which(who, attribute) }
+}
+
+fn checking(detail: Fact, words: Str, choice: YesOrNo) -> Question {
+  Question { words, assumptions: existence(detail.who) + [detail], detail, asks: :whether(choice) }
+}
+
+// A check on your town or your job.
+pub fn likes(detail: Fact) -> Question {
+  (verb, particle) = detail.verb.cut(' ')
+  activity = "{verbs.gerund(verb)} {particle else ""} {detail.wording}"
+  yes = nouns.doing([], "like", activity)
+  words = "Do you {if detail.verb == Attribute.job.verb { "enjoy" } else { "like" }} {activity}?"
+  checking(detail, words, YesOrNo { yes, topic: yes, helper: "do" })
+}
+
+// A check on somebody's name.
+pub fn coming(name: Fact) -> Question {
+  yes = nouns.doing(name.who, "come", "to the wedding")
+  words = "Is {wording.subject(name.who)} {name.wording} {in_progress(yes)}?"
+  checking(name, words, YesOrNo { yes, topic: yes, helper: "be" })
+}
+
+// "You have any pets" would show that she had turned your words round.
+fn with_some_or_any(fact: Fact) -> Fact {
+  (wrong, right) = if fact.holds { ("any", "some") } else { ("some", "any") }
+  rest = fact.wording.strip_prefix(wrong) else return fact
+  if rest.cut(' ').0 is not "" | "thing" | "one" | "body" | "where" { return fact }
+  Fact { ..fact, wording: "{right}{rest}" }
+}
+
+// A check on anything else. Being glad of it is all one object, so that it's a thing of its own.
+pub fn glad(detail: Fact) -> Question {
+  feeling = "glad that {wording.describe(with_some_or_any(detail))}"
+  yes = Fact { who: [], verb: "be", object: feeling.lower_ascii(), wording: feeling }
+  topic = Fact { ..detail, holds: true }
+  checking(detail, "Are you {feeling}?", YesOrNo { yes, topic, helper: "be" })
 }

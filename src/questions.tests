@@ -35,3 +35,21 @@ test "only a fact that settles a question answers it" {
   expect which([], :home).is_answered_by(doing([], "live in", "Oslo"))
   expect not which([], :home).is_answered_by(doing([], "live in", "Oslo").opposite())
 }
+
+test "a check takes its detail for granted, and asks something else" {
+  expect summary(likes(doing([], "live in", "Pellwick")))
+    == "Do you like living in Pellwick? you live in Pellwick"
+  expect summary(likes(doing([], "work as", "a dentist")))
+    == "Do you enjoy working as a dentist? you work as a dentist"
+  expect summary(coming(named(["brother"], [Word("Conrad")])))
+    == "Is your brother Conrad coming to the wedding? "
+      + "you have a brother; your brother is called Conrad"
+  expect summary(glad(races.opposite()))
+    == "Are you glad that your brother doesn't race? you have a brother; your brother doesn't race"
+}
+
+test "a check reads naturally whichever way round it is" {
+  pets = doing([], "have", each("any pets", "some pets"))
+  expect glad(pets).words == "Are you glad that you have some pets?"
+  expect glad(pets.opposite()).words == "Are you glad that you don't have any pets?"
+}

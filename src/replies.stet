@@ -206,8 +206,15 @@ fn Reader.is_verb_lies(self, piece: [Word], is_joined: Bool) -> Bool {
     and (is_joined or is_in_list)
 }
 
+// After "Are you glad that your ferret howls?", "it doesn't" is about the ferret, and isn't a no.
+fn Reader.is_about_pet(self, piece: [Word]) -> Bool {
+  @listener.question.asks_if_glad()
+    and words.plain_text(piece) is "it does" | "it does not"
+    and @listener.cast.read_mention(piece) is not none
+}
+
 fn Reader.idiom_of(self, piece: [Word], is_joined: Bool) -> Idiom? {
-  if @is_verb_lies(piece, is_joined) { return none }
+  if @is_verb_lies(piece, is_joined) or @is_about_pet(piece) { return none }
   if @blames_maud(piece) { :untrue } else { idioms.idiom_of(piece) }
 }
 

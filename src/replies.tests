@@ -417,3 +417,41 @@ test "a description means the same when she asks for your job" {
 }
 
 expect stated("I'm a little baker", questions.which([], :job)) == "you work as a little baker"
+
+const saltby = questions.likes(nouns.doing([], "live in", "Saltby"))
+const baker = questions.likes(nouns.doing([], "work as", "a baker"))
+const gus = questions.coming(nouns.named(["brother"], [Word("Gus")]))
+const glad_he_races = questions.glad(nouns.doing(["brother"], "race"))
+const glad_of_no_dog = questions.glad(nouns.having([], "dog").opposite())
+
+test "a check can be answered like any other question" {
+  (question, yes, no) = each(
+    (saltby, "I love it", "I don't"),
+    (saltby, "I like living in Saltby", "I hate it"),
+    (baker, "I enjoy it", "I don't enjoy working as a baker"),
+    (gus, "He's coming", "He isn't"),
+    (gus, "He is", "He can't come"),
+    (glad_he_races, "I am", "I'm not"),
+    (glad_he_races, "I'm very glad", "I'm not glad"),
+    (glad_he_races, "I'm glad he does", "I'm not glad that he races"),
+    (glad_of_no_dog, "I'm glad I have no dog", "Not really"),
+  )
+  expect stated(yes, question) == stated("Yes", question)
+  expect stated(no, question) == stated("No", question)
+}
+
+expect stated("No", glad_he_races) == "you aren't glad that your brother races"
+
+test "a short reply can be about what you're meant to be glad of" {
+  howls = questions.glad(nouns.doing(["dog"], "howl"))
+  (question, line, meant) = each(
+    (glad_he_races, "He doesn't", "your brother doesn't race"),
+    (glad_he_races, "He stopped", "your brother doesn't race"),
+    (howls, "No it doesn't", "your dog doesn't howl"),
+    (glad_of_no_dog, "But I do", "you have a dog"),
+    (glad_of_no_dog, "Yes, I have", "you have a dog"),
+  )
+  expect stated(line, question) == meant and read_reply(line, question, []).is_challenge
+}
+
+expect not read_reply("Yes, it saves money", glad_of_no_dog, []).is_challenge
