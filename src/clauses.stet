@@ -234,6 +234,15 @@ fn Listener.activity(self, who: Who, verb: Str, complement: [Word]) -> List<Fact
   complements.meaning(@cast, who, verb, complement)
 }
 
+// At a check on a town, "there" is that town.
+fn Listener.with_town(self, complement: [Word]) -> List<Word> {
+  home = @question.detail else return complement
+  last = complement.size - 1
+  if home.verb != "live in" or text_at(complement, last) != "there" { return complement }
+  if plain_text(complement) == "it there" { return complement[..last] }
+  complement[..last] + words.split_words("in {home.wording}")
+}
+
 // "I live in good old Pellwick" and "he's little Conrad" come to the answer that she expects.
 fn Listener.recognized(self, fact: Fact) -> Fact {
   known = @expected else return fact
@@ -482,7 +491,7 @@ pub fn Listener.hear_predicate(
     predicate = Predicate { ..predicate, verb: "be", complement: [Word("married")] }
   }
 
-  found = @activity(who, predicate.verb, predicate.complement)
+  found = @activity(who, predicate.verb, @with_town(predicate.complement))
   if found.is_empty() { @blank_count += 1 }
 
   // Denying two things at once denies neither.

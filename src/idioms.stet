@@ -12,7 +12,7 @@ pub type Idiom =
   | confession
   | chatter
 
-fn phrase_list(text: Str) -> List<Text> {
+pub fn phrase_list(text: Str) -> List<Text> {
   text.split(',').map(each => each.words().list().join(" "))
 }
 
@@ -93,7 +93,7 @@ const idioms: List<(Idiom, List<Text>)> = [
   ),
 ]
 
-fn spelled_out(phrase: [Word]) -> Text { plain_text(phrase).replace("'s", "is") }
+pub fn spelled_out(phrase: [Word]) -> Text { plain_text(phrase).replace("'s", "is") }
 
 const emphasis = word_set("""
   absolutely again all auntie complete completely dear just quite simply total totally utter

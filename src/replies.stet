@@ -10,6 +10,7 @@ import ./memory { Speech }
 import ./mentions
 import ./nouns
 import ./predicates { Predicate, has_verb, is_helper, read_predicate }
+import ./protests
 import ./questions { Question, YesOrNo }
 import ./verbs { read_verb }
 import ./words { Word, starts_subject, text_at }
@@ -95,6 +96,10 @@ fn Reader.hear_idiom(edit self, idiom: Idiom) {
     @reading.is_shrug = true
   }
 
+  if idiom is :untrue | :never_happened and copy @listener.question.detail is some(detail) {
+    return @listener.state(detail.opposite())
+  }
+
   if idiom == :untrue {
     @disputed = @listener.question.assumptions.first_where(fact => fact.time == :before)
   }
@@ -156,10 +161,12 @@ fn Reader.hear_challenge(edit self, piece: [Word]) -> Bool {
 
   (key, verb) = (nouns.object_key(rest), read_verb(rest[0].text))
   target = @listener.question.assumptions.first_where(fact => {
-    (key != "" and key == fact.object) or (verb.form == :gerund and verb.base == fact.verb)
+    fact.holds
+      and ((key != "" and key == fact.object) or (verb.form == :gerund and verb.base == fact.verb))
   }) else return false
 
-  if target.verb == "be called" { @listener.state(target.opposite()) } else { @deny_ever(target) }
+  is_about_now = target.verb == "be called" or @listener.question.detail == target
+  if is_about_now { @listener.state(target.opposite()) } else { @deny_ever(target) }
   true
 }
 
@@ -411,6 +418,13 @@ fn Reader.hear_piece(edit self, piece: Piece, is_question: Bool, edit mood: Mood
     }
 
     if @hear_challenge(rest) { return @hear_idiom(:chatter) }
+
+    // "Not Saltby?" only asks.
+    is_doubtful = mood == :hedging or (is_question and rest[0].text == "not")
+    if not is_doubtful and protests.denies_detail(rest, @listener.question) {
+      return @hear_idiom(:untrue)
+    }
+
     if @hear_denial(rest, if is_question { :hedging } else { mood }) { return }
     if idioms.after_any(idioms.openers, rest) is some(after) {
       rest = after
@@ -564,7 +578,8 @@ pub fn read_reply(line: Str, question: Question, beliefs: [Fact]) -> Reading {
   // What went unread may have been a challenge, and then the rest mustn't pass for a confession.
   says_yes = reader.idioms_heard.has(:yes)
     or (question.asks is :whether(choice) and speech.stated.any(fact => fact.implies(choice.yes)))
-  if question.names_maud() and reader.has_unread_protest and not (is_challenge or says_yes) {
+  invites_protest = question.names_maud() or question.detail is not none
+  if invites_protest and reader.has_unread_protest and not (is_challenge or says_yes) {
     return Reading {}
   }
 

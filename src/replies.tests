@@ -455,3 +455,74 @@ test "a short reply can be about what you're meant to be glad of" {
 }
 
 expect not read_reply("Yes, it saves money", glad_of_no_dog, []).is_challenge
+
+const every_check: List<Question> = [saltby, baker, gus, glad_he_races, glad_of_no_dog]
+
+fn denial_of(check: Question) -> Text {
+  wording.describe((check.detail else panic("it isn't a check")).opposite())
+}
+
+test "a protest at any check denies its detail, and nothing else" {
+  check = each(every_check)
+  line = each("", "No, ") + each(
+    "That's not true",
+    "that's a lie!",
+    "Lies",
+    "That never happened",
+    "I never said that",
+    "I didn't say that, dear",
+    "I never told you any such thing",
+    "I said no such thing",
+    "That's not right",
+    "You're wrong",
+  )
+  expect stated(line, check) == denial_of(check) and read_reply(line, check, []).is_challenge
+}
+
+test "a check's detail can be denied by name" {
+  (check, line) = each(
+    (saltby, "I don't live in Saltby"),
+    (saltby, "I don't live there"),
+    (saltby, "No, not Saltby"),
+    (saltby, "It's not Saltby"),
+    (saltby, "I never said Saltby"),
+    (saltby, "I never said that I live in Saltby"),
+    (baker, "I'm not a baker"),
+    (baker, "Not a baker"),
+    (gus, "Who's Gus?"),
+    (gus, "Gus who?"),
+    (gus, "not gus"),
+    (gus, "He isn't called Gus"),
+    (gus, "Gus doesn't exist"),
+    (gus, "I don't know any Gus"),
+    (gus, "I don't have a brother called Gus"),
+    (glad_he_races, "What racing?"),
+    (glad_he_races, "I never said he raced"),
+    (glad_of_no_dog, "I never said I have no dog"),
+  )
+  expect stated(line, check) == denial_of(check)
+}
+
+test "denying something else doesn't challenge a check" {
+  (check, line) = each(
+    (saltby, "Not Oslo"),
+    (saltby, "Not Saltby?"),
+    (saltby, "I never said I like living in Saltby"),
+    (saltby, "I don't like it there"),
+    (gus, "Who's Theo?"),
+    (gus, "No Gus is busy"),
+    (glad_he_races, "I never said he stopped"),
+    (glad_of_no_dog, "What dog?"),
+    (glad_of_no_dog, "Not a dog"),
+  )
+  expect not read_reply(line, check, []).is_challenge
+}
+
+expect stated("I love it there", saltby) == "you like living in Saltby"
+expect not read_reply("I never said that", racing, []).is_challenge
+
+test "a protest that goes unread at a check isn't caught, unless the line says yes" {
+  (check, protest) = (each(every_check), each("not guilty", "that's not how it was"))
+  expect not read_reply("No, {protest}", check, []).is_understood
+  expect stated("Yes, {protest}", check) == stated("Yes", check)
+}

@@ -1,0 +1,65 @@
+// Recognizes the denials that only make sense at a check, such as "Not Saltby".
+import ./clauses { Listener }
+import ./facts { Fact }
+import ./idioms { phrase_list, spelled_out }
+import ./nouns { object_key }
+import ./predicates { without_tail }
+import ./questions { Question }
+import ./words { Word, text_at }
+
+// Whether the words are only the detail's town, job, name or object, as "in Saltby" is.
+fn names(phrase: [Word], detail: Fact) -> Bool {
+  start = if text_at(phrase, 0) is "in" | "as" | "called" { 1 } else { 0 }
+  key = object_key(phrase[start..])
+  detail.holds
+    and key != ""
+    and (key == detail.object or key == object_key(words.split_words(detail.wording)))
+}
+
+// Each has a _ where the detail is named, and any # is whoever it's about.
+const frames = phrase_list("""
+  not _, it is not _, that is not _, who is _, _ who, _ does not exist, i do not know _,
+  i have no # called _, i do not have a # called _
+  """)
+
+fn fits(frame: Str, phrase: [Word], detail: Fact) -> Bool {
+  (before, some(after)) = frame.cut('_') else panic("a frame has a _")
+  lead = before.replace("#", detail.who.last() else "#").trim()
+  (start, end) = (lead.words().count(), phrase.size - after.words().count())
+  start < end
+    and spelled_out(phrase[..start]) == lead
+    and spelled_out(phrase[end..]) == after.trim()
+    and names(phrase[start..end], detail)
+}
+
+const disownings = phrase_list("""
+  i never said, i have never said, never said, i did not say, i never told you, i did not tell you
+  """)
+
+// Whether it's as in "I never said that", or "I never said he races" where she assumes so.
+fn disowns(phrase: [Word], question: Question, detail: Fact) -> Bool {
+  rest = idioms.after_any(disownings, phrase) else return false
+  claimed = rest[if text_at(rest, 0) == "that" { 1 } else { 0 }..]
+  if spelled_out(claimed) is "" | "so" | "it" | "any such thing" | "anything of the kind" {
+    return true
+  }
+
+  var listener = Listener(question, [])
+  _ = listener.hear_clause(claimed, :stating)
+  names(claimed, detail) or listener.speech().stated.any(fact => fact.at(:now).implies(detail))
+}
+
+const objections = phrase_list("""
+  i said no such thing, that is not what i said, that is not what i told you, that is not right,
+  wrong, false, untrue, you are wrong, you are mistaken, you are lying, you have got it wrong,
+  you have got that wrong, you made that up
+  """)
+
+// Whether the question is a check, and these words deny its detail.
+pub fn denies_detail(said: [Word], question: Question) -> Bool {
+  detail = question.detail else return false
+  phrase = without_tail(said)
+  objections.has(spelled_out(phrase))
+    or frames.any(frame => fits(frame, phrase, detail))
+    or disowns(phrase, question, detail)
+}
