@@ -20,7 +20,7 @@ pub type Mood =
 pub type Listener {
   pub readonly question: Question,
   pub readonly cast: Cast,
-  pub readonly expected: Fact? = none,  // the name, town or job that she asks for, if she has it
+  pub readonly expected: Fact? = none,  // the name, town or job that she's after, if she has it
   assumed: List<Fact> = [],
   echoed: List<Fact> = [],  // her assumptions, repeated by a reply that may yet challenge them
   had: List<Fact> = [],     // possessions that were spoken of in the past tense
@@ -34,12 +34,16 @@ pub type Listener {
 pub fn Listener.new(question: Question, beliefs: [Fact]) -> Listener {
   cast = Cast { beliefs: beliefs + question.assumptions, recent: [question.subject()] }
   var listener = Listener { question, cast }
-  if question.asks is :which(_, _)
-      and beliefs.first_where(fact => question.is_answered_by(fact)) is some(known) {
+  if listener.cast.beliefs.first_where(fact => question.is_after(fact)) is some(known) {
     listener.expected = known
   }
 
   listener
+}
+
+// The right name, town or job, if her check has a wrong one.
+pub fn Listener.correction(self) -> Fact? {
+  if conflicts(try @expected, try @question.detail) { @expected } else { none }
 }
 
 // Whether the fact needs what the denial says that you haven't got, as "my car is red" needs a car.
@@ -248,7 +252,7 @@ fn Listener.recognized(self, fact: Fact) -> Fact {
   known = @expected else return fact
   is_loosely_put = (known.verb == "be called" and fact.verb == "be" and fact.object != "")
     or (known.verb == "live in" and fact.verb == "live")
-  is_answer = @question.is_answered_by(fact) or (is_loosely_put and fact.who == known.who)
+  is_answer = @question.is_after(fact) or (is_loosely_put and fact.who == known.who)
   if is_answer and answers.gives(words.split_words(fact.wording), known) { known } else { fact }
 }
 
@@ -421,6 +425,14 @@ fn Listener.hear_attitude(edit self, who: Who, predicate: Predicate, mood: Mood)
   first = read_verb(text_at(rest, 0))
   if predicate.verb is "regret" | "remember" and first.form == :gerund {
     @assume_all(@activity(who, first.base, rest[1..]).map(deed => deed.at(:before)), predicate)
+  }
+
+  // "I like living in Pellwick" corrects her if she said Saltby.
+  if predicate.verb is "like" | "love" | "enjoy" | "prefer" | "hate"
+      and first.form == :gerund
+      and @correction() is some(right)
+      and @activity(who, first.base, rest[1..]).any(fact => fact.implies(right) and fact.holds) {
+    @state(right, mood)
   }
 
   is_feeling = predicate.verb == "be" and text_at(rest, 0) is "glad" | "happy" | "proud" | "sad"

@@ -159,6 +159,11 @@ pub const challenges = phrase_list("""
   what, no, who is, who 's, there is no such, there 's no such, there is no, there 's no, there was no
   """)
 
+// At a check, these lead into what she should have said.
+pub const corrections = phrase_list("""
+  you mean, you must mean, do you mean, do not you mean, surely you mean
+  """)
+
 // What's left of the phrase after the first of these that it starts with.
 pub fn after_any(starts: [Text], phrase: [Word]) -> [Word]? {
   text = plain_text(phrase.first_items(4)) + " "

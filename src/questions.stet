@@ -64,6 +64,12 @@ pub fn Question.is_answered_by(self, fact: Fact) -> Bool {
   }
 }
 
+// Whether it's the kind of name, town or job that she asks for, or that her check assumes.
+pub fn Question.is_after(self, fact: Fact) -> Bool {
+  detail = @detail else return @asks is :which(_, _) and @is_answered_by(fact)
+  facts.is_attribute(detail.verb) and detail.holds and fact.holds and fact.shares_topic(detail)
+}
+
 // What it takes for someone to exist: that you have a brother, and that he has a dog.
 pub fn existence(who: Who) -> List<Fact> {
   List

@@ -4,7 +4,7 @@ import ./clauses { Listener, Mood }
 import ./complements
 import ./denials
 import ./echoes
-import ./facts { Fact, Who, conflicts }
+import ./facts { Attribute, Fact, Who, conflicts }
 import ./idioms { Idiom }
 import ./memory { Speech }
 import ./mentions
@@ -260,11 +260,43 @@ fn is_clause(piece: [Word]) -> Bool {
   })
 }
 
-// Reads a bare answer to "what?" or "where?".
+// Whether it has the name, town or job that her check assumes.
+fn Reader.repeats_detail(self, piece: [Word]) -> Bool {
+  detail = @listener.question.detail else return false
+  @listener.question.is_after(detail) and answers.gives(piece, detail)
+}
+
+// Reads the "Oslo" of "You mean Oslo", which is neither what she said nor what she has.
+fn Reader.hear_other_value(edit self, piece: [Word], is_question: Bool, mood: Mood) -> Bool {
+  known = copy @listener.expected else return false
+  answer = answers.without_fillers(predicates.without_tail(piece))
+  if is_clause(answer) or answer.size > 4 { return false }
+  if @repeats_detail(answer) or answers.gives(answer, known) { return false }
+
+  // Neither "You mean generally?" nor "You mean the two of us" offers a town.
+  is_one_word = not nouns.object_key(answer).has(' ')
+  looks_right = answer.any(word => word.is_capitalized() or nouns.jobs.has(word.text))
+  if not (looks_right or (is_one_word and not is_question)) { return false }
+
+  attribute = Attribute.all.first_where(each => each.verb == known.verb) else panic("no attribute")
+  @listener.state(complements.value_of(known.who, attribute, answer) else return false, mood)
+  true
+}
+
+// Reads a bare answer to "what?" or "where?", or one that corrects a check.
 fn Reader.hear_value(edit self, piece: [Word], mood: Mood) -> Bool {
-  :which(who, attribute) = copy @listener.question.asks else return false
   is_introduced = text_at(piece, 0) is "it" | "that" and text_at(piece, 1) is "is" | "'s"
   said = piece[if is_introduced { 2 } else { 0 }..]
+  if @listener.correction() is some(right) {
+    if @hear_expected(said, mood) { return true }
+
+    // "Conrad is coming" gives his name, and goes on to say more.
+    if right.verb == "be called" and answers.gives(said.first_items(1), right) {
+      @listener.state(right, mood)
+    }
+  }
+
+  :which(who, attribute) = copy @listener.question.asks else return false
   if @hear_expected(said, mood) { return true }
 
   // "Can't quite remember" is about you, whomever she asked about.
@@ -428,6 +460,10 @@ fn Reader.hear_piece(edit self, piece: Piece, is_question: Bool, edit mood: Mood
     if @hear_denial(rest, if is_question { :hedging } else { mood }) { return }
     if idioms.after_any(idioms.openers, rest) is some(after) {
       rest = after
+    } else if @listener.question.detail is not none
+        and idioms.after_any(idioms.corrections, rest) is some(after) {
+      if @hear_other_value(after, is_question, mood) { return @hear_idiom(:chatter) }
+      rest = after
     } else if idioms.after_any(idioms.hedges, rest) is some(after) {
       @hear_idiom(:shrug)
       mood = :hedging
@@ -461,7 +497,8 @@ fn Reader.hear_piece(edit self, piece: Piece, is_question: Bool, edit mood: Mood
     or @hear_remnant(rest, piece.link, clause_mood)
   if not is_read or @listener.blank_count > blank_count { @leave_unread(rest) }
 
-  makes_sense = is_read or @listener.hear_possessives(rest) or is_small_talk(rest)
+  makes_sense =
+    is_read or @listener.hear_possessives(rest) or is_small_talk(rest) or @repeats_detail(rest)
   if makes_sense { @reading.is_understood = true } else { @lose(rest) }
 }
 
@@ -524,8 +561,7 @@ fn Reader.explains_dispute(self, past: Fact) -> Bool {
   })
 }
 
-// `beliefs` says whom a name belongs to, and what needs no introduction.
-pub fn read_reply(line: Str, question: Question, beliefs: [Fact]) -> Reading {
+fn read_line(line: Str, question: Question, beliefs: [Fact]) -> Reading {
   var reader = Reader { listener: Listener(question, beliefs) }, mood = Mood.stating
   for phrase in words.phrases(line) {
     if is_undecided(phrase.words) { mood = :hedging }
@@ -584,4 +620,15 @@ pub fn read_reply(line: Str, question: Question, beliefs: [Fact]) -> Reading {
   }
 
   Reading { ..reader.reading, speech, is_challenge }
+}
+
+// `beliefs` says whom a name belongs to, and what needs no introduction.
+pub fn read_reply(line: Str, question: Question, beliefs: [Fact]) -> Reading {
+  reading = read_line(line, question, beliefs)
+  detail = question.detail else return reading
+  if reading.is_challenge or not beliefs.any(fact => conflicts(fact, detail)) { return reading }
+
+  // What's really so only helps to read a challenge. Any other line is read as it would be if the
+  // check were honest, so that the way she takes it can't give a trick away.
+  read_line(line, question, beliefs.filter(fact => not conflicts(fact, detail)))
 }

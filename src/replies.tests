@@ -526,3 +526,71 @@ test "a protest that goes unread at a check isn't caught, unless the line says y
   expect not read_reply("No, {protest}", check, []).is_understood
   expect stated("Yes, {protest}", check) == stated("Yes", check)
 }
+
+// Each of the checks above is a trick to someone with this life.
+const my_life: List<Fact> = [
+  nouns.doing([], "live in", "Pellwick"),
+  nouns.doing([], "work as", "a dentist"),
+  nouns.having([], "brother"),
+  nouns.named(["brother"], [Word("Conrad")]),
+  nouns.doing(["brother"], "race").opposite(),
+  nouns.having([], "dog"),
+]
+
+// The same life, changed so that the check is honest.
+fn life_fitting(check: Question) -> List<Fact> {
+  detail = check.detail else panic("it isn't a check")
+  my_life.map(fact => if conflicts(fact, detail) { detail } else { fact })
+}
+
+test "the right town, job or name corrects a trick, and does no harm at an honest check" {
+  (check, right, sentence) = each(
+    (saltby, "Pellwick", each("I live in good old _", "I love living in _", "Still in _")),
+    (baker, "a dentist", each("I'm _", "I enjoy being _", "I like working as _")),
+    (gus, "Conrad", each("He's called _", "_ is coming", "You mean my brother _")),
+  )
+  line = each("_", "_?", "No, _", "It's _", "Just _", "You mean _", "Don't you mean _?", sentence)
+    .replace("_", right)
+  reading = read_reply(each(line, line.lower_ascii()), check, my_life)
+  expect reading.is_challenge and reading.unheard == []
+  expect reading.speech.facts().all(fact => my_life.all(truth => not conflicts(fact, truth)))
+
+  truth = my_life.first_where(fact => check.is_after(fact)) else panic("there's no right one")
+  honest = if check == gus { questions.coming(truth) } else { questions.likes(truth) }
+  at_honest = read_reply(line, honest, my_life)
+  expect at_honest.is_understood and at_honest.unheard == [] and not at_honest.is_challenge
+}
+
+test "any other town, job or name needs more than a bare word" {
+  (check, other, meant) = each(
+    (saltby, "Oslo", "you live in Oslo"),
+    (baker, "a vet", "you work as a vet"),
+    (gus, "Theo", "your brother is called Theo"),
+  )
+  life = each(my_life, life_fitting(check))
+  expect listed(
+    read_reply(each("You mean {other}", "Do you mean {other}?"), check, life).speech.stated
+  ) == meant
+  line = each(other, "Immensely", "You mean generally?", "You mean the two of us")
+  expect read_reply(line, check, life).speech.facts() == []
+}
+
+test "a line that doesn't challenge a trick is read as if the check were honest" {
+  check = each(every_check)
+  line = each(
+    "Saltby",
+    "Gus?",
+    "A baker?",
+    "Pellwick or Saltby?",
+    "Not Pellwick",
+    "Maybe Conrad",
+    "If Conrad comes",
+    "Does he still race?",
+    "Did I walk my dog?",
+    "Yes, and I hate Conrad",
+  )
+  reading = read_reply(line, check, my_life)
+  detail = check.detail else panic("it isn't a check")
+  unchecked = my_life.filter(fact => not conflicts(fact, detail))
+  expect reading.is_challenge or reading == read_reply(line, check, unchecked + [detail])
+}
