@@ -43,7 +43,9 @@ test "someone who knows the real life can always be believed, and gets nothing w
   var ride = rides.start(each(0..40)).0
   while ride.question is some(question) {
     truths = copy ride.life.truths
-    line = if question.assumptions.first_where(fact => not truths.has(fact)) is some(gossip) {
+    line = if players.passing_line(ride) is some(passing) {
+      passing
+    } else if question.assumptions.first_where(fact => not truths.has(fact)) is some(gossip) {
       if gossip.verb == "have" { "What {gossip.object}?" } else { "I never did" }
     } else {
       truth = truths.first_where(fact => question.is_answered_by(fact)) else panic("no answer")

@@ -1,4 +1,5 @@
 import server/scenarios { CommandResult, run_command }
+import ./players
 
 fn output_for(input: Str, arguments: Str = "--seed 0") -> Text {
   var output = ""
@@ -40,6 +41,22 @@ test "someone who smokes now is never said to have never smoked" with scenarios 
   expect output.contains("you still pull teeth; you didn't smoke; you smoke.]")
 }
 
+// The same input for seed 0, with a line put in to pass each check that it gets to.
+fn passing_checks(input: Str) -> Text {
+  var ride = rides.start(0).0, typed = ""
+  for line in input.lines() {
+    while players.passing_line(ride) is some(passing) {
+      _ = ride.reply(passing)
+      typed.add("{passing}\n")
+    }
+
+    if ride.question is not none and line is not "help" | "notes" | "quit" { _ = ride.reply(line) }
+    typed.add("{line}\n")
+  }
+
+  typed
+}
+
 test "wherever a denial is printed, it says never just if the present is denied too"
     with scenarios {
   (past, ever) = each(
@@ -60,6 +77,7 @@ test "wherever a denial is printed, it says never just if the present is denied 
 
   // These see the ride out, so that her last words can quote an objection.
   rest = "Yes\nBob\nYes\nYes\nYes\nYes\nI have a ferret\nDentist\nYes\nNo\nPellwick\nBob\n"
-  output = output_for("maybe\n{lines}\n{rest}").words().list().join(" ").lower_ascii()
+  output =
+    output_for(passing_checks("maybe\n{lines}\n{rest}")).words().list().join(" ").lower_ascii()
   expect not output.contains("you {unsaid}") and output.count("you {said}") == count
 }

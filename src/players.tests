@@ -1,7 +1,7 @@
 // A player who types at random, for tests of whole rides. Most of what it says is about her
 // question, the real life or its own story, so that it often runs into them.
 import random { Rng }
-import ./facts { Fact }
+import ./facts { Fact, conflicts }
 import ./rides { Ride }
 import ./wording
 
@@ -71,4 +71,10 @@ fn sentence(edit rng: Rng, ride: Ride) -> Text {
 pub fn next_line(edit rng: Rng, ride: Ride) -> Text {
   first = sentence(edit rng, ride)
   if rng.chance(0.5) { first } else { "{first}. {sentence(edit rng, ride)}" }
+}
+
+// What someone who remembers the story says, if she's asking a check.
+pub fn passing_line(ride: Ride) -> Text? {
+  detail = try ride.prompt()?.detail
+  if ride.memory.story.any(fact => conflicts(fact, detail)) { "That's not true" } else { "Yes" }
 }

@@ -55,6 +55,15 @@ pub fn Question.subject(self) -> Who {
   }
 }
 
+// What she wants to know, with any name, town or job left blank.
+pub fn Question.point(self) -> Fact? {
+  match @asks {
+    :whether(choice) => choice.yes
+    :which(who, attribute) => Fact { who, verb: attribute.verb }
+    :anything => none
+  }
+}
+
 pub fn Question.is_answered_by(self, fact: Fact) -> Bool {
   match @asks {
     :whether(choice) => fact.implies(choice.yes) or fact.implies(choice.yes.opposite())

@@ -1,4 +1,5 @@
 // One ride: whose turn it is, and what each reply leads to.
+import ./checks
 import ./facts { Fact, conflicts }
 import ./lives { Life }
 import ./memory { Memory, Objection, Speech, agree, is_left_standing, settle }
@@ -18,10 +19,13 @@ pub type Ride {
   pub readonly slips: List<Objection> = [],
   pub readonly first_slip: Text = "",  // what you said then, as she put it
   pub readonly dodge_count: Int = 0,
+  seed: Int,
   agenda: List<Question>,
+  told: List<Fact> = [],      // the part of the story that you said outright
   has_pressed: Bool = false,  // She asks each question twice at most.
   held: Held? = none,
   follow_up_count: Int = 0,
+  has_drawn_checks: Bool = false,
   has_called_back: Bool = false,
   exchanges: List<(Exchange, Int)> = [],  // each with the size of the story after it
 }
@@ -31,7 +35,7 @@ pub type Ride {
 // A ride, and how it opens.
 pub fn start(seed: Int) -> (Ride, List<Line>) {
   (life, agenda) = lives.draw(seed)
-  var ride = Ride { life, memory: Memory(life.known), agenda }
+  var ride = Ride { life, memory: Memory(life.known), seed, agenda }
   opening: List<Line> = [
     :narration(
       "It's raining, you're late, and one gray hatchback looks much like another. This one has pulled away before you notice the old lady in the back seat, under a hat like a cake."
@@ -86,7 +90,20 @@ fn Ride.callback(self) -> Question? {
     .after("One last thing, for the Christmas card. You did tell me.")
 }
 
-fn Ride.next_question(edit self) -> Question? {
+// What her checks keep off: what she has just asked, and the name for the Christmas card.
+fn Ride.off_limits(self, just_said: [Fact]) -> List<Fact> {
+  last = @question else panic("the checks follow her other questions")
+  var found = copy last.assumptions
+  if last.point() is some(point) { found.push(point) } else { found.extend(just_said) }
+  if @callback()?.point() is some(name) { found.push(name) }
+  found
+}
+
+fn Ride.next_question(edit self, just_said: [Fact]) -> Question? {
+  if @agenda.is_empty() and not replace(edit @has_drawn_checks, true) {
+    @agenda = checks.draw(@seed, @memory, @told, avoided: @off_limits(just_said))
+  }
+
   if not @agenda.is_empty() { return @agenda.remove(0) }
   if replace(edit @has_called_back, true) { none } else { @callback() }
 }
@@ -97,12 +114,12 @@ fn Ride.has_clue(self, question: Question) -> Bool {
 }
 
 // Asks the next question that still makes sense. She skips one that you've just answered, unless it
-// has a clue, which a later question may test.
+// is a check or has a clue, which a later question may test.
 fn Ride.move_on(edit self, just_said: [Fact]) -> List<Line> {
   @has_pressed = false
-  while @next_question() is some(next) {
+  while @next_question(just_said) is some(next) {
     is_answered = next.asks is not :anything and just_said.any(fact => next.is_answered_by(fact))
-    if @can_ask(next) and (not is_answered or @has_clue(next)) {
+    if @can_ask(next) and (not is_answered or next.detail is not none or @has_clue(next)) {
       @question = next
       asking = Line.speech("{next.preamble} {next.words}".trim())
       return if next.scene == "" { [asking] } else { [:narration(next.scene), asking] }
@@ -381,6 +398,7 @@ pub fn Ride.reply(edit self, line: Str) -> List<Line> {
     }
     :accepts => {
       outcome = if is_taken_back { :taken_back } else { @outcome(question, reading, earlier) }
+      @told.extend(reading.speech.stated)
       if outcome is :invented(fact) { @plan_follow_up(fact) }
       lines.push(:speech(remarks.acceptance(outcome, reading, turn)))
     }

@@ -296,7 +296,8 @@ test "at every question, calling it a lie never accepts the past that it assumes
       if question.preamble.contains("another of Maud's") {
         expect ride.after(line) == ride
       } else {
-        expect ride.takes_alike(line, if has_past { "That never happened" } else { "No" })
+        is_challenge = has_past or question.detail is not none
+        expect ride.takes_alike(line, if is_challenge { "That never happened" } else { "No" })
       }
     }
   }
@@ -978,11 +979,11 @@ const unread_protests: List<Text> = [
   "I told you I never did",
 ]
 
-test "an unread protest against gossip is free, unless the line challenges her or says yes" {
+test "an unread protest at gossip or a check is free, unless the line challenges her or says yes" {
   set_time_limit(120s)
   for (ride, question) in stops(each(0..4)) {
     for protest in unread_protests {
-      if not question.preamble.contains("Maud") {
+      if not question.preamble.contains("Maud") and question.detail is none {
         expect if question.asks is :whether(_) { ride.after("No, {protest}") != ride }
         continue
       }
