@@ -1,6 +1,7 @@
 // Draws her checks, which go back over things that are already in the story.
 import random { Rng }
 import ./facts { Fact, Who, conflicts }
+import ./lives
 import ./memory { Memory }
 import ./questions { Question }
 
@@ -68,22 +69,51 @@ fn choose(edit rng: Rng, memory: Memory, told: [Fact], avoided: [Fact]) -> List<
   chosen
 }
 
-fn pose(subject: Fact) -> Question {
+// What a trick assumes in the place of this.
+fn falsify(edit rng: Rng, subject: Fact, memory: Memory) -> Fact {
+  claim conflicts(result, subject)
+
+  if not is_particular(subject) { return subject.opposite() }
+
+  var rivals = lives.alternatives(subject).filter(other => conflicts(other, subject))
+  rng.shuffle(edit rivals)
+
+  // She'd rather not borrow a name that's somebody else's.
+  beliefs = memory.known + memory.story
+  rivals.min_by(rival => beliefs.count(fact => fact.holds and fact.object == rival.object))
+    else panic("there's more than one of each to draw from")
+}
+
+// Which of this many checks are tricks. Two or more include both kinds.
+fn draw_tricks(edit rng: Rng, count: Size) -> List<Bool> {
+  claim result.size == count
+  claim if count >= 2 { result.has(true) and result.has(false) }
+
+  var tricks: List<Bool> = if count >= 2 { [true, false] } else { [] }
+  while tricks.size < count { tricks.push(rng.chance(0.5)) }
+  rng.shuffle(edit tricks)
+  tricks
+}
+
+// The subject decides the shape, so a trick has the same one as an honest check.
+fn pose(subject: Fact, detail: Fact) -> Question {
   if not is_particular(subject) {
-    questions.glad(subject).retorting("I shall say so.", "I'll put it tactfully.")
+    questions.glad(detail).retorting("I shall say so.", "I'll put it tactfully.")
   } else if subject.who.is_empty() {
-    questions.likes(subject).retorting("That will go in nicely.", "I'll leave that part out.")
+    questions.likes(detail).retorting("That will go in nicely.", "I'll leave that part out.")
   } else {
-    questions.coming(subject).retorting("Then I must mind what I say.", "Then I can speak freely.")
+    questions.coming(detail).retorting("Then I must mind what I say.", "Then I can speak freely.")
   }
 }
 
 // `told` is what you've said outright, and none of the checks is about anything in `avoided`.
 pub fn draw(seed: Int, memory: Memory, told: [Fact], avoided: [Fact]) -> List<Question> {
   var rng = random.stream(seed, 1)  // Stream 0 draws the life.
+  chosen = choose(edit rng, memory, told, avoided)
   var drawn = List<Question>()
-  for at, subject in choose(edit rng, memory, told, avoided) {
-    drawn.push(pose(subject).after(preambles[at]))
+  for at, is_trick in draw_tricks(edit rng, chosen.size) {
+    detail = if is_trick { falsify(edit rng, chosen[at], memory) } else { chosen[at] }
+    drawn.push(pose(chosen[at], detail).after(preambles[at]))
   }
 
   if not drawn.is_empty() { drawn[0].scene = "She gets out the notes for her speech." }

@@ -1,3 +1,4 @@
+import ./nouns
 import ./players
 import ./remarks
 import ./rides { Ride }
@@ -47,15 +48,18 @@ fn topics(start: Ride) -> List<Text> {
   })
 }
 
-// The first ride in which she asks this check, after these lines.
-fn asking(words: Str, lines: [Text] = []) -> Ride {
+// The first ride in which she asks this check after these lines, and knows of this town or name.
+fn asking(words: Str, known: Str, lines: [Text] = []) -> Ride {
   for seed in 0..2000 {
+    if not lives.draw(seed).0.known.any(fact => fact.wording == known) { continue }
     found = at_checks(up_to_checks(seed, lines))
     if found.first_where(ride => asked(ride) == words) is some(ride) { return ride }
   }
 
   panic("she never asks that")
 }
+
+fn at_pellwick() -> Ride { asking("Do you like living in Pellwick?", "Pellwick") }
 
 test "someone who only shrugs gets one check, on what she hasn't just asked" {
   (seed, topic) = each((0, "your brother is called"), (6, "you live in"))
@@ -106,24 +110,131 @@ test "one of the three is always something that you made up" {
 }
 
 test "an honest check is an ordinary question" {
-  var ride = asking("Do you like living in Pellwick?")
+  var ride = at_pellwick()
   (line, meant) = each(("Yes", "you like"), ("No", "you don't like"))
   expect say(edit ride, line).starts_with("[Taken as said: {meant} living in Pellwick.]")
   expect ride.slips == [] and ride.question is none
 }
 
 test "challenging an honest check draws an objection" {
-  (check, line) = each(
-    ("Do you like living in Pellwick?", each("That's not true", "You mean Saltby")),
-    ("Is your brother Conrad coming to the wedding?", "Who's Conrad?"),
+  (start, line) = each(
+    (at_pellwick(), each("That's not true", "You mean Saltby")),
+    (asking("Is your brother Conrad coming to the wedding?", "Conrad"), "Who's Conrad?"),
   )
-  var ride = asking(check)
+  var ride = copy start
   expect say(edit ride, line).contains("I know that for a fact.") and ride.slips.size == 1
 }
 
 test "a bare word at an honest check is no answer" {
-  check = "Do you like living in Pellwick?"
-  var ride = asking(check)
+  var ride = at_pellwick()
+  check = asked(ride)
   expect say(edit ride, each("Pellwick", "Immensely")) == "\"Mm. But you haven't told me. {check}\""
   expect ride.slips == []
+}
+
+fn at_saltby() -> Ride { asking("Do you like living in Saltby?", "Pellwick") }
+
+test "whatever would accept an assumption falls for a trick, with just one objection" {
+  line = each("Yes", "No", "I don't know", "Yes, and my llama loves it", "Yes. I have no mother")
+  before = at_saltby()
+  var ride = copy before
+  expect say(edit ride, line)
+    == "\"You live in Saltby? But you live in Pellwick! I know that for a fact.\" "
+      + "She looks at you over her glasses."
+  expect ride.memory == before.memory and ride.slips.size == 1 and ride.question is none
+  expect ride.dodge_count == before.dodge_count + if line == "I don't know" { 1 } else { 0 }
+}
+
+// Types the line, and returns whether it caught the trick, with no objection or dodge.
+fn catches(edit ride: Ride, line: Str) -> Bool {
+  before = copy ride
+  printed = say(edit ride, line)
+  printed.contains("I was testing you")
+    and not printed.contains("Maud")
+    and ride.caught_count == before.caught_count + 1
+    and (ride.slips, ride.dodge_count) == (before.slips, before.dodge_count)
+    and ride.question != before.question
+}
+
+// The same, for a line that draws one objection and moves her on.
+fn slips_up(edit ride: Ride, line: Str) -> Bool {
+  before = copy ride
+  _ = ride.reply(line)
+  ride.slips.size == before.slips.size + 1
+    and ride.caught_count == before.caught_count
+    and ride.question != before.question
+}
+
+test "a challenge catches a trick, and a wrong correction doesn't" {
+  var ride = at_saltby(), other = copy ride
+  expect slips_up(edit other, "I live in Oslo")
+  expect catches(
+    edit ride,
+    each(
+      "I don't live in Saltby",
+      "No, not Saltby",
+      "I live in Pellwick",
+      "You mean Pellwick",
+      "Pellwick",
+      "That's not true",
+      "That's a lie. This is not my car",
+    ),
+  )
+}
+
+test "a challenge to a name leaves its owner alone" {
+  var ride = asking("Is your brother Gus coming to the wedding?", "Conrad"), other = copy ride
+  expect slips_up(edit other, each("No, he's busy", "What brother?"))
+  expect catches(edit ride, each("Who's Gus?", "He's called Conrad", "That's a lie"))
+  expect ride.memory.story.has(nouns.having([], "brother"))
+}
+
+test "a trick can turn your own answer round" {
+  start = asking("Are you glad that your brother races?", "Conrad", ["Yes"])
+  var ride = copy start
+  expect say(edit ride, "No").starts_with(
+    "\"Your brother races? But I asked you 'Has your brother stopped racing?' and you said 'Yes',"
+  )
+
+  ride = start
+  expect catches(edit ride, each("He stopped", "He doesn't race", "I never said that"))
+}
+
+test "a challenge that she queries catches the trick only if you stand by it" {
+  trick = "Are you glad that your brother races?"
+  var ride = asking(trick, "Conrad", ["Yes"])
+  expect say(edit ride, "I never said that, and my llama agrees").ends_with("Is that right?\"")
+
+  var other = copy ride
+  expect catches(edit other, "Yes")
+  expect say(edit ride, "No").ends_with("But you haven't told me. {trick}\"")
+  expect slips_up(edit ride, "Yes")
+}
+
+test "taking back a challenge when she has asked twice lets the trick pass" {
+  var ride = at_saltby()
+  for line in ["Saltby?", "Not Saltby, and my llama agrees"] { _ = ride.reply(line) }
+  expect slips_up(edit ride, "No")
+}
+
+test "her words asked back, or an unread protest, show nothing either way" {
+  (start, town) = each((at_saltby(), "Saltby"), (at_pellwick(), "Pellwick"))
+  var ride = copy start
+  if each(true, false) {
+    expect say(edit ride, "{town}?")
+      == "\"Mm. But you haven't told me. Do you like living in {town}?\""
+  } else {
+    for _ in 0..3 {
+      expect say(edit ride, "No, not guilty").contains("She didn't catch that")
+    }
+  }
+
+  _ = ride.reply("I live in Pellwick")
+  expect ride.slips == []
+}
+
+test "small talk falls for a trick when she asks again" {
+  var ride = at_saltby()
+  _ = ride.reply("Saltby?")
+  expect slips_up(edit ride, "Saltby?")
 }

@@ -91,6 +91,21 @@ table Taste | phrase: Str    | clue_for: Str             | clue_against: Str    
   dancing   | "dance"        | "win cups for the tango"  | "hide at discos"            | "There's to be a band."
 }
 
+// Every town, job or name that could be drawn in the place of this one.
+pub fn alternatives(fact: Fact) -> List<Fact> {
+  noun = fact.who.last() else {
+    if fact.verb == "live in" { return towns.map(town => doing([], "live in", town)) }
+    return Job.all.map(job => doing([], "work as", nouns.with_article(job.name)))
+  }
+
+  var names = List<Text>()
+  for (pronoun, pool) in [("he", brother_names), ("she", sister_names), ("it", pet_names)] {
+    if nouns.can_refer_to(pronoun, noun) { names.extend(pool) }
+  }
+
+  names.map(name => called(fact.who, name))
+}
+
 // An early question that gives something away, and a later one that depends on having noticed.
 data Thread { clue: Question, sequel: Question }
 

@@ -73,8 +73,12 @@ pub fn next_line(edit rng: Rng, ride: Ride) -> Text {
   if rng.chance(0.5) { first } else { "{first}. {sentence(edit rng, ride)}" }
 }
 
+pub fn is_trick(ride: Ride) -> Bool {
+  ride.question?.detail is some(detail) and ride.memory.story.any(fact => conflicts(fact, detail))
+}
+
 // What someone who remembers the story says, if she's asking a check.
 pub fn passing_line(ride: Ride) -> Text? {
-  detail = try ride.prompt()?.detail
-  if ride.memory.story.any(fact => conflicts(fact, detail)) { "That's not true" } else { "Yes" }
+  if ride.prompt()?.detail is none { return none }
+  if is_trick(ride) { "That's not true" } else { "Yes" }
 }

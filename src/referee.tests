@@ -20,6 +20,7 @@ type Referee {
   queried: Queried? = none,
   is_pressing: Bool = false,
   dodge_count: Int = 0,
+  caught_count: Int = 0,
 }
 
 fn goes_against(said: [Fact], others: [Fact]) -> Bool {
@@ -57,9 +58,19 @@ fn Referee.judge(edit self, question: Question, reading: Reading) -> Ruling {
   is_slip = goes_against(said, @known + @story + said)  // Rule 2.
 
   // A line that follows a query is about the query, unless it answers her question.
-  is_answer = is_challenge or outright.any(fact => question.is_answered_by(fact))
+  is_trick = question.detail is some(detail) and goes_against([detail], @story)
+  is_seen = is_trick and not unchallenged(question, said).any(part => question.detail == part)
+  is_answer = is_challenge or is_seen or outright.any(fact => question.is_answered_by(fact))
   is_shrug = reading.is_shrug and queried is none
   is_put_off = queried is not none or (said.is_empty() and not is_shrug and not @is_pressing)
+
+  // Rule 13. She won't ask a third time, so a trick that's still standing by then has passed too.
+  if is_trick and not is_seen and (is_answer or not is_put_off or @is_pressing) {
+    @is_pressing = false
+    if not is_answer { @dodge_count += 1 }
+    return :objects
+  }
+
   if is_answer or not is_put_off { @story += unchallenged(question, said) }
 
   if not is_slip {
@@ -72,10 +83,11 @@ fn Referee.judge(edit self, question: Question, reading: Reading) -> Ruling {
     }
 
     @story += said
+    if is_seen { @caught_count += 1 }
   }
 
-  @is_pressing =
-    not (is_answer or is_shrug or @is_pressing or goes_against(question.assumptions, @story))
+  is_ruled_out = not is_trick and goes_against(question.assumptions, @story)
+  @is_pressing = not (is_answer or is_shrug or @is_pressing or is_ruled_out)
   if not is_answer and not @is_pressing { @dodge_count += 1 }
   if is_slip { :objects } else { :accepts }
 }
@@ -100,7 +112,8 @@ fn Referee.check(edit self, edit ride: Ride, line: Str) -> Ruling {
   expect ruling_in(printed) == ruling
   expect Set.of(ride.memory.story) == Set.of(@story)
   expect ride.slips.size == before.slips.size + if ruling == :objects { 1 } else { 0 }
-  expect ride.dodge_count == @dodge_count
+  expect ride.dodge_count == @dodge_count and ride.caught_count == @caught_count
+  expect printed.contains("I was testing you") == (ride.caught_count > before.caught_count)
   match ruling {
     :not_caught => expect ride == before
     :queries =>
@@ -158,6 +171,39 @@ test "the rules hold for every three of these lines, against gossip in two parts
   expect ride.question?.words == "Does your husband still write limericks?"
 
   for _ in 0..3 { _ = referee.check(edit ride, each(lines)) }
+}
+
+test "the rules hold for every three of these lines, at a trick and at an honest check" {
+  set_time_limit(120s)
+  lines: List<Text> = [
+    "Yes",
+    "No",
+    "Maybe",
+    "The road is wet",
+    "My llama spits",
+    "What brother?",
+    "He's called Conrad",
+    "That's a lie. My llama spits",
+    "No. My brother is called Conrad",
+    "No. My brother comes to the wedding",
+  ]
+  is_honest = each(true, false)
+  for seed in 0..2000 {
+    var ride = rides.start(seed).0
+    var referee = Referee { known: ride.life.known }
+    if not ride.life.known.any(fact => fact.wording == "Conrad") { continue }
+    for _ in 0..13 { _ = referee.check(edit ride, "Maybe") }
+    name = ride.question?.detail else continue
+    if name.verb != "be called" or (name.wording == "Conrad") != is_honest { continue }
+
+    for _ in 0..3 {
+      if ride.question is not none { _ = referee.check(edit ride, each(lines)) }
+    }
+
+    return
+  }
+
+  panic("she never asks that")
 }
 
 test "standing by a reply doesn't make an answer of old news that it took for granted" {

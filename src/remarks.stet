@@ -81,6 +81,7 @@ const sighs: List<Text> = ["You are a closed book.", "Suit yourself.", "So discr
 // How a reply that she accepts has left her question.
 pub type Outcome =
   | challenged
+  | caught          // It challenges a trick.
   | recognized      // It's the answer that she knew.
   | answered(Text)  // with her retort
   | invented(Fact)  // It says more than she asked.
@@ -88,12 +89,13 @@ pub type Outcome =
   | dodged
 
 pub fn acceptance(outcome: Outcome, reading: Reading, turn: Int) -> Text {
-  if reading.is_confession {
+  if reading.is_confession and outcome != :caught {
     return "Don't be silly, dear. It's nobody's car. It's a taxi."
   }
 
   match outcome {
     :challenged => "No? Then Maud has muddled you with somebody. I shall speak to her."
+    :caught => "Quite right. I was testing you, dear. One can't be too careful."
     :recognized => "Of course! I knew that."
     :answered(retort) => retort
     :invented(fact) => {

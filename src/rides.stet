@@ -2,7 +2,9 @@
 import ./checks
 import ./facts { Fact, conflicts }
 import ./lives { Life }
-import ./memory { Memory, Objection, Speech, agree, is_left_standing, settle }
+import ./memory {
+  Memory, Objection, Reaction, Speech, agree, is_challenged, is_left_standing, settle,
+}
 import ./nouns
 import ./questions { Question, YesOrNo }
 import ./remarks { Exchange, Line, Outcome }
@@ -19,6 +21,8 @@ pub type Ride {
   pub readonly slips: List<Objection> = [],
   pub readonly first_slip: Text = "",  // what you said then, as she put it
   pub readonly dodge_count: Int = 0,
+  pub readonly trick_count: Int = 0,
+  pub readonly caught_count: Int = 0,
   seed: Int,
   agenda: List<Question>,
   told: List<Fact> = [],      // the part of the story that you said outright
@@ -48,9 +52,13 @@ pub fn start(seed: Int) -> (Ride, List<Line>) {
   (ride, lines)
 }
 
+// A check's detail is the one thing that she may assume against her better knowledge.
 fn Ride.can_ask(self, question: Question) -> Bool {
-  @memory.objection_to(question.assumptions) is none
+  @memory.objection_to(question.assumptions.filter(part => question.detail != part)) is none
 }
+
+// If her question is a trick, what she'll say against its detail if you let that pass.
+fn Ride.trap(self) -> Objection? { @memory.objection_to([try @question?.detail]) }
 
 const max_follow_ups = 3
 
@@ -121,6 +129,7 @@ fn Ride.move_on(edit self, just_said: [Fact]) -> List<Line> {
     is_answered = next.asks is not :anything and just_said.any(fact => next.is_answered_by(fact))
     if @can_ask(next) and (not is_answered or next.detail is not none or @has_clue(next)) {
       @question = next
+      if @trap() is not none { @trick_count += 1 }
       asking = Line.speech("{next.preamble} {next.words}".trim())
       return if next.scene == "" { [asking] } else { [:narration(next.scene), asking] }
     }
@@ -241,12 +250,32 @@ spec fn Ride.with_queried(self, next: Reading) -> [Fact] {
   }
 }
 
+// Whether her question is a trick, and this is a reply that challenges it.
+spec fn Ride.is_trick_challenged(self, meant: [Fact]) -> Bool {
+  (some(asked), some(trap)) = (@question, @trap()) else return false
+  not is_left_standing(trap.said, asked.assumptions, meant)
+}
+
+// Whether a line would leave you no further chance to challenge her question.
+spec fn Ride.is_committed_by(self, next: Reading) -> Bool {
+  asked = @question else return false
+  is_final = @has_pressed or next.is_challenge
+  held = @held else return is_final or next.is_shrug or @with_queried(next).size > 0
+  takes_back(next, held.news)
+    and (is_final or next.speech.stated.any(fact => asked.is_answered_by(fact)))
+}
+
 // Takes a line that you typed, and returns what happens next.
 pub fn Ride.reply(edit self, line: Str) -> List<Line> {
   spec before = old self
   spec heard = before.reading_of(line)
   spec is_caught = heard.is_understood and not heard.is_vague
   spec meant = before.with_queried(heard)
+  spec falls = is_caught
+    and before.trap() is not none
+    and before.is_committed_by(heard)
+    and not before.is_trick_challenged(meant)
+  spec is_allowed = is_caught and not falls and before.memory.allows(meant)
 
   // All that she has accepted stays in the story, and the real life doesn't change.
   claim @memory.story.starts_with(before.memory.story) and @life == before.life
@@ -254,12 +283,29 @@ pub fn Ride.reply(edit self, line: Str) -> List<Line> {
   // A line that she didn't catch costs nothing.
   claim if not is_caught { self == before }
 
-  // She objects to every other line that conflicts with something, and to nothing else.
-  claim @slips.size
-    == before.slips.size + if is_caught and not before.memory.allows(meant) { 1 } else { 0 }
-  claim if @slips.size > before.slips.size {
+  // She objects once to every other line that conflicts with something or falls for a trick, and to
+  // nothing else.
+  claim @slips.size == before.slips.size + if is_caught and not is_allowed { 1 } else { 0 }
+  claim if @slips.size > before.slips.size and not falls {
     before.memory.justifies(@slips[@slips.size - 1], meant)
   }
+
+  // If you fall for a trick, she objects to its detail, queries nothing and accepts nothing.
+  claim if falls and before.question?.detail is some(detail) {
+    before.memory.justifies(@slips[@slips.size - 1], [detail])
+      and @held is none
+      and @memory == before.memory
+  }
+
+  // Whatever you say, a detail that goes against the story stays out of it.
+  claim if before.question?.detail is some(detail) and not agree([detail], before.memory.story) {
+    not @memory.story.has(detail)
+  }
+
+  // You catch a trick just when she accepts a line that challenges it.
+  claim @caught_count
+    == before.caught_count
+      + if is_allowed and @held is none and before.is_trick_challenged(meant) { 1 } else { 0 }
 
   // She queries only news, and always does if a reply to her question takes some for granted.
   claim if is_caught and @held is some(queried) {
@@ -268,26 +314,23 @@ pub fn Ride.reply(edit self, line: Str) -> List<Line> {
       and @memory.is_news(queried.news, heard.speech)
   }
 
-  claim if before.question is some(asked)
-      and before.held is none
-      and is_caught
-      and before.memory.allows(meant)
-      and @held is none {
+  claim if before.question is some(asked) and before.held is none and is_allowed and @held is none {
     every fact in heard.speech.assumed {
       if before.memory.is_news(fact, heard.speech) { settle(asked.assumptions, fact) }
     }
   }
 
   // If she neither objects nor queries, she accepts all of it.
-  claim if is_caught and before.memory.allows(meant) and @held is none {
+  claim if is_allowed and @held is none {
     every fact in meant { @memory.story.has(fact) }
   }
 
   // Any answer, even no or a shrug, commits you to each part of her question that it doesn't
-  // challenge.
+  // challenge, unless it falls for a trick.
   claim if before.question is some(asked)
       and before.held is none
       and is_caught
+      and not falls
       and (heard.is_shrug or meant.size > 0) {
     every part in asked.assumptions {
       if is_left_standing(part, asked.assumptions, meant) { @memory.story.has(part) }
@@ -298,6 +341,7 @@ pub fn Ride.reply(edit self, line: Str) -> List<Line> {
   claim if before.question is some(asked)
       and before.held is some(first)
       and is_caught
+      and not falls
       and takes_back(heard, first.news)
       and heard.speech.stated.any(fact => asked.is_answered_by(fact)) {
     every part in asked.assumptions {
@@ -359,8 +403,11 @@ pub fn Ride.reply(edit self, line: Str) -> List<Line> {
   prove every fact in meant { said.has(fact) }
   prove @memory.allows(said) == @memory.allows(meant)
 
-  is_settled =
-    reading.is_challenge or reading.speech.stated.any(fact => question.is_answered_by(fact))
+  trap = @trap()
+  is_spotted = trap is some(found) and is_challenged(found.said, question.assumptions, said)
+  is_settled = reading.is_challenge
+    or is_spotted
+    or reading.speech.stated.any(fact => question.is_answered_by(fact))
   is_last_word = is_settled or @has_pressed or (reading.is_shrug and held is none)
 
   // Small talk puts off her question, and leaves you free to challenge it. A queried reply has
@@ -373,8 +420,20 @@ pub fn Ride.reply(edit self, line: Str) -> List<Line> {
 
   earlier = copy @memory.story
 
-  // allow(slow-guard): a question has three assumptions at most, and this runs once for each line.
-  reaction = @memory.hear(if takes_up_question { question.assumptions } else { [] }, reading.speech)
+  // She won't ask a third time, so a trick also passes if you take back your challenge by then.
+  is_fooled =
+    trap is not none and not is_spotted and (takes_up_question or (is_taken_back and @has_pressed))
+  reaction: Reaction = if is_fooled and trap is some(found) {
+    :objects(found)
+  } else {
+    let_pass = question.assumptions.filter(part => {
+      takes_up_question and not is_challenged(part, question.assumptions, said)
+    })
+
+    // allow(slow-guard): a question has few assumptions, and this runs once for each line.
+    @memory.hear(let_pass, reading.speech)
+  }
+
   @exchanges.push((Exchange { question: question.words, reply: typed }, @memory.story.size))
   lines += @notes_since(earlier.size, if reaction == :accepts { reading.speech.stated } else { [] })
 
@@ -397,14 +456,22 @@ pub fn Ride.reply(edit self, line: Str) -> List<Line> {
       @slips.push(found)
     }
     :accepts => {
-      outcome = if is_taken_back { :taken_back } else { @outcome(question, reading, earlier) }
+      outcome: Outcome = if is_spotted {
+        :caught
+      } else if is_taken_back {
+        :taken_back
+      } else {
+        @outcome(question, reading, earlier)
+      }
+
+      if is_spotted { @caught_count += 1 }
       @told.extend(reading.speech.stated)
       if outcome is :invented(fact) { @plan_follow_up(fact) }
       lines.push(:speech(remarks.acceptance(outcome, reading, turn)))
     }
   }
 
-  if not is_last_word and @can_ask(question) {
+  if not (is_last_word or is_fooled) and @can_ask(question) {
     @has_pressed = true
     return lines + [:speech("But you haven't told me. {question.words}")]
   }

@@ -15,9 +15,10 @@ fn Ride.story(self) -> List<Text> {
 
 fn Ride.asked(self) -> Text { @prompt()?.words else "" }
 
+// A shrug would fall for a trick, so this passes any checks on the way.
 fn Ride.shrug_until(edit self, text: Str) {
   while @question is some(next) and not "{next.preamble} {next.words}".contains(text) {
-    _ = @say("maybe")
+    _ = @say(players.passing_line(self) else "maybe")
   }
 }
 
@@ -29,15 +30,18 @@ test "saying no accepts the brother and his past" {
   )
 }
 
-test "in every ride, yes and no both accept all that each question takes for granted" (
+test "in every ride, yes and no both accept all that a question takes for granted, but a trick" (
   seed: Int,
   answers: [Bool; 20],
 ) {
   var ride = start(seed).0
   for is_yes in answers {
     question = ride.question else break
+    before = copy ride
     _ = ride.say(if is_yes { "Yes" } else { "No" })
-    if question.asks is :whether(_) {
+    if players.is_trick(before) {
+      expect ride.memory == before.memory and ride.slips.size == before.slips.size + 1
+    } else if question.asks is :whether(_) {
       expect question.assumptions.all(fact => ride.memory.story.has(fact))
     }
   }
@@ -366,7 +370,7 @@ fn quizzes(seed: Int) -> List<(Ride, Fact)> {
       found.push((ride, answer))
     }
 
-    _ = ride.reply("maybe")
+    _ = ride.reply(players.passing_line(ride) else "maybe")
   }
 
   expect found.size == 3
@@ -555,13 +559,14 @@ test "she skips a question that you've just answered, unless it has something to
   expect after_shrugs(3).after("Bob. I don't regret").asked() == "Do you still wear armbands?"
 }
 
-test "whatever you type, she assumes only what she knows or has accepted, unless she names Maud" {
+test "whatever you type, she assumes only what she believes, but for Maud's gossip and tricks" {
   seed = each(0..100)
   var ride = start(seed).0, rng = random.new(~seed)
   while copy ride.question is some(question) {
     beliefs = ride.life.known + ride.memory.story
     unfounded = question.assumptions.filter(fact => not beliefs.any(each => each.implies(fact)))
-    expect unfounded == [] or question.preamble.contains("Maud")
+    is_trick = players.is_trick(ride) and unfounded is [only] and question.detail == only
+    expect unfounded == [] or question.preamble.contains("Maud") or is_trick
     _ = ride.reply(players.next_line(edit rng, ride))
   }
 }
