@@ -1,3 +1,4 @@
+import ./endings { ending }
 import ./nouns
 import ./players
 import ./remarks
@@ -237,4 +238,40 @@ test "small talk falls for a trick when she asks again" {
   var ride = at_saltby()
   _ = ride.reply("Saltby?")
   expect slips_up(edit ride, "Saltby?")
+}
+
+test "the ending counts the tricks that she asked, if there were any" {
+  (line, caught) = each(("Pellwick", 1), ("I live in Oslo", 0), ("Yes, and my llama loves it", 0))
+  var ride = at_saltby()
+  expect ending(ride).ends_with("questions.\nYou caught 0 of 1 trick.\n")
+  _ = ride.reply(line)
+  expect ending(ride).ends_with("questions.\nYou caught {caught} of 1 trick.\n")
+  expect ending(ride)
+    .lines()
+    .all(row => not (row.has('|') and (row.contains("Saltby") or row.contains("llama"))))
+
+  expect ending(at_pellwick()).ends_with("questions.\n")
+}
+
+// Shrugs at her three tests, names everyone else Bob, and says yes to the rest.
+fn line_without_listening(ride: Ride) -> Text {
+  question = ride.question else panic("the ride is over")
+  if question.asks is :anything { return "I collect spoons" }
+  if ride.life.known.any(fact => question.is_answered_by(fact)) { return "I don't know" }
+  if question.asks is :which(_, _) { "Bob" } else { "Yes" }
+}
+
+test "it takes listening to get the best ending" {
+  set_time_limit(120s)
+  (seed, listens) = (each(0..200), each(false, true))
+  var ride = rides.start(seed).0, check_count = 0
+  while ride.question is some(question) {
+    if question.detail is not none { check_count += 1 }
+    is_wary = listens and players.is_trick(ride)
+    _ = ride.reply(if is_wary { "That's not true" } else { line_without_listening(ride) })
+  }
+
+  expect check_count == 3 and ride.slips.size == if listens { 0 } else { ride.trick_count }
+  expect ride.trick_count is 1 | 2
+  expect ending(ride).contains("Nonsense. This is") == listens
 }

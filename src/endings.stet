@@ -140,6 +140,11 @@ fn last_words(ride: Ride) -> List<Line> {
   }
 }
 
+fn trick_score(ride: Ride) -> Text {
+  if ride.trick_count == 0 { return "" }
+  "You caught {ride.caught_count} of {ride.trick_count.with_noun("trick", "tricks")}.\n"
+}
+
 pub fn ending(ride: Ride) -> Text {
   name = ride.life.name
   arrival: List<Line> = [
@@ -150,4 +155,5 @@ pub fn ending(ride: Ride) -> Text {
   remarks.layout(arrival + last_words(ride))
     + chart(name, ride.life.truths, ride.memory.story)
     + "She objected {ride.slips.size.with_noun("time", "times")}, and you dodged {ride.dodge_count.with_noun("question", "questions")}.\n"
+    + trick_score(ride)
 }

@@ -40,8 +40,9 @@ expect verdict(true, 1, 3) == :suspected and verdict(true, 2, 4) == :told_nothin
 expect verdict(false, 3, 4) == :left_early
 
 test "someone who knows the real life can always be believed, and gets nothing wrong" {
-  var ride = rides.start(each(0..40)).0
+  var ride = rides.start(each(0..40)).0, trick_count = 0
   while ride.question is some(question) {
+    if players.is_trick(ride) { trick_count += 1 }
     truths = copy ride.life.truths
     line = if players.passing_line(ride) is some(passing) {
       passing
@@ -56,7 +57,9 @@ test "someone who knows the real life can always be believed, and gets nothing w
   }
 
   expect ending(ride).contains("Nonsense. This is") and ending(ride).contains(" 0 wrong (x)")
-  expect ending(ride).ends_with("She objected 0 times, and you dodged 0 questions.\n")
+  score = if trick_count == 1 { "1 of 1 trick" } else { "2 of 2 tricks" }
+  expect ending(ride)
+    .ends_with("She objected 0 times, and you dodged 0 questions.\nYou caught {score}.\n")
 }
 
 // A row of the chart as it was printed, with each wrapped clause joined up again.

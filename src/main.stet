@@ -27,6 +27,9 @@ const help: List<Line> = [
     "Invent what you like. She objects only if it goes against what she knows or what you've said, and whatever she accepts stays true."
   ),
   :note(
+    "Listen well, since near the end she may test you with a false detail. Even 'no' falls for it. To catch her, say so: 'That's not true' or 'I live in Oslo'."
+  ),
+  :note(
     "Type notes for the story so far, help for this, or quit to sit in silence until you arrive."
   ),
 ]

@@ -30,6 +30,10 @@ test "help and notes don't use up the question" with scenarios {
   expect output.contains("[So far: you have a brother; your brother still races.]")
 }
 
+test "help warns that she may test you" with scenarios {
+  expect output_for("help\n").words().list().join(" ").contains("may test you with a false detail")
+}
+
 test "control characters aren't printed back" with scenarios {
   output = output_for("I juggle \u{1b}[2J\nI don't juggle\n")
   expect output.contains("I juggle \u{fffd}") and not output.contains("\u{1b}")
