@@ -1,9 +1,11 @@
+import random
 import ./endings { ending }
 import ./nouns
 import ./players
 import ./remarks
 import ./rides { Ride }
 import ./wording
+import ./words
 
 // What's printed, without the line breaks.
 fn say(edit ride: Ride, line: Str) -> Text {
@@ -274,4 +276,107 @@ test "it takes listening to get the best ending" {
   expect check_count == 3 and ride.slips.size == if listens { 0 } else { ride.trick_count }
   expect ride.trick_count is 1 | 2
   expect ending(ride).contains("Nonsense. This is") == listens
+}
+
+// The ride at each check that a random player gets to, and as it ends.
+fn random_checks(seed: Int) -> (List<Ride>, Ride) {
+  var ride = rides.start(seed).0, rng = random.new(~seed), found = List<Ride>()
+  while copy ride.question is some(question) {
+    if question.detail is not none and found.last()?.question != question { found.push(ride) }
+    _ = ride.reply(players.next_line(edit rng, ride))
+  }
+
+  (found, ride)
+}
+
+test "in any ride, a trick goes against the story, and an honest check is in it" {
+  set_time_limit(120s)
+  (found, arrived) = random_checks(each(0..300))
+  for ride in found {
+    (detail, story) = (detail_of(ride), ride.memory.story)
+    expect players.is_trick(ride) != story.any(fact => fact.implies(detail))
+    expect if players.is_trick(ride) { not arrived.memory.story.any(fact => fact.implies(detail)) }
+  }
+
+  trick_count = found.count(ride => players.is_trick(ride))
+  expect arrived.trick_count == trick_count and found.size <= 3
+  expect if found.size >= 2 { 0 < trick_count < found.size }
+}
+
+fn passes(start: Ride, line: Str) -> Bool {
+  var ride = copy start
+  _ = ride.reply(line)
+  (ride.slips, ride.dodge_count) == (start.slips, start.dodge_count)
+    and ride.question != start.question
+}
+
+test "in any ride, someone who remembers can pass each check, and a yes never passes a trick" {
+  set_time_limit(120s)
+  for ride in random_checks(each(0..300)).0 {
+    if not players.is_trick(ride) {
+      expect passes(ride, "Yes") or passes(ride, "No")
+      expect not passes(ride, "That's not true")
+      continue
+    }
+
+    truth = ride.memory.story.first_where(fact => conflicts(fact, detail_of(ride))) else panic("")
+    var wary = copy ride, plain = copy ride, careless = copy ride
+    expect catches(edit wary, "That's not true")
+    expect catches(edit plain, players.in_first_person(wording.describe(truth)))
+    expect slips_up(edit careless, "Yes") and careless.memory == ride.memory
+  }
+}
+
+test "the seed varies the subjects, their order and which are tricks" {
+  var firsts = Set<Text>(), patterns = Set<List<Bool>>()
+  for seed in 0..100 {
+    for lines in [List<Text>(), ["Yes", "Yes", "Yes"]] {
+      found = at_checks(up_to_checks(seed, lines))
+      firsts.add(asked(found[0]).cut(' ').0)
+      patterns.add(found.map(ride => players.is_trick(ride)))
+    }
+  }
+
+  expect firsts.size == 3 and patterns.size == 2 + 6
+}
+
+const vocabulary = words.split_words("""
+  I he it my you mean not never no still does is am do said that who what maybe if or in a there
+  like living live called coming glad race races stopped brother Saltby Pellwick Oslo Gus Conrad
+  """)
+    .map(word => word.typed)
+  + [",", "?", "?"]
+
+// What's printed, if the line leaves you uncommitted.
+fn aside(start: Ride, line: Str) -> Text? {
+  var ride = copy start
+  printed = say(edit ride, line)
+  if ride.prompt() == start.prompt() and ride.memory == start.memory and ride.slips == start.slips {
+    printed
+  } else {
+    none
+  }
+}
+
+test "until you commit yourself, a trick and an honest check in the same words look the same" {
+  set_time_limit(120s)
+  (town, name) = ("Do you like living in Saltby?", "Is your brother Gus coming to the wedding?")
+  habit = "Are you glad that your brother races?"
+  (trick, honest) = each(
+    (asking(town, "Pellwick"), asking(town, "Saltby")),
+    (asking(name, "Conrad"), asking(name, "Gus")),
+    (asking(habit, "Conrad", ["Yes"]), asking(habit, "Conrad", ["No"])),
+  )
+  expect players.is_trick(trick) and not players.is_trick(honest)
+
+  var rng = random.new(1), aside_count = 0
+  for _ in 0..3000 {
+    line = List.filled_by(rng.between(1, 5), _ => vocabulary[rng.below(vocabulary.size)]).join(" ")
+    if aside(trick, line) is some(printed) {
+      expect (line, aside(honest, line)) == (line, some(printed))
+      aside_count += 1
+    }
+  }
+
+  expect aside_count > 1000
 }

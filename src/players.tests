@@ -36,6 +36,10 @@ const inventions: List<Text> = [
 
 fn pick<T: Copy>(edit rng: Rng, choices: [T]) -> T { choices[rng.below(choices.size)] }
 
+pub fn in_first_person(clause: Str) -> Text {
+  " {clause}".replace(" you ", " I ").replace(" your ", " my ").trim()
+}
+
 // Says one of these, denies it, or denies ever doing anything of the kind.
 fn remark_on(edit rng: Rng, choices: [Fact]) -> Text {
   if choices.is_empty() { return pick(edit rng, short_answers) }
@@ -49,10 +53,7 @@ fn remark_on(edit rng: Rng, choices: [Fact]) -> Text {
 
   // A denial of the past is put with "never" or with "didn't".
   present: List<Fact> = if rng.chance(0.5) { [said.at(:now)] } else { [] }
-  " {wording.describe(said, among: present)}"
-    .replace(" you ", " I ")
-    .replace(" your ", " my ")
-    .trim()
+  in_first_person(wording.describe(said, among: present))
 }
 
 fn sentence(edit rng: Rng, ride: Ride) -> Text {

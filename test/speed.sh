@@ -5,20 +5,22 @@ set -e
 # Types a line after some shrugs. The second is of processor time, so a busy machine is no failure.
 play() {
   { yes maybe | head -n "$1"; echo "$2"; } > input.txt
-  (ulimit -t 1; exec "$PROGRAM" --seed 0) < input.txt > ride.txt ||
+  (ulimit -t 1; exec "$PROGRAM" --seed "${3:-0}") < input.txt > ride.txt ||
     { echo "not answered within a second, after $1 shrugs: $(echo "$2" | cut -c 1-80)"; exit 1; }
 }
 
 repeat() { yes "$2" | head -n "$1" | tr -d '\n'; }
 
 # Fills a line with an opening and then one phrase over and over, in which # counts up, and types it
-# at each shape of question.
+# at each shape of question. The last is a trick, at which a line may be read twice.
 fill() {
   line=$(awk -v line="$1" -v unit="$2" 'BEGIN {
     for (i = 0; length(line) < 5000; i++) { more = unit; gsub("#", i, more); line = line more }
     print substr(line, 1, 5000)
   }')
-  for shrugs in 0 4 8 9 10; do play "$shrugs" "$line"; done
+  for shrugs in 0 4 8 9 10 13; do play "$shrugs" "$line"; done
+  play 13 "$line" 688
+  grep -q 'You caught . of 1 trick' ride.txt
 }
 
 # Chains that grow by possessives, by pronouns and by clauses.
@@ -40,7 +42,8 @@ fill "I want $(repeat 450 'my x ')to ski " 'and ski '
 fill "I like my $owners dog. I wanted $(repeat 400 'his x ')to ski " 'and ski '
 
 for unit in 'well ' 'no,' 'not ' 'not x and ' 'I used to x#. ' 'my x# ran. ' 'I have no car. ' \
-  'my husband? ' 'no, as I never ' 'I have x, not a husband. ' 'lies.' 'dentist not '; do
+  'my husband? ' 'no, as I never ' 'I have x, not a husband. ' 'lies.' 'dentist not ' \
+  'you mean ' 'I never said ' 'I never said he x#s. ' 'Conrad x#s,' 'I like being x#. '; do
   fill '' "$unit"
 done
 
