@@ -343,8 +343,10 @@ fn Listener.hear_echo(edit self, who: Who, predicate: Predicate, mood: Mood) -> 
   // After "Are you glad that he races?", "I'm not" answers her, and "he doesn't" is about the
   // racing.
   if @gladness() is some(glad) {
-    asked = if who.is_empty() and predicate.helper == "be" { glad } else { choice.topic }
-    if who != asked.who { return false }
+    is_degree = predicate.helper == "" and not (predicate.is_past or predicate.is_never)  // "Very"
+    is_answer = is_degree or (who.is_empty() and predicate.helper == "be")
+    if not is_answer and who != choice.topic.who { return false }
+    asked = if is_answer { glad } else { choice.topic }
     @hear_fact(asked, Predicate { ..predicate, is_perfect: false }, mood)
     return true
   }

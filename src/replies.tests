@@ -435,6 +435,7 @@ test "a check can be answered like any other question" {
     (glad_he_races, "I'm very glad", "I'm not glad"),
     (glad_he_races, "I'm glad he does", "I'm not glad that he races"),
     (glad_of_no_dog, "I'm glad I have no dog", "Not really"),
+    (each(glad_he_races, glad_of_no_dog), "Very", "Not very"),
   )
   expect stated(yes, question) == stated("Yes", question)
   expect stated(no, question) == stated("No", question)
