@@ -591,6 +591,16 @@ fn read_line(line: Str, question: Question, beliefs: [Fact]) -> Reading {
   said = speech.facts()
   is_challenge = said.any(fact => question.is_challenged_by(fact))
 
+  // "I love it, but it's Pellwick" mustn't leave you liking life in Saltby.
+  if question.detail is some(detail)
+      and said.any(fact => conflicts(fact, detail))
+      and question.asks is :whether(choice)
+      and choice.yes.who.is_empty() {
+    speech.stated.retain(
+      fact => Fact { ..fact, holds: true, wording: choice.yes.wording } != choice.yes
+    )
+  }
+
   // "My husband?" is small talk, but "What husband?" isn't.
   if not is_challenge and echoes.is_echo(line, question) {
     return Reading { is_understood: true, asks_back: reader.reading.asks_back }

@@ -595,3 +595,17 @@ test "a line that doesn't challenge a trick is read as if the check were honest"
   unchecked = my_life.filter(fact => not conflicts(fact, detail))
   expect reading.is_challenge or reading == read_reply(line, check, unchecked + [detail])
 }
+
+test "a challenge takes the place of an answer that has her detail in it" {
+  (check, line, meant) = each(
+    (saltby, "I love it, but it's Pellwick", "you live in Pellwick"),
+    (baker, "I don't enjoy working as a baker, I'm a dentist", "you work as a dentist"),
+    (glad_he_races, "I'm not glad, he stopped", "your brother doesn't race"),
+    (
+      gus,
+      "He's coming, but not Gus",
+      "your brother comes to the wedding; your brother isn't called Gus",
+    ),
+  )
+  expect listed(read_reply(line, check, my_life).speech.stated) == meant
+}
