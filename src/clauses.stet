@@ -421,20 +421,27 @@ fn Listener.hear_outcome(edit self, outcome: Fact, mood: Mood) {
   }
 }
 
+// Whether it's as in "I like living in Pellwick" or "I'm from Pellwick", which give that town.
+fn Listener.gives_in_passing(self, who: Who, predicate: Predicate, right: Fact) -> Bool {
+  rest = predicate.complement
+  first = read_verb(text_at(rest, 0))
+  if predicate.verb is "like" | "love" | "enjoy" | "prefer" | "hate" and first.form == :gerund {
+    return @activity(who, first.base, rest[1..]).any(fact => fact.implies(right))
+  }
+
+  who == right.who
+    and predicate.verb is "be" | "come"
+    and not (predicate.is_negated or predicate.is_past)
+    and text_at(rest, 0) is "in" | "from"
+    and answers.gives(rest, right)
+}
+
 // Reads "knows that I smoke" or "regrets smoking", which take the smoking for granted.
 fn Listener.hear_attitude(edit self, who: Who, predicate: Predicate, mood: Mood) -> Bool {
   rest = predicate.complement
   first = read_verb(text_at(rest, 0))
   if predicate.verb is "regret" | "remember" and first.form == :gerund {
     @assume_all(@activity(who, first.base, rest[1..]).map(deed => deed.at(:before)), predicate)
-  }
-
-  // "I like living in Pellwick" corrects her if she said Saltby.
-  if predicate.verb is "like" | "love" | "enjoy" | "prefer" | "hate"
-      and first.form == :gerund
-      and @correction() is some(right)
-      and @activity(who, first.base, rest[1..]).any(fact => fact.implies(right) and fact.holds) {
-    @state(right, mood)
   }
 
   is_feeling = predicate.verb == "be" and text_at(rest, 0) is "glad" | "happy" | "proud" | "sad"
@@ -475,6 +482,9 @@ pub fn Listener.hear_predicate(
   @last_clause = (who, predicate)
   if predicate.verb == "" { return @hear_echo(who, predicate, mood) }
   if @hear_attitude(who, predicate, mood) { return true }
+  if @correction() is some(right) and @gives_in_passing(who, predicate, right) {
+    @state(right, mood)
+  }
 
   _ = @hear_possessives(predicate.complement[shared_size..], predicate)
   if read_change(predicate) is some((change, what))

@@ -164,6 +164,9 @@ pub const corrections = phrase_list("""
   you mean, you must mean, do you mean, do not you mean, surely you mean
   """)
 
+// So do these, but "I told you earlier" doesn't offer a town.
+pub const reminders = phrase_list("i said that, i said, i told you that, i told you, you said")
+
 // What's left of the phrase after the first of these that it starts with.
 pub fn after_any(starts: [Text], phrase: [Word]) -> [Word]? {
   text = plain_text(phrase.first_items(4)) + " "

@@ -58,6 +58,8 @@ const objections = phrase_list("""
 // Whether the question is a check, and these words deny its detail.
 pub fn denies_detail(said: [Word], question: Question) -> Bool {
   detail = question.detail else return false
+  if said.size > 20 { return false }  // This runs again after each "well" of a long line.
+
   phrase = without_tail(said)
   objections.has(spelled_out(phrase))
     or frames.any(frame => fits(frame, phrase, detail))

@@ -270,7 +270,7 @@ fn Reader.repeats_detail(self, piece: [Word]) -> Bool {
 fn Reader.hear_other_value(edit self, piece: [Word], is_question: Bool, mood: Mood) -> Bool {
   known = copy @listener.expected else return false
   answer = answers.without_fillers(predicates.without_tail(piece))
-  if is_clause(answer) or answer.size > 4 { return false }
+  if is_clause(answer) or answer.size > 4 or idioms.idiom_of(answer) is not none { return false }
   if @repeats_detail(answer) or answers.gives(answer, known) { return false }
 
   // Neither "You mean generally?" nor "You mean the two of us" offers a town.
@@ -439,8 +439,15 @@ fn Reader.lose(edit self, piece: [Word]) {
   if piece[0].text == "not" { @has_lost_denial = true }
 }
 
+// A denial that isn't read as a challenge may still be meant as one, as in "I told you I never
+// did", so that's left to go unread.
+fn is_stray_denial(clause: [Word], question: Question) -> Bool {
+  clause.any(word => word.text is "not" | "never") and not is_challenge_to(question, clause)
+}
+
 // `mood` lasts to the end of the sentence, so that "maybe" covers all that follows it.
 fn Reader.hear_piece(edit self, piece: Piece, is_question: Bool, edit mood: Mood) {
+  is_check = @listener.question.detail is not none
   var rest = piece.words[..]
   loop {
     if rest.is_empty() { return @hear_idiom(:chatter) }
@@ -460,9 +467,12 @@ fn Reader.hear_piece(edit self, piece: Piece, is_question: Bool, edit mood: Mood
     if @hear_denial(rest, if is_question { :hedging } else { mood }) { return }
     if idioms.after_any(idioms.openers, rest) is some(after) {
       rest = after
-    } else if @listener.question.detail is not none
-        and idioms.after_any(idioms.corrections, rest) is some(after) {
+    } else if is_check and idioms.after_any(idioms.corrections, rest) is some(after) {
       if @hear_other_value(after, is_question, mood) { return @hear_idiom(:chatter) }
+      rest = after
+    } else if is_check
+        and idioms.after_any(idioms.reminders, rest) is some(after)
+        and not is_stray_denial(after, @listener.question) {
       rest = after
     } else if idioms.after_any(idioms.hedges, rest) is some(after) {
       @hear_idiom(:shrug)
@@ -535,8 +545,11 @@ fn Reader.has_answered(self) -> Bool {
 fn starts_with_denial(phrase: [Word], question: Question) -> Bool {
   clause =
     phrase[..phrase.find_where(word => mentions.conjunctions.has(word.text)) else phrase.size]
-  if clause.any(word => word.text is "not" | "never" | "no" | "nothing") { return true }
+  clause.any(word => word.text is "not" | "never" | "no" | "nothing")
+    or is_challenge_to(question, clause)
+}
 
+fn is_challenge_to(question: Question, clause: [Word]) -> Bool {
   var listener = Listener(question, [])
   _ = listener.hear_clause(clause, :stating)
   listener.speech().stated.any(fact => question.is_challenged_by(fact))

@@ -447,7 +447,11 @@ test "a short reply can be about what you're meant to be glad of" {
   howls = questions.glad(nouns.doing(["dog"], "howl"))
   (question, line, meant) = each(
     (glad_he_races, "He doesn't", "your brother doesn't race"),
-    (glad_he_races, "He stopped", "your brother doesn't race"),
+    (
+      glad_he_races,
+      each("He stopped", "I told you that he stopped", "I said he doesn't"),
+      "your brother doesn't race",
+    ),
     (howls, "No it doesn't", "your dog doesn't howl"),
     (glad_of_no_dog, "But I do", "you have a dog"),
     (glad_of_no_dog, "Yes, I have", "you have a dog"),
@@ -546,12 +550,26 @@ fn life_fitting(check: Question) -> List<Fact> {
 
 test "the right town, job or name corrects a trick, and does no harm at an honest check" {
   (check, right, sentence) = each(
-    (saltby, "Pellwick", each("I live in good old _", "I love living in _", "Still in _")),
+    (
+      saltby,
+      "Pellwick",
+      each("I live in good old _", "I love living in _", "Still in _", "I'm from _"),
+    ),
     (baker, "a dentist", each("I'm _", "I enjoy being _", "I like working as _")),
     (gus, "Conrad", each("He's called _", "_ is coming", "You mean my brother _")),
   )
-  line = each("_", "_?", "No, _", "It's _", "Just _", "You mean _", "Don't you mean _?", sentence)
-    .replace("_", right)
+  line = each(
+    "_",
+    "_?",
+    "No, _",
+    "It's _",
+    "Just _",
+    "You mean _",
+    "Don't you mean _?",
+    "I told you, _",
+    "I said _",
+    sentence,
+  ).replace("_", right)
   reading = read_reply(each(line, line.lower_ascii()), check, my_life)
   expect reading.is_challenge and reading.unheard == []
   expect reading.speech.facts().all(fact => my_life.all(truth => not conflicts(fact, truth)))
@@ -572,7 +590,8 @@ test "any other town, job or name needs more than a bare word" {
   expect listed(
     read_reply(each("You mean {other}", "Do you mean {other}?"), check, life).speech.stated
   ) == meant
-  line = each(other, "Immensely", "You mean generally?", "You mean the two of us")
+  line =
+    each(other, "Immensely", "You mean generally?", "I told you earlier", "You mean the two of us")
   expect read_reply(line, check, life).speech.facts() == []
 }
 
@@ -609,3 +628,5 @@ test "a challenge takes the place of an answer that has her detail in it" {
   )
   expect listed(read_reply(line, check, my_life).speech.stated) == meant
 }
+
+expect stated("You mean yes", saltby) == "you like living in Saltby"

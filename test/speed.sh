@@ -43,7 +43,7 @@ fill "I like my $owners dog. I wanted $(repeat 400 'his x ')to ski " 'and ski '
 
 for unit in 'well ' 'no,' 'not ' 'not x and ' 'I used to x#. ' 'my x# ran. ' 'I have no car. ' \
   'my husband? ' 'no, as I never ' 'I have x, not a husband. ' 'lies.' 'dentist not ' \
-  'you mean ' 'I never said ' 'I never said he x#s. ' 'Conrad x#s,' 'I like being x#. '; do
+  'dear ' 'I said ' 'you mean ' 'I never said ' 'I never said he x#s. ' 'Conrad x#s,' 'I like being x#. '; do
   fill '' "$unit"
 done
 
