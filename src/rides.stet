@@ -58,7 +58,12 @@ fn Ride.can_ask(self, question: Question) -> Bool {
 }
 
 // If her question is a trick, what she'll say against its detail if you let that pass.
-fn Ride.trap(self) -> Objection? { @memory.objection_to([try @question?.detail]) }
+fn Ride.trap(self) -> Objection? {
+  claim (result is not none) == (@question?.detail is some(detail) and not @memory.allows([detail]))
+  claim if result is some(found) { @question?.detail == found.said }
+
+  @memory.objection_to([try @question?.detail])
+}
 
 const max_follow_ups = 3
 
