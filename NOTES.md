@@ -114,8 +114,11 @@
 - A challenge to a check is about its detail, and not the existence of whoever it names. It catches a
   trick if she accepts the line, and "What brother?" never does.
 - At a check, the right town, job or name counts by itself, and any other needs "You mean" or a
-  sentence. Her own, said back by itself, is small talk. "I like living in Pellwick" and "Conrad is
-  coming" give the town and the name.
+  sentence. Her own, said back by itself, is small talk. "I like living in Pellwick", "I'm from
+  Pellwick", "I said Pellwick" and "Conrad is coming" give the right one too.
+- "You're wrong", "That's not right" and "That never happened" challenge a check, as "That's a lie" does.
+  "I love it, but it's Pellwick" gives only the town, since the answer has her detail in it.
+- After "Are you glad that he races?", "I am" and "Very" answer her, and "He doesn't" is a challenge.
 - A trick that you quit at counts as asked, and draws no objection.
 - You can't be thrown out. Every ride reaches the destination.
 - The ending: with three objections she has seen through you. Otherwise, with four questions dodged
