@@ -1,10 +1,14 @@
 # Notes
 
 ## Open questions about the spec
-- **What counts as "something that I made up", for the checks?** Anything of mine that she didn't know,
-  as for the Christmas card. So a yes or a no counts, even if it happens to be true of the real person.
-- **What if I take back my challenge to a trick when she has already asked twice?** She moves on, and
-  the trick has gone unchallenged, so I fall for it.
+- **What if a correction rules out the question that was waiting,** as "I meant dentist, and I'm single"
+  does? She skips it, as she does any such question, and that's no dodge.
+- **Is her query a "question that I last replied to"?** No. After a yes or a no to "Is that right?", a
+  correction is a second go at the question behind the query.
+- **What if I take back a correction that she queries?** It's used up, and forgives nothing. If she had
+  moved on, it's no dodge, and she goes back to the question that was waiting.
+- **Is a correction a dodge if it doesn't answer her, and she objects to it?** Yes, but no question
+  counts as dodged twice.
 
 ## Rules that must always hold
 1. Saying no to her question still commits me to what it takes for granted, unless I challenge
@@ -26,7 +30,11 @@
 12. A trick always conflicts with something that `notes` could show me, and an honest check never does.
     Someone who remembers the ride can pass every check without an objection.
 13. A trick's false detail never joins the story, and letting it pass always draws exactly one objection.
+    A correction can forgive that, like any other.
 14. Small talk and uncaught lines never give a trick away.
+15. A correction never answers, accepts or dodges a question that I haven't yet replied to.
+16. At most one reply is forgiven in a ride.
+17. Corrections change nothing in a ride that has none, apart from `help`.
 
 ## Other rules
 - Cousin Maud's gossip isn't knowledge, and each question that rests on it names her.
@@ -106,6 +114,8 @@
   anything else that you stated about the present and she didn't know. With fewer things, she asks fewer.
 - At least one check is about something that you made up, if any qualifies. None is about the name
   for the Christmas card, or what her last question asked or took for granted.
+- "Something that you made up" is anything of yours that she didn't know, as for the Christmas card. So
+  a yes or a no counts, even if it happens to be true of the real person.
 - The seed varies the checks' subjects, their order and which are tricks. Two or more include both kinds.
 - A trick assumes a different town, job or name, or the opposite of what you said. Friends and cousins
   are told apart by name, so she asks whether you're glad that you have one, and doesn't swap the name.
@@ -119,7 +129,25 @@
 - "You're wrong", "That's not right" and "That never happened" challenge a check, as "That's a lie" does.
   "I love it, but it's Pellwick" gives only the town, since the answer has her detail in it.
 - After "Are you glad that he races?", "I am" and "Very" answer her, and "He doesn't" is a challenge.
+- If you take back your challenge to a trick when she has already asked twice, you fall for it.
 - A trick that you quit at counts as asked, and draws no objection.
+- A line that begins "I meant", after any "Sorry" or "Oops" and in any capitals or punctuation, is a
+  correction, unless it goes on with "to". The rest is a second go at the question that you last replied
+  to. `help`, `notes` and uncaught lines aren't replies.
+- She accepts, queries or objects to a correction by the usual rules, and drops a reply that she's still
+  querying. What she has accepted stays, so a correction that goes against it draws an objection. So
+  does one that lets pass an assumption that your old reply ruled out.
+- Once she accepts a correction, the objection or dodge that your last reply cost no longer counts, and
+  the ending doesn't quote it. If she objects, that's one more objection, and the old cost stands.
+- A correction is your last word on its question. If it doesn't answer her, it's a dodge, and accepts
+  the question or falls for the trick. It can catch a trick, but no trick counts as caught twice.
+- After a correction she repeats the question that was waiting, even if the correction's words would
+  answer it. That isn't her second asking.
+- You get one correction, whatever comes of it. At another she says "You've had your second go, dear.",
+  and before your first reply "You haven't said anything yet, dear.", whatever the rest of the line is.
+  She repeats her question, and nothing changes.
+- You keep your correction if the rest is missing or uncaught, or if she asks which part of her gossip
+  it means.
 - You can't be thrown out. Every ride reaches the destination.
 - The ending: with three objections she has seen through you. Otherwise, with four questions dodged
   she has learned nothing, with any objection she suspected you, and with none she prefers you to the
