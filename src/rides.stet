@@ -270,27 +270,21 @@ spec fn Ride.is_committed_by(self, next: Reading) -> Bool {
     and (is_final or next.speech.stated.any(fact => asked.is_answered_by(fact)))
 }
 
-// Takes a line that you typed, and returns what happens next.
-pub fn Ride.reply(edit self, line: Str) -> List<Line> {
+// Takes a line that she has caught, and returns what happens next.
+fn Ride.react(edit self, heard: Reading, line: Str) -> List<Line> {
   spec before = old self
-  spec heard = before.reading_of(line)
-  spec is_caught = heard.is_understood and not heard.is_vague
   spec meant = before.with_queried(heard)
-  spec falls = is_caught
-    and before.trap() is not none
+  spec falls = before.trap() is not none
     and before.is_committed_by(heard)
     and not before.is_trick_challenged(meant)
-  spec is_allowed = is_caught and not falls and before.memory.allows(meant)
+  spec is_allowed = not falls and before.memory.allows(meant)
 
   // All that she has accepted stays in the story, and the real life doesn't change.
   claim @memory.story.starts_with(before.memory.story) and @life == before.life
 
-  // A line that she didn't catch costs nothing.
-  claim if not is_caught { self == before }
-
-  // She objects once to every other line that conflicts with something or falls for a trick, and to
+  // She objects once to every line that conflicts with something or falls for a trick, and to
   // nothing else.
-  claim @slips.size == before.slips.size + if is_caught and not is_allowed { 1 } else { 0 }
+  claim @slips.size == before.slips.size + if not is_allowed { 1 } else { 0 }
   claim if @slips.size > before.slips.size and not falls {
     before.memory.justifies(@slips[@slips.size - 1], meant)
   }
@@ -313,7 +307,7 @@ pub fn Ride.reply(edit self, line: Str) -> List<Line> {
       + if is_allowed and @held is none and before.is_trick_challenged(meant) { 1 } else { 0 }
 
   // She queries only news, and always does if a reply to her question takes some for granted.
-  claim if is_caught and @held is some(queried) {
+  claim if @held is some(queried) {
     meant.has(queried.news)
       and queried.reading.speech.assumed.has(queried.news)
       and @memory.is_news(queried.news, heard.speech)
@@ -334,7 +328,6 @@ pub fn Ride.reply(edit self, line: Str) -> List<Line> {
   // challenge, unless it falls for a trick.
   claim if before.question is some(asked)
       and before.held is none
-      and is_caught
       and not falls
       and (heard.is_shrug or meant.size > 0) {
     every part in asked.assumptions {
@@ -345,7 +338,6 @@ pub fn Ride.reply(edit self, line: Str) -> List<Line> {
   // So does an answer in the line that takes back a queried reply.
   claim if before.question is some(asked)
       and before.held is some(first)
-      and is_caught
       and not falls
       and takes_back(heard, first.news)
       and heard.speech.stated.any(fact => asked.is_answered_by(fact)) {
@@ -370,26 +362,8 @@ pub fn Ride.reply(edit self, line: Str) -> List<Line> {
     }
   }
 
-  (some(question), some(prompt)) = (@question, @prompt()) else panic("the ride is over")
-  var reading = @reading_of(line)
-  if reading.is_vague {
-    spouse = question.subject().join("'s ")
-    return [
-      :note(
-        "Maud's story has two parts. Name the part that's wrong: 'What {spouse}?' or 'My {spouse} never did'."
-      ),
-      :speech("Wrong about what, dear? {question.words}"),
-    ]
-  }
-
-  if not reading.is_understood {
-    return [
-      :note("She didn't catch that. Try a short, plain sentence, or type help."),
-      :speech("Speak up, dear. {prompt.words}"),
-    ]
-  }
-
-  var typed = Text(line), lines = List<Line>()
+  question = copy @question else panic("the ride is over")
+  var reading = copy heard, typed = Text(line), lines = List<Line>()
   for part in reading.unheard {
     lines.push(:note("Lost in the traffic: {remarks.quoted(part)}."))
   }
@@ -483,4 +457,44 @@ pub fn Ride.reply(edit self, line: Str) -> List<Line> {
 
   if not is_settled { @dodge_count += 1 }
   lines + @move_on(if reaction == :accepts { said } else { [] })
+}
+
+// What she says if she didn't catch a reply to `question`.
+fn Ride.puzzlement(self, reading: Reading, question: Question) -> List<Line>? {
+  prompt = @prompt() else panic("the ride is over")
+  if reading.is_vague {
+    spouse = question.subject().join("'s ")
+    return [
+      :note(
+        "Maud's story has two parts. Name the part that's wrong: 'What {spouse}?' or 'My {spouse} never did'."
+      ),
+      :speech("Wrong about what, dear? {prompt.words}"),
+    ]
+  }
+
+  if reading.is_understood { return none }
+  [
+    :note("She didn't catch that. Try a short, plain sentence, or type help."),
+    :speech("Speak up, dear. {prompt.words}"),
+  ]
+}
+
+// Takes a line that you typed, and returns what happens next.
+pub fn Ride.reply(edit self, line: Str) -> List<Line> {
+  spec before = old self
+  spec heard = before.reading_of(line)
+  spec is_caught = heard.is_understood and not heard.is_vague
+
+  // A line that she didn't catch costs nothing, and any other goes as `react` claims.
+  claim self == if is_caught { before.reacted(heard, line) } else { before }
+
+  question = copy @question else panic("the ride is over")
+  reading = @reading_of(line)
+  @puzzlement(reading, question) else @react(reading, line)
+}
+
+// Lets a claim speak of the ride as `react` leaves it.
+fn Ride.reacted(take self, heard: Reading, line: Str) -> Ride {
+  _ = @react(heard, line)
+  self
 }
