@@ -1,5 +1,6 @@
 // One ride: whose turn it is, and what each reply leads to.
 import ./checks
+import ./corrections
 import ./facts { Fact, conflicts }
 import ./lives { Life }
 import ./memory {
@@ -13,6 +14,12 @@ import ./wording
 
 // A reply that she has queried. It isn't part of the story unless you stand by it.
 data Held { news: Fact, typed: Text, reading: Reading }
+
+// What a reply cost you.
+data Score { is_slip: Bool = false, is_dodge: Bool = false }
+
+// Your one correction is pending from when she catches it, for as long as she queries it.
+type Correction = unused | pending | spent
 
 pub type Ride {
   pub readonly life: Life,
@@ -28,6 +35,10 @@ pub type Ride {
   told: List<Fact> = [],      // the part of the story that you said outright
   has_pressed: Bool = false,  // She asks each question twice at most.
   held: Held? = none,
+  correction: Correction = :unused,
+  last_question: Question? = none,  // the one that a correction is a second go at
+  last_score: Score = Score {},     // for your last reply to it, before any correction
+  waiting: Question? = none,        // what she had moved on to, while she goes back to that one
   follow_up_count: Int = 0,
   has_drawn_checks: Bool = false,
   has_called_back: Bool = false,
@@ -270,6 +281,30 @@ spec fn Ride.is_committed_by(self, next: Reading) -> Bool {
     and (is_final or next.speech.stated.any(fact => asked.is_answered_by(fact)))
 }
 
+// Goes back to the question that you last replied to, and drops any reply that she's querying.
+fn Ride.reopen(edit self) {
+  has_moved_on = @held is none and not @has_pressed
+  if has_moved_on { @waiting = replace(edit @question, @last_question) }
+  @held = none
+  @correction = :pending
+}
+
+// Takes back what the reply that you've corrected cost you.
+fn Ride.forgive(edit self) {
+  if replace(edit @last_score.is_dodge, false) { @dodge_count -= 1 }
+  if replace(edit @last_score.is_slip, false) {
+    _ = @slips.pop() else panic("that reply drew the latest objection")
+    if @slips.is_empty() { @first_slip = "" }
+  }
+}
+
+// Repeats the question that was waiting, if it still makes sense, or else asks the next.
+fn Ride.go_on(edit self, just_said: [Fact]) -> List<Line> {
+  next = @waiting.take() else return @move_on(just_said)
+  @question = next
+  if @can_ask(next) { [:speech(next.words)] } else { @move_on(just_said) }
+}
+
 // Takes a line that she has caught, and returns what happens next.
 fn Ride.react(edit self, heard: Reading, line: Str) -> List<Line> {
   spec before = old self
@@ -374,6 +409,8 @@ fn Ride.react(edit self, heard: Reading, line: Str) -> List<Line> {
     (reading, typed, is_taken_back) = (joined, "{first.typed} ... {line}", false)
   }
 
+  is_correction = @correction == :pending and not is_taken_back
+  if @correction == :pending { @correction = :spent }
   said = reading.speech.facts()
 
   // A joined reply has its facts in another order, which makes no difference to her.
@@ -387,7 +424,7 @@ fn Ride.react(edit self, heard: Reading, line: Str) -> List<Line> {
   is_settled = reading.is_challenge
     or is_spotted
     or reading.speech.stated.any(fact => question.is_answered_by(fact))
-  is_last_word = is_settled or @has_pressed or (reading.is_shrug and held is none)
+  is_last_word = is_settled or is_correction or @has_pressed or (reading.is_shrug and held is none)
 
   // Small talk puts off her question, and leaves you free to challenge it. A queried reply has
   // taken it up already, but any challenge goes with that reply if you take it back.
@@ -420,6 +457,7 @@ fn Ride.react(edit self, heard: Reading, line: Str) -> List<Line> {
   match reaction {
     :queries(news) => {
       @held = Held { news, typed, reading }
+      if is_correction { @correction = :pending }
       return lines + [:speech("{remarks.query(news, said, turn)} Is that right?")]
     }
     :objects(found) => {
@@ -443,6 +481,7 @@ fn Ride.react(edit self, heard: Reading, line: Str) -> List<Line> {
         @outcome(question, reading, earlier)
       }
 
+      if is_correction { @forgive() }
       if is_spotted { @caught_count += 1 }
       @told.extend(reading.speech.stated)
       if outcome is :invented(fact) { @plan_follow_up(fact) }
@@ -450,13 +489,15 @@ fn Ride.react(edit self, heard: Reading, line: Str) -> List<Line> {
     }
   }
 
-  if not (is_last_word or is_fooled) and @can_ask(question) {
+  if not (is_last_word or is_fooled) and @waiting is none and @can_ask(question) {
     @has_pressed = true
     return lines + [:speech("But you haven't told me. {question.words}")]
   }
 
-  if not is_settled { @dodge_count += 1 }
-  lines + @move_on(if reaction == :accepts { said } else { [] })
+  // A question that she has gone back to isn't dodged twice, or by taking the correction back.
+  can_dodge = @waiting is none or (is_correction and not @last_score.is_dodge)
+  if can_dodge and not is_settled { @dodge_count += 1 }
+  lines + @go_on(if reaction == :accepts { said } else { [] })
 }
 
 // What she says if she didn't catch a reply to `question`.
@@ -479,6 +520,29 @@ fn Ride.puzzlement(self, reading: Reading, question: Question) -> List<Line>? {
   ]
 }
 
+// How she takes the rest of a correction, which owes nothing to a reply that she's querying.
+fn Ride.reading_again(self, rest: Str) -> Reading {
+  question = @last_question else panic("there's no reply to correct")
+  read_reply(rest, question, @memory.known + @memory.story)
+}
+
+// Takes a correction. `rest` is the part of the line after "I meant".
+fn Ride.correct(edit self, rest: Str, line: Str) -> List<Line> {
+  prompt = @prompt() else panic("the ride is over")
+  if @correction != :unused {
+    return [:speech("You've had your second go, dear. {prompt.words}")]
+  }
+
+  question =
+    copy @last_question else return [:speech("You haven't said anything yet, dear. {prompt.words}")]
+
+  reading = @reading_again(rest)
+  if @puzzlement(reading, question) is some(lines) { return lines }
+
+  @reopen()
+  @react(reading, line)
+}
+
 // Takes a line that you typed, and returns what happens next.
 pub fn Ride.reply(edit self, line: Str) -> List<Line> {
   spec before = old self
@@ -488,9 +552,20 @@ pub fn Ride.reply(edit self, line: Str) -> List<Line> {
   // A line that she didn't catch costs nothing, and any other goes as `react` claims.
   claim self == if is_caught { before.reacted(heard, line) } else { before }
 
+  if corrections.second_go(line) is some(rest) { return @correct(rest, line) }
+
   question = copy @question else panic("the ride is over")
   reading = @reading_of(line)
-  @puzzlement(reading, question) else @react(reading, line)
+  if @puzzlement(reading, question) is some(lines) { return lines }
+
+  (slip_count, dodge_count) = (@slips.size, @dodge_count)
+  lines = @react(reading, line)
+  if @correction == :unused {
+    @last_question = question
+    @last_score = Score { is_slip: @slips.size > slip_count, is_dodge: @dodge_count > dodge_count }
+  }
+
+  lines
 }
 
 // Lets a claim speak of the ride as `react` leaves it.
