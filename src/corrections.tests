@@ -188,3 +188,80 @@ test "a forgiven slip leaves you the best ending, and isn't the one that she quo
   page = ending(ride).words().list().join(" ")
   expect page.contains(verdict) and not page.contains("Pelwick") and ride.dodge_count == 0
 }
+
+test "a correction can't undo what she has accepted" {
+  (shrug_count, first, second) = each(
+    (0, "Yes", "no"),
+    (3, "Bbo", "Bob"),
+    (10, "No", "what husband?"),
+    (10, "No, and my lama spits", "what husband?"),
+  )
+  before = ride_after(shrug_count, [first])
+  var ride = copy before
+  expect say(edit ride, "I meant {second}").contains("and you said '{first}'")
+  expect notes(ride) == notes(before) and cost(ride) == (1, shrug_count)
+}
+
+test "she objects if a correction lets pass what your old reply ruled out" {
+  first = each("What husband?", "My husband never did")
+  (second, dodge_count) = each(("yes", 10), ("no", 10), ("maybe", 11), ("no, my llama does", 10))
+  before = ride_after(10, [first])
+  var ride = copy before
+  printed = say(edit ride, "I meant {second}")
+  expect printed.contains("and you said '{first}'") and printed.ends_with("\"Do you swim?\"")
+  expect ride.memory == before.memory and cost(ride) == (1, dodge_count)
+}
+
+test "a correction can challenge gossip, and keeps until it names the part that's wrong" {
+  before = ride_after(10, ["What husband? I have no mother"])
+  var ride = copy before
+  expect say(edit ride, "I meant that's a lie").ends_with(
+    "'I meant what husband?' or 'I meant my husband never did'.] \"Wrong about what, dear? Do you swim?\""
+  )
+  expect ride == before
+  expect say(edit ride, each("I meant what husband?", "I meant my husband never did"))
+    .contains("Maud has muddled you")
+  expect cost(ride) == (0, 10)
+}
+
+test "she skips a waiting question that a correction rules out, and it's no dodge" {
+  ride = ride_after(9, ["Baker", "I meant dentist, and I'm single"])
+  expect ride.prompt()?.words == "Do you swim?" and cost(ride) == (0, 9)
+}
+
+test "she repeats a waiting question that a correction speaks of, before any follow-up" {
+  var ride = ride_after(11, ["Yes", "I meant no. I juggle. I live in Pellwick"])
+  expect ride.prompt()?.words == "Where do you live?"
+  expect say(edit ride, "Pellwick").ends_with("Does your mother know that you juggle?\"")
+}
+
+// A ride in which she's asking a trick, and has another check to come.
+fn at_trick() -> Ride {
+  for seed in 0..100 {
+    var ride = rides.start(seed).0
+    for _ in 0..3 { _ = ride.reply("Yes") }
+    while ride.question is some(question) and question.detail is none { _ = ride.reply("maybe") }
+    if players.is_trick(ride) { return ride }
+  }
+
+  panic("she never opens with a trick")
+}
+
+test "a correction can catch a trick or fall for it, and no trick is caught twice" {
+  (first, second, slip_count, dodge_count, caught_count) = each(
+    ("Yes", "that's not true", 0, 0, 1),
+    ("Maybe", "that's not true", 0, 0, 1),
+    ("That's not true", "that's not true", 0, 0, 1),
+    ("That's not true", "yes", 1, 0, 1),
+    ("Yes", "no", 2, 0, 0),
+    ("Yes", "the road is wet", 2, 1, 0),
+  )
+  before = at_trick()
+  var ride = copy before
+  _ = ride.reply(first)
+  (waiting, trick_count) = (ride.prompt() else panic("the ride is over"), ride.trick_count)
+  expect say(edit ride, "I meant {second}").ends_with("{waiting.words}\"")
+  expect cost(ride) == (slip_count, before.dodge_count + dodge_count)
+  expect ride.caught_count == caught_count and ride.trick_count == trick_count
+  expect before.question?.detail is some(detail) and not ride.memory.story.has(detail)
+}

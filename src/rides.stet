@@ -15,8 +15,8 @@ import ./wording
 // A reply that she has queried. It isn't part of the story unless you stand by it.
 data Held { news: Fact, typed: Text, reading: Reading }
 
-// What a reply cost you.
-data Score { is_slip: Bool = false, is_dodge: Bool = false }
+// What a reply counted as.
+data Score { is_slip: Bool = false, is_dodge: Bool = false, is_catch: Bool = false }
 
 // Your one correction is pending from when she catches it, for as long as she queries it.
 type Correction = unused | pending | spent
@@ -439,13 +439,15 @@ fn Ride.react(edit self, heard: Reading, line: Str) -> List<Line> {
   // She won't ask a third time, so a trick also passes if you take back your challenge by then.
   is_fooled =
     trap is not none and not is_spotted and (takes_up_question or (is_taken_back and @has_pressed))
+  let_pass = question.assumptions.filter(part => {
+    takes_up_question and not is_challenged(part, question.assumptions, said)
+  })
+
   reaction: Reaction = if is_fooled and trap is some(found) {
     :objects(found)
+  } else if @waiting is not none and @memory.objection_to(let_pass) is some(found) {
+    :objects(found)  // Your first go ruled this out, as "What husband?" does before "I meant yes".
   } else {
-    let_pass = question.assumptions.filter(part => {
-      takes_up_question and not is_challenged(part, question.assumptions, said)
-    })
-
     // allow(slow-guard): a question has few assumptions, and this runs once for each line.
     @memory.hear(let_pass, reading.speech)
   }
@@ -482,7 +484,7 @@ fn Ride.react(edit self, heard: Reading, line: Str) -> List<Line> {
       }
 
       if is_correction { @forgive() }
-      if is_spotted { @caught_count += 1 }
+      if is_spotted and not (@waiting is not none and @last_score.is_catch) { @caught_count += 1 }
       @told.extend(reading.speech.stated)
       if outcome is :invented(fact) { @plan_follow_up(fact) }
       lines.push(:speech(remarks.acceptance(outcome, reading, turn)))
@@ -501,13 +503,14 @@ fn Ride.react(edit self, heard: Reading, line: Str) -> List<Line> {
 }
 
 // What she says if she didn't catch a reply to `question`.
-fn Ride.puzzlement(self, reading: Reading, question: Question) -> List<Line>? {
+fn Ride.puzzlement(self, reading: Reading, question: Question, is_correction: Bool) -> List<Line>? {
   prompt = @prompt() else panic("the ride is over")
   if reading.is_vague {
     spouse = question.subject().join("'s ")
+    (what, my) = if is_correction { ("I meant what", "I meant my") } else { ("What", "My") }
     return [
       :note(
-        "Maud's story has two parts. Name the part that's wrong: 'What {spouse}?' or 'My {spouse} never did'."
+        "Maud's story has two parts. Name the part that's wrong: '{what} {spouse}?' or '{my} {spouse} never did'."
       ),
       :speech("Wrong about what, dear? {prompt.words}"),
     ]
@@ -537,7 +540,7 @@ fn Ride.correct(edit self, rest: Str, line: Str) -> List<Line> {
     copy @last_question else return [:speech("You haven't said anything yet, dear. {prompt.words}")]
 
   reading = @reading_again(rest)
-  if @puzzlement(reading, question) is some(lines) { return lines }
+  if @puzzlement(reading, question, is_correction: true) is some(lines) { return lines }
 
   @reopen()
   @react(reading, line)
@@ -556,13 +559,17 @@ pub fn Ride.reply(edit self, line: Str) -> List<Line> {
 
   question = copy @question else panic("the ride is over")
   reading = @reading_of(line)
-  if @puzzlement(reading, question) is some(lines) { return lines }
+  if @puzzlement(reading, question, is_correction: false) is some(lines) { return lines }
 
-  (slip_count, dodge_count) = (@slips.size, @dodge_count)
+  (slip_count, dodge_count, caught_count) = (@slips.size, @dodge_count, @caught_count)
   lines = @react(reading, line)
   if @correction == :unused {
     @last_question = question
-    @last_score = Score { is_slip: @slips.size > slip_count, is_dodge: @dodge_count > dodge_count }
+    @last_score = Score {
+      is_slip: @slips.size > slip_count,
+      is_dodge: @dodge_count > dodge_count,
+      is_catch: @caught_count > caught_count,
+    }
   }
 
   lines
