@@ -14,13 +14,21 @@ type Ruling = not_caught | accepts | queries | objects
 // A reply that's waiting for you to stand by it.
 data Queried { news: Fact, said: List<Fact>, outright: List<Fact>, is_challenge: Bool }
 
+data LastReply { question: Question, number: Int, ruling: Ruling }
+
 type Referee {
   known: List<Fact>,
   story: List<Fact> = [],
   queried: Queried? = none,
   is_pressing: Bool = false,
-  dodge_count: Int = 0,
-  caught_count: Int = 0,
+  slip_count: Int = 0,
+  number: Int = 0,           // of the question that's being replied to, counting from 0
+  dodged: Set<Int> = Set(),  // by those numbers
+  catches: List<Int> = [],   // with a number twice if a correction challenges its trick again
+  last: LastReply? = none,
+  has_corrected: Bool = false,
+  is_correcting: Bool = false,
+  waiting: Question? = none,
 }
 
 fn goes_against(said: [Fact], others: [Fact]) -> Bool {
@@ -43,6 +51,14 @@ fn Queried.is_taken_back_by(self, reading: Reading) -> Bool {
   goes_against(said, [@news]) or (reading.is_shrug and not bears_out(said, @news))
 }
 
+// She leaves the question, with a dodge or without.
+fn Referee.close(edit self, is_dodge: Bool) {
+  // Taking back a correction leaves a question that she had moved on from as it was.
+  if is_dodge and (@is_correcting or @waiting is none) { @dodged.add(@number) }
+  (@is_pressing, @is_correcting, @waiting) = (false, false, none)
+  @number += 1
+}
+
 fn Referee.judge(edit self, question: Question, reading: Reading) -> Ruling {
   if not reading.is_understood { return :not_caught }
 
@@ -53,6 +69,8 @@ fn Referee.judge(edit self, question: Question, reading: Reading) -> Ruling {
     said = first.said + said
     outright += first.outright
     is_challenge = first.is_challenge
+  } else if queried is not none {
+    @is_correcting = false
   }
 
   is_slip = goes_against(said, @known + @story + said)  // Rule 2.
@@ -62,16 +80,23 @@ fn Referee.judge(edit self, question: Question, reading: Reading) -> Ruling {
   is_seen = is_trick and not unchallenged(question, said).any(part => question.detail == part)
   is_answer = is_challenge or is_seen or outright.any(fact => question.is_answered_by(fact))
   is_shrug = reading.is_shrug and queried is none
-  is_put_off = queried is not none or (said.is_empty() and not is_shrug and not @is_pressing)
+  is_final = is_shrug or @is_pressing or @is_correcting
+  is_put_off = queried is not none or (said.is_empty() and not is_final)
 
   // Rule 13. She won't ask a third time, so a trick that's still standing by then has passed too.
   if is_trick and not is_seen and (is_answer or not is_put_off or @is_pressing) {
-    @is_pressing = false
-    if not is_answer { @dodge_count += 1 }
+    @close(is_dodge: not is_answer)
     return :objects
   }
 
-  if is_answer or not is_put_off { @story += unchallenged(question, said) }
+  // What a second go lets pass counts as your words, which can go against your first.
+  granted: List<Fact> = if is_answer or not is_put_off { unchallenged(question, said) } else { [] }
+  if @waiting is not none and goes_against(granted, @story) {
+    @close(is_dodge: not is_answer)
+    return :objects
+  }
+
+  @story += granted
 
   if not is_slip {
     grounds = @known + @story + outright
@@ -83,12 +108,20 @@ fn Referee.judge(edit self, question: Question, reading: Reading) -> Ruling {
     }
 
     @story += said
-    if is_seen { @caught_count += 1 }
+    if is_seen { @catches.push(@number) }
+    if @is_correcting {
+      _ = @dodged.swap_remove(@number)
+      if @last?.ruling == :objects { @slip_count -= 1 }
+    }
   }
 
   is_ruled_out = not is_trick and goes_against(question.assumptions, @story)
-  @is_pressing = not (is_answer or is_shrug or @is_pressing or is_ruled_out)
-  if not is_answer and not @is_pressing { @dodge_count += 1 }
+  if is_answer or is_final or is_ruled_out or @waiting is not none {
+    @close(is_dodge: not is_answer)
+  } else {
+    @is_pressing = true
+  }
+
   if is_slip { :objects } else { :accepts }
 }
 
@@ -97,23 +130,53 @@ fn ruling_in(printed: Str) -> Ruling {
   objections = ["I know that for a fact.", "But I asked you '", "Do make up your mind."]
   if objections.any(words => printed.contains(words)) { return :objects }
   if printed.contains("Is that right?") { return :queries }
-  if printed.contains("Speak up") or printed.contains("Wrong about what") { return :not_caught }
+  refusals = ["Speak up", "Wrong about what", "had your second go", "haven't said anything yet"]
+  if refusals.any(words => printed.contains(words)) { return :not_caught }
   :accepts
 }
+
+// Rules on the words after "I meant", while she's asking `asked`.
+fn Referee.judge_correction(edit self, asked: Question, rest: Str) -> Ruling {
+  last = copy @last else return :not_caught
+  reading = read_reply(rest, last.question, @known + @story)
+  if @has_corrected or not reading.is_understood { return :not_caught }
+
+  if last.number < @number { @waiting = asked }
+  (@number, @queried, @has_corrected, @is_correcting) = (last.number, none, true, true)
+  @judge(last.question, reading)
+}
+
+const correction_lead = "Sorry, I meant "
 
 // Types the line, and expects the game to take it as the referee does.
 fn Referee.check(edit self, edit ride: Ride, line: Str) -> Ruling {
   (some(question), some(prompt)) = (copy ride.question, ride.prompt()) else panic("it's over")
-  reading = read_reply(line, prompt, @known + @story + (@queried?.said else []))
-  ruling = @judge(question, reading)
+  (number, catch_count) = (@number, @catches.size)
+  var waiting = copy @waiting
+  ruling = if line.strip_prefix(correction_lead) is some(rest) {
+    if waiting is none and @last is some(last) and last.number < number { waiting = question }
+    @judge_correction(question, rest)
+  } else {
+    @judge(question, read_reply(line, prompt, @known + @story + (@queried?.said else [])))
+  }
+
+  if ruling == :objects { @slip_count += 1 }
+  if ruling != :not_caught and not @has_corrected { @last = LastReply { question, number, ruling } }
 
   before = copy ride
   printed = remarks.layout(ride.reply(line)).words().list().join(" ")
   expect ruling_in(printed) == ruling
   expect Set.of(ride.memory.story) == Set.of(@story)
-  expect ride.slips.size == before.slips.size + if ruling == :objects { 1 } else { 0 }
-  expect ride.dodge_count == @dodge_count and ride.caught_count == @caught_count
-  expect printed.contains("I was testing you") == (ride.caught_count > before.caught_count)
+  expect ride.slips.size == @slip_count
+  expect ride.dodge_count == @dodged.size and ride.caught_count == Set.of(@catches).size
+  expect printed.contains("I was testing you") == (@catches.size > catch_count)
+
+  // Rule 15.
+  if waiting is some(next) and ruling is :accepts | :objects {
+    is_ruled_out = goes_against(next.assumptions.filter(part => next.detail != part), @story)
+    expect (ride.prompt() == next and printed.ends_with("{next.words}\"")) != is_ruled_out
+  }
+
   match ruling {
     :not_caught => expect ride == before
     :queries =>
@@ -124,12 +187,17 @@ fn Referee.check(edit self, edit ride: Ride, line: Str) -> Ruling {
   ruling
 }
 
-// Checks a whole ride with a random player, and returns how she took each line.
-fn checked_ride(seed: Int) -> List<Ruling> {
+// Checks a whole ride with a random player, and returns how she took each line. From the line
+// numbered `corrects_from`, some are put as corrections.
+fn checked_ride(seed: Int, corrects_from: Int? = none) -> List<Ruling> {
   var ride = rides.start(seed).0, rng = random.new(~seed), rulings = List<Ruling>()
   var referee = Referee { known: ride.life.known }
   while ride.question is not none {
-    rulings.push(referee.check(edit ride, players.next_line(edit rng, ride)))
+    is_correction = corrects_from is some(first) and rulings.size >= first and rng.chance(0.5)
+    line = players.next_line(edit rng, ride)
+    rulings.push(
+      referee.check(edit ride, if is_correction { correction_lead + line } else { line })
+    )
   }
 
   rulings
@@ -212,4 +280,47 @@ test "standing by a reply doesn't make an answer of old news that it took for gr
   for _ in 0..12 { _ = referee.check(edit ride, "Maybe") }
   expect referee.check(edit ride, "My llama knows that I live in Pellwick") == :queries
   expect referee.check(edit ride, "Yes") == :accepts and referee.is_pressing
+}
+
+test "the rules hold through rides with corrections" {
+  set_time_limit(120s)
+  seed = each(0..300)
+  _ = checked_ride(seed, corrects_from: seed % 25)
+}
+
+test "the rules hold for every reply, correction and next line of these, at gossip and a trick" {
+  set_time_limit(120s)
+  is_at_trick = each(false, true)
+  challenge: Text = if is_at_trick { "That's a lie" } else { "I have no husband" }
+  lines: List<Text> = [
+    "Yes",
+    "No",
+    "Maybe",
+    "The road is wet",
+    "I have no mother",
+    "My llama spits",
+    challenge,
+    "{challenge}. My llama spits",
+    "No. My alpaca hums",
+  ]
+  var start = rides.start(0).0
+  var opening = Referee { known: start.life.known }
+  for _ in 0..3 { _ = opening.check(edit start, "Yes") }
+  for _ in 0..7 { _ = opening.check(edit start, "Maybe") }
+  expect start.question?.words == "Does your husband still write limericks?"
+  while is_at_trick and not players.is_trick(start) {
+    _ = opening.check(edit start, players.passing_line(start) else "Maybe")
+  }
+
+  // With small talk first, the reply is to her second asking.
+  if each(false, true) { _ = opening.check(edit start, "The road is wet") }
+  _ = opening.check(edit start, each(lines))
+  for second in lines {
+    for third in lines {
+      var ride = copy start, referee = copy opening
+      for line in [correction_lead + second, third, "Yes"] {
+        if ride.question is not none { _ = referee.check(edit ride, line) }
+      }
+    }
+  }
 }
