@@ -30,6 +30,9 @@ const help: List<Line> = [
     "Listen well, since near the end she may test you with a false detail. Even 'no' falls for it. To catch her, say so: 'That's not true' or 'I live in Oslo'."
   ),
   :note(
+    "Once in a ride you can correct your last reply, even if she has moved on: 'Sorry, I meant Oslo'. If she accepts that, the old reply costs you nothing."
+  ),
+  :note(
     "Type notes for the story so far, help for this, or quit to sit in silence until you arrive."
   ),
 ]

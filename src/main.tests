@@ -34,6 +34,19 @@ test "help warns that she may test you" with scenarios {
   expect output_for("help\n").words().list().join(" ").contains("may test you with a false detail")
 }
 
+test "help mentions corrections" with scenarios {
+  expect output_for("help\n").words().list().join(" ").contains("correct your last reply")
+}
+
+test "help, notes and uncaught lines don't come between a reply and its correction" with scenarios {
+  lines = "Baker\n{each("notes", "help")}\nzzz qqq blorp\nI meant dentist\nnotes\nquit\n"
+  output = output_for("maybe\n".repeat(9) + lines).words().list().join(" ")
+  expect output.contains("[Taken as said: you work as a dentist.]")
+  expect output.contains("you work as a dentist.] \"Does your husband still write limericks?\"")
+  expect not output.contains("you have a husband")
+  expect output.contains("She objected 0 times, and you dodged 9 questions.")
+}
+
 test "control characters aren't printed back" with scenarios {
   output = output_for("I juggle \u{1b}[2J\nI don't juggle\n")
   expect output.contains("I juggle \u{fffd}") and not output.contains("\u{1b}")

@@ -23,6 +23,11 @@ fill() {
   grep -q 'You caught . of 1 trick' ride.txt
 }
 
+# Corrections, and lines that are all apology.
+for unit in 'my x# ran. ' 'he knows that ' 'I meant '; do fill 'Sorry, I meant ' "$unit"; done
+fill 'I meant' ' '
+fill '' 'sorry, oops '
+
 # Chains that grow by possessives, by pronouns and by clauses.
 for unit in "his dog's " 'his dog ' 'his x# ' 'his dog barks. ' 'he has a dog and ' 'he knows that '; do
   fill '' "$unit"
