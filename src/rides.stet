@@ -276,13 +276,51 @@ spec fn Ride.is_trick_challenged(self, meant: [Fact]) -> Bool {
 spec fn Ride.is_committed_by(self, next: Reading) -> Bool {
   asked = @question else return false
   is_final = @has_pressed or next.is_challenge
-  held = @held else return is_final or next.is_shrug or @with_queried(next).size > 0
+  held = @held
+    else return is_final or @correction == :pending or next.is_shrug or @with_queried(next).size > 0
   takes_back(next, held.news)
     and (is_final or next.speech.stated.any(fact => asked.is_answered_by(fact)))
 }
 
+// Whether a line is a correction, or stands by one that she has queried.
+spec fn Ride.is_corrected_by(self, next: Reading) -> Bool {
+  @correction == :pending and not (@held is some(held) and takes_back(next, held.news))
+}
+
+// Whether she has gone back to a question, and a line lets pass a part that's since been ruled out.
+spec fn Ride.is_revived_by(self, next: Reading) -> Bool {
+  (some(asked), some(_)) = (@question, @waiting) else return false
+  meant = @with_queried(next)
+  is_taken_up = if @held is some(held) {
+    takes_back(next, held.news)
+      and (next.is_challenge
+        or @is_trick_challenged(meant)
+        or next.speech.stated.any(fact => asked.is_answered_by(fact)))
+  } else {
+    @is_committed_by(next)
+  }
+
+  standing = asked.assumptions.filter(part => is_left_standing(part, asked.assumptions, meant))
+  is_taken_up and not @memory.allows(standing)
+}
+
+// Whether you have yet to reply to this question, and she's asking it or will come back to it.
+spec fn Ride.is_unreplied(self, question: Question) -> Bool {
+  not @has_pressed
+    and (@waiting == question or (@waiting is none and @held is none and @question == question))
+}
+
 // Goes back to the question that you last replied to, and drops any reply that she's querying.
 fn Ride.reopen(edit self) {
+  spec before = old self
+  claim self
+    == Ride { ..before, question: @question, waiting: @waiting, held: none, correction: :pending }
+  claim if before.held is none and not before.has_pressed {
+    @question == before.last_question and @waiting == before.question
+  } else {
+    @question == before.question and @waiting == before.waiting
+  }
+
   has_moved_on = @held is none and not @has_pressed
   if has_moved_on { @waiting = replace(edit @question, @last_question) }
   @held = none
@@ -312,16 +350,54 @@ fn Ride.react(edit self, heard: Reading, line: Str) -> List<Line> {
   spec falls = before.trap() is not none
     and before.is_committed_by(heard)
     and not before.is_trick_challenged(meant)
-  spec is_allowed = not falls and before.memory.allows(meant)
+  spec revives = not falls and before.is_revived_by(heard)
+  spec is_allowed = not (falls or revives) and before.memory.allows(meant)
+  spec is_mended = before.is_corrected_by(heard) and is_allowed
 
   // All that she has accepted stays in the story, and the real life doesn't change.
   claim @memory.story.starts_with(before.memory.story) and @life == before.life
 
-  // She objects once to every line that conflicts with something or falls for a trick, and to
-  // nothing else.
-  claim @slips.size == before.slips.size + if not is_allowed { 1 } else { 0 }
-  claim if @slips.size > before.slips.size and not falls {
+  // She objects once to every line that conflicts with something, falls for a trick or revives what
+  // you ruled out, and to nothing else. Only accepting a correction takes an objection back.
+  claim @slips.size
+    == before.slips.size
+      + (if is_allowed { 0 } else { 1 })
+      - (if is_mended and @held is none and before.last_score.is_slip { 1 } else { 0 })
+  claim @slips.starts_with(before.slips) or before.slips.starts_with(@slips)
+  claim if @slips.size > before.slips.size and not (falls or revives) {
     before.memory.justifies(@slips[@slips.size - 1], meant)
+  }
+
+  claim if revives and before.question is some(asked) {
+    before.memory.justifies(@slips[@slips.size - 1], asked.assumptions)
+      and @held is none
+      and @memory == before.memory
+  }
+
+  // The same goes for a dodge, and a question that she has gone back to isn't dodged twice.
+  claim if is_mended and @held is none and before.last_score.is_dodge {
+    before.dodge_count - 1 <= @dodge_count <= before.dodge_count
+  } else {
+    before.dodge_count <= @dodge_count <= before.dodge_count + 1
+  }
+
+  claim if before.waiting is not none and before.last_score.is_dodge {
+    @dodge_count <= before.dodge_count
+  }
+
+  // A correction is spent unless she queries it.
+  claim @correction
+    == if before.is_corrected_by(heard) and @held is not none {
+      :pending
+    } else if before.correction == :unused {
+      :unused
+    } else {
+      :spent
+    }
+
+  // A question that's waiting is still to be replied to, unless the story now rules it out.
+  claim if before.waiting is some(next) and not before.has_pressed and @can_ask(next) {
+    @is_unreplied(next)
   }
 
   // If you fall for a trick, she objects to its detail, queries nothing and accepts nothing.
@@ -336,10 +412,10 @@ fn Ride.react(edit self, heard: Reading, line: Str) -> List<Line> {
     not @memory.story.has(detail)
   }
 
-  // You catch a trick just when she accepts a line that challenges it.
-  claim @caught_count
-    == before.caught_count
-      + if is_allowed and @held is none and before.is_trick_challenged(meant) { 1 } else { 0 }
+  // You catch a trick just when she accepts a line that challenges it, unless you already have.
+  spec is_new = before.waiting is none or not before.last_score.is_catch
+  spec catches = is_allowed and before.is_trick_challenged(meant) and is_new
+  claim @caught_count == before.caught_count + if catches and @held is none { 1 } else { 0 }
 
   // She queries only news, and always does if a reply to her question takes some for granted.
   claim if @held is some(queried) {
@@ -360,10 +436,10 @@ fn Ride.react(edit self, heard: Reading, line: Str) -> List<Line> {
   }
 
   // Any answer, even no or a shrug, commits you to each part of her question that it doesn't
-  // challenge, unless it falls for a trick.
+  // challenge, unless it falls for a trick or revives what you ruled out.
   claim if before.question is some(asked)
       and before.held is none
-      and not falls
+      and not (falls or revives)
       and (heard.is_shrug or meant.size > 0) {
     every part in asked.assumptions {
       if is_left_standing(part, asked.assumptions, meant) { @memory.story.has(part) }
@@ -373,7 +449,7 @@ fn Ride.react(edit self, heard: Reading, line: Str) -> List<Line> {
   // So does an answer in the line that takes back a queried reply.
   claim if before.question is some(asked)
       and before.held is some(first)
-      and not falls
+      and not (falls or revives)
       and takes_back(heard, first.news)
       and heard.speech.stated.any(fact => asked.is_answered_by(fact)) {
     every part in asked.assumptions {
@@ -381,9 +457,11 @@ fn Ride.react(edit self, heard: Reading, line: Str) -> List<Line> {
     }
   }
 
-  // Small talk commits you to nothing, unless she has already had to ask twice.
+  // Small talk commits you to nothing, unless she has already had to ask twice or it's a
+  // correction.
   claim if before.held is none
       and not (before.has_pressed or heard.is_shrug or heard.is_challenge)
+      and before.correction != :pending
       and meant.size == 0 {
     every fact in @memory.story { before.memory.story.has(fact) }
   }
@@ -549,11 +627,53 @@ fn Ride.correct(edit self, rest: Str, line: Str) -> List<Line> {
 // Takes a line that you typed, and returns what happens next.
 pub fn Ride.reply(edit self, line: Str) -> List<Line> {
   spec before = old self
-  spec heard = before.reading_of(line)
-  spec is_caught = heard.is_understood and not heard.is_vague
 
   // A line that she didn't catch costs nothing, and any other goes as `react` claims.
-  claim self == if is_caught { before.reacted(heard, line) } else { before }
+  claim if corrections.second_go(line) is none {
+    heard = before.reading_of(line)
+    if heard.is_understood and not heard.is_vague {
+      self == Ride {
+        ..before.reacted(heard, line),
+        last_question: @last_question,
+        last_score: @last_score,
+      }
+    } else {
+      self == before
+    }
+  }
+
+  // So does a correction, at the question that you last replied to, if you have one to make.
+  claim if corrections.second_go(line) is some(words) {
+    if before.correction == :unused
+        and before.last_question is not none
+        and before.reading_again(words).is_understood
+        and not before.reading_again(words).is_vague {
+      self == before.reopened().reacted(before.reading_again(words), line)
+    } else {
+      self == before
+    }
+  }
+
+  // What a correction would forgive is just what your last reply cost.
+  claim if @correction == :unused and self != before {
+    @last_question == before.question
+      and @last_score.is_slip == (@slips.size > before.slips.size)
+      and @last_score.is_dodge == (@dodge_count > before.dodge_count)
+      and @last_score.is_catch == (@caught_count > before.caught_count)
+  }
+
+  // At most one reply is forgiven in a ride.
+  claim if before.correction == :spent { @correction == :spent }
+  claim if @slips.size < before.slips.size or @dodge_count < before.dodge_count {
+    before.correction != :spent and @correction == :spent
+  }
+
+  // A correction leaves a question that you haven't replied to as it was, or else rules it out.
+  claim if corrections.second_go(line) is not none and before.question is some(asked) {
+    if before.waiting is none and before.is_unreplied(asked) and @can_ask(asked) {
+      @is_unreplied(asked)
+    }
+  }
 
   if corrections.second_go(line) is some(rest) { return @correct(rest, line) }
 
@@ -578,5 +698,11 @@ pub fn Ride.reply(edit self, line: Str) -> List<Line> {
 // Lets a claim speak of the ride as `react` leaves it.
 fn Ride.reacted(take self, heard: Reading, line: Str) -> Ride {
   _ = @react(heard, line)
+  self
+}
+
+// The same for `reopen`.
+fn Ride.reopened(take self) -> Ride {
+  @reopen()
   self
 }
