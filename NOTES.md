@@ -61,8 +61,8 @@
   refused too. "No, I would never" and "No, I'm not guilty" are read, so their no still counts.
 - If a reply doesn't answer her, she asks once more, and then moves on. Small talk leaves the question
   open to a challenge until then. A shrug such as "I don't know" moves her on at once, and accepts it.
-- A queried reply stands unless your next line denies the news or shrugs. Taking it back takes back
-  any challenge in it, so an answer in that line or a later one accepts her question.
+- A queried reply stands unless your next line denies the news, shrugs or is a correction. Taking it
+  back takes back any challenge in it, so an answer in that line or a later one accepts her question.
 - Any line of up to 5,000 characters is answered within a second. README.md gives the limit to that.
 - If only part of a line makes sense, that part counts, and the game says which part was lost. Rule 10
   comes first.
