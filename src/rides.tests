@@ -1107,3 +1107,76 @@ test "she follows a chain of ten owners, and loses a longer one" {
   expect ride.reading_of("{start} {"dog's ".repeat(10)}cat barks").speech.assumed.size >= 11
   expect ride.after("{start} {"dog's ".repeat(each(11, 400))}cat barks") == ride
 }
+
+// The names, towns and jobs that the line adds to the story.
+fn Ride.particulars_from(self, line: Str) -> List<Text> {
+  wording.summarize(@gain_from(line).filter(fact => facts.is_attribute(fact.verb)))
+}
+
+fn at_christmas_card() -> Ride {
+  var ride = after_shrugs(3).after("Bob")
+  ride.shrug_until("One last thing")
+  ride
+}
+
+test "a right answer with a remark is still that answer" {
+  (ride, line, answer) = each(
+    (
+      after_shrugs(9),
+      each(
+        "I'm a dentist, and a good one",
+        "I'm a dentist and a mother",
+        "I'm a dentist, Aunt Odile",
+        "Working as a dentist",
+      ),
+      "you work as a dentist",
+    ),
+    (
+      after_shrugs(12),
+      each(
+        "I live in Pellwick, remember?",
+        "Me? I live in Pellwick",
+        "Easy, I live in Pellwick",
+        "Pellwick born and bred",
+      ),
+      "you live in Pellwick",
+    ),
+    (
+      after_shrugs(3),
+      each("Bob, he's very sweet", "Bob, and he's three"),
+      "your ferret is called Bob",
+    ),
+    (after_shrugs(3), "Snowy, because he's white", "your ferret is called Snowy"),
+    (
+      at_christmas_card(),
+      each("Bob, he's lovely", "He's called Bob, Aunt Odile"),
+      "your ferret is called Bob",
+    ),
+    (after_shrugs(12, 2), "Ivor, he's lovely", "your brother is called Ivor"),
+  )
+  after = ride.after(line)
+  expect after.slips == ride.slips and ride.particulars_from(line) == [answer]
+  expect after.question != ride.question and after.dodge_count == ride.dodge_count
+  expect not after.story().has("you once bred")
+}
+
+test "she objects to the wrong answer, and not to a word beside it" {
+  (count, line, objection) = each(
+    (9, "I'm a vet, Aunt Odile", "You work as a vet?"),
+    (9, "I'm a dentist and a pilot", "You work as a pilot?"),
+    (9, "I'm a driving instructor", "You work as a driving instructor?"),
+    (12, "Living in Oslo", "You live in Oslo?"),
+    (12, "I live in Oslo, remember?", "You live in Oslo?"),
+    (12, "Reading", "You live in Reading?"),
+  )
+  var ride = after_shrugs(count)
+  expect ride.say(line).contains("\"{objection} But") and ride.slips.size == 1
+}
+
+expect after_shrugs(9).takes_alike("Retired dentist", "I'm a retired dentist")
+
+test "she doesn't catch a job that's only described" {
+  (seed, line) = each((0, "Pulling teeth"), (2, "Baking"))
+  var ride = after_shrugs(9, seed)
+  expect ride.say(line).contains("She didn't catch that") and ride == after_shrugs(9, seed)
+}
