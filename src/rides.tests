@@ -1180,3 +1180,84 @@ test "she doesn't catch a job that's only described" {
   var ride = after_shrugs(9, seed)
   expect ride.say(line).contains("She didn't catch that") and ride == after_shrugs(9, seed)
 }
+
+// The ways to give a name, a town or a job, with a _ for it.
+fn ways_to_give(answer: Fact) -> List<Text> {
+  (he, his) = if answer.who == ["sister"] { ("She", "Her") } else { ("He", "His") }
+  match answer.verb {
+    "be called" => ["_", "It's _", "{he}'s _", "{he}'s called _", "{his} name is _"]
+    "live in" => ["_", "In _", "I'm in _", "I live in _", "Living in _", "_ born and bred"]
+    else => ["_", "I'm _", "I work as _", "Still _"]
+  }
+}
+
+// None of these conflicts with anything. They would do for a ferret as well as for a sister.
+const harmless_remarks: List<Text> = [
+  "Aunt Odile",
+  "remember?",
+  "Me?",
+  "thankfully",
+  "lovely place",
+  "it's lovely",
+  "they're lovely",
+  "they're three",
+  "they're named after my mother",
+  "I'm a mother",
+  "I'm in love",
+  "I juggle",
+]
+
+test "no remark, before or after it, spoils a right answer or takes the place of a wrong one" {
+  set_time_limit(120s)
+  (ride, answer) = each(quizzes(0) + quizzes(2) + quizzes(6))
+  wrong: Text = if answer.verb == "work as" { "a clown" } else { "Quux" }
+  for way in ways_to_give(answer) {
+    for remark in harmless_remarks {
+      for frame in ["{way}, {remark}", "{remark}. {way}"] {
+        line = frame.replace("_", answer.wording)
+        expect (line, ride.after(line).slips) == (line, [])
+        expect (line, ride.particulars_from(line)) == (line, [wording.describe(answer)])
+        other = frame.replace("_", wrong)
+        expect (other, ride.after(other).slips.map(slip => slip.said.wording)) == (other, [wrong])
+      }
+    }
+  }
+}
+
+test "beside a name that's new to her, a remark says what it would at any other question" {
+  (ride, elsewhere) = (after_shrugs(3), after_shrugs(2))
+  (name, is_last) = (nouns.named(["ferret"], [words.Word("Bob")]), each(true, false))
+  for way in ways_to_give(name) {
+    for remark in harmless_remarks {
+      line = (if is_last { "{way}, {remark}" } else { "{remark}. {way}" }).replace("_", "Bob")
+      meant = Set.of(elsewhere.reading_of(remark).speech.stated + [name])
+      expect (line, Set.of(ride.reading_of(line).speech.stated)) == (line, meant)
+    }
+  }
+}
+
+test "a real second answer conflicts with the first" {
+  for (ride, answer) in quizzes(each(0, 2)) {
+    other: Text = if answer.verb == "work as" { "a clown" } else { "Quux" }
+    sentence = " {wording.describe(Fact { ..answer, wording: "_" })}"
+      .replace(" your ", " my ")
+      .replace(" you ", " I ")
+    (right, wrong) = (sentence.replace("_", answer.wording), sentence.replace("_", other))
+    for line in ["{answer.wording}, {wrong}", "{wrong}. {right}", "{right} and {other}"] {
+      expect (line, ride.after(line).slips.size) == (line, 1)
+    }
+  }
+}
+
+test "a bare job means what it does after I'm, whatever describes it" {
+  job = "{each("retired", "trained", "qualified", "former")} {each("dentist", "vet")}"
+  expect after_shrugs(9).takes_alike(each(job, "A {job}"), "I'm a {job}")
+}
+
+test "a bare job that begins with an -ing word is hers or is uncaught" {
+  start = each("Fixing", "Working as", "Blorping with", "Mostly spying on", "Well, being")
+  ride = after_shrugs(9)
+  expect ride.after("{start} {each("a vet", "teeth", "the teeth of my patients", "cars, dear")}")
+    == ride
+  expect ride.takes_alike("{start} a dentist", "Dentist")
+}
