@@ -21,7 +21,8 @@
 6. A line that the game can't read costs me nothing.
 7. At the destination I see all of the real life, beside all of the one that I made up.
 8. She never objects to a short answer that gives the name, town or job that she already has, and
-   where she asks for one, she still objects to a different one.
+   where she asks for one, she still objects to a different one. She doesn't catch a bare job that
+   begins with an -ing word, unless it contains hers.
 9. A fragment that begins with "not" never becomes a fact of its own. But "I have X, not Y" challenges
    Y where her question assumes Y, and "Not Saltby" challenges a check that assumes Saltby.
 10. A protest against Maud's gossip or a check that goes unread, as README.md describes, costs me
@@ -35,6 +36,7 @@
 15. A correction never answers, accepts or dodges a question that I haven't yet replied to.
 16. At most one reply is forgiven in a ride.
 17. Corrections change nothing in a ride that has none, apart from `help`.
+18. Adding a remark that conflicts with nothing never makes her object to a right answer.
 
 ## Other rules
 - Cousin Maud's gossip isn't knowledge, and each question that rests on it names her.
@@ -103,6 +105,12 @@
 - The name, town or job that she has beats any other bare word in the line ("Easy, Pellwick"). It
   doesn't count if it's denied, past or hedged, or in a sentence about something else ("I hate
   Pellwick").
+- Once a line has given the name, town or job that she asked for, the rest is read as at any other
+  question. So "I'm a dentist and a zookeeper" passes, since she doesn't know that as a job.
+- A sentence that answers her ("I live in Oslo") beats a bare word, before or after it. Among bare words
+  she takes the first likely one, which is a job that she knows or a word with a capital, and "it's
+  Quux" beats "Easy". A common first name is never a stray word where she has no name yet.
+- "Retired dentist" means "I'm a retired dentist". "Named after my father" gives no name.
 - "No clue" and "Can't remember" are shrugs at every question.
 - She skips a question whose assumptions you've ruled out. She also skips one that your last reply
   answered, unless it gives away something that she knows and that hasn't come up. She never

@@ -7,7 +7,8 @@ import ./verbs { read_verb }
 import ./words { Word, plain_text, text_at, word_set }
 
 pub fn without_fillers(phrase: [Word]) -> List<Word> {
-  kept = phrase.filter(word => word.text is not "still" | "just")
+  end = phrase.size - if plain_text(phrase.last_items(3)) == "born and bred" { 3 } else { 0 }
+  kept = phrase[..end].filter(word => word.text is not "still" | "just")
 
   // Only the capital tells "same old Oslo" from "same old thing".
   for lead in ["same old", "the same old", "somewhere in"] {
@@ -55,7 +56,7 @@ const deniers = word_set("""
 fn denies_what_follows(word: Str) -> Bool {
   verb = read_verb(word)
   deniers.has(word)
-    or (verb.is_listed and verb.form == :past and word is not "been" | "called" | "named")
+    or (verb.is_listed and verb.form == :past and word is not "been" | "bred" | "called" | "named")
 }
 
 // As in "Pellwick no longer" and "Pellwick isn't home", but not "Pellwick not Oslo".

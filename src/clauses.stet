@@ -2,6 +2,7 @@
 import ./answers
 import ./complements
 import ./facts { Fact, Who, conflicts }
+import ./guesses { Likelihood }
 import ./memory { Speech }
 import ./mentions { Cast }
 import ./nouns
@@ -29,11 +30,18 @@ pub type Listener {
   last_remark: (Fact, Predicate)? = none,  // the latest activity, and how it was put
   pub readonly last_clause: (Who, Predicate)? = none,
   pub readonly blank_count: Int = 0,  // clauses that came to no fact, as "I never touched it" does
+  pub readonly best_guess: Likelihood? = none,  // among those that she has passed over
+  wanted_guess: Likelihood? = none,
 }
 
-pub fn Listener.new(question: Question, beliefs: [Fact]) -> Listener {
+// She takes no guess at a name, a town or a job, unless it has the likelihood `wanted_guess`.
+pub fn Listener.new(
+  question: Question,
+  beliefs: [Fact],
+  wanted_guess: Likelihood? = none,
+) -> Listener {
   cast = Cast { beliefs: beliefs + question.assumptions, recent: [question.subject()] }
-  var listener = Listener { question, cast }
+  var listener = Listener { question, cast, wanted_guess }
   if listener.cast.beliefs.first_where(fact => question.is_after(fact)) is some(known) {
     listener.expected = known
   }
@@ -208,15 +216,6 @@ fn Listener.activity(self, who: Who, verb: Str, complement: [Word]) -> List<Fact
     }
   }
 
-  // "He's bob" is a name if she asked for one.
-  if verb == "be"
-      and @question.asks is :which(asked, attribute)
-      and asked == who
-      and complements.is_introduced(attribute, complement)
-      and complements.value_of(who, attribute, complement) is some(value) {
-    return [value]
-  }
-
   // "He's my brother" adds nothing to what it takes for granted.
   if verb == "be"
       and @cast.read_mention(complement, subject: who) is some(same)
@@ -254,6 +253,40 @@ fn Listener.recognized(self, fact: Fact) -> Fact {
     or (known.verb == "live in" and fact.verb == "live")
   is_answer = @question.is_after(fact) or (is_loosely_put and fact.who == known.who)
   if is_answer and answers.gives(words.split_words(fact.wording), known) { known } else { fact }
+}
+
+// Whether the reply so far has answered her, if only in passing, as "my ferret Bob" can.
+pub fn Listener.has_answer(self) -> Bool {
+  @stated.any(fact => @question.is_answered_by(fact))
+    or @assumed.any(fact => @question.is_answered_by(fact))
+}
+
+// Whether to take some words as the name, town or job that she asks for.
+pub fn Listener.takes_guess(edit self, likelihood: Likelihood) -> Bool {
+  if @has_answer() { return false }
+  if @wanted_guess == likelihood { return true }
+  if Int(likelihood) >= Int(@best_guess else likelihood) { @best_guess = likelihood }
+  false
+}
+
+// "He's bob" can be a name if she asked for one.
+fn Listener.guess(edit self, who: Who, predicate: Predicate, mood: Mood) -> Fact? {
+  :which(asked, attribute) = copy @question.asks else return none
+  said = predicate.complement
+  if predicate.verb != "be" or asked != who or not complements.is_introduced(attribute, said) {
+    return none
+  }
+
+  value = try complements.value_of(who, attribute, said)
+  is_plain = mood == :stating and not (predicate.is_negated or predicate.is_about_past())
+  likelihood = if is_plain {
+    guesses.likelihood(attribute, said, is_announced: true)
+  } else {
+    :unlikely
+  }
+
+  is_expected = is_plain and @expected is some(known) and @recognized(value).implies(known)
+  if is_expected or @takes_guess(likelihood) { value } else { none }
 }
 
 // Whether it only evades her question, as "I live somewhere nice" does.
@@ -515,7 +548,12 @@ pub fn Listener.hear_predicate(
     predicate = Predicate { ..predicate, verb: "be", complement: [Word("married")] }
   }
 
-  found = @activity(who, predicate.verb, @with_town(predicate.complement))
+  found: List<Fact> = if @guess(who, predicate, mood) is some(value) {
+    [value]
+  } else {
+    @activity(who, predicate.verb, @with_town(predicate.complement))
+  }
+
   if found.is_empty() { @blank_count += 1 }
 
   // Denying two things at once denies neither.
@@ -595,6 +633,12 @@ pub fn Listener.hear_clause(edit self, phrase: [Word], mood: Mood) -> Who? {
   has_topic = @yes_or_no() is not none or @resumed_remark(who, predicate) is not none
   if predicate.verb == "" and not has_topic { return none }
   if not is_plausible(predicate, phrase[..mention.size], phrase[mention.size..]) { return none }
+
+  // "Ivor is lovely" has his name in it already.
+  if @question.asks == :which(who, :called) and @cast.by_name(phrase[0].text) == who {
+    @wanted_guess = none
+  }
+
   @assume_all(mention.assumed, predicate)
   _ = @hear_predicate(who, predicate, mood)
   if not who.is_empty() and predicate.verb != "have" { @cast.recent.push(who) }

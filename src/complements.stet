@@ -2,7 +2,7 @@
 import ./answers { value_words, without_fillers }
 import ./facts { Attribute, Fact, Who }
 import ./mentions { Cast }
-import ./nouns { having, noun_key, with_complement }
+import ./nouns { having, leading_object, noun_key, with_complement }
 import ./origins { is_origin }
 import ./words { Word, plain_text, text_at, word_set }
 
@@ -23,15 +23,6 @@ table spoken_back(word: Str) -> Str? {
   "myself"            => "yourself"
   "you" or "your"     => "her"
   else                => none
-}
-
-// The words up to the first detail, or to a word such as "called".
-fn leading_object(phrase: [Word]) -> [Word] {
-  end = phrase.find_where(word => {
-    nouns.detail_starters.has(word.text) or word.text is "called" | "named" | "that"
-  })
-
-  phrase[..end else phrase.size]
 }
 
 fn named(who: Who, phrase: [Word]) -> Fact? { nouns.named(who, try value_words(phrase)) }
@@ -116,7 +107,10 @@ const skills = word_set("""
 fn being(cast: Cast, who: Who, phrase: [Word]) -> List<Fact> {
   (first, text) = (phrase[0].text, plain_text(phrase))
   spouse = having(who, "spouse")
-  if first is "called" | "named" and phrase.size > 1 { return if_any(named(who, phrase[1..])) }
+  if first is "called" | "named" and text_at(phrase, 1) is not "" | "after" | "for" {
+    return if_any(named(who, phrase[1..]))
+  }
+
   if text == "married" { return [spouse] }
   if text is "single" | "unmarried" { return [spouse.opposite()] }
   if text == "divorced" { return [spouse.at(:before), spouse.opposite()] }

@@ -143,8 +143,9 @@ pub fn blames(phrase: [Word], name: Str) -> Bool {
 pub const openers = phrase_list("""
   well, oh, ah, um, umm, er, erm, uh, hmm, hm, ha, haha, hey, hi, hello, ok, okay, right, look, wait,
   listen, actually, honestly, frankly, sadly, luckily, unfortunately, obviously, apparently, anyway,
-  also, plus, then, now, so, aunt, auntie, dear, sorry, alas, gosh, of course, in fact, to be honest,
-  by the way, you see, i think that, i think, i guess, i suppose, i believe, i mean, i swear,
+  also, plus, then, now, so, aunt odile, auntie odile, great aunt odile, great-aunt odile, aunt,
+  auntie, dear, sorry, alas, gosh, of course, in fact, to be honest, by the way,
+  you see, i think that, i think, i guess, i suppose, i believe, i mean, i swear,
   i am afraid, i am sorry, these days
   """)
 

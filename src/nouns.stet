@@ -110,6 +110,15 @@ pub const detail_starters = word_set("""
   tonight twice under until when where which who with without yesterday
   """)
 
+// The words up to the first detail, or to a word such as "called".
+pub fn leading_object(phrase: [Word]) -> [Word] {
+  end = phrase.find_where(word => {
+    detail_starters.has(word.text) or word.text is "called" | "named" | "that"
+  })
+
+  phrase[..end else phrase.size]
+}
+
 // A fact about the words that follow a verb, as they should be shown.
 pub fn with_complement(who: Who, verb: Str, complement: [Word]) -> Fact {
   end = complement.find_where(word => detail_starters.has(word.text)) else complement.size

@@ -5,6 +5,7 @@ import ./complements
 import ./denials
 import ./echoes
 import ./facts { Attribute, Fact, Who, conflicts }
+import ./guesses { Likelihood }
 import ./idioms { Idiom }
 import ./memory { Speech }
 import ./mentions
@@ -31,8 +32,8 @@ type Reader {
   reading: Reading = Reading {},
   idioms_heard: Set<Idiom> = Set(),
   short_answer: Fact? = none,  // what the first "yes" or "no" came to
-  guess: Fact? = none,  // a bare answer, such as "Theo", that she doesn't expect
-  has_expected: Bool = false,  // whether there's been one that she does
+  has_bare_word: Bool = false,  // whether there's been one, such as "Theo", that she doesn't expect
+  has_lost_job: Bool = false,  // whether she asked for one, and got the like of "pulling teeth"
   has_lost_denial: Bool = false,  // whether a fragment that begins with "not" made no sense
   has_unread_protest: Bool = false,  // whether nothing was made of some "not" or "never"
   disputed: Fact? = none,  // the past that she took for granted, if it's been called a lie
@@ -43,10 +44,11 @@ type Reader {
 data Piece { words: List<Word>, link: Text }
 
 // Whether a fragment carries on past this conjunction, as in "anywhere but Oslo", "not drinking and
-// driving" and "not if I can help it".
+// driving", "not if I can help it" and "born and bred".
 fn runs_on(piece: [Word], link: Str, rest: [Word]) -> Bool {
   if piece is [word] and word.text is "anything" | "anywhere" { return link == "but" }
   if piece is [word] and word.text == "not" { return true }
+  if text_at(piece, piece.size - 1) == "born" and text_at(rest, 0) == "bred" { return true }
 
   at = piece.first_items(3).find_where(word => word.text == "not") else return false
   is_complete = at == piece.size - 1
@@ -237,7 +239,11 @@ fn Reader.is_sentence(self, piece: [Word]) -> Bool {
 // Reads a short answer that has in it the name, town or job that she expects.
 fn Reader.hear_expected(edit self, answer: [Word], mood: Mood) -> Bool {
   known = copy @listener.expected else return false
-  is_aside = @guess is not none and (mood == :hedging or answer.any(word => is_helper(word.text)))
+
+  // "Oslo, Pellwick is too far" gives Oslo, but "Easy, Pellwick is home" doesn't give Easy.
+  is_remark = answer.any(word => is_helper(word.text))
+    and text_at(answer, answer.size - 1) is not "home" | "name"
+  is_aside = @has_bare_word and (mood == :hedging or is_remark)
   if is_aside or @is_sentence(answer) or not answers.gives(answer, known) { return false }
 
   // "With my llama" supposes a llama, but "my Theo" doesn't suppose a theo.
@@ -246,7 +252,6 @@ fn Reader.hear_expected(edit self, answer: [Word], mood: Mood) -> Bool {
   }
 
   @listener.state(known, mood)
-  @has_expected = true
   true
 }
 
@@ -283,8 +288,26 @@ fn Reader.hear_other_value(edit self, piece: [Word], is_question: Bool, mood: Mo
   true
 }
 
+// The name, town or job that these words would be by themselves.
+fn bare_value(who: Who, attribute: Attribute, said: [Word]) -> Fact? {
+  phrase = predicates.without_tail(said)
+  answer = answers.without_fillers(phrase)
+
+  // "Just Will" and "Mr Bites" are names, but "still smokes" isn't.
+  is_name = (answer is [word] and word.is_capitalized())
+    or (attribute == :called and nouns.is_titled_name(answer))
+  if (is_clause(phrase) and not is_name) or answer.size > 4 { return none }
+
+  // "Living in Oslo" is a sentence without its subject, but "Reading in Berkshire" is a town.
+  if attribute == :home and answer.size > 1 and answer[0].text is "living" | "staying" {
+    return none
+  }
+
+  complements.value_of(who, attribute, answer)
+}
+
 // Reads a bare answer to "what?" or "where?", or one that corrects a check.
-fn Reader.hear_value(edit self, piece: [Word], mood: Mood) -> Bool {
+fn Reader.hear_value(edit self, piece: [Word], link: Str, is_question: Bool, mood: Mood) -> Bool {
   is_introduced = text_at(piece, 0) is "it" | "that" and text_at(piece, 1) is "is" | "'s"
   said = piece[if is_introduced { 2 } else { 0 }..]
   if @listener.correction() is some(right) {
@@ -312,18 +335,43 @@ fn Reader.hear_value(edit self, piece: [Word], mood: Mood) -> Bool {
     return true
   }
 
+  // The cat of "I have a dog and a cat" is no job.
+  is_in_list = link == "and"
+    and @listener.last_clause is some((_, earlier))
+    and earlier.verb is not "" | "live" | "work"
+  if is_in_list or @listener.has_answer() { return false }
+
+  if attribute == :job and guesses.is_activity(said) {
+    @lose(piece)
+    @has_lost_job = true
+    return true
+  }
+
+  if @has_lost_job { return false }
+  if attribute == :job and guesses.described_job(said) is some(complement) {
+    return @listener.hear_predicate(who, Predicate { verb: "be", complement }, mood)
+  }
+
+  value = bare_value(who, attribute, said) else return false
   answer = answers.without_fillers(predicates.without_tail(said))
-  if @has_expected or @guess is not none { return false }
+  is_first = not replace(edit @has_bare_word, true) and @listener.last_clause is none
+  likelihood = if is_question or mood == :hedging {
+    :unlikely
+  } else {
+    guesses.likelihood(attribute, answer, is_announced: is_introduced)
+  }
 
-  // "Just Will" and "Mr Bites" are names, but "still smokes" isn't.
-  is_name = (answer is [word] and word.is_capitalized())
-    or (attribute == :called and nouns.is_titled_name(answer))
-  if (is_clause(predicates.without_tail(said)) and not is_name) or answer.size > 4 { return false }
+  is_new_name = attribute == :called
+    and @listener.expected is none
+    and guesses.common_names.has(value.object)
+    and not is_question
+  if is_new_name or @listener.takes_guess(likelihood) {
+    @listener.state(value, mood)
+    return true
+  }
 
-  value = complements.value_of(who, attribute, answer) else return false
-  @listener.state(value, mood)
-  @guess = value
-  true
+  // The first word of "Easy, Pellwick" only leads up to the answer, so it isn't lost.
+  is_first and @listener.expected is not none and not has_verb(said)
 }
 
 // Reads a question of yours. It states nothing, but may take plenty for granted.
@@ -373,6 +421,26 @@ fn unsaid_subject(piece: [Word], question: Question) -> Who {
   if is_challenge { [] } else { question.subject() }
 }
 
+// The second town or job of "I live in Oslo and Bergen", with its "in" or "as".
+fn Reader.second_value(self, earlier: Predicate, piece: [Word]) -> List<Word>? {
+  particle = try earlier.complement.first()
+  if earlier.complement[1..].any(word => nouns.detail_starters.has(word.text)) { return none }
+
+  value = piece[if piece[0].text == particle.text { 1 } else { 0 }..]
+  last = try value.last()
+  looks_right = match (earlier.verb[..], particle.text[..]) {
+    ("live", "in") => value.all(
+      word => word.is_capitalized() and mentions.can_be_in_noun(word.text)
+    ) and @listener.cast.by_name(last.text) is none
+    ("work", "as") => value[0].text is "a" | "an"
+      and value[1..].all(word => mentions.can_be_in_noun(word.text))
+      and (nouns.jobs.has(last.text) or not nouns.is_being(last.text))
+    else => false
+  }
+
+  if looks_right { [particle] + value } else { none }
+}
+
 // Reads a piece with no subject, such as "never raced", or "a cat" after "I have a dog and".
 fn Reader.hear_remnant(edit self, piece: [Word], link: Str, mood: Mood) -> Bool {
   (first, verb, is_joined) = (piece[0].text, read_verb(piece[0].text), link != "")
@@ -403,6 +471,10 @@ fn Reader.hear_remnant(edit self, piece: [Word], link: Str, mood: Mood) -> Bool 
   }
 
   (who, predicate) = last_clause else return false
+  if is_joined and @second_value(predicate, piece) is some(value) {
+    return @listener.hear_predicate(who, predicate.with_object(value, link), mood)
+  }
+
   is_object = (is_joined or first is "a" | "an") and not has_verb(piece[1..])
   if not is_object or predicate.complement.is_empty() or starts_subject(first) { return false }
   if predicate.complement.any(word => nouns.detail_starters.has(word.text)) { return false }
@@ -502,7 +574,7 @@ fn Reader.hear_piece(edit self, piece: Piece, is_question: Bool, edit mood: Mood
   blank_count = @listener.blank_count
   is_read = @hear_reminder(rest)
     or @hear_question(rest)
-    or (not is_ruled_out and @hear_value(rest, mood))
+    or (not is_ruled_out and @hear_value(rest, piece.link, is_question, mood))
     or @listener.hear_clause(rest, clause_mood) is not none
     or @hear_remnant(rest, piece.link, clause_mood)
   if not is_read or @listener.blank_count > blank_count { @leave_unread(rest) }
@@ -574,8 +646,8 @@ fn Reader.explains_dispute(self, past: Fact) -> Bool {
   })
 }
 
-fn read_line(line: Str, question: Question, beliefs: [Fact]) -> Reading {
-  var reader = Reader { listener: Listener(question, beliefs) }, mood = Mood.stating
+fn hear_line(line: Str, question: Question, beliefs: [Fact], wanted_guess: Likelihood?) -> Reader {
+  var reader = Reader { listener: Listener(question, beliefs, wanted_guess) }, mood = Mood.stating
   for phrase in words.phrases(line) {
     if is_undecided(phrase.words) { mood = :hedging }
     pieces = split_at_conjunctions(reader.with_because(phrase.words))
@@ -589,18 +661,22 @@ fn read_line(line: Str, question: Question, beliefs: [Fact]) -> Reading {
     }
   }
 
+  reader
+}
+
+fn read_line(line: Str, question: Question, beliefs: [Fact]) -> Reading {
+  // It takes the whole line to tell which words, if any, are the best guess at what she asked for.
+  var reader = hear_line(line, question, beliefs, wanted_guess: none)
+  if copy reader.listener.best_guess is some(best) and not reader.listener.has_answer() {
+    reader = hear_line(line, question, beliefs, wanted_guess: best)
+  }
+
   if copy reader.disputed is some(past) and not reader.explains_dispute(past) {
     if question.names_maud() and question.assumptions.size > 1 { return Reading { is_vague: true } }
     reader.deny_ever(past)
   }
 
   var speech = reader.listener.speech()
-
-  // The first word of "Easy, Pellwick" turns out not to have been a town.
-  if reader.has_expected and reader.guess is some(guess) and speech.stated.find(guess) is some(at) {
-    _ = speech.stated.remove(at)
-  }
-
   said = speech.facts()
   is_challenge = said.any(fact => question.is_challenged_by(fact))
 
@@ -628,7 +704,7 @@ fn read_line(line: Str, question: Question, beliefs: [Fact]) -> Reading {
   }
 
   // Catching only the "dear" of "not on your life, dear" isn't catching the line.
-  if reader.has_lost_denial
+  if (reader.has_lost_denial or reader.has_lost_job)
       and speech.facts().is_empty()
       and not (reader.reading.is_shrug or reader.reading.is_confession) {
     return Reading {}

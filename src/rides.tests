@@ -1261,3 +1261,17 @@ test "a bare job that begins with an -ing word is hers or is uncaught" {
     == ride
   expect ride.takes_alike("{start} a dentist", "Dentist")
 }
+
+test "a common name is no stray word, and beats one" {
+  ride = after_shrugs(3)
+  expect ride.after(each("Bob, he's called Jim", "Snowy, and he's Quux")).slips.size == 1
+  expect ride.particulars_from(each("Easy, Bob", "Easy, he's called Bob", "Jim? He's called Bob"))
+    == ["your ferret is called Bob"]
+}
+
+test "a stray word gives way to a name that's announced, and a name isn't a description" {
+  expect after_shrugs(3)
+      .particulars_from(each("Easy, it's Quux", "The ferret? Quux", "He's lovely, Quux"))
+    == ["your ferret is called Quux"]
+  expect after_shrugs(12, 2).after("Ivor is lovely").slips == []
+}
