@@ -1275,3 +1275,28 @@ test "a stray word gives way to a name that's announced, and a name isn't a desc
     == ["your ferret is called Quux"]
   expect after_shrugs(12, 2).after("Ivor is lovely").slips == []
 }
+
+test "a protest at her query takes the reply back" {
+  var ride = after_shrugs(8).after("My llama spits")
+  line = each(
+    "That's not right",
+    "That isn't right",
+    "That's not correct",
+    "I never said that",
+    "I made it up",
+    "It was a joke",
+    "What llama?",
+  )
+  expect ride.say(line).contains("Then I misheard.") and not ride.story().has("your llama spits")
+  expect ride.after("I don't have a llama").slips == []
+}
+
+test "a protest that goes unread leaves her query open" {
+  queried = after_shrugs(8).after("My llama spits")
+  var ride = copy queried
+  expect ride.say("That's not what happened").contains("She didn't catch that") and ride == queried
+  expect ride.after("No").story() == queried.story() + ["you don't have a llama"]
+  line =
+    each("Yes", "That's right", "It's a nice day", "He's called Bob", "Yes, that's not a problem")
+  expect ride.after(line).story().has("your llama spits")
+}
