@@ -1,4 +1,5 @@
 import random
+import ./idioms
 import ./players
 import ./verbs
 import ./words
@@ -1299,4 +1300,85 @@ test "a protest that goes unread leaves her query open" {
   line =
     each("Yes", "That's right", "It's a nice day", "He's called Bob", "Yes, that's not a problem")
   expect ride.after(line).story().has("your llama spits")
+}
+
+// Rides in which she's querying each kind of news, at several kinds of question.
+fn queries() -> List<(Ride, Fact)> {
+  var found = List<(Ride, Fact)>()
+  for count in [0, 4, 8, 9] {
+    for line in [
+      "My llama spits",
+      "My wife left",
+      "I've stopped smoking",
+      "I regret biting a bishop",
+      "I'm glad I knit",
+      "I'm glad I don't ski",
+      "My ferret Bob bites",
+    ] {
+      ride = after_shrugs(count).after(line)
+      found.push((ride, ride.held?.news else panic("she didn't query {line}")))
+    }
+  }
+
+  found
+}
+
+test "at any query, every plain denial goes as no does, and every plain yes as yes does" {
+  set_time_limit(120s)
+  denials = idioms.phrase_list("""
+    nope, not at all, that's wrong, that's a lie, that's not right, that isn't quite right,
+    that's not correct, not correct, wrong, you're wrong, you misheard, I never said that,
+    I didn't say that, I said no such thing, I made it up, I just made that up, it was a joke,
+    that was only a joke, I was only joking, my mistake, I was lying
+    """)
+  yeses = idioms.phrase_list("yep, that's right, that's correct, right, of course, quite right")
+  for (ride, news) in queries() {
+    expect ride.after("No").memory.believes(news.opposite())
+    expect ride.after("Yes").memory.believes(news)
+    for frame in ["_", "Oh, _, dear", "Sorry, _!"] {
+      for (lines, plain) in [(denials, "No"), (yeses, "Yes")] {
+        for line in lines.map(each => frame.replace("_", each)) {
+          expect (line, ride.after(line).memory) == (line, ride.after(plain).memory)
+        }
+      }
+    }
+  }
+}
+
+test "a query's news can be denied by name, or after it's repeated" {
+  (reply, line) = each(
+    (
+      "My llama spits",
+      each(
+        "There's no llama",
+        "Not a llama",
+        "I never said I had a llama",
+        "My llama? No",
+        "No, he isn't real",
+        "I made him up",
+        "Yes, but I made it up",
+        "I didn't",
+      ),
+    ),
+    ("I've stopped smoking", each("What smoking?", "I never said I smoked")),
+    ("I regret biting a bishop", "What bishop?"),
+    ("My ferret Bob bites", each("Who's Bob?", "Not Bob")),
+  )
+  var ride = after_shrugs(8).after(reply)
+  news = ride.held?.news else panic("there's no query")
+  expect ride.say(line).contains("Then I misheard.") and ride.memory.believes(news.opposite())
+}
+
+test "at any query, an unread protest is free unless the line confirms or denies the news" {
+  set_time_limit(120s)
+  for (ride, news) in queries() {
+    for protest in unread_protests.filter(each => each != "I told you I never did") {
+      for rest in ["", "Maybe", "I juggle", "My llama?"] {
+        expect ("{rest}. {protest}", ride.after("{rest}. {protest}")) == ("{rest}. {protest}", ride)
+      }
+
+      expect ride.after("Yes, {protest}").memory.believes(news)
+      expect ride.after("No, {protest}").memory.believes(news.opposite())
+    }
+  }
 }
