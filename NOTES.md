@@ -25,8 +25,8 @@
    begins with an -ing word, unless it contains hers.
 9. A fragment that begins with "not" never becomes a fact of its own. But "I have X, not Y" challenges
    Y where her question assumes Y, and "Not Saltby" challenges a check that assumes Saltby.
-10. A protest against Maud's gossip or a check that goes unread, as README.md describes, costs me
-    nothing.
+10. A protest against Maud's gossip, a check or a query that goes unread, as README.md describes, costs
+    me nothing.
 11. The notes and the ending never say "never" of something that they also say is true of my life now.
 12. A trick always conflicts with something that `notes` could show me, and an honest check never does.
     Someone who remembers the ride can pass every check without an objection.
@@ -37,6 +37,7 @@
 16. At most one reply is forgiven in a ride.
 17. Corrections change nothing in a ride that has none, apart from `help`.
 18. Adding a remark that conflicts with nothing never makes her object to a right answer.
+19. She never takes my plain denial of her query as a yes, or my plain yes as a denial.
 
 ## Other rules
 - Cousin Maud's gossip isn't knowledge, and each question that rests on it names her.
@@ -65,6 +66,9 @@
   open to a challenge until then. A shrug such as "I don't know" moves her on at once, and accepts it.
 - A queried reply stands unless your next line denies the news, shrugs or is a correction. Taking it
   back takes back any challenge in it, so an answer in that line or a later one accepts her question.
+- At a query, whatever would challenge a check denies the news. So do "What llama?" and taking back your
+  words ("I made it up", "It was a joke", "You misheard"), even after a yes. Repeating the news in a
+  question or a denial doesn't confirm it, so "My llama? No" and "No, he isn't real" are a no.
 - Any line of up to 5,000 characters is answered within a second. README.md gives the limit to that.
 - If only part of a line makes sense, that part counts, and the game says which part was lost. Rule 10
   comes first.

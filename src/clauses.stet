@@ -30,6 +30,7 @@ pub type Listener {
   last_remark: (Fact, Predicate)? = none,  // the latest activity, and how it was put
   pub readonly last_clause: (Who, Predicate)? = none,
   pub readonly blank_count: Int = 0,  // clauses that came to no fact, as "I never touched it" does
+  pub readonly has_said_no: Bool = false,  // to a query, by a short answer in another tense
   pub readonly best_guess: Likelihood? = none,  // among those that she has passed over
   wanted_guess: Likelihood? = none,
 }
@@ -120,6 +121,16 @@ pub fn Listener.overrule(edit self, fact: Fact) {
   @suggested.retain(earlier => not conflicts(earlier, fact))
 }
 
+// The "no" of "My llama? No" denies the llama that it repeats.
+pub fn Listener.drop_echoes_against(edit self, answer: Fact) {
+  @echoed.retain(fact => not conflicts(fact, answer.at(:now)))
+}
+
+// Whether the reply confirms this or denies it, and doesn't only repeat it.
+pub fn Listener.settles(self, news: Fact) -> Bool {
+  (@assumed + @had + @stated + @suggested).any(fact => fact.implies(news) or conflicts(fact, news))
+}
+
 pub fn Listener.suggest(edit self, fact: Fact) {
   @overrule(fact)
   @suggested.push(fact)
@@ -142,7 +153,9 @@ pub fn Listener.assume_all(edit self, assumed: [Fact], predicate: Predicate) {
   affirms_nothing = predicate.is_negated or predicate.is_hedged or predicate == Predicate {}
   for fact in assumed {
     is_past = predicate.is_past or predicate.is_perfect
-    if affirms_nothing and @question.assumptions.any(each => each.implies(fact)) {
+    is_hers = @question.assumptions.any(each => each.implies(fact))
+      or (@question.news is some(news) and news.at(:now).implies(fact))
+    if affirms_nothing and is_hers {
       @echoed.push_unique(fact)
     } else if not is_past or fact.verb != "have" or nouns.is_for_life(fact.object) {
       @assumed.push(fact)
@@ -384,7 +397,20 @@ fn Listener.hear_echo(edit self, who: Who, predicate: Predicate, mood: Mood) -> 
     return true
   }
 
-  if choice.topic.verb == "have" and who != choice.topic.who { return false }
+  if choice.topic.verb == "have" and who != choice.topic.who {
+    @blank_count += 1
+    return false
+  }
+
+  // After "You have a llama?", "I didn't" is a no.
+  if @question.news is some(news)
+      and news.holds
+      and news.who == who
+      and mood == :stating
+      and predicate.is_negated
+      and predicate.is_past {
+    @has_said_no = true
+  }
 
   // After "Has he stopped?", both "he hasn't" and "he didn't" are about the stopping.
   is_about_past = predicate.is_about_past() and not predicate.is_lapsed

@@ -56,9 +56,10 @@ pub const usual_belongings = word_set("""
 
 // Having these goes without saying, so "my head" is no news.
 pub const commonplace = usual_belongings.union(word_set("""
-  age arm back best birthday body business clothe day dear dream eye face family fault favorite
-  favourite feet foot god goodness hair hand head heart home idea knee leg life memory mind mistake
-  money mouth name nose opinion own past room secret stomach time tooth turn way week word work
+  age arm back best birthday body business clothe day dear doing dream eye face family fault
+  favorite favourite feet foot god goodness hair hand head heart home idea knee leg life memory mind
+  mistake money mouth name nose opinion own past room secret stomach time tooth turn way week word
+  work
   """))
 
 // These describe a noun without changing which one is meant.

@@ -1,4 +1,4 @@
-// Recognizes the denials that only make sense at a check, such as "Not Saltby".
+// Recognizes the denials that only make sense at a check or a query, such as "Not Saltby".
 import ./clauses { Listener }
 import ./facts { Fact }
 import ./idioms { phrase_list, spelled_out }
@@ -46,7 +46,8 @@ fn disowns(phrase: [Word], question: Question, detail: Fact) -> Bool {
 
   var listener = Listener(question, [])
   _ = listener.hear_clause(claimed, :stating)
-  names(claimed, detail) or listener.speech().stated.any(fact => fact.at(:now).implies(detail))
+  names(claimed, detail)
+    or listener.speech().stated.any(fact => fact.at(detail.time).implies(detail))
 }
 
 const objections = phrase_list("""
@@ -55,13 +56,29 @@ const objections = phrase_list("""
   you have got that wrong, you made that up
   """)
 
-// Whether the question is a check, and these words deny its detail.
+// At a query, these take your own words back.
+const retractions = phrase_list("""
+  i made it up, i made that up, i made him up, i made her up, i made them up, i invented it,
+  it was a joke, that was a joke, it is a joke, i was joking, i was kidding, it was a lie,
+  that was a lie, i was lying, i was wrong, i made a mistake, my mistake, it was a mistake,
+  that is a mistake, scratch that, you misheard, you misheard me, you must have misheard,
+  you heard wrong, that is not right, it is not right, not right, that is not correct,
+  it is not correct, not correct, that is incorrect, it is incorrect, incorrect, it is wrong
+  """)
+
+fn retracts(phrase: [Word]) -> Bool {
+  kept = phrase.filter(word => word.text is not "all" | "just" | "only" | "quite" | "really")
+  retractions.has(spelled_out(kept))
+}
+
+// Whether these words deny the detail of a check, or the news of a query.
 pub fn denies_detail(said: [Word], question: Question) -> Bool {
-  detail = question.detail else return false
+  detail = question.detail else question.news else return false
   if said.size > 20 { return false }  // This runs again after each "well" of a long line.
 
   phrase = without_tail(said)
   objections.has(spelled_out(phrase))
-    or frames.any(frame => fits(frame, phrase, detail))
+    or (question.news is not none and retracts(phrase))
+    or (detail.time == :now and frames.any(frame => fits(frame, phrase, detail)))
     or disowns(phrase, question, detail)
 }

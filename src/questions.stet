@@ -17,6 +17,7 @@ pub data Question {
   words: Text,
   assumptions: List<Fact> = [],
   detail: Fact? = none,  // in a check, the assumption that may be false
+  news: Fact? = none,    // in a query, what she asks you to confirm
   asks: Asks,
   scene: Text = "",              // what happens in the car just before it
   on_yes: Text = "Well, well.",  // what she says to yes, or to a name or a place
@@ -159,6 +160,15 @@ pub fn which(who: Who, attribute: Attribute) -> Question {
   }
 
   Question { words, assumptions: existence(who), asks: :which(who, attribute) }
+}
+
+// Her query of something that a reply took for granted. `reply` is all that it said.
+pub fn query(news: Fact, reply: [Fact]) -> Question {
+  Question {
+    words: "Is it true that {wording.describe(news, among: reply)}?",
+    news,
+    asks: :whether(YesOrNo { yes: news, topic: news, helper: "do" }),
+  }
 }
 
 fn checking(detail: Fact, words: Str, choice: YesOrNo) -> Question {

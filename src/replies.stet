@@ -156,17 +156,26 @@ fn Reader.hear_denial(edit self, piece: [Word], mood: Mood) -> Bool {
   true
 }
 
+// Whether the words name the fact, as "brother" and "racing" can.
+fn picks_out(phrase: [Word], fact: Fact) -> Bool {
+  (key, verb) = (nouns.object_key(phrase), read_verb(text_at(phrase, 0)))
+  fact.holds
+    and ((key != "" and key == fact.object) or (verb.form == :gerund and verb.base == fact.verb))
+}
+
 // Reads "what brother?", "what racing?" or "who's Theo?".
 fn Reader.hear_challenge(edit self, piece: [Word]) -> Bool {
   rest = idioms.after_any(idioms.challenges, piece) else return false
   if rest.is_empty() or rest.size > 3 { return false }
 
-  (key, verb) = (nouns.object_key(rest), read_verb(rest[0].text))
-  target = @listener.question.assumptions.first_where(fact => {
-    fact.holds
-      and ((key != "" and key == fact.object) or (verb.form == :gerund and verb.base == fact.verb))
-  }) else return false
+  // At a query, "no smoking" is left to be an answer.
+  if piece[0].text != "no" and @listener.question.news is some(news) and picks_out(rest, news) {
+    @short_answer = news.opposite()
+    return true
+  }
 
+  target =
+    @listener.question.assumptions.first_where(fact => picks_out(rest, fact)) else return false
   is_about_now = target.verb == "be called" or @listener.question.detail == target
   if is_about_now { @listener.state(target.opposite()) } else { @deny_ever(target) }
   true
@@ -533,6 +542,7 @@ fn Reader.hear_piece(edit self, piece: Piece, is_question: Bool, edit mood: Mood
     // "Not Saltby?" only asks.
     is_doubtful = mood == :hedging or (is_question and rest[0].text == "not")
     if not is_doubtful and protests.denies_detail(rest, @listener.question) {
+      if @listener.question.news is not none { @short_answer = none }  // "Yes, but I made it up"
       return @hear_idiom(:untrue)
     }
 
@@ -676,6 +686,16 @@ fn read_line(line: Str, question: Question, beliefs: [Fact]) -> Reading {
     reader.deny_ever(past)
   }
 
+  if question.news is some(news) {
+    if reader.short_answer is none and reader.listener.has_said_no {
+      reader.short_answer = news.opposite()
+    }
+
+    if reader.short_answer is some(answer) { reader.listener.drop_echoes_against(answer) }
+  }
+
+  is_news_settled = question.news is some(news)
+    and (reader.short_answer is not none or reader.listener.settles(news))
   var speech = reader.listener.speech()
   said = speech.facts()
   is_challenge = said.any(fact => question.is_challenged_by(fact))
@@ -691,7 +711,7 @@ fn read_line(line: Str, question: Question, beliefs: [Fact]) -> Reading {
   }
 
   // "My husband?" is small talk, but "What husband?" isn't.
-  if not is_challenge and echoes.is_echo(line, question) {
+  if not (is_challenge or is_news_settled) and echoes.is_echo(line, question) {
     return Reading { is_understood: true, asks_back: reader.reading.asks_back }
   }
 
@@ -715,6 +735,11 @@ fn read_line(line: Str, question: Question, beliefs: [Fact]) -> Reading {
     or (question.asks is :whether(choice) and speech.stated.any(fact => fact.implies(choice.yes)))
   invites_protest = question.names_maud() or question.detail is not none
   if invites_protest and reader.has_unread_protest and not (is_challenge or says_yes) {
+    return Reading {}
+  }
+
+  // Nor must it pass for standing by a queried reply.
+  if question.news is not none and reader.has_unread_protest and not is_news_settled {
     return Reading {}
   }
 

@@ -7,7 +7,7 @@ import ./memory {
   Memory, Objection, Reaction, Speech, agree, is_challenged, is_left_standing, settle,
 }
 import ./nouns
-import ./questions { Question, YesOrNo }
+import ./questions { Question }
 import ./remarks { Exchange, Line, Outcome }
 import ./replies { Reading, read_reply }
 import ./wording
@@ -155,16 +155,13 @@ fn Ride.move_on(edit self, just_said: [Fact]) -> List<Line> {
   []
 }
 
-fn Held.confirmation(self) -> Question {
-  Question {
-    words: "Is it true that {wording.describe(@news, among: @reading.speech.facts())}?",
-    asks: :whether(YesOrNo { yes: @news, topic: @news, helper: "do" }),
-  }
-}
-
 // What she's waiting for you to answer.
 pub fn Ride.prompt(self) -> Question? {
-  if @held is some(held) { held.confirmation() } else { @question }
+  if @held is some(held) {
+    questions.query(held.news, held.reading.speech.facts())
+  } else {
+    @question
+  }
 }
 
 // You take back a queried reply by denying its news, or by a shrug that doesn't confirm it.

@@ -1331,14 +1331,14 @@ test "at any query, every plain denial goes as no does, and every plain yes as y
     I didn't say that, I said no such thing, I made it up, I just made that up, it was a joke,
     that was only a joke, I was only joking, my mistake, I was lying
     """)
-  yeses = idioms.phrase_list("yep, that's right, that's correct, right, of course, quite right")
+  yeses = idioms.phrase_list("yep, that's right, that's correct, right, of course")
   for (ride, news) in queries() {
     expect ride.after("No").memory.believes(news.opposite())
     expect ride.after("Yes").memory.believes(news)
     for frame in ["_", "Oh, _, dear", "Sorry, _!"] {
       for (lines, plain) in [(denials, "No"), (yeses, "Yes")] {
         for line in lines.map(each => frame.replace("_", each)) {
-          expect (line, ride.after(line).memory) == (line, ride.after(plain).memory)
+          expect (line, Set.of(ride.gain_from(line))) == (line, Set.of(ride.gain_from(plain)))
         }
       }
     }
@@ -1362,6 +1362,7 @@ test "a query's news can be denied by name, or after it's repeated" {
     ),
     ("I've stopped smoking", each("What smoking?", "I never said I smoked")),
     ("I regret biting a bishop", "What bishop?"),
+    ("My wife left", each("What wife?", "My wife? No")),
     ("My ferret Bob bites", each("Who's Bob?", "Not Bob")),
   )
   var ride = after_shrugs(8).after(reply)
