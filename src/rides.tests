@@ -1383,3 +1383,24 @@ test "at any query, an unread protest is free unless the line confirms or denies
     }
   }
 }
+
+test "saying that it has ended confirms a query about the past" {
+  var ride = after_shrugs(8).after("I've stopped smoking")
+  line = each(
+    "Yes, but I stopped",
+    "Yes, but I gave it up",
+    "Yes, but I don't anymore",
+    "I did, but I stopped",
+    "I used to, but I don't now",
+    "Not anymore",
+    "Years ago",
+  )
+  expect ride.say(line).starts_with("[Taken as said: you no longer smoke.]")
+  expect ride.after("I used to smoke").slips == []
+}
+
+test "a plain no takes back a queried past" {
+  var ride = after_shrugs(8).after("I've stopped smoking")
+  expect ride.say(each("No", "I didn't", "I never smoked", "I don't", "No, I don't", "I haven't"))
+    .contains("Then I misheard.")
+}
