@@ -1404,3 +1404,58 @@ test "a plain no takes back a queried past" {
   expect ride.say(each("No", "I didn't", "I never smoked", "I don't", "No, I don't", "I haven't"))
     .contains("Then I misheard.")
 }
+
+test "whatever says that a habit has ended, at her own question, confirms it at a query" {
+  set_time_limit(120s)
+  (reply, who, verb, object) = each(
+    ("I've stopped smoking", "I", "smoke", ""),
+    ("I regret keeping bees", "I", "keep", "bees"),
+    ("My brother regrets juggling eggs", "they", "juggle", "eggs"),
+  )
+  habit = nouns.doing(if who == "I" { [] } else { ["brother"] }, verb, object)
+  ride = after_shrugs(8).after(reply)
+  expect ride.held?.news == habit.at(:before)
+  for ending in [
+    "{who} stopped",
+    "{who} quit years ago",
+    "{who} gave up {verbs.gerund(verb)} {object}",
+    "{who} don't anymore",
+    "{who} don't now",
+    "{who} don't these days",
+    "{who} don't {verb} {object} anymore",
+    "{who} no longer do",
+    "{who} haven't for years",
+    "{who} haven't lately",
+    "not anymore",
+    "no longer",
+    "no more",
+    "not since May",
+    "not for years",
+    "never again",
+  ] {
+    expect read_reply(ending, questions.still(habit), []).speech.stated == [habit.opposite()]
+    for start in ["", "Yes, but ", "No, ", "{who} did, but ", "That's right, "] {
+      (line, after) = (start + ending, ride.after(start + ending))
+      is_ended =
+        after.memory.believes(habit.at(:before)) and after.memory.believes(habit.opposite())
+      expect (line, is_ended, after.slips) == (line, true, [])
+    }
+  }
+}
+
+test "confirming a past says nothing of the present" {
+  reply = each("I still smoke", "I've stopped smoking", "I regret biting a swan", "My wife left")
+  ride = after_shrugs(8).after(reply)
+  line = each("Years ago", "Yes, long ago", "I did", "Yes, I do", "Yes, but I don't")
+  expect Set.of(ride.gain_from(line)) == Set.of(ride.gain_from("Yes"))
+  expect Set.of(ride.gain_from("Yes, I used to")).has_all(Set.of(ride.gain_from("Yes")))
+}
+
+test "agreeing with a queried denial confirms it" {
+  (reply, line) = each(
+    ("I'm glad I never smoked", each("Never", "I didn't", "I don't")),
+    ("I'm glad I don't ski", each("Never", "No, I don't", "I stopped")),
+  )
+  ride = after_shrugs(8).after(reply)
+  expect ride.held is some(held) and ride.after(line).memory.believes(held.news)
+}
