@@ -69,6 +69,9 @@
 - At a query, whatever would challenge a check denies the news. So do "What llama?" and taking back your
   words ("I made it up", "It was a joke", "You misheard"), even after a yes. Repeating the news in a
   question or a denial doesn't confirm it, so "My llama? No" and "No, he isn't real" are a no.
+- At a query about the past ("You once smoked?"), saying that it has ended or was long ago confirms it,
+  even after a no. "Not anymore" and "I stopped" deny the present too, and "Years ago" doesn't. A bare "I
+  don't" is a no, unless it follows a yes.
 - Any line of up to 5,000 characters is answered within a second. README.md gives the limit to that.
 - If only part of a line makes sense, that part counts, and the game says which part was lost. Rule 10
   comes first.

@@ -310,9 +310,13 @@ fn Listener.is_evaded_by(self, fact: Fact) -> Bool {
     and answers.is_evasion(words.split_words(fact.wording))
 }
 
+fn Listener.is_past_queried(self, fact: Fact) -> Bool { @question.news == fact.at(:before) }
+
 // "Still", "again" and "stopped" all suppose that it was so before.
 fn Listener.assume_past(edit self, fact: Fact, predicate: Predicate) {
-  if fact.holds and not @believes(fact) { @assume_all([fact.at(:before)], predicate) }
+  if fact.holds and (not @believes(fact) or @is_past_queried(fact)) {
+    @assume_all([fact.at(:before)], predicate)
+  }
 }
 
 // Whether it's as in "I didn't have a brother", which means that you never had one.
@@ -347,7 +351,10 @@ fn Listener.hear_fact(edit self, fact: Fact, predicate: Predicate, mood: Mood) {
   is_never = predicate.is_never or denies_close_family(fact, predicate)
   if is_never and not predicate.is_lapsed { return @state(signed, mood) }
   if mood != :stating { return }
-  if predicate.is_lapsed and not predicate.is_negated { @suggest(fact.opposite()) }
+
+  // "I used to" only confirms the past that "I still smoke" took for granted.
+  goes_on = @is_past_queried(fact) and @believes(fact)
+  if predicate.is_lapsed and not (predicate.is_negated or goes_on) { @suggest(fact.opposite()) }
 
   // "I didn't have a husband" is aimed at the one that she's just spoken of.
   if not predicate.is_lapsed and not signed.holds and @question.is_challenged_by(signed) {
@@ -402,14 +409,26 @@ fn Listener.hear_echo(edit self, who: Who, predicate: Predicate, mood: Mood) -> 
     return false
   }
 
-  // After "You have a llama?", "I didn't" is a no.
-  if @question.news is some(news)
-      and news.holds
-      and news.who == who
-      and mood == :stating
-      and predicate.is_negated
-      and predicate.is_past {
-    @has_said_no = true
+  if copy @question.news is some(news) and news.who == who {
+    is_about_now = predicate.assumes_past
+      or (predicate.is_negated
+        and (predicate.says_now
+          or predicate.is_recent
+          or (predicate.helper == "have" and not predicate.is_about_past())))
+
+    // After "You once smoked?", "I don't anymore" says that you did.
+    if news.time == :before and is_about_now and not predicate.is_about_past() {
+      @state(choice.topic.at(:before), mood)
+      @state(Fact { ..choice.topic, holds: not predicate.is_negated }, mood)
+      return true
+    }
+
+    // A bare "I don't" is a no there, as "I didn't" is after "You have a llama?".
+    is_other_tense = predicate.is_about_past() != (news.time == :before)
+    if news.holds and predicate.is_negated and is_other_tense {
+      if mood == :stating { @has_said_no = true }
+      if news.time == :before { return true }
+    }
   }
 
   // After "Has he stopped?", both "he hasn't" and "he didn't" are about the stopping.

@@ -4,8 +4,9 @@ import ./words { Word, plain_text, text_at, word_set }
 pub type Idiom =
   | yes
   | no
-  | goes_on         // "all the time", whichever way round she asked
-  | has_ended       // "not anymore"
+  | goes_on    // "all the time", whichever way round she asked
+  | has_ended  // "not anymore"
+  | long_ago
   | never_happened  // a challenge to what she asked about
   | untrue          // "that's a lie", which doesn't say what is
   | shrug
@@ -45,11 +46,9 @@ const idioms: List<(Idiom, List<Text>)> = [
   ),
   (
     :has_ended,
-    phrase_list("""
-      not anymore, not any more, no longer, not these days, not lately, years ago, ages ago, long ago,
-      not for years
-      """),
+    phrase_list("not anymore, not any more, no longer, not these days, not lately, not for years"),
   ),
+  (:long_ago, phrase_list("years ago, ages ago, long ago")),
   (
     :never_happened,
     phrase_list("""

@@ -14,6 +14,7 @@ pub data Predicate {
   is_perfect: Bool = false,    // "has raced"
   is_lapsed: Bool = false,     // "used to"
   is_recent: Bool = false,     // "hasn't lately", which denies only the present
+  says_now: Bool = false,      // "do now", with the verb left unsaid
   is_hedged: Bool = false,     // "might" and the like, which state nothing
   assumes_past: Bool = false,  // "still", "again" and "anymore"
 }
@@ -235,6 +236,8 @@ pub fn read_predicate(all_words: [Word]) -> Predicate {
   if found.is_negated and all_words.any(word => word.text == "still") { found.assumes_past = false }
   at = found.read_minimizer(clause[..at])
   found.complement = clause[at..]
+  found.says_now =
+    found.verb == "" and all_words.any(word => word.text is "now" | "nowadays" | "days")
   if found.is_negated and (found.is_past or found.is_perfect) { found.read_span(all_words) }
   found
 }

@@ -40,6 +40,8 @@ pub fn Question.asks_if_glad(self) -> Bool {
   @detail is not none and @asks is :whether(choice) and choice.yes.verb == "be"
 }
 
+pub fn Question.queries_past(self) -> Bool { @news?.time == :before }
+
 pub fn Question.is_challenged_by(self, fact: Fact) -> Bool {
   @assumptions.any(each => conflicts(fact, each))
 }
@@ -164,10 +166,11 @@ pub fn which(who: Who, attribute: Attribute) -> Question {
 
 // Her query of something that a reply took for granted. `reply` is all that it said.
 pub fn query(news: Fact, reply: [Fact]) -> Question {
+  topic = Fact { ..news, time: :now, holds: true }
   Question {
     words: "Is it true that {wording.describe(news, among: reply)}?",
     news,
-    asks: :whether(YesOrNo { yes: news, topic: news, helper: "do" }),
+    asks: :whether(YesOrNo { yes: news, topic, helper: "do" }),
   }
 }
 

@@ -107,18 +107,26 @@ fn Reader.hear_idiom(edit self, idiom: Idiom) {
   }
 
   choice = @listener.yes_or_no() else return
+
+  // After "You once smoked?", these say that you did.
+  if @listener.question.queries_past() and idiom is :has_ended | :long_ago {
+    @listener.state(choice.topic.at(:before))
+    if idiom == :has_ended { @listener.state(choice.topic.opposite()) }
+    return
+  }
+
   ongoing = Fact { ..choice.yes, holds: true }
   answer = match idiom {
     :yes => choice.yes
     :no | :untrue => choice.yes.opposite()
     :goes_on => ongoing
-    :has_ended => ongoing.opposite()
+    :has_ended | :long_ago => ongoing.opposite()
     :never_happened => return @deny_ever(choice.topic)
     :shrug | :confession | :chatter => return
   }
 
   // After "Has he stopped?", "no, not anymore" says that he has.
-  if @short_answer is none or (idiom == :has_ended and not choice.yes.holds) {
+  if @short_answer is none or (idiom is :has_ended | :long_ago and not choice.yes.holds) {
     @short_answer = answer
   }
 }
@@ -138,9 +146,6 @@ fn Reader.hear_denial(edit self, piece: [Word], mood: Mood) -> Bool {
   choice = @listener.yes_or_no() else return false
   idiom = denials.meaning(piece, @listener.question) else return false
   if mood == :hedging or not @is_on_topic(piece, choice) { return false }
-
-  // After "You once smoked?", "not since May" doesn't say that you never did.
-  if idiom == :has_ended and choice.yes.time == :before { return false }
 
   // "Not since my wife left" supposes a wife, but "my accident" is nothing that you have.
   if piece.any(word => nouns.is_being(nouns.noun_key(word.text))) {
@@ -233,6 +238,9 @@ fn Reader.is_about_pet(self, piece: [Word]) -> Bool {
 
 fn Reader.idiom_of(self, piece: [Word], is_joined: Bool) -> Idiom? {
   if @is_verb_lies(piece, is_joined) or @is_about_pet(piece) { return none }
+
+  // After "You don't ski?", "never" agrees with her.
+  if @listener.question.news?.holds == false and words.plain_text(piece) == "never" { return :yes }
   if @blames_maud(piece) { :untrue } else { idioms.idiom_of(piece) }
 }
 

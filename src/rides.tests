@@ -1454,8 +1454,16 @@ test "confirming a past says nothing of the present" {
 test "agreeing with a queried denial confirms it" {
   (reply, line) = each(
     ("I'm glad I never smoked", each("Never", "I didn't", "I don't")),
-    ("I'm glad I don't ski", each("Never", "No, I don't", "I stopped")),
+    ("I'm glad I don't ski", each("Never", "No, I don't")),
   )
   ride = after_shrugs(8).after(reply)
   expect ride.held is some(held) and ride.after(line).memory.believes(held.news)
 }
+
+// She goes on to query the past that this takes for granted.
+expect after_shrugs(8)
+  .after("I'm glad I don't ski")
+  .after("I stopped")
+  .after("Yes")
+  .story()
+  .has("you don't ski")
