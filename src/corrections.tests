@@ -265,3 +265,35 @@ test "a correction can catch a trick or fall for it, and no trick is caught twic
   expect ride.caught_count == caught_count and ride.trick_count == trick_count
   expect before.question?.detail is some(detail) and not ride.memory.story.has(detail)
 }
+
+test "a that before the sentence of a correction makes no difference" {
+  (shrug_count, first, second, expected) = each(
+    (11, "Yes", "Sorry, I meant that I don't swim", (0, 11)),
+    (11, "Yes", "Sorry, I meant that I do swim", (2, 11)),
+    (10, "My husband?", "I meant that I have no husband", (0, 10)),
+  )
+  var ride = ride_after(shrug_count, [first])
+  expect say(edit ride, second).contains("Maud has muddled you") == (shrug_count == 10)
+  expect cost(ride) == expected
+}
+
+test "a correction can follow other apologies, or say what you meant to say" {
+  var ride = ride_after(9, ["Baker"])
+  line = each(
+    "I'm sorry, I meant dentist",
+    "Oh, sorry, I meant dentist",
+    "Sorry dear, I meant dentist",
+    "No, I meant dentist",
+    "Sorry, I meant to say dentist",
+  )
+  expect say(edit ride, line).starts_with("[Taken as said: you work as a dentist.]")
+  expect say(edit ride, "What husband?").contains("Maud has muddled you") and cost(ride) == (0, 9)
+}
+
+test "you keep a correction that's only small talk" {
+  var ride = ride_after(9, ["Baker"])
+  line = each("I meant well", "I meant what I said", "Sorry, I meant... er...")
+  expect say(edit ride, line).starts_with("[She didn't catch that.")
+  _ = ride.reply("I meant dentist")
+  expect cost(ride) == (0, 9)
+}
