@@ -1,4 +1,5 @@
 import ./endings { ending }
+import ./facts
 import ./players
 import ./remarks
 import ./rides { Ride }
@@ -296,4 +297,66 @@ test "you keep a correction that's only small talk" {
   expect say(edit ride, line).starts_with("[She didn't catch that.")
   _ = ride.reply("I meant dentist")
   expect cost(ride) == (0, 9)
+}
+
+// Types the line, and gives the ride without the words that she can quote.
+fn outcome(take ride: Ride, line: Str) -> (List<facts.Fact>, (Int, Int), Text?) {
+  _ = ride.reply(line)
+  (ride.memory.story, cost(ride), ride.prompt()?.words)
+}
+
+test "every way to begin a correction comes to the same, at every question" {
+  set_time_limit(120s)
+  ride = ride_after(each(0..13), [each("Yes", "The road is wet")])
+  apologies: List<Text> = ["", "Sorry, ", "I'm sorry ", "Oops! ", "oh ", "No. ", "dear, "]
+  for rest in [
+    "I don't swim",
+    "I never did",
+    "there's no husband",
+    "Maud is wrong",
+    "that's not true",
+    "that never happened",
+    "Conrad doodles",
+    "I live in Pellwick",
+    "my llama spits",
+    "no, I don't",
+    "I don't know",
+  ] {
+    plain = outcome(ride, "I meant {rest}")
+    for opening in ["I meant that", "I meant that...", "I meant to say", "I meant to say that"] {
+      expect (opening, rest, outcome(ride, "{opening} {rest}")) == (opening, rest, plain)
+    }
+
+    for first in apologies {
+      for second in apologies {
+        expect second_go("{first}{second}I meant {rest}") == " {rest}"
+      }
+    }
+  }
+}
+
+test "at every question, a correction that says nothing costs nothing" {
+  start = ride_after(each(0..14), [each("Yes", "Baker", "The road is wet", "My llama spits")])
+  for rest in [
+    "well",
+    "it",
+    "that",
+    "that, dear",
+    "that as a joke",
+    "every word",
+    "no harm",
+    "what I said",
+    "to say",
+    "to say thank you",
+    "the road is wet",
+    "that the road is wet",
+    "do you?",
+    "this is not my car",
+    "I never touched it",
+  ] {
+    var ride = copy start
+    if ride.question is none { continue }
+    _ = ride.reply("Sorry, I meant {rest}")
+    expect (rest, ride == start) == (rest, true)
+  }
 }

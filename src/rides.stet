@@ -651,6 +651,12 @@ pub fn Ride.reply(edit self, line: Str) -> List<Line> {
     }
   }
 
+  // A correction that comes to no fact and no shrug costs you nothing.
+  claim if corrections.second_go(line) is some(words) and before.last_question is not none {
+    heard = before.reading_again(words)
+    heard.speech.assumed.size + heard.speech.stated.size > 0 or heard.is_shrug or self == before
+  }
+
   // What a correction would forgive is just what your last reply cost.
   claim if @correction == :unused and self != before {
     @last_question == before.question
