@@ -1,14 +1,7 @@
 # Notes
 
 ## Open questions about the spec
-- **What if a correction rules out the question that was waiting,** as "I meant dentist, and I'm single"
-  does? She skips it, as she does any such question, and that's no dodge.
-- **Is her query a "question that I last replied to"?** No. After a yes or a no to "Is that right?", a
-  correction is a second go at the question behind the query.
-- **What if I take back a correction that she queries?** It's used up, and forgives nothing. If she had
-  moved on, it's no dodge, and she goes back to the question that was waiting.
-- **Is a correction a dodge if it doesn't answer her, and she objects to it?** Yes, but no question
-  counts as dodged twice.
+None.
 
 ## Rules that must always hold
 1. Saying no to her question still commits me to what it takes for granted, unless I challenge
@@ -38,6 +31,7 @@
 17. Corrections change nothing in a ride that has none, apart from `help`.
 18. Adding a remark that conflicts with nothing never makes her object to a right answer.
 19. She never takes my plain denial of her query as a yes, or my plain yes as a denial.
+20. A correction that she couldn't make sense of costs me nothing.
 
 ## Other rules
 - Cousin Maud's gossip isn't knowledge, and each question that rests on it names her.
@@ -146,9 +140,12 @@
 - After "Are you glad that he races?", "I am" and "Very" answer her, and "He doesn't" is a challenge.
 - If you take back your challenge to a trick when she has already asked twice, you fall for it.
 - A trick that you quit at counts as asked, and draws no objection.
-- A line that begins "I meant", after any "Sorry" or "Oops" and in any capitals or punctuation, is a
-  correction, unless it goes on with "to". The rest is a second go at the question that you last replied
-  to. `help`, `notes` and uncaught lines aren't replies.
+- A line that begins "I meant" or "I meant to say", in any capitals or punctuation, is a correction. Any
+  mix of "Sorry", "I'm sorry", "Oops", "Oh", "No" and "dear" may come first. Any other "I meant to ..." is
+  a statement. The rest is a second go at the question that you last replied to, and a "that" before a
+  sentence makes no difference.
+- `help`, `notes` and uncaught lines aren't replies, and her query isn't a question that you can correct.
+  After a yes or a no to "Is that right?", a correction is a second go at the question behind it.
 - She accepts, queries or objects to a correction by the usual rules, and drops a reply that she's still
   querying. What she has accepted stays, so a correction that goes against it draws an objection. So
   does one that lets pass an assumption that your old reply ruled out.
@@ -156,13 +153,18 @@
   the ending doesn't quote it. If she objects, that's one more objection, and the old cost stands.
 - A correction is your last word on its question. If it doesn't answer her, it's a dodge, and accepts
   the question or falls for the trick. It can catch a trick, but no trick counts as caught twice.
+  It's a dodge even if she objects to it, but no question counts as dodged twice.
+- If you take back a correction that she queries, it's used up, and forgives nothing. If she had moved
+  on, it's no dodge, and she goes back to the question that was waiting.
 - After a correction she repeats the question that was waiting, even if the correction's words would
-  answer it. That isn't her second asking.
+  answer it. That isn't her second asking. If the correction rules that question out, as "I meant
+  dentist, and I'm single" does, she skips it, and that's no dodge.
 - You get one correction, whatever comes of it. At another she says "You've had your second go, dear.",
   and before your first reply "You haven't said anything yet, dear.", whatever the rest of the line is.
   She repeats her question, and nothing changes.
-- You keep your correction if the rest is missing or uncaught, or if she asks which part of her gossip
-  it means.
+- You keep your correction if the rest is missing, uncaught or only small talk, or if she asks which part
+  of her gossip it means. Small talk is whatever states nothing, takes nothing for granted and isn't a
+  shrug, and includes "I meant every word" and "I meant no harm".
 - You can't be thrown out. Every ride reaches the destination.
 - The ending: with three objections she has seen through you. Otherwise, with four questions dodged
   she has learned nothing, with any objection she suspected you, and with none she prefers you to the

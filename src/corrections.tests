@@ -24,11 +24,13 @@ test "any other line is no correction" {
     "",
     "Sorry",
     "I meant to write",
-    "Sorry, I meant TO say Pellwick",
+    "Sorry, I meant TO tell you",
+    "I meant to, say, write",
     "I mean Pellwick",
     "I meantime moved",
     "You meant Pellwick",
-    "No, I meant Pellwick",
+    "Yes, I meant Pellwick",
+    "I'm well, I meant it",
     "I never meant it",
     "Sorry, I'm late. I meant well",
   )
@@ -88,7 +90,7 @@ test "an accepted correction forgives the old cost, and one that's no answer is 
   (first, second, expected) = each(
     ("I don't know", "dentist", (0, 9)),
     ("Baker", "I don't know", (0, 10)),
-    ("Baker", "the road is wet", (0, 10)),
+    ("Baker", "I have a mother", (0, 10)),
     ("I don't know", "I don't know", (0, 10)),
     ("Dentist", "I don't know", (0, 10)),
     ("I don't know", "baker", (1, 10)),
@@ -98,8 +100,8 @@ test "an accepted correction forgives the old cost, and one that's no answer is 
     // She hasn't moved on from these.
     ("I have no mother", "dentist", (0, 9)),
     ("I have no mother", "baker", (2, 9)),
-    ("The road is wet", "the road is dry", (0, 10)),
-    ("My llama spits", "the road is wet", (0, 10)),
+    ("The road is wet", "I have a mother", (0, 10)),
+    ("My llama spits", "I have a mother", (0, 10)),
   )
   ride = ride_after(9, [first, "Sorry, I meant {second}"])
   expect cost(ride) == expected and ride.prompt()?.words == husband
@@ -255,7 +257,7 @@ test "a correction can catch a trick or fall for it, and no trick is caught twic
     ("That's not true", "that's not true", 0, 0, 1),
     ("That's not true", "yes", 1, 0, 1),
     ("Yes", "no", 2, 0, 0),
-    ("Yes", "the road is wet", 2, 1, 0),
+    ("Yes", "I have a mother", 2, 1, 0),
   )
   before = at_trick()
   var ride = copy before

@@ -600,8 +600,12 @@ fn Ride.puzzlement(self, reading: Reading, question: Question, is_correction: Bo
 
 // How she takes the rest of a correction, which owes nothing to a reply that she's querying.
 fn Ride.reading_again(self, rest: Str) -> Reading {
+  claim if result.is_understood {
+    result.speech.assumed.size + result.speech.stated.size > 0 or result.is_shrug
+  }
+
   question = @last_question else panic("there's no reply to correct")
-  read_reply(rest, question, @memory.known + @memory.story)
+  corrections.read(rest, question, @memory.known + @memory.story)
 }
 
 // Takes a correction. `rest` is the part of the line after "I meant".
