@@ -1467,3 +1467,31 @@ expect after_shrugs(8)
   .after("Yes")
   .story()
   .has("you don't ski")
+
+test "each thing in a list counts, named or not" {
+  var ride = after_shrugs(8)
+  expect ride.after("I have a dog and a sister called Jill").slips.size == 1
+  expect ride.say("I have a dog called Rex and a goat called Tom").starts_with(
+    "[Taken as said: you have a dog; your dog is called Rex; you have a goat; your goat is called Tom.]"
+  )
+  expect ride.after("I don't have a goat").slips.size == 1
+}
+
+test "a clause can open with a time or an adverb" {
+  (line, meant) = each(
+    ("Last year I bit a swan", "you bit a swan last year"),
+    ("At night I write poems", "you write poems at night"),
+    ("Sometimes I smoke", "you smoke"),
+  )
+  var ride = after_shrugs(8)
+  expect ride.say(line).starts_with("[Taken as said: {meant}.]")
+  expect after_shrugs(11).after(each("Sometimes I swim", "No, but sometimes I swim")).slips.size
+    == 1
+}
+
+test "you can be now what you never were" {
+  ride = after_shrugs(1).after("Yes. I was never rich, but I am now")
+  expect ride.slips == []
+    and ride.story().has("you are rich")
+    and ride.story().has("you pull teeth")
+}
