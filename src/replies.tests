@@ -630,3 +630,128 @@ test "a challenge takes the place of an answer that has her detail in it" {
 }
 
 expect stated("You mean yes", saltby) == "you like living in Saltby"
+
+const things: List<Text> = [
+  "a dog",
+  "a goat called Tom",
+  "a fish named Will",
+  "a sister called Jill",
+  "a cousin called Sue",
+  "a watch",
+  "a racing bike",
+  "a llama who bites",
+  "a boat in Oslo",
+  "two cats",
+  "bees",
+]
+
+test "a list says what its things would, a sentence each" {
+  (first, second) = (each(things), each(things))
+  for third in ["a pony called Max", "some hens"] {
+    full = gist("I have {first}. I have {second}. I have {third}")
+    for frame in ["I have _ and _ and _", "I have _, _ and _", "I have _, _, and _"] {
+      [start, link, last_link, _] = frame.split('_').list() else panic("there are three things")
+      line = "{start}{first}{link}{second}{last_link}{third}"
+      expect (line, gist(line)) == (line, full)
+    }
+  }
+}
+
+test "the things in a list share a denial, a preposition or a time" {
+  (short, full) = each(
+    ("I have no dogs, cats or goats", "I have no dogs. I have no cats. I have no goats"),
+    ("I don't keep bees, hens, or pigs", "I don't keep bees. I don't keep hens. I don't keep pigs"),
+    ("I like cheese, wine and my ferret", "I like cheese. I like wine. I like my ferret"),
+    ("I live with a dog and two cats", "I live with a dog. I live with two cats"),
+    ("At night I write poems and songs", "I write poems at night. I write songs at night"),
+    ("I have a dog and the road is wet", "I have a dog"),
+  )
+  expect gist(short) == gist(full)
+}
+
+test "a time or an adverb that opens a clause counts as it would later in it" {
+  (subject, predicate) = each(
+    ("I", "bit a swan"),
+    ("I", "write poems"),
+    ("I", "don't knit"),
+    ("I", "lived in Oslo"),
+    ("my llama", "spat again"),
+    ("my brother", "stopped racing"),
+  )
+  (start, question) = (each("", "No, but ", "I ski and ", "Well "), each(racing, open_question))
+  for adverb in ["sometimes", "often", "usually", "recently", "secretly"] {
+    expect gist("{start}{adverb} {subject} {predicate}", question)
+      == gist("{start}{subject} {adverb} {predicate}", question)
+  }
+
+  for time in [
+    "last year",
+    "at night",
+    "on Sundays",
+    "yesterday",
+    "this morning",
+    "two years ago",
+    "in 1990",
+    "most days",
+    "every week",
+    "when I was young",
+  ] {
+    verb = predicate.trim_suffix(" again")
+    later = gist("{start}{subject} {verb} {time}{predicate.trim_prefix(verb)}", question)
+    expect (time, gist("{start}{time} {subject} {predicate}", question)) == (time, later)
+    expect later != gist(start, question)
+    if time != "every week" {
+      expect (time, gist("{start}{time}, {subject} {predicate}", question)) == (time, later)
+    }
+  }
+}
+
+test "a denial that opens with an occasion takes nothing from the answer beside it" {
+  lead = each("sometimes", "often", "on Sundays", "last year", "at night,")
+  for (question, habit) in habit_questions() {
+    line = "Yes, but {lead} {if habit.who.is_empty() { "I" } else { "they" }} don't"
+    expect stated(line, question) == stated("Yes", question)
+  }
+}
+
+test "a statement about you or yours is heard, or else it's noted as lost" {
+  lead =
+    each("", "Sometimes", "In Oslo", "Allegedly", "The truth is that", "People say", "I told you")
+  clause = each(
+    "I smoke",
+    "I bit that swan",
+    "I'm so tired",
+    "I sold it",
+    "my llama spits",
+    "there is a llama in my garden",
+    "the dog bites",
+  )
+  for question in [racing, open_question] {
+    reading = read_reply("{lead} {clause}", question, [])
+    expect not (reading.speech.stated.is_empty() and reading.unheard.is_empty())
+  }
+}
+
+test "small talk isn't noted as lost" {
+  line = each(
+    "The road is wet",
+    "It's a nice day",
+    "That's what I said",
+    "As far as I know",
+    "I told you so",
+    "That's my business",
+    "Since I was a child",
+  )
+  reading = read_reply(line, racing, [])
+  expect reading.is_understood and reading.unheard == []
+}
+
+test "an unsaid verb that can only be your own remark's isn't taken for her question's" {
+  (short, full) = each(
+    ("I was never rich, but I am now", "I wasn't rich. I am rich"),
+    ("I was rich, but I'm not now", "I was rich. I'm not rich"),
+    ("I never had a boat, but I do now", "I didn't have a boat. I have a boat"),
+  )
+  question = each(questions.still(nouns.doing([], "pull", "teeth")), open_question)
+  expect gist(short, question) == gist(full, question)
+}
