@@ -90,6 +90,8 @@ None.
 - A "no" with no comma can belong to the next word: "No regrets" denies regretting, and "a dog and no
   cat" denies the cat.
 - Where a denial's reach is in doubt, she lets it pass.
+- Each thing in a list counts, named or not, and shares the list's denial, preposition or time ("I write
+  poems at night, and songs").
 - A number or an adjective narrows a denial, so "I don't have two dogs" leaves room for one.
 - She doesn't query "my car" or "my father", but "My car is red" conflicts with "I have no car".
 - "I do now" and "I stopped" pick up your own "I didn't ..." or "I used to ..." earlier in the line.

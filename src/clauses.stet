@@ -466,10 +466,8 @@ fn read_change(predicate: Predicate) -> (Change, List<Word>)? {
 
 // The habit that was stopped or started, with no detail, since that says when it changed.
 fn Listener.habit(self, who: Who, predicate: Predicate, what: [Word]) -> Fact? {
-  end = what.find_where(
-    word => nouns.detail_starters.has(word.text) or word.text is "years" | "ages"
-  )
-  named = what[..end else what.size]
+  end = what.find_where(word => word.text is "years" | "ages") else what.size
+  named = what[..min(end, nouns.detail_start(what))]
   verb = read_verb(text_at(named, 0))
   if verb.form == :gerund { return try @activity(who, verb.base, named[1..]).first() }
 

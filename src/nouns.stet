@@ -1,5 +1,6 @@
 // What the game knows about nouns. Any other noun is just a thing that somebody can have.
 import ./facts { Fact, Who, family_of }
+import ./times
 import ./verbs
 import ./words { Word, word_set }
 
@@ -111,18 +112,28 @@ pub const detail_starters = word_set("""
   tonight twice under until when where which who with without yesterday
   """)
 
+fn starts_detail(phrase: [Word]) -> Bool {
+  detail_starters.has(words.text_at(phrase, 0)) or times.starts_bare_time(phrase)
+}
+
+// Where the object ends and the detail begins, which is at the end if there's none.
+pub fn detail_start(phrase: [Word]) -> Size {
+  for at in 0..phrase.size {
+    if starts_detail(phrase[at..]) { return at }
+  }
+
+  phrase.size
+}
+
 // The words up to the first detail, or to a word such as "called".
 pub fn leading_object(phrase: [Word]) -> [Word] {
-  end = phrase.find_where(word => {
-    detail_starters.has(word.text) or word.text is "called" | "named" | "that"
-  })
-
-  phrase[..end else phrase.size]
+  end = phrase.find_where(word => word.text is "called" | "named" | "that") else phrase.size
+  phrase[..detail_start(phrase[..end])]
 }
 
 // A fact about the words that follow a verb, as they should be shown.
 pub fn with_complement(who: Who, verb: Str, complement: [Word]) -> Fact {
-  end = complement.find_where(word => detail_starters.has(word.text)) else complement.size
+  end = detail_start(complement)
   Fact {
     who,
     verb,

@@ -7,12 +7,14 @@ import ./echoes
 import ./facts { Attribute, Fact, Who, conflicts }
 import ./guesses { Likelihood }
 import ./idioms { Idiom }
+import ./lists
 import ./memory { Speech }
 import ./mentions
 import ./nouns
 import ./predicates { Predicate, has_verb, is_helper, read_predicate }
 import ./protests
 import ./questions { Question, YesOrNo }
+import ./times
 import ./verbs { read_verb }
 import ./words { Word, starts_subject, text_at }
 
@@ -353,9 +355,9 @@ fn Reader.hear_value(edit self, piece: [Word], link: Str, is_question: Bool, moo
   }
 
   // The cat of "I have a dog and a cat" is no job.
-  is_in_list = link == "and"
-    and @listener.last_clause is some((_, earlier))
-    and earlier.verb is not "" | "live" | "work"
+  is_in_list = @listener.last_clause is some((_, earlier))
+    and ((link == "and" and earlier.verb is not "" | "live" | "work")
+      or (earlier.verb == "have" and text_at(piece, 0) is "a" | "an"))
   if is_in_list or @listener.has_answer() { return false }
 
   if attribute == :job and guesses.is_activity(said) {
@@ -438,24 +440,49 @@ fn unsaid_subject(piece: [Word], question: Question) -> Who {
   if is_challenge { [] } else { question.subject() }
 }
 
-// The second town or job of "I live in Oslo and Bergen", with its "in" or "as".
-fn Reader.second_value(self, earlier: Predicate, piece: [Word]) -> List<Word>? {
-  particle = try earlier.complement.first()
-  if earlier.complement[1..].any(word => nouns.detail_starters.has(word.text)) { return none }
+// Whether a thing can share the preposition of "I live with a dog and a cat". After "I live in" and
+// "I work as", it has to look like a second town or job.
+fn Reader.shares_preposition(self, earlier: Predicate, thing: [Word]) -> Bool {
+  if not lists.is_thing(thing) { return false }
 
-  value = piece[if piece[0].text == particle.text { 1 } else { 0 }..]
-  last = try value.last()
-  looks_right = match (earlier.verb[..], particle.text[..]) {
-    ("live", "in") => value.all(
-      word => word.is_capitalized() and mentions.can_be_in_noun(word.text)
-    ) and @listener.cast.by_name(last.text) is none
-    ("work", "as") => value[0].text is "a" | "an"
-      and value[1..].all(word => mentions.can_be_in_noun(word.text))
+  (first, last) = (thing[0].text, thing[thing.size - 1])
+  match (earlier.verb[..], earlier.complement[0].text[..]) {
+    ("live", "in") =>
+      thing.all(word => word.is_capitalized()) and @listener.cast.by_name(last.text) is none
+    ("work", "as") => first is "a" | "an"
+      and last.text != "one"
       and (nouns.jobs.has(last.text) or not nouns.is_being(last.text))
-    else => false
+    else => nouns.determiners.has(first) or verbs.without_s(last.text) != last.text
+  }
+}
+
+// What the piece comes to after the earlier verb, if it's the next thing in a list.
+fn Reader.next_object(self, earlier: Predicate, piece: [Word], link: Str) -> List<Word>? {
+  (first, is_thing, before) = (piece[0].text, lists.is_thing(piece), earlier.complement)
+  is_counted = nouns.determiners.has(first) and first != "the" and not starts_subject(first)
+  is_same_sentence = @listener.last_clause != @last_sentence_clause
+  is_listed = link != "" or first is "a" | "an" or (is_counted and is_thing and is_same_sentence)
+  if not is_listed or before.is_empty() or (has_verb(piece[1..]) and not is_thing) { return none }
+  if starts_subject(first) and not (is_thing and link is "and" | "or" and earlier.verb != "be") {
+    return none
   }
 
-  if looks_right { [particle] + value } else { none }
+  start = nouns.detail_start(before)
+  if start == before.size { return piece }
+
+  detail = before[start..]
+  if start == 0 and link != "" and nouns.detail_start(detail[1..]) == detail.size - 1 {
+    thing = piece[if first == detail[0].text { 1 } else { 0 }..]
+    return if @shares_preposition(earlier, thing) { detail[..1] + thing } else { none }
+  }
+
+  if not is_thing or start == 0 { return none }
+  if earlier.verb is "have" | "own" { return piece }
+  if times.is_time(detail) and not times.is_time(detail[..1] + piece) {
+    piece + detail
+  } else {
+    none
+  }
 }
 
 // Reads a piece with no subject, such as "never raced", or "a cat" after "I have a dog and".
@@ -469,7 +496,9 @@ fn Reader.hear_remnant(edit self, piece: [Word], link: Str, mood: Mood) -> Bool 
   starts_predicate = predicates.is_adverb(first)
     or is_helper(first)
     or (first == "no" and text_at(piece, 1) == "longer")
-    or (verb.is_listed and (verb.form != :plain or is_joined or first is "love" | "hate" | "quit"))
+    or (verb.is_listed
+      and text_at(piece, 1) is not "called" | "named"
+      and (verb.form != :plain or is_joined or first is "love" | "hate" | "quit"))
   if starts_predicate {
     predicate = read_predicate(piece)
     who = if last_clause is some((subject, _)) {
@@ -488,14 +517,8 @@ fn Reader.hear_remnant(edit self, piece: [Word], link: Str, mood: Mood) -> Bool 
   }
 
   (who, predicate) = last_clause else return false
-  if is_joined and @second_value(predicate, piece) is some(value) {
-    return @listener.hear_predicate(who, predicate.with_object(value, link), mood)
-  }
-
-  is_object = (is_joined or first is "a" | "an") and not has_verb(piece[1..])
-  if not is_object or predicate.complement.is_empty() or starts_subject(first) { return false }
-  if predicate.complement.any(word => nouns.detail_starters.has(word.text)) { return false }
-  @listener.hear_predicate(who, predicate.with_object(piece, link), mood)
+  object = @next_object(predicate, piece, link) else return false
+  @listener.hear_predicate(who, predicate.with_object(object, link), mood)
 }
 
 // Small talk, such as "the road is wet", makes sense but says nothing of your life.
@@ -603,8 +626,9 @@ fn Reader.hear_piece(edit self, piece: Piece, is_question: Bool, edit mood: Mood
 }
 
 // "If" states neither of its sides, and nor does "or", unless it's as in "I have no dog or cat".
-fn is_undecided(phrase: [Word]) -> Bool {
-  is_negated = phrase.any(word => word.text is "not" | "no" | "never")
+// `is_denied` says that the phrase carries on a list like that.
+fn is_undecided(phrase: [Word], is_denied: Bool) -> Bool {
+  is_negated = is_denied or phrase.any(word => word.text is "not" | "no" | "never")
   phrase.any(word => word.text is "if" | "unless") or any at in 0..phrase.size {
     phrase[at].text == "or" and (not is_negated or starts_subject(text_at(phrase, at + 1)))
   }
@@ -664,11 +688,28 @@ fn Reader.explains_dispute(self, past: Fact) -> Bool {
   })
 }
 
+// The predicate that more things could be added to, if this sentence has one.
+fn Reader.open_list(self) -> Predicate? {
+  (_, earlier) = try @listener.last_clause
+  is_open = @listener.last_clause != @last_sentence_clause and earlier.verb != "be"
+  if is_open and not earlier.complement.is_empty() { earlier } else { none }
+}
+
 fn hear_line(line: Str, question: Question, beliefs: [Fact], wanted_guess: Likelihood?) -> Reader {
   var reader = Reader { listener: Listener(question, beliefs, wanted_guess) }, mood = Mood.stating
-  for phrase in words.phrases(line) {
-    if is_undecided(phrase.words) { mood = :hedging }
-    pieces = split_at_conjunctions(reader.with_because(phrase.words))
+  phrases = words.phrases(line)
+  for at, link in lists.links(phrases) {
+    phrase = phrases[at]
+    var said = copy phrase.words, is_denied = false
+
+    // The comma of "dogs, cats and goats" stands for an "and".
+    if link != "" and reader.open_list() is some(earlier) {
+      if said[0].text != link { said.insert(0, Word(link)) }
+      is_denied = earlier.is_negated or earlier.complement[0].text == "no"
+    }
+
+    if is_undecided(said, is_denied) { mood = :hedging }
+    pieces = split_at_conjunctions(reader.with_because(said))
     for piece in pieces.flat_map(whole => split_at_contrast(whole, question)) {
       reader.hear_piece(piece, phrase.is_question, edit mood)
     }
