@@ -82,7 +82,9 @@ None.
 - "Not since ..." does what "Not anymore" does at any yes-or-no question about the present. Of the
   rest of it, only people and pets ("since my wife left") are taken for granted.
 - "Hasn't lately", "hasn't in years" and "never again" deny only the present. "I don't always" and "I
-  don't on Sundays" state nothing.
+  don't on Sundays" state nothing, and nor does "I sometimes don't".
+- A time or an adverb that opens a clause counts as it would later in it, with or without a comma. But
+  "Sometimes" or "Every day" with a comma after it is an answer to her question.
 - A sentence with "hardly", "barely" or "scarcely" before its verb states nothing. A bare "Hardly" is a
   no, and "Hardly ever" says that it goes on.
 - A "not ..." that follows a remark about something else ("I smoke, but not often") is lost. If a lost

@@ -232,6 +232,12 @@ pub fn read_predicate(all_words: [Word]) -> Predicate {
     }
   }
 
+  // "I sometimes don't swim" doesn't say that I don't.
+  if clause[..at].find_where(word => word.text == "not") is some(denial)
+      and clause[..denial].any(word => word.text is "sometimes" | "often") {
+    found.is_hedged = true
+  }
+
   // "I still don't swim" doesn't suppose that I ever did.
   if found.is_negated and all_words.any(word => word.text == "still") { found.assumes_past = false }
   at = found.read_minimizer(clause[..at])

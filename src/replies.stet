@@ -11,6 +11,7 @@ import ./lists
 import ./memory { Speech }
 import ./mentions
 import ./nouns
+import ./openings
 import ./predicates { Predicate, has_verb, is_helper, read_predicate }
 import ./protests
 import ./questions { Question, YesOrNo }
@@ -40,6 +41,7 @@ type Reader {
   has_unread_protest: Bool = false,  // whether nothing was made of some "not" or "never"
   disputed: Fact? = none,  // the past that she took for granted, if it's been called a lie
   last_sentence_clause: (Who, Predicate)? = none,  // the last clause before this sentence
+  opening_time: List<Word> = [],  // the "last year" of "Last year, I bit a swan"
 }
 
 // A clause, or a part of one, and the word such as "and" that it follows, if any.
@@ -241,6 +243,11 @@ fn Reader.is_about_pet(self, piece: [Word]) -> Bool {
 fn Reader.idiom_of(self, piece: [Word], is_joined: Bool) -> Idiom? {
   if @is_verb_lies(piece, is_joined) or @is_about_pet(piece) { return none }
 
+  // "Every day I knit" says more than how often.
+  if piece[0].text is "every" | "only" and openings.in_order(piece, @listener.cast) is not none {
+    return none
+  }
+
   // After "You don't ski?", "never" agrees with her.
   if @listener.question.news?.holds == false and words.plain_text(piece) == "never" { return :yes }
   if @blames_maud(piece) { :untrue } else { idioms.idiom_of(piece) }
@@ -400,7 +407,7 @@ fn Reader.hear_question(edit self, piece: [Word]) -> Bool {
   skipped = if text_at(rest, 1) == "not" { 2 } else { 1 }
   is_inverted = is_helper(text_at(rest, 0))
     and (starts_subject(text_at(rest, skipped)) or text_at(rest, skipped) == "you")
-  if rest.is_empty() or not (is_open or is_inverted) { return false }
+  if rest.is_empty() or not (is_open or is_inverted) or times.is_time(piece) { return false }
 
   @reading.asks_back = true
   if is_inverted and @listener.cast.read_mention(rest[skipped..]) is some(subject) {
@@ -524,7 +531,7 @@ fn Reader.hear_remnant(edit self, piece: [Word], link: Str, mood: Mood) -> Bool 
 // Small talk, such as "the road is wet", makes sense but says nothing of your life.
 fn is_small_talk(piece: [Word]) -> Bool {
   if piece is [word] { return word.text.ends_with("ly") }
-  is_aside = piece.any(word => nouns.detail_starters.has(word.text))
+  is_aside = piece.any(word => nouns.detail_starters.has(word.text)) or times.is_time(piece)
   piece[0].text is not "he" | "she" | "i" and (has_verb(piece[1..]) or is_aside)
 }
 
@@ -560,6 +567,7 @@ fn is_stray_denial(clause: [Word], question: Question) -> Bool {
 // `mood` lasts to the end of the sentence, so that "maybe" covers all that follows it.
 fn Reader.hear_piece(edit self, piece: Piece, is_question: Bool, edit mood: Mood) {
   is_check = @listener.question.detail is not none
+  time = replace(edit @opening_time, [])
   var rest = piece.words[..]
   loop {
     if rest.is_empty() { return @hear_idiom(:chatter) }
@@ -611,13 +619,19 @@ fn Reader.hear_piece(edit self, piece: Piece, is_question: Bool, edit mood: Mood
     return
   }
 
+  opens_clause = piece.link != "" or @listener.last_clause == @last_sentence_clause
+  if times.is_time(rest) and opens_clause and not is_question { @opening_time = rest }
+  clause = openings.in_order(time + rest, @listener.cast)
+    else openings.in_order(rest, @listener.cast)
+    else copy rest
+
   is_ruled_out = piece.link == "or" and mood == :stating  // as in "not Oslo or Bergen"
   blank_count = @listener.blank_count
-  is_read = @hear_reminder(rest)
-    or @hear_question(rest)
-    or (not is_ruled_out and @hear_value(rest, piece.link, is_question, mood))
-    or @listener.hear_clause(rest, clause_mood) is not none
-    or @hear_remnant(rest, piece.link, clause_mood)
+  is_read = @hear_reminder(clause)
+    or @hear_question(clause)
+    or (not is_ruled_out and @hear_value(clause, piece.link, is_question, mood))
+    or @listener.hear_clause(clause, clause_mood) is not none
+    or @hear_remnant(clause, piece.link, clause_mood)
   if not is_read or @listener.blank_count > blank_count { @leave_unread(rest) }
 
   makes_sense =
@@ -717,6 +731,7 @@ fn hear_line(line: Str, question: Question, beliefs: [Fact], wanted_guess: Likel
     if phrase.ends_sentence {
       mood = :stating
       reader.last_sentence_clause = reader.listener.last_clause
+      reader.opening_time.clear()
     }
   }
 
