@@ -68,7 +68,8 @@ None.
   don't" is a no, unless it follows a yes.
 - Any line of up to 5,000 characters is answered within a second. README.md gives the limit to that.
 - If only part of a line makes sense, that part counts, and the game says which part was lost. Rule 10
-  comes first.
+  comes first. A statement about you or yours that she can't read ("People say I smoke", "I sold it") is
+  lost, and isn't small talk. One about anything else ("The road is wet", "Zed smokes") is small talk.
 - Words beat a bare yes or no, so "No, he stopped" means that he stopped.
 - Stock phrases keep their meanings, so "Not sure" and "Not much" are shrugs, and "Not really" is a
   plain no wherever it's said.
@@ -96,7 +97,8 @@ None.
   poems at night, and songs").
 - A number or an adjective narrows a denial, so "I don't have two dogs" leaves room for one.
 - She doesn't query "my car" or "my father", but "My car is red" conflicts with "I have no car".
-- "I do now" and "I stopped" pick up your own "I didn't ..." or "I used to ..." earlier in the line.
+- "I do now" and "I stopped" pick up your own "I didn't ..." or "I used to ..." earlier in the line. "I do
+  now" picks up "I never ..." too, and "I am" picks up "I was ...", unless it could answer her.
 - The usual English word for any country's people is a description, so "I'm Brazilian" isn't a name.
 - "I'm a terrible cook" isn't a job, but "I'm a cook" is. "I'm a bit tired" and "I'm a little tired"
   are descriptions, even when she asks for your job.

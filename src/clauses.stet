@@ -371,10 +371,18 @@ fn Listener.resumed_remark(self, who: Who, predicate: Predicate) -> Fact? {
   if is_echo and predicate.is_about_past() { return none }
 
   is_aside = @yes_or_no() is some(choice) and choice.topic.who != who
+
+  // After "Do you still pull teeth?", the "am" of "I was rich, but I'm not" can't be about that.
+  if is_echo and predicate.helper == "be" and remark.verb == "be" and earlier.is_past {
+    could_answer =
+      @yes_or_no() is some(choice) and (choice.helper == "be" or choice.topic.verb == "be")
+    if not could_answer { return remark }
+  }
+
   resumes = match (earlier.is_past, earlier.is_negated) {
     (true, true) => is_echo
       and not predicate.is_negated
-      and (earlier.is_lapsed or is_aside or not earlier.is_never)
+      and (earlier.is_lapsed or is_aside or predicate.says_now or not earlier.is_never)
     (true, false) => earlier.is_lapsed or is_aside
     (false, _) => is_aside and is_echo and predicate.is_negated == earlier.is_negated
   }

@@ -1,5 +1,6 @@
 // Reads a whole typed line as a reply to a question.
 import ./answers
+import ./asides
 import ./clauses { Listener, Mood }
 import ./complements
 import ./denials
@@ -528,13 +529,6 @@ fn Reader.hear_remnant(edit self, piece: [Word], link: Str, mood: Mood) -> Bool 
   @listener.hear_predicate(who, predicate.with_object(object, link), mood)
 }
 
-// Small talk, such as "the road is wet", makes sense but says nothing of your life.
-fn is_small_talk(piece: [Word]) -> Bool {
-  if piece is [word] { return word.text.ends_with("ly") }
-  is_aside = piece.any(word => nouns.detail_starters.has(word.text)) or times.is_time(piece)
-  piece[0].text is not "he" | "she" | "i" and (has_verb(piece[1..]) or is_aside)
-}
-
 // Whether it opens with a "no" that belongs to the next word, and isn't an answer, as in "no
 // worries", "a dog and no cat" or, when she asks for one, "no name".
 fn Reader.is_bound_no(self, piece: [Word], is_joined: Bool) -> Bool {
@@ -627,15 +621,25 @@ fn Reader.hear_piece(edit self, piece: Piece, is_question: Bool, edit mood: Mood
 
   is_ruled_out = piece.link == "or" and mood == :stating  // as in "not Oslo or Bergen"
   blank_count = @listener.blank_count
-  is_read = @hear_reminder(clause)
+  is_special = @hear_reminder(clause)
     or @hear_question(clause)
     or (not is_ruled_out and @hear_value(clause, piece.link, is_question, mood))
+  is_read = is_special
     or @listener.hear_clause(clause, clause_mood) is not none
     or @hear_remnant(clause, piece.link, clause_mood)
-  if not is_read or @listener.blank_count > blank_count { @leave_unread(rest) }
+  is_blank = @listener.blank_count > blank_count
+  if not is_read or is_blank { @leave_unread(rest) }
 
-  makes_sense =
-    is_read or @listener.hear_possessives(rest) or is_small_talk(rest) or @repeats_detail(rest)
+  makes_sense = if is_read {
+    is_special
+      or not is_blank
+      or is_question
+      or (@listener.last_clause is some((_, predicate)) and asides.is_idle(predicate))
+  } else {
+    (@listener.hear_possessives(rest) or asides.is_small_talk(rest) or @repeats_detail(rest))
+      and (is_question or not asides.is_statement(rest))
+  }
+
   if makes_sense { @reading.is_understood = true } else { @lose(rest) }
 }
 
@@ -807,7 +811,9 @@ fn read_line(line: Str, question: Question, beliefs: [Fact]) -> Reading {
     return Reading {}
   }
 
-  Reading { ..reader.reading, speech, is_challenge }
+  // Words that were lost may still have taken something for granted.
+  is_understood = reader.reading.is_understood or not said.is_empty()
+  Reading { ..reader.reading, speech, is_challenge, is_understood }
 }
 
 // `beliefs` says whom a name belongs to, and what needs no introduction.
