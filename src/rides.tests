@@ -1495,3 +1495,11 @@ test "you can be now what you never were" {
     and ride.story().has("you are rich")
     and ride.story().has("you pull teeth")
 }
+
+test "putting Maud right is no confession" {
+  var ride = after_shrugs(4)
+  expect ride.after("Yes, it was my brother's idea").story().has("you once stole a swan")
+  line = each("That was my brother", "No, it was my brother", "No, seeing as I never did")
+  expect ride.say(line).starts_with(swan_denied)
+  expect after_shrugs(10).takes_alike("You mean my wife", "I have a wife, not a husband")
+}
