@@ -1503,3 +1503,69 @@ test "putting Maud right is no confession" {
   expect ride.say(line).starts_with(swan_denied)
   expect after_shrugs(10).takes_alike("You mean my wife", "I have a wife, not a husband")
 }
+
+test "however it's put, pinning Maud's gossip on somebody else never accepts it" {
+  set_time_limit(120s)
+  for (ride, question) in stops(each(0..4)) {
+    if not question.names_maud() { continue }
+
+    name = ride.memory.story.first_where(fact => fact.verb == "be called") else {
+      ride.life.known.last_where(fact => fact.verb == "be called") else panic("there's a sibling")
+    }
+
+    for lead in [
+      "That was",
+      "No, it was",
+      "That's",
+      "Oh, that must have been",
+      "You mean",
+      "Don't you mean",
+    ] {
+      for whom in [
+        "my {name.who[0]}",
+        name.wording,
+        "my mother, dear",
+        "my cousin",
+        "somebody else",
+      ] {
+        line = "{lead} {whom}"
+        after = ride.after(line)
+        settled = if after.held is none { after } else { after.after("Yes") }
+        expect (line, settled.slips) == (line, [])
+        expect (
+          line,
+          question.assumptions.filter(part => settled.story().has(wording.describe(part))),
+        ) == (line, [])
+
+        // Where the gossip has two parts, she asks which is wrong.
+        past = question.assumptions[question.assumptions.size - 1]
+        expect (line, after == ride or settled.memory.believes(past.opposite())) == (line, true)
+      }
+    }
+  }
+}
+
+test "naming another partner challenges the one that Maud gave you" {
+  (seed, whom) = (each(0..8), each("wife", "husband", "girlfriend", "partner"))
+  (ride, question) = stops(seed)[10]
+  [spouse] = question.subject() else panic("she doesn't ask about one")
+  line = each("You mean my _", "No, you must mean my _", "Do you mean my _?", "That's my _")
+    .replace("_", whom)
+  if whom == spouse {
+    expect not ride.reading_of(line).is_challenge
+  } else {
+    expect ride.takes_alike(line, "I have a {whom}, not a {spouse}")
+  }
+}
+
+test "somebody else can have a part in it without taking the blame" {
+  line =
+    each("Yes, it was my brother who told Maud", "No, it was my fault", "Maybe it was my brother")
+  expect after_shrugs(4).after(line).story().has("you once stole a swan")
+}
+
+test "any word for because can bring in a denial" {
+  link = each("seeing as", "seeing that", "seeing as how", "given that", "considering")
+  frame = each("No, _ I never did", "no _ I never stole one", "_ I never did, no")
+  expect after_shrugs(4).takes_alike(frame.replace("_", link), frame.replace("_", "because"))
+}
