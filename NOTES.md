@@ -44,7 +44,8 @@ None.
 - A challenge can repeat her words, in a denial or by themselves: "My husband? I'm not married".
 - A line that only repeats part of her question as a question ("My husband?", "He writes limericks?")
   is small talk. "My husband? Yes" and "My llama?" say more than that.
-- After a yes or a no, "since" or "as" before a denial works as "because" does.
+- After a yes or a no, "since" or "as" before a denial works as "because" does. So do "seeing as",
+  "given that" and "considering", before any clause.
 - Except at a check, "That's a lie" is a plain no where her question assumes no past, so it takes back
   a queried reply. It gives way to words that name the false part, or that grant the past ("That's not
   true, he stopped"). "Nonsense" is always a plain no.
@@ -52,6 +53,9 @@ None.
   cheats and lies", it's still something that he does.
 - Against gossip in two parts, "That's a lie", "That's not true" and "I did no such thing" all get the
   request to name the part.
+- Where a question names Maud, pinning it on a person or a pet ("That was my brother", "You mean Conrad")
+  means "That's a lie", even after a yes. But against a husband or a wife, naming another partner ("You
+  mean my wife") means "I have a wife, not a husband".
 - Where a question names Maud, "She's wrong" is about Maud. Elsewhere, blaming her is small talk.
 - Words "go unread" if they're lost in the traffic, only pass as small talk ("No, that's not what
   happened") or point at something unknown ("No, I never touched it"). So "No, the road isn't wet" is

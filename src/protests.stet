@@ -1,10 +1,12 @@
-// Recognizes the denials that only make sense at a check or a query, such as "Not Saltby".
+// Recognizes the denials that only make sense at a check, a query or gossip, such as "Not Saltby".
 import ./clauses { Listener }
 import ./facts { Fact }
 import ./idioms { phrase_list, spelled_out }
+import ./mentions { Cast, Mention }
 import ./nouns { object_key }
 import ./predicates { without_tail }
 import ./questions { Question }
+import ./verbs { read_verb }
 import ./words { Word, text_at }
 
 // Whether the words are only the detail's town, job, name or object, as "in Saltby" is.
@@ -81,4 +83,44 @@ pub fn denies_detail(said: [Word], question: Question) -> Bool {
     or (question.news is not none and retracts(phrase))
     or (detail.time == :now and frames.any(frame => fits(frame, phrase, detail)))
     or disowns(phrase, question, detail)
+}
+
+const blamings = phrase_list("""
+  that was, it was, that is, that 's, it is, it 's, that must have been, it must have been,
+  you are thinking of
+  """)
+
+pub fn is_partner(noun: Str) -> Bool {
+  noun.trim_prefix("ex-").trim_prefix("ex ") is "wife" | "husband" | "partner" | "girlfriend"
+    | "boyfriend" | "fiancé" | "fiancée" | "ex"
+}
+
+// Whether what follows the one who's blamed leaves the blame on them, as "who stole it" does and
+// "who told Maud" doesn't.
+fn only_blames(rest: [Word], deed: Fact) -> Bool {
+  spelled_out(rest) is "" | "not me" | "who did it" | "who did that"
+    or (text_at(rest, 0) is "who" | "that" and read_verb(text_at(rest, 1)).base == deed.verb)
+}
+
+// Whom the words say that Maud's gossip is really about, as "that was my brother" and "you mean my
+// wife" do.
+pub fn scapegoat(said: [Word], is_question: Bool, question: Question, cast: Cast) -> Mention? {
+  :whether(choice) = question.asks else return none
+  if not question.names_maud() { return none }
+
+  blamed = if is_question { none } else { idioms.after_any(blamings, said) }
+  named = without_tail(try (idioms.after_any(idioms.corrections, said) else blamed))
+  if text_at(named, 0) is "somebody" | "someone" and text_at(named, 1) == "else" {
+    return if only_blames(named[2..], choice.topic) {
+      Mention { who: ["somebody"], size: 2 }
+    } else {
+      none
+    }
+  }
+
+  mention = try cast.read_mention(named, subject: [])
+  noun = try mention.who.last()
+  is_somebody = is_partner(noun) or noun.words().any(word => nouns.is_being(word))
+  is_blamed = mention.who != choice.topic.who and only_blames(named[mention.size..], choice.topic)
+  if is_somebody and is_blamed { mention } else { none }
 }

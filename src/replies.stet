@@ -191,6 +191,21 @@ fn Reader.hear_challenge(edit self, piece: [Word]) -> Bool {
   true
 }
 
+// Reads "that was my brother" or "you mean my wife", where she has it from Maud.
+fn Reader.hear_scapegoat(edit self, piece: [Word], is_question: Bool) -> Bool {
+  other =
+    protests.scapegoat(piece, is_question, @listener.question, @listener.cast) else return false
+  if (@listener.question.subject(), other.who) is ([spouse], [noun]) and protests.is_partner(noun) {
+    for fact in other.assumed { @listener.state(fact) }
+    @listener.state(nouns.having([], spouse).opposite())
+  } else {
+    @listener.assume_all(other.assumed, Predicate {})
+    @hear_idiom(:untrue)
+  }
+
+  true
+}
+
 // Reads the "not a husband" of "I have a wife, not a husband", if her question assumes one.
 fn Reader.hear_contrast(edit self, piece: [Word]) -> Bool {
   (who, predicate) = @listener.last_clause else return false
@@ -603,6 +618,7 @@ fn Reader.hear_piece(edit self, piece: Piece, is_question: Bool, edit mood: Mood
   }
 
   if mentions.has_long_chain(rest) { return @lose(rest) }
+  if mood != :hedging and @hear_scapegoat(rest, is_question) { return @hear_idiom(:chatter) }
 
   clause_mood = if is_question { :hedging } else { mood }
   if rest[0].text == "not" {
@@ -687,8 +703,20 @@ fn is_challenge_to(question: Question, clause: [Word]) -> Bool {
   listener.speech().stated.any(fact => question.is_challenged_by(fact))
 }
 
-// Turns a "since" or an "as" into "because", if it comes between a yes or a no and a denial.
+const reasons = idioms.phrase_list("""
+  seeing as how, seeing as, seeing that, seeing how, given that, considering that, considering
+  """)
+
+// Turns a "seeing as" into "because", if it opens the phrase or follows a yes or a no. So it does a
+// "since" or an "as", if that comes between a yes or a no and a denial.
 fn Reader.with_because(self, take phrase: List<Word>) -> List<Word> {
+  if phrase.find_where(word => word.text is "seeing" | "given" | "considering") is some(start)
+      and (start == 0 or is_yes_or_no(phrase[..start]))
+      and idioms.after_any(reasons, phrase[start..]) is some(reason)
+      and (starts_subject(text_at(reason, 0)) or text_at(reason, 0) is "that" | "there") {
+    return phrase[..start] + [Word("because")] + reason
+  }
+
   at = phrase.find_where(word => word.text is "since" | "as") else return phrase
   follows_answer = if at == 0 { @has_answered() } else { is_yes_or_no(phrase[..at]) }
   if follows_answer and starts_with_denial(phrase[at + 1..], @listener.question) {
