@@ -192,3 +192,27 @@ test "a past home that you made up isn't marked right along with the present one
     PrintedRow { sign: "+", yours: ["You once lived in Oslo"] },
   ]
 }
+
+test "a home or a job that you used to have is made up, and its denial is right" {
+  (line, past, present, truth) = each(
+    (
+      "No. I used to live in Oslo",
+      "You once lived in Oslo",
+      "You don't live in Oslo",
+      "Frankie lives in Pellwick",
+    ),
+    (
+      "No. I used to be a pilot",
+      "You once worked as a pilot",
+      "You don't work as a pilot",
+      "Frankie works as a dentist",
+    ),
+  )
+  var ride = rides.start(0).0
+  _ = ride.reply(line)
+  rows = read_chart(ending(ride))
+  expect rows.has(PrintedRow { sign: "+", yours: [past] })
+  expect rows.has(PrintedRow { sign: "=", real: [truth], yours: [present] })
+  expect ending(ride)
+    .contains("3 right (=), 0 wrong (x), 1 made up from nothing (+), 17 never came up.")
+}
