@@ -216,3 +216,16 @@ test "a home or a job that you used to have is made up, and its denial is right"
   expect ending(ride)
     .contains("3 right (=), 0 wrong (x), 1 made up from nothing (+), 17 never came up.")
 }
+
+test "whatever else you say of it, another past name, home or job never shares the real one's row" {
+  (truth, other) = each(
+    (doing([], "live in", "Saltby"), doing([], "live in", "Oslo")),
+    (doing([], "work as", "a vet"), doing([], "work as", "a pilot")),
+    (nouns.named(["dog"], [words.Word("Rex")]), nouns.named(["dog"], [words.Word("Bob")])),
+  )
+  past = other.at(:before)
+  remarks_on_it = [other.opposite(), truth, truth.at(:before), past]
+  story: List<Fact> = [each(remarks_on_it), each(remarks_on_it), past, each(remarks_on_it)]
+  rows = compare([truth], story).filter(row => row.yours.has(past))
+  expect rows is [row] and row.real == [] and row.mark([truth]) == :invented
+}
