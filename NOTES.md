@@ -181,4 +181,5 @@ None.
   real one. `quit`, or the end of the input, skips to the destination.
 - A row of the ending has the past and the present of one subject. It's wrong (x) if anything of yours
   in it conflicts with the real life, or else right (=) if the real life bears any of it out, or else
-  made up (+). A different name, home or job in the past is a subject of its own.
+  made up (+). A different name, home or job in the past is a subject of its own, even if you
+  deny it of the present, as "I used to live in Oslo" does. That denial goes beside the real one.

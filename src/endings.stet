@@ -15,8 +15,10 @@ fn is_same_subject(a: Fact, b: Fact) -> Bool {
 }
 
 fn Row.is_about(self, fact: Fact) -> Bool {
+  // "I don't live in Oslo" belongs beside the real town, but it doesn't bring a past Oslo with it.
+  is_kept_apart = facts.is_attribute(fact.verb) and fact.time == :before and not @real.is_empty()
   @real.any(each => is_same_subject(each, fact) or conflicts(each, fact))
-    or @yours.any(each => is_same_subject(each, fact))
+    or @yours.any(each => is_same_subject(each, fact) and (each.holds or not is_kept_apart))
 }
 
 fn compare(truths: [Fact], story: [Fact]) -> List<Row> {
