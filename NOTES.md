@@ -65,7 +65,8 @@ None.
 - A queried reply stands unless your next line denies the news, shrugs or is a correction. Taking it
   back takes back any challenge in it, so an answer in that line or a later one accepts her question.
 - At a query, whatever would challenge a check denies the news. So do "What llama?" and taking back your
-  words ("I made it up", "It was a joke", "You misheard"), even after a yes. Repeating the news in a
+  words ("I made it up", "It was a joke", "You misheard"). Only owning up to an invention or a joke
+  outweighs a yes. Repeating the news in a
   question or a denial doesn't confirm it, so "My llama? No" and "No, he isn't real" are a no.
 - At a query about the past ("You once smoked?"), saying that it has ended or was long ago confirms it,
   even after a no. "Not anymore" and "I stopped" deny the present too, and "Years ago" doesn't. A bare "I

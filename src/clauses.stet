@@ -480,6 +480,8 @@ fn Listener.habit(self, who: Who, predicate: Predicate, what: [Word]) -> Fact? {
   if verb.form == :gerund { return try @activity(who, verb.base, named[1..]).first() }
 
   topic = @resumed_remark(who, predicate) else (try @yes_or_no()).topic
+  if topic.verb == "have" and who != topic.who { return none }
+
   is_topic = plain_text(named) is "" | "it" | "that"
     or nouns.object_key(named) == topic.object
     or plain_text(what).ends_with("ago")

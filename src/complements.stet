@@ -107,6 +107,7 @@ const skills = word_set("""
 fn being(cast: Cast, who: Who, phrase: [Word]) -> List<Fact> {
   (first, text) = (phrase[0].text, plain_text(phrase))
   spouse = having(who, "spouse")
+  if first is "called" | "named" and text_at(phrase, 1) is "that" | "so" { return [] }
   if first is "called" | "named" and text_at(phrase, 1) is not "" | "after" | "for" {
     return if_any(named(who, phrase[1..]))
   }

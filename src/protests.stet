@@ -1,6 +1,7 @@
 // Recognizes the denials that only make sense at a check, a query or gossip, such as "Not Saltby".
 import ./clauses { Listener }
 import ./facts { Fact }
+import ./guesses
 import ./idioms { phrase_list, spelled_out }
 import ./mentions { Cast, Mention }
 import ./nouns { object_key }
@@ -42,6 +43,14 @@ const disownings = phrase_list("""
 fn disowns(phrase: [Word], question: Question, detail: Fact) -> Bool {
   rest = idioms.after_any(disownings, phrase) else return false
   claimed = rest[if text_at(rest, 0) == "that" { 1 } else { 0 }..]
+
+  // At a query, "I never told you" may only explain why it's news.
+  if claimed.is_empty()
+      and question.news is not none
+      and text_at(phrase, phrase.size - 1) == "you" {
+    return false
+  }
+
   if spelled_out(claimed) is "" | "so" | "it" | "any such thing" | "anything of the kind" {
     return true
   }
@@ -58,20 +67,29 @@ const objections = phrase_list("""
   you have got that wrong, you made that up
   """)
 
-// At a query, these take your own words back.
-const retractions = phrase_list("""
+// At a query, these say that you made the news up.
+const admissions = phrase_list("""
   i made it up, i made that up, i made him up, i made her up, i made them up, i invented it,
   it was a joke, that was a joke, it is a joke, i was joking, i was kidding, it was a lie,
-  that was a lie, i was lying, i was wrong, i made a mistake, my mistake, it was a mistake,
-  that is a mistake, scratch that, you misheard, you misheard me, you must have misheard,
-  you heard wrong, that is not right, it is not right, not right, that is not correct,
-  it is not correct, not correct, that is incorrect, it is incorrect, incorrect, it is wrong
+  that was a lie, i was lying
   """)
 
-fn retracts(phrase: [Word]) -> Bool {
-  kept = phrase.filter(word => word.text is not "all" | "just" | "only" | "quite" | "really")
-  retractions.has(spelled_out(kept))
+// These deny it too, but they don't outweigh a yes.
+const retractions = phrase_list("""
+  i was wrong, i made a mistake, my mistake, that is a mistake, scratch that, you misheard,
+  you misheard me, you must have misheard, you heard wrong, that is not right, it is not right,
+  not right, that is not correct, it is not correct, not correct, that is incorrect,
+  it is incorrect, incorrect, it is wrong
+  """)
+
+fn unstressed(phrase: [Word]) -> Text {
+  spelled_out(
+    without_tail(phrase)
+      .filter(word => word.text is not "all" | "just" | "only" | "quite" | "really")
+  )
 }
+
+pub fn admits_invention(phrase: [Word]) -> Bool { admissions.has(unstressed(phrase)) }
 
 // Whether these words deny the detail of a check, or the news of a query.
 pub fn denies_detail(said: [Word], question: Question) -> Bool {
@@ -80,7 +98,8 @@ pub fn denies_detail(said: [Word], question: Question) -> Bool {
 
   phrase = without_tail(said)
   objections.has(spelled_out(phrase))
-    or (question.news is not none and retracts(phrase))
+    or (question.news is not none
+      and (admits_invention(phrase) or retractions.has(unstressed(phrase))))
     or (detail.time == :now and frames.any(frame => fits(frame, phrase, detail)))
     or disowns(phrase, question, detail)
 }
@@ -102,6 +121,17 @@ fn only_blames(rest: [Word], deed: Fact) -> Bool {
     or (text_at(rest, 0) is "who" | "that" and read_verb(text_at(rest, 1)).base == deed.verb)
 }
 
+// How many of the words name somebody who isn't in the story, as "somebody else" and "Bob" do.
+fn stranger_size(phrase: [Word], cast: Cast) -> Size? {
+  if words.plain_text(phrase.first_items(2)) is "somebody else" | "someone else" | "cousin maud" {
+    return 2
+  }
+
+  first = text_at(phrase, 0)
+  is_name = first == "maud" or guesses.common_names.has(first)
+  if is_name and cast.by_name(first) is none { 1 } else { none }
+}
+
 // Whom the words say that Maud's gossip is really about, as "that was my brother" and "you mean my
 // wife" do.
 pub fn scapegoat(said: [Word], is_question: Bool, question: Question, cast: Cast) -> Mention? {
@@ -110,12 +140,8 @@ pub fn scapegoat(said: [Word], is_question: Bool, question: Question, cast: Cast
 
   blamed = if is_question { none } else { idioms.after_any(blamings, said) }
   named = without_tail(try (idioms.after_any(idioms.corrections, said) else blamed))
-  if text_at(named, 0) is "somebody" | "someone" and text_at(named, 1) == "else" {
-    return if only_blames(named[2..], choice.topic) {
-      Mention { who: ["somebody"], size: 2 }
-    } else {
-      none
-    }
+  if stranger_size(named, cast) is some(size) and only_blames(named[size..], choice.topic) {
+    return Mention { who: ["somebody"], size }
   }
 
   mention = try cast.read_mention(named, subject: [])

@@ -178,9 +178,12 @@ fn Reader.hear_challenge(edit self, piece: [Word]) -> Bool {
   rest = idioms.after_any(idioms.challenges, piece) else return false
   if rest.is_empty() or rest.size > 3 { return false }
 
-  // At a query, "no smoking" is left to be an answer.
-  if piece[0].text != "no" and @listener.question.news is some(news) and picks_out(rest, news) {
-    @short_answer = news.opposite()
+  // At a query, "no smoking" is left to be an answer, and "what a llama" to be small talk.
+  if @listener.question.news is some(news)
+      and picks_out(rest, news)
+      and piece[0].text != "no"
+      and rest[0].text is not "a" | "an" {
+    @hear_idiom(:no)
     return true
   }
 
@@ -590,7 +593,7 @@ fn Reader.hear_piece(edit self, piece: Piece, is_question: Bool, edit mood: Mood
     // "Not Saltby?" only asks.
     is_doubtful = mood == :hedging or (is_question and rest[0].text == "not")
     if not is_doubtful and protests.denies_detail(rest, @listener.question) {
-      if @listener.question.news is not none { @short_answer = none }  // "Yes, but I made it up"
+      if protests.admits_invention(rest) { @short_answer = none }  // "Yes, but I made it up"
       return @hear_idiom(:untrue)
     }
 
@@ -770,6 +773,14 @@ fn hear_line(line: Str, question: Question, beliefs: [Fact], wanted_guess: Likel
   reader
 }
 
+// Finishes a reply to her query, and returns whether it confirms or denies the news.
+fn Reader.settle_news(edit self, news: Fact) -> Bool {
+  if @short_answer is none and @listener.has_said_no { @short_answer = news.opposite() }
+  answer = copy @short_answer else return @listener.settles(news)
+  @listener.drop_echoes_against(answer)
+  true
+}
+
 fn read_line(line: Str, question: Question, beliefs: [Fact]) -> Reading {
   // It takes the whole line to tell which words, if any, are the best guess at what she asked for.
   var reader = hear_line(line, question, beliefs, wanted_guess: none)
@@ -782,16 +793,7 @@ fn read_line(line: Str, question: Question, beliefs: [Fact]) -> Reading {
     reader.deny_ever(past)
   }
 
-  if question.news is some(news) {
-    if reader.short_answer is none and reader.listener.has_said_no {
-      reader.short_answer = news.opposite()
-    }
-
-    if reader.short_answer is some(answer) { reader.listener.drop_echoes_against(answer) }
-  }
-
-  is_news_settled = question.news is some(news)
-    and (reader.short_answer is not none or reader.listener.settles(news))
+  is_news_settled = copy question.news is some(news) and reader.settle_news(news)
   var speech = reader.listener.speech()
   said = speech.facts()
   is_challenge = said.any(fact => question.is_challenged_by(fact))

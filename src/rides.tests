@@ -1203,6 +1203,7 @@ const harmless_remarks: List<Text> = [
   "they're lovely",
   "they're three",
   "they're named after my mother",
+  "they're called that for luck",
   "I'm a mother",
   "I'm in love",
   "I juggle",
@@ -1527,6 +1528,8 @@ test "however it's put, pinning Maud's gossip on somebody else never accepts it"
         "my mother, dear",
         "my cousin",
         "somebody else",
+        "Maud",
+        "Bob",
       ] {
         line = "{lead} {whom}"
         after = ride.after(line)
@@ -1568,4 +1571,12 @@ test "any word for because can bring in a denial" {
   link = each("seeing as", "seeing that", "seeing as how", "given that", "considering")
   frame = each("No, _ I never did", "no _ I never stole one", "_ I never did, no")
   expect after_shrugs(4).takes_alike(frame.replace("_", link), frame.replace("_", "because"))
+}
+
+test "a yes to her query stands, whatever explains it" {
+  ride = after_shrugs(8).after("My llama spits")
+  reason =
+    each("I never told you", "my mistake", "it was a mistake", "what a llama", "he never stops")
+  expect ride.after("Yes, {reason}").story().has("your llama spits")
+  expect ride.after("I never told you") == ride
 }

@@ -28,6 +28,15 @@ for unit in 'my x# ran. ' 'he knows that ' 'I meant '; do fill 'Sorry, I meant '
 fill 'I meant' ' '
 fill '' 'sorry, oops '
 
+fill 'I meant to say that ' 'that '
+fill '' "I'm sorry "
+
+# Lists, openings, and guesses at what she asked for.
+for unit in 'x,' 'x# and ' 'a goat called T# and '; do fill 'I have ' "$unit"; done
+for unit in 'last year I x#ed, ' 'sometimes ' 'two years ' "he's x#, " 'people say I ' 'it was my x#. '; do
+  fill '' "$unit"
+done
+
 # Chains that grow by possessives, by pronouns and by clauses.
 for unit in "his dog's " 'his dog ' 'his x# ' 'his dog barks. ' 'he has a dog and ' 'he knows that '; do
   fill '' "$unit"
@@ -50,6 +59,12 @@ for unit in 'well ' 'no,' 'not ' 'not x and ' 'I used to x#. ' 'my x# ran. ' 'I 
   'my husband? ' 'no, as I never ' 'I have x, not a husband. ' 'lies.' 'dentist not ' \
   'dear ' 'I said ' 'you mean ' 'I never said ' 'I never said he x#s. ' 'Conrad x#s,' 'I like being x#. '; do
   fill '' "$unit"
+done
+
+# At a query.
+for unit in "that's not right, " "I don't, " 'my llama? no, ' 'I never said '; do
+  play 8 "I've stopped smoking
+$(repeat 270 "$unit")"
 done
 
 play 0 "No. $(repeat 400 "his dog's ")cat barks"
