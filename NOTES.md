@@ -175,7 +175,8 @@ None.
   She repeats her question, and nothing changes.
 - You keep your correction if the rest is missing, uncaught or only small talk, or if she asks which part
   of her gossip it means. Small talk is whatever states nothing, takes nothing for granted and isn't a
-  shrug, and includes "I meant every word" and "I meant no harm".
+  shrug, and includes "I meant every word" and "I meant no harm". You keep it too if some words are lost
+  and the rest states nothing.
 - You can't be thrown out. Every ride reaches the destination.
 - The ending: with three objections she has seen through you. Otherwise, with four questions dodged
   she has learned nothing, with any objection she suspected you, and with none she prefers you to the

@@ -89,6 +89,9 @@ pub fn read(rest: Str, question: Question, beliefs: [Fact]) -> Reading {
   if is_courtesy(rest) { return Reading {} }
 
   reading = read_reply(without_that(rest), question, beliefs)
-  says_something = reading.is_shrug or not reading.speech.facts().is_empty()
+
+  // Catching only the "my mother" of a statement that's lost isn't making sense of it.
+  heard = if reading.unheard.is_empty() { reading.speech.facts() } else { reading.speech.stated }
+  says_something = reading.is_shrug or not heard.is_empty()
   Reading { ..reading, is_understood: reading.is_understood and says_something }
 }

@@ -355,6 +355,7 @@ test "at every question, a correction that says nothing costs nothing" {
     "do you?",
     "this is not my car",
     "I never touched it",
+    "people say my mother snores",
   ] {
     var ride = copy start
     if ride.question is none { continue }

@@ -140,7 +140,9 @@ fn Referee.judge_correction(edit self, asked: Question, rest: Str) -> Ruling {
   last = copy @last else return :not_caught
   reading = read_reply(rest, last.question, @known + @story)
   is_small_talk = reading.speech.facts().is_empty() and not reading.is_shrug
-  if @has_corrected or not reading.is_understood or is_small_talk { return :not_caught }
+  is_lost =
+    not reading.unheard.is_empty() and reading.speech.stated.is_empty() and not reading.is_shrug
+  if @has_corrected or not reading.is_understood or is_small_talk or is_lost { return :not_caught }
 
   if last.number < @number { @waiting = asked }
   (@number, @queried, @has_corrected, @is_correcting) = (last.number, none, true, true)
