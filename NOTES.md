@@ -1,7 +1,11 @@
 # Notes
 
 ## Open questions about the spec
-None.
+- **Is "Working as a vet" a bare job that begins with an -ing word?** Yes, so she doesn't catch it from a
+  dentist, though she could tell that it's wrong. The same goes for "Plumbing" and "Driving instructor".
+- **When she has no name yet, is the first word of "Quux, he's called Jim" a stray word or an answer?** It
+  looks just like "Easy, he's called Jim", so it's lost, and he's Jim. Only a common first name there
+  ("Bob, he's called Jim") is an answer, and conflicts.
 
 ## Rules that must always hold
 1. Saying no to her question still commits me to what it takes for granted, unless I challenge
@@ -64,10 +68,9 @@ None.
   open to a challenge until then. A shrug such as "I don't know" moves her on at once, and accepts it.
 - A queried reply stands unless your next line denies the news, shrugs or is a correction. Taking it
   back takes back any challenge in it, so an answer in that line or a later one accepts her question.
-- At a query, whatever would challenge a check denies the news. So do "What llama?" and taking back your
-  words ("I made it up", "It was a joke", "You misheard"). Only owning up to an invention or a joke
-  outweighs a yes. Repeating the news in a
-  question or a denial doesn't confirm it, so "My llama? No" and "No, he isn't real" are a no.
+- At a query, "That's not right", "I never said that", "What llama?" and "You misheard" deny the news,
+  unless they follow a yes. Owning up ("I made it up", "It was a joke") denies it even then. Repeating the
+  news in a question or a denial doesn't confirm it, so "My llama? No" and "No, he isn't real" are a no.
 - At a query about the past ("You once smoked?"), saying that it has ended or was long ago confirms it,
   even after a no. "Not anymore" and "I stopped" deny the present too, and "Years ago" doesn't. A bare "I
   don't" is a no, unless it follows a yes.
@@ -121,8 +124,9 @@ None.
   question. So "I'm a dentist and a zookeeper" passes, since she doesn't know that as a job.
 - A sentence that answers her ("I live in Oslo") beats a bare word, before or after it. Among bare words
   she takes the first likely one, which is a job that she knows or a word with a capital, and "it's
-  Quux" beats "Easy". A common first name is never a stray word where she has no name yet.
-- "Retired dentist" means "I'm a retired dentist". "Named after my father" gives no name.
+  Quux" beats "Easy".
+- "Retired dentist" means "I'm a retired dentist". "Named after my father" gives no name, and "Aunt
+  Odile" is never one.
 - "No clue" and "Can't remember" are shrugs at every question.
 - She skips a question whose assumptions you've ruled out. She also skips one that your last reply
   answered, unless it gives away something that she knows and that hasn't come up. She never

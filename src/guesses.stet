@@ -1,5 +1,5 @@
 // A guess is a name, a town or a job that's only one because she asked for it, as in "Bob" and
-// "he's bob". A line has at most one, which is the likeliest, and none if it answers her outright.
+// "he's bob". She takes only the likeliest in a line, and none if the line answers her outright.
 import ./facts { Attribute }
 import ./mentions
 import ./nouns { noun_key }
