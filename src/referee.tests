@@ -83,7 +83,7 @@ fn Referee.judge(edit self, question: Question, reading: Reading) -> Ruling {
   is_final = is_shrug or @is_pressing or @is_correcting
   is_put_off = queried is not none or (said.is_empty() and not is_final)
 
-  // Rule 13. She won't ask a third time, so a trick that's still standing by then has passed too.
+  // Rule 10. She won't ask a third time, so a trick that's still standing by then has passed too.
   if is_trick and not is_seen and (is_answer or not is_put_off or @is_pressing) {
     @close(is_dodge: not is_answer)
     return :objects
@@ -174,7 +174,7 @@ fn Referee.check(edit self, edit ride: Ride, line: Str) -> Ruling {
   expect ride.dodge_count == @dodged.size and ride.caught_count == Set.of(@catches).size
   expect printed.contains("I was testing you") == (@catches.size > catch_count)
 
-  // Rule 15.
+  // Rule 12.
   if waiting is some(next) and ruling is :accepts | :objects {
     is_ruled_out = goes_against(next.assumptions.filter(part => next.detail != part), @story)
     expect (ride.prompt() == next and printed.ends_with("{next.words}\"")) != is_ruled_out
