@@ -24,6 +24,46 @@ test "quitting, or the end of the input, skips to the destination" with scenario
   expect output.contains("mind the step") and output.contains("THE ONE YOU INVENTED")
 }
 
+test "the commands have other spellings" with scenarios {
+  (input, plain) = each(
+    (each("?\n", "/HELP\n"), "help\n"),
+    ("No\n{each("EXIT", "/quit")}\n{each("", "Yes\n")}", "No\nquit\n"),
+  )
+  expect output_for(input) == output_for(plain)
+}
+
+test "a seed has to be an integer" with scenarios {
+  scenarios.run(main, autostart: false, () => {
+    stderr = "not-my-car: --seed has to be an integer (see --help)\n"
+    expect run_command("--seed x") == CommandResult { exit_code: 2, stdout: "", stderr }
+  })
+}
+
+test "asking her back settles nothing" with scenarios {
+  racing = "Has your brother stopped racing?"
+  expect output_for("Which brother?\nnotes\n")
+    .words()
+    .list()
+    .join(" ")
+    .contains(
+      "{racing}\" \"I'm ninety-one, dear. I ask the questions. But you haven't told me. {racing}\" [Nothing is settled yet.]"
+    )
+}
+
+test "with three objections, she has seen through you" with scenarios {
+  input = "maybe\n".repeat(9) + "Baker\nmaybe\nYes\nOslo\nYes\n"
+  output = output_for(input).words().list().join(" ")
+  [_, first, second, third] = output.split_text("I know that for a fact.\" ").list()
+    else panic("she doesn't object three times")
+  expect first.starts_with("She looks at you over her glasses.")
+  expect second.starts_with("She moves her handbag to the side that's away from you.")
+  expect third.starts_with("The driver's eyes meet yours in the mirror.")
+  expect third.contains(
+    "\"Oh, I know, dear. I've known for miles. But it's a long drive, and you were trying so hard.\""
+  )
+  expect third.ends_with("She objected 3 times, and you dodged 10 questions.")
+}
+
 test "help and notes don't use up the question" with scenarios {
   output = output_for("help\nnotes\nno\n/notes\n")
   expect output.contains("[Nothing is settled yet.]")

@@ -104,6 +104,28 @@ test "a queried reply can be taken back, and then she asks again" {
   expect ride.slips == [] and ride.asked() == "Has your brother stopped racing?"
 }
 
+test "she quotes both lines of a queried reply" {
+  var ride = after_shrugs(8).after("My llama spits").after("Yes")
+  expect ride.say("I don't have a llama").starts_with(
+    "\"You don't have a llama? But I asked you 'What's something about you that never gets into the Christmas letter?' and you said 'My llama spits ... Yes', so you have a llama.\""
+  )
+}
+
+test "she cuts a long quotation short" {
+  hobby = "juggle with flaming torches on most weekday afternoons in the garden"
+  var ride = after_shrugs(8).after("I {hobby}")
+  expect ride.say("I don't juggle").contains(
+    "and you said 'I juggle with flaming torches on most weekday afternoons ...', so you {hobby}.\""
+  )
+}
+
+test "the note of lost words comes before the notes of what was taken" {
+  var ride = new_ride()
+  expect ride.say("No. Blorp!").starts_with(
+    "[Lost in the traffic: 'Blorp'.] {racing_granted} [Taken as said: your brother races.]"
+  )
+}
+
 test "she presses once, and then moves on" {
   var ride = new_ride()
   expect ride.say("The road is wet").contains("But you haven't told me.")
