@@ -18,8 +18,38 @@ data Held { news: Fact, typed: Text, reading: Reading }
 // What a reply counted as.
 data Score { is_slip: Bool = false, is_dodge: Bool = false, is_catch: Bool = false }
 
-// Your one correction is pending from when she catches it, for as long as she queries it.
-type Correction = unused | pending | spent
+// A second go at a question.
+data Retry {
+  old_score: Score,    // for the reply that it corrects
+  waiting: Question?,  // what she had moved on to, if she had
+}
+
+// Where your one correction stands.
+type Correction =
+  | too_early                   // You haven't replied to anything yet.
+  | available(Question, Score)  // the question that you last replied to, and how that went
+  | pending(Retry)              // from when she catches it, for as long as she queries it
+  | taken_back(Retry)           // while she queries the line that took it back
+  | over
+
+fn Correction.is_unused(self) -> Bool { self is :too_early | :available(_, _) }
+
+spec fn Correction.is_spent(self) -> Bool { self is :taken_back(_) | :over }
+
+fn Correction.retry(self) -> Retry? {
+  match self {
+    :pending(retry) | :taken_back(retry) => retry
+    :too_early | :available(_, _) | :over => none
+  }
+}
+
+fn Correction.waiting(self) -> Question? { (try @retry()).waiting }
+
+// Whether she had moved on, and has gone back to the question that you're correcting.
+fn Correction.has_gone_back(self) -> Bool { @waiting() is not none }
+
+// What the reply that you're correcting counted as. With no such reply, it's blank.
+fn Correction.old_score(self) -> Score { @retry()?.old_score else Score {} }
 
 pub type Ride {
   pub readonly life: Life,
@@ -35,10 +65,7 @@ pub type Ride {
   told: List<Fact> = [],      // the part of the story that you said outright
   has_pressed: Bool = false,  // She asks each question twice at most.
   held: Held? = none,
-  correction: Correction = :unused,
-  last_question: Question? = none,  // the one that a correction is a second go at
-  last_score: Score = Score {},     // for your last reply to it, before any correction
-  waiting: Question? = none,        // what she had moved on to, while she goes back to that one
+  correction: Correction = :too_early,
   follow_up_count: Int = 0,
   has_drawn_checks: Bool = false,
   has_called_back: Bool = false,
@@ -274,19 +301,22 @@ spec fn Ride.is_committed_by(self, next: Reading) -> Bool {
   asked = @question else return false
   is_final = @has_pressed or next.is_challenge
   held = @held
-    else return is_final or @correction == :pending or next.is_shrug or @with_queried(next).size > 0
+    else return is_final
+      or @correction is :pending(_)
+      or next.is_shrug
+      or @with_queried(next).size > 0
   takes_back(next, held.news)
     and (is_final or next.speech.stated.any(fact => asked.is_answered_by(fact)))
 }
 
 // Whether a line is a correction, or stands by one that she has queried.
 spec fn Ride.is_corrected_by(self, next: Reading) -> Bool {
-  @correction == :pending and not (@held is some(held) and takes_back(next, held.news))
+  @correction is :pending(_) and not (@held is some(held) and takes_back(next, held.news))
 }
 
 // Whether she has gone back to a question, and a line lets pass a part that's since been ruled out.
 spec fn Ride.is_revived_by(self, next: Reading) -> Bool {
-  (some(asked), some(_)) = (@question, @waiting) else return false
+  asked = @question else return false
   meant = @with_queried(next)
   is_taken_up = if @held is some(held) {
     takes_back(next, held.news)
@@ -298,36 +328,36 @@ spec fn Ride.is_revived_by(self, next: Reading) -> Bool {
   }
 
   standing = asked.assumptions.filter(part => is_left_standing(part, asked.assumptions, meant))
-  is_taken_up and not @memory.allows(standing)
+  @correction.has_gone_back() and is_taken_up and not @memory.allows(standing)
 }
 
 // Whether you have yet to reply to this question, and she's asking it or will come back to it.
 spec fn Ride.is_unreplied(self, question: Question) -> Bool {
-  not @has_pressed
-    and (@waiting == question or (@waiting is none and @held is none and @question == question))
+  is_asking = not @correction.has_gone_back() and @held is none and @question == question
+  not @has_pressed and (is_asking or @correction.waiting() == question)
 }
 
 // Goes back to the question that you last replied to, and drops any reply that she's querying.
-fn Ride.reopen(edit self) {
+fn Ride.reopen(edit self, last: Question, old_score: Score) {
   spec before = old self
-  claim self
-    == Ride { ..before, question: @question, waiting: @waiting, held: none, correction: :pending }
+  claim self == Ride { ..before, question: @question, held: none, correction: @correction }
+  claim @correction is :pending(retry) and retry.old_score == old_score
   claim if before.held is none and not before.has_pressed {
-    @question == before.last_question and @waiting == before.question
+    @question == last and @correction.waiting() == before.question
   } else {
-    @question == before.question and @waiting == before.waiting
+    @question == before.question and not @correction.has_gone_back()
   }
 
   has_moved_on = @held is none and not @has_pressed
-  if has_moved_on { @waiting = replace(edit @question, @last_question) }
+  waiting = if has_moved_on { replace(edit @question, last) } else { none }
   @held = none
-  @correction = :pending
+  @correction = :pending(Retry { old_score, waiting })
 }
 
 // Takes back what the reply that you've corrected cost you.
-fn Ride.forgive(edit self) {
-  if replace(edit @last_score.is_dodge, false) { @dodge_count -= 1 }
-  if replace(edit @last_score.is_slip, false) {
+fn Ride.forgive(edit self, old_score: Score) {
+  if old_score.is_dodge { @dodge_count -= 1 }
+  if old_score.is_slip {
     _ = @slips.pop() else panic("that reply drew the latest objection")
     if @slips.is_empty() { @first_slip = "" }
   }
@@ -335,7 +365,9 @@ fn Ride.forgive(edit self) {
 
 // Repeats the question that was waiting, if it still makes sense, or else asks the next.
 fn Ride.go_on(edit self, just_said: [Fact]) -> List<Line> {
-  next = @waiting.take() else return @move_on(just_said)
+  retry = @correction.retry() else return @move_on(just_said)
+  @correction = :over
+  next = retry.waiting else return @move_on(just_said)
   @question = next
   if @can_ask(next) { [:speech(next.words)] } else { @move_on(just_said) }
 }
@@ -359,7 +391,7 @@ fn Ride.react(edit self, heard: Reading, line: Str) -> List<Line> {
   claim @slips.size
     == before.slips.size
       + (if is_allowed { 0 } else { 1 })
-      - (if is_mended and @held is none and before.last_score.is_slip { 1 } else { 0 })
+      - (if is_mended and @held is none and before.correction.old_score().is_slip { 1 } else { 0 })
   claim @slips.starts_with(before.slips) or before.slips.starts_with(@slips)
   claim if @slips.size > before.slips.size and not (falls or revives) {
     before.memory.justifies(@slips[@slips.size - 1], meant)
@@ -372,28 +404,22 @@ fn Ride.react(edit self, heard: Reading, line: Str) -> List<Line> {
   }
 
   // The same goes for a dodge, and a question that she has gone back to isn't dodged twice.
-  claim if is_mended and @held is none and before.last_score.is_dodge {
+  claim if is_mended and @held is none and before.correction.old_score().is_dodge {
     before.dodge_count - 1 <= @dodge_count <= before.dodge_count
   } else {
     before.dodge_count <= @dodge_count <= before.dodge_count + 1
   }
 
-  claim if before.waiting is not none and before.last_score.is_dodge {
+  claim if before.correction.has_gone_back() and before.correction.old_score().is_dodge {
     @dodge_count <= before.dodge_count
   }
 
   // A correction is spent unless she queries it.
-  claim @correction
-    == if before.is_corrected_by(heard) and @held is not none {
-      :pending
-    } else if before.correction == :unused {
-      :unused
-    } else {
-      :spent
-    }
+  claim (@correction is :pending(_)) == (before.is_corrected_by(heard) and @held is not none)
+  claim @correction.is_unused() == before.correction.is_unused()
 
   // A question that's waiting is still to be replied to, unless the story now rules it out.
-  claim if before.waiting is some(next) and not before.has_pressed and @can_ask(next) {
+  claim if before.correction.waiting() is some(next) and not before.has_pressed and @can_ask(next) {
     @is_unreplied(next)
   }
 
@@ -410,7 +436,7 @@ fn Ride.react(edit self, heard: Reading, line: Str) -> List<Line> {
   }
 
   // You catch a trick just when she accepts a line that challenges it, unless you already have.
-  spec is_new = before.waiting is none or not before.last_score.is_catch
+  spec is_new = not before.correction.has_gone_back() or not before.correction.old_score().is_catch
   spec catches = is_allowed and before.is_trick_challenged(meant) and is_new
   claim @caught_count == before.caught_count + if catches and @held is none { 1 } else { 0 }
 
@@ -458,7 +484,7 @@ fn Ride.react(edit self, heard: Reading, line: Str) -> List<Line> {
   // correction.
   claim if before.held is none
       and not (before.has_pressed or heard.is_shrug or heard.is_challenge)
-      and before.correction != :pending
+      and before.correction is not :pending(_)
       and meant.size == 0 {
     every fact in @memory.story { before.memory.story.has(fact) }
   }
@@ -484,8 +510,8 @@ fn Ride.react(edit self, heard: Reading, line: Str) -> List<Line> {
     (reading, typed, is_taken_back) = (joined, "{first.typed} ... {line}", false)
   }
 
-  is_correction = @correction == :pending and not is_taken_back
-  if @correction == :pending { @correction = :spent }
+  is_correction = @correction is :pending(_) and not is_taken_back
+  if is_taken_back and copy @correction is :pending(retry) { @correction = :taken_back(retry) }
   said = reading.speech.facts()
 
   // A joined reply has its facts in another order, which makes no difference to her.
@@ -520,7 +546,7 @@ fn Ride.react(edit self, heard: Reading, line: Str) -> List<Line> {
 
   reaction: Reaction = if is_fooled and trap is some(found) {
     :objects(found)
-  } else if @waiting is not none and @memory.objection_to(let_pass) is some(found) {
+  } else if @correction.has_gone_back() and @memory.objection_to(let_pass) is some(found) {
     :objects(found)  // Your first go ruled this out, as "What husband?" does before "I meant yes".
   } else {
     // allow(slow-guard): a question has few assumptions, and this runs once for each line.
@@ -534,7 +560,6 @@ fn Ride.react(edit self, heard: Reading, line: Str) -> List<Line> {
   match reaction {
     :queries(news) => {
       @held = Held { news, typed, reading }
-      if is_correction { @correction = :pending }
       return lines + [:speech("{remarks.query(news, said, turn)} Is that right?")]
     }
     :objects(found) => {
@@ -558,21 +583,25 @@ fn Ride.react(edit self, heard: Reading, line: Str) -> List<Line> {
         @outcome(question, reading, earlier)
       }
 
-      if is_correction { @forgive() }
-      if is_spotted and not (@waiting is not none and @last_score.is_catch) { @caught_count += 1 }
+      if is_correction { @forgive(@correction.old_score()) }
+      if is_spotted and not (@correction.has_gone_back() and @correction.old_score().is_catch) {
+        @caught_count += 1
+      }
+
       @told.extend(reading.speech.stated)
       if outcome is :invented(fact) { @plan_follow_up(fact) }
       lines.push(:speech(remarks.acceptance(outcome, reading, turn)))
     }
   }
 
-  if not (is_last_word or is_fooled) and @waiting is none and @can_ask(question) {
+  if not (is_last_word or is_fooled) and not @correction.has_gone_back() and @can_ask(question) {
     @has_pressed = true
     return lines + [:speech("But you haven't told me. {question.words}")]
   }
 
   // A question that she has gone back to isn't dodged twice, or by taking the correction back.
-  can_dodge = @waiting is none or (is_correction and not @last_score.is_dodge)
+  can_dodge = not @correction.has_gone_back()
+    or (is_correction and (reaction == :accepts or not @correction.old_score().is_dodge))
   if can_dodge and not is_settled { @dodge_count += 1 }
   lines + @go_on(if reaction == :accepts { said } else { [] })
 }
@@ -599,29 +628,31 @@ fn Ride.puzzlement(self, reading: Reading, question: Question, is_correction: Bo
 }
 
 // How she takes the rest of a correction, which owes nothing to a reply that she's querying.
-fn Ride.reading_again(self, rest: Str) -> Reading {
+fn Ride.reading_again(self, rest: Str, question: Question) -> Reading {
   claim if result.is_understood {
     result.speech.assumed.size + result.speech.stated.size > 0 or result.is_shrug
   }
 
-  question = @last_question else panic("there's no reply to correct")
   corrections.read(rest, question, @memory.known + @memory.story)
 }
 
 // Takes a correction. `rest` is the part of the line after "I meant".
 fn Ride.correct(edit self, rest: Str, line: Str) -> List<Line> {
   prompt = @prompt() else panic("the ride is over")
-  if @correction != :unused {
-    return [:speech("You've had your second go, dear. {prompt.words}")]
+  :available(question, score) = copy @correction else {
+    refusal = if @correction is :too_early {
+      "You haven't said anything yet"
+    } else {
+      "You've had your second go"
+    }
+
+    return [:speech("{refusal}, dear. {prompt.words}")]
   }
 
-  question =
-    copy @last_question else return [:speech("You haven't said anything yet, dear. {prompt.words}")]
-
-  reading = @reading_again(rest)
+  reading = @reading_again(rest, question)
   if @puzzlement(reading, question, is_correction: true) is some(lines) { return lines }
 
-  @reopen()
+  @reopen(question, score)
   @react(reading, line)
 }
 
@@ -633,11 +664,9 @@ pub fn Ride.reply(edit self, line: Str) -> List<Line> {
   claim if corrections.second_go(line) is none {
     heard = before.reading_of(line)
     if heard.is_understood and not heard.is_vague {
-      self == Ride {
-        ..before.reacted(heard, line),
-        last_question: @last_question,
-        last_score: @last_score,
-      }
+      after = before.reacted(heard, line)
+      self == Ride { ..after, correction: @correction }
+        and if after.correction.is_unused() { @correction.is_unused() } else { self == after }
     } else {
       self == before
     }
@@ -645,39 +674,39 @@ pub fn Ride.reply(edit self, line: Str) -> List<Line> {
 
   // So does a correction, at the question that you last replied to, if you have one to make.
   claim if corrections.second_go(line) is some(words) {
-    if before.correction == :unused
-        and before.last_question is not none
-        and before.reading_again(words).is_understood
-        and not before.reading_again(words).is_vague {
-      self == before.reopened().reacted(before.reading_again(words), line)
+    if before.correction is :available(last, score)
+        and before.reading_again(words, last).is_understood
+        and not before.reading_again(words, last).is_vague {
+      self == before.reopened(last, score).reacted(before.reading_again(words, last), line)
     } else {
       self == before
     }
   }
 
   // A correction that comes to no fact and no shrug costs you nothing.
-  claim if corrections.second_go(line) is some(words) and before.last_question is not none {
-    heard = before.reading_again(words)
+  claim if corrections.second_go(line) is some(words) and before.correction is :available(last, _) {
+    heard = before.reading_again(words, last)
     heard.speech.assumed.size + heard.speech.stated.size > 0 or heard.is_shrug or self == before
   }
 
   // What a correction would forgive is just what your last reply cost.
-  claim if @correction == :unused and self != before {
-    @last_question == before.question
-      and @last_score.is_slip == (@slips.size > before.slips.size)
-      and @last_score.is_dodge == (@dodge_count > before.dodge_count)
-      and @last_score.is_catch == (@caught_count > before.caught_count)
+  claim if @correction.is_unused() and self != before {
+    @correction is :available(last, score)
+      and before.question == last
+      and score.is_slip == (@slips.size > before.slips.size)
+      and score.is_dodge == (@dodge_count > before.dodge_count)
+      and score.is_catch == (@caught_count > before.caught_count)
   }
 
   // At most one reply is forgiven in a ride.
-  claim if before.correction == :spent { @correction == :spent }
+  claim if before.correction.is_spent() { @correction.is_spent() }
   claim if @slips.size < before.slips.size or @dodge_count < before.dodge_count {
-    before.correction != :spent and @correction == :spent
+    not before.correction.is_spent() and @correction.is_spent()
   }
 
   // A correction leaves a question that you haven't replied to as it was, or else rules it out.
   claim if corrections.second_go(line) is not none and before.question is some(asked) {
-    if before.waiting is none and before.is_unreplied(asked) and @can_ask(asked) {
+    if not before.correction.has_gone_back() and before.is_unreplied(asked) and @can_ask(asked) {
       @is_unreplied(asked)
     }
   }
@@ -690,13 +719,12 @@ pub fn Ride.reply(edit self, line: Str) -> List<Line> {
 
   (slip_count, dodge_count, caught_count) = (@slips.size, @dodge_count, @caught_count)
   lines = @react(reading, line)
-  if @correction == :unused {
-    @last_question = question
-    @last_score = Score {
+  if @correction.is_unused() {
+    @correction = :available(question, Score {
       is_slip: @slips.size > slip_count,
       is_dodge: @dodge_count > dodge_count,
       is_catch: @caught_count > caught_count,
-    }
+    })
   }
 
   lines
@@ -709,7 +737,7 @@ fn Ride.reacted(take self, heard: Reading, line: Str) -> Ride {
 }
 
 // The same for `reopen`.
-fn Ride.reopened(take self) -> Ride {
-  @reopen()
+fn Ride.reopened(take self, last: Question, old_score: Score) -> Ride {
+  @reopen(last, old_score)
   self
 }
