@@ -1,7 +1,7 @@
 // One ride: whose turn it is, and what each reply leads to.
 import ./checks
 import ./corrections
-import ./facts { Fact, conflicts }
+import ./facts { Fact }
 import ./lives { Life }
 import ./memory {
   Memory, Objection, Reaction, Speech, agree, is_challenged, is_left_standing, settle,
@@ -10,10 +10,8 @@ import ./nouns
 import ./questions { Question }
 import ./remarks { Exchange, Line, Outcome }
 import ./replies { Reading, read_reply }
+import ./turns { Attempt, Held, Stance, Turn, takes_back }
 import ./wording
-
-// A reply that she has queried. It isn't part of the story unless you stand by it.
-data Held { news: Fact, typed: Text, reading: Reading }
 
 // What a reply counted as.
 data Score { is_slip: Bool = false, is_dodge: Bool = false, is_catch: Bool = false }
@@ -191,45 +189,6 @@ pub fn Ride.prompt(self) -> Question? {
   }
 }
 
-// You take back a queried reply by denying its news, or by a shrug that doesn't confirm it.
-spec fn takes_back(next: Reading, news: Fact) -> Bool {
-  said = next.speech.assumed + next.speech.stated
-  not agree(said, [news]) or (next.is_shrug and not settle(said, news))
-}
-
-// Joins a queried reply to the one that follows it, or returns none if that takes it back.
-fn Ride.stand_by(self, held: Held, next: Reading) -> Reading? {
-  claim (result is none) == takes_back(next, held.news)
-
-  // The joined reply says all that the two lines did, and nothing else.
-  claim if result is some(joined) {
-    every fact: Fact {
-      joined.speech.says(fact) == (held.reading.speech.says(fact) or next.speech.says(fact))
-    }
-  }
-
-  claim if result is some(joined) {
-    every fact in next.speech.stated { joined.speech.stated.has(fact) }
-  }
-
-  said = next.speech.facts()
-  is_confirmed = said.any(fact => fact.implies(held.news))
-  if said.any(fact => conflicts(fact, held.news)) or (next.is_shrug and not is_confirmed) {
-    return none
-  }
-
-  // What was news is now stated outright, so that she doesn't query it again.
-  first = held.reading.speech
-  speech = Speech {
-    assumed: first.assumed.filter(fact => @memory.believes(fact)) + next.speech.assumed,
-    stated: first.assumed.filter(fact => not @memory.believes(fact))
-      + first.stated
-      + next.speech.stated,
-  }
-
-  Reading { ..held.reading, speech, unheard: next.unheard }
-}
-
 fn Ride.source_of(self, fact: Fact) -> Exchange? {
   at = try @memory.story.find(fact)
   (try @exchanges.first_where(((_, story_size)) => at < story_size)).0
@@ -372,6 +331,29 @@ fn Ride.go_on(edit self, just_said: [Fact]) -> List<Line> {
   if @can_ask(next) { [:speech(next.words)] } else { @move_on(just_said) }
 }
 
+// Makes a turn of the line, and of the reply that she was querying if the line stands by that.
+fn Ride.begin_turn(edit self, heard: Reading, line: Str) -> Turn {
+  question = copy @question else panic("the ride is over")
+  (stance, reading, typed): (Stance, Reading, Text) = match @held.take() {
+    none => (:fresh, heard, line)
+    some(held) => match turns.stand_by(held, heard, @memory) {
+      some(joined) => (:stands_by, joined, "{held.typed} ... {line}")
+      none => (:takes_back, heard, line)
+    }
+  }
+
+  if stance == :takes_back and copy @correction is :pending(retry) {
+    @correction = :taken_back(retry)
+  }
+
+  Turn { question, trap: @trap(), attempt: @attempt(), stance, reading, typed }
+}
+
+fn Ride.attempt(self) -> Attempt {
+  if @correction is :pending(_) { return :correction }
+  if @has_pressed { :second } else { :first }
+}
+
 // Takes a line that she has caught, and returns what happens next.
 fn Ride.react(edit self, heard: Reading, line: Str) -> List<Line> {
   spec before = old self
@@ -498,21 +480,9 @@ fn Ride.react(edit self, heard: Reading, line: Str) -> List<Line> {
     }
   }
 
-  question = copy @question else panic("the ride is over")
-  var reading = copy heard, typed = Text(line), lines = List<Line>()
-  for part in reading.unheard {
-    lines.push(:note("Lost in the traffic: {remarks.quoted(part)}."))
-  }
-
-  held = @held.take()
-  var is_taken_back = held is not none
-  if held is some(first) and @stand_by(first, reading) is some(joined) {
-    (reading, typed, is_taken_back) = (joined, "{first.typed} ... {line}", false)
-  }
-
-  is_correction = @correction is :pending(_) and not is_taken_back
-  if is_taken_back and copy @correction is :pending(retry) { @correction = :taken_back(retry) }
-  said = reading.speech.facts()
+  var lines = heard.unheard.map(part => Line.note("Lost in the traffic: {remarks.quoted(part)}."))
+  turn = @begin_turn(heard, line)
+  (question, reading, typed, said) = (turn.question, turn.reading, turn.typed, turn.said())
 
   // A joined reply has its facts in another order, which makes no difference to her.
   prove every fact: Fact { reading.speech.says(fact) == meant.has(fact) }
@@ -520,31 +490,9 @@ fn Ride.react(edit self, heard: Reading, line: Str) -> List<Line> {
   prove every fact in meant { said.has(fact) }
   prove @memory.allows(said) == @memory.allows(meant)
 
-  trap = @trap()
-  is_spotted = trap is some(found) and is_challenged(found.said, question.assumptions, said)
-  is_settled = reading.is_challenge
-    or is_spotted
-    or reading.speech.stated.any(fact => question.is_answered_by(fact))
-  is_last_word = is_settled or is_correction or @has_pressed or (reading.is_shrug and held is none)
-
-  // Small talk puts off her question, and leaves you free to challenge it. A queried reply has
-  // taken it up already, but any challenge goes with that reply if you take it back.
-  takes_up_question = if held is none {
-    is_last_word or not said.is_empty()
-  } else {
-    is_taken_back and is_settled
-  }
-
   earlier = copy @memory.story
-
-  // She won't ask a third time, so a trick also passes if you take back your challenge by then.
-  is_fooled =
-    trap is not none and not is_spotted and (takes_up_question or (is_taken_back and @has_pressed))
-  let_pass = question.assumptions.filter(part => {
-    takes_up_question and not is_challenged(part, question.assumptions, said)
-  })
-
-  reaction: Reaction = if is_fooled and trap is some(found) {
+  let_pass = turn.let_pass()
+  reaction: Reaction = if turn.falls_for_trick() and turn.trap is some(found) {
     :objects(found)
   } else if @correction.has_gone_back() and @memory.objection_to(let_pass) is some(found) {
     :objects(found)  // Your first go ruled this out, as "What husband?" does before "I meant yes".
@@ -556,11 +504,10 @@ fn Ride.react(edit self, heard: Reading, line: Str) -> List<Line> {
   @exchanges.push((Exchange { question: question.words, reply: typed }, @memory.story.size))
   lines += @notes_since(earlier.size, if reaction == :accepts { reading.speech.stated } else { [] })
 
-  turn = @exchanges.size
   match reaction {
     :queries(news) => {
       @held = Held { news, typed, reading }
-      return lines + [:speech("{remarks.query(news, said, turn)} Is that right?")]
+      return lines + [:speech("{remarks.query(news, said, @exchanges.size)} Is that right?")]
     }
     :objects(found) => {
       grounds = match found.ground {
@@ -575,34 +522,36 @@ fn Ride.react(edit self, heard: Reading, line: Str) -> List<Line> {
       @slips.push(found)
     }
     :accepts => {
-      outcome: Outcome = if is_spotted {
+      outcome: Outcome = if turn.spots_trick() {
         :caught
-      } else if is_taken_back {
+      } else if turn.stance == :takes_back {
         :taken_back
       } else {
         @outcome(question, reading, earlier)
       }
 
-      if is_correction { @forgive(@correction.old_score()) }
-      if is_spotted and not (@correction.has_gone_back() and @correction.old_score().is_catch) {
+      if turn.attempt == :correction { @forgive(@correction.old_score()) }
+      if turn.spots_trick()
+          and not (@correction.has_gone_back() and @correction.old_score().is_catch) {
         @caught_count += 1
       }
 
       @told.extend(reading.speech.stated)
       if outcome is :invented(fact) { @plan_follow_up(fact) }
-      lines.push(:speech(remarks.acceptance(outcome, reading, turn)))
+      lines.push(:speech(remarks.acceptance(outcome, reading, @exchanges.size)))
     }
   }
 
-  if not (is_last_word or is_fooled) and not @correction.has_gone_back() and @can_ask(question) {
+  if not turn.ends_question() and not @correction.has_gone_back() and @can_ask(question) {
     @has_pressed = true
     return lines + [:speech("But you haven't told me. {question.words}")]
   }
 
   // A question that she has gone back to isn't dodged twice, or by taking the correction back.
   can_dodge = not @correction.has_gone_back()
-    or (is_correction and (reaction == :accepts or not @correction.old_score().is_dodge))
-  if can_dodge and not is_settled { @dodge_count += 1 }
+    or (turn.attempt == :correction
+      and (reaction == :accepts or not @correction.old_score().is_dodge))
+  if can_dodge and not turn.settles_question() { @dodge_count += 1 }
   lines + @go_on(if reaction == :accepts { said } else { [] })
 }
 

@@ -1,4 +1,5 @@
 import random
+import ./facts { conflicts }
 import ./idioms
 import ./players
 import ./verbs
