@@ -49,6 +49,17 @@ fn Correction.has_gone_back(self) -> Bool { @waiting() is not none }
 // What the reply that you're correcting counted as. With no such reply, it's blank.
 fn Correction.old_score(self) -> Score { @retry()?.old_score else Score {} }
 
+// Follows a reply to `question` that counted as `score`.
+fn Correction.advance(edit self, question: Question, score: Score, is_queried: Bool) {
+  if @is_unused() { self = :available(question, score) } else if not is_queried { self = :over }
+}
+
+// How she has taken a turn.
+type Ruling = queries(Fact) | objects(Objection) | accepts(Outcome)
+
+// What she does after that.
+type Sequel = awaits_answer | asks_again | goes_on
+
 pub type Ride {
   pub readonly life: Life,
   pub readonly memory: Memory,
@@ -212,24 +223,32 @@ fn Ride.notes_since(self, size: Int, stated: [Fact]) -> List<Line> {
   notes
 }
 
-fn Ride.outcome(self, question: Question, reading: Reading, earlier: [Fact]) -> Outcome {
-  if reading.is_challenge { return :challenged }
+// What she says to the turn, before any slip in it is counted. `earlier` is the story as it was.
+fn Ride.remark_on(self, turn: Turn, ruling: Ruling, earlier: [Fact]) -> List<Line> {
+  match ruling {
+    :queries(news) => [:speech(remarks.query(news, turn.said(), @exchanges.size))]
+    :accepts(outcome) => [:speech(remarks.acceptance(outcome, turn.reading, @exchanges.size))]
+    :objects(found) => {
+      said = turn.said()
+      grounds: [Fact] = match found.ground {
+        :knowledge => @memory.known
+        :earlier_words => earlier
+        :same_reply => said
+      }
 
-  stated = reading.speech.stated
-  old_news = @life.known + earlier + question.assumptions
-  invention = stated.first_where(fact => {
-    (question.asks is :anything or not question.is_answered_by(fact))
-      and not old_news.any(each => each.implies(fact))
-  })
-
-  if invention is some(fact) { return :invented(fact) }
-
-  answer = stated.first_where(fact => question.is_answered_by(fact)) else return :dodged
-  if (@life.known + earlier).any(each => each.implies(answer)) {
-    :recognized
-  } else {
-    :answered(question.retort(answer))
+      objection = remarks.objection(found, said, grounds, @source_of(found.against))
+      [:speech(objection), :narration(remarks.glance(@slips.size))]
+    }
   }
+}
+
+// The notes on how the turn was taken, and then her remark. The story had `story_size` facts
+// before.
+fn Ride.response(self, turn: Turn, ruling: Ruling, story_size: Int) -> List<Line> {
+  lost = turn.reading.unheard.map(part => Line.note("Lost in the traffic: {remarks.quoted(part)}."))
+  taken =
+    @notes_since(story_size, if ruling is :accepts(_) { turn.reading.speech.stated } else { [] })
+  lost + taken + @remark_on(turn, ruling, @memory.story[..story_size])
 }
 
 fn Ride.reading_of(self, line: Str) -> Reading {
@@ -313,24 +332,6 @@ fn Ride.reopen(edit self, last: Question, old_score: Score) {
   @correction = :pending(Retry { old_score, waiting })
 }
 
-// Takes back what the reply that you've corrected cost you.
-fn Ride.forgive(edit self, old_score: Score) {
-  if old_score.is_dodge { @dodge_count -= 1 }
-  if old_score.is_slip {
-    _ = @slips.pop() else panic("that reply drew the latest objection")
-    if @slips.is_empty() { @first_slip = "" }
-  }
-}
-
-// Repeats the question that was waiting, if it still makes sense, or else asks the next.
-fn Ride.go_on(edit self, just_said: [Fact]) -> List<Line> {
-  retry = @correction.retry() else return @move_on(just_said)
-  @correction = :over
-  next = retry.waiting else return @move_on(just_said)
-  @question = next
-  if @can_ask(next) { [:speech(next.words)] } else { @move_on(just_said) }
-}
-
 // Makes a turn of the line, and of the reply that she was querying if the line stands by that.
 fn Ride.begin_turn(edit self, heard: Reading, line: Str) -> Turn {
   question = copy @question else panic("the ride is over")
@@ -352,6 +353,131 @@ fn Ride.begin_turn(edit self, heard: Reading, line: Str) -> Turn {
 fn Ride.attempt(self) -> Attempt {
   if @correction is :pending(_) { return :correction }
   if @has_pressed { :second } else { :first }
+}
+
+// Her objection to what the turn lets pass, which comes before any to its own words.
+fn Ride.objection_to_assumptions(self, turn: Turn) -> Objection? {
+  if turn.falls_for_trick() { return turn.trap }
+
+  // Your first go may have ruled one out, as "What husband?" does before "I meant yes".
+  if @correction.has_gone_back() { @memory.objection_to(turn.let_pass()) } else { none }
+}
+
+// How a turn that she accepts leaves her question. `earlier` is the story as it was before.
+fn Ride.outcome(self, turn: Turn, earlier: [Fact]) -> Outcome {
+  if turn.spots_trick() { return :caught }
+  if turn.stance == :takes_back { return :taken_back }
+  if turn.reading.is_challenge { return :challenged }
+
+  question = turn.question
+  stated = turn.reading.speech.stated
+  old_news = @life.known + earlier + question.assumptions
+  invention = stated.first_where(fact => {
+    (question.asks is :anything or not question.is_answered_by(fact))
+      and not old_news.any(each => each.implies(fact))
+  })
+
+  if invention is some(fact) { return :invented(fact) }
+
+  answer = stated.first_where(fact => question.is_answered_by(fact)) else return :dodged
+  if (@life.known + earlier).any(each => each.implies(answer)) {
+    :recognized
+  } else {
+    :answered(question.retort(answer))
+  }
+}
+
+// Rules on the turn, and adds whatever she accepts to the story.
+fn Ride.judge(edit self, turn: Turn) -> Ruling {
+  if @objection_to_assumptions(turn) is some(found) { return :objects(found) }
+
+  story_size = @memory.story.size
+
+  // allow(slow-guard): a question has few assumptions, and this runs once for each line.
+  match @memory.hear(turn.let_pass(), turn.reading.speech) {
+    :queries(news) => :queries(news)
+    :objects(found) => :objects(found)
+    :accepts => :accepts(@outcome(turn, @memory.story[..story_size]))
+  }
+}
+
+// Keeps what she'll need in order to quote the turn, query it, follow it up or check it.
+fn Ride.remember(edit self, turn: Turn, ruling: Ruling) {
+  exchange = Exchange { question: turn.question.words, reply: turn.typed }
+  @exchanges.push((exchange, @memory.story.size))
+  match ruling {
+    :queries(news) => @held = Held { news, typed: turn.typed, reading: turn.reading }
+    :objects(_) => {}
+    :accepts(outcome) => {
+      @told.extend(turn.reading.speech.stated)
+      if outcome is :invented(fact) { @plan_follow_up(fact) }
+    }
+  }
+}
+
+fn Ride.sequel(self, turn: Turn, ruling: Ruling) -> Sequel {
+  if ruling is :queries(_) { return :awaits_answer }
+
+  is_open = not turn.ends_question() and not @correction.has_gone_back()
+  if is_open and @can_ask(turn.question) { :asks_again } else { :goes_on }
+}
+
+// A question that she has gone back to isn't dodged twice, or by taking the correction back.
+fn Ride.can_dodge(self, turn: Turn, ruling: Ruling) -> Bool {
+  if not @correction.has_gone_back() { return true }
+
+  old_dodge_stands = @correction.old_score().is_dodge and ruling is not :accepts(_)
+  turn.attempt == :correction and not old_dodge_stands
+}
+
+fn Ride.score(self, turn: Turn, ruling: Ruling, sequel: Sequel) -> Score {
+  was_caught = @correction.has_gone_back() and @correction.old_score().is_catch
+  Score {
+    is_slip: ruling is :objects(_),
+    is_dodge: sequel == :goes_on and not turn.settles_question() and @can_dodge(turn, ruling),
+    is_catch: ruling is :accepts(:caught) and not was_caught,
+  }
+}
+
+// Takes back what the reply that you've corrected cost you.
+fn Ride.forgive(edit self, old_score: Score) {
+  if old_score.is_dodge { @dodge_count -= 1 }
+  if old_score.is_slip {
+    _ = @slips.pop() else panic("that reply drew the latest objection")
+    if @slips.is_empty() { @first_slip = "" }
+  }
+}
+
+fn Ride.keep_score(edit self, turn: Turn, ruling: Ruling, score: Score) {
+  if turn.attempt == :correction and ruling is :accepts(_) { @forgive(@correction.old_score()) }
+  if score.is_dodge { @dodge_count += 1 }
+  if score.is_catch { @caught_count += 1 }
+  if ruling is :objects(found) {
+    if @slips.is_empty() {
+      @first_slip = wording.describe(found.said, among: turn.said())
+    }
+
+    @slips.push(found)
+  }
+}
+
+// Repeats the question that was waiting, if it still makes sense, or else asks the next.
+fn Ride.go_on(edit self, just_said: [Fact]) -> List<Line> {
+  next = @correction.waiting() else return @move_on(just_said)
+  @question = next
+  if @can_ask(next) { [:speech(next.words)] } else { @move_on(just_said) }
+}
+
+// Ends the turn with something for you to answer, unless you've arrived.
+fn Ride.ask_next(edit self, turn: Turn, ruling: Ruling, sequel: Sequel) -> List<Line> {
+  match sequel {
+    :awaits_answer => [:speech("Is that right?")]
+    :asks_again => {
+      @has_pressed = true
+      [:speech("But you haven't told me. {turn.question.words}")]
+    }
+    :goes_on => @go_on(if ruling is :accepts(_) { turn.said() } else { [] })
+  }
 }
 
 // Takes a line that she has caught, and returns what happens next.
@@ -480,79 +606,26 @@ fn Ride.react(edit self, heard: Reading, line: Str) -> List<Line> {
     }
   }
 
-  var lines = heard.unheard.map(part => Line.note("Lost in the traffic: {remarks.quoted(part)}."))
   turn = @begin_turn(heard, line)
-  (question, reading, typed, said) = (turn.question, turn.reading, turn.typed, turn.said())
 
   // A joined reply has its facts in another order, which makes no difference to her.
-  prove every fact: Fact { reading.speech.says(fact) == meant.has(fact) }
+  spec said = turn.reading.speech.assumed + turn.reading.speech.stated
+  prove every fact: Fact { turn.reading.speech.says(fact) == meant.has(fact) }
   prove every fact in said { meant.has(fact) }
   prove every fact in meant { said.has(fact) }
   prove @memory.allows(said) == @memory.allows(meant)
 
-  earlier = copy @memory.story
-  let_pass = turn.let_pass()
-  reaction: Reaction = if turn.falls_for_trick() and turn.trap is some(found) {
-    :objects(found)
-  } else if @correction.has_gone_back() and @memory.objection_to(let_pass) is some(found) {
-    :objects(found)  // Your first go ruled this out, as "What husband?" does before "I meant yes".
-  } else {
-    // allow(slow-guard): a question has few assumptions, and this runs once for each line.
-    @memory.hear(let_pass, reading.speech)
-  }
+  story_size = @memory.story.size
+  ruling = @judge(turn)
+  @remember(turn, ruling)
+  response = @response(turn, ruling, story_size)
 
-  @exchanges.push((Exchange { question: question.words, reply: typed }, @memory.story.size))
-  lines += @notes_since(earlier.size, if reaction == :accepts { reading.speech.stated } else { [] })
-
-  match reaction {
-    :queries(news) => {
-      @held = Held { news, typed, reading }
-      return lines + [:speech("{remarks.query(news, said, @exchanges.size)} Is that right?")]
-    }
-    :objects(found) => {
-      grounds = match found.ground {
-        :knowledge => @memory.known
-        :earlier_words => earlier
-        :same_reply => said
-      }
-
-      lines.push(:speech(remarks.objection(found, said, grounds, @source_of(found.against))))
-      lines.push(:narration(remarks.glance(@slips.size)))
-      if @slips.is_empty() { @first_slip = wording.describe(found.said, among: said) }
-      @slips.push(found)
-    }
-    :accepts => {
-      outcome: Outcome = if turn.spots_trick() {
-        :caught
-      } else if turn.stance == :takes_back {
-        :taken_back
-      } else {
-        @outcome(question, reading, earlier)
-      }
-
-      if turn.attempt == :correction { @forgive(@correction.old_score()) }
-      if turn.spots_trick()
-          and not (@correction.has_gone_back() and @correction.old_score().is_catch) {
-        @caught_count += 1
-      }
-
-      @told.extend(reading.speech.stated)
-      if outcome is :invented(fact) { @plan_follow_up(fact) }
-      lines.push(:speech(remarks.acceptance(outcome, reading, @exchanges.size)))
-    }
-  }
-
-  if not turn.ends_question() and not @correction.has_gone_back() and @can_ask(question) {
-    @has_pressed = true
-    return lines + [:speech("But you haven't told me. {question.words}")]
-  }
-
-  // A question that she has gone back to isn't dodged twice, or by taking the correction back.
-  can_dodge = not @correction.has_gone_back()
-    or (turn.attempt == :correction
-      and (reaction == :accepts or not @correction.old_score().is_dodge))
-  if can_dodge and not turn.settles_question() { @dodge_count += 1 }
-  lines + @go_on(if reaction == :accepts { said } else { [] })
+  sequel = @sequel(turn, ruling)
+  score = @score(turn, ruling, sequel)
+  @keep_score(turn, ruling, score)
+  asking = @ask_next(turn, ruling, sequel)
+  @correction.advance(turn.question, score, is_queried: sequel == :awaits_answer)
+  response + asking
 }
 
 // What she says if she didn't catch a reply to `question`.
@@ -613,9 +686,7 @@ pub fn Ride.reply(edit self, line: Str) -> List<Line> {
   claim if corrections.second_go(line) is none {
     heard = before.reading_of(line)
     if heard.is_understood and not heard.is_vague {
-      after = before.reacted(heard, line)
-      self == Ride { ..after, correction: @correction }
-        and if after.correction.is_unused() { @correction.is_unused() } else { self == after }
+      self == before.reacted(heard, line)
     } else {
       self == before
     }
@@ -666,17 +737,7 @@ pub fn Ride.reply(edit self, line: Str) -> List<Line> {
   reading = @reading_of(line)
   if @puzzlement(reading, question, is_correction: false) is some(lines) { return lines }
 
-  (slip_count, dodge_count, caught_count) = (@slips.size, @dodge_count, @caught_count)
-  lines = @react(reading, line)
-  if @correction.is_unused() {
-    @correction = :available(question, Score {
-      is_slip: @slips.size > slip_count,
-      is_dodge: @dodge_count > dodge_count,
-      is_catch: @caught_count > caught_count,
-    })
-  }
-
-  lines
+  @react(reading, line)
 }
 
 // Lets a claim speak of the ride as `react` leaves it.
