@@ -1,11 +1,50 @@
-// Recognizes a correction, such as "Sorry, I meant Pellwick", and reads it.
+// Recognizes a correction, such as "Sorry, I meant Pellwick", reads it, and keeps track of it.
 import ./facts { Fact }
 import ./idioms { phrase_list }
 import ./predicates { is_adverb, is_helper, looks_like_verb }
 import ./questions { Question }
 import ./replies { Reading, read_reply }
+import ./turns { Score }
 import ./verbs { read_verb }
 import ./words { Word, plain_text, text_at }
+
+// A second go at a question.
+pub data Retry {
+  old_score: Score,    // for the reply that it corrects
+  waiting: Question?,  // what she had moved on to, if she had
+}
+
+// Where your one correction stands.
+pub type Correction =
+  | too_early                   // You haven't replied to anything yet.
+  | available(Question, Score)  // the question that you last replied to, and how that went
+  | pending(Retry)              // from when she catches it, for as long as she queries it
+  | taken_back(Retry)           // while she queries the line that took it back
+  | over
+
+pub fn Correction.is_unused(self) -> Bool { self is :too_early | :available(_, _) }
+
+pub spec fn Correction.is_spent(self) -> Bool { self is :taken_back(_) | :over }
+
+fn Correction.retry(self) -> Retry? {
+  match self {
+    :pending(retry) | :taken_back(retry) => retry
+    :too_early | :available(_, _) | :over => none
+  }
+}
+
+pub fn Correction.waiting(self) -> Question? { (try @retry()).waiting }
+
+// Whether she had moved on, and has gone back to the question that you're correcting.
+pub fn Correction.has_gone_back(self) -> Bool { @waiting() is not none }
+
+// What the reply that you're correcting counted as. With no such reply, it's blank.
+pub fn Correction.old_score(self) -> Score { @retry()?.old_score else Score {} }
+
+// Follows a reply to `question` that counted as `score`.
+pub fn Correction.advance(edit self, question: Question, score: Score, is_queried: Bool) {
+  if @is_unused() { self = :available(question, score) } else if not is_queried { self = :over }
+}
 
 // What follows the first place where the text has this word, in any capitals.
 fn after_word(text: Str, word: Str) -> Str? {

@@ -1,6 +1,8 @@
 // One ride: whose turn it is, and what each reply leads to.
+part rides/agenda, rides/responses, rides/scores
+
 import ./checks
-import ./corrections
+import ./corrections { Correction, Retry }
 import ./facts { Fact }
 import ./lives { Life }
 import ./memory {
@@ -10,49 +12,8 @@ import ./nouns
 import ./questions { Question }
 import ./remarks { Exchange, Line, Outcome }
 import ./replies { Reading, read_reply }
-import ./turns { Attempt, Held, Stance, Turn, takes_back }
+import ./turns { Attempt, Held, Score, Stance, Turn, takes_back }
 import ./wording
-
-// What a reply counted as.
-data Score { is_slip: Bool = false, is_dodge: Bool = false, is_catch: Bool = false }
-
-// A second go at a question.
-data Retry {
-  old_score: Score,    // for the reply that it corrects
-  waiting: Question?,  // what she had moved on to, if she had
-}
-
-// Where your one correction stands.
-type Correction =
-  | too_early                   // You haven't replied to anything yet.
-  | available(Question, Score)  // the question that you last replied to, and how that went
-  | pending(Retry)              // from when she catches it, for as long as she queries it
-  | taken_back(Retry)           // while she queries the line that took it back
-  | over
-
-fn Correction.is_unused(self) -> Bool { self is :too_early | :available(_, _) }
-
-spec fn Correction.is_spent(self) -> Bool { self is :taken_back(_) | :over }
-
-fn Correction.retry(self) -> Retry? {
-  match self {
-    :pending(retry) | :taken_back(retry) => retry
-    :too_early | :available(_, _) | :over => none
-  }
-}
-
-fn Correction.waiting(self) -> Question? { (try @retry()).waiting }
-
-// Whether she had moved on, and has gone back to the question that you're correcting.
-fn Correction.has_gone_back(self) -> Bool { @waiting() is not none }
-
-// What the reply that you're correcting counted as. With no such reply, it's blank.
-fn Correction.old_score(self) -> Score { @retry()?.old_score else Score {} }
-
-// Follows a reply to `question` that counted as `score`.
-fn Correction.advance(edit self, question: Question, score: Score, is_queried: Bool) {
-  if @is_unused() { self = :available(question, score) } else if not is_queried { self = :over }
-}
 
 // How she has taken a turn.
 type Ruling = queries(Fact) | objects(Objection) | accepts(Outcome)
@@ -99,96 +60,12 @@ pub fn start(seed: Int) -> (Ride, List<Line>) {
   (ride, lines)
 }
 
-// A check's detail is the one thing that she may assume against her better knowledge.
-fn Ride.can_ask(self, question: Question) -> Bool {
-  @memory.objection_to(question.assumptions.filter(part => question.detail != part)) is none
-}
-
 // If her question is a trick, what she'll say against its detail if you let that pass.
 fn Ride.trap(self) -> Objection? {
   claim (result is not none) == (@question?.detail is some(detail) and not @memory.allows([detail]))
   claim if result is some(found) { @question?.detail == found.said }
 
   @memory.objection_to([try @question?.detail])
-}
-
-const max_follow_ups = 3
-
-// A question that takes an invention of yours for granted.
-fn Ride.follow_up(self, invention: Fact) -> Question? {
-  if not invention.holds or invention.verb is "be called" | "know" { return none }
-  if invention.verb == "have" and invention.time == :now and nouns.is_being(invention.object) {
-    who = invention.who + [invention.object]
-    question = questions.which(who, :called)
-    has_name = (@life.known + @memory.story).any(fact => question.is_answered_by(fact))
-    return if has_name { questions.which(who, :home) } else { question }
-  }
-
-  if invention.who != [] { return none }
-  questions.has_heard(["mother"], invention)
-    .retorting("And she never told me!", "Then I shall enjoy telling her.")
-}
-
-fn Ride.plan_follow_up(edit self, invention: Fact) {
-  if @follow_up_count < max_follow_ups and @follow_up(invention) is some(next) {
-    @agenda.insert(0, next)
-    @follow_up_count += 1
-  }
-}
-
-// Her last question, which checks that you remember a name that you made up.
-fn Ride.callback(self) -> Question? {
-  name = try @memory.story.first_where(fact => {
-    fact.verb == "be called"
-      and fact.holds
-      and fact.time == :now
-      and not @life.known.any(each => each.implies(fact))
-      and questions.existence(fact.who).all(each => @memory.believes(each))
-  })
-
-  questions.which(name.who, :called)
-    .after("One last thing, for the Christmas card. You did tell me.")
-}
-
-// What her checks keep off: what she has just asked, and the name for the Christmas card.
-fn Ride.off_limits(self, just_said: [Fact]) -> List<Fact> {
-  last = @question else panic("the checks follow her other questions")
-  var found = copy last.assumptions
-  if last.point() is some(point) { found.push(point) } else { found.extend(just_said) }
-  if @callback()?.point() is some(name) { found.push(name) }
-  found
-}
-
-fn Ride.next_question(edit self, just_said: [Fact]) -> Question? {
-  if @agenda.is_empty() and not replace(edit @has_drawn_checks, true) {
-    @agenda = checks.draw(@seed, @memory, @told, avoided: @off_limits(just_said))
-  }
-
-  if not @agenda.is_empty() { return @agenda.remove(0) }
-  if replace(edit @has_called_back, true) { none } else { @callback() }
-}
-
-// Whether asking it would give away something that she knows, and that hasn't come up.
-fn Ride.has_clue(self, question: Question) -> Bool {
-  question.assumptions.any(fact => @life.known.has(fact) and not @memory.story.has(fact))
-}
-
-// Asks the next question that still makes sense. She skips one that you've just answered, unless it
-// is a check or has a clue, which a later question may test.
-fn Ride.move_on(edit self, just_said: [Fact]) -> List<Line> {
-  @has_pressed = false
-  while @next_question(just_said) is some(next) {
-    is_answered = next.asks is not :anything and just_said.any(fact => next.is_answered_by(fact))
-    if @can_ask(next) and (not is_answered or next.detail is not none or @has_clue(next)) {
-      @question = next
-      if @trap() is not none { @trick_count += 1 }
-      asking = Line.speech("{next.preamble} {next.words}".trim())
-      return if next.scene == "" { [asking] } else { [:narration(next.scene), asking] }
-    }
-  }
-
-  @question = none
-  []
 }
 
 // What she's waiting for you to answer.
@@ -198,138 +75,6 @@ pub fn Ride.prompt(self) -> Question? {
   } else {
     @question
   }
-}
-
-fn Ride.source_of(self, fact: Fact) -> Exchange? {
-  at = try @memory.story.find(fact)
-  (try @exchanges.first_where(((_, story_size)) => at < story_size)).0
-}
-
-// Lists what the story has gained since it had this size, so that you can see how you were taken.
-fn Ride.notes_since(self, size: Int, stated: [Fact]) -> List<Line> {
-  (earlier, added) = (@memory.story[..size], @memory.story[size..])
-  outright = added.filter(fact => stated.has(fact))
-  granted = added.filter(fact => {
-    not (earlier.any(each => each.implies(fact)) or outright.any(each => each.implies(fact)))
-  })
-
-  var notes = List<Line>()
-  for (label, group) in [("Taken for granted", granted), ("Taken as said", outright)] {
-    if not group.is_empty() {
-      notes.push(:note("{label}: {wording.summarize(group, life: added).join("; ")}."))
-    }
-  }
-
-  notes
-}
-
-// What she says to the turn, before any slip in it is counted. `earlier` is the story as it was.
-fn Ride.remark_on(self, turn: Turn, ruling: Ruling, earlier: [Fact]) -> List<Line> {
-  match ruling {
-    :queries(news) => [:speech(remarks.query(news, turn.said(), @exchanges.size))]
-    :accepts(outcome) => [:speech(remarks.acceptance(outcome, turn.reading, @exchanges.size))]
-    :objects(found) => {
-      said = turn.said()
-      grounds: [Fact] = match found.ground {
-        :knowledge => @memory.known
-        :earlier_words => earlier
-        :same_reply => said
-      }
-
-      objection = remarks.objection(found, said, grounds, @source_of(found.against))
-      [:speech(objection), :narration(remarks.glance(@slips.size))]
-    }
-  }
-}
-
-// The notes on how the turn was taken, and then her remark. The story had `story_size` facts
-// before.
-fn Ride.response(self, turn: Turn, ruling: Ruling, story_size: Int) -> List<Line> {
-  lost = turn.reading.unheard.map(part => Line.note("Lost in the traffic: {remarks.quoted(part)}."))
-  taken =
-    @notes_since(story_size, if ruling is :accepts(_) { turn.reading.speech.stated } else { [] })
-  lost + taken + @remark_on(turn, ruling, @memory.story[..story_size])
-}
-
-fn Ride.reading_of(self, line: Str) -> Reading {
-  prompt = @prompt() else panic("the ride is over")
-  pending = @held.map(held => held.reading.speech.facts()) else []
-  read_reply(line, prompt, @memory.known + @memory.story + pending)
-}
-
-// All that a line commits you to, which includes a queried reply that it stands by.
-spec fn Ride.with_queried(self, next: Reading) -> [Fact] {
-  said = next.speech.assumed + next.speech.stated
-  held = @held else return said
-  if takes_back(next, held.news) {
-    said
-  } else {
-    held.reading.speech.assumed + held.reading.speech.stated + said
-  }
-}
-
-// Whether her question is a trick, and this is a reply that challenges it.
-spec fn Ride.is_trick_challenged(self, meant: [Fact]) -> Bool {
-  (some(asked), some(trap)) = (@question, @trap()) else return false
-  not is_left_standing(trap.said, asked.assumptions, meant)
-}
-
-// Whether a line would leave you no further chance to challenge her question.
-spec fn Ride.is_committed_by(self, next: Reading) -> Bool {
-  asked = @question else return false
-  is_final = @has_pressed or next.is_challenge
-  held = @held
-    else return is_final
-      or @correction is :pending(_)
-      or next.is_shrug
-      or @with_queried(next).size > 0
-  takes_back(next, held.news)
-    and (is_final or next.speech.stated.any(fact => asked.is_answered_by(fact)))
-}
-
-// Whether a line is a correction, or stands by one that she has queried.
-spec fn Ride.is_corrected_by(self, next: Reading) -> Bool {
-  @correction is :pending(_) and not (@held is some(held) and takes_back(next, held.news))
-}
-
-// Whether she has gone back to a question, and a line lets pass a part that's since been ruled out.
-spec fn Ride.is_revived_by(self, next: Reading) -> Bool {
-  asked = @question else return false
-  meant = @with_queried(next)
-  is_taken_up = if @held is some(held) {
-    takes_back(next, held.news)
-      and (next.is_challenge
-        or @is_trick_challenged(meant)
-        or next.speech.stated.any(fact => asked.is_answered_by(fact)))
-  } else {
-    @is_committed_by(next)
-  }
-
-  standing = asked.assumptions.filter(part => is_left_standing(part, asked.assumptions, meant))
-  @correction.has_gone_back() and is_taken_up and not @memory.allows(standing)
-}
-
-// Whether you have yet to reply to this question, and she's asking it or will come back to it.
-spec fn Ride.is_unreplied(self, question: Question) -> Bool {
-  is_asking = not @correction.has_gone_back() and @held is none and @question == question
-  not @has_pressed and (is_asking or @correction.waiting() == question)
-}
-
-// Goes back to the question that you last replied to, and drops any reply that she's querying.
-fn Ride.reopen(edit self, last: Question, old_score: Score) {
-  spec before = old self
-  claim self == Ride { ..before, question: @question, held: none, correction: @correction }
-  claim @correction is :pending(retry) and retry.old_score == old_score
-  claim if before.held is none and not before.has_pressed {
-    @question == last and @correction.waiting() == before.question
-  } else {
-    @question == before.question and not @correction.has_gone_back()
-  }
-
-  has_moved_on = @held is none and not @has_pressed
-  waiting = if has_moved_on { replace(edit @question, last) } else { none }
-  @held = none
-  @correction = :pending(Retry { old_score, waiting })
 }
 
 // Makes a turn of the line, and of the reply that she was querying if the line stands by that.
@@ -422,52 +167,6 @@ fn Ride.sequel(self, turn: Turn, ruling: Ruling) -> Sequel {
   if is_open and @can_ask(turn.question) { :asks_again } else { :goes_on }
 }
 
-// A question that she has gone back to isn't dodged twice, or by taking the correction back.
-fn Ride.can_dodge(self, turn: Turn, ruling: Ruling) -> Bool {
-  if not @correction.has_gone_back() { return true }
-
-  old_dodge_stands = @correction.old_score().is_dodge and ruling is not :accepts(_)
-  turn.attempt == :correction and not old_dodge_stands
-}
-
-fn Ride.score(self, turn: Turn, ruling: Ruling, sequel: Sequel) -> Score {
-  was_caught = @correction.has_gone_back() and @correction.old_score().is_catch
-  Score {
-    is_slip: ruling is :objects(_),
-    is_dodge: sequel == :goes_on and not turn.settles_question() and @can_dodge(turn, ruling),
-    is_catch: ruling is :accepts(:caught) and not was_caught,
-  }
-}
-
-// Takes back what the reply that you've corrected cost you.
-fn Ride.forgive(edit self, old_score: Score) {
-  if old_score.is_dodge { @dodge_count -= 1 }
-  if old_score.is_slip {
-    _ = @slips.pop() else panic("that reply drew the latest objection")
-    if @slips.is_empty() { @first_slip = "" }
-  }
-}
-
-fn Ride.keep_score(edit self, turn: Turn, ruling: Ruling, score: Score) {
-  if turn.attempt == :correction and ruling is :accepts(_) { @forgive(@correction.old_score()) }
-  if score.is_dodge { @dodge_count += 1 }
-  if score.is_catch { @caught_count += 1 }
-  if ruling is :objects(found) {
-    if @slips.is_empty() {
-      @first_slip = wording.describe(found.said, among: turn.said())
-    }
-
-    @slips.push(found)
-  }
-}
-
-// Repeats the question that was waiting, if it still makes sense, or else asks the next.
-fn Ride.go_on(edit self, just_said: [Fact]) -> List<Line> {
-  next = @correction.waiting() else return @move_on(just_said)
-  @question = next
-  if @can_ask(next) { [:speech(next.words)] } else { @move_on(just_said) }
-}
-
 // Ends the turn with something for you to answer, unless you've arrived.
 fn Ride.ask_next(edit self, turn: Turn, ruling: Ruling, sequel: Sequel) -> List<Line> {
   match sequel {
@@ -478,6 +177,64 @@ fn Ride.ask_next(edit self, turn: Turn, ruling: Ruling, sequel: Sequel) -> List<
     }
     :goes_on => @go_on(if ruling is :accepts(_) { turn.said() } else { [] })
   }
+}
+
+// All that a line commits you to, which includes a queried reply that it stands by.
+spec fn Ride.with_queried(self, next: Reading) -> [Fact] {
+  said = next.speech.assumed + next.speech.stated
+  held = @held else return said
+  if takes_back(next, held.news) {
+    said
+  } else {
+    held.reading.speech.assumed + held.reading.speech.stated + said
+  }
+}
+
+// Whether her question is a trick, and this is a reply that challenges it.
+spec fn Ride.is_trick_challenged(self, meant: [Fact]) -> Bool {
+  (some(asked), some(trap)) = (@question, @trap()) else return false
+  not is_left_standing(trap.said, asked.assumptions, meant)
+}
+
+// Whether a line would leave you no further chance to challenge her question.
+spec fn Ride.is_committed_by(self, next: Reading) -> Bool {
+  asked = @question else return false
+  is_final = @has_pressed or next.is_challenge
+  held = @held
+    else return is_final
+      or @correction is :pending(_)
+      or next.is_shrug
+      or @with_queried(next).size > 0
+  takes_back(next, held.news)
+    and (is_final or next.speech.stated.any(fact => asked.is_answered_by(fact)))
+}
+
+// Whether a line is a correction, or stands by one that she has queried.
+spec fn Ride.is_corrected_by(self, next: Reading) -> Bool {
+  @correction is :pending(_) and not (@held is some(held) and takes_back(next, held.news))
+}
+
+// Whether she has gone back to a question, and a line lets pass a part that's since been ruled out.
+spec fn Ride.is_revived_by(self, next: Reading) -> Bool {
+  asked = @question else return false
+  meant = @with_queried(next)
+  is_taken_up = if @held is some(held) {
+    takes_back(next, held.news)
+      and (next.is_challenge
+        or @is_trick_challenged(meant)
+        or next.speech.stated.any(fact => asked.is_answered_by(fact)))
+  } else {
+    @is_committed_by(next)
+  }
+
+  standing = asked.assumptions.filter(part => is_left_standing(part, asked.assumptions, meant))
+  @correction.has_gone_back() and is_taken_up and not @memory.allows(standing)
+}
+
+// Whether you have yet to reply to this question, and she's asking it or will come back to it.
+spec fn Ride.is_unreplied(self, question: Question) -> Bool {
+  is_asking = not @correction.has_gone_back() and @held is none and @question == question
+  not @has_pressed and (is_asking or @correction.waiting() == question)
 }
 
 // Takes a line that she has caught, and returns what happens next.
@@ -628,25 +385,10 @@ fn Ride.react(edit self, heard: Reading, line: Str) -> List<Line> {
   response + asking
 }
 
-// What she says if she didn't catch a reply to `question`.
-fn Ride.puzzlement(self, reading: Reading, question: Question, is_correction: Bool) -> List<Line>? {
+fn Ride.reading_of(self, line: Str) -> Reading {
   prompt = @prompt() else panic("the ride is over")
-  if reading.is_vague {
-    spouse = question.subject().join("'s ")
-    (what, my) = if is_correction { ("I meant what", "I meant my") } else { ("What", "My") }
-    return [
-      :note(
-        "Maud's story has two parts. Name the part that's wrong: '{what} {spouse}?' or '{my} {spouse} never did'."
-      ),
-      :speech("Wrong about what, dear? {prompt.words}"),
-    ]
-  }
-
-  if reading.is_understood { return none }
-  [
-    :note("She didn't catch that. Try a short, plain sentence, or type help."),
-    :speech("Speak up, dear. {prompt.words}"),
-  ]
+  pending = @held.map(held => held.reading.speech.facts()) else []
+  read_reply(line, prompt, @memory.known + @memory.story + pending)
 }
 
 // How she takes the rest of a correction, which owes nothing to a reply that she's querying.
@@ -656,6 +398,23 @@ fn Ride.reading_again(self, rest: Str, question: Question) -> Reading {
   }
 
   corrections.read(rest, question, @memory.known + @memory.story)
+}
+
+// Goes back to the question that you last replied to, and drops any reply that she's querying.
+fn Ride.reopen(edit self, last: Question, old_score: Score) {
+  spec before = old self
+  claim self == Ride { ..before, question: @question, held: none, correction: @correction }
+  claim @correction is :pending(retry) and retry.old_score == old_score
+  claim if before.held is none and not before.has_pressed {
+    @question == last and @correction.waiting() == before.question
+  } else {
+    @question == before.question and not @correction.has_gone_back()
+  }
+
+  has_moved_on = @held is none and not @has_pressed
+  waiting = if has_moved_on { replace(edit @question, last) } else { none }
+  @held = none
+  @correction = :pending(Retry { old_score, waiting })
 }
 
 // Takes a correction. `rest` is the part of the line after "I meant".

@@ -112,3 +112,6 @@ pub fn Turn.falls_for_trick(self) -> Bool {
 
 // Whether she has finished with her question, unless she queries the line.
 pub fn Turn.ends_question(self) -> Bool { @is_last_word() or @falls_for_trick() }
+
+// What a reply counted as.
+pub data Score { is_slip: Bool = false, is_dodge: Bool = false, is_catch: Bool = false }
