@@ -1,10 +1,10 @@
 // Reads a fragment that begins with "no" or "not" as an answer to a yes-or-no question.
-import ./clauses { Listener }
 import ./facts { Fact }
 import ./idioms { Idiom }
 import ./nouns
 import ./predicates
 import ./questions { Question }
+import ./trials
 import ./verbs { read_verb }
 import ./words { Word, plain_text, text_at, word_set }
 
@@ -45,9 +45,7 @@ fn is_frequency(phrase: [Word]) -> Bool {
 
 // Reads "not racing now" as if it had its subject, and keeps only what that does to her question.
 fn read_in_full(phrase: [Word], question: Question) -> Idiom? {
-  var listener = Listener(question, [])
-  _ = listener.hear_predicate(question.subject(), predicates.read_predicate(phrase), :stating)
-  stated = listener.speech().stated
+  stated = trials.as_predicate(question.subject(), phrase, question)
   if stated.any(fact => fact.time == :before and question.is_challenged_by(fact)) {
     return :never_happened
   }

@@ -1,5 +1,4 @@
 // Recognizes the denials that only make sense at a check, a query or gossip, such as "Not Saltby".
-import ./clauses { Listener }
 import ./facts { Fact }
 import ./guesses
 import ./idioms { phrase_list, spelled_out }
@@ -7,6 +6,7 @@ import ./mentions { Cast, Mention }
 import ./nouns { object_key }
 import ./predicates { without_tail }
 import ./questions { Question }
+import ./trials
 import ./verbs { read_verb }
 import ./words { Word, text_at }
 
@@ -55,10 +55,8 @@ fn disowns(phrase: [Word], question: Question, detail: Fact) -> Bool {
     return true
   }
 
-  var listener = Listener(question, [])
-  _ = listener.hear_clause(claimed, :stating)
   names(claimed, detail)
-    or listener.speech().stated.any(fact => fact.at(detail.time).implies(detail))
+    or trials.as_clause(claimed, question).any(fact => fact.at(detail.time).implies(detail))
 }
 
 const objections = phrase_list("""

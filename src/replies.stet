@@ -17,6 +17,7 @@ import ./predicates { Predicate, has_verb, is_helper, read_predicate }
 import ./protests
 import ./questions { Question, YesOrNo }
 import ./times
+import ./trials
 import ./verbs { read_verb }
 import ./words { Word, starts_subject, text_at }
 
@@ -459,10 +460,8 @@ fn Reader.is_main_verb(self, word: Str, piece: [Word]) -> Bool {
 fn unsaid_subject(piece: [Word], question: Question) -> Who {
   if piece[0].text is "does" | "has" | "is" { return question.subject() }
 
-  var listener = Listener(question, [])
-  _ = listener.hear_predicate([], read_predicate(piece), :stating)
-  is_challenge =
-    listener.speech().stated.any(fact => not fact.holds and question.is_challenged_by(fact))
+  stated = trials.as_predicate([], piece, question)
+  is_challenge = stated.any(fact => not fact.holds and question.is_challenged_by(fact))
   if is_challenge { [] } else { question.subject() }
 }
 
@@ -701,9 +700,7 @@ fn starts_with_denial(phrase: [Word], question: Question) -> Bool {
 }
 
 fn is_challenge_to(question: Question, clause: [Word]) -> Bool {
-  var listener = Listener(question, [])
-  _ = listener.hear_clause(clause, :stating)
-  listener.speech().stated.any(fact => question.is_challenged_by(fact))
+  trials.as_clause(clause, question).any(fact => question.is_challenged_by(fact))
 }
 
 const reasons = idioms.phrase_list("""
