@@ -32,9 +32,17 @@ pub data Reading {
   unheard: List<Text> = [],  // the parts that made no sense
 }
 
+// What lasts only to the end of the sentence that's being read.
+data Sentence {
+  mood: Mood = :stating,                    // so that "maybe" covers all that follows it
+  opening_time: List<Word> = [],            // the "last year" of "Last year, I bit a swan"
+  clause_before: (Who, Predicate)? = none,  // the last one in the earlier sentences
+}
+
 type Reader {
   listener: Listener,
   reading: Reading = Reading {},
+  sentence: Sentence = Sentence {},
   idioms_heard: Set<Idiom> = Set(),
   short_answer: Fact? = none,  // what the first "yes" or "no" came to
   has_bare_word: Bool = false,  // whether there's been one, such as "Theo", that she doesn't expect
@@ -42,8 +50,6 @@ type Reader {
   has_lost_denial: Bool = false,  // whether a fragment that begins with "not" made no sense
   has_unread_protest: Bool = false,  // whether nothing was made of some "not" or "never"
   disputed: Fact? = none,  // the past that she took for granted, if it's been called a lie
-  last_sentence_clause: (Who, Predicate)? = none,  // the last clause before this sentence
-  opening_time: List<Word> = [],  // the "last year" of "Last year, I bit a swan"
 }
 
 // A clause, or a part of one, and the word such as "and" that it follows, if any.
@@ -91,13 +97,20 @@ fn split_at_conjunctions(phrase: [Word]) -> List<Piece> {
   pieces.filter(piece => not piece.words.is_empty())
 }
 
+// Notes that some of the line made sense, whether or not it said anything.
+fn Reader.understand(edit self) { @reading.is_understood = true }
+
+// Whether the last clause is in this sentence. One that only repeats the clause before the sentence
+// can't be told from it, and doesn't count.
+fn Reader.has_clause_in_sentence(self) -> Bool { @listener.last_clause != @sentence.clause_before }
+
 fn Reader.deny_ever(edit self, fact: Fact) {
   @listener.state(fact.at(:before).opposite())
   @listener.state(fact.at(:now).opposite())
 }
 
 fn Reader.hear_idiom(edit self, idiom: Idiom) {
-  @reading.is_understood = true
+  @understand()
   @idioms_heard.add(idiom)
   if idiom == :confession { @reading.is_confession = true }
   if idiom == :shrug or (idiom is :no | :untrue and @listener.question.asks is :anything) {
@@ -247,7 +260,7 @@ fn Reader.blames_maud(self, piece: [Word]) -> Bool {
 // Whether it's the verb of "he cheats and lies", and not the protest of "He never did. Lies!".
 fn Reader.is_verb_lies(self, piece: [Word], is_joined: Bool) -> Bool {
   (who, earlier) = @listener.last_clause else return false
-  is_in_list = @listener.last_clause != @last_sentence_clause and not earlier.is_negated
+  is_in_list = @has_clause_in_sentence() and not earlier.is_negated
   piece.first_where(word => not predicates.is_adverb(word.text))?.text == "lies"
     and not who.is_empty()
     and (is_joined or is_in_list)
@@ -485,7 +498,7 @@ fn Reader.shares_preposition(self, earlier: Predicate, thing: [Word]) -> Bool {
 fn Reader.next_object(self, earlier: Predicate, piece: [Word], link: Str) -> List<Word>? {
   (first, is_thing, before) = (piece[0].text, lists.is_thing(piece), earlier.complement)
   is_counted = nouns.determiners.has(first) and first != "the" and not starts_subject(first)
-  is_same_sentence = @listener.last_clause != @last_sentence_clause
+  is_same_sentence = @has_clause_in_sentence()
   is_listed = link != "" or first is "a" | "an" or (is_counted and is_thing and is_same_sentence)
   if not is_listed or before.is_empty() or (has_verb(piece[1..]) and not is_thing) { return none }
   if starts_subject(first) and not (is_thing and link is "and" | "or" and earlier.verb != "be") {
@@ -575,32 +588,31 @@ fn is_stray_denial(clause: [Word], question: Question) -> Bool {
   clause.any(word => word.text is "not" | "never") and not is_challenge_to(question, clause)
 }
 
-// `mood` lasts to the end of the sentence, so that "maybe" covers all that follows it.
-fn Reader.hear_piece(edit self, piece: Piece, is_question: Bool, edit mood: Mood) {
+fn Reader.hear_piece(edit self, piece: Piece, is_question: Bool) {
   is_check = @listener.question.detail is not none
-  time = replace(edit @opening_time, [])
+  time = replace(edit @sentence.opening_time, [])
   var rest = piece.words[..]
   loop {
-    if rest.is_empty() { return @hear_idiom(:chatter) }
+    if rest.is_empty() { return @understand() }
     if rest is [word] and word.text is "what" | "pardon" | "eh" | "huh" { return }
     if rest.size <= 8 and @idiom_of(rest, piece.link != "") is some(idiom) {
-      return @hear_idiom(if mood == :hedging { :shrug } else { idiom })
+      return @hear_idiom(if @sentence.mood == :hedging { :shrug } else { idiom })
     }
 
-    if @hear_challenge(rest) { return @hear_idiom(:chatter) }
+    if @hear_challenge(rest) { return @understand() }
 
     // "Not Saltby?" only asks.
-    is_doubtful = mood == :hedging or (is_question and rest[0].text == "not")
+    is_doubtful = @sentence.mood == :hedging or (is_question and rest[0].text == "not")
     if not is_doubtful and protests.denies_detail(rest, @listener.question) {
       if protests.admits_invention(rest) { @short_answer = none }  // "Yes, but I made it up"
       return @hear_idiom(:untrue)
     }
 
-    if @hear_denial(rest, if is_question { :hedging } else { mood }) { return }
+    if @hear_denial(rest, if is_question { :hedging } else { @sentence.mood }) { return }
     if idioms.after_any(idioms.openers, rest) is some(after) {
       rest = after
     } else if is_check and idioms.after_any(idioms.corrections, rest) is some(after) {
-      if @hear_other_value(after, is_question, mood) { return @hear_idiom(:chatter) }
+      if @hear_other_value(after, is_question, @sentence.mood) { return @understand() }
       rest = after
     } else if is_check
         and idioms.after_any(idioms.reminders, rest) is some(after)
@@ -608,7 +620,7 @@ fn Reader.hear_piece(edit self, piece: Piece, is_question: Bool, edit mood: Mood
       rest = after
     } else if idioms.after_any(idioms.hedges, rest) is some(after) {
       @hear_idiom(:shrug)
-      mood = :hedging
+      @sentence.mood = :hedging
       rest = after
     } else if rest[0].text is "yes" | "yeah" | "yep" | "yup" | "no" | "nope" | "nah"
         and not @is_bound_no(rest, piece.link != "") {
@@ -620,9 +632,9 @@ fn Reader.hear_piece(edit self, piece: Piece, is_question: Bool, edit mood: Mood
   }
 
   if mentions.has_long_chain(rest) { return @lose(rest) }
-  if mood != :hedging and @hear_scapegoat(rest, is_question) { return @hear_idiom(:chatter) }
+  if @sentence.mood != :hedging and @hear_scapegoat(rest, is_question) { return @understand() }
 
-  clause_mood = if is_question { :hedging } else { mood }
+  clause_mood = if is_question { :hedging } else { @sentence.mood }
   if rest[0].text == "not" {
     if clause_mood == :stating and @hear_contrast(rest) { return }
 
@@ -631,17 +643,17 @@ fn Reader.hear_piece(edit self, piece: Piece, is_question: Bool, edit mood: Mood
     return
   }
 
-  opens_clause = piece.link != "" or @listener.last_clause == @last_sentence_clause
-  if times.is_time(rest) and opens_clause and not is_question { @opening_time = rest }
+  opens_clause = piece.link != "" or not @has_clause_in_sentence()
+  if times.is_time(rest) and opens_clause and not is_question { @sentence.opening_time = rest }
   clause = openings.in_order(time + rest, @listener.cast)
     else openings.in_order(rest, @listener.cast)
     else copy rest
 
-  is_ruled_out = piece.link == "or" and mood == :stating  // as in "not Oslo or Bergen"
+  is_ruled_out = piece.link == "or" and @sentence.mood == :stating  // as in "not Oslo or Bergen"
   blank_count = @listener.blank_count
   is_special = @hear_reminder(clause)
     or @hear_question(clause)
-    or (not is_ruled_out and @hear_value(clause, piece.link, is_question, mood))
+    or (not is_ruled_out and @hear_value(clause, piece.link, is_question, @sentence.mood))
   is_read = is_special
     or @listener.hear_clause(clause, clause_mood) is not none
     or @hear_remnant(clause, piece.link, clause_mood)
@@ -658,7 +670,7 @@ fn Reader.hear_piece(edit self, piece: Piece, is_question: Bool, edit mood: Mood
       and (is_question or not asides.is_statement(rest))
   }
 
-  if makes_sense { @reading.is_understood = true } else { @lose(rest) }
+  if makes_sense { @understand() } else { @lose(rest) }
 }
 
 // "If" states neither of its sides, and nor does "or", unless it's as in "I have no dog or cat".
@@ -737,12 +749,12 @@ fn Reader.explains_dispute(self, past: Fact) -> Bool {
 // The predicate that more things could be added to, if this sentence has one.
 fn Reader.open_list(self) -> Predicate? {
   (_, earlier) = try @listener.last_clause
-  is_open = @listener.last_clause != @last_sentence_clause and earlier.verb != "be"
+  is_open = @has_clause_in_sentence() and earlier.verb != "be"
   if is_open and not earlier.complement.is_empty() { earlier } else { none }
 }
 
 fn hear_line(line: Str, question: Question, beliefs: [Fact], wanted_guess: Likelihood?) -> Reader {
-  var reader = Reader { listener: Listener(question, beliefs, wanted_guess) }, mood = Mood.stating
+  var reader = Reader { listener: Listener(question, beliefs, wanted_guess) }
   phrases = words.phrases(line)
   for at, link in lists.links(phrases) {
     phrase = phrases[at]
@@ -754,16 +766,14 @@ fn hear_line(line: Str, question: Question, beliefs: [Fact], wanted_guess: Likel
       is_denied = earlier.is_negated or earlier.complement[0].text == "no"
     }
 
-    if is_undecided(said, is_denied) { mood = :hedging }
+    if is_undecided(said, is_denied) { reader.sentence.mood = :hedging }
     pieces = split_at_conjunctions(reader.with_because(said))
     for piece in pieces.flat_map(whole => split_at_contrast(whole, question)) {
-      reader.hear_piece(piece, phrase.is_question, edit mood)
+      reader.hear_piece(piece, phrase.is_question)
     }
 
     if phrase.ends_sentence {
-      mood = :stating
-      reader.last_sentence_clause = reader.listener.last_clause
-      reader.opening_time.clear()
+      reader.sentence = Sentence { clause_before: reader.listener.last_clause }
     }
   }
 
