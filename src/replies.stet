@@ -394,10 +394,8 @@ fn Reader.hear_value(edit self, piece: [Word], link: Str, is_question: Bool, moo
     return true
   }
 
-  // The cat of "I have a dog and a cat" is no job.
-  is_in_list = @listener.last_clause is some((_, earlier))
-    and ((link == "and" and earlier.verb is not "" | "live" | "work")
-      or (earlier.verb == "have" and text_at(piece, 0) is "a" | "an"))
+  is_in_list =
+    @listener.last_clause is some((_, earlier)) and lists.carries_on(earlier, piece, link)
   if is_in_list or @listener.has_answer() { return false }
 
   if attribute == :job and guesses.is_activity(said) {
@@ -478,51 +476,6 @@ fn unsaid_subject(piece: [Word], question: Question) -> Who {
   if is_challenge { [] } else { question.subject() }
 }
 
-// Whether a thing can share the preposition of "I live with a dog and a cat". After "I live in" and
-// "I work as", it has to look like a second town or job.
-fn Reader.shares_preposition(self, earlier: Predicate, thing: [Word]) -> Bool {
-  if not lists.is_thing(thing) { return false }
-
-  (first, last) = (thing[0].text, thing[thing.size - 1])
-  match (earlier.verb[..], earlier.complement[0].text[..]) {
-    ("live", "in") =>
-      thing.all(word => word.is_capitalized()) and @listener.cast.by_name(last.text) is none
-    ("work", "as") => first is "a" | "an"
-      and last.text != "one"
-      and (nouns.jobs.has(last.text) or not nouns.is_being(last.text))
-    else => nouns.determiners.has(first) or verbs.without_s(last.text) != last.text
-  }
-}
-
-// What the piece comes to after the earlier verb, if it's the next thing in a list.
-fn Reader.next_object(self, earlier: Predicate, piece: [Word], link: Str) -> List<Word>? {
-  (first, is_thing, before) = (piece[0].text, lists.is_thing(piece), earlier.complement)
-  is_counted = nouns.determiners.has(first) and first != "the" and not starts_subject(first)
-  is_same_sentence = @has_clause_in_sentence()
-  is_listed = link != "" or first is "a" | "an" or (is_counted and is_thing and is_same_sentence)
-  if not is_listed or before.is_empty() or (has_verb(piece[1..]) and not is_thing) { return none }
-  if starts_subject(first) and not (is_thing and link is "and" | "or" and earlier.verb != "be") {
-    return none
-  }
-
-  start = nouns.detail_start(before)
-  if start == before.size { return piece }
-
-  detail = before[start..]
-  if start == 0 and link != "" and nouns.detail_start(detail[1..]) == detail.size - 1 {
-    thing = piece[if first == detail[0].text { 1 } else { 0 }..]
-    return if @shares_preposition(earlier, thing) { detail[..1] + thing } else { none }
-  }
-
-  if not is_thing or start == 0 { return none }
-  if earlier.verb is "have" | "own" { return piece }
-  if times.is_time(detail) and not times.is_time(detail[..1] + piece) {
-    piece + detail
-  } else {
-    none
-  }
-}
-
 // Reads a piece with no subject, such as "never raced", or "a cat" after "I have a dog and".
 fn Reader.hear_remnant(edit self, piece: [Word], link: Str, mood: Mood) -> Bool {
   (first, verb, is_joined) = (piece[0].text, read_verb(piece[0].text), link != "")
@@ -555,7 +508,8 @@ fn Reader.hear_remnant(edit self, piece: [Word], link: Str, mood: Mood) -> Bool 
   }
 
   (who, predicate) = last_clause else return false
-  object = @next_object(predicate, piece, link) else return false
+  if not lists.is_next_item(predicate, piece, link, @has_clause_in_sentence()) { return false }
+  object = lists.as_object(predicate, piece, link, @listener.cast) else return false
   @listener.hear_predicate(who, predicate.with_object(object, link), mood)
 }
 
@@ -746,13 +700,6 @@ fn Reader.explains_dispute(self, past: Fact) -> Bool {
   })
 }
 
-// The predicate that more things could be added to, if this sentence has one.
-fn Reader.open_list(self) -> Predicate? {
-  (_, earlier) = try @listener.last_clause
-  is_open = @has_clause_in_sentence() and earlier.verb != "be"
-  if is_open and not earlier.complement.is_empty() { earlier } else { none }
-}
-
 fn hear_line(line: Str, question: Question, beliefs: [Fact], wanted_guess: Likelihood?) -> Reader {
   var reader = Reader { listener: Listener(question, beliefs, wanted_guess) }
   phrases = words.phrases(line)
@@ -761,9 +708,12 @@ fn hear_line(line: Str, question: Question, beliefs: [Fact], wanted_guess: Likel
     var said = copy phrase.words, is_denied = false
 
     // The comma of "dogs, cats and goats" stands for an "and".
-    if link != "" and reader.open_list() is some(earlier) {
+    if link != ""
+        and reader.has_clause_in_sentence()
+        and reader.listener.last_clause is some((_, earlier))
+        and lists.is_open(earlier) {
       if said[0].text != link { said.insert(0, Word(link)) }
-      is_denied = earlier.is_negated or earlier.complement[0].text == "no"
+      is_denied = lists.is_denied(earlier)
     }
 
     if is_undecided(said, is_denied) { reader.sentence.mood = :hedging }
