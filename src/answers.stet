@@ -3,8 +3,9 @@ import ./facts { Fact }
 import ./mentions
 import ./nouns { noun_key }
 import ./predicates { is_helper, read_predicate }
+import ./questions { Question }
 import ./verbs { read_verb }
-import ./words { Word, plain_text, text_at, word_set }
+import ./words { Word, plain_text, starts_subject, text_at, word_set }
 
 pub fn without_fillers(phrase: [Word]) -> List<Word> {
   end = phrase.size - if plain_text(phrase.last_items(3)) == "born and bred" { 3 } else { 0 }
@@ -81,4 +82,24 @@ pub fn gives(phrase: [Word], known: Fact) -> Bool {
       and not phrase[..at].any(word => denies_what_follows(word.text))
       and not denies_what_precedes(phrase[at + found.size..])
   }
+}
+
+// Whether the words look more like a clause than like a name, a town or a job.
+pub fn is_clause(piece: [Word]) -> Bool {
+  piece.size > 1 and piece.any(word => {
+    verb = read_verb(word.text)
+    starts_subject(word.text)
+      or is_helper(word.text)
+      or word.text is "not" | "never"
+      or (verb.is_listed and verb.form is :third_person | :past)
+  })
+}
+
+// "I live in good old Pellwick" and "he's little Conrad" come to the answer that she expects.
+pub fn recognized(fact: Fact, question: Question, expected: Fact?) -> Fact {
+  known = expected else return fact
+  is_loosely_put = (known.verb == "be called" and fact.verb == "be" and fact.object != "")
+    or (known.verb == "live in" and fact.verb == "live")
+  is_answer = question.is_after(fact) or (is_loosely_put and fact.who == known.who)
+  if is_answer and gives(words.split_words(fact.wording), known) { known } else { fact }
 }

@@ -2,7 +2,7 @@
 import ./answers
 import ./complements
 import ./facts { Fact, Who, conflicts }
-import ./guesses { Likelihood }
+import ./guesses { Guess, Guesser }
 import ./memory { Speech }
 import ./mentions { Cast }
 import ./nouns
@@ -31,18 +31,12 @@ pub type Listener {
   pub readonly last_clause: (Who, Predicate)? = none,
   pub readonly blank_count: Int = 0,  // clauses that came to no fact, as "I never touched it" does
   pub readonly has_said_no: Bool = false,  // to a query, by a short answer in another tense
-  pub readonly best_guess: Likelihood? = none,  // among those that she has passed over
-  wanted_guess: Likelihood? = none,
+  pub readonly guesser: Guesser,
 }
 
-// She takes no guess at a name, a town or a job, unless it has the likelihood `wanted_guess`.
-pub fn Listener.new(
-  question: Question,
-  beliefs: [Fact],
-  wanted_guess: Likelihood? = none,
-) -> Listener {
+pub fn Listener.new(question: Question, beliefs: [Fact], guesser: Guesser = Guesser()) -> Listener {
   cast = Cast { beliefs: beliefs + question.assumptions, recent: [question.subject()] }
-  var listener = Listener { question, cast, wanted_guess }
+  var listener = Listener { question, cast, guesser }
   if listener.cast.beliefs.first_where(fact => question.is_after(fact)) is some(known) {
     listener.expected = known
   }
@@ -259,47 +253,15 @@ fn Listener.with_town(self, complement: [Word]) -> List<Word> {
   complement[..last] + words.split_words("in {home.wording}")
 }
 
-// "I live in good old Pellwick" and "he's little Conrad" come to the answer that she expects.
-fn Listener.recognized(self, fact: Fact) -> Fact {
-  known = @expected else return fact
-  is_loosely_put = (known.verb == "be called" and fact.verb == "be" and fact.object != "")
-    or (known.verb == "live in" and fact.verb == "live")
-  is_answer = @question.is_after(fact) or (is_loosely_put and fact.who == known.who)
-  if is_answer and answers.gives(words.split_words(fact.wording), known) { known } else { fact }
-}
-
 // Whether the reply so far has answered her, if only in passing, as "my ferret Bob" can.
 pub fn Listener.has_answer(self) -> Bool {
   @stated.any(fact => @question.is_answered_by(fact))
     or @assumed.any(fact => @question.is_answered_by(fact))
 }
 
-// Whether to take some words as the name, town or job that she asks for.
-pub fn Listener.takes_guess(edit self, likelihood: Likelihood) -> Bool {
-  if @has_answer() { return false }
-  if @wanted_guess == likelihood { return true }
-  if Int(likelihood) >= Int(@best_guess else likelihood) { @best_guess = likelihood }
-  false
-}
-
-// "He's bob" can be a name if she asked for one.
-fn Listener.guess(edit self, who: Who, predicate: Predicate, mood: Mood) -> Fact? {
-  :which(asked, attribute) = copy @question.asks else return none
-  said = predicate.complement
-  if predicate.verb != "be" or asked != who or not complements.is_introduced(attribute, said) {
-    return none
-  }
-
-  value = try complements.value_of(who, attribute, said)
-  is_plain = mood == :stating and not (predicate.is_negated or predicate.is_about_past())
-  likelihood = if is_plain {
-    guesses.likelihood(attribute, said, is_announced: true)
-  } else {
-    :unlikely
-  }
-
-  is_expected = is_plain and @expected is some(known) and @recognized(value).implies(known)
-  if is_expected or @takes_guess(likelihood) { value } else { none }
+pub fn Listener.takes_guess(edit self, guess: Guess) -> Bool {
+  is_answered = @has_answer()
+  @guesser.takes(guess, is_answered)
 }
 
 // Whether it only evades her question, as "I live somewhere nice" does.
@@ -601,8 +563,9 @@ pub fn Listener.hear_predicate(
     predicate = Predicate { ..predicate, verb: "be", complement: [Word("married")] }
   }
 
-  found: List<Fact> = if @guess(who, predicate, mood) is some(value) {
-    [value]
+  guessed = guesses.from_clause(who, predicate, mood == :stating, @question, @expected)
+  found: List<Fact> = if guessed is some(guess) and @takes_guess(guess) {
+    [guess.value]
   } else {
     @activity(who, predicate.verb, @with_town(predicate.complement))
   }
@@ -611,7 +574,7 @@ pub fn Listener.hear_predicate(
 
   // Denying two things at once denies neither.
   if predicate.is_negated and found.size > 1 { return true }
-  for fact in found.map(each => @recognized(each)) {
+  for fact in found.map(each => answers.recognized(each, @question, @expected)) {
     if not @is_evaded_by(fact) { @hear_fact(fact, predicate, mood) }
   }
 
@@ -689,7 +652,7 @@ pub fn Listener.hear_clause(edit self, phrase: [Word], mood: Mood) -> Who? {
 
   // "Ivor is lovely" has his name in it already.
   if @question.asks == :which(who, :called) and @cast.by_name(phrase[0].text) == who {
-    @wanted_guess = none
+    @guesser.stop()
   }
 
   @assume_all(mention.assumed, predicate)

@@ -6,7 +6,7 @@ import ./complements
 import ./denials
 import ./echoes
 import ./facts { Attribute, Fact, Who, conflicts }
-import ./guesses { Likelihood }
+import ./guesses { Guesser, Manner }
 import ./idioms { Idiom }
 import ./lists
 import ./memory { Speech }
@@ -314,16 +314,6 @@ fn Reader.hear_expected(edit self, answer: [Word], mood: Mood) -> Bool {
   true
 }
 
-fn is_clause(piece: [Word]) -> Bool {
-  piece.size > 1 and piece.any(word => {
-    verb = read_verb(word.text)
-    starts_subject(word.text)
-      or is_helper(word.text)
-      or word.text is "not" | "never"
-      or (verb.is_listed and verb.form is :third_person | :past)
-  })
-}
-
 // Whether it has the name, town or job that her check assumes.
 fn Reader.repeats_detail(self, piece: [Word]) -> Bool {
   detail = @listener.question.detail else return false
@@ -334,7 +324,10 @@ fn Reader.repeats_detail(self, piece: [Word]) -> Bool {
 fn Reader.hear_other_value(edit self, piece: [Word], is_question: Bool, mood: Mood) -> Bool {
   known = copy @listener.expected else return false
   answer = answers.without_fillers(predicates.without_tail(piece))
-  if is_clause(answer) or answer.size > 4 or idioms.idiom_of(answer) is not none { return false }
+  if answers.is_clause(answer) or answer.size > 4 or idioms.idiom_of(answer) is not none {
+    return false
+  }
+
   if @repeats_detail(answer) or answers.gives(answer, known) { return false }
 
   // Neither "You mean generally?" nor "You mean the two of us" offers a town.
@@ -345,24 +338,6 @@ fn Reader.hear_other_value(edit self, piece: [Word], is_question: Bool, mood: Mo
   attribute = Attribute.all.first_where(each => each.verb == known.verb) else panic("no attribute")
   @listener.state(complements.value_of(known.who, attribute, answer) else return false, mood)
   true
-}
-
-// The name, town or job that these words would be by themselves.
-fn bare_value(who: Who, attribute: Attribute, said: [Word]) -> Fact? {
-  phrase = predicates.without_tail(said)
-  answer = answers.without_fillers(phrase)
-
-  // "Just Will" and "Mr Bites" are names, but "still smokes" isn't.
-  is_name = (answer is [word] and word.is_capitalized())
-    or (attribute == :called and nouns.is_titled_name(answer))
-  if (is_clause(phrase) and not is_name) or answer.size > 4 { return none }
-
-  // "Living in Oslo" is a sentence without its subject, but "Reading in Berkshire" is a town.
-  if attribute == :home and answer.size > 1 and answer[0].text is "living" | "staying" {
-    return none
-  }
-
-  complements.value_of(who, attribute, answer)
 }
 
 // Reads a bare answer to "what?" or "where?", or one that corrects a check.
@@ -409,21 +384,17 @@ fn Reader.hear_value(edit self, piece: [Word], link: Str, is_question: Bool, moo
     return @listener.hear_predicate(who, Predicate { verb: "be", complement }, mood)
   }
 
-  value = bare_value(who, attribute, said) else return false
-  answer = answers.without_fillers(predicates.without_tail(said))
-  is_first = not replace(edit @has_bare_word, true) and @listener.last_clause is none
-  likelihood = if is_question or mood == :hedging {
-    :unlikely
-  } else {
-    guesses.likelihood(attribute, answer, is_announced: is_introduced)
+  manner = Manner {
+    is_announced: is_introduced,
+    is_asked: is_question,
+    is_hedged: mood == :hedging,
   }
 
-  is_new_name = attribute == :called
-    and @listener.expected is none
-    and guesses.common_names.has(value.object)
-    and not is_question
-  if is_new_name or @listener.takes_guess(likelihood) {
-    @listener.state(value, mood)
+  guess =
+    guesses.from_bare_words(said, manner, @listener.question, @listener.expected) else return false
+  is_first = not replace(edit @has_bare_word, true) and @listener.last_clause is none
+  if @listener.takes_guess(guess) {
+    @listener.state(guess.value, mood)
     return true
   }
 
@@ -700,8 +671,8 @@ fn Reader.explains_dispute(self, past: Fact) -> Bool {
   })
 }
 
-fn hear_line(line: Str, question: Question, beliefs: [Fact], wanted_guess: Likelihood?) -> Reader {
-  var reader = Reader { listener: Listener(question, beliefs, wanted_guess) }
+fn hear_line(line: Str, question: Question, beliefs: [Fact], guesser: Guesser) -> Reader {
+  var reader = Reader { listener: Listener(question, beliefs, guesser) }
   phrases = words.phrases(line)
   for at, link in lists.links(phrases) {
     phrase = phrases[at]
@@ -739,10 +710,10 @@ fn Reader.settle_news(edit self, news: Fact) -> Bool {
 }
 
 fn read_line(line: Str, question: Question, beliefs: [Fact]) -> Reading {
-  // It takes the whole line to tell which words, if any, are the best guess at what she asked for.
-  var reader = hear_line(line, question, beliefs, wanted_guess: none)
-  if copy reader.listener.best_guess is some(best) and not reader.listener.has_answer() {
-    reader = hear_line(line, question, beliefs, wanted_guess: best)
+  var reader = hear_line(line, question, beliefs, Guesser())
+  if reader.listener.guesser.for_second_reading() is some(guesser)
+      and not reader.listener.has_answer() {
+    reader = hear_line(line, question, beliefs, guesser)
   }
 
   if copy reader.disputed is some(past) and not reader.explains_dispute(past) {
