@@ -96,13 +96,13 @@ fn draw_tricks(edit rng: Rng, count: Size) -> List<Bool> {
 }
 
 // The subject decides the shape, so a trick has the same one as an honest check.
-fn pose(subject: Fact, detail: Fact) -> Question {
+fn pose(subject: Fact, premise: Fact) -> Question {
   if not is_particular(subject) {
-    questions.glad(detail).retorting("I shall say so.", "I'll put it tactfully.")
+    questions.glad(premise).retorting("I shall say so.", "I'll put it tactfully.")
   } else if subject.who.is_empty() {
-    questions.likes(detail).retorting("That will go in nicely.", "I'll leave that part out.")
+    questions.likes(premise).retorting("That will go in nicely.", "I'll leave that part out.")
   } else {
-    questions.coming(detail).retorting("Then I must mind what I say.", "Then I can speak freely.")
+    questions.coming(premise).retorting("Then I must mind what I say.", "Then I can speak freely.")
   }
 }
 
@@ -112,8 +112,8 @@ pub fn draw(seed: Int, memory: Memory, told: [Fact], avoided: [Fact]) -> List<Qu
   chosen = choose(edit rng, memory, told, avoided)
   var drawn = List<Question>()
   for at, is_trick in draw_tricks(edit rng, chosen.size) {
-    detail = if is_trick { falsify(edit rng, chosen[at], memory) } else { chosen[at] }
-    drawn.push(pose(chosen[at], detail).after(preambles[at]))
+    premise = if is_trick { falsify(edit rng, chosen[at], memory) } else { chosen[at] }
+    drawn.push(pose(chosen[at], premise).after(preambles[at]))
   }
 
   if not drawn.is_empty() { drawn[0].scene = "She gets out the notes for her speech." }

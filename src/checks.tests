@@ -15,7 +15,7 @@ fn say(edit ride: Ride, line: Str) -> Text {
 // The ride at her first check, or at its end if she has none. You shrug once the lines run out.
 fn up_to_checks(seed: Int, lines: [Text]) -> Ride {
   var ride = rides.start(seed).0, at = 0
-  while ride.question is some(question) and question.detail is none {
+  while ride.question is some(question) and not question.is_check() {
     _ = ride.reply(lines.get(at) else "maybe")
     at += 1
   }
@@ -37,16 +37,16 @@ fn at_checks(start: Ride) -> List<Ride> {
 
 fn asked(ride: Ride) -> Text { ride.prompt()?.words else "" }
 
-fn detail_of(ride: Ride) -> Fact { ride.question?.detail else panic("it isn't a check") }
+fn premise_of(ride: Ride) -> Fact { ride.question?.premise() else panic("it isn't a check") }
 
 // What each check is about, put so that a trick can't be told from an honest one.
 fn topics(start: Ride) -> List<Text> {
   at_checks(start).map(ride => {
-    detail = detail_of(ride)
+    premise = premise_of(ride)
     wording.describe(Fact {
-      ..detail,
+      ..premise,
       holds: true,
-      wording: if is_particular(detail) { "" } else { detail.object },
+      wording: if is_particular(premise) { "" } else { premise.object },
     })
   })
 }
@@ -268,7 +268,7 @@ test "it takes listening to get the best ending" {
   (seed, listens) = (each(0..200), each(false, true))
   var ride = rides.start(seed).0, check_count = 0
   while ride.question is some(question) {
-    if question.detail is not none { check_count += 1 }
+    if question.is_check() { check_count += 1 }
     is_wary = listens and players.is_trick(ride)
     _ = ride.reply(if is_wary { "That's not true" } else { line_without_listening(ride) })
   }
@@ -282,7 +282,7 @@ test "it takes listening to get the best ending" {
 fn random_checks(seed: Int) -> (List<Ride>, Ride) {
   var ride = rides.start(seed).0, rng = random.new(~seed), found = List<Ride>()
   while copy ride.question is some(question) {
-    if question.detail is not none and found.last()?.question != question { found.push(ride) }
+    if question.is_check() and found.last()?.question != question { found.push(ride) }
     _ = ride.reply(players.next_line(edit rng, ride))
   }
 
@@ -293,9 +293,9 @@ test "in any ride, a trick goes against the story, and an honest check is in it"
   set_time_limit(120s)
   (found, arrived) = random_checks(each(0..300))
   for ride in found {
-    (detail, story) = (detail_of(ride), ride.memory.story)
-    expect players.is_trick(ride) != story.any(fact => fact.implies(detail))
-    expect if players.is_trick(ride) { not arrived.memory.story.any(fact => fact.implies(detail)) }
+    (premise, story) = (premise_of(ride), ride.memory.story)
+    expect players.is_trick(ride) != story.any(fact => fact.implies(premise))
+    expect if players.is_trick(ride) { not arrived.memory.story.any(fact => fact.implies(premise)) }
   }
 
   trick_count = found.count(ride => players.is_trick(ride))
@@ -319,7 +319,7 @@ test "in any ride, someone who remembers can pass each check, and a yes never pa
       continue
     }
 
-    truth = ride.memory.story.first_where(fact => conflicts(fact, detail_of(ride))) else panic("")
+    truth = ride.memory.story.first_where(fact => conflicts(fact, premise_of(ride))) else panic("")
     var wary = copy ride, plain = copy ride, careless = copy ride
     expect catches(edit wary, "That's not true")
     expect catches(edit plain, players.in_first_person(wording.describe(truth)))

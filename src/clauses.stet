@@ -46,7 +46,7 @@ pub fn Listener.new(question: Question, beliefs: [Fact], guesser: Guesser = Gues
 
 // The right name, town or job, if her check has a wrong one.
 pub fn Listener.correction(self) -> Fact? {
-  if conflicts(try @expected, try @question.detail) { @expected } else { none }
+  if conflicts(try @expected, try @question.premise()) { @expected } else { none }
 }
 
 // Whether the fact needs what the denial says that you haven't got, as "my car is red" needs a car.
@@ -136,7 +136,7 @@ pub fn Listener.yes_or_no(self) -> YesOrNo? {
 
 // What "I'm glad" says, if that's what she asked.
 fn Listener.gladness(self) -> Fact? {
-  if @question.asks_if_glad() { @yes_or_no()?.yes } else { none }
+  if @question.kind is :glad_check(_) { @yes_or_no()?.yes } else { none }
 }
 
 // After one of these, "my boat" is a boat that you no longer have.
@@ -148,7 +148,7 @@ pub fn Listener.assume_all(edit self, assumed: [Fact], predicate: Predicate) {
   for fact in assumed {
     is_past = predicate.is_past or predicate.is_perfect
     is_hers = @question.assumptions.any(each => each.implies(fact))
-      or (@question.news is some(news) and news.at(:now).implies(fact))
+      or (@question.kind is :query(news) and news.at(:now).implies(fact))
     if affirms_nothing and is_hers {
       @echoed.push_unique(fact)
     } else if not is_past or fact.verb != "have" or nouns.is_for_life(fact.object) {
@@ -246,7 +246,7 @@ fn Listener.activity(self, who: Who, verb: Str, complement: [Word]) -> List<Fact
 
 // At a check on a town, "there" is that town.
 fn Listener.with_town(self, complement: [Word]) -> List<Word> {
-  home = @question.detail else return complement
+  home = @question.premise() else return complement
   last = complement.size - 1
   if home.verb != "live in" or text_at(complement, last) != "there" { return complement }
   if plain_text(complement) == "it there" { return complement[..last] }
@@ -272,7 +272,9 @@ fn Listener.is_evaded_by(self, fact: Fact) -> Bool {
     and answers.is_evasion(words.split_words(fact.wording))
 }
 
-fn Listener.is_past_queried(self, fact: Fact) -> Bool { @question.news == fact.at(:before) }
+fn Listener.is_past_queried(self, fact: Fact) -> Bool {
+  @question.kind is :query(news) and news == fact.at(:before)
+}
 
 // "Still", "again" and "stopped" all suppose that it was so before.
 fn Listener.assume_past(edit self, fact: Fact, predicate: Predicate) {
@@ -379,7 +381,7 @@ fn Listener.hear_echo(edit self, who: Who, predicate: Predicate, mood: Mood) -> 
     return false
   }
 
-  if copy @question.news is some(news) and news.who == who {
+  if copy @question.kind is :query(news) and news.who == who {
     is_about_now = predicate.assumes_past
       or (predicate.is_negated
         and (predicate.says_now
@@ -510,8 +512,8 @@ fn Listener.hear_attitude(edit self, who: Who, predicate: Predicate, mood: Mood)
   if is_feeling
       and rest[0].text == "glad"
       and who.is_empty()
-      and (@gladness(), @question.detail) is (some(glad), some(detail))
-      and @assumed[before..].any(fact => fact.implies(detail)) {
+      and (@gladness(), @question.premise()) is (some(glad), some(premise))
+      and @assumed[before..].any(fact => fact.implies(premise)) {
     @hear_fact(glad, predicate, mood)
   }
 

@@ -243,7 +243,7 @@ fn at_trick() -> Ride {
   for seed in 0..100 {
     var ride = rides.start(seed).0
     for _ in 0..3 { _ = ride.reply("Yes") }
-    while ride.question is some(question) and question.detail is none { _ = ride.reply("maybe") }
+    while ride.question is some(question) and not question.is_check() { _ = ride.reply("maybe") }
     if players.is_trick(ride) { return ride }
   }
 
@@ -266,7 +266,7 @@ test "a correction can catch a trick or fall for it, and no trick is caught twic
   expect say(edit ride, "I meant {second}").ends_with("{waiting.words}\"")
   expect cost(ride) == (slip_count, before.dodge_count + dodge_count)
   expect ride.caught_count == caught_count and ride.trick_count == trick_count
-  expect before.question?.detail is some(detail) and not ride.memory.story.has(detail)
+  expect before.question?.premise() is some(premise) and not ride.memory.story.has(premise)
 }
 
 test "a that before the sentence of a correction makes no difference" {

@@ -154,7 +154,7 @@ fn Life.add_marriage(edit self, edit rng: Rng) -> Thread {
       .after("Weddings make me nosy.")
       .retorting("People do change, then.", "Your great-uncle was just the same."),
     sequel: questions.still(habit)
-      .after("This is another of Maud's, so it may be about somebody else entirely.")
+      .as_gossip("This is another of Maud's, so it may be about somebody else entirely.")
       .retorting("So Maud was right. How tiresome.", "I expect the neighbors are relieved."),
   }
 }
@@ -167,7 +167,7 @@ fn Life.add_scandal(edit self, edit rng: Rng) -> Question {
   }
 
   questions.regrets(deed)
-    .after("Now, I only have this from Cousin Maud, who muddles everyone.")
+    .as_gossip("Now, I only have this from Cousin Maud, who muddles everyone.")
     .retorting(
       "So you did do it! I owe Maud five pounds.",
       "Not even sorry! And I told Maud you'd never done it.",

@@ -17,6 +17,10 @@ test "a question assumes only what she knows, unless it names Maud" (seed: Int) 
   }
 }
 
+test "a question is taken as gossip just if it names Maud" (seed: Int) {
+  for question in draw(seed).1 { expect (question.kind is :gossip) == is_gossip(question) }
+}
+
 test "Maud is sometimes right and sometimes wrong" {
   var outcomes = Set<(Int, Bool)>()
   for seed in 0..50 {

@@ -75,11 +75,12 @@ pub fn next_line(edit rng: Rng, ride: Ride) -> Text {
 }
 
 pub fn is_trick(ride: Ride) -> Bool {
-  ride.question?.detail is some(detail) and ride.memory.story.any(fact => conflicts(fact, detail))
+  ride.question?.premise() is some(premise)
+    and ride.memory.story.any(fact => conflicts(fact, premise))
 }
 
 // What someone who remembers the story says, if she's asking a check.
 pub fn passing_line(ride: Ride) -> Text? {
-  if ride.prompt()?.detail is none { return none }
+  if ride.prompt()?.premise() is none { return none }
   if is_trick(ride) { "That's not true" } else { "Yes" }
 }

@@ -10,29 +10,29 @@ import ./trials
 import ./verbs { read_verb }
 import ./words { Word, text_at }
 
-// Whether the words are only the detail's town, job, name or object, as "in Saltby" is.
-fn names(phrase: [Word], detail: Fact) -> Bool {
+// Whether the words are only the fact's town, job, name or object, as "in Saltby" is.
+fn names(phrase: [Word], target: Fact) -> Bool {
   start = if text_at(phrase, 0) is "in" | "as" | "called" { 1 } else { 0 }
   key = object_key(phrase[start..])
-  detail.holds
+  target.holds
     and key != ""
-    and (key == detail.object or key == object_key(words.split_words(detail.wording)))
+    and (key == target.object or key == object_key(words.split_words(target.wording)))
 }
 
-// Each has a _ where the detail is named, and any # is whoever it's about.
+// Each has a _ where the fact is named, and any # is whoever it's about.
 const frames = phrase_list("""
   not _, it is not _, that is not _, who is _, _ who, _ does not exist, i do not know _,
   i have no # called _, i do not have a # called _
   """)
 
-fn fits(frame: Str, phrase: [Word], detail: Fact) -> Bool {
+fn fits(frame: Str, phrase: [Word], target: Fact) -> Bool {
   (before, some(after)) = frame.cut('_') else panic("a frame has a _")
-  lead = before.replace("#", detail.who.last() else "#").trim()
+  lead = before.replace("#", target.who.last() else "#").trim()
   (start, end) = (lead.words().count(), phrase.size - after.words().count())
   start < end
     and spelled_out(phrase[..start]) == lead
     and spelled_out(phrase[end..]) == after.trim()
-    and names(phrase[start..end], detail)
+    and names(phrase[start..end], target)
 }
 
 const disownings = phrase_list("""
@@ -40,13 +40,13 @@ const disownings = phrase_list("""
   """)
 
 // Whether it's as in "I never said that", or "I never said he races" where she assumes so.
-fn disowns(phrase: [Word], question: Question, detail: Fact) -> Bool {
+fn disowns(phrase: [Word], question: Question, target: Fact) -> Bool {
   rest = idioms.after_any(disownings, phrase) else return false
   claimed = rest[if text_at(rest, 0) == "that" { 1 } else { 0 }..]
 
   // At a query, "I never told you" may only explain why it's news.
   if claimed.is_empty()
-      and question.news is not none
+      and question.kind is :query(_)
       and text_at(phrase, phrase.size - 1) == "you" {
     return false
   }
@@ -55,8 +55,8 @@ fn disowns(phrase: [Word], question: Question, detail: Fact) -> Bool {
     return true
   }
 
-  names(claimed, detail)
-    or trials.as_clause(claimed, question).any(fact => fact.at(detail.time).implies(detail))
+  names(claimed, target)
+    or trials.as_clause(claimed, question).any(fact => fact.at(target.time).implies(target))
 }
 
 const objections = phrase_list("""
@@ -89,17 +89,21 @@ fn unstressed(phrase: [Word]) -> Text {
 
 pub fn admits_invention(phrase: [Word]) -> Bool { admissions.has(unstressed(phrase)) }
 
-// Whether these words deny the detail of a check, or the news of a query.
-pub fn denies_detail(said: [Word], question: Question) -> Bool {
-  detail = question.detail else question.news else return false
+// Whether these words deny the premise of a check, or the news of a query.
+pub fn denies_premise_or_news(said: [Word], question: Question) -> Bool {
+  target = match question.kind {
+    :check(fact) | :glad_check(fact) | :query(fact) => fact
+    :ordinary | :gossip => return false
+  }
+
   if said.size > 20 { return false }  // This runs again after each "well" of a long line.
 
   phrase = without_tail(said)
   objections.has(spelled_out(phrase))
-    or (question.news is not none
+    or (question.kind is :query(_)
       and (admits_invention(phrase) or retractions.has(unstressed(phrase))))
-    or (detail.time == :now and frames.any(frame => fits(frame, phrase, detail)))
-    or disowns(phrase, question, detail)
+    or (target.time == :now and frames.any(frame => fits(frame, phrase, target)))
+    or disowns(phrase, question, target)
 }
 
 const blamings = phrase_list("""
@@ -134,7 +138,7 @@ fn stranger_size(phrase: [Word], cast: Cast) -> Size? {
 // wife" do.
 pub fn scapegoat(said: [Word], is_question: Bool, question: Question, cast: Cast) -> Mention? {
   :whether(choice) = question.asks else return none
-  if not question.names_maud() { return none }
+  if question.kind is not :gossip { return none }
 
   blamed = if is_question { none } else { idioms.after_any(blamings, said) }
   named = without_tail(try (idioms.after_any(idioms.corrections, said) else blamed))

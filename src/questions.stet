@@ -12,12 +12,19 @@ pub data YesOrNo {
 
 pub type Asks = whether(YesOrNo) | which(Who, Attribute) | anything
 
+// A check's premise is the one assumption that may be false. The player knows it as the "detail".
+pub type Kind =
+  | ordinary          // It assumes only what she knows or has accepted.
+  | gossip            // It assumes what she had from Cousin Maud.
+  | check(Fact)       // on a town, a job or a name, with its premise
+  | glad_check(Fact)  // "Are you glad that ...?", with its premise
+  | query(Fact)       // with the news that she asks you to confirm
+
 pub data Question {
+  kind: Kind = :ordinary,
   preamble: Text = "",  // what she says first, and doesn't repeat
   words: Text,
   assumptions: List<Fact> = [],
-  detail: Fact? = none,  // in a check, the assumption that may be false
-  news: Fact? = none,    // in a query, what she asks you to confirm
   asks: Asks,
   scene: Text = "",              // what happens in the car just before it
   on_yes: Text = "Well, well.",  // what she says to yes, or to a name or a place
@@ -34,13 +41,22 @@ pub fn Question.retort(self, answer: Fact) -> Text {
 
 pub fn Question.after(self, preamble: Str) -> Question { Question { ..self, preamble } }
 
-pub fn Question.names_maud(self) -> Bool { @preamble.contains("Maud") }
-
-pub fn Question.asks_if_glad(self) -> Bool {
-  @detail is not none and @asks is :whether(choice) and choice.yes.verb == "be"
+// The preamble has to name Maud, since that's how you can tell.
+pub fn Question.as_gossip(self, preamble: Str) -> Question {
+  Question { ..self, kind: :gossip, preamble }
 }
 
-pub fn Question.queries_past(self) -> Bool { @news?.time == :before }
+// The assumption that may be false, if it's a check.
+pub fn Question.premise(self) -> read Fact? {
+  match @kind {
+    :check(premise) | :glad_check(premise) => premise
+    :ordinary | :gossip | :query(_) => none
+  }
+}
+
+pub fn Question.is_check(self) -> Bool { @premise() is not none }
+
+pub fn Question.queries_past(self) -> Bool { @kind is :query(news) and news.time == :before }
 
 pub fn Question.is_challenged_by(self, fact: Fact) -> Bool {
   @assumptions.any(each => conflicts(fact, each))
@@ -50,7 +66,7 @@ pub fn Question.is_challenged_by(self, fact: Fact) -> Bool {
 pub fn Question.subject(self) -> Who {
   match @asks {
     // Nobody is meant in "Are you glad that you don't have a dog?".
-    :whether(choice) if @detail?.holds == false => choice.topic.who
+    :whether(choice) if @premise()?.holds == false => choice.topic.who
     :whether(choice) if choice.topic.verb == "have" => choice.topic.who + [choice.topic.object]
     :whether(choice) => choice.topic.who
     :which(who, _) => who
@@ -78,8 +94,8 @@ pub fn Question.is_answered_by(self, fact: Fact) -> Bool {
 
 // Whether it's the kind of name, town or job that she asks for, or that her check assumes.
 pub fn Question.is_after(self, fact: Fact) -> Bool {
-  detail = @detail else return @asks is :which(_, _) and @is_answered_by(fact)
-  facts.is_attribute(detail.verb) and detail.holds and fact.holds and fact.shares_topic(detail)
+  premise = @premise() else return @asks is :which(_, _) and @is_answered_by(fact)
+  facts.is_attribute(premise.verb) and premise.holds and fact.holds and fact.shares_topic(premise)
 }
 
 // What it takes for someone to exist: that you have a brother, and that he has a dog.
@@ -169,22 +185,23 @@ pub fn query(news: Fact, reply: [Fact]) -> Question {
   topic = Fact { ..news, time: :now, holds: true }
   Question {
     words: "Is it true that {wording.describe(news, among: reply)}?",
-    news,
+    kind: :query(news),
     asks: :whether(YesOrNo { yes: news, topic, helper: "do" }),
   }
 }
 
-fn checking(detail: Fact, words: Str, choice: YesOrNo) -> Question {
-  Question { words, assumptions: existence(detail.who) + [detail], detail, asks: :whether(choice) }
+fn checking(premise: Fact, words: Str, choice: YesOrNo) -> Question {
+  assumptions = existence(premise.who) + [premise]
+  Question { kind: :check(premise), words, assumptions, asks: :whether(choice) }
 }
 
 // A check on your town or your job.
-pub fn likes(detail: Fact) -> Question {
-  (verb, particle) = detail.verb.cut(' ')
-  activity = "{verbs.gerund(verb)} {particle else ""} {detail.wording}"
+pub fn likes(premise: Fact) -> Question {
+  (verb, particle) = premise.verb.cut(' ')
+  activity = "{verbs.gerund(verb)} {particle else ""} {premise.wording}"
   yes = nouns.doing([], "like", activity)
-  words = "Do you {if detail.verb == Attribute.job.verb { "enjoy" } else { "like" }} {activity}?"
-  checking(detail, words, YesOrNo { yes, topic: yes, helper: "do" })
+  words = "Do you {if premise.verb == Attribute.job.verb { "enjoy" } else { "like" }} {activity}?"
+  checking(premise, words, YesOrNo { yes, topic: yes, helper: "do" })
 }
 
 // A check on somebody's name.
@@ -203,9 +220,10 @@ fn with_some_or_any(fact: Fact) -> Fact {
 }
 
 // A check on anything else. Being glad of it is all one object, so that it's a thing of its own.
-pub fn glad(detail: Fact) -> Question {
-  feeling = "glad that {wording.describe(with_some_or_any(detail))}"
+pub fn glad(premise: Fact) -> Question {
+  feeling = "glad that {wording.describe(with_some_or_any(premise))}"
   yes = Fact { who: [], verb: "be", object: feeling.lower_ascii(), wording: feeling }
-  topic = Fact { ..detail, holds: true }
-  checking(detail, "Are you {feeling}?", YesOrNo { yes, topic, helper: "be" })
+  topic = Fact { ..premise, holds: true }
+  check = checking(premise, "Are you {feeling}?", YesOrNo { yes, topic, helper: "be" })
+  Question { ..check, kind: :glad_check(premise) }
 }

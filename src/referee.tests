@@ -76,8 +76,8 @@ fn Referee.judge(edit self, question: Question, reading: Reading) -> Ruling {
   is_slip = goes_against(said, @known + @story + said)  // Rule 2.
 
   // A line that follows a query is about the query, unless it answers her question.
-  is_trick = question.detail is some(detail) and goes_against([detail], @story)
-  is_seen = is_trick and not unchallenged(question, said).any(part => question.detail == part)
+  is_trick = question.premise() is some(premise) and goes_against([premise], @story)
+  is_seen = is_trick and not unchallenged(question, said).any(part => question.premise() == part)
   is_answer = is_challenge or is_seen or outright.any(fact => question.is_answered_by(fact))
   is_shrug = reading.is_shrug and queried is none
   is_final = is_shrug or @is_pressing or @is_correcting
@@ -176,7 +176,7 @@ fn Referee.check(edit self, edit ride: Ride, line: Str) -> Ruling {
 
   // Rule 12.
   if waiting is some(next) and ruling is :accepts | :objects {
-    is_ruled_out = goes_against(next.assumptions.filter(part => next.detail != part), @story)
+    is_ruled_out = goes_against(next.assumptions.filter(part => next.premise() != part), @story)
     expect (ride.prompt() == next and printed.ends_with("{next.words}\"")) != is_ruled_out
   }
 
@@ -264,7 +264,7 @@ test "the rules hold for every three of these lines, at a trick and at an honest
     var referee = Referee { known: ride.life.known }
     if not ride.life.known.any(fact => fact.wording == "Conrad") { continue }
     for _ in 0..13 { _ = referee.check(edit ride, "Maybe") }
-    name = ride.question?.detail else continue
+    name = ride.question?.premise() else continue
     if name.verb != "be called" or (name.wording == "Conrad") != is_honest { continue }
 
     for _ in 0..3 {

@@ -117,8 +117,8 @@ fn Reader.hear_idiom(edit self, idiom: Idiom) {
     @reading.is_shrug = true
   }
 
-  if idiom is :untrue | :never_happened and copy @listener.question.detail is some(detail) {
-    return @listener.state(detail.opposite())
+  if idiom is :untrue | :never_happened and copy @listener.question.premise() is some(premise) {
+    return @listener.state(premise.opposite())
   }
 
   if idiom == :untrue {
@@ -193,7 +193,7 @@ fn Reader.hear_challenge(edit self, piece: [Word]) -> Bool {
   if rest.is_empty() or rest.size > 3 { return false }
 
   // At a query, "no smoking" is left to be an answer, and "what a llama" to be small talk.
-  if @listener.question.news is some(news)
+  if @listener.question.kind is :query(news)
       and picks_out(rest, news)
       and piece[0].text != "no"
       and rest[0].text is not "a" | "an" {
@@ -203,7 +203,7 @@ fn Reader.hear_challenge(edit self, piece: [Word]) -> Bool {
 
   target =
     @listener.question.assumptions.first_where(fact => picks_out(rest, fact)) else return false
-  is_about_now = target.verb == "be called" or @listener.question.detail == target
+  is_about_now = target.verb == "be called" or @listener.question.premise() == target
   if is_about_now { @listener.state(target.opposite()) } else { @deny_ever(target) }
   true
 }
@@ -253,7 +253,7 @@ fn split_at_contrast(piece: Piece, question: Question) -> List<Piece> {
 // "She" is Maud too, unless you've spoken of somebody since.
 fn Reader.blames_maud(self, piece: [Word]) -> Bool {
   is_last_named = @listener.cast.recent.size == 1
-  @listener.question.names_maud()
+  @listener.question.kind is :gossip
     and (idioms.blames(piece, "maud") or (is_last_named and idioms.blames(piece, "she")))
 }
 
@@ -268,7 +268,7 @@ fn Reader.is_verb_lies(self, piece: [Word], is_joined: Bool) -> Bool {
 
 // After "Are you glad that your ferret howls?", "it doesn't" is about the ferret, and isn't a no.
 fn Reader.is_about_pet(self, piece: [Word]) -> Bool {
-  @listener.question.asks_if_glad()
+  @listener.question.kind is :glad_check(_)
     and words.plain_text(piece) is "it does" | "it does not"
     and @listener.cast.read_mention(piece) is not none
 }
@@ -282,7 +282,12 @@ fn Reader.idiom_of(self, piece: [Word], is_joined: Bool) -> Idiom? {
   }
 
   // After "You don't ski?", "never" agrees with her.
-  if @listener.question.news?.holds == false and words.plain_text(piece) == "never" { return :yes }
+  if @listener.question.kind is :query(news)
+      and not news.holds
+      and words.plain_text(piece) == "never" {
+    return :yes
+  }
+
   if @blames_maud(piece) { :untrue } else { idioms.idiom_of(piece) }
 }
 
@@ -315,9 +320,9 @@ fn Reader.hear_expected(edit self, answer: [Word], mood: Mood) -> Bool {
 }
 
 // Whether it has the name, town or job that her check assumes.
-fn Reader.repeats_detail(self, piece: [Word]) -> Bool {
-  detail = @listener.question.detail else return false
-  @listener.question.is_after(detail) and answers.gives(piece, detail)
+fn Reader.repeats_premise(self, piece: [Word]) -> Bool {
+  premise = @listener.question.premise() else return false
+  @listener.question.is_after(premise) and answers.gives(piece, premise)
 }
 
 // Reads the "Oslo" of "You mean Oslo", which is neither what she said nor what she has.
@@ -328,7 +333,7 @@ fn Reader.hear_other_value(edit self, piece: [Word], is_question: Bool, mood: Mo
     return false
   }
 
-  if @repeats_detail(answer) or answers.gives(answer, known) { return false }
+  if @repeats_premise(answer) or answers.gives(answer, known) { return false }
 
   // Neither "You mean generally?" nor "You mean the two of us" offers a town.
   is_one_word = not nouns.object_key(answer).has(' ')
@@ -514,7 +519,7 @@ fn is_stray_denial(clause: [Word], question: Question) -> Bool {
 }
 
 fn Reader.hear_piece(edit self, piece: Piece, is_question: Bool) {
-  is_check = @listener.question.detail is not none
+  is_check = @listener.question.is_check()
   time = replace(edit @sentence.opening_time, [])
   var rest = piece.words[..]
   loop {
@@ -528,7 +533,7 @@ fn Reader.hear_piece(edit self, piece: Piece, is_question: Bool) {
 
     // "Not Saltby?" only asks.
     is_doubtful = @sentence.mood == :hedging or (is_question and rest[0].text == "not")
-    if not is_doubtful and protests.denies_detail(rest, @listener.question) {
+    if not is_doubtful and protests.denies_premise_or_news(rest, @listener.question) {
       if protests.admits_invention(rest) { @short_answer = none }  // "Yes, but I made it up"
       return @hear_idiom(:untrue)
     }
@@ -591,7 +596,7 @@ fn Reader.hear_piece(edit self, piece: Piece, is_question: Bool) {
       or is_question
       or (@listener.last_clause is some((_, predicate)) and asides.is_idle(predicate))
   } else {
-    (@listener.hear_possessives(rest) or asides.is_small_talk(rest) or @repeats_detail(rest))
+    (@listener.hear_possessives(rest) or asides.is_small_talk(rest) or @repeats_premise(rest))
       and (is_question or not asides.is_statement(rest))
   }
 
@@ -717,18 +722,21 @@ fn read_line(line: Str, question: Question, beliefs: [Fact]) -> Reading {
   }
 
   if copy reader.disputed is some(past) and not reader.explains_dispute(past) {
-    if question.names_maud() and question.assumptions.size > 1 { return Reading { is_vague: true } }
+    if question.kind is :gossip and question.assumptions.size > 1 {
+      return Reading { is_vague: true }
+    }
+
     reader.deny_ever(past)
   }
 
-  is_news_settled = copy question.news is some(news) and reader.settle_news(news)
+  is_news_settled = copy question.kind is :query(news) and reader.settle_news(news)
   var speech = reader.listener.speech()
   said = speech.facts()
   is_challenge = said.any(fact => question.is_challenged_by(fact))
 
   // "I love it, but it's Pellwick" mustn't leave you liking life in Saltby.
-  if question.detail is some(detail)
-      and said.any(fact => conflicts(fact, detail))
+  if question.premise() is some(premise)
+      and said.any(fact => conflicts(fact, premise))
       and question.asks is :whether(choice)
       and choice.yes.who.is_empty() {
     speech.stated.retain(
@@ -759,13 +767,13 @@ fn read_line(line: Str, question: Question, beliefs: [Fact]) -> Reading {
   // What went unread may have been a challenge, and then the rest mustn't pass for a confession.
   says_yes = reader.idioms_heard.has(:yes)
     or (question.asks is :whether(choice) and speech.stated.any(fact => fact.implies(choice.yes)))
-  invites_protest = question.names_maud() or question.detail is not none
+  invites_protest = question.kind is :gossip or question.is_check()
   if invites_protest and reader.has_unread_protest and not (is_challenge or says_yes) {
     return Reading {}
   }
 
   // Nor must it pass for standing by a queried reply.
-  if question.news is not none and reader.has_unread_protest and not is_news_settled {
+  if question.kind is :query(_) and reader.has_unread_protest and not is_news_settled {
     return Reading {}
   }
 
@@ -777,10 +785,10 @@ fn read_line(line: Str, question: Question, beliefs: [Fact]) -> Reading {
 // `beliefs` says whom a name belongs to, and what needs no introduction.
 pub fn read_reply(line: Str, question: Question, beliefs: [Fact]) -> Reading {
   reading = read_line(line, question, beliefs)
-  detail = question.detail else return reading
-  if reading.is_challenge or not beliefs.any(fact => conflicts(fact, detail)) { return reading }
+  premise = question.premise() else return reading
+  if reading.is_challenge or not beliefs.any(fact => conflicts(fact, premise)) { return reading }
 
   // What's really so only helps to read a challenge. Any other line is read as it would be if the
   // check were honest, so that the way she takes it can't give a trick away.
-  read_line(line, question, beliefs.filter(fact => not conflicts(fact, detail)))
+  read_line(line, question, beliefs.filter(fact => not conflicts(fact, premise)))
 }

@@ -464,7 +464,7 @@ expect not read_reply("Yes, it saves money", glad_of_no_dog, []).is_challenge
 const every_check: List<Question> = [saltby, baker, gus, glad_he_races, glad_of_no_dog]
 
 fn denial_of(check: Question) -> Text {
-  wording.describe((check.detail else panic("it isn't a check")).opposite())
+  wording.describe((check.premise() else panic("it isn't a check")).opposite())
 }
 
 test "a protest at any check denies its detail, and nothing else" {
@@ -544,8 +544,8 @@ const my_life: List<Fact> = [
 
 // The same life, changed so that the check is honest.
 fn life_fitting(check: Question) -> List<Fact> {
-  detail = check.detail else panic("it isn't a check")
-  my_life.map(fact => if conflicts(fact, detail) { detail } else { fact })
+  premise = check.premise() else panic("it isn't a check")
+  my_life.map(fact => if conflicts(fact, premise) { premise } else { fact })
 }
 
 test "the right town, job or name corrects a trick, and does no harm at an honest check" {
@@ -610,9 +610,9 @@ test "a line that doesn't challenge a trick is read as if the check were honest"
     "Yes, and I hate Conrad",
   )
   reading = read_reply(line, check, my_life)
-  detail = check.detail else panic("it isn't a check")
-  unchecked = my_life.filter(fact => not conflicts(fact, detail))
-  expect reading.is_challenge or reading == read_reply(line, check, unchecked + [detail])
+  premise = check.premise() else panic("it isn't a check")
+  unchecked = my_life.filter(fact => not conflicts(fact, premise))
+  expect reading.is_challenge or reading == read_reply(line, check, unchecked + [premise])
 }
 
 test "a challenge takes the place of an answer that has her detail in it" {

@@ -60,12 +60,13 @@ pub fn start(seed: Int) -> (Ride, List<Line>) {
   (ride, lines)
 }
 
-// If her question is a trick, what she'll say against its detail if you let that pass.
+// If her question is a trick, what she'll say against its premise if you let that pass.
 fn Ride.trap(self) -> Objection? {
-  claim (result is not none) == (@question?.detail is some(detail) and not @memory.allows([detail]))
-  claim if result is some(found) { @question?.detail == found.said }
+  claim (result is not none)
+    == (@question?.premise() is some(premise) and not @memory.allows([premise]))
+  claim if result is some(found) { @question?.premise() == found.said }
 
-  @memory.objection_to([try @question?.detail])
+  @memory.objection_to([try @question?.premise()])
 }
 
 // What she's waiting for you to answer.
@@ -288,16 +289,17 @@ fn Ride.react(edit self, heard: Reading, line: Str) -> List<Line> {
     @is_unreplied(next)
   }
 
-  // If you fall for a trick, she objects to its detail, queries nothing and accepts nothing.
-  claim if falls and before.question?.detail is some(detail) {
-    before.memory.justifies(@slips[@slips.size - 1], [detail])
+  // If you fall for a trick, she objects to its premise, queries nothing and accepts nothing.
+  claim if falls and before.question?.premise() is some(premise) {
+    before.memory.justifies(@slips[@slips.size - 1], [premise])
       and @held is none
       and @memory == before.memory
   }
 
-  // Whatever you say, a detail that goes against the story stays out of it.
-  claim if before.question?.detail is some(detail) and not agree([detail], before.memory.story) {
-    not @memory.story.has(detail)
+  // Whatever you say, a premise that goes against the story stays out of it.
+  claim if before.question?.premise() is some(premise)
+      and not agree([premise], before.memory.story) {
+    not @memory.story.has(premise)
   }
 
   // You catch a trick just when she accepts a line that challenges it, unless you already have.

@@ -324,7 +324,7 @@ test "at every question, calling it a lie never accepts the past that it assumes
       if question.preamble.contains("another of Maud's") {
         expect ride.after(line) == ride
       } else {
-        is_challenge = has_past or question.detail is not none
+        is_challenge = has_past or question.is_check()
         expect ride.takes_alike(line, if is_challenge { "That never happened" } else { "No" })
       }
     }
@@ -589,7 +589,7 @@ test "whatever you type, she assumes only what she believes, but for Maud's goss
   while copy ride.question is some(question) {
     beliefs = ride.life.known + ride.memory.story
     unfounded = question.assumptions.filter(fact => not beliefs.any(each => each.implies(fact)))
-    is_trick = players.is_trick(ride) and unfounded is [only] and question.detail == only
+    is_trick = players.is_trick(ride) and unfounded is [only] and question.premise() == only
     expect unfounded == [] or question.preamble.contains("Maud") or is_trick
     _ = ride.reply(players.next_line(edit rng, ride))
   }
@@ -1012,7 +1012,7 @@ test "an unread protest at gossip or a check is free, unless the line challenges
   set_time_limit(120s)
   for (ride, question) in stops(each(0..4)) {
     for protest in unread_protests {
-      if not question.preamble.contains("Maud") and question.detail is none {
+      if not question.preamble.contains("Maud") and not question.is_check() {
         expect if question.asks is :whether(_) { ride.after("No, {protest}") != ride }
         continue
       }
@@ -1531,7 +1531,7 @@ test "putting Maud right is no confession" {
 test "however it's put, pinning Maud's gossip on somebody else never accepts it" {
   set_time_limit(120s)
   for (ride, question) in stops(each(0..4)) {
-    if not question.names_maud() { continue }
+    if question.kind is not :gossip { continue }
 
     name = ride.memory.story.first_where(fact => fact.verb == "be called") else {
       ride.life.known.last_where(fact => fact.verb == "be called") else panic("there's a sibling")

@@ -1,9 +1,9 @@
 // Which question she asks next.
 part of rides
 
-// A check's detail is the one thing that she may assume against her better knowledge.
+// A check's premise is the one thing that she may assume against her better knowledge.
 fn Ride.can_ask(self, question: Question) -> Bool {
-  @memory.objection_to(question.assumptions.filter(part => question.detail != part)) is none
+  @memory.objection_to(question.assumptions.filter(part => question.premise() != part)) is none
 }
 
 const max_follow_ups = 3
@@ -73,7 +73,7 @@ fn Ride.move_on(edit self, just_said: [Fact]) -> List<Line> {
   @has_pressed = false
   while @next_question(just_said) is some(next) {
     is_answered = next.asks is not :anything and just_said.any(fact => next.is_answered_by(fact))
-    if @can_ask(next) and (not is_answered or next.detail is not none or @has_clue(next)) {
+    if @can_ask(next) and (not is_answered or next.is_check() or @has_clue(next)) {
       @question = next
       if @trap() is not none { @trick_count += 1 }
       asking = Line.speech("{next.preamble} {next.words}".trim())
