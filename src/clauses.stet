@@ -354,53 +354,66 @@ fn Listener.resumed_remark(self, who: Who, predicate: Predicate) -> Fact? {
   if resumes { remark } else { none }
 }
 
-// Reads a short answer, such as "he hasn't" or "I never did".
-fn Listener.hear_echo(edit self, who: Who, predicate: Predicate, mood: Mood) -> Bool {
-  if @resumed_remark(who, predicate) is some(remark) {
-    // "I never smoked, but I do now" leaves the "never" in the past.
-    if not predicate.is_negated and @stated.last() == remark.opposite() { _ = @stated.pop() }
-    @hear_fact(remark, predicate, mood)
+// After "Are you glad that he races?", "I'm not" answers her, and "he doesn't" is about the racing.
+fn Listener.answer_glad_check(
+  edit self,
+  choice: YesOrNo,
+  who: Who,
+  predicate: Predicate,
+  mood: Mood,
+) -> Bool {
+  is_degree = predicate.helper == "" and not (predicate.is_past or predicate.is_never)  // "Very"
+  is_answer = is_degree or (who.is_empty() and predicate.helper == "be")
+  if not is_answer and who != choice.topic.who { return false }
+
+  asked = if is_answer { choice.yes } else { choice.topic }
+  @hear_fact(asked, Predicate { ..predicate, is_perfect: false }, mood)
+  true
+}
+
+// Whether it sets the present against the past, as "I still do" and "I don't now" do.
+fn stresses_present(predicate: Predicate) -> Bool {
+  is_denied_now = predicate.is_negated
+    and (predicate.says_now or predicate.is_recent or predicate.helper == "have")
+  (predicate.assumes_past or is_denied_now) and not predicate.is_about_past()
+}
+
+// An answer to her query may be in another tense than the news.
+fn Listener.answer_query(
+  edit self,
+  choice: YesOrNo,
+  news: Fact,
+  predicate: Predicate,
+  mood: Mood,
+) -> Bool {
+  // After "You once smoked?", "I don't anymore" says that you did.
+  if news.time == :before and stresses_present(predicate) {
+    @state(choice.topic.at(:before), mood)
+    @state(Fact { ..choice.topic, holds: not predicate.is_negated }, mood)
     return true
   }
 
-  choice = @yes_or_no() else return false
-
-  // After "Are you glad that he races?", "I'm not" answers her, and "he doesn't" is about the
-  // racing.
-  if @gladness() is some(glad) {
-    is_degree = predicate.helper == "" and not (predicate.is_past or predicate.is_never)  // "Very"
-    is_answer = is_degree or (who.is_empty() and predicate.helper == "be")
-    if not is_answer and who != choice.topic.who { return false }
-    asked = if is_answer { glad } else { choice.topic }
-    @hear_fact(asked, Predicate { ..predicate, is_perfect: false }, mood)
-    return true
+  // A bare "I don't" is a no there, as "I didn't" is after "You have a llama?".
+  is_other_tense = predicate.is_about_past() != (news.time == :before)
+  if news.holds and predicate.is_negated and is_other_tense {
+    if mood == :stating { @has_said_no = true }
+    if news.time == :before { return true }
   }
 
+  @answer_question(choice, news.who, predicate, mood)
+}
+
+fn Listener.answer_question(
+  edit self,
+  choice: YesOrNo,
+  who: Who,
+  predicate: Predicate,
+  mood: Mood,
+) -> Bool {
+  // After "You have a llama?", "he doesn't" isn't about having one.
   if choice.topic.verb == "have" and who != choice.topic.who {
     @blank_count += 1
     return false
-  }
-
-  if copy @question.kind is :query(news) and news.who == who {
-    is_about_now = predicate.assumes_past
-      or (predicate.is_negated
-        and (predicate.says_now
-          or predicate.is_recent
-          or (predicate.helper == "have" and not predicate.is_about_past())))
-
-    // After "You once smoked?", "I don't anymore" says that you did.
-    if news.time == :before and is_about_now and not predicate.is_about_past() {
-      @state(choice.topic.at(:before), mood)
-      @state(Fact { ..choice.topic, holds: not predicate.is_negated }, mood)
-      return true
-    }
-
-    // A bare "I don't" is a no there, as "I didn't" is after "You have a llama?".
-    is_other_tense = predicate.is_about_past() != (news.time == :before)
-    if news.holds and predicate.is_negated and is_other_tense {
-      if mood == :stating { @has_said_no = true }
-      if news.time == :before { return true }
-    }
   }
 
   // After "Has he stopped?", both "he hasn't" and "he didn't" are about the stopping.
@@ -417,6 +430,23 @@ fn Listener.hear_echo(edit self, who: Who, predicate: Predicate, mood: Mood) -> 
   asked = if tensed.is_past or tensed.is_perfect { choice.topic } else { choice.yes }
   @hear_fact(Fact { ..asked, who, holds: true }, tensed, mood)
   true
+}
+
+// Reads "he hasn't" or "I never did", whose verb comes from your own remark or else her question.
+fn Listener.hear_unsaid_verb(edit self, who: Who, predicate: Predicate, mood: Mood) -> Bool {
+  if @resumed_remark(who, predicate) is some(remark) {
+    // "I never smoked, but I do now" leaves the "never" in the past.
+    if not predicate.is_negated and @stated.last() == remark.opposite() { _ = @stated.pop() }
+    @hear_fact(remark, predicate, mood)
+    return true
+  }
+
+  choice = @yes_or_no() else return false
+  match copy @question.kind {
+    :glad_check(_) => @answer_glad_check(choice, who, predicate, mood)
+    :query(news) if news.who == who => @answer_query(choice, news, predicate, mood)
+    :ordinary | :gossip | :check(_) | :query(_) => @answer_question(choice, who, predicate, mood)
+  }
 }
 
 type Change = stop | start | carry_on
@@ -530,7 +560,7 @@ pub fn Listener.hear_predicate(
   mood = if predicate.is_hedged { :hedging } else { outer }
   shared_size = replace(edit predicate.shared_size, 0)
   @last_clause = (who, predicate)
-  if predicate.verb == "" { return @hear_echo(who, predicate, mood) }
+  if predicate.verb == "" { return @hear_unsaid_verb(who, predicate, mood) }
   if @hear_attitude(who, predicate, mood) { return true }
   if @correction() is some(right) and @gives_in_passing(who, predicate, right) {
     @state(right, mood)
