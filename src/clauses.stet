@@ -23,8 +23,8 @@ pub type Listener {
   pub readonly cast: Cast,
   pub readonly expected: Fact? = none,  // the name, town or job that she's after, if she has it
   assumed: List<Fact> = [],
-  echoed: List<Fact> = [],  // her assumptions, repeated by a reply that may yet challenge them
-  had: List<Fact> = [],     // possessions that were spoken of in the past tense
+  repeated: List<Fact> = [],  // her assumptions, repeated by a reply that may yet challenge them
+  had: List<Fact> = [],       // possessions that were spoken of in the past tense
   stated: List<Fact> = [],
   suggested: List<Fact> = [],              // stated, unless the reply goes on to say otherwise
   last_remark: (Fact, Predicate)? = none,  // the latest activity, and how it was put
@@ -45,7 +45,7 @@ pub fn Listener.new(question: Question, beliefs: [Fact], guesser: Guesser = Gues
 }
 
 // The right name, town or job, if her check has a wrong one.
-pub fn Listener.correction(self) -> Fact? {
+pub fn Listener.truth_behind_trick(self) -> Fact? {
   if conflicts(try @expected, try @question.premise()) { @expected } else { none }
 }
 
@@ -90,9 +90,9 @@ pub fn Listener.speech(self) -> Speech {
   })
 
   said = @stated + @suggested
-  echoes = @echoed.filter(fact => not said.any(each => conflicts(each, fact)))
+  repeats = @repeated.filter(fact => not said.any(each => conflicts(each, fact)))
   granted = distinct(@assumed)  // Every mention of somebody takes the same things for granted.
-  assumed = echoes + granted + possessions + disputed_commonplaces(said + granted, @cast.beliefs)
+  assumed = repeats + granted + possessions + disputed_commonplaces(said + granted, @cast.beliefs)
   firm = assumed + @stated
   kept = @suggested.filter(fact => not firm.any(each => conflicts(each, fact)))
   Speech { assumed, stated: kept + @stated }
@@ -116,8 +116,8 @@ pub fn Listener.overrule(edit self, fact: Fact) {
 }
 
 // The "no" of "My llama? No" denies the llama that it repeats.
-pub fn Listener.drop_echoes_against(edit self, answer: Fact) {
-  @echoed.retain(fact => not conflicts(fact, answer.at(:now)))
+pub fn Listener.drop_repeats_against(edit self, answer: Fact) {
+  @repeated.retain(fact => not conflicts(fact, answer.at(:now)))
 }
 
 // Whether the reply confirms this or denies it, and doesn't only repeat it.
@@ -150,7 +150,7 @@ pub fn Listener.assume_all(edit self, assumed: [Fact], predicate: Predicate) {
     is_hers = @question.assumptions.any(each => each.implies(fact))
       or (@question.kind is :query(news) and news.at(:now).implies(fact))
     if affirms_nothing and is_hers {
-      @echoed.push_unique(fact)
+      @repeated.push_unique(fact)
     } else if not is_past or fact.verb != "have" or nouns.is_for_life(fact.object) {
       @assumed.push(fact)
     } else if partings.has(predicate.verb) and not @believes(fact) {
@@ -331,24 +331,24 @@ fn Listener.resumed_remark(self, who: Who, predicate: Predicate) -> Fact? {
   (remark, earlier) = try @last_remark
   if remark.who != who or not remark.holds or remark.detail == "to" { return none }
 
-  is_echo = predicate.verb == ""
-  if is_echo and predicate.is_about_past() { return none }
+  is_verb_unsaid = predicate.verb == ""
+  if is_verb_unsaid and predicate.is_about_past() { return none }
 
   is_aside = @yes_or_no() is some(choice) and choice.topic.who != who
 
   // After "Do you still pull teeth?", the "am" of "I was rich, but I'm not" can't be about that.
-  if is_echo and predicate.helper == "be" and remark.verb == "be" and earlier.is_past {
+  if is_verb_unsaid and predicate.helper == "be" and remark.verb == "be" and earlier.is_past {
     could_answer =
       @yes_or_no() is some(choice) and (choice.helper == "be" or choice.topic.verb == "be")
     if not could_answer { return remark }
   }
 
   resumes = match (earlier.is_past, earlier.is_negated) {
-    (true, true) => is_echo
+    (true, true) => is_verb_unsaid
       and not predicate.is_negated
       and (earlier.is_lapsed or is_aside or predicate.says_now or not earlier.is_never)
     (true, false) => earlier.is_lapsed or is_aside
-    (false, _) => is_aside and is_echo and predicate.is_negated == earlier.is_negated
+    (false, _) => is_aside and is_verb_unsaid and predicate.is_negated == earlier.is_negated
   }
 
   if resumes { remark } else { none }
@@ -562,7 +562,7 @@ pub fn Listener.hear_predicate(
   @last_clause = (who, predicate)
   if predicate.verb == "" { return @hear_unsaid_verb(who, predicate, mood) }
   if @hear_attitude(who, predicate, mood) { return true }
-  if @correction() is some(right) and @gives_in_passing(who, predicate, right) {
+  if @truth_behind_trick() is some(right) and @gives_in_passing(who, predicate, right) {
     @state(right, mood)
   }
 

@@ -4,7 +4,8 @@
 // ["brother", "dog"] is the brother's dog.
 pub type Who = List<Text>
 
-// `before` means "at some time in the past", so its denial means "never".
+// `before` means "at some time in the past", so its denial covers all of the past. That says
+// nothing of the present, and is only worded as "never" if the present is denied too.
 pub type Time = now | before
 
 pub data Fact {

@@ -159,13 +159,13 @@ pub const challenges = phrase_list("""
   what, no, who is, who 's, there is no such, there 's no such, there is no, there 's no, there was no
   """)
 
-// At a check, these lead into what she should have said.
-pub const corrections = phrase_list("""
+// At a check or at gossip, these lead into what she should have said.
+pub const you_mean = phrase_list("""
   you mean, you must mean, do you mean, do not you mean, surely you mean
   """)
 
-// So do these, but "I told you earlier" doesn't offer a town.
-pub const reminders = phrase_list("i said that, i said, i told you that, i told you, you said")
+// So do these, at a check alone. But "I told you earlier" doesn't offer a town.
+pub const i_told_you = phrase_list("i said that, i said, i told you that, i told you, you said")
 
 // What's left of the phrase after the first of these that it starts with.
 pub fn after_any(starts: [Text], phrase: [Word]) -> [Word]? {

@@ -141,7 +141,7 @@ pub fn scapegoat(said: [Word], is_question: Bool, question: Question, cast: Cast
   if question.kind is not :gossip { return none }
 
   blamed = if is_question { none } else { idioms.after_any(blamings, said) }
-  named = without_tail(try (idioms.after_any(idioms.corrections, said) else blamed))
+  named = without_tail(try (idioms.after_any(idioms.you_mean, said) else blamed))
   if stranger_size(named, cast) is some(size) and only_blames(named[size..], choice.topic) {
     return Mention { who: ["somebody"], size }
   }

@@ -7,7 +7,7 @@ import ./wording
 pub data YesOrNo {
   yes: Fact,     // what "yes" says. "No" says the opposite.
   topic: Fact,   // what a reply such as "he never did" leaves unsaid
-  helper: Text,  // the verb that a short answer echoes, as "have" in "he hasn't"
+  helper: Text,  // the verb that a short answer uses, as "have" in "he hasn't"
 }
 
 pub type Asks = whether(YesOrNo) | which(Who, Attribute) | anything

@@ -345,11 +345,11 @@ fn Reader.hear_other_value(edit self, piece: [Word], is_question: Bool, mood: Mo
   true
 }
 
-// Reads a bare answer to "what?" or "where?", or one that corrects a check.
+// Reads a bare answer to "what?" or "where?", or one that gives the truth behind a trick.
 fn Reader.hear_value(edit self, piece: [Word], link: Str, is_question: Bool, mood: Mood) -> Bool {
   is_introduced = text_at(piece, 0) is "it" | "that" and text_at(piece, 1) is "is" | "'s"
   said = piece[if is_introduced { 2 } else { 0 }..]
-  if @listener.correction() is some(right) {
+  if @listener.truth_behind_trick() is some(right) {
     if @hear_expected(said, mood) { return true }
 
     // "Conrad is coming" gives his name, and goes on to say more.
@@ -541,11 +541,11 @@ fn Reader.hear_piece(edit self, piece: Piece, is_question: Bool) {
     if @hear_denial(rest, if is_question { :hedging } else { @sentence.mood }) { return }
     if idioms.after_any(idioms.openers, rest) is some(after) {
       rest = after
-    } else if is_check and idioms.after_any(idioms.corrections, rest) is some(after) {
+    } else if is_check and idioms.after_any(idioms.you_mean, rest) is some(after) {
       if @hear_other_value(after, is_question, @sentence.mood) { return @understand() }
       rest = after
     } else if is_check
-        and idioms.after_any(idioms.reminders, rest) is some(after)
+        and idioms.after_any(idioms.i_told_you, rest) is some(after)
         and not is_stray_denial(after, @listener.question) {
       rest = after
     } else if idioms.after_any(idioms.hedges, rest) is some(after) {
@@ -710,7 +710,7 @@ fn hear_line(line: Str, question: Question, beliefs: [Fact], guesser: Guesser) -
 fn Reader.settle_news(edit self, news: Fact) -> Bool {
   if @short_answer is none and @listener.has_said_no { @short_answer = news.opposite() }
   answer = copy @short_answer else return @listener.settles(news)
-  @listener.drop_echoes_against(answer)
+  @listener.drop_repeats_against(answer)
   true
 }
 

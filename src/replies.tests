@@ -548,7 +548,7 @@ fn life_fitting(check: Question) -> List<Fact> {
   my_life.map(fact => if conflicts(fact, premise) { premise } else { fact })
 }
 
-test "the right town, job or name corrects a trick, and does no harm at an honest check" {
+test "the right town, job or name challenges a trick, and does no harm at an honest check" {
   (check, right, sentence) = each(
     (
       saltby,
