@@ -1,5 +1,5 @@
 // Recognizes the denials that only make sense at a check, a query or gossip, such as "Not Saltby".
-import ./facts { Fact }
+import ./facts { Fact, Who }
 import ./guesses
 import ./idioms { phrase_list, spelled_out }
 import ./mentions { Cast, Mention }
@@ -151,4 +151,11 @@ pub fn scapegoat(said: [Word], is_question: Bool, question: Question, cast: Cast
   is_somebody = is_partner(noun) or noun.words().any(word => nouns.is_being(word))
   is_blamed = mention.who != choice.topic.who and only_blames(named[mention.size..], choice.topic)
   if is_somebody and is_blamed { mention } else { none }
+}
+
+// The challenge that a "not" and a noun would make, as something that `who` doesn't have.
+pub fn contrast(who: Who, piece: [Word], question: Question) -> Fact? {
+  noun = nouns.object_key(predicates.without_tail(piece[1..]))
+  denial = nouns.having(who, noun).opposite()
+  if noun != "" and question.is_challenged_by(denial) { denial } else { none }
 }

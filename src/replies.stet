@@ -13,13 +13,14 @@ import ./memory { Speech }
 import ./mentions
 import ./nouns
 import ./openings
+import ./pieces { Piece }
 import ./predicates { Predicate, has_verb, is_helper, read_predicate }
 import ./protests
 import ./questions { Question, YesOrNo }
 import ./times
 import ./trials
 import ./verbs { read_verb }
-import ./words { Word, starts_subject, text_at }
+import ./words { Phrase, Word, starts_subject, text_at }
 
 pub data Reading {
   speech: Speech = Speech {},
@@ -50,51 +51,6 @@ type Reader {
   has_lost_denial: Bool = false,  // whether a fragment that begins with "not" made no sense
   has_unread_protest: Bool = false,  // whether nothing was made of some "not" or "never"
   disputed: Fact? = none,  // the past that she took for granted, if it's been called a lie
-}
-
-// A clause, or a part of one, and the word such as "and" that it follows, if any.
-data Piece { words: List<Word>, link: Text }
-
-// Whether a fragment carries on past this conjunction, as in "anywhere but Oslo", "not drinking and
-// driving", "not if I can help it" and "born and bred".
-fn runs_on(piece: [Word], link: Str, rest: [Word]) -> Bool {
-  if piece is [word] and word.text is "anything" | "anywhere" { return link == "but" }
-  if piece is [word] and word.text == "not" { return true }
-  if text_at(piece, piece.size - 1) == "born" and text_at(rest, 0) == "bred" { return true }
-
-  at = piece.first_items(3).find_where(word => word.text == "not") else return false
-  is_complete = at == piece.size - 1
-    or has_verb(piece[..at])
-    or (piece.size <= 8 and idioms.idiom_of(piece[at..]) is not none)
-  starts_clause = starts_subject(text_at(rest, 0))
-    and rest.first_items(4).any(word => predicates.looks_like_verb(word.text))
-  not is_complete and (link is "or" | "if" | "unless" or (link == "and" and not starts_clause))
-}
-
-fn split_at_conjunctions(phrase: [Word]) -> List<Piece> {
-  var pieces = List<Piece>(), start = 0
-  for at, word in phrase {
-    is_break = word.text is "and" | "or" | "but" | "if" | "unless"
-      or (mentions.conjunctions.has(word.text) and starts_subject(text_at(phrase, at + 1)))
-      or (word.text == "because" and text_at(phrase, at + 1) is "that" | "there")
-    if is_break and not runs_on(phrase[start..at], word.text, phrase[at + 1..]) {
-      var piece = Piece { words: phrase[start..at], link: text_at(phrase, start - 1) }
-
-      // "Nothing but teeth" is teeth, and nothing else.
-      if text_at(phrase, at - 1) is "nothing" | "anything"
-          and word.text == "but"
-          and at > start + 1
-          and not starts_subject(text_at(phrase, at + 1)) {
-        piece.words.push(Word("else"))
-      }
-
-      pieces.push(piece)
-      start = at + 1
-    }
-  }
-
-  pieces.push(Piece { words: phrase[start..], link: text_at(phrase, start - 1) })
-  pieces.filter(piece => not piece.words.is_empty())
 }
 
 // Notes that some of the line made sense, whether or not it said anything.
@@ -228,26 +184,8 @@ fn Reader.hear_contrast(edit self, piece: [Word]) -> Bool {
   (who, predicate) = @listener.last_clause else return false
   if predicate.verb is not "have" | "own" or predicate.is_hedged { return false }
 
-  @listener.state(contrast(who, piece, @listener.question) else return false)
+  @listener.state(protests.contrast(who, piece, @listener.question) else return false)
   true
-}
-
-// The challenge that a "not" and a noun would make, as something that `who` doesn't have.
-fn contrast(who: Who, piece: [Word], question: Question) -> Fact? {
-  noun = nouns.object_key(predicates.without_tail(piece[1..]))
-  denial = nouns.having(who, noun).opposite()
-  if noun != "" and question.is_challenged_by(denial) { denial } else { none }
-}
-
-// Supplies the comma of "I have a wife not a husband".
-fn split_at_contrast(piece: Piece, question: Question) -> List<Piece> {
-  at = piece.words.find_where(word => word.text == "not") else return [piece]
-  (clause, rest) = (piece.words[..at], piece.words[at..])
-  is_contrast = clause.any(word => word.text is "have" | "own")
-    and mentions.can_be_in_noun(text_at(clause, at - 1))
-    and contrast([], rest, question) is not none
-  if not is_contrast { return [piece] }
-  [Piece { words: clause, link: piece.link }, Piece { words: rest, link: "" }]
 }
 
 // "She" is Maud too, unless you've spoken of somebody since.
@@ -515,7 +453,7 @@ fn Reader.lose(edit self, piece: [Word]) {
 // A denial that isn't read as a challenge may still be meant as one, as in "I told you I never
 // did", so that's left to go unread.
 fn is_stray_denial(clause: [Word], question: Question) -> Bool {
-  clause.any(word => word.text is "not" | "never") and not is_challenge_to(question, clause)
+  clause.any(word => word.text is "not" | "never") and not trials.is_challenge(clause, question)
 }
 
 fn Reader.hear_piece(edit self, piece: Piece, is_question: Bool) {
@@ -603,69 +541,10 @@ fn Reader.hear_piece(edit self, piece: Piece, is_question: Bool) {
   if makes_sense { @understand() } else { @lose(rest) }
 }
 
-// "If" states neither of its sides, and nor does "or", unless it's as in "I have no dog or cat".
-// `is_denied` says that the phrase carries on a list like that.
-fn is_undecided(phrase: [Word], is_denied: Bool) -> Bool {
-  is_negated = is_denied or phrase.any(word => word.text is "not" | "no" | "never")
-  phrase.any(word => word.text is "if" | "unless") or any at in 0..phrase.size {
-    phrase[at].text == "or" and (not is_negated or starts_subject(text_at(phrase, at + 1)))
-  }
-}
-
-// Whether the words are a yes or a no and nothing more, as "well no" and "no I don't" are.
-fn is_yes_or_no(phrase: [Word]) -> Bool {
-  if phrase.size > 8 { return false }
-  if idioms.after_any(idioms.openers, phrase) is some(rest) and is_yes_or_no(rest) { return true }
-
-  any end in 1..=phrase.size {
-    idioms.idiom_of(phrase[..end]) is some(:yes | :no) and phrase[end..].all(word => {
-      starts_subject(word.text)
-        or predicates.is_tail(word.text)
-        or is_helper(word.text)
-        or word.text == "not"
-    })
-  }
-}
-
 // Whether the line so far has a yes or a no, or a short answer such as "I don't".
 fn Reader.has_answered(self) -> Bool {
   @idioms_heard.any(idiom => idiom is :yes | :no | :untrue)
     or (@listener.last_clause is some((_, predicate)) and predicate.verb == "")
-}
-
-// Whether the first clause is negative, or challenges her without that, as "I'm single" can.
-fn starts_with_denial(phrase: [Word], question: Question) -> Bool {
-  clause =
-    phrase[..phrase.find_where(word => mentions.conjunctions.has(word.text)) else phrase.size]
-  clause.any(word => word.text is "not" | "never" | "no" | "nothing")
-    or is_challenge_to(question, clause)
-}
-
-fn is_challenge_to(question: Question, clause: [Word]) -> Bool {
-  trials.as_clause(clause, question).any(fact => question.is_challenged_by(fact))
-}
-
-const reasons = idioms.phrase_list("""
-  seeing as how, seeing as, seeing that, seeing how, given that, considering that, considering
-  """)
-
-// Turns a "seeing as" into "because", if it opens the phrase or follows a yes or a no. So it does a
-// "since" or an "as", if that comes between a yes or a no and a denial.
-fn Reader.with_because(self, take phrase: List<Word>) -> List<Word> {
-  if phrase.find_where(word => word.text is "seeing" | "given" | "considering") is some(start)
-      and (start == 0 or is_yes_or_no(phrase[..start]))
-      and idioms.after_any(reasons, phrase[start..]) is some(reason)
-      and (starts_subject(text_at(reason, 0)) or text_at(reason, 0) is "that" | "there") {
-    return phrase[..start] + [Word("because")] + reason
-  }
-
-  at = phrase.find_where(word => word.text is "since" | "as") else return phrase
-  follows_answer = if at == 0 { @has_answered() } else { is_yes_or_no(phrase[..at]) }
-  if follows_answer and starts_with_denial(phrase[at + 1..], @listener.question) {
-    phrase[at].text = "because"
-  }
-
-  phrase
 }
 
 // Whether the rest of the line shows what "that's a lie" meant, by naming the false part, or by
@@ -676,33 +555,33 @@ fn Reader.explains_dispute(self, past: Fact) -> Bool {
   })
 }
 
+// `link` is the "and" or "or" of the list that the phrase would carry on, if any.
+fn Reader.hear_phrase(edit self, phrase: Phrase, link: Str) {
+  var said = copy phrase.words, is_denied = false
+
+  // The comma of "dogs, cats and goats" stands for an "and".
+  if link != ""
+      and @has_clause_in_sentence()
+      and @listener.last_clause is some((_, earlier))
+      and lists.is_open(earlier) {
+    if said[0].text != link { said.insert(0, Word(link)) }
+    is_denied = lists.is_denied(earlier)
+  }
+
+  if pieces.is_undecided(said, is_denied) { @sentence.mood = :hedging }
+  for piece in pieces.split(said, @listener.question, @has_answered()) {
+    @hear_piece(piece, phrase.is_question)
+  }
+
+  if phrase.ends_sentence {
+    @sentence = Sentence { clause_before: @listener.last_clause }
+  }
+}
+
 fn hear_line(line: Str, question: Question, beliefs: [Fact], guesser: Guesser) -> Reader {
   var reader = Reader { listener: Listener(question, beliefs, guesser) }
   phrases = words.phrases(line)
-  for at, link in lists.links(phrases) {
-    phrase = phrases[at]
-    var said = copy phrase.words, is_denied = false
-
-    // The comma of "dogs, cats and goats" stands for an "and".
-    if link != ""
-        and reader.has_clause_in_sentence()
-        and reader.listener.last_clause is some((_, earlier))
-        and lists.is_open(earlier) {
-      if said[0].text != link { said.insert(0, Word(link)) }
-      is_denied = lists.is_denied(earlier)
-    }
-
-    if is_undecided(said, is_denied) { reader.sentence.mood = :hedging }
-    pieces = split_at_conjunctions(reader.with_because(said))
-    for piece in pieces.flat_map(whole => split_at_contrast(whole, question)) {
-      reader.hear_piece(piece, phrase.is_question)
-    }
-
-    if phrase.ends_sentence {
-      reader.sentence = Sentence { clause_before: reader.listener.last_clause }
-    }
-  }
-
+  for at, link in lists.links(phrases) { reader.hear_phrase(phrases[at], link) }
   reader
 }
 

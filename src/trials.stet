@@ -23,3 +23,7 @@ pub fn as_predicate(who: Who, phrase: [Word], question: Question) -> List<Fact> 
     _ = listener.hear_predicate(who, read_predicate(phrase), :stating)
   })
 }
+
+pub fn is_challenge(clause: [Word], question: Question) -> Bool {
+  as_clause(clause, question).any(fact => question.is_challenged_by(fact))
+}
