@@ -60,6 +60,11 @@ fn Reader.understand(edit self) { @reading.is_understood = true }
 // can't be told from it, and doesn't count.
 fn Reader.has_clause_in_sentence(self) -> Bool { @listener.last_clause != @sentence.clause_before }
 
+// A question of yours states nothing, whatever the mood of its sentence.
+fn Reader.mood(self, is_question: Bool) -> Mood {
+  if is_question { :hedging } else { @sentence.mood }
+}
+
 fn Reader.deny_ever(edit self, fact: Fact) {
   @listener.state(fact.at(:before).opposite())
   @listener.state(fact.at(:now).opposite())
@@ -161,16 +166,20 @@ fn Reader.hear_challenge(edit self, piece: [Word]) -> Bool {
     @listener.question.assumptions.first_where(fact => picks_out(rest, fact)) else return false
   is_about_now = target.verb == "be called" or @listener.question.premise() == target
   if is_about_now { @listener.state(target.opposite()) } else { @deny_ever(target) }
+  @understand()
   true
 }
 
 // Reads "that was my brother" or "you mean my wife", where she has it from Maud.
 fn Reader.hear_scapegoat(edit self, piece: [Word], is_question: Bool) -> Bool {
+  if @sentence.mood == :hedging { return false }
+
   other =
     protests.scapegoat(piece, is_question, @listener.question, @listener.cast) else return false
   if (@listener.question.subject(), other.who) is ([spouse], [noun]) and protests.is_partner(noun) {
     for fact in other.assumed { @listener.state(fact) }
     @listener.state(nouns.having([], spouse).opposite())
+    @understand()
   } else {
     @listener.assume_all(other.assumed, Predicate {})
     @hear_idiom(:untrue)
@@ -239,13 +248,13 @@ fn Reader.is_sentence(self, piece: [Word]) -> Bool {
 }
 
 // Reads a short answer that has in it the name, town or job that she expects.
-fn Reader.hear_expected(edit self, answer: [Word], mood: Mood) -> Bool {
+fn Reader.hear_expected(edit self, answer: [Word]) -> Bool {
   known = copy @listener.expected else return false
 
   // "Oslo, Pellwick is too far" gives Oslo, but "Easy, Pellwick is home" doesn't give Easy.
   is_remark = answer.any(word => is_helper(word.text))
     and text_at(answer, answer.size - 1) is not "home" | "name"
-  is_aside = @has_bare_word and (mood == :hedging or is_remark)
+  is_aside = @has_bare_word and (@sentence.mood == :hedging or is_remark)
   if is_aside or @is_sentence(answer) or not answers.gives(answer, known) { return false }
 
   // "With my llama" supposes a llama, but "my Theo" doesn't suppose a theo.
@@ -253,7 +262,7 @@ fn Reader.hear_expected(edit self, answer: [Word], mood: Mood) -> Bool {
     if not answers.gives(part, known) { _ = @listener.hear_possessives(part) }
   }
 
-  @listener.state(known, mood)
+  @listener.state(known, @sentence.mood)
   true
 }
 
@@ -264,7 +273,7 @@ fn Reader.repeats_premise(self, piece: [Word]) -> Bool {
 }
 
 // Reads the "Oslo" of "You mean Oslo", which is neither what she said nor what she has.
-fn Reader.hear_other_value(edit self, piece: [Word], is_question: Bool, mood: Mood) -> Bool {
+fn Reader.hear_other_value(edit self, piece: [Word], is_question: Bool) -> Bool {
   known = copy @listener.expected else return false
   answer = answers.without_fillers(predicates.without_tail(piece))
   if answers.is_clause(answer) or answer.size > 4 or idioms.idiom_of(answer) is not none {
@@ -279,27 +288,28 @@ fn Reader.hear_other_value(edit self, piece: [Word], is_question: Bool, mood: Mo
   if not (looks_right or (is_one_word and not is_question)) { return false }
 
   attribute = Attribute.all.first_where(each => each.verb == known.verb) else panic("no attribute")
-  @listener.state(complements.value_of(known.who, attribute, answer) else return false, mood)
+  @listener.state(
+    complements.value_of(known.who, attribute, answer) else return false,
+    @sentence.mood,
+  )
   true
 }
 
-// Reads a bare answer to "what?" or "where?", or one that gives the truth behind a trick.
-fn Reader.hear_value(edit self, piece: [Word], link: Str, is_question: Bool, mood: Mood) -> Bool {
-  is_introduced = text_at(piece, 0) is "it" | "that" and text_at(piece, 1) is "is" | "'s"
-  said = piece[if is_introduced { 2 } else { 0 }..]
-  if @listener.truth_behind_trick() is some(right) {
-    if @hear_expected(said, mood) { return true }
+// At a trick, the right name, town or job counts by itself, though she didn't ask for one.
+fn Reader.hear_truth(edit self, said: [Word], truth: Fact) -> Bool {
+  if @hear_expected(said) { return true }
 
-    // "Conrad is coming" gives his name, and goes on to say more.
-    if right.verb == "be called" and answers.gives(said.first_items(1), right) {
-      @listener.state(right, mood)
-    }
+  // "Conrad is coming" gives his name, and goes on to say more.
+  if truth.verb == "be called" and answers.gives(said.first_items(1), truth) {
+    @listener.state(truth, @sentence.mood)
   }
 
-  :which(who, attribute) = copy @listener.question.asks else return false
-  if @hear_expected(said, mood) { return true }
+  false
+}
 
-  // "Can't quite remember" is about you, whomever she asked about.
+// Reads "can't quite remember" or "somewhere nice".
+fn Reader.hear_evasion(edit self, said: [Word]) -> Bool {
+  // It's you who can't remember, whomever she asked about.
   if text_at(said, 0) is "can" | "do"
       and text_at(said, 1) == "not"
       and read_predicate(said).verb is "remember" | "recall" | "know" | "say" {
@@ -307,42 +317,59 @@ fn Reader.hear_value(edit self, piece: [Word], link: Str, is_question: Bool, moo
     return true
   }
 
-  if answers.is_evasion(said) {
-    _ = @listener.hear_possessives(said)
-    return true
-  }
+  if not answers.is_evasion(said) { return false }
+  _ = @listener.hear_possessives(said)
+  true
+}
 
-  is_in_list =
-    @listener.last_clause is some((_, earlier)) and lists.carries_on(earlier, piece, link)
-  if is_in_list or @listener.has_answer() { return false }
-
-  if attribute == :job and guesses.is_activity(said) {
-    @lose(piece)
-    @has_lost_job = true
-    return true
-  }
-
-  if @has_lost_job { return false }
-  if attribute == :job and guesses.described_job(said) is some(complement) {
-    return @listener.hear_predicate(who, Predicate { verb: "be", complement }, mood)
-  }
-
-  manner = Manner {
-    is_announced: is_introduced,
-    is_asked: is_question,
-    is_hedged: mood == :hedging,
-  }
-
+fn Reader.hear_guess(edit self, said: [Word], is_announced: Bool, is_asked: Bool) -> Bool {
+  manner = Manner { is_announced, is_asked, is_hedged: @sentence.mood == :hedging }
   guess =
     guesses.from_bare_words(said, manner, @listener.question, @listener.expected) else return false
   is_first = not replace(edit @has_bare_word, true) and @listener.last_clause is none
   if @listener.takes_guess(guess) {
-    @listener.state(guess.value, mood)
+    @listener.state(guess.value, @sentence.mood)
     return true
   }
 
   // The first word of "Easy, Pellwick" only leads up to the answer, so it isn't lost.
   is_first and @listener.expected is not none and not has_verb(said)
+}
+
+// Reads a bare answer to "what?" or "where?", or one that gives the truth behind a trick. Almost
+// any word can be guessed to be one, so guessing comes last.
+fn Reader.hear_value(edit self, piece: [Word], link: Str, is_question: Bool) -> Bool {
+  // An "or" that doesn't hedge carries on a denial, as in "not Oslo or Bergen".
+  if link == "or" and @sentence.mood == :stating { return false }
+
+  is_announced = text_at(piece, 0) is "it" | "that" and text_at(piece, 1) is "is" | "'s"
+  said = piece[if is_announced { 2 } else { 0 }..]
+  if @listener.truth_behind_trick() is some(truth) { return @hear_truth(said, truth) }
+
+  // These two can't be mistaken, so they count anywhere in the line.
+  :which(who, attribute) = copy @listener.question.asks else return false
+  if @hear_expected(said) or @hear_evasion(said) { return true }
+
+  // Other words count only where an answer is still due.
+  is_in_list =
+    @listener.last_clause is some((_, earlier)) and lists.carries_on(earlier, piece, link)
+  if is_in_list or @listener.has_answer() { return false }
+
+  // A guess would make a job of "pulling teeth", or of what follows it, or of "retired dentist".
+  if attribute == :job {
+    if guesses.is_activity(said) {
+      @lose(piece)
+      @has_lost_job = true
+      return true
+    }
+
+    if @has_lost_job { return false }
+    if guesses.described_job(said) is some(complement) {
+      return @listener.hear_predicate(who, Predicate { verb: "be", complement }, @sentence.mood)
+    }
+  }
+
+  @hear_guess(said, is_announced, is_asked: is_question)
 }
 
 // Reads a question of yours. It states nothing, but may take plenty for granted.
@@ -456,89 +483,147 @@ fn is_stray_denial(clause: [Word], question: Question) -> Bool {
   clause.any(word => word.text is "not" | "never") and not trials.is_challenge(clause, question)
 }
 
+// Reads "Not Saltby" or "I never said that", at a check or a query.
+fn Reader.hear_protest(edit self, piece: [Word], is_question: Bool) -> Bool {
+  // "Not Saltby?" only asks.
+  is_doubtful = @sentence.mood == :hedging or (is_question and piece[0].text == "not")
+  if is_doubtful or not protests.denies_premise_or_news(piece, @listener.question) { return false }
+
+  if protests.admits_invention(piece) { @short_answer = none }  // "Yes, but I made it up"
+  @hear_idiom(:untrue)
+  true
+}
+
+// Reads words that mean something as a whole, and returns whether they did. The exact phrases come
+// first, since the looser patterns after them would take "not anymore" or "no way" apart.
+fn Reader.hear_stock_phrase(edit self, piece: [Word], link: Str, is_question: Bool) -> Bool {
+  // These only ask her to say it again, as she does when she hasn't understood.
+  if piece is [word] and word.text is "what" | "pardon" | "eh" | "huh" { return true }
+
+  if piece.size <= 8 and @idiom_of(piece, link != "") is some(idiom) {
+    @hear_idiom(if @sentence.mood == :hedging { :shrug } else { idiom })
+    return true
+  }
+
+  @hear_challenge(piece)
+    or @hear_protest(piece, is_question)
+    or @hear_denial(piece, @mood(is_question))
+}
+
+// Reads a "well", a "you mean", a "maybe" or a "yes" that only leads into the rest, and returns how
+// many words that used. It's 0 if there's none.
+fn Reader.hear_lead_in(edit self, piece: [Word], link: Str, is_question: Bool) -> Int {
+  if idioms.after_any(idioms.openers, piece) is some(rest) { return piece.size - rest.size }
+
+  if @listener.question.is_check() {
+    if idioms.after_any(idioms.you_mean, piece) is some(rest) {
+      return if @hear_other_value(rest, is_question) { piece.size } else { piece.size - rest.size }
+    }
+
+    if idioms.after_any(idioms.i_told_you, piece) is some(rest)
+        and not is_stray_denial(rest, @listener.question) {
+      return piece.size - rest.size
+    }
+  }
+
+  if idioms.after_any(idioms.hedges, piece) is some(rest) {
+    @hear_idiom(:shrug)
+    @sentence.mood = :hedging
+    return piece.size - rest.size
+  }
+
+  first = piece[0].text
+  is_answer = first is "yes" | "yeah" | "yep" | "yup" | "no" | "nope" | "nah"
+  if not is_answer or @is_bound_no(piece, link != "") { return 0 }
+  @hear_idiom(if first.starts_with("y") { :yes } else { :no })
+  1
+}
+
+// A "not ..." that's no stock phrase is a contrast, or else it's lost.
+fn Reader.hear_not_fragment(edit self, piece: [Word], is_question: Bool) {
+  if @mood(is_question) == :stating and @hear_contrast(piece) { return }
+
+  // The hedge of "probably not" has said it all.
+  if piece.size > 1 or not @reading.is_shrug { @lose(piece) }
+}
+
+// How far the grammar got with some words.
+type Parse =
+  | made_sense
+  | came_to_nothing  // It's a clause, but no fact came of it, as with "I never touched it".
+  | failed
+
+// Each reading here would misread the words of those above it. As a plain clause, "you know I
+// smoke" would state nothing, and as a bare answer, "which one" would be a name.
+fn Reader.parse(edit self, clause: [Word], link: Str, is_question: Bool) -> Parse {
+  blank_count = @listener.blank_count
+  if @hear_reminder(clause) or @hear_question(clause) or @hear_value(clause, link, is_question) {
+    return :made_sense
+  }
+
+  mood = @mood(is_question)
+  if @listener.hear_clause(clause, mood) is none and not @hear_remnant(clause, link, mood) {
+    return :failed
+  }
+
+  if @listener.blank_count > blank_count { :came_to_nothing } else { :made_sense }
+}
+
+// Whether words that she can't parse are small talk. Any "my llama" in them counts even if not.
+fn Reader.hear_small_talk(edit self, piece: [Word], is_question: Bool) -> Bool {
+  (@listener.hear_possessives(piece) or asides.is_small_talk(piece) or @repeats_premise(piece))
+    and (is_question or not asides.is_statement(piece))
+}
+
+// Reads the words by their grammar, or notes them as lost. `time` is any that came just before
+// them.
+fn Reader.hear_by_grammar(edit self, time: [Word], piece: [Word], link: Str, is_question: Bool) {
+  opens_clause = link != "" or not @has_clause_in_sentence()
+  if times.is_time(piece) and opens_clause and not is_question { @sentence.opening_time = piece }
+  clause = openings.in_order(time + piece, @listener.cast)
+    else openings.in_order(piece, @listener.cast)
+    else copy piece
+
+  blank_count = @listener.blank_count
+  parse = @parse(clause, link, is_question)
+
+  // Even a question that makes sense can have a clause in it that came to nothing.
+  if parse == :failed or @listener.blank_count > blank_count { @leave_unread(piece) }
+
+  makes_sense = match parse {
+    :made_sense => true
+    :came_to_nothing =>
+      is_question or (@listener.last_clause is some((_, predicate)) and asides.is_idle(predicate))
+    :failed => @hear_small_talk(piece, is_question)
+  }
+
+  if makes_sense { @understand() } else { @lose(piece) }
+}
+
+// Grammar comes last, since it would make a fact of almost anything, even "I don't know".
 fn Reader.hear_piece(edit self, piece: Piece, is_question: Bool) {
-  is_check = @listener.question.is_check()
   time = replace(edit @sentence.opening_time, [])
+
+  // A stock phrase can start as a lead-in does ("no idea", "I think so"), or can follow any number
+  // of them ("oh well no idea"). So she looks for one before she takes off each lead-in.
   var rest = piece.words[..]
   loop {
     if rest.is_empty() { return @understand() }
-    if rest is [word] and word.text is "what" | "pardon" | "eh" | "huh" { return }
-    if rest.size <= 8 and @idiom_of(rest, piece.link != "") is some(idiom) {
-      return @hear_idiom(if @sentence.mood == :hedging { :shrug } else { idiom })
-    }
+    if @hear_stock_phrase(rest, piece.link, is_question) { return }
 
-    if @hear_challenge(rest) { return @understand() }
-
-    // "Not Saltby?" only asks.
-    is_doubtful = @sentence.mood == :hedging or (is_question and rest[0].text == "not")
-    if not is_doubtful and protests.denies_premise_or_news(rest, @listener.question) {
-      if protests.admits_invention(rest) { @short_answer = none }  // "Yes, but I made it up"
-      return @hear_idiom(:untrue)
-    }
-
-    if @hear_denial(rest, if is_question { :hedging } else { @sentence.mood }) { return }
-    if idioms.after_any(idioms.openers, rest) is some(after) {
-      rest = after
-    } else if is_check and idioms.after_any(idioms.you_mean, rest) is some(after) {
-      if @hear_other_value(after, is_question, @sentence.mood) { return @understand() }
-      rest = after
-    } else if is_check
-        and idioms.after_any(idioms.i_told_you, rest) is some(after)
-        and not is_stray_denial(after, @listener.question) {
-      rest = after
-    } else if idioms.after_any(idioms.hedges, rest) is some(after) {
-      @hear_idiom(:shrug)
-      @sentence.mood = :hedging
-      rest = after
-    } else if rest[0].text is "yes" | "yeah" | "yep" | "yup" | "no" | "nope" | "nah"
-        and not @is_bound_no(rest, piece.link != "") {
-      @hear_idiom(if rest[0].text.starts_with("y") { :yes } else { :no })
-      rest = rest[1..]
-    } else {
-      break
-    }
+    size = @hear_lead_in(rest, piece.link, is_question)
+    if size == 0 { break }
+    rest = rest[size..]
   }
 
+  // All that follows works out who's meant, which is slow in a long chain of owners.
   if mentions.has_long_chain(rest) { return @lose(rest) }
-  if @sentence.mood != :hedging and @hear_scapegoat(rest, is_question) { return @understand() }
 
-  clause_mood = if is_question { :hedging } else { @sentence.mood }
-  if rest[0].text == "not" {
-    if clause_mood == :stating and @hear_contrast(rest) { return }
+  // By its grammar, "that was my brother" is small talk, and "not married" is a fact.
+  if @hear_scapegoat(rest, is_question) { return }
+  if rest[0].text == "not" { return @hear_not_fragment(rest, is_question) }
 
-    // The hedge of "probably not" has said it all.
-    if rest.size > 1 or not @reading.is_shrug { @lose(rest) }
-    return
-  }
-
-  opens_clause = piece.link != "" or not @has_clause_in_sentence()
-  if times.is_time(rest) and opens_clause and not is_question { @sentence.opening_time = rest }
-  clause = openings.in_order(time + rest, @listener.cast)
-    else openings.in_order(rest, @listener.cast)
-    else copy rest
-
-  is_ruled_out = piece.link == "or" and @sentence.mood == :stating  // as in "not Oslo or Bergen"
-  blank_count = @listener.blank_count
-  is_special = @hear_reminder(clause)
-    or @hear_question(clause)
-    or (not is_ruled_out and @hear_value(clause, piece.link, is_question, @sentence.mood))
-  is_read = is_special
-    or @listener.hear_clause(clause, clause_mood) is not none
-    or @hear_remnant(clause, piece.link, clause_mood)
-  is_blank = @listener.blank_count > blank_count
-  if not is_read or is_blank { @leave_unread(rest) }
-
-  makes_sense = if is_read {
-    is_special
-      or not is_blank
-      or is_question
-      or (@listener.last_clause is some((_, predicate)) and asides.is_idle(predicate))
-  } else {
-    (@listener.hear_possessives(rest) or asides.is_small_talk(rest) or @repeats_premise(rest))
-      and (is_question or not asides.is_statement(rest))
-  }
-
-  if makes_sense { @understand() } else { @lose(rest) }
+  @hear_by_grammar(time, rest, piece.link, is_question)
 }
 
 // Whether the line so far has a yes or a no, or a short answer such as "I don't".
