@@ -632,14 +632,6 @@ fn Reader.has_answered(self) -> Bool {
     or (@listener.last_clause is some((_, predicate)) and predicate.verb == "")
 }
 
-// Whether the rest of the line shows what "that's a lie" meant, by naming the false part, or by
-// granting the past as "he stopped" does.
-fn Reader.explains_dispute(self, past: Fact) -> Bool {
-  @listener.speech().facts().any(fact => {
-    @listener.question.is_challenged_by(fact) or fact.at(:before).implies(past)
-  })
-}
-
 // `link` is the "and" or "or" of the list that the phrase would carry on, if any.
 fn Reader.hear_phrase(edit self, phrase: Phrase, link: Str) {
   var said = copy phrase.words, is_denied = false
@@ -670,6 +662,31 @@ fn hear_line(line: Str, question: Question, beliefs: [Fact], guesser: Guesser) -
   reader
 }
 
+// Hears the line, and hears it again if only a guess can answer her.
+fn hear_with_best_guess(line: Str, question: Question, beliefs: [Fact]) -> Reader {
+  first = hear_line(line, question, beliefs, Guesser())
+  guesser = first.listener.guesser.for_second_reading() else return first
+  if first.listener.has_answer() { first } else { hear_line(line, question, beliefs, guesser) }
+}
+
+// Whether the rest of the line shows what "that's a lie" meant, by naming the false part, or by
+// granting the past as "he stopped" does.
+fn Reader.explains_dispute(self, past: Fact) -> Bool {
+  @listener.speech().facts().any(fact => {
+    @listener.question.is_challenged_by(fact) or fact.at(:before).implies(past)
+  })
+}
+
+// Turns any "that's a lie" into a denial. Returns false if there's no telling which part it denies.
+fn Reader.settle_dispute(edit self) -> Bool {
+  past = copy @disputed else return true
+  if @explains_dispute(past) { return true }
+  if @listener.question.kind is :gossip and @listener.question.assumptions.size > 1 { return false }
+
+  @deny_ever(past)
+  true
+}
+
 // Finishes a reply to her query, and returns whether it confirms or denies the news.
 fn Reader.settle_news(edit self, news: Fact) -> Bool {
   if @short_answer is none and @listener.has_said_no { @short_answer = news.opposite() }
@@ -678,72 +695,81 @@ fn Reader.settle_news(edit self, news: Fact) -> Bool {
   true
 }
 
-fn read_line(line: Str, question: Question, beliefs: [Fact]) -> Reading {
-  var reader = hear_line(line, question, beliefs, Guesser())
-  if reader.listener.guesser.for_second_reading() is some(guesser)
-      and not reader.listener.has_answer() {
-    reader = hear_line(line, question, beliefs, guesser)
-  }
-
-  if copy reader.disputed is some(past) and not reader.explains_dispute(past) {
-    if question.kind is :gossip and question.assumptions.size > 1 {
-      return Reading { is_vague: true }
-    }
-
-    reader.deny_ever(past)
-  }
-
-  is_news_settled = copy question.kind is :query(news) and reader.settle_news(news)
-  var speech = reader.listener.speech()
-  said = speech.facts()
-  is_challenge = said.any(fact => question.is_challenged_by(fact))
-
-  // "I love it, but it's Pellwick" mustn't leave you liking life in Saltby.
+// "I love it, but it's Pellwick" mustn't leave you liking life in Saltby.
+fn drop_answer_on_false_premise(edit stated: List<Fact>, said: [Fact], question: Question) {
   if question.premise() is some(premise)
       and said.any(fact => conflicts(fact, premise))
       and question.asks is :whether(choice)
       and choice.yes.who.is_empty() {
-    speech.stated.retain(
-      fact => Fact { ..fact, holds: true, wording: choice.yes.wording } != choice.yes
-    )
+    stated.retain(fact => Fact { ..fact, holds: true, wording: choice.yes.wording } != choice.yes)
   }
+}
 
-  // "My husband?" is small talk, but "What husband?" isn't.
-  if not (is_challenge or is_news_settled) and echoes.is_echo(line, question) {
-    return Reading { is_understood: true, asks_back: reader.reading.asks_back }
-  }
+// Puts together all that the line's pieces came to.
+fn Reader.sum_up(self) -> Reading {
+  var speech = @listener.speech()
+  said = speech.facts()
+  is_challenge = said.any(fact => @listener.question.is_challenged_by(fact))
+  drop_answer_on_false_premise(edit speech.stated, said, @listener.question)
 
   // The "no" of "no, he never raced" belongs to the challenge, and that of "no, he stopped" is
   // explained by what follows it.
-  if reader.short_answer is some(answer)
+  if @short_answer is some(answer)
       and not is_challenge
       and not said.any(fact => conflicts(fact, answer) or fact == answer) {
     speech.stated.insert(0, answer)
   }
 
-  // Catching only the "dear" of "not on your life, dear" isn't catching the line.
-  if (reader.has_lost_denial or reader.has_lost_job)
-      and speech.facts().is_empty()
-      and not (reader.reading.is_shrug or reader.reading.is_confession) {
-    return Reading {}
-  }
-
-  // What went unread may have been a challenge, and then the rest mustn't pass for a confession.
-  says_yes = reader.idioms_heard.has(:yes)
-    or (question.asks is :whether(choice) and speech.stated.any(fact => fact.implies(choice.yes)))
-  invites_protest = question.kind is :gossip or question.is_check()
-  if invites_protest and reader.has_unread_protest and not (is_challenge or says_yes) {
-    return Reading {}
-  }
-
-  // Nor must it pass for standing by a queried reply.
-  if question.kind is :query(_) and reader.has_unread_protest and not is_news_settled {
-    return Reading {}
-  }
-
   // Words that were lost may still have taken something for granted.
-  is_understood = reader.reading.is_understood or not said.is_empty()
-  Reading { ..reader.reading, speech, is_challenge, is_understood }
+  is_understood = @reading.is_understood or not said.is_empty()
+  Reading { ..@reading, speech, is_challenge, is_understood }
+}
+
+// Catching only the "dear" of "not on your life, dear" isn't catching the line.
+fn Reader.has_lost_the_point(self, reading: Reading) -> Bool {
+  (@has_lost_denial or @has_lost_job)
+    and reading.speech.facts().is_empty()
+    and not (reading.is_shrug or reading.is_confession)
+}
+
+fn Reader.says_yes(self, reading: Reading) -> Bool {
+  if @idioms_heard.has(:yes) { return true }
+
+  choice = @listener.yes_or_no() else return false
+  reading.speech.stated.any(fact => fact.implies(choice.yes))
+}
+
+// What went unread may have been a protest. Then the rest mustn't pass for accepting what she
+// assumed, or for standing by a queried reply, unless it leaves no doubt.
+fn Reader.may_have_missed_protest(self, reading: Reading, is_news_settled: Bool) -> Bool {
+  @has_unread_protest and match @listener.question.kind {
+    :ordinary => false
+    :gossip | :check(_) | :glad_check(_) => not (reading.is_challenge or @says_yes(reading))
+    :query(_) => not is_news_settled
+  }
+}
+
+fn read_line(line: Str, question: Question, beliefs: [Fact]) -> Reading {
+  var reader = hear_with_best_guess(line, question, beliefs)
+
+  // "That's a lie", and a no to her query, depend on the rest of the line, so they've waited for
+  // it.
+  if not reader.settle_dispute() { return Reading { is_vague: true } }
+  is_news_settled = question.kind is :query(news) and reader.settle_news(news)
+  reading = reader.sum_up()
+
+  // "My husband?" is small talk, but "What husband?" isn't. Her own words can have a "not" in them,
+  // so this comes before the tests of what was missed.
+  if not (reading.is_challenge or is_news_settled) and echoes.is_echo(line, question) {
+    return Reading { is_understood: true, asks_back: reading.asks_back }
+  }
+
+  if reader.has_lost_the_point(reading)
+      or reader.may_have_missed_protest(reading, is_news_settled) {
+    return Reading {}
+  }
+
+  reading
 }
 
 // `beliefs` says whom a name belongs to, and what needs no introduction.
