@@ -1,5 +1,6 @@
 import random
 import ./endings { ending }
+import ./helpers { in_first_person, unwrapped }
 import ./nouns
 import ./players
 import ./remarks
@@ -8,9 +9,7 @@ import ./wording
 import ./words
 
 // What's printed, without the line breaks.
-fn say(edit ride: Ride, line: Str) -> Text {
-  remarks.layout(ride.reply(line)).words().list().join(" ")
-}
+fn say(edit ride: Ride, line: Str) -> Text { unwrapped(remarks.layout(ride.reply(line))) }
 
 // The ride at her first check, or at its end if she has none. You shrug once the lines run out.
 fn up_to_checks(seed: Int, lines: [Text]) -> Ride {
@@ -322,7 +321,7 @@ test "in any ride, someone who remembers can pass each check, and a yes never pa
     truth = ride.memory.story.first_where(fact => conflicts(fact, premise_of(ride))) else panic("")
     var wary = copy ride, plain = copy ride, careless = copy ride
     expect catches(edit wary, "That's not true")
-    expect catches(edit plain, players.in_first_person(wording.describe(truth)))
+    expect catches(edit plain, in_first_person(wording.describe(truth)))
     expect slips_up(edit careless, "Yes") and careless.memory == ride.memory
   }
 }

@@ -1,10 +1,6 @@
-import ./wording
+import ./helpers { listed }
 
 const racing = questions.stopped(nouns.doing(["brother"], "race"))
-
-fn listed(found: [Fact]) -> Text {
-  found.map(fact => wording.describe(fact, among: found)).join("; ")
-}
 
 // What a clause takes for granted, and then what it states.
 fn heard(clause: Str, question: Question = racing) -> Text {

@@ -1,5 +1,6 @@
 import ./endings { ending }
 import ./facts
+import ./helpers { unwrapped }
 import ./players
 import ./remarks
 import ./rides { Ride }
@@ -38,9 +39,7 @@ test "any other line is no correction" {
 }
 
 // What's printed, without the line breaks.
-fn say(edit ride: Ride, line: Str) -> Text {
-  remarks.layout(ride.reply(line)).words().list().join(" ")
-}
+fn say(edit ride: Ride, line: Str) -> Text { unwrapped(remarks.layout(ride.reply(line))) }
 
 // Seed 0, after some shrugs and then these lines.
 fn ride_after(shrug_count: Int, lines: [Text] = []) -> Ride {
@@ -188,7 +187,7 @@ test "a forgiven slip leaves you the best ending, and isn't the one that she quo
     ("Jim", "I did wonder, when you told me your ferret is called Jim."),
   )
   _ = ride.reply(name)
-  page = ending(ride).words().list().join(" ")
+  page = unwrapped(ending(ride))
   expect page.contains(verdict) and not page.contains("Pelwick") and ride.dodge_count == 0
 }
 

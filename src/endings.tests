@@ -1,4 +1,5 @@
 import random
+import ./helpers { in_first_person }
 import ./nouns { doing, having }
 import ./players
 
@@ -50,7 +51,7 @@ test "someone who knows the real life can always be believed, and gets nothing w
       if gossip.verb == "have" { "What {gossip.object}?" } else { "I never did" }
     } else {
       truth = truths.first_where(fact => question.is_answered_by(fact)) else panic("no answer")
-      " {wording.describe(truth)}".replace(" you ", " I ").replace(" your ", " my ")
+      in_first_person(wording.describe(truth))
     }
 
     _ = ride.reply(line)

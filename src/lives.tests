@@ -1,4 +1,5 @@
 import ./facts { conflicts }
+import ./helpers { in_first_person }
 import ./players
 import ./replies { read_reply }
 import ./rides
@@ -87,16 +88,14 @@ test "whatever you type, she gives the clue before she tests it" {
   }
 }
 
-// Turns "your brother races" into "my brother races".
-fn in_first_person(fact: Fact) -> Text {
-  " {wording.describe(fact)}".replace(" you ", " I ").replace(" your ", " my ")
-}
-
 test "each fact of a life is understood when you say it" {
   (life, _) = draw(each(0..60))
   for fact in life.truths {
-    said =
-      read_reply(in_first_person(fact), Question { words: "", asks: :anything }, life.known).speech
+    said = read_reply(
+      in_first_person(wording.describe(fact)),
+      Question { words: "", asks: :anything },
+      life.known,
+    ).speech
     expect said.stated.any(each => each.implies(fact))
     expect said.facts().all(each => life.truths.all(truth => not conflicts(each, truth)))
   }

@@ -1,4 +1,5 @@
 import server/scenarios { CommandResult, run_command }
+import ./helpers { unwrapped }
 import ./players
 
 fn output_for(input: Str, arguments: Str = "--seed 0") -> Text {
@@ -41,18 +42,14 @@ test "a seed has to be an integer" with scenarios {
 
 test "asking her back settles nothing" with scenarios {
   racing = "Has your brother stopped racing?"
-  expect output_for("Which brother?\nnotes\n")
-    .words()
-    .list()
-    .join(" ")
-    .contains(
-      "{racing}\" \"I'm ninety-one, dear. I ask the questions. But you haven't told me. {racing}\" [Nothing is settled yet.]"
-    )
+  expect unwrapped(output_for("Which brother?\nnotes\n")).contains(
+    "{racing}\" \"I'm ninety-one, dear. I ask the questions. But you haven't told me. {racing}\" [Nothing is settled yet.]"
+  )
 }
 
 test "with three objections, she has seen through you" with scenarios {
   input = "maybe\n".repeat(9) + "Baker\nmaybe\nYes\nOslo\nYes\n"
-  output = output_for(input).words().list().join(" ")
+  output = unwrapped(output_for(input))
   [_, first, second, third] = output.split_text("I know that for a fact.\" ").list()
     else panic("she doesn't object three times")
   expect first.starts_with("She looks at you over her glasses.")
@@ -71,16 +68,16 @@ test "help and notes don't use up the question" with scenarios {
 }
 
 test "help warns that she may test you" with scenarios {
-  expect output_for("help\n").words().list().join(" ").contains("may test you with a false detail")
+  expect unwrapped(output_for("help\n")).contains("may test you with a false detail")
 }
 
 test "help mentions corrections" with scenarios {
-  expect output_for("help\n").words().list().join(" ").contains("correct your last reply")
+  expect unwrapped(output_for("help\n")).contains("correct your last reply")
 }
 
 test "help, notes and uncaught lines don't come between a reply and its correction" with scenarios {
   lines = "Baker\n{each("notes", "help")}\nzzz qqq blorp\nI meant dentist\nnotes\nquit\n"
-  output = output_for("maybe\n".repeat(9) + lines).words().list().join(" ")
+  output = unwrapped(output_for("maybe\n".repeat(9) + lines))
   expect output.contains("[Taken as said: you work as a dentist.]")
   expect output.contains("you work as a dentist.] \"Does your husband still write limericks?\"")
   expect not output.contains("you have a husband")
@@ -93,7 +90,7 @@ test "control characters aren't printed back" with scenarios {
 }
 
 test "someone who smokes now is never said to have never smoked" with scenarios {
-  output = output_for("maybe\nYes. I didn't smoke, but I do now\nnotes\n").words().list().join(" ")
+  output = unwrapped(output_for("maybe\nYes. I didn't smoke, but I do now\nnotes\n"))
   expect not output.contains("never smoked") and output.contains("She objected 0 times")
   expect output.contains("you still pull teeth; you didn't smoke; you smoke.]")
 }
@@ -134,7 +131,6 @@ test "wherever a denial is printed, it says never just if the present is denied 
 
   // These see the ride out, so that her last words can quote an objection.
   rest = "Yes\nBob\nYes\nYes\nYes\nYes\nI have a ferret\nDentist\nYes\nNo\nPellwick\nBob\n"
-  output =
-    output_for(passing_checks("maybe\n{lines}\n{rest}")).words().list().join(" ").lower_ascii()
+  output = unwrapped(output_for(passing_checks("maybe\n{lines}\n{rest}"))).lower_ascii()
   expect not output.contains("you {unsaid}") and output.count("you {said}") == count
 }

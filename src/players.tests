@@ -2,6 +2,7 @@
 // question, the real life or its own story, so that it often runs into them.
 import random { Rng }
 import ./facts { Fact, conflicts }
+import ./helpers { in_first_person }
 import ./rides { Ride }
 import ./wording
 
@@ -35,10 +36,6 @@ const inventions: List<Text> = [
 ]
 
 fn pick<T: Copy>(edit rng: Rng, choices: [T]) -> T { choices[rng.below(choices.size)] }
-
-pub fn in_first_person(clause: Str) -> Text {
-  " {clause}".replace(" you ", " I ").replace(" your ", " my ").trim()
-}
 
 // Says one of these, denies it, or denies ever doing anything of the kind.
 fn remark_on(edit rng: Rng, choices: [Fact]) -> Text {

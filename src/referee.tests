@@ -3,6 +3,7 @@
 // it apart from Ride and Memory, since they're what it checks.
 import random
 import ./facts { Fact, conflicts }
+import ./helpers { unwrapped }
 import ./players
 import ./questions { Question }
 import ./remarks
@@ -167,7 +168,7 @@ fn Referee.check(edit self, edit ride: Ride, line: Str) -> Ruling {
   if ruling != :not_caught and not @has_corrected { @last = LastReply { question, number, ruling } }
 
   before = copy ride
-  printed = remarks.layout(ride.reply(line)).words().list().join(" ")
+  printed = unwrapped(remarks.layout(ride.reply(line)))
   expect ruling_in(printed) == ruling
   expect Set.of(ride.memory.story) == Set.of(@story)
   expect ride.slips.size == @slip_count

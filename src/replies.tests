@@ -1,11 +1,8 @@
+import ./helpers { listed }
 import ./wording
 
 const racing = questions.stopped(nouns.doing(["brother"], "race"))
 const theo = nouns.named(["brother"], [Word("Theo")])
-
-fn listed(found: [Fact]) -> Text {
-  found.map(fact => wording.describe(fact, among: found)).join("; ")
-}
 
 fn stated(line: Str, question: Question = racing) -> Text {
   listed(read_reply(line, question, [theo]).speech.stated)

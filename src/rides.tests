@@ -1,5 +1,6 @@
 import random
 import ./facts { conflicts }
+import ./helpers { in_first_person, unwrapped }
 import ./idioms
 import ./players
 import ./verbs
@@ -9,7 +10,7 @@ import ./words
 fn new_ride() -> Ride { start(0).0 }
 
 // What's printed, without the line breaks.
-fn Ride.say(edit self, line: Str) -> Text { remarks.layout(@reply(line)).words().list().join(" ") }
+fn Ride.say(edit self, line: Str) -> Text { unwrapped(remarks.layout(@reply(line))) }
 
 fn Ride.story(self) -> List<Text> {
   @memory.story.map(fact => wording.describe(fact, among: @memory.story))
@@ -420,9 +421,7 @@ const paddings: List<Text> = [
 
 test "however it's padded, she takes the answer that she has, and objects to another" {
   for (ride, answer) in quizzes(each(0..8)) {
-    sentence = "{wording.describe(Fact { ..answer, wording: "" })} good old _"
-      .replace("your ", "my ")
-      .replace("you ", "I ")
+    sentence = in_first_person(wording.describe(Fact { ..answer, wording: "good old _" }))
     for padding in paddings + [sentence] {
       right = padding.replace("_", answer.wording)
       expect ride.after(right).slips == [] and ride.gain_from(right).last() == answer
@@ -1055,7 +1054,7 @@ test "any stretch of any question, asked back, is small talk" {
   set_time_limit(120s)
   (seed, frame) = each((0, "_?"), (1, "Sorry, _?!"), (2, "What? _, dear?"), (6, "_!? Really?"))
   for (ride, question) in stops(seed) {
-    turned = question.words.replace(" your ", " my ").replace(" you ", " I ")
+    turned = in_first_person(question.words)
     hers = words.split_words(turned.replace("What's", "What is"))
     for end in 1..=hers.size {
       for start in 0..end {
@@ -1264,9 +1263,7 @@ test "beside a name that's new to her, a remark says what it would at any other 
 test "a real second answer conflicts with the first" {
   for (ride, answer) in quizzes(each(0, 2)) {
     other: Text = if answer.verb == "work as" { "a clown" } else { "Quux" }
-    sentence = " {wording.describe(Fact { ..answer, wording: "_" })}"
-      .replace(" your ", " my ")
-      .replace(" you ", " I ")
+    sentence = in_first_person(wording.describe(Fact { ..answer, wording: "_" }))
     (right, wrong) = (sentence.replace("_", answer.wording), sentence.replace("_", other))
     for line in ["{answer.wording}, {wrong}", "{wrong}. {right}", "{right} and {other}"] {
       expect (line, ride.after(line).slips.size) == (line, 1)
