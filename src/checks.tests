@@ -1,15 +1,11 @@
 import random
 import ./endings { ending }
-import ./helpers { in_first_person, unwrapped }
+import ./helpers { asked, in_first_person, say }
 import ./nouns
 import ./players
-import ./remarks
 import ./rides { Ride }
 import ./wording
 import ./words
-
-// What's printed, without the line breaks.
-fn say(edit ride: Ride, line: Str) -> Text { unwrapped(remarks.layout(ride.reply(line))) }
 
 // The ride at her first check, or at its end if she has none. You shrug once the lines run out.
 fn up_to_checks(seed: Int, lines: [Text]) -> Ride {
@@ -33,8 +29,6 @@ fn at_checks(start: Ride) -> List<Ride> {
 
   found
 }
-
-fn asked(ride: Ride) -> Text { ride.prompt()?.words else "" }
 
 fn premise_of(ride: Ride) -> Fact { ride.question?.premise() else panic("it isn't a check") }
 

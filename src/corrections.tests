@@ -1,8 +1,7 @@
 import ./endings { ending }
 import ./facts
-import ./helpers { unwrapped }
+import ./helpers { asked, ride_after, say, unwrapped }
 import ./players
-import ./remarks
 import ./rides { Ride }
 import ./wording
 
@@ -36,17 +35,6 @@ test "any other line is no correction" {
     "Sorry, I'm late. I meant well",
   )
   expect second_go(line) is none
-}
-
-// What's printed, without the line breaks.
-fn say(edit ride: Ride, line: Str) -> Text { unwrapped(remarks.layout(ride.reply(line))) }
-
-// Seed 0, after some shrugs and then these lines.
-fn ride_after(shrug_count: Int, lines: [Text] = []) -> Ride {
-  var ride = rides.start(0).0
-  for _ in 0..shrug_count { _ = ride.reply("maybe") }
-  for line in lines { _ = ride.reply(line) }
-  ride
 }
 
 // The objections and the dodges.
@@ -103,7 +91,7 @@ test "an accepted correction forgives the old cost, and one that's no answer is 
     ("My llama spits", "I have a mother", (0, 10)),
   )
   ride = ride_after(9, [first, "Sorry, I meant {second}"])
-  expect cost(ride) == expected and ride.prompt()?.words == husband
+  expect cost(ride) == expected and asked(ride) == husband
 }
 
 test "only the last reply is forgiven" {
@@ -128,7 +116,7 @@ test "a queried correction forgives the old reply only if you stand by it" {
     ("Yes. I have no mother", (2, 9)),
   )
   var ride = ride_after(9, ["Baker", "I meant dentist, and my llama agrees"])
-  expect cost(ride) == (1, 9) and ride.prompt()?.words == "Is it true that you have a llama?"
+  expect cost(ride) == (1, 9) and asked(ride) == "Is it true that you have a llama?"
   expect say(edit ride, line).ends_with("{husband}\"") and cost(ride) == expected
   expect say(edit ride, "I meant dentist").contains("You've had your second go")
 }
@@ -156,7 +144,7 @@ test "you keep your correction if she can't read it" {
   var ride = copy start
   printed = say(edit ride, each("Sorry, I meant", "Sorry, I meant %%%"))
   expect printed.starts_with("[She didn't catch that.") and ride == start
-  expect printed.ends_with("\"Speak up, dear. {start.prompt()?.words else ""}\"")
+  expect printed.ends_with("\"Speak up, dear. {asked(start)}\"")
 }
 
 test "meaning to do something is an ordinary statement" {
@@ -228,12 +216,12 @@ test "a correction can challenge gossip, and keeps until it names the part that'
 
 test "she skips a waiting question that a correction rules out, and it's no dodge" {
   ride = ride_after(9, ["Baker", "I meant dentist, and I'm single"])
-  expect ride.prompt()?.words == "Do you swim?" and cost(ride) == (0, 9)
+  expect asked(ride) == "Do you swim?" and cost(ride) == (0, 9)
 }
 
 test "she repeats a waiting question that a correction speaks of, before any follow-up" {
   var ride = ride_after(11, ["Yes", "I meant no. I juggle. I live in Pellwick"])
-  expect ride.prompt()?.words == "Where do you live?"
+  expect asked(ride) == "Where do you live?"
   expect say(edit ride, "Pellwick").ends_with("Does your mother know that you juggle?\"")
 }
 

@@ -1,5 +1,9 @@
 // What the tests share.
 import ./facts { Fact }
+import ./players
+import ./questions { Question }
+import ./remarks
+import ./rides { Ride }
 import ./wording
 
 // The page without its line breaks.
@@ -12,4 +16,59 @@ pub fn listed(found: [Fact]) -> Text {
 // Turns "your brother races" into "my brother races".
 pub fn in_first_person(clause: Str) -> Text {
   " {clause}".replace(" you ", " I ").replace(" your ", " my ").trim()
+}
+
+// The ride after some shrugs, and then these lines.
+pub fn ride_after(shrug_count: Int, lines: [Text] = [], seed: Int = 0) -> Ride {
+  var ride = rides.start(seed).0
+  for _ in 0..shrug_count { _ = ride.reply("maybe") }
+  for line in lines { _ = ride.reply(line) }
+  ride
+}
+
+// The ride as it stands at each of her questions, if you shrug at those before it.
+pub fn stops(seed: Int) -> List<(Ride, Question)> {
+  var ride = rides.start(seed).0, found = List<(Ride, Question)>()
+  while copy ride.question is some(question) {
+    found.push((ride, question))
+    _ = ride.reply("maybe")
+  }
+
+  found
+}
+
+// A shrug would fall for a trick, so this passes any checks on the way.
+pub fn shrug_until(edit ride: Ride, text: Str) {
+  while ride.question is some(next) and not "{next.preamble} {next.words}".contains(text) {
+    _ = ride.reply(players.passing_line(ride) else "maybe")
+  }
+}
+
+// Types the line, and returns what's printed, without the line breaks.
+pub fn say(edit ride: Ride, line: Str) -> Text { unwrapped(remarks.layout(ride.reply(line))) }
+
+// The ride as the line would leave it.
+pub fn after(take ride: Ride, line: Str) -> Ride {
+  _ = ride.reply(line)
+  ride
+}
+
+pub fn asked(ride: Ride) -> Text { ride.prompt()?.words else "" }
+
+pub fn queried_news(ride: Ride) -> Fact? {
+  if (try ride.prompt()).kind is :query(news) { news } else { none }
+}
+
+pub fn story_of(ride: Ride) -> List<Text> {
+  ride.memory.story.map(fact => wording.describe(fact, among: ride.memory.story))
+}
+
+// What the line would add to the story.
+pub fn gain_from(ride: Ride, line: Str) -> List<Fact> {
+  copy after(ride, line).memory.story[ride.memory.story.size..]
+}
+
+// Whether two lines leave the ride in the same state, apart from the words that she can quote.
+pub fn takes_alike(ride: Ride, line: Str, other: Str) -> Bool {
+  rides.without_exchanges(after(ride, line)) == rides.without_exchanges(after(ride, other))
 }

@@ -1,34 +1,23 @@
 import random
 import ./facts { conflicts }
-import ./helpers { in_first_person, unwrapped }
+import ./helpers {
+  after, asked, gain_from, in_first_person, queried_news, ride_after, say, shrug_until, stops,
+  story_of, takes_alike,
+}
 import ./idioms
 import ./players
 import ./verbs
 import ./words
 
-// With seed 0, she opens with "Has your brother stopped racing?".
-fn new_ride() -> Ride { start(0).0 }
+// These two let other tests see what's private to a ride.
+pub fn without_exchanges(take ride: Ride) -> Ride { Ride { ..ride, exchanges: [] } }
 
-// What's printed, without the line breaks.
-fn Ride.say(edit self, line: Str) -> Text { unwrapped(remarks.layout(@reply(line))) }
-
-fn Ride.story(self) -> List<Text> {
-  @memory.story.map(fact => wording.describe(fact, among: @memory.story))
-}
-
-fn Ride.asked(self) -> Text { @prompt()?.words else "" }
-
-// A shrug would fall for a trick, so this passes any checks on the way.
-fn Ride.shrug_until(edit self, text: Str) {
-  while @question is some(next) and not "{next.preamble} {next.words}".contains(text) {
-    _ = @say(players.passing_line(self) else "maybe")
-  }
-}
+pub fn reading_of(ride: Ride, line: Str) -> Reading { ride.reading_of(line) }
 
 test "saying no accepts the brother and his past" {
-  var ride = new_ride()
-  expect ride.asked() == "Has your brother stopped racing?"
-  expect ride.say("No").starts_with(
+  var ride = ride_after(0)
+  expect asked(ride) == "Has your brother stopped racing?"
+  expect say(edit ride, "No").starts_with(
     "[Taken for granted: you have a brother; your brother once raced.] [Taken as said: your brother races.]"
   )
 }
@@ -41,7 +30,7 @@ test "in every ride, yes and no both accept all that a question takes for grante
   for is_yes in answers {
     question = ride.question else break
     before = copy ride
-    _ = ride.say(if is_yes { "Yes" } else { "No" })
+    _ = say(edit ride, if is_yes { "Yes" } else { "No" })
     if players.is_trick(before) {
       expect ride.memory == before.memory and ride.slips.size == before.slips.size + 1
     } else if question.asks is :whether(_) {
@@ -51,88 +40,88 @@ test "in every ride, yes and no both accept all that a question takes for grante
 }
 
 test "she objects to a challenge of what she knows" {
-  var ride = new_ride()
-  expect ride.say("I don't have a brother")
+  var ride = ride_after(0)
+  expect say(edit ride, "I don't have a brother")
     .contains("But you have a brother! I know that for a fact.")
-  expect ride.story() == [] and ride.slips.size == 1
+  expect story_of(ride) == [] and ride.slips.size == 1
 }
 
 test "she gives way on gossip, whether or not it's true" {
   var ride = start(each(0..10)).0
-  ride.shrug_until("Cousin Maud")
+  shrug_until(edit ride, "Cousin Maud")
   gossip = (ride.question else panic("no gossip")).assumptions[0]
-  _ = ride.say("The road is wet")
-  expect ride.say("I never did").contains("Maud has muddled you")
+  _ = say(edit ride, "The road is wet")
+  expect say(edit ride, "I never did").contains("Maud has muddled you")
   expect ride.memory.story.has(gossip.opposite()) and ride.slips == []
 }
 
 test "gossip that you've already ruled out isn't raised" {
-  var ride = new_ride()
-  _ = ride.say("No. I'm not married.")
-  ride.shrug_until("another of Maud's")
+  var ride = ride_after(0)
+  _ = say(edit ride, "No. I'm not married.")
+  shrug_until(edit ride, "another of Maud's")
   expect ride.question is none
 }
 
 test "an invention stays true, and she quotes it back" {
-  var ride = new_ride()
-  expect ride.say("No. I juggle.").contains("You juggle!")
-  ride.shrug_until("Christmas")
-  expect ride.say("I don't juggle").contains(
+  var ride = ride_after(0)
+  expect say(edit ride, "No. I juggle.").contains("You juggle!")
+  shrug_until(edit ride, "Christmas")
+  expect say(edit ride, "I don't juggle").contains(
     "But I asked you 'Has your brother stopped racing?' and you said 'No. I juggle.', so you juggle."
   )
 }
 
 test "what you let pass counts as your earlier words" {
-  var ride = new_ride()
-  ride.shrug_until("another of Maud's")
-  _ = ride.say("No")
-  expect ride.say("I'm single").contains("and you said 'No', so you have a")
+  var ride = ride_after(0)
+  shrug_until(edit ride, "another of Maud's")
+  _ = say(edit ride, "No")
+  expect say(edit ride, "I'm single").contains("and you said 'No', so you have a")
 }
 
 test "a queried reply is accepted if you stand by it" {
-  var ride = new_ride()
-  expect ride.say("No, and my llama is worse").contains("Wait. You have a llama?")
-  expect ride.story() == ["you have a brother", "your brother once raced"]
-  _ = ride.say(each("Yes", "I do", "He's called Gerald"))
-  expect ["you have a llama", "your brother races"].all(fact => ride.story().has(fact))
-  expect ride.slips == [] and not ride.asked().contains("racing")
+  var ride = ride_after(0)
+  expect say(edit ride, "No, and my llama is worse").contains("Wait. You have a llama?")
+  expect story_of(ride) == ["you have a brother", "your brother once raced"]
+  _ = say(edit ride, each("Yes", "I do", "He's called Gerald"))
+  expect ["you have a llama", "your brother races"].all(fact => story_of(ride).has(fact))
+  expect ride.slips == [] and not asked(ride).contains("racing")
 }
 
 test "a queried reply can be taken back, and then she asks again" {
-  var ride = new_ride()
-  _ = ride.say("No, and my llama is worse")
-  _ = ride.say(each("No", "just kidding", "I don't have a llama", "I don't know"))
-  expect not ride.story().has("you have a llama") and not ride.story().has("your brother races")
-  expect ride.slips == [] and ride.asked() == "Has your brother stopped racing?"
+  var ride = ride_after(0)
+  _ = say(edit ride, "No, and my llama is worse")
+  _ = say(edit ride, each("No", "just kidding", "I don't have a llama", "I don't know"))
+  expect not story_of(ride).has("you have a llama") and not story_of(ride).has("your brother races")
+  expect ride.slips == [] and asked(ride) == "Has your brother stopped racing?"
 }
 
 test "she quotes both lines of a queried reply" {
-  var ride = after_shrugs(8).after("My llama spits").after("Yes")
-  expect ride.say("I don't have a llama").starts_with(
+  var ride = ride_after(8, ["My llama spits", "Yes"])
+  expect say(edit ride, "I don't have a llama").starts_with(
     "\"You don't have a llama? But I asked you 'What's something about you that never gets into the Christmas letter?' and you said 'My llama spits ... Yes', so you have a llama.\""
   )
 }
 
 test "she cuts a long quotation short" {
   hobby = "juggle with flaming torches on most weekday afternoons in the garden"
-  var ride = after_shrugs(8).after("I {hobby}")
-  expect ride.say("I don't juggle").contains(
+  var ride = ride_after(8, ["I {hobby}"])
+  expect say(edit ride, "I don't juggle").contains(
     "and you said 'I juggle with flaming torches on most weekday afternoons ...', so you {hobby}.\""
   )
 }
 
 test "the note of lost words comes before the notes of what was taken" {
-  var ride = new_ride()
-  expect ride.say("No. Blorp!").starts_with(
+  var ride = ride_after(0)
+  expect say(edit ride, "No. Blorp!").starts_with(
     "[Lost in the traffic: 'Blorp'.] {racing_granted} [Taken as said: your brother races.]"
   )
 }
 
 test "she presses once, and then moves on" {
-  var ride = new_ride()
-  expect ride.say("The road is wet").contains("But you haven't told me.")
-  expect not ride.say("The road is wet").contains("racing?")
-  expect ride.dodge_count == 1 and ride.story().has("you have a brother")
+  var ride = ride_after(0)
+  expect say(edit ride, "The road is wet").contains("But you haven't told me.")
+  expect not say(edit ride, "The road is wet").contains("racing?")
+  expect ride.dodge_count == 1 and story_of(ride).has("you have a brother")
 }
 
 const vocabulary = words.split_words("""
@@ -177,7 +166,7 @@ test "whatever you type, the story only grows, and a line that isn't understood 
   for line in lines {
     if ride.question is none { break }
     before = copy ride
-    printed = ride.say(line.text())
+    printed = say(edit ride, line.text())
     expect ride.memory.story.starts_with(before.memory.story)
     if printed.contains("didn't catch that") { expect ride == before }
   }
@@ -190,7 +179,7 @@ test "a ride of jumbled words still arrives" {
     var ride = start(seed).0
     for _ in 0..200 {
       if ride.question is none { break }
-      _ = ride.say(Typed.jumble(rng.bytes(rng.between(1, 7))).text())
+      _ = say(edit ride, Typed.jumble(rng.bytes(rng.between(1, 7))).text())
     }
 
     expect ride.question is none
@@ -203,25 +192,25 @@ test "she builds her next question on what you invent" {
     ("No. I have a llama called Gerald.", "Where does your llama live?"),
     ("No. I juggle.", "Does your mother know that you juggle?"),
   )
-  var ride = new_ride()
-  _ = ride.say(line)
-  expect ride.asked() == follow_up
+  var ride = ride_after(0)
+  _ = say(edit ride, line)
+  expect asked(ride) == follow_up
 }
 
 test "her last question checks a name that you made up" {
   (name, slip_count) = each(("Gerald", 0), ("Gordon", 1))
-  var ride = new_ride()
-  _ = ride.say("No. I have a llama called Gerald.")
-  ride.shrug_until("One last thing")
-  expect ride.asked() == "What is your llama called?"
-  _ = ride.say(name)
+  var ride = ride_after(0)
+  _ = say(edit ride, "No. I have a llama called Gerald.")
+  shrug_until(edit ride, "One last thing")
+  expect asked(ride) == "What is your llama called?"
+  _ = say(edit ride, name)
   expect ride.slips.size == slip_count and ride.question is none
 }
 
 test "endless inventions don't make an endless ride" {
-  var ride = new_ride()
+  var ride = ride_after(0)
   for at in 0..40 {
-    if ride.question is not none { _ = ride.say("I juggle {at} eggs") }
+    if ride.question is not none { _ = say(edit ride, "I juggle {at} eggs") }
   }
 
   expect ride.question is none
@@ -230,69 +219,51 @@ test "endless inventions don't make an endless ride" {
 test "her retort follows what you meant, and the scenery moves on" {
   (line, retort) =
     each(("He gave it up", "That's a mercy."), ("He still does", "I was afraid of that."))
-  var ride = new_ride()
-  expect ride.say(line).contains("\"{retort}\" The doors lock themselves.")
+  var ride = ride_after(0)
+  expect say(edit ride, line).contains("\"{retort}\" The doors lock themselves.")
 }
 
 test "two friends aren't one friend with two names" {
-  var ride = new_ride()
-  _ = ride.say(each("I have a friend called Bob.", "Bob is my friend.") + " My friend Bob smokes.")
-  _ = ride.say("I have a friend called Sue. My friend Sue doesn't smoke.")
+  var ride = ride_after(0)
+  _ = say(
+    edit ride,
+    each("I have a friend called Bob.", "Bob is my friend.") + " My friend Bob smokes.",
+  )
+  _ = say(edit ride, "I have a friend called Sue. My friend Sue doesn't smoke.")
   expect ride.slips == []
   expect ["your friend Bob smokes", "your friend Sue doesn't smoke"].all(
-    fact => ride.story().has(fact)
+    fact => story_of(ride).has(fact)
   )
 }
 
-fn after_shrugs(count: Int, seed: Int = 0) -> Ride {
-  var ride = start(seed).0
-  for _ in 0..count { _ = ride.say("maybe") }
-  ride
-}
-
 test "calling the gossip a lie is no confession" {
-  var ride = after_shrugs(4)
-  expect ride.asked() == "Do you regret stealing a swan?"
-  expect ride.say(each("That's a lie", "That's not true", "I did no such thing", "Maud is wrong"))
-    .starts_with("[Taken as said: you never stole a swan.] \"No? Then Maud has muddled you")
-  expect ride.slips == [] and not ride.story().has("you once stole a swan")
-  expect ride.asked() == "Do you still wear armbands?"
+  var ride = ride_after(4)
+  expect asked(ride) == "Do you regret stealing a swan?"
+  expect say(
+    edit ride,
+    each("That's a lie", "That's not true", "I did no such thing", "Maud is wrong"),
+  ).starts_with("[Taken as said: you never stole a swan.] \"No? Then Maud has muddled you")
+  expect ride.slips == [] and not story_of(ride).has("you once stole a swan")
+  expect asked(ride) == "Do you still wear armbands?"
 }
 
 test "gossip in two parts stays open until you name the part that's wrong" {
-  var ride = after_shrugs(10)
-  expect ride.asked() == "Does your husband still write limericks?"
-  for _ in 0..3 { expect ride.say("Maud is wrong").contains("Name the part") }
-  expect ride == after_shrugs(10)
-  expect ride.say(each("What husband?", "My husband never did")).contains("Maud has muddled you")
+  var ride = ride_after(10)
+  expect asked(ride) == "Does your husband still write limericks?"
+  for _ in 0..3 {
+    expect say(edit ride, "Maud is wrong").contains("Name the part")
+  }
+
+  expect ride == ride_after(10)
+  expect say(edit ride, each("What husband?", "My husband never did"))
+    .contains("Maud has muddled you")
 }
 
 test "she objects if you call what she knows a lie" {
-  var ride = new_ride()
-  expect ride.say("That's a lie").contains("But your brother once raced! I know that for a fact.")
-  expect ride.story() == ["you have a brother"] and ride.slips.size == 1
-}
-
-// The ride as it stands at each of her questions, if you shrug at those before it.
-fn stops(seed: Int) -> List<(Ride, Question)> {
-  var ride = start(seed).0, found = List<(Ride, Question)>()
-  while copy ride.question is some(question) {
-    found.push((ride, question))
-    _ = ride.reply("maybe")
-  }
-
-  found
-}
-
-fn Ride.after(self, line: Str) -> Ride {
-  var ride = copy self
-  _ = ride.reply(line)
-  ride
-}
-
-// Whether two lines leave the ride in the same state, apart from the words that she can quote.
-fn Ride.takes_alike(self, line: Str, other: Str) -> Bool {
-  Ride { ..@after(line), exchanges: [] } == Ride { ..@after(other), exchanges: [] }
+  var ride = ride_after(0)
+  expect say(edit ride, "That's a lie")
+    .contains("But your brother once raced! I know that for a fact.")
+  expect story_of(ride) == ["you have a brother"] and ride.slips.size == 1
 }
 
 const lie_callings: List<Text> = [
@@ -323,10 +294,10 @@ test "at every question, calling it a lie never accepts the past that it assumes
     names_maud = question.preamble.contains("Maud")
     for line in if names_maud { lie_callings + maud_blamings } else { lie_callings } {
       if question.preamble.contains("another of Maud's") {
-        expect ride.after(line) == ride
+        expect after(ride, line) == ride
       } else {
         is_challenge = has_past or question.is_check()
-        expect ride.takes_alike(line, if is_challenge { "That never happened" } else { "No" })
+        expect takes_alike(ride, line, if is_challenge { "That never happened" } else { "No" })
       }
     }
   }
@@ -336,18 +307,14 @@ test "blaming Maud is small talk where she wasn't named" {
   for (ride, question) in stops(0) {
     if question.preamble.contains("Maud") { continue }
     for fault in ["wrong", "lying", "mistaken"] {
-      expect ride.takes_alike("Maud is {fault}", "The road is wet")
+      expect takes_alike(ride, "Maud is {fault}", "The road is wet")
     }
   }
 }
 
 test "calling a queried reply a lie takes it back" {
-  ride = after_shrugs(each(0, 4, 10)).after(each("No, my llama is worse", "No, I still smoke"))
-  expect ride.held is not none and lie_callings.all(line => ride.takes_alike(line, "No"))
-}
-
-fn Ride.gain_from(self, line: Str) -> List<Fact> {
-  copy @after(line).memory.story[@memory.story.size..]
+  ride = ride_after(each(0, 4, 10), [each("No, my llama is worse", "No, I still smoke")])
+  expect queried_news(ride) is not none and lie_callings.all(line => takes_alike(ride, line, "No"))
 }
 
 test "a name, a town or a job is picked out of a short answer" {
@@ -359,8 +326,8 @@ test "a name, a town or a job is picked out of a short answer" {
     (0, 3, "Just Bob", "your ferret is called Bob"),
     (0, 9, "Still a dentist", "you work as a dentist"),
   )
-  var ride = after_shrugs(count, seed)
-  expect ride.say(line).starts_with("[Taken as said: {answer}.]") and ride.slips == []
+  var ride = ride_after(count, seed: seed)
+  expect say(edit ride, line).starts_with("[Taken as said: {answer}.]") and ride.slips == []
 }
 
 test "she objects to a different town or name" {
@@ -369,25 +336,29 @@ test "she objects to a different town or name" {
     (0, "Still in Oslo", "You live in Oslo? But"),
     (6, "Theo", "Your brother is called Theo? But"),
   )
-  var ride = after_shrugs(12, seed)
-  expect ride.say(line).contains(objection) and ride.slips.size == 1
+  var ride = ride_after(12, seed: seed)
+  expect say(edit ride, line).contains(objection) and ride.slips.size == 1
 }
 
 test "an evasion isn't a town or a job" {
   (count, line) = each((12, "Same as before"), (12, "Somewhere nice"), (9, "Same as always"))
-  ride = after_shrugs(count)
-  expect ride.gain_from(line) == [] and ride.after(line).slips == []
+  ride = ride_after(count)
+  expect gain_from(ride, line) == [] and after(ride, line).slips == []
 }
 
 test "having no clue is a shrug" {
-  expect after_shrugs(12, each(0, 6)).takes_alike(each("No clue", "Can't remember"), "I don't know")
+  expect takes_alike(
+    ride_after(12, seed: each(0, 6)),
+    each("No clue", "Can't remember"),
+    "I don't know",
+  )
 }
 
 // Each point in a ride at which she asks for a name, a town or a job that she already has, with
 // that answer. The llama's name is one that she has only from you.
 fn quizzes(seed: Int) -> List<(Ride, Fact)> {
   name = ["Gerald", "Mr Bites", "Mary Jane"][seed % 3]
-  var ride = start(seed).0.after("No. I have a llama called {name}."), found = List<(Ride, Fact)>()
+  var ride = after(start(seed).0, "No. I have a llama called {name}."), found = List<(Ride, Fact)>()
   while copy ride.question is some(question) {
     if question.asks is :which(_, _)
         and (ride.life.known + ride.memory.story).first_where(fact => question.is_answered_by(fact))
@@ -424,8 +395,8 @@ test "however it's padded, she takes the answer that she has, and objects to ano
     sentence = in_first_person(wording.describe(Fact { ..answer, wording: "good old _" }))
     for padding in paddings + [sentence] {
       right = padding.replace("_", answer.wording)
-      expect ride.after(right).slips == [] and ride.gain_from(right).last() == answer
-      expect ride.after(padding.replace("_", "Quux")).slips.size == 1
+      expect after(ride, right).slips == [] and gain_from(ride, right).last() == answer
+      expect after(ride, padding.replace("_", "Quux")).slips.size == 1
     }
   }
 }
@@ -456,8 +427,8 @@ test "a denied answer or an evasion is no answer, and draws no objection" {
   ]
   for (ride, answer) in quizzes(each(0..8)) {
     for line in lines.map(each => each.replace("_", answer.wording)) {
-      expect (line, ride.after(line).slips) == (line, [])
-      expect ride.gain_from(line).filter(fact => fact.verb != "have") == []
+      expect (line, after(ride, line).slips) == (line, [])
+      expect gain_from(ride, line).filter(fact => fact.verb != "have") == []
     }
   }
 }
@@ -468,20 +439,20 @@ const swan_unregretted =
 const racing_granted = "[Taken for granted: you have a brother; your brother once raced.]"
 
 test "no regrets means that you don't regret it" {
-  var ride = after_shrugs(4)
-  expect ride.say("No regrets").starts_with(swan_unregretted)
+  var ride = ride_after(4)
+  expect say(edit ride, "No regrets").starts_with(swan_unregretted)
 }
 
 test "someone who hasn't completely stopped still does it" {
-  var ride = new_ride()
-  expect ride.say("Not completely")
+  var ride = ride_after(0)
+  expect say(edit ride, "Not completely")
     .starts_with("{racing_granted} [Taken as said: your brother races.]")
-  expect ride.asked() == "Do you still pull teeth?"
+  expect asked(ride) == "Do you still pull teeth?"
 }
 
 test "not one bit is a no" {
-  var ride = after_shrugs(4)
-  expect ride.say("Not one bit").starts_with(swan_unregretted)
+  var ride = ride_after(4)
+  expect say(edit ride, "Not one bit").starts_with(swan_unregretted)
 }
 
 test "a fragment about a habit answers her, and states nothing else" {
@@ -489,9 +460,9 @@ test "a fragment about a habit answers her, and states nothing else" {
     ("Not since the crash", "your brother doesn't race"),
     ("Not as often as I used to", "your brother races"),
   )
-  var ride = new_ride()
-  expect ride.say(line).starts_with("{racing_granted} [Taken as said: {answer}.]")
-  expect ride.asked() == "Do you still pull teeth?"
+  var ride = ride_after(0)
+  expect say(edit ride, line).starts_with("{racing_granted} [Taken as said: {answer}.]")
+  expect asked(ride) == "Do you still pull teeth?"
 }
 
 const fragment_words = """
@@ -520,14 +491,14 @@ test "a fragment that begins with not either answers her, or changes nothing" {
       // These may go on to a clause, which counts in its own right.
       if line.contains(" and my ") or line.contains(" and it ") { continue }
 
-      after = ride.after(line)
-      if after == ride { continue }
+      next = after(ride, line)
+      if next == ride { continue }
 
-      said = ride.gain_from(line).filter(fact => not question.assumptions.has(fact))
+      said = gain_from(ride, line).filter(fact => not question.assumptions.has(fact))
       is_answer = said.all(
         fact => question.is_answered_by(fact) or question.is_challenged_by(fact.at(:before))
       )
-      is_settled = after.question != question and after.dodge_count == ride.dodge_count
+      is_settled = next.question != question and next.dodge_count == ride.dodge_count
       if not (question.asks is :whether(_) and is_answer and is_settled) {
         misread.push("{question.words} {line}")
       }
@@ -541,14 +512,14 @@ test "not since anything means that the habit has ended" {
   line = each("Not since", "No, not since", "Certainly not since")
     + each(" 1990", " the crash", " I was a child", " my accident", " the crash and the fire")
   for (ride, question) in stops(0) {
-    if question.asks is :whether(_) { expect ride.takes_alike(line, "Not anymore") }
+    if question.asks is :whether(_) { expect takes_alike(ride, line, "Not anymore") }
   }
 }
 
 test "a fragment that she didn't catch costs nothing, however politely it's put" {
   line =
     each("Not on your life, dear", "Well, not if I can help it", "Oh not with my dog and my cat")
-  for (ride, _) in stops(0) { expect ride.after(line) == ride }
+  for (ride, _) in stops(0) { expect after(ride, line) == ride }
 }
 
 test "a denial covers one of several, whichever is said first" {
@@ -563,23 +534,23 @@ test "a denial covers one of several, whichever is said first" {
     ("I have a dog", "I have no other dog", 0),
   )
   (first, second) = each((one, denial), (denial, one))
-  ride = new_ride().after("No. {first}")
-  expect ride.slips == [] and ride.after(second).slips.size == slip_count
+  ride = ride_after(0, ["No. {first}"])
+  expect ride.slips == [] and after(ride, second).slips.size == slip_count
 }
 
 test "an answer accepts her question, even in the line that takes back a challenge" {
-  ride = after_shrugs(10)
-    .after("What husband? My llama spits")
-    .after("I have no llama. My husband doesn't write limericks")
-  expect ride.story().has("you have a husband")
-  expect ride.story().has("your husband once wrote limericks")
+  ride = ride_after(10, [
+    "What husband? My llama spits",
+    "I have no llama. My husband doesn't write limericks",
+  ])
+  expect story_of(ride).has("you have a husband")
+  expect story_of(ride).has("your husband once wrote limericks")
 }
 
 test "she skips a question that you've just answered, unless it has something to give away" {
-  expect new_ride().after("No. I don't pull teeth").asked() == "Do you still pull teeth?"
-  expect after_shrugs(2).after("No. My ferret is called Bob").asked()
-    == "Do you regret stealing a swan?"
-  expect after_shrugs(3).after("Bob. I don't regret").asked() == "Do you still wear armbands?"
+  expect asked(ride_after(0, ["No. I don't pull teeth"])) == "Do you still pull teeth?"
+  expect asked(ride_after(2, ["No. My ferret is called Bob"])) == "Do you regret stealing a swan?"
+  expect asked(ride_after(3, ["Bob. I don't regret"])) == "Do you still wear armbands?"
 }
 
 test "whatever you type, she assumes only what she believes, but for Maud's gossip and tricks" {
@@ -596,9 +567,9 @@ test "whatever you type, she assumes only what she believes, but for Maud's goss
 
 test "her last question isn't about a name that's in the past" {
   line = each("I once had a dog called Rex", "My dog Rex died", "I was called Bob")
-  var ride = new_ride().after("No. {line}").after("Yes")
+  var ride = ride_after(0, ["No. {line}", "Yes"])
   expect ride.memory.story.any(fact => fact.verb == "be called")
-  ride.shrug_until("One last thing")
+  shrug_until(edit ride, "One last thing")
   expect ride.question is none
 }
 
@@ -614,36 +585,37 @@ test "she takes every name, town and job that can be drawn, and none of them for
     for said, (_, other) in found {
       if other.verb != answer.verb { continue }
       for line in [said, said.lower_ascii(), "Still {said}"] {
-        expect ride.after(line).slips.size == if said == answer.wording { 0 } else { 1 }
+        expect after(ride, line).slips.size == if said == answer.wording { 0 } else { 1 }
       }
     }
   }
 }
 
 test "she follows up three inventions, and no more" {
-  var ride = new_ride(), follow_ups = List<Text>()
+  var ride = ride_after(0), follow_ups = List<Text>()
   for hobby in ["juggle", "knit", "ski", "surf"] {
-    _ = ride.say("No. I {hobby}.")
-    if ride.asked().contains(hobby) { follow_ups.push(hobby) }
+    _ = say(edit ride, "No. I {hobby}.")
+    if asked(ride).contains(hobby) { follow_ups.push(hobby) }
   }
 
   expect follow_ups == ["juggle", "knit", "ski"]
 }
 
 test "owning up gets you nowhere, and commits you to nothing" {
-  var ride = new_ride()
-  expect ride.say("This is not my car").contains("It's a taxi. But you haven't told me.")
-  expect ride.story() == [] and ride.slips == []
+  var ride = ride_after(0)
+  expect say(edit ride, "This is not my car").contains("It's a taxi. But you haven't told me.")
+  expect story_of(ride) == [] and ride.slips == []
 }
 
 test "the second half of a sentence isn't turned into its opposite" {
   line = each("I can't sing or swim", "I'm not a baker but a dentist", "I have no cat and a ferret")
-  expect after_shrugs(8).after(line).slips == []
+  expect ride_after(8, [line]).slips == []
 }
 
 test "regretting nothing is a no" {
-  var ride = after_shrugs(4)
-  expect ride.say(each("I regret nothing", "I don't regret anything")).starts_with(swan_unregretted)
+  var ride = ride_after(4)
+  expect say(edit ride, each("I regret nothing", "I don't regret anything"))
+    .starts_with(swan_unregretted)
 }
 
 test "an emphatic or roundabout challenge is no confession" {
@@ -654,18 +626,18 @@ test "an emphatic or roundabout challenge is no confession" {
     (10, "I never married"),
     (10, "I didn't have a husband"),
   )
-  var ride = after_shrugs(count)
-  printed = ride.say(line)
+  var ride = ride_after(count)
+  printed = say(edit ride, line)
   expect printed.contains("Maud has muddled you") and not printed.contains("Taken for granted")
 }
 
 // Whether the line escapes this assumption, and draws an objection only if she knows better.
-fn Ride.is_challenge_to(self, part: Fact, line: Str) -> Bool {
-  after = @after(line)
-  if @memory.believes(part) {
-    after.slips.size == 1 and not @gain_from(line).has(part)
+fn is_challenge_to(ride: Ride, part: Fact, line: Str) -> Bool {
+  next = after(ride, line)
+  if ride.memory.believes(part) {
+    next.slips.size == 1 and not gain_from(ride, line).has(part)
   } else {
-    after.slips == [] and after.memory.believes(part.opposite())
+    next.slips == [] and next.memory.believes(part.opposite())
   }
 }
 
@@ -674,15 +646,15 @@ test "at every question, denying the past that it assumes is a challenge, howeve
     past = question.assumptions.first_where(fact => fact.time == :before) else continue
     subject = if past.who is [noun] { "My {noun}" } else { "I" }
     start = "{subject} never {verbs.past(past.verb)}"
-    expect ride.is_challenge_to(past, "{start} anything")
+    expect is_challenge_to(ride, past, "{start} anything")
     if past.object != "" {
-      expect ride.is_challenge_to(past, "{start} that {past.object}")
+      expect is_challenge_to(ride, past, "{start} that {past.object}")
     }
 
     for end in [
       "", "ever", "before", "once", "in my life", "in his whole life", "before in my life",
     ] {
-      expect ride.is_challenge_to(past, "{start} {past.wording} {end}")
+      expect is_challenge_to(ride, past, "{start} {past.wording} {end}")
     }
   }
 }
@@ -703,7 +675,7 @@ test "at every question about somebody, denying that they exist is a challenge" 
   )
   for (ride, question) in stops(each(0..4)) {
     [noun] = question.subject() else continue
-    expect ride.is_challenge_to(nouns.having([], noun), line.replace("_", noun))
+    expect is_challenge_to(ride, nouns.having([], noun), line.replace("_", noun))
   }
 }
 
@@ -713,7 +685,7 @@ test "you can repeat her words in order to challenge them" {
     (10, "No he doesn't, I have no husband"),
     (4, "I don't regret stealing a swan, because I never stole one"),
   )
-  expect after_shrugs(count).after(line).slips == []
+  expect ride_after(count, [line]).slips == []
 }
 
 test "a challenge to gossip stands beside a denial or an echo, but not beside an affirmation" {
@@ -731,7 +703,7 @@ test "a challenge to gossip stands beside a denial or an echo, but not beside an
     (4, "I don't remember stealing a swan.", false),
     (4, "I regret stealing a swan.", true),
   )
-  ride = after_shrugs(count)
+  ride = ride_after(count)
   gossip = (ride.question else panic("no gossip")).assumptions[0]
   challenge = if count == 4 {
     each("What swan?", "I never stole a swan.")
@@ -740,42 +712,43 @@ test "a challenge to gossip stands beside a denial or an echo, but not beside an
   }
 
   line = each("{remark} {challenge}", "{challenge} {remark}")
-  expect ride.is_challenge_to(gossip, line) == not is_affirmed
-  expect ride.after(line).slips.size == if is_affirmed { 1 } else { 0 }
+  expect is_challenge_to(ride, gossip, line) == not is_affirmed
+  expect after(ride, line).slips.size == if is_affirmed { 1 } else { 0 }
 }
 
 test "a challenge to the past stands beside a denial that assumes it" {
   remark =
     each("He hasn't started again", "He doesn't anymore", "He hasn't written limericks for years")
-  expect after_shrugs(10).after("{remark}, because he never did").slips == []
+  expect ride_after(10, ["{remark}, because he never did"]).slips == []
 }
 
 test "not having raced lately is no challenge" {
-  var ride = new_ride()
-  expect ride.say(each("He hasn't raced lately", "He never raced again", "He never started again"))
-    .starts_with("{racing_granted} [Taken as said: your brother doesn't race.]")
+  var ride = ride_after(0)
+  expect say(
+    edit ride,
+    each("He hasn't raced lately", "He never raced again", "He never started again"),
+  ).starts_with("{racing_granted} [Taken as said: your brother doesn't race.]")
 }
 
 test "denying one sort of a thing isn't denying them all" {
   line = each("I don't have two brothers", "I don't have a black ferret", "I'm not a good dentist")
-  expect after_shrugs(8).after(line).slips == []
-  expect after_shrugs(8).after("I don't have a pet").slips.size == 1
+  expect ride_after(8, [line]).slips == []
+  expect ride_after(8, ["I don't have a pet"]).slips.size == 1
 }
 
 test "whatever narrows a denial, it rules out that sort and no other" {
   (start, noun) = each(("have", "dog"), ("have", "cousin"), ("own", "boat"), ("keep", "bee"))
   narrow =
     each("two _s", "3 _s", "many _s", "a big _", "a white _", "a French _").replace("_", noun)
-  ride = after_shrugs(8)
-  expect ride.after("I {start} a {noun}").after("I don't {start} {narrow}").slips == []
-  expect ride.after("I don't {start} {narrow}").after("I {start} a {noun}").slips == []
-  expect ride.after("I {start} {narrow}").after("I don't {start} {narrow}").slips.size == 1
-  expect ride.after("I don't {start} {narrow}").after("I {start} {narrow}").slips.size == 1
+  expect ride_after(8, ["I {start} a {noun}", "I don't {start} {narrow}"]).slips == []
+  expect ride_after(8, ["I don't {start} {narrow}", "I {start} a {noun}"]).slips == []
+  expect ride_after(8, ["I {start} {narrow}", "I don't {start} {narrow}"]).slips.size == 1
+  expect ride_after(8, ["I don't {start} {narrow}", "I {start} {narrow}"]).slips.size == 1
 }
 
 test "a pet's name is still an ordinary word" {
-  expect after_shrugs(3).after("Lucky").after("No, I'm lucky").slips == []
-  expect after_shrugs(3).after("Olive").after("I like olives").story().has("you like olives")
+  expect ride_after(3, ["Lucky", "No, I'm lucky"]).slips == []
+  expect story_of(ride_after(3, ["Olive", "I like olives"])).has("you like olives")
 }
 
 test "whatever the pet is called, a remark about something else is taken the same way" {
@@ -786,39 +759,39 @@ test "whatever the pet is called, a remark about something else is taken the sam
     "I eat pudding",
     "the road is wet",
   )
-  ride = after_shrugs(3)
+  ride = ride_after(3)
   for word in line.words().filter(word => word is not "I" | "am" | "is" | "my") {
-    named = ride.after("He's called {words.capitalized(word)}")
-    expect (word, named.gain_from(line)) == (word, ride.after("He's called Bob").gain_from(line))
+    named = after(ride, "He's called {words.capitalized(word)}")
+    expect (word, gain_from(named, line)) == (word, gain_from(after(ride, "He's called Bob"), line))
   }
 }
 
 test "a title may have a full stop" {
-  var ride = after_shrugs(3)
-  expect ride.say(each("Mr. Bites", "He's called Mr. Bites"))
+  var ride = ride_after(3)
+  expect say(edit ride, each("Mr. Bites", "He's called Mr. Bites"))
     .starts_with("[Taken as said: your ferret is called Mr Bites.]")
 }
 
 test "a name doesn't go by its title" {
-  var ride = after_shrugs(3).after("The Admiral")
-  ride.shrug_until("One last thing")
-  expect ride.after("The Bishop").slips.size == 1
-  expect after_shrugs(3).after("Mr Bites").after("My ferret Mr Bites snores").slips == []
+  var ride = ride_after(3, ["The Admiral"])
+  shrug_until(edit ride, "One last thing")
+  expect after(ride, "The Bishop").slips.size == 1
+  expect ride_after(3, ["Mr Bites", "My ferret Mr Bites snores"]).slips == []
 }
 
 test "whatever comes before two names, she tells them apart and knows each again" {
   title = each("The", "Little", "Old", "Mr", "Sir", "Captain", "Princess", "The Old")
   (name, slip_count) = each(("{title} Tom", 0), ("{title} Jim", 1))
-  var ride = after_shrugs(3).after("{title} Tom")
-  expect ride.after("My ferret is called {name}").slips.size == slip_count
+  var ride = ride_after(3, ["{title} Tom"])
+  expect after(ride, "My ferret is called {name}").slips.size == slip_count
   if not title.starts_with("The") {
-    expect ride.after("My ferret {name} snores").slips.size == slip_count
+    expect after(ride, "My ferret {name} snores").slips.size == slip_count
   }
 
-  with_cousin = ride.after("I have a cousin called {title} Tom")
-  expect with_cousin.after("I have no cousin called {name}").slips.size == 1 - slip_count
-  ride.shrug_until("One last thing")
-  expect ride.after(name).slips.size == slip_count
+  with_cousin = after(ride, "I have a cousin called {title} Tom")
+  expect after(with_cousin, "I have no cousin called {name}").slips.size == 1 - slip_count
+  shrug_until(edit ride, "One last thing")
+  expect after(ride, name).slips.size == slip_count
 }
 
 test "a verb that's left unsaid can come from your own remark" {
@@ -827,66 +800,69 @@ test "a verb that's left unsaid can come from your own remark" {
     ("No. I never smoked, but I do now", "you smoke"),
     ("No. I used to smoke, but I stopped", "you don't smoke"),
   )
-  story = new_ride().after(line).story()
+  story = story_of(ride_after(0, [line]))
   expect story.has(meant) and not story.has("you race")
 }
 
 test "having no father stays true" {
-  expect after_shrugs(8).after("I have no father").after("My father smokes").slips.size == 1
+  expect ride_after(8, ["I have no father", "My father smokes"]).slips.size == 1
 }
 
 test "whatever it is, you can't both have none and say what yours is like" {
   noun = each("llama", "boat", "father", "friend", "car", "garden")
   (denial, remark) = ("I have no {noun}", "My {noun} is huge")
-  ride = after_shrugs(8)
-  expect ride.after(denial).after(remark).slips.size == 1
-  expect ride.after(remark).after("Yes").after(denial).slips.size == 1
-  expect ride.after("{remark}. {denial}").slips.size == 1
-  expect ride.after(remark).after("Yes").after("I have no purple {noun}").slips == []
+  expect ride_after(8, [denial, remark]).slips.size == 1
+  expect ride_after(8, [remark, "Yes", denial]).slips.size == 1
+  expect ride_after(8, ["{remark}. {denial}"]).slips.size == 1
+  expect ride_after(8, [remark, "Yes", "I have no purple {noun}"]).slips == []
   if not nouns.is_person(noun) {
-    expect ride.after(denial).after("My {noun} was huge").slips == []
+    expect ride_after(8, [denial, "My {noun} was huge"]).slips == []
   }
 }
 
 test "a bereavement or a figure of speech is no contradiction" {
   line = each("My father is dead. I have no father", "My life is dull. I have no life")
-  expect after_shrugs(8).after(line).slips == []
+  expect ride_after(8, [line]).slips == []
 }
 
 test "another dog can have another name" {
-  ride = after_shrugs(8).after("I have a dog called Rex")
-  expect ride.after("I have another dog called Fido").slips == []
-  expect ride.after("My other dog barks").after("Yes").story().has("you have another dog")
+  ride = ride_after(8, ["I have a dog called Rex"])
+  expect after(ride, "I have another dog called Fido").slips == []
+  queried = after(ride, "My other dog barks")
+  expect story_of(after(queried, "Yes")).has("you have another dog")
 }
 
 test "a phrase isn't always its last noun" {
-  ride = after_shrugs(8)
-  expect ride.after("I'm a terrible cook").slips == []
-  expect ride.after("I have a fear of children. I have no children").slips == []
+  ride = ride_after(8)
+  expect after(ride, "I'm a terrible cook").slips == []
+  expect after(ride, "I have a fear of children. I have no children").slips == []
 }
 
 test "she knows that you have a parent" {
-  expect after_shrugs(8).after("I have no parents").slips.size == 1
+  expect ride_after(8, ["I have no parents"]).slips.size == 1
 }
 
 test "he can be a boyfriend and not a husband" {
-  var ride = after_shrugs(10)
-  expect ride.say("He's not my husband, he's my boyfriend").contains("Wait. You have a boyfriend?")
+  var ride = ride_after(10)
+  expect say(edit ride, "He's not my husband, he's my boyfriend")
+    .contains("Wait. You have a boyfriend?")
 }
 
 test "once he isn't your husband, nothing that's said of him makes him one" {
   rest = each("he's my lodger", "he just lives here", "his name is Bob", "I like him", "he does")
   line = "He isn't my husband, {each("", "but")} {rest}"
-  ride = after_shrugs(10).after(line)
-  expect ride.slips == [] and not ride.story().has("you have a husband")
+  ride = ride_after(10, [line])
+  expect ride.slips == [] and not story_of(ride).has("you have a husband")
 }
 
 const swan_denied = "[Taken as said: you never stole a swan.] \"No? Then Maud has muddled you"
 
 test "a denial after since or as is no confession" {
-  var ride = after_shrugs(4)
-  expect ride.after("Yes, since it didn't fit in the car").story().has("you regret stealing a swan")
-  expect ride.say(each("No, since I never did", "No, as I never did")).starts_with(swan_denied)
+  var ride = ride_after(4)
+  expect story_of(after(ride, "Yes, since it didn't fit in the car"))
+    .has("you regret stealing a swan")
+  expect say(edit ride, each("No, since I never did", "No, as I never did"))
+    .starts_with(swan_denied)
 }
 
 test "after any yes or no, since and as bring in a denial just as because does" {
@@ -915,7 +891,7 @@ test "after any yes or no, since and as bring in a denial just as because does" 
     if question.subject() == ["husband"] { denials.push("I'm single") }
     for denial in denials {
       for link in ["since", "as"] {
-        expect ride.takes_alike("{start} {link} {denial}", "{start} because {denial}")
+        expect takes_alike(ride, "{start} {link} {denial}", "{start} because {denial}")
       }
     }
   }
@@ -923,7 +899,7 @@ test "after any yes or no, since and as bring in a denial just as because does" 
 
 test "a reason can begin with that or there" {
   reason = each("because that's a lie", "since that never happened", "as there was no swan")
-  expect after_shrugs(4).takes_alike("No {reason}", "I never did")
+  expect takes_alike(ride_after(4), "No {reason}", "I never did")
 }
 
 test "a since that says when gives no reason" {
@@ -933,14 +909,14 @@ test "a since that says when gives no reason" {
     ("Yes, since I was a child and I don't ski", "Yes, and I don't ski"),
     ("No, not since he didn't win", "Not anymore"),
   )
-  expect after_shrugs(each(0, 1, 10)).takes_alike(line, plain)
+  expect takes_alike(ride_after(each(0, 1, 10)), line, plain)
 }
 
 test "a wife and not a husband isn't both" {
-  ride = after_shrugs(10)
+  ride = ride_after(10)
   line = "I have a wife, not a husband"
-  expect wording.summarize(ride.gain_from(line)) == ["you have a wife", "you don't have a husband"]
-  expect ride.after(line).slips == [] and ride.after(line).asked() == "Do you swim?"
+  expect wording.summarize(gain_from(ride, line)) == ["you have a wife", "you don't have a husband"]
+  expect after(ride, line).slips == [] and asked(after(ride, line)) == "Do you swim?"
 }
 
 test "having one thing and not another denies the other just where she assumes it" {
@@ -950,17 +926,17 @@ test "having one thing and not another denies the other just where she assumes i
     for noun in ["brother", "sister", "husband", "wife", "ferret"] {
       (line, owned) = (start + end.replace("_", noun), nouns.having([], noun))
       if question.assumptions.has(owned) {
-        expect ride.takes_alike(line, "{start}. I don't have a {noun}")
+        expect takes_alike(ride, line, "{start}. I don't have a {noun}")
       } else {
-        expect not ride.reading_of(line).speech.facts().any(fact => conflicts(fact, owned))
+        expect not reading_of(ride, line).speech.facts().any(fact => conflicts(fact, owned))
       }
     }
   }
 }
 
 test "lies and filthy lies are lies" {
-  var ride = after_shrugs(4)
-  expect ride.say(each("Lies!", "All lies", "That's a filthy lie")).starts_with(swan_denied)
+  var ride = ride_after(4)
+  expect say(edit ride, each("Lies!", "All lies", "That's a filthy lie")).starts_with(swan_denied)
 }
 
 test "at every question, a lie is a lie whatever it's called" {
@@ -972,7 +948,7 @@ test "at every question, a lie is a lie whatever it's called" {
   lead = each("", "No, ", "My brother snores. ")
   for (ride, _) in stops(0) {
     for line in lines {
-      expect ride.takes_alike("{lead}{line}", "{lead}That's a lie")
+      expect takes_alike(ride, "{lead}{line}", "{lead}That's a lie")
     }
   }
 }
@@ -980,18 +956,21 @@ test "at every question, a lie is a lie whatever it's called" {
 test "saying that somebody lies isn't calling her question a lie" {
   line =
     each("He lies", "He cheats and lies", "He cheats, lies and snores", "He won, but lies about it")
-  ride = new_ride().after(line)
+  ride = ride_after(0, [line])
   expect ride.slips == [] and ride.memory.believes(nouns.doing(["brother"], "lie"))
 }
 
 test "not guilty is no confession, however often it's said" {
-  var ride = after_shrugs(4)
+  var ride = ride_after(4)
   line = each("No, not guilty", "No, not my doing")
-  for _ in 0..3 { expect ride.say(line).contains("She didn't catch that") }
-  expect not ride.story().any(fact => fact.contains("swan"))
-  expect ride.after("Yes, not a day goes by").story().has("you regret stealing a swan")
-  expect ride.after("No").story().has("you once stole a swan")
-  expect ride.say("I never did").starts_with(swan_denied) and ride.slips == []
+  for _ in 0..3 {
+    expect say(edit ride, line).contains("She didn't catch that")
+  }
+
+  expect not story_of(ride).any(fact => fact.contains("swan"))
+  expect story_of(after(ride, "Yes, not a day goes by")).has("you regret stealing a swan")
+  expect story_of(after(ride, "No")).has("you once stole a swan")
+  expect say(edit ride, "I never did").starts_with(swan_denied) and ride.slips == []
 }
 
 // The game loses some of these, takes some for small talk, and can't tell what the rest point at.
@@ -1012,18 +991,18 @@ test "an unread protest at gossip or a check is free, unless the line challenges
   for (ride, question) in stops(each(0..4)) {
     for protest in unread_protests {
       if not question.preamble.contains("Maud") and not question.is_check() {
-        expect if question.asks is :whether(_) { ride.after("No, {protest}") != ride }
+        expect if question.asks is :whether(_) { after(ride, "No, {protest}") != ride }
         continue
       }
 
-      for asked in [ride, ride.after("The road is wet")] {
+      for start in [ride, after(ride, "The road is wet")] {
         for rest in ["", "No", "Not really", "Maybe", "I juggle", "No. My llama spits"] {
-          expect asked.after("{rest}. {protest}") == asked
-          expect asked.after("{protest}. {rest}") == asked
+          expect after(start, "{rest}. {protest}") == start
+          expect after(start, "{protest}. {rest}") == start
         }
 
         for rest in ["Yes", "Every day", "That never happened"] {
-          expect asked.after("{rest}, {protest}") != asked
+          expect after(start, "{rest}, {protest}") != start
         }
       }
     }
@@ -1039,15 +1018,15 @@ test "a no to gossip accepts it if every not is read" {
     "No, blorp",
     "No. I don't ski",
   )
-  expect after_shrugs(4).after(line).story().has("you once stole a swan")
+  expect story_of(ride_after(4, [line])).has("you once stole a swan")
 }
 
 test "being surprised at a husband doesn't accept him" {
-  var ride = after_shrugs(10)
-  expect ride.say(each("My husband?", "My husband writes limericks?"))
+  var ride = ride_after(10)
+  expect say(edit ride, each("My husband?", "My husband writes limericks?"))
     == "\"Mm. But you haven't told me. Does your husband still write limericks?\""
-  expect ride.after("Yes").story().has("your husband writes limericks")
-  expect ride.say("What husband?").contains("you never had a husband") and ride.slips == []
+  expect story_of(after(ride, "Yes")).has("your husband writes limericks")
+  expect say(edit ride, "What husband?").contains("you never had a husband") and ride.slips == []
 }
 
 test "any stretch of any question, asked back, is small talk" {
@@ -1061,7 +1040,7 @@ test "any stretch of any question, asked back, is small talk" {
         // A bare "What?" asks her to say it again.
         part = words.typed_text(hers[start..end])
         if part != "What" {
-          expect ride.takes_alike(frame.replace("_", part), "The road is wet")
+          expect takes_alike(ride, frame.replace("_", part), "The road is wet")
         }
       }
     }
@@ -1081,19 +1060,20 @@ test "her words can be asked back in another form, but not with anything added" 
     (10, "My llama?", false),
     (0, "Have I stopped racing?", false),
   )
-  expect after_shrugs(count).takes_alike(line, "The road is wet") == is_small_talk
+  expect takes_alike(ride_after(count), line, "The road is wet") == is_small_talk
 }
 
 test "she objects that you did have a brother" {
-  var ride = after_shrugs(1), other = after_shrugs(1)
-  expect ride.say("Yes. I didn't have a brother") == other.say("Yes. I never had a brother")
+  var ride = ride_after(1), other = ride_after(1)
+  expect say(edit ride, "Yes. I didn't have a brother")
+    == say(edit other, "Yes. I never had a brother")
   expect ride.slips.size == 1
 }
 
 test "at every question, close family that you didn't have is family that you never had" {
   whom = each("a brother", "a sister", "a mother", "a dad", "any brothers", "a sister or brother")
   for (ride, _) in stops(each(0..3)) {
-    (plain, emphatic) = (ride.after("I didn't have {whom}"), ride.after("I never had {whom}"))
+    (plain, emphatic) = (after(ride, "I didn't have {whom}"), after(ride, "I never had {whom}"))
     expect plain.memory == emphatic.memory and plain.slips == emphatic.slips
   }
 }
@@ -1101,51 +1081,51 @@ test "at every question, close family that you didn't have is family that you ne
 test "you can have now what you once didn't" {
   line =
     each("I didn't have a ferret", "I didn't have a brother until 1990", "I didn't like my brother")
-  expect after_shrugs(1).after("{line}. I like my brother").slips == []
+  expect ride_after(1, ["{line}. I like my brother"]).slips == []
 }
 
 test "someone who can hardly swim hasn't said that they swim" {
-  var ride = after_shrugs(11)
-  expect ride.say(each("I can hardly swim", "I can barely swim"))
+  var ride = ride_after(11)
+  expect say(edit ride, each("I can hardly swim", "I can barely swim"))
     == "\"Mm. But you haven't told me. Do you swim?\""
-  expect ride.say("No").contains("Of course! I knew that.")
+  expect say(edit ride, "No").contains("Of course! I knew that.")
 }
 
 test "being Brazilian isn't being called that" {
-  ride = after_shrugs(1)
-  expect ride.after("Yes. I'm Brazilian").story().has("you are Brazilian")
-  expect ride.after("Yes. My brother is Peruvian").story().has("your brother is Peruvian")
-  expect ride.after("Yes. I'm {each("Brian", "Julian", "Jordan", "Chad", "Finn")}").slips.size == 1
+  ride = ride_after(1)
+  expect story_of(after(ride, "Yes. I'm Brazilian")).has("you are Brazilian")
+  expect story_of(after(ride, "Yes. My brother is Peruvian")).has("your brother is Peruvian")
+  expect after(ride, "Yes. I'm {each("Brian", "Julian", "Jordan", "Chad", "Finn")}").slips.size == 1
 }
 
 test "being a bit tired isn't a job" {
-  var ride = after_shrugs(9)
-  expect ride.say("I'm a bit tired").starts_with("[Taken as said: you are a bit tired.]")
-  expect ride.slips == [] and ride.asked() == "What do you do for a living?"
+  var ride = ride_after(9)
+  expect say(edit ride, "I'm a bit tired").starts_with("[Taken as said: you are a bit tired.]")
+  expect ride.slips == [] and asked(ride) == "What do you do for a living?"
 }
 
 test "she follows a chain of ten owners, and loses a longer one" {
   start = each("My", "His", "I like my")
-  ride = new_ride()
-  expect ride.reading_of("{start} {"dog's ".repeat(10)}cat barks").speech.assumed.size >= 11
-  expect ride.after("{start} {"dog's ".repeat(each(11, 400))}cat barks") == ride
+  ride = ride_after(0)
+  expect reading_of(ride, "{start} {"dog's ".repeat(10)}cat barks").speech.assumed.size >= 11
+  expect after(ride, "{start} {"dog's ".repeat(each(11, 400))}cat barks") == ride
 }
 
 // The names, towns and jobs that the line adds to the story.
-fn Ride.particulars_from(self, line: Str) -> List<Text> {
-  wording.summarize(@gain_from(line).filter(fact => facts.is_attribute(fact.verb)))
+fn particulars_from(ride: Ride, line: Str) -> List<Text> {
+  wording.summarize(gain_from(ride, line).filter(fact => facts.is_attribute(fact.verb)))
 }
 
 fn at_christmas_card() -> Ride {
-  var ride = after_shrugs(3).after("Bob")
-  ride.shrug_until("One last thing")
+  var ride = ride_after(3, ["Bob"])
+  shrug_until(edit ride, "One last thing")
   ride
 }
 
 test "a right answer with a remark is still that answer" {
   (ride, line, answer) = each(
     (
-      after_shrugs(9),
+      ride_after(9),
       each(
         "I'm a dentist, and a good one",
         "I'm a dentist and a mother",
@@ -1155,7 +1135,7 @@ test "a right answer with a remark is still that answer" {
       "you work as a dentist",
     ),
     (
-      after_shrugs(12),
+      ride_after(12),
       each(
         "I live in Pellwick, remember?",
         "Me? I live in Pellwick",
@@ -1165,22 +1145,22 @@ test "a right answer with a remark is still that answer" {
       "you live in Pellwick",
     ),
     (
-      after_shrugs(3),
+      ride_after(3),
       each("Bob, he's very sweet", "Bob, and he's three"),
       "your ferret is called Bob",
     ),
-    (after_shrugs(3), "Snowy, because he's white", "your ferret is called Snowy"),
+    (ride_after(3), "Snowy, because he's white", "your ferret is called Snowy"),
     (
       at_christmas_card(),
       each("Bob, he's lovely", "He's called Bob, Aunt Odile"),
       "your ferret is called Bob",
     ),
-    (after_shrugs(12, 2), "Ivor, he's lovely", "your brother is called Ivor"),
+    (ride_after(12, seed: 2), "Ivor, he's lovely", "your brother is called Ivor"),
   )
-  after = ride.after(line)
-  expect after.slips == ride.slips and ride.particulars_from(line) == [answer]
-  expect after.question != ride.question and after.dodge_count == ride.dodge_count
-  expect not after.story().has("you once bred")
+  next = after(ride, line)
+  expect next.slips == ride.slips and particulars_from(ride, line) == [answer]
+  expect next.question != ride.question and next.dodge_count == ride.dodge_count
+  expect not story_of(next).has("you once bred")
 }
 
 test "she objects to the wrong answer, and not to a word beside it" {
@@ -1192,16 +1172,17 @@ test "she objects to the wrong answer, and not to a word beside it" {
     (12, "I live in Oslo, remember?", "You live in Oslo?"),
     (12, "Reading", "You live in Reading?"),
   )
-  var ride = after_shrugs(count)
-  expect ride.say(line).contains("\"{objection} But") and ride.slips.size == 1
+  var ride = ride_after(count)
+  expect say(edit ride, line).contains("\"{objection} But") and ride.slips.size == 1
 }
 
-expect after_shrugs(9).takes_alike("Retired dentist", "I'm a retired dentist")
+expect takes_alike(ride_after(9), "Retired dentist", "I'm a retired dentist")
 
 test "she doesn't catch a job that's only described" {
   (seed, line) = each((0, "Pulling teeth"), (2, "Baking"))
-  var ride = after_shrugs(9, seed)
-  expect ride.say(line).contains("She didn't catch that") and ride == after_shrugs(9, seed)
+  var ride = ride_after(9, seed: seed)
+  expect say(edit ride, line).contains("She didn't catch that")
+    and ride == ride_after(9, seed: seed)
 }
 
 // The ways to give a name, a town or a job, with a _ for it.
@@ -1239,23 +1220,23 @@ test "no remark, before or after it, spoils a right answer or takes the place of
     for remark in harmless_remarks {
       for frame in ["{way}, {remark}", "{remark}. {way}"] {
         line = frame.replace("_", answer.wording)
-        expect (line, ride.after(line).slips) == (line, [])
-        expect (line, ride.particulars_from(line)) == (line, [wording.describe(answer)])
+        expect (line, after(ride, line).slips) == (line, [])
+        expect (line, particulars_from(ride, line)) == (line, [wording.describe(answer)])
         other = frame.replace("_", wrong)
-        expect (other, ride.after(other).slips.map(slip => slip.said.wording)) == (other, [wrong])
+        expect (other, after(ride, other).slips.map(slip => slip.said.wording)) == (other, [wrong])
       }
     }
   }
 }
 
 test "beside a name that's new to her, a remark says what it would at any other question" {
-  (ride, elsewhere) = (after_shrugs(3), after_shrugs(2))
+  (ride, elsewhere) = (ride_after(3), ride_after(2))
   (name, is_last) = (nouns.named(["ferret"], [words.Word("Bob")]), each(true, false))
   for way in ways_to_give(name) {
     for remark in harmless_remarks {
       line = (if is_last { "{way}, {remark}" } else { "{remark}. {way}" }).replace("_", "Bob")
-      meant = Set.of(elsewhere.reading_of(remark).speech.stated + [name])
-      expect (line, Set.of(ride.reading_of(line).speech.stated)) == (line, meant)
+      meant = Set.of(reading_of(elsewhere, remark).speech.stated + [name])
+      expect (line, Set.of(reading_of(ride, line).speech.stated)) == (line, meant)
     }
   }
 }
@@ -1266,40 +1247,41 @@ test "a real second answer conflicts with the first" {
     sentence = in_first_person(wording.describe(Fact { ..answer, wording: "_" }))
     (right, wrong) = (sentence.replace("_", answer.wording), sentence.replace("_", other))
     for line in ["{answer.wording}, {wrong}", "{wrong}. {right}", "{right} and {other}"] {
-      expect (line, ride.after(line).slips.size) == (line, 1)
+      expect (line, after(ride, line).slips.size) == (line, 1)
     }
   }
 }
 
 test "a bare job means what it does after I'm, whatever describes it" {
   job = "{each("retired", "trained", "qualified", "former")} {each("dentist", "vet")}"
-  expect after_shrugs(9).takes_alike(each(job, "A {job}"), "I'm a {job}")
+  expect takes_alike(ride_after(9), each(job, "A {job}"), "I'm a {job}")
 }
 
 test "a bare job that begins with an -ing word is hers or is uncaught" {
   start = each("Fixing", "Working as", "Blorping with", "Mostly spying on", "Well, being")
-  ride = after_shrugs(9)
-  expect ride.after("{start} {each("a vet", "teeth", "the teeth of my patients", "cars, dear")}")
+  ride = ride_after(9)
+  expect after(ride, "{start} {each("a vet", "teeth", "the teeth of my patients", "cars, dear")}")
     == ride
-  expect ride.takes_alike("{start} a dentist", "Dentist")
+  expect takes_alike(ride, "{start} a dentist", "Dentist")
 }
 
 test "a common name is no stray word, and beats one" {
-  ride = after_shrugs(3)
-  expect ride.after(each("Bob, he's called Jim", "Snowy, and he's Quux")).slips.size == 1
-  expect ride.particulars_from(each("Easy, Bob", "Easy, he's called Bob", "Jim? He's called Bob"))
+  ride = ride_after(3)
+  expect after(ride, each("Bob, he's called Jim", "Snowy, and he's Quux")).slips.size == 1
+  expect particulars_from(ride, each("Easy, Bob", "Easy, he's called Bob", "Jim? He's called Bob"))
     == ["your ferret is called Bob"]
 }
 
 test "a stray word gives way to a name that's announced, and a name isn't a description" {
-  expect after_shrugs(3)
-      .particulars_from(each("Easy, it's Quux", "The ferret? Quux", "He's lovely, Quux"))
-    == ["your ferret is called Quux"]
-  expect after_shrugs(12, 2).after("Ivor is lovely").slips == []
+  expect particulars_from(
+    ride_after(3),
+    each("Easy, it's Quux", "The ferret? Quux", "He's lovely, Quux"),
+  ) == ["your ferret is called Quux"]
+  expect after(ride_after(12, seed: 2), "Ivor is lovely").slips == []
 }
 
 test "a protest at her query takes the reply back" {
-  var ride = after_shrugs(8).after("My llama spits")
+  var ride = ride_after(8, ["My llama spits"])
   line = each(
     "That's not right",
     "That isn't right",
@@ -1309,18 +1291,20 @@ test "a protest at her query takes the reply back" {
     "It was a joke",
     "What llama?",
   )
-  expect ride.say(line).contains("Then I misheard.") and not ride.story().has("your llama spits")
-  expect ride.after("I don't have a llama").slips == []
+  expect say(edit ride, line).contains("Then I misheard.")
+    and not story_of(ride).has("your llama spits")
+  expect after(ride, "I don't have a llama").slips == []
 }
 
 test "a protest that goes unread leaves her query open" {
-  queried = after_shrugs(8).after("My llama spits")
+  queried = ride_after(8, ["My llama spits"])
   var ride = copy queried
-  expect ride.say("That's not what happened").contains("She didn't catch that") and ride == queried
-  expect ride.after("No").story() == queried.story() + ["you don't have a llama"]
+  expect say(edit ride, "That's not what happened").contains("She didn't catch that")
+    and ride == queried
+  expect story_of(after(ride, "No")) == story_of(queried) + ["you don't have a llama"]
   line =
     each("Yes", "That's right", "It's a nice day", "He's called Bob", "Yes, that's not a problem")
-  expect ride.after(line).story().has("your llama spits")
+  expect story_of(after(ride, line)).has("your llama spits")
 }
 
 // Rides in which she's querying each kind of news, at several kinds of question.
@@ -1336,8 +1320,8 @@ fn queries() -> List<(Ride, Fact)> {
       "I'm glad I don't ski",
       "My ferret Bob bites",
     ] {
-      ride = after_shrugs(count).after(line)
-      found.push((ride, ride.held?.news else panic("she didn't query {line}")))
+      ride = ride_after(count, [line])
+      found.push((ride, queried_news(ride) else panic("she didn't query {line}")))
     }
   }
 
@@ -1354,12 +1338,12 @@ test "at any query, every plain denial goes as no does, and every plain yes as y
     """)
   yeses = idioms.phrase_list("yep, that's right, that's correct, right, of course")
   for (ride, news) in queries() {
-    expect ride.after("No").memory.believes(news.opposite())
-    expect ride.after("Yes").memory.believes(news)
+    expect after(ride, "No").memory.believes(news.opposite())
+    expect after(ride, "Yes").memory.believes(news)
     for frame in ["_", "Oh, _, dear", "Sorry, _!"] {
       for (lines, plain) in [(denials, "No"), (yeses, "Yes")] {
         for line in lines.map(each => frame.replace("_", each)) {
-          expect (line, Set.of(ride.gain_from(line))) == (line, Set.of(ride.gain_from(plain)))
+          expect (line, Set.of(gain_from(ride, line))) == (line, Set.of(gain_from(ride, plain)))
         }
       }
     }
@@ -1386,9 +1370,9 @@ test "a query's news can be denied by name, or after it's repeated" {
     ("My wife left", each("What wife?", "My wife? No")),
     ("My ferret Bob bites", each("Who's Bob?", "Not Bob")),
   )
-  var ride = after_shrugs(8).after(reply)
-  news = ride.held?.news else panic("there's no query")
-  expect ride.say(line).contains("Then I misheard.") and ride.memory.believes(news.opposite())
+  var ride = ride_after(8, [reply])
+  news = queried_news(ride) else panic("there's no query")
+  expect say(edit ride, line).contains("Then I misheard.") and ride.memory.believes(news.opposite())
 }
 
 test "at any query, an unread protest is free unless the line confirms or denies the news" {
@@ -1396,17 +1380,18 @@ test "at any query, an unread protest is free unless the line confirms or denies
   for (ride, news) in queries() {
     for protest in unread_protests.filter(each => each != "I told you I never did") {
       for rest in ["", "Maybe", "I juggle", "My llama?"] {
-        expect ("{rest}. {protest}", ride.after("{rest}. {protest}")) == ("{rest}. {protest}", ride)
+        expect ("{rest}. {protest}", after(ride, "{rest}. {protest}"))
+          == ("{rest}. {protest}", ride)
       }
 
-      expect ride.after("Yes, {protest}").memory.believes(news)
-      expect ride.after("No, {protest}").memory.believes(news.opposite())
+      expect after(ride, "Yes, {protest}").memory.believes(news)
+      expect after(ride, "No, {protest}").memory.believes(news.opposite())
     }
   }
 }
 
 test "saying that it has ended confirms a query about the past" {
-  var ride = after_shrugs(8).after("I've stopped smoking")
+  var ride = ride_after(8, ["I've stopped smoking"])
   line = each(
     "Yes, but I stopped",
     "Yes, but I gave it up",
@@ -1416,14 +1401,16 @@ test "saying that it has ended confirms a query about the past" {
     "Not anymore",
     "Years ago",
   )
-  expect ride.say(line).starts_with("[Taken as said: you no longer smoke.]")
-  expect ride.after("I used to smoke").slips == []
+  expect say(edit ride, line).starts_with("[Taken as said: you no longer smoke.]")
+  expect after(ride, "I used to smoke").slips == []
 }
 
 test "a plain no takes back a queried past" {
-  var ride = after_shrugs(8).after("I've stopped smoking")
-  expect ride.say(each("No", "I didn't", "I never smoked", "I don't", "No, I don't", "I haven't"))
-    .contains("Then I misheard.")
+  var ride = ride_after(8, ["I've stopped smoking"])
+  expect say(
+    edit ride,
+    each("No", "I didn't", "I never smoked", "I don't", "No, I don't", "I haven't"),
+  ).contains("Then I misheard.")
 }
 
 test "whatever says that a habit has ended, at her own question, confirms it at a query" {
@@ -1434,8 +1421,8 @@ test "whatever says that a habit has ended, at her own question, confirms it at 
     ("My brother regrets juggling eggs", "they", "juggle", "eggs"),
   )
   habit = nouns.doing(if who == "I" { [] } else { ["brother"] }, verb, object)
-  ride = after_shrugs(8).after(reply)
-  expect ride.held?.news == habit.at(:before)
+  ride = ride_after(8, [reply])
+  expect queried_news(ride) == habit.at(:before)
   for ending in [
     "{who} stopped",
     "{who} quit years ago",
@@ -1456,20 +1443,19 @@ test "whatever says that a habit has ended, at her own question, confirms it at 
   ] {
     expect read_reply(ending, questions.still(habit), []).speech.stated == [habit.opposite()]
     for start in ["", "Yes, but ", "No, ", "{who} did, but ", "That's right, "] {
-      (line, after) = (start + ending, ride.after(start + ending))
-      is_ended =
-        after.memory.believes(habit.at(:before)) and after.memory.believes(habit.opposite())
-      expect (line, is_ended, after.slips) == (line, true, [])
+      (line, next) = (start + ending, after(ride, start + ending))
+      is_ended = next.memory.believes(habit.at(:before)) and next.memory.believes(habit.opposite())
+      expect (line, is_ended, next.slips) == (line, true, [])
     }
   }
 }
 
 test "confirming a past says nothing of the present" {
   reply = each("I still smoke", "I've stopped smoking", "I regret biting a swan", "My wife left")
-  ride = after_shrugs(8).after(reply)
+  ride = ride_after(8, [reply])
   line = each("Years ago", "Yes, long ago", "I did", "Yes, I do", "Yes, but I don't")
-  expect Set.of(ride.gain_from(line)) == Set.of(ride.gain_from("Yes"))
-  expect Set.of(ride.gain_from("Yes, I used to")).has_all(Set.of(ride.gain_from("Yes")))
+  expect Set.of(gain_from(ride, line)) == Set.of(gain_from(ride, "Yes"))
+  expect Set.of(gain_from(ride, "Yes, I used to")).has_all(Set.of(gain_from(ride, "Yes")))
 }
 
 test "agreeing with a queried denial confirms it" {
@@ -1477,25 +1463,20 @@ test "agreeing with a queried denial confirms it" {
     ("I'm glad I never smoked", each("Never", "I didn't", "I don't")),
     ("I'm glad I don't ski", each("Never", "No, I don't")),
   )
-  ride = after_shrugs(8).after(reply)
-  expect ride.held is some(held) and ride.after(line).memory.believes(held.news)
+  ride = ride_after(8, [reply])
+  expect queried_news(ride) is some(news) and after(ride, line).memory.believes(news)
 }
 
 // She goes on to query the past that this takes for granted.
-expect after_shrugs(8)
-  .after("I'm glad I don't ski")
-  .after("I stopped")
-  .after("Yes")
-  .story()
-  .has("you don't ski")
+expect story_of(ride_after(8, ["I'm glad I don't ski", "I stopped", "Yes"])).has("you don't ski")
 
 test "each thing in a list counts, named or not" {
-  var ride = after_shrugs(8)
-  expect ride.after("I have a dog and a sister called Jill").slips.size == 1
-  expect ride.say("I have a dog called Rex and a goat called Tom").starts_with(
+  var ride = ride_after(8)
+  expect after(ride, "I have a dog and a sister called Jill").slips.size == 1
+  expect say(edit ride, "I have a dog called Rex and a goat called Tom").starts_with(
     "[Taken as said: you have a dog; your dog is called Rex; you have a goat; your goat is called Tom.]"
   )
-  expect ride.after("I don't have a goat").slips.size == 1
+  expect after(ride, "I don't have a goat").slips.size == 1
 }
 
 test "a clause can open with a time or an adverb" {
@@ -1504,25 +1485,24 @@ test "a clause can open with a time or an adverb" {
     ("At night I write poems", "you write poems at night"),
     ("Sometimes I smoke", "you smoke"),
   )
-  var ride = after_shrugs(8)
-  expect ride.say(line).starts_with("[Taken as said: {meant}.]")
-  expect after_shrugs(11).after(each("Sometimes I swim", "No, but sometimes I swim")).slips.size
-    == 1
+  var ride = ride_after(8)
+  expect say(edit ride, line).starts_with("[Taken as said: {meant}.]")
+  expect ride_after(11, [each("Sometimes I swim", "No, but sometimes I swim")]).slips.size == 1
 }
 
 test "you can be now what you never were" {
-  ride = after_shrugs(1).after("Yes. I was never rich, but I am now")
+  ride = ride_after(1, ["Yes. I was never rich, but I am now"])
   expect ride.slips == []
-    and ride.story().has("you are rich")
-    and ride.story().has("you pull teeth")
+    and story_of(ride).has("you are rich")
+    and story_of(ride).has("you pull teeth")
 }
 
 test "putting Maud right is no confession" {
-  var ride = after_shrugs(4)
-  expect ride.after("Yes, it was my brother's idea").story().has("you once stole a swan")
+  var ride = ride_after(4)
+  expect story_of(after(ride, "Yes, it was my brother's idea")).has("you once stole a swan")
   line = each("That was my brother", "No, it was my brother", "No, seeing as I never did")
-  expect ride.say(line).starts_with(swan_denied)
-  expect after_shrugs(10).takes_alike("You mean my wife", "I have a wife, not a husband")
+  expect say(edit ride, line).starts_with(swan_denied)
+  expect takes_alike(ride_after(10), "You mean my wife", "I have a wife, not a husband")
 }
 
 test "however it's put, pinning Maud's gossip on somebody else never accepts it" {
@@ -1552,17 +1532,17 @@ test "however it's put, pinning Maud's gossip on somebody else never accepts it"
         "Bob",
       ] {
         line = "{lead} {whom}"
-        after = ride.after(line)
-        settled = if after.held is none { after } else { after.after("Yes") }
+        next = after(ride, line)
+        settled = if queried_news(next) is none { next } else { after(next, "Yes") }
         expect (line, settled.slips) == (line, [])
         expect (
           line,
-          question.assumptions.filter(part => settled.story().has(wording.describe(part))),
+          question.assumptions.filter(part => story_of(settled).has(wording.describe(part))),
         ) == (line, [])
 
         // Where the gossip has two parts, she asks which is wrong.
         past = question.assumptions[question.assumptions.size - 1]
-        expect (line, after == ride or settled.memory.believes(past.opposite())) == (line, true)
+        expect (line, next == ride or settled.memory.believes(past.opposite())) == (line, true)
       }
     }
   }
@@ -1575,28 +1555,28 @@ test "naming another partner challenges the one that Maud gave you" {
   line = each("You mean my _", "No, you must mean my _", "Do you mean my _?", "That's my _")
     .replace("_", whom)
   if whom == spouse {
-    expect not ride.reading_of(line).is_challenge
+    expect not reading_of(ride, line).is_challenge
   } else {
-    expect ride.takes_alike(line, "I have a {whom}, not a {spouse}")
+    expect takes_alike(ride, line, "I have a {whom}, not a {spouse}")
   }
 }
 
 test "somebody else can have a part in it without taking the blame" {
   line =
     each("Yes, it was my brother who told Maud", "No, it was my fault", "Maybe it was my brother")
-  expect after_shrugs(4).after(line).story().has("you once stole a swan")
+  expect story_of(ride_after(4, [line])).has("you once stole a swan")
 }
 
 test "any word for because can bring in a denial" {
   link = each("seeing as", "seeing that", "seeing as how", "given that", "considering")
   frame = each("No, _ I never did", "no _ I never stole one", "_ I never did, no")
-  expect after_shrugs(4).takes_alike(frame.replace("_", link), frame.replace("_", "because"))
+  expect takes_alike(ride_after(4), frame.replace("_", link), frame.replace("_", "because"))
 }
 
 test "a yes to her query stands, whatever explains it" {
-  ride = after_shrugs(8).after("My llama spits")
+  ride = ride_after(8, ["My llama spits"])
   reason =
     each("I never told you", "my mistake", "it was a mistake", "what a llama", "he never stops")
-  expect ride.after("Yes, {reason}").story().has("your llama spits")
-  expect ride.after("I never told you") == ride
+  expect story_of(after(ride, "Yes, {reason}")).has("your llama spits")
+  expect after(ride, "I never told you") == ride
 }
