@@ -1,6 +1,6 @@
 import random
 import ./endings { ending }
-import ./helpers { asked, in_first_person, say }
+import ./helpers { Stop, Stop, asked, in_first_person, ride_at, say }
 import ./nouns
 import ./players
 import ./rides { Ride }
@@ -59,8 +59,7 @@ fn at_pellwick() -> Ride { asking("Do you like living in Pellwick?", "Pellwick")
 
 test "someone who only shrugs gets one check, on what she hasn't just asked" {
   (seed, topic) = each((0, "your brother is called"), (6, "you live in"))
-  var ride = rides.start(seed).0
-  for _ in 0..12 { _ = ride.reply("maybe") }
+  var ride = ride_at(:town_or_name, seed: seed)
   expect say(edit ride, "maybe")
     .starts_with("\"Suit yourself.\" She gets out the notes for her speech.")
   expect topics(ride) == [topic]
@@ -89,7 +88,8 @@ test "a second name that you made up is checked, and the first is kept for the c
 }
 
 test "after a follow-up, she leaves its subject alone, and may check what came before it" {
-  lines = List.filled(12, Text("maybe")) + ["Pellwick. I juggle", "Yes"]
+  lines =
+    List.filled(Stop.town_or_name.shrugs_before(), Text("maybe")) + ["Pellwick. I juggle", "Yes"]
   expect Set.of(topics(up_to_checks(0, lines)))
     == Set.of<Text>(["your brother is called", "you live in"])
 }
@@ -97,7 +97,7 @@ test "after a follow-up, she leaves its subject alone, and may check what came b
 test "one of the three is always something that you made up" {
   seed = each(0..40)
   job = rides.start(seed).0.life.known.first_where(fact => fact.verb == "work as")?.wording else ""
-  lines = List.filled(8, Text("maybe"))
+  lines = List.filled(Stop.letter.shrugs_before(), Text("maybe"))
     + ["I collect spoons", "maybe", job]
     + List.filled(2, Text("maybe"))
     + ["I juggle", "maybe", "maybe"]

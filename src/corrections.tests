@@ -1,6 +1,6 @@
 import ./endings { ending }
 import ./facts
-import ./helpers { asked, ride_after, say, unwrapped }
+import ./helpers { Stop, Stop, asked, ride_at, say, unwrapped }
 import ./players
 import ./rides { Ride }
 import ./wording
@@ -42,12 +42,12 @@ fn cost(ride: Ride) -> (Int, Int) { (ride.slips.size, ride.dodge_count) }
 
 fn notes(ride: Ride) -> Text { wording.summarize(ride.memory.story).join("; ") }
 
-const racing = "Has your brother stopped racing?"
-const husband = "Does your husband still write limericks?"
-const conrad = "Is your brother Conrad coming to the wedding?"
+const racing = Stop.racing.words
+const husband = Stop.husband.words
+const conrad = Stop.first_check.words
 
 test "a corrected typo costs nothing, and she repeats the question that was waiting" {
-  var ride = ride_after(12, ["Pelwick"])
+  var ride = ride_at(:town_or_name, ["Pelwick"])
   expect cost(ride) == (1, 12)
   expect say(
     edit ride,
@@ -58,7 +58,7 @@ test "a corrected typo costs nothing, and she repeats the question that was wait
 }
 
 test "the waiting question is untouched, and repeating it isn't her second asking" {
-  var ride = ride_after(9, ["Baker", "zzz qqq blorp"])
+  var ride = ride_at(:job, ["Baker", "zzz qqq blorp"])
   expect say(edit ride, "I meant dentist")
     == "[Taken as said: you work as a dentist.] \"Of course! I knew that. {husband}\""
   expect not notes(ride).contains("husband")
@@ -67,7 +67,7 @@ test "the waiting question is untouched, and repeating it isn't her second askin
 }
 
 test "if she objects to a correction, both objections count" {
-  var ride = ride_after(9, ["Baker"])
+  var ride = ride_at(:job, ["Baker"])
   printed = say(edit ride, "Sorry, I meant I'm a vet")
   expect printed.starts_with("\"You work as a vet? But you work as a dentist!")
   expect printed.ends_with("\"{husband}\"") and ending(ride).contains("She objected 2 times")
@@ -90,17 +90,17 @@ test "an accepted correction forgives the old cost, and one that's no answer is 
     ("The road is wet", "I have a mother", (0, 10)),
     ("My llama spits", "I have a mother", (0, 10)),
   )
-  ride = ride_after(9, [first, "Sorry, I meant {second}"])
+  ride = ride_at(:job, [first, "Sorry, I meant {second}"])
   expect cost(ride) == expected and asked(ride) == husband
 }
 
 test "only the last reply is forgiven" {
-  ride = ride_after(9, ["I have no mother", "Baker", "I meant dentist"])
+  ride = ride_at(:job, ["I have no mother", "Baker", "I meant dentist"])
   expect cost(ride) == (1, 9) and ride.slips[0].said.object == "mother"
 }
 
 test "a reply that she's querying is dropped for the correction" {
-  var ride = ride_after(0, ["No, and my lama spits"])
+  var ride = ride_at(:racing, ["No, and my lama spits"])
   expect say(edit ride, "Sorry, I meant no, and my llama spits").contains("Wait. You have a llama?")
   _ = ride.reply("Yes")
   expect notes(ride)
@@ -115,14 +115,14 @@ test "a queried correction forgives the old reply only if you stand by it" {
     ("I don't know", (1, 9)),
     ("Yes. I have no mother", (2, 9)),
   )
-  var ride = ride_after(9, ["Baker", "I meant dentist, and my llama agrees"])
+  var ride = ride_at(:job, ["Baker", "I meant dentist, and my llama agrees"])
   expect cost(ride) == (1, 9) and asked(ride) == "Is it true that you have a llama?"
   expect say(edit ride, line).ends_with("{husband}\"") and cost(ride) == expected
   expect say(edit ride, "I meant dentist").contains("You've had your second go")
 }
 
 test "there's one correction in a ride" {
-  var ride = ride_after(11, ["Yes"])
+  var ride = ride_at(:swimming, ["Yes"])
   expect say(edit ride, "I meant no")
     == "[Taken as said: you don't swim.] \"Of course! I knew that. Where do you live?\""
   _ = ride.reply("Oslo")
@@ -134,13 +134,13 @@ test "there's one correction in a ride" {
 }
 
 test "there's nothing to correct before your first reply" {
-  var ride = ride_after(0, each([], ["zzz qqq blorp"]))
+  var ride = ride_at(:racing, each([], ["zzz qqq blorp"]))
   expect say(edit ride, "Sorry, I meant yes") == "\"You haven't said anything yet, dear. {racing}\""
-  expect ride == ride_after(0) and notes(ride) == ""
+  expect ride == ride_at(:racing) and notes(ride) == ""
 }
 
 test "you keep your correction if she can't read it" {
-  start = each(ride_after(12, ["Pelwick"]), ride_after(0, ["No, and my lama spits"]))
+  start = each(ride_at(:town_or_name, ["Pelwick"]), ride_at(:racing, ["No, and my lama spits"]))
   var ride = copy start
   printed = say(edit ride, each("Sorry, I meant", "Sorry, I meant %%%"))
   expect printed.starts_with("[She didn't catch that.") and ride == start
@@ -148,12 +148,12 @@ test "you keep your correction if she can't read it" {
 }
 
 test "meaning to do something is an ordinary statement" {
-  var ride = ride_after(8)
+  var ride = ride_at(:letter)
   expect say(edit ride, "I meant to write").starts_with("[Taken as said: you meant to write.]")
 }
 
 test "a forgiven slip leaves you the best ending, and isn't the one that she quotes" {
-  var ride = ride_after(0, [
+  var ride = ride_at(:racing, [
     "Yes",
     "Yes",
     "Yes",
@@ -180,22 +180,22 @@ test "a forgiven slip leaves you the best ending, and isn't the one that she quo
 }
 
 test "a correction can't undo what she has accepted" {
-  (shrug_count, first, second) = each(
-    (0, "Yes", "no"),
-    (3, "Bbo", "Bob"),
-    (10, "No", "what husband?"),
-    (10, "No, and my lama spits", "what husband?"),
+  (stop, first, second) = each(
+    (Stop.racing, "Yes", "no"),
+    (Stop.pet_name, "Bbo", "Bob"),
+    (Stop.husband, "No", "what husband?"),
+    (Stop.husband, "No, and my lama spits", "what husband?"),
   )
-  before = ride_after(shrug_count, [first])
+  before = ride_at(stop, [first])
   var ride = copy before
   expect say(edit ride, "I meant {second}").contains("and you said '{first}'")
-  expect notes(ride) == notes(before) and cost(ride) == (1, shrug_count)
+  expect notes(ride) == notes(before) and cost(ride) == (1, stop.shrugs_before())
 }
 
 test "she objects if a correction lets pass what your old reply ruled out" {
   first = each("What husband?", "My husband never did")
   (second, dodge_count) = each(("yes", 10), ("no", 10), ("maybe", 11), ("no, my llama does", 10))
-  before = ride_after(10, [first])
+  before = ride_at(:husband, [first])
   var ride = copy before
   printed = say(edit ride, "I meant {second}")
   expect printed.contains("and you said '{first}'") and printed.ends_with("\"Do you swim?\"")
@@ -203,7 +203,7 @@ test "she objects if a correction lets pass what your old reply ruled out" {
 }
 
 test "a correction can challenge gossip, and keeps until it names the part that's wrong" {
-  before = ride_after(10, ["What husband? I have no mother"])
+  before = ride_at(:husband, ["What husband? I have no mother"])
   var ride = copy before
   expect say(edit ride, "I meant that's a lie").ends_with(
     "'I meant what husband?' or 'I meant my husband never did'.] \"Wrong about what, dear? Do you swim?\""
@@ -215,12 +215,12 @@ test "a correction can challenge gossip, and keeps until it names the part that'
 }
 
 test "she skips a waiting question that a correction rules out, and it's no dodge" {
-  ride = ride_after(9, ["Baker", "I meant dentist, and I'm single"])
+  ride = ride_at(:job, ["Baker", "I meant dentist, and I'm single"])
   expect asked(ride) == "Do you swim?" and cost(ride) == (0, 9)
 }
 
 test "she repeats a waiting question that a correction speaks of, before any follow-up" {
-  var ride = ride_after(11, ["Yes", "I meant no. I juggle. I live in Pellwick"])
+  var ride = ride_at(:swimming, ["Yes", "I meant no. I juggle. I live in Pellwick"])
   expect asked(ride) == "Where do you live?"
   expect say(edit ride, "Pellwick").ends_with("Does your mother know that you juggle?\"")
 }
@@ -257,18 +257,18 @@ test "a correction can catch a trick or fall for it, and no trick is caught twic
 }
 
 test "a that before the sentence of a correction makes no difference" {
-  (shrug_count, first, second, expected) = each(
-    (11, "Yes", "Sorry, I meant that I don't swim", (0, 11)),
-    (11, "Yes", "Sorry, I meant that I do swim", (2, 11)),
-    (10, "My husband?", "I meant that I have no husband", (0, 10)),
+  (stop, first, second, expected) = each(
+    (Stop.swimming, "Yes", "Sorry, I meant that I don't swim", (0, 11)),
+    (Stop.swimming, "Yes", "Sorry, I meant that I do swim", (2, 11)),
+    (Stop.husband, "My husband?", "I meant that I have no husband", (0, 10)),
   )
-  var ride = ride_after(shrug_count, [first])
-  expect say(edit ride, second).contains("Maud has muddled you") == (shrug_count == 10)
+  var ride = ride_at(stop, [first])
+  expect say(edit ride, second).contains("Maud has muddled you") == (stop == :husband)
   expect cost(ride) == expected
 }
 
 test "a correction can follow other apologies, or say what you meant to say" {
-  var ride = ride_after(9, ["Baker"])
+  var ride = ride_at(:job, ["Baker"])
   line = each(
     "I'm sorry, I meant dentist",
     "Oh, sorry, I meant dentist",
@@ -281,7 +281,7 @@ test "a correction can follow other apologies, or say what you meant to say" {
 }
 
 test "you keep a correction that's only small talk" {
-  var ride = ride_after(9, ["Baker"])
+  var ride = ride_at(:job, ["Baker"])
   line = each("I meant well", "I meant what I said", "Sorry, I meant... er...")
   expect say(edit ride, line).starts_with("[She didn't catch that.")
   _ = ride.reply("I meant dentist")
@@ -296,7 +296,8 @@ fn outcome(take ride: Ride, line: Str) -> (List<facts.Fact>, (Int, Int), Text?) 
 
 test "every way to begin a correction comes to the same, at every question" {
   set_time_limit(120s)
-  ride = ride_after(each(0..13), [each("Yes", "The road is wet")])
+  ride =
+    ride_at(each(Stop.all.filter(stop => stop != :first_check)), [each("Yes", "The road is wet")])
   apologies: List<Text> = ["", "Sorry, ", "I'm sorry ", "Oops! ", "oh ", "No. ", "dear, "]
   for rest in [
     "I don't swim",
@@ -325,7 +326,7 @@ test "every way to begin a correction comes to the same, at every question" {
 }
 
 test "at every question, a correction that says nothing costs nothing" {
-  start = ride_after(each(0..14), [each("Yes", "Baker", "The road is wet", "My llama spits")])
+  start = ride_at(each(Stop.all), [each("Yes", "Baker", "The road is wet", "My llama spits")])
   for rest in [
     "well",
     "it",

@@ -1,5 +1,5 @@
 import random
-import ./helpers { in_first_person }
+import ./helpers { in_first_person, ride_at }
 import ./nouns { doing, having }
 import ./players
 
@@ -209,8 +209,7 @@ test "a home or a job that you used to have is made up, and its denial is right"
       "Frankie works as a dentist",
     ),
   )
-  var ride = rides.start(0).0
-  _ = ride.reply(line)
+  ride = ride_at(:racing, [line])
   rows = read_chart(ending(ride))
   expect rows.has(PrintedRow { sign: "+", yours: [past] })
   expect rows.has(PrintedRow { sign: "=", real: [truth], yours: [present] })

@@ -18,12 +18,37 @@ pub fn in_first_person(clause: Str) -> Text {
   " {clause}".replace(" you ", " I ").replace(" your ", " my ").trim()
 }
 
-// The ride after some shrugs, and then these lines.
-pub fn ride_after(shrug_count: Int, lines: [Text] = [], seed: Int = 0) -> Ride {
+// Her questions in order, if you only shrug. The words are those of seed 0. Any other seed has a
+// question of the same sort at each stop.
+pub table Stop  | words: Str {
+  racing        | "Has your brother stopped racing?"
+  teeth         | "Do you still pull teeth?"
+  keys          | "Is your ferret stealing keys again?"
+  pet_name      | "What is your ferret called?"
+  swan          | "Do you regret stealing a swan?"
+  armbands      | "Do you still wear armbands?"
+  moving        | "Does Conrad know that you live in Pellwick?"
+  anniversaries | "Have you stopped forgetting anniversaries?"
+  letter        | "What's something about you that never gets into the Christmas letter?"
+  job           | "What do you do for a living?"
+  husband       | "Does your husband still write limericks?"
+  swimming      | "Do you swim?"
+  town_or_name  | "Where do you live?"
+  first_check   | "Is your brother Conrad coming to the wedding?"
+}
+
+pub fn Stop.shrugs_before(self) -> Int { Int(self) }
+
+// The ride once you've shrugged your way to this question, and then typed these lines.
+pub fn ride_at(stop: Stop, lines: [Text] = [], seed: Int = 0) -> Ride {
   var ride = rides.start(seed).0
-  for _ in 0..shrug_count { _ = ride.reply("maybe") }
+  for _ in 0..stop.shrugs_before() { _ = ride.reply("maybe") }
   for line in lines { _ = ride.reply(line) }
   ride
+}
+
+test "each stop is the question that it says it is" {
+  for stop in Stop.all { expect asked(ride_at(stop)) == stop.words }
 }
 
 // The ride as it stands at each of her questions, if you shrug at those before it.

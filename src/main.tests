@@ -1,5 +1,5 @@
 import server/scenarios { CommandResult, run_command }
-import ./helpers { unwrapped }
+import ./helpers { Stop, Stop, unwrapped }
 import ./players
 
 fn output_for(input: Str, arguments: Str = "--seed 0") -> Text {
@@ -48,7 +48,7 @@ test "asking her back settles nothing" with scenarios {
 }
 
 test "with three objections, she has seen through you" with scenarios {
-  input = "maybe\n".repeat(9) + "Baker\nmaybe\nYes\nOslo\nYes\n"
+  input = "maybe\n".repeat(Stop.job.shrugs_before()) + "Baker\nmaybe\nYes\nOslo\nYes\n"
   output = unwrapped(output_for(input))
   [_, first, second, third] = output.split_text("I know that for a fact.\" ").list()
     else panic("she doesn't object three times")
@@ -77,7 +77,7 @@ test "help mentions corrections" with scenarios {
 
 test "help, notes and uncaught lines don't come between a reply and its correction" with scenarios {
   lines = "Baker\n{each("notes", "help")}\nzzz qqq blorp\nI meant dentist\nnotes\nquit\n"
-  output = unwrapped(output_for("maybe\n".repeat(9) + lines))
+  output = unwrapped(output_for("maybe\n".repeat(Stop.job.shrugs_before()) + lines))
   expect output.contains("[Taken as said: you work as a dentist.]")
   expect output.contains("you work as a dentist.] \"Does your husband still write limericks?\"")
   expect not output.contains("you have a husband")

@@ -3,7 +3,7 @@
 // it apart from Ride and Memory, since they're what it checks.
 import random
 import ./facts { Fact, conflicts }
-import ./helpers { unwrapped }
+import ./helpers { Stop, unwrapped }
 import ./players
 import ./questions { Question }
 import ./remarks
@@ -239,7 +239,7 @@ test "the rules hold for every three of these lines, against gossip in two parts
   ]
   var ride = rides.start(0).0
   var referee = Referee { known: ride.life.known }
-  for _ in 0..10 { _ = referee.check(edit ride, "Maybe") }
+  for _ in 0..Stop.husband.shrugs_before() { _ = referee.check(edit ride, "Maybe") }
   expect ride.question?.words == "Does your husband still write limericks?"
 
   for _ in 0..3 { _ = referee.check(edit ride, each(lines)) }
@@ -264,7 +264,7 @@ test "the rules hold for every three of these lines, at a trick and at an honest
     var ride = rides.start(seed).0
     var referee = Referee { known: ride.life.known }
     if not ride.life.known.any(fact => fact.wording == "Conrad") { continue }
-    for _ in 0..13 { _ = referee.check(edit ride, "Maybe") }
+    for _ in 0..Stop.first_check.shrugs_before() { _ = referee.check(edit ride, "Maybe") }
     name = ride.question?.premise() else continue
     if name.verb != "be called" or (name.wording == "Conrad") != is_honest { continue }
 
@@ -281,7 +281,7 @@ test "the rules hold for every three of these lines, at a trick and at an honest
 test "standing by a reply doesn't make an answer of old news that it took for granted" {
   var ride = rides.start(0).0
   var referee = Referee { known: ride.life.known }
-  for _ in 0..12 { _ = referee.check(edit ride, "Maybe") }
+  for _ in 0..Stop.town_or_name.shrugs_before() { _ = referee.check(edit ride, "Maybe") }
   expect referee.check(edit ride, "My llama knows that I live in Pellwick") == :queries
   expect referee.check(edit ride, "Yes") == :accepts and referee.is_pressing
 }

@@ -1,8 +1,8 @@
 import random
 import ./facts { conflicts }
 import ./helpers {
-  after, asked, gain_from, in_first_person, queried_news, ride_after, say, shrug_until, stops,
-  story_of, takes_alike,
+  Stop, Stop, after, asked, gain_from, in_first_person, queried_news, ride_at, say, shrug_until,
+  stops, story_of, takes_alike,
 }
 import ./idioms
 import ./players
@@ -15,7 +15,7 @@ pub fn without_exchanges(take ride: Ride) -> Ride { Ride { ..ride, exchanges: []
 pub fn reading_of(ride: Ride, line: Str) -> Reading { ride.reading_of(line) }
 
 test "saying no accepts the brother and his past" {
-  var ride = ride_after(0)
+  var ride = ride_at(:racing)
   expect asked(ride) == "Has your brother stopped racing?"
   expect say(edit ride, "No").starts_with(
     "[Taken for granted: you have a brother; your brother once raced.] [Taken as said: your brother races.]"
@@ -40,7 +40,7 @@ test "in every ride, yes and no both accept all that a question takes for grante
 }
 
 test "she objects to a challenge of what she knows" {
-  var ride = ride_after(0)
+  var ride = ride_at(:racing)
   expect say(edit ride, "I don't have a brother")
     .contains("But you have a brother! I know that for a fact.")
   expect story_of(ride) == [] and ride.slips.size == 1
@@ -56,14 +56,14 @@ test "she gives way on gossip, whether or not it's true" {
 }
 
 test "gossip that you've already ruled out isn't raised" {
-  var ride = ride_after(0)
+  var ride = ride_at(:racing)
   _ = say(edit ride, "No. I'm not married.")
   shrug_until(edit ride, "another of Maud's")
   expect ride.question is none
 }
 
 test "an invention stays true, and she quotes it back" {
-  var ride = ride_after(0)
+  var ride = ride_at(:racing)
   expect say(edit ride, "No. I juggle.").contains("You juggle!")
   shrug_until(edit ride, "Christmas")
   expect say(edit ride, "I don't juggle").contains(
@@ -72,14 +72,14 @@ test "an invention stays true, and she quotes it back" {
 }
 
 test "what you let pass counts as your earlier words" {
-  var ride = ride_after(0)
+  var ride = ride_at(:racing)
   shrug_until(edit ride, "another of Maud's")
   _ = say(edit ride, "No")
   expect say(edit ride, "I'm single").contains("and you said 'No', so you have a")
 }
 
 test "a queried reply is accepted if you stand by it" {
-  var ride = ride_after(0)
+  var ride = ride_at(:racing)
   expect say(edit ride, "No, and my llama is worse").contains("Wait. You have a llama?")
   expect story_of(ride) == ["you have a brother", "your brother once raced"]
   _ = say(edit ride, each("Yes", "I do", "He's called Gerald"))
@@ -88,7 +88,7 @@ test "a queried reply is accepted if you stand by it" {
 }
 
 test "a queried reply can be taken back, and then she asks again" {
-  var ride = ride_after(0)
+  var ride = ride_at(:racing)
   _ = say(edit ride, "No, and my llama is worse")
   _ = say(edit ride, each("No", "just kidding", "I don't have a llama", "I don't know"))
   expect not story_of(ride).has("you have a llama") and not story_of(ride).has("your brother races")
@@ -96,7 +96,7 @@ test "a queried reply can be taken back, and then she asks again" {
 }
 
 test "she quotes both lines of a queried reply" {
-  var ride = ride_after(8, ["My llama spits", "Yes"])
+  var ride = ride_at(:letter, ["My llama spits", "Yes"])
   expect say(edit ride, "I don't have a llama").starts_with(
     "\"You don't have a llama? But I asked you 'What's something about you that never gets into the Christmas letter?' and you said 'My llama spits ... Yes', so you have a llama.\""
   )
@@ -104,21 +104,21 @@ test "she quotes both lines of a queried reply" {
 
 test "she cuts a long quotation short" {
   hobby = "juggle with flaming torches on most weekday afternoons in the garden"
-  var ride = ride_after(8, ["I {hobby}"])
+  var ride = ride_at(:letter, ["I {hobby}"])
   expect say(edit ride, "I don't juggle").contains(
     "and you said 'I juggle with flaming torches on most weekday afternoons ...', so you {hobby}.\""
   )
 }
 
 test "the note of lost words comes before the notes of what was taken" {
-  var ride = ride_after(0)
+  var ride = ride_at(:racing)
   expect say(edit ride, "No. Blorp!").starts_with(
     "[Lost in the traffic: 'Blorp'.] {racing_granted} [Taken as said: your brother races.]"
   )
 }
 
 test "she presses once, and then moves on" {
-  var ride = ride_after(0)
+  var ride = ride_at(:racing)
   expect say(edit ride, "The road is wet").contains("But you haven't told me.")
   expect not say(edit ride, "The road is wet").contains("racing?")
   expect ride.dodge_count == 1 and story_of(ride).has("you have a brother")
@@ -192,14 +192,14 @@ test "she builds her next question on what you invent" {
     ("No. I have a llama called Gerald.", "Where does your llama live?"),
     ("No. I juggle.", "Does your mother know that you juggle?"),
   )
-  var ride = ride_after(0)
+  var ride = ride_at(:racing)
   _ = say(edit ride, line)
   expect asked(ride) == follow_up
 }
 
 test "her last question checks a name that you made up" {
   (name, slip_count) = each(("Gerald", 0), ("Gordon", 1))
-  var ride = ride_after(0)
+  var ride = ride_at(:racing)
   _ = say(edit ride, "No. I have a llama called Gerald.")
   shrug_until(edit ride, "One last thing")
   expect asked(ride) == "What is your llama called?"
@@ -208,7 +208,7 @@ test "her last question checks a name that you made up" {
 }
 
 test "endless inventions don't make an endless ride" {
-  var ride = ride_after(0)
+  var ride = ride_at(:racing)
   for at in 0..40 {
     if ride.question is not none { _ = say(edit ride, "I juggle {at} eggs") }
   }
@@ -219,12 +219,12 @@ test "endless inventions don't make an endless ride" {
 test "her retort follows what you meant, and the scenery moves on" {
   (line, retort) =
     each(("He gave it up", "That's a mercy."), ("He still does", "I was afraid of that."))
-  var ride = ride_after(0)
+  var ride = ride_at(:racing)
   expect say(edit ride, line).contains("\"{retort}\" The doors lock themselves.")
 }
 
 test "two friends aren't one friend with two names" {
-  var ride = ride_after(0)
+  var ride = ride_at(:racing)
   _ = say(
     edit ride,
     each("I have a friend called Bob.", "Bob is my friend.") + " My friend Bob smokes.",
@@ -237,7 +237,7 @@ test "two friends aren't one friend with two names" {
 }
 
 test "calling the gossip a lie is no confession" {
-  var ride = ride_after(4)
+  var ride = ride_at(:swan)
   expect asked(ride) == "Do you regret stealing a swan?"
   expect say(
     edit ride,
@@ -248,19 +248,19 @@ test "calling the gossip a lie is no confession" {
 }
 
 test "gossip in two parts stays open until you name the part that's wrong" {
-  var ride = ride_after(10)
+  var ride = ride_at(:husband)
   expect asked(ride) == "Does your husband still write limericks?"
   for _ in 0..3 {
     expect say(edit ride, "Maud is wrong").contains("Name the part")
   }
 
-  expect ride == ride_after(10)
+  expect ride == ride_at(:husband)
   expect say(edit ride, each("What husband?", "My husband never did"))
     .contains("Maud has muddled you")
 }
 
 test "she objects if you call what she knows a lie" {
-  var ride = ride_after(0)
+  var ride = ride_at(:racing)
   expect say(edit ride, "That's a lie")
     .contains("But your brother once raced! I know that for a fact.")
   expect story_of(ride) == ["you have a brother"] and ride.slips.size == 1
@@ -313,20 +313,22 @@ test "blaming Maud is small talk where she wasn't named" {
 }
 
 test "calling a queried reply a lie takes it back" {
-  ride = ride_after(each(0, 4, 10), [each("No, my llama is worse", "No, I still smoke")])
+  ride = ride_at(each(Stop.racing, Stop.swan, Stop.husband), [
+    each("No, my llama is worse", "No, I still smoke"),
+  ])
   expect queried_news(ride) is not none and lie_callings.all(line => takes_alike(ride, line, "No"))
 }
 
 test "a name, a town or a job is picked out of a short answer" {
-  (seed, count, line, answer) = each(
-    (0, 12, "Still in Pellwick", "you live in Pellwick"),
-    (0, 12, "Still Pellwick", "you live in Pellwick"),
-    (0, 12, "Good old Pellwick", "you live in Pellwick"),
-    (6, 12, "Little Conrad", "your brother is called Conrad"),
-    (0, 3, "Just Bob", "your ferret is called Bob"),
-    (0, 9, "Still a dentist", "you work as a dentist"),
+  (seed, stop, line, answer) = each(
+    (0, Stop.town_or_name, "Still in Pellwick", "you live in Pellwick"),
+    (0, Stop.town_or_name, "Still Pellwick", "you live in Pellwick"),
+    (0, Stop.town_or_name, "Good old Pellwick", "you live in Pellwick"),
+    (6, Stop.town_or_name, "Little Conrad", "your brother is called Conrad"),
+    (0, Stop.pet_name, "Just Bob", "your ferret is called Bob"),
+    (0, Stop.job, "Still a dentist", "you work as a dentist"),
   )
-  var ride = ride_after(count, seed: seed)
+  var ride = ride_at(stop, seed: seed)
   expect say(edit ride, line).starts_with("[Taken as said: {answer}.]") and ride.slips == []
 }
 
@@ -336,19 +338,23 @@ test "she objects to a different town or name" {
     (0, "Still in Oslo", "You live in Oslo? But"),
     (6, "Theo", "Your brother is called Theo? But"),
   )
-  var ride = ride_after(12, seed: seed)
+  var ride = ride_at(:town_or_name, seed: seed)
   expect say(edit ride, line).contains(objection) and ride.slips.size == 1
 }
 
 test "an evasion isn't a town or a job" {
-  (count, line) = each((12, "Same as before"), (12, "Somewhere nice"), (9, "Same as always"))
-  ride = ride_after(count)
+  (stop, line) = each(
+    (Stop.town_or_name, "Same as before"),
+    (Stop.town_or_name, "Somewhere nice"),
+    (Stop.job, "Same as always"),
+  )
+  ride = ride_at(stop)
   expect gain_from(ride, line) == [] and after(ride, line).slips == []
 }
 
 test "having no clue is a shrug" {
   expect takes_alike(
-    ride_after(12, seed: each(0, 6)),
+    ride_at(:town_or_name, seed: each(0, 6)),
     each("No clue", "Can't remember"),
     "I don't know",
   )
@@ -439,19 +445,19 @@ const swan_unregretted =
 const racing_granted = "[Taken for granted: you have a brother; your brother once raced.]"
 
 test "no regrets means that you don't regret it" {
-  var ride = ride_after(4)
+  var ride = ride_at(:swan)
   expect say(edit ride, "No regrets").starts_with(swan_unregretted)
 }
 
 test "someone who hasn't completely stopped still does it" {
-  var ride = ride_after(0)
+  var ride = ride_at(:racing)
   expect say(edit ride, "Not completely")
     .starts_with("{racing_granted} [Taken as said: your brother races.]")
   expect asked(ride) == "Do you still pull teeth?"
 }
 
 test "not one bit is a no" {
-  var ride = ride_after(4)
+  var ride = ride_at(:swan)
   expect say(edit ride, "Not one bit").starts_with(swan_unregretted)
 }
 
@@ -460,7 +466,7 @@ test "a fragment about a habit answers her, and states nothing else" {
     ("Not since the crash", "your brother doesn't race"),
     ("Not as often as I used to", "your brother races"),
   )
-  var ride = ride_after(0)
+  var ride = ride_at(:racing)
   expect say(edit ride, line).starts_with("{racing_granted} [Taken as said: {answer}.]")
   expect asked(ride) == "Do you still pull teeth?"
 }
@@ -534,12 +540,12 @@ test "a denial covers one of several, whichever is said first" {
     ("I have a dog", "I have no other dog", 0),
   )
   (first, second) = each((one, denial), (denial, one))
-  ride = ride_after(0, ["No. {first}"])
+  ride = ride_at(:racing, ["No. {first}"])
   expect ride.slips == [] and after(ride, second).slips.size == slip_count
 }
 
 test "an answer accepts her question, even in the line that takes back a challenge" {
-  ride = ride_after(10, [
+  ride = ride_at(:husband, [
     "What husband? My llama spits",
     "I have no llama. My husband doesn't write limericks",
   ])
@@ -548,9 +554,9 @@ test "an answer accepts her question, even in the line that takes back a challen
 }
 
 test "she skips a question that you've just answered, unless it has something to give away" {
-  expect asked(ride_after(0, ["No. I don't pull teeth"])) == "Do you still pull teeth?"
-  expect asked(ride_after(2, ["No. My ferret is called Bob"])) == "Do you regret stealing a swan?"
-  expect asked(ride_after(3, ["Bob. I don't regret"])) == "Do you still wear armbands?"
+  expect asked(ride_at(:racing, ["No. I don't pull teeth"])) == "Do you still pull teeth?"
+  expect asked(ride_at(:keys, ["No. My ferret is called Bob"])) == "Do you regret stealing a swan?"
+  expect asked(ride_at(:pet_name, ["Bob. I don't regret"])) == "Do you still wear armbands?"
 }
 
 test "whatever you type, she assumes only what she believes, but for Maud's gossip and tricks" {
@@ -567,7 +573,7 @@ test "whatever you type, she assumes only what she believes, but for Maud's goss
 
 test "her last question isn't about a name that's in the past" {
   line = each("I once had a dog called Rex", "My dog Rex died", "I was called Bob")
-  var ride = ride_after(0, ["No. {line}", "Yes"])
+  var ride = ride_at(:racing, ["No. {line}", "Yes"])
   expect ride.memory.story.any(fact => fact.verb == "be called")
   shrug_until(edit ride, "One last thing")
   expect ride.question is none
@@ -592,7 +598,7 @@ test "she takes every name, town and job that can be drawn, and none of them for
 }
 
 test "she follows up three inventions, and no more" {
-  var ride = ride_after(0), follow_ups = List<Text>()
+  var ride = ride_at(:racing), follow_ups = List<Text>()
   for hobby in ["juggle", "knit", "ski", "surf"] {
     _ = say(edit ride, "No. I {hobby}.")
     if asked(ride).contains(hobby) { follow_ups.push(hobby) }
@@ -602,31 +608,31 @@ test "she follows up three inventions, and no more" {
 }
 
 test "owning up gets you nowhere, and commits you to nothing" {
-  var ride = ride_after(0)
+  var ride = ride_at(:racing)
   expect say(edit ride, "This is not my car").contains("It's a taxi. But you haven't told me.")
   expect story_of(ride) == [] and ride.slips == []
 }
 
 test "the second half of a sentence isn't turned into its opposite" {
   line = each("I can't sing or swim", "I'm not a baker but a dentist", "I have no cat and a ferret")
-  expect ride_after(8, [line]).slips == []
+  expect ride_at(:letter, [line]).slips == []
 }
 
 test "regretting nothing is a no" {
-  var ride = ride_after(4)
+  var ride = ride_at(:swan)
   expect say(edit ride, each("I regret nothing", "I don't regret anything"))
     .starts_with(swan_unregretted)
 }
 
 test "an emphatic or roundabout challenge is no confession" {
-  (count, line) = each(
-    (4, "I have never stolen a swan in my life"),
-    (10, "My husband doesn't exist"),
-    (10, "Never been married"),
-    (10, "I never married"),
-    (10, "I didn't have a husband"),
+  (stop, line) = each(
+    (Stop.swan, "I have never stolen a swan in my life"),
+    (Stop.husband, "My husband doesn't exist"),
+    (Stop.husband, "Never been married"),
+    (Stop.husband, "I never married"),
+    (Stop.husband, "I didn't have a husband"),
   )
-  var ride = ride_after(count)
+  var ride = ride_at(stop)
   printed = say(edit ride, line)
   expect printed.contains("Maud has muddled you") and not printed.contains("Taken for granted")
 }
@@ -680,32 +686,32 @@ test "at every question about somebody, denying that they exist is a challenge" 
 }
 
 test "you can repeat her words in order to challenge them" {
-  (count, line) = each(
-    (10, "My husband? I'm not married"),
-    (10, "No he doesn't, I have no husband"),
-    (4, "I don't regret stealing a swan, because I never stole one"),
+  (stop, line) = each(
+    (Stop.husband, "My husband? I'm not married"),
+    (Stop.husband, "No he doesn't, I have no husband"),
+    (Stop.swan, "I don't regret stealing a swan, because I never stole one"),
   )
-  expect ride_after(count, [line]).slips == []
+  expect ride_at(stop, [line]).slips == []
 }
 
 test "a challenge to gossip stands beside a denial or an echo, but not beside an affirmation" {
-  (count, remark, is_affirmed) = each(
-    (10, "My husband?", false),
-    (10, "He doesn't.", false),
-    (10, "He never wrote limericks.", false),
-    (10, "My husband doesn't write anything.", false),
-    (10, "How could my husband write limericks?", false),
-    (10, "I've never met my husband.", false),
-    (10, "He does.", true),
-    (10, "My husband snores.", true),
-    (10, "I love my husband.", true),
-    (4, "I don't regret stealing a swan.", false),
-    (4, "I don't remember stealing a swan.", false),
-    (4, "I regret stealing a swan.", true),
+  (stop, remark, is_affirmed) = each(
+    (Stop.husband, "My husband?", false),
+    (Stop.husband, "He doesn't.", false),
+    (Stop.husband, "He never wrote limericks.", false),
+    (Stop.husband, "My husband doesn't write anything.", false),
+    (Stop.husband, "How could my husband write limericks?", false),
+    (Stop.husband, "I've never met my husband.", false),
+    (Stop.husband, "He does.", true),
+    (Stop.husband, "My husband snores.", true),
+    (Stop.husband, "I love my husband.", true),
+    (Stop.swan, "I don't regret stealing a swan.", false),
+    (Stop.swan, "I don't remember stealing a swan.", false),
+    (Stop.swan, "I regret stealing a swan.", true),
   )
-  ride = ride_after(count)
+  ride = ride_at(stop)
   gossip = (ride.question else panic("no gossip")).assumptions[0]
-  challenge = if count == 4 {
+  challenge = if stop == :swan {
     each("What swan?", "I never stole a swan.")
   } else {
     each("What husband?", "I'm single.", "I have no husband.")
@@ -719,11 +725,11 @@ test "a challenge to gossip stands beside a denial or an echo, but not beside an
 test "a challenge to the past stands beside a denial that assumes it" {
   remark =
     each("He hasn't started again", "He doesn't anymore", "He hasn't written limericks for years")
-  expect ride_after(10, ["{remark}, because he never did"]).slips == []
+  expect ride_at(:husband, ["{remark}, because he never did"]).slips == []
 }
 
 test "not having raced lately is no challenge" {
-  var ride = ride_after(0)
+  var ride = ride_at(:racing)
   expect say(
     edit ride,
     each("He hasn't raced lately", "He never raced again", "He never started again"),
@@ -732,23 +738,23 @@ test "not having raced lately is no challenge" {
 
 test "denying one sort of a thing isn't denying them all" {
   line = each("I don't have two brothers", "I don't have a black ferret", "I'm not a good dentist")
-  expect ride_after(8, [line]).slips == []
-  expect ride_after(8, ["I don't have a pet"]).slips.size == 1
+  expect ride_at(:letter, [line]).slips == []
+  expect ride_at(:letter, ["I don't have a pet"]).slips.size == 1
 }
 
 test "whatever narrows a denial, it rules out that sort and no other" {
   (start, noun) = each(("have", "dog"), ("have", "cousin"), ("own", "boat"), ("keep", "bee"))
   narrow =
     each("two _s", "3 _s", "many _s", "a big _", "a white _", "a French _").replace("_", noun)
-  expect ride_after(8, ["I {start} a {noun}", "I don't {start} {narrow}"]).slips == []
-  expect ride_after(8, ["I don't {start} {narrow}", "I {start} a {noun}"]).slips == []
-  expect ride_after(8, ["I {start} {narrow}", "I don't {start} {narrow}"]).slips.size == 1
-  expect ride_after(8, ["I don't {start} {narrow}", "I {start} {narrow}"]).slips.size == 1
+  expect ride_at(:letter, ["I {start} a {noun}", "I don't {start} {narrow}"]).slips == []
+  expect ride_at(:letter, ["I don't {start} {narrow}", "I {start} a {noun}"]).slips == []
+  expect ride_at(:letter, ["I {start} {narrow}", "I don't {start} {narrow}"]).slips.size == 1
+  expect ride_at(:letter, ["I don't {start} {narrow}", "I {start} {narrow}"]).slips.size == 1
 }
 
 test "a pet's name is still an ordinary word" {
-  expect ride_after(3, ["Lucky", "No, I'm lucky"]).slips == []
-  expect story_of(ride_after(3, ["Olive", "I like olives"])).has("you like olives")
+  expect ride_at(:pet_name, ["Lucky", "No, I'm lucky"]).slips == []
+  expect story_of(ride_at(:pet_name, ["Olive", "I like olives"])).has("you like olives")
 }
 
 test "whatever the pet is called, a remark about something else is taken the same way" {
@@ -759,7 +765,7 @@ test "whatever the pet is called, a remark about something else is taken the sam
     "I eat pudding",
     "the road is wet",
   )
-  ride = ride_after(3)
+  ride = ride_at(:pet_name)
   for word in line.words().filter(word => word is not "I" | "am" | "is" | "my") {
     named = after(ride, "He's called {words.capitalized(word)}")
     expect (word, gain_from(named, line)) == (word, gain_from(after(ride, "He's called Bob"), line))
@@ -767,22 +773,22 @@ test "whatever the pet is called, a remark about something else is taken the sam
 }
 
 test "a title may have a full stop" {
-  var ride = ride_after(3)
+  var ride = ride_at(:pet_name)
   expect say(edit ride, each("Mr. Bites", "He's called Mr. Bites"))
     .starts_with("[Taken as said: your ferret is called Mr Bites.]")
 }
 
 test "a name doesn't go by its title" {
-  var ride = ride_after(3, ["The Admiral"])
+  var ride = ride_at(:pet_name, ["The Admiral"])
   shrug_until(edit ride, "One last thing")
   expect after(ride, "The Bishop").slips.size == 1
-  expect ride_after(3, ["Mr Bites", "My ferret Mr Bites snores"]).slips == []
+  expect ride_at(:pet_name, ["Mr Bites", "My ferret Mr Bites snores"]).slips == []
 }
 
 test "whatever comes before two names, she tells them apart and knows each again" {
   title = each("The", "Little", "Old", "Mr", "Sir", "Captain", "Princess", "The Old")
   (name, slip_count) = each(("{title} Tom", 0), ("{title} Jim", 1))
-  var ride = ride_after(3, ["{title} Tom"])
+  var ride = ride_at(:pet_name, ["{title} Tom"])
   expect after(ride, "My ferret is called {name}").slips.size == slip_count
   if not title.starts_with("The") {
     expect after(ride, "My ferret {name} snores").slips.size == slip_count
@@ -800,50 +806,50 @@ test "a verb that's left unsaid can come from your own remark" {
     ("No. I never smoked, but I do now", "you smoke"),
     ("No. I used to smoke, but I stopped", "you don't smoke"),
   )
-  story = story_of(ride_after(0, [line]))
+  story = story_of(ride_at(:racing, [line]))
   expect story.has(meant) and not story.has("you race")
 }
 
 test "having no father stays true" {
-  expect ride_after(8, ["I have no father", "My father smokes"]).slips.size == 1
+  expect ride_at(:letter, ["I have no father", "My father smokes"]).slips.size == 1
 }
 
 test "whatever it is, you can't both have none and say what yours is like" {
   noun = each("llama", "boat", "father", "friend", "car", "garden")
   (denial, remark) = ("I have no {noun}", "My {noun} is huge")
-  expect ride_after(8, [denial, remark]).slips.size == 1
-  expect ride_after(8, [remark, "Yes", denial]).slips.size == 1
-  expect ride_after(8, ["{remark}. {denial}"]).slips.size == 1
-  expect ride_after(8, [remark, "Yes", "I have no purple {noun}"]).slips == []
+  expect ride_at(:letter, [denial, remark]).slips.size == 1
+  expect ride_at(:letter, [remark, "Yes", denial]).slips.size == 1
+  expect ride_at(:letter, ["{remark}. {denial}"]).slips.size == 1
+  expect ride_at(:letter, [remark, "Yes", "I have no purple {noun}"]).slips == []
   if not nouns.is_person(noun) {
-    expect ride_after(8, [denial, "My {noun} was huge"]).slips == []
+    expect ride_at(:letter, [denial, "My {noun} was huge"]).slips == []
   }
 }
 
 test "a bereavement or a figure of speech is no contradiction" {
   line = each("My father is dead. I have no father", "My life is dull. I have no life")
-  expect ride_after(8, [line]).slips == []
+  expect ride_at(:letter, [line]).slips == []
 }
 
 test "another dog can have another name" {
-  ride = ride_after(8, ["I have a dog called Rex"])
+  ride = ride_at(:letter, ["I have a dog called Rex"])
   expect after(ride, "I have another dog called Fido").slips == []
   queried = after(ride, "My other dog barks")
   expect story_of(after(queried, "Yes")).has("you have another dog")
 }
 
 test "a phrase isn't always its last noun" {
-  ride = ride_after(8)
+  ride = ride_at(:letter)
   expect after(ride, "I'm a terrible cook").slips == []
   expect after(ride, "I have a fear of children. I have no children").slips == []
 }
 
 test "she knows that you have a parent" {
-  expect ride_after(8, ["I have no parents"]).slips.size == 1
+  expect ride_at(:letter, ["I have no parents"]).slips.size == 1
 }
 
 test "he can be a boyfriend and not a husband" {
-  var ride = ride_after(10)
+  var ride = ride_at(:husband)
   expect say(edit ride, "He's not my husband, he's my boyfriend")
     .contains("Wait. You have a boyfriend?")
 }
@@ -851,14 +857,14 @@ test "he can be a boyfriend and not a husband" {
 test "once he isn't your husband, nothing that's said of him makes him one" {
   rest = each("he's my lodger", "he just lives here", "his name is Bob", "I like him", "he does")
   line = "He isn't my husband, {each("", "but")} {rest}"
-  ride = ride_after(10, [line])
+  ride = ride_at(:husband, [line])
   expect ride.slips == [] and not story_of(ride).has("you have a husband")
 }
 
 const swan_denied = "[Taken as said: you never stole a swan.] \"No? Then Maud has muddled you"
 
 test "a denial after since or as is no confession" {
-  var ride = ride_after(4)
+  var ride = ride_at(:swan)
   expect story_of(after(ride, "Yes, since it didn't fit in the car"))
     .has("you regret stealing a swan")
   expect say(edit ride, each("No, since I never did", "No, as I never did"))
@@ -899,7 +905,7 @@ test "after any yes or no, since and as bring in a denial just as because does" 
 
 test "a reason can begin with that or there" {
   reason = each("because that's a lie", "since that never happened", "as there was no swan")
-  expect takes_alike(ride_after(4), "No {reason}", "I never did")
+  expect takes_alike(ride_at(:swan), "No {reason}", "I never did")
 }
 
 test "a since that says when gives no reason" {
@@ -909,11 +915,11 @@ test "a since that says when gives no reason" {
     ("Yes, since I was a child and I don't ski", "Yes, and I don't ski"),
     ("No, not since he didn't win", "Not anymore"),
   )
-  expect takes_alike(ride_after(each(0, 1, 10)), line, plain)
+  expect takes_alike(ride_at(each(Stop.racing, Stop.teeth, Stop.husband)), line, plain)
 }
 
 test "a wife and not a husband isn't both" {
-  ride = ride_after(10)
+  ride = ride_at(:husband)
   line = "I have a wife, not a husband"
   expect wording.summarize(gain_from(ride, line)) == ["you have a wife", "you don't have a husband"]
   expect after(ride, line).slips == [] and asked(after(ride, line)) == "Do you swim?"
@@ -935,7 +941,7 @@ test "having one thing and not another denies the other just where she assumes i
 }
 
 test "lies and filthy lies are lies" {
-  var ride = ride_after(4)
+  var ride = ride_at(:swan)
   expect say(edit ride, each("Lies!", "All lies", "That's a filthy lie")).starts_with(swan_denied)
 }
 
@@ -956,12 +962,12 @@ test "at every question, a lie is a lie whatever it's called" {
 test "saying that somebody lies isn't calling her question a lie" {
   line =
     each("He lies", "He cheats and lies", "He cheats, lies and snores", "He won, but lies about it")
-  ride = ride_after(0, [line])
+  ride = ride_at(:racing, [line])
   expect ride.slips == [] and ride.memory.believes(nouns.doing(["brother"], "lie"))
 }
 
 test "not guilty is no confession, however often it's said" {
-  var ride = ride_after(4)
+  var ride = ride_at(:swan)
   line = each("No, not guilty", "No, not my doing")
   for _ in 0..3 {
     expect say(edit ride, line).contains("She didn't catch that")
@@ -1018,11 +1024,11 @@ test "a no to gossip accepts it if every not is read" {
     "No, blorp",
     "No. I don't ski",
   )
-  expect story_of(ride_after(4, [line])).has("you once stole a swan")
+  expect story_of(ride_at(:swan, [line])).has("you once stole a swan")
 }
 
 test "being surprised at a husband doesn't accept him" {
-  var ride = ride_after(10)
+  var ride = ride_at(:husband)
   expect say(edit ride, each("My husband?", "My husband writes limericks?"))
     == "\"Mm. But you haven't told me. Does your husband still write limericks?\""
   expect story_of(after(ride, "Yes")).has("your husband writes limericks")
@@ -1048,23 +1054,23 @@ test "any stretch of any question, asked back, is small talk" {
 }
 
 test "her words can be asked back in another form, but not with anything added" {
-  (count, line, is_small_talk) = each(
-    (4, "Me, steal a swan?", true),
-    (4, "I regretted stealing it?", true),
-    (10, "He still writes them?", true),
-    (10, "My husband's limericks?", true),
-    (10, "My husband? Yes", false),
-    (10, "My husband", false),
-    (10, "He does, right?", false),
-    (10, "My husband snores?", false),
-    (10, "My llama?", false),
-    (0, "Have I stopped racing?", false),
+  (stop, line, is_small_talk) = each(
+    (Stop.swan, "Me, steal a swan?", true),
+    (Stop.swan, "I regretted stealing it?", true),
+    (Stop.husband, "He still writes them?", true),
+    (Stop.husband, "My husband's limericks?", true),
+    (Stop.husband, "My husband? Yes", false),
+    (Stop.husband, "My husband", false),
+    (Stop.husband, "He does, right?", false),
+    (Stop.husband, "My husband snores?", false),
+    (Stop.husband, "My llama?", false),
+    (Stop.racing, "Have I stopped racing?", false),
   )
-  expect takes_alike(ride_after(count), line, "The road is wet") == is_small_talk
+  expect takes_alike(ride_at(stop), line, "The road is wet") == is_small_talk
 }
 
 test "she objects that you did have a brother" {
-  var ride = ride_after(1), other = ride_after(1)
+  var ride = ride_at(:teeth), other = ride_at(:teeth)
   expect say(edit ride, "Yes. I didn't have a brother")
     == say(edit other, "Yes. I never had a brother")
   expect ride.slips.size == 1
@@ -1081,32 +1087,32 @@ test "at every question, close family that you didn't have is family that you ne
 test "you can have now what you once didn't" {
   line =
     each("I didn't have a ferret", "I didn't have a brother until 1990", "I didn't like my brother")
-  expect ride_after(1, ["{line}. I like my brother"]).slips == []
+  expect ride_at(:teeth, ["{line}. I like my brother"]).slips == []
 }
 
 test "someone who can hardly swim hasn't said that they swim" {
-  var ride = ride_after(11)
+  var ride = ride_at(:swimming)
   expect say(edit ride, each("I can hardly swim", "I can barely swim"))
     == "\"Mm. But you haven't told me. Do you swim?\""
   expect say(edit ride, "No").contains("Of course! I knew that.")
 }
 
 test "being Brazilian isn't being called that" {
-  ride = ride_after(1)
+  ride = ride_at(:teeth)
   expect story_of(after(ride, "Yes. I'm Brazilian")).has("you are Brazilian")
   expect story_of(after(ride, "Yes. My brother is Peruvian")).has("your brother is Peruvian")
   expect after(ride, "Yes. I'm {each("Brian", "Julian", "Jordan", "Chad", "Finn")}").slips.size == 1
 }
 
 test "being a bit tired isn't a job" {
-  var ride = ride_after(9)
+  var ride = ride_at(:job)
   expect say(edit ride, "I'm a bit tired").starts_with("[Taken as said: you are a bit tired.]")
   expect ride.slips == [] and asked(ride) == "What do you do for a living?"
 }
 
 test "she follows a chain of ten owners, and loses a longer one" {
   start = each("My", "His", "I like my")
-  ride = ride_after(0)
+  ride = ride_at(:racing)
   expect reading_of(ride, "{start} {"dog's ".repeat(10)}cat barks").speech.assumed.size >= 11
   expect after(ride, "{start} {"dog's ".repeat(each(11, 400))}cat barks") == ride
 }
@@ -1117,7 +1123,7 @@ fn particulars_from(ride: Ride, line: Str) -> List<Text> {
 }
 
 fn at_christmas_card() -> Ride {
-  var ride = ride_after(3, ["Bob"])
+  var ride = ride_at(:pet_name, ["Bob"])
   shrug_until(edit ride, "One last thing")
   ride
 }
@@ -1125,7 +1131,7 @@ fn at_christmas_card() -> Ride {
 test "a right answer with a remark is still that answer" {
   (ride, line, answer) = each(
     (
-      ride_after(9),
+      ride_at(:job),
       each(
         "I'm a dentist, and a good one",
         "I'm a dentist and a mother",
@@ -1135,7 +1141,7 @@ test "a right answer with a remark is still that answer" {
       "you work as a dentist",
     ),
     (
-      ride_after(12),
+      ride_at(:town_or_name),
       each(
         "I live in Pellwick, remember?",
         "Me? I live in Pellwick",
@@ -1145,17 +1151,17 @@ test "a right answer with a remark is still that answer" {
       "you live in Pellwick",
     ),
     (
-      ride_after(3),
+      ride_at(:pet_name),
       each("Bob, he's very sweet", "Bob, and he's three"),
       "your ferret is called Bob",
     ),
-    (ride_after(3), "Snowy, because he's white", "your ferret is called Snowy"),
+    (ride_at(:pet_name), "Snowy, because he's white", "your ferret is called Snowy"),
     (
       at_christmas_card(),
       each("Bob, he's lovely", "He's called Bob, Aunt Odile"),
       "your ferret is called Bob",
     ),
-    (ride_after(12, seed: 2), "Ivor, he's lovely", "your brother is called Ivor"),
+    (ride_at(:town_or_name, seed: 2), "Ivor, he's lovely", "your brother is called Ivor"),
   )
   next = after(ride, line)
   expect next.slips == ride.slips and particulars_from(ride, line) == [answer]
@@ -1164,25 +1170,25 @@ test "a right answer with a remark is still that answer" {
 }
 
 test "she objects to the wrong answer, and not to a word beside it" {
-  (count, line, objection) = each(
-    (9, "I'm a vet, Aunt Odile", "You work as a vet?"),
-    (9, "I'm a dentist and a pilot", "You work as a pilot?"),
-    (9, "I'm a driving instructor", "You work as a driving instructor?"),
-    (12, "Living in Oslo", "You live in Oslo?"),
-    (12, "I live in Oslo, remember?", "You live in Oslo?"),
-    (12, "Reading", "You live in Reading?"),
+  (stop, line, objection) = each(
+    (Stop.job, "I'm a vet, Aunt Odile", "You work as a vet?"),
+    (Stop.job, "I'm a dentist and a pilot", "You work as a pilot?"),
+    (Stop.job, "I'm a driving instructor", "You work as a driving instructor?"),
+    (Stop.town_or_name, "Living in Oslo", "You live in Oslo?"),
+    (Stop.town_or_name, "I live in Oslo, remember?", "You live in Oslo?"),
+    (Stop.town_or_name, "Reading", "You live in Reading?"),
   )
-  var ride = ride_after(count)
+  var ride = ride_at(stop)
   expect say(edit ride, line).contains("\"{objection} But") and ride.slips.size == 1
 }
 
-expect takes_alike(ride_after(9), "Retired dentist", "I'm a retired dentist")
+expect takes_alike(ride_at(:job), "Retired dentist", "I'm a retired dentist")
 
 test "she doesn't catch a job that's only described" {
   (seed, line) = each((0, "Pulling teeth"), (2, "Baking"))
-  var ride = ride_after(9, seed: seed)
+  var ride = ride_at(:job, seed: seed)
   expect say(edit ride, line).contains("She didn't catch that")
-    and ride == ride_after(9, seed: seed)
+    and ride == ride_at(:job, seed: seed)
 }
 
 // The ways to give a name, a town or a job, with a _ for it.
@@ -1230,7 +1236,7 @@ test "no remark, before or after it, spoils a right answer or takes the place of
 }
 
 test "beside a name that's new to her, a remark says what it would at any other question" {
-  (ride, elsewhere) = (ride_after(3), ride_after(2))
+  (ride, elsewhere) = (ride_at(:pet_name), ride_at(:keys))
   (name, is_last) = (nouns.named(["ferret"], [words.Word("Bob")]), each(true, false))
   for way in ways_to_give(name) {
     for remark in harmless_remarks {
@@ -1254,19 +1260,19 @@ test "a real second answer conflicts with the first" {
 
 test "a bare job means what it does after I'm, whatever describes it" {
   job = "{each("retired", "trained", "qualified", "former")} {each("dentist", "vet")}"
-  expect takes_alike(ride_after(9), each(job, "A {job}"), "I'm a {job}")
+  expect takes_alike(ride_at(:job), each(job, "A {job}"), "I'm a {job}")
 }
 
 test "a bare job that begins with an -ing word is hers or is uncaught" {
   start = each("Fixing", "Working as", "Blorping with", "Mostly spying on", "Well, being")
-  ride = ride_after(9)
+  ride = ride_at(:job)
   expect after(ride, "{start} {each("a vet", "teeth", "the teeth of my patients", "cars, dear")}")
     == ride
   expect takes_alike(ride, "{start} a dentist", "Dentist")
 }
 
 test "a common name is no stray word, and beats one" {
-  ride = ride_after(3)
+  ride = ride_at(:pet_name)
   expect after(ride, each("Bob, he's called Jim", "Snowy, and he's Quux")).slips.size == 1
   expect particulars_from(ride, each("Easy, Bob", "Easy, he's called Bob", "Jim? He's called Bob"))
     == ["your ferret is called Bob"]
@@ -1274,14 +1280,14 @@ test "a common name is no stray word, and beats one" {
 
 test "a stray word gives way to a name that's announced, and a name isn't a description" {
   expect particulars_from(
-    ride_after(3),
+    ride_at(:pet_name),
     each("Easy, it's Quux", "The ferret? Quux", "He's lovely, Quux"),
   ) == ["your ferret is called Quux"]
-  expect after(ride_after(12, seed: 2), "Ivor is lovely").slips == []
+  expect after(ride_at(:town_or_name, seed: 2), "Ivor is lovely").slips == []
 }
 
 test "a protest at her query takes the reply back" {
-  var ride = ride_after(8, ["My llama spits"])
+  var ride = ride_at(:letter, ["My llama spits"])
   line = each(
     "That's not right",
     "That isn't right",
@@ -1297,7 +1303,7 @@ test "a protest at her query takes the reply back" {
 }
 
 test "a protest that goes unread leaves her query open" {
-  queried = ride_after(8, ["My llama spits"])
+  queried = ride_at(:letter, ["My llama spits"])
   var ride = copy queried
   expect say(edit ride, "That's not what happened").contains("She didn't catch that")
     and ride == queried
@@ -1310,7 +1316,7 @@ test "a protest that goes unread leaves her query open" {
 // Rides in which she's querying each kind of news, at several kinds of question.
 fn queries() -> List<(Ride, Fact)> {
   var found = List<(Ride, Fact)>()
-  for count in [0, 4, 8, 9] {
+  for stop in [Stop.racing, :swan, :letter, :job] {
     for line in [
       "My llama spits",
       "My wife left",
@@ -1320,7 +1326,7 @@ fn queries() -> List<(Ride, Fact)> {
       "I'm glad I don't ski",
       "My ferret Bob bites",
     ] {
-      ride = ride_after(count, [line])
+      ride = ride_at(stop, [line])
       found.push((ride, queried_news(ride) else panic("she didn't query {line}")))
     }
   }
@@ -1370,7 +1376,7 @@ test "a query's news can be denied by name, or after it's repeated" {
     ("My wife left", each("What wife?", "My wife? No")),
     ("My ferret Bob bites", each("Who's Bob?", "Not Bob")),
   )
-  var ride = ride_after(8, [reply])
+  var ride = ride_at(:letter, [reply])
   news = queried_news(ride) else panic("there's no query")
   expect say(edit ride, line).contains("Then I misheard.") and ride.memory.believes(news.opposite())
 }
@@ -1391,7 +1397,7 @@ test "at any query, an unread protest is free unless the line confirms or denies
 }
 
 test "saying that it has ended confirms a query about the past" {
-  var ride = ride_after(8, ["I've stopped smoking"])
+  var ride = ride_at(:letter, ["I've stopped smoking"])
   line = each(
     "Yes, but I stopped",
     "Yes, but I gave it up",
@@ -1406,7 +1412,7 @@ test "saying that it has ended confirms a query about the past" {
 }
 
 test "a plain no takes back a queried past" {
-  var ride = ride_after(8, ["I've stopped smoking"])
+  var ride = ride_at(:letter, ["I've stopped smoking"])
   expect say(
     edit ride,
     each("No", "I didn't", "I never smoked", "I don't", "No, I don't", "I haven't"),
@@ -1421,7 +1427,7 @@ test "whatever says that a habit has ended, at her own question, confirms it at 
     ("My brother regrets juggling eggs", "they", "juggle", "eggs"),
   )
   habit = nouns.doing(if who == "I" { [] } else { ["brother"] }, verb, object)
-  ride = ride_after(8, [reply])
+  ride = ride_at(:letter, [reply])
   expect queried_news(ride) == habit.at(:before)
   for ending in [
     "{who} stopped",
@@ -1452,7 +1458,7 @@ test "whatever says that a habit has ended, at her own question, confirms it at 
 
 test "confirming a past says nothing of the present" {
   reply = each("I still smoke", "I've stopped smoking", "I regret biting a swan", "My wife left")
-  ride = ride_after(8, [reply])
+  ride = ride_at(:letter, [reply])
   line = each("Years ago", "Yes, long ago", "I did", "Yes, I do", "Yes, but I don't")
   expect Set.of(gain_from(ride, line)) == Set.of(gain_from(ride, "Yes"))
   expect Set.of(gain_from(ride, "Yes, I used to")).has_all(Set.of(gain_from(ride, "Yes")))
@@ -1463,15 +1469,15 @@ test "agreeing with a queried denial confirms it" {
     ("I'm glad I never smoked", each("Never", "I didn't", "I don't")),
     ("I'm glad I don't ski", each("Never", "No, I don't")),
   )
-  ride = ride_after(8, [reply])
+  ride = ride_at(:letter, [reply])
   expect queried_news(ride) is some(news) and after(ride, line).memory.believes(news)
 }
 
 // She goes on to query the past that this takes for granted.
-expect story_of(ride_after(8, ["I'm glad I don't ski", "I stopped", "Yes"])).has("you don't ski")
+expect story_of(ride_at(:letter, ["I'm glad I don't ski", "I stopped", "Yes"])).has("you don't ski")
 
 test "each thing in a list counts, named or not" {
-  var ride = ride_after(8)
+  var ride = ride_at(:letter)
   expect after(ride, "I have a dog and a sister called Jill").slips.size == 1
   expect say(edit ride, "I have a dog called Rex and a goat called Tom").starts_with(
     "[Taken as said: you have a dog; your dog is called Rex; you have a goat; your goat is called Tom.]"
@@ -1485,24 +1491,24 @@ test "a clause can open with a time or an adverb" {
     ("At night I write poems", "you write poems at night"),
     ("Sometimes I smoke", "you smoke"),
   )
-  var ride = ride_after(8)
+  var ride = ride_at(:letter)
   expect say(edit ride, line).starts_with("[Taken as said: {meant}.]")
-  expect ride_after(11, [each("Sometimes I swim", "No, but sometimes I swim")]).slips.size == 1
+  expect ride_at(:swimming, [each("Sometimes I swim", "No, but sometimes I swim")]).slips.size == 1
 }
 
 test "you can be now what you never were" {
-  ride = ride_after(1, ["Yes. I was never rich, but I am now"])
+  ride = ride_at(:teeth, ["Yes. I was never rich, but I am now"])
   expect ride.slips == []
     and story_of(ride).has("you are rich")
     and story_of(ride).has("you pull teeth")
 }
 
 test "putting Maud right is no confession" {
-  var ride = ride_after(4)
+  var ride = ride_at(:swan)
   expect story_of(after(ride, "Yes, it was my brother's idea")).has("you once stole a swan")
   line = each("That was my brother", "No, it was my brother", "No, seeing as I never did")
   expect say(edit ride, line).starts_with(swan_denied)
-  expect takes_alike(ride_after(10), "You mean my wife", "I have a wife, not a husband")
+  expect takes_alike(ride_at(:husband), "You mean my wife", "I have a wife, not a husband")
 }
 
 test "however it's put, pinning Maud's gossip on somebody else never accepts it" {
@@ -1550,7 +1556,7 @@ test "however it's put, pinning Maud's gossip on somebody else never accepts it"
 
 test "naming another partner challenges the one that Maud gave you" {
   (seed, whom) = (each(0..8), each("wife", "husband", "girlfriend", "partner"))
-  (ride, question) = stops(seed)[10]
+  (ride, question) = stops(seed)[Stop.husband.shrugs_before()]
   [spouse] = question.subject() else panic("she doesn't ask about one")
   line = each("You mean my _", "No, you must mean my _", "Do you mean my _?", "That's my _")
     .replace("_", whom)
@@ -1564,17 +1570,17 @@ test "naming another partner challenges the one that Maud gave you" {
 test "somebody else can have a part in it without taking the blame" {
   line =
     each("Yes, it was my brother who told Maud", "No, it was my fault", "Maybe it was my brother")
-  expect story_of(ride_after(4, [line])).has("you once stole a swan")
+  expect story_of(ride_at(:swan, [line])).has("you once stole a swan")
 }
 
 test "any word for because can bring in a denial" {
   link = each("seeing as", "seeing that", "seeing as how", "given that", "considering")
   frame = each("No, _ I never did", "no _ I never stole one", "_ I never did, no")
-  expect takes_alike(ride_after(4), frame.replace("_", link), frame.replace("_", "because"))
+  expect takes_alike(ride_at(:swan), frame.replace("_", link), frame.replace("_", "because"))
 }
 
 test "a yes to her query stands, whatever explains it" {
-  ride = ride_after(8, ["My llama spits"])
+  ride = ride_at(:letter, ["My llama spits"])
   reason =
     each("I never told you", "my mistake", "it was a mistake", "what a llama", "he never stops")
   expect story_of(after(ride, "Yes, {reason}")).has("your llama spits")
