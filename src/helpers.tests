@@ -97,3 +97,7 @@ pub fn gain_from(ride: Ride, line: Str) -> List<Fact> {
 pub fn takes_alike(ride: Ride, line: Str, other: Str) -> Bool {
   rides.without_exchanges(after(ride, line)) == rides.without_exchanges(after(ride, other))
 }
+
+pub const racing_granted = "[Taken for granted: you have a brother; your brother once raced.]"
+
+pub const swan_denied = "[Taken as said: you never stole a swan.] \"No? Then Maud has muddled you"

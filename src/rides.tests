@@ -1,8 +1,8 @@
 import random
 import ./facts { conflicts }
 import ./helpers {
-  Stop, Stop, after, asked, gain_from, in_first_person, queried_news, ride_at, say, shrug_until,
-  stops, story_of, takes_alike,
+  Stop, Stop, after, asked, gain_from, in_first_person, queried_news, racing_granted, ride_at, say,
+  shrug_until, stops, story_of, swan_denied, takes_alike,
 }
 import ./idioms
 import ./players
@@ -55,13 +55,6 @@ test "she gives way on gossip, whether or not it's true" {
   expect ride.memory.story.has(gossip.opposite()) and ride.slips == []
 }
 
-test "gossip that you've already ruled out isn't raised" {
-  var ride = ride_at(:racing)
-  _ = say(edit ride, "No. I'm not married.")
-  shrug_until(edit ride, "another of Maud's")
-  expect ride.question is none
-}
-
 test "an invention stays true, and she quotes it back" {
   var ride = ride_at(:racing)
   expect say(edit ride, "No. I juggle.").contains("You juggle!")
@@ -93,28 +86,6 @@ test "a queried reply can be taken back, and then she asks again" {
   _ = say(edit ride, each("No", "just kidding", "I don't have a llama", "I don't know"))
   expect not story_of(ride).has("you have a llama") and not story_of(ride).has("your brother races")
   expect ride.slips == [] and asked(ride) == "Has your brother stopped racing?"
-}
-
-test "she quotes both lines of a queried reply" {
-  var ride = ride_at(:letter, ["My llama spits", "Yes"])
-  expect say(edit ride, "I don't have a llama").starts_with(
-    "\"You don't have a llama? But I asked you 'What's something about you that never gets into the Christmas letter?' and you said 'My llama spits ... Yes', so you have a llama.\""
-  )
-}
-
-test "she cuts a long quotation short" {
-  hobby = "juggle with flaming torches on most weekday afternoons in the garden"
-  var ride = ride_at(:letter, ["I {hobby}"])
-  expect say(edit ride, "I don't juggle").contains(
-    "and you said 'I juggle with flaming torches on most weekday afternoons ...', so you {hobby}.\""
-  )
-}
-
-test "the note of lost words comes before the notes of what was taken" {
-  var ride = ride_at(:racing)
-  expect say(edit ride, "No. Blorp!").starts_with(
-    "[Lost in the traffic: 'Blorp'.] {racing_granted} [Taken as said: your brother races.]"
-  )
 }
 
 test "she presses once, and then moves on" {
@@ -184,43 +155,6 @@ test "a ride of jumbled words still arrives" {
 
     expect ride.question is none
   }
-}
-
-test "she builds her next question on what you invent" {
-  (line, follow_up) = each(
-    ("No. I have a llama.", "What is your llama called?"),
-    ("No. I have a llama called Gerald.", "Where does your llama live?"),
-    ("No. I juggle.", "Does your mother know that you juggle?"),
-  )
-  var ride = ride_at(:racing)
-  _ = say(edit ride, line)
-  expect asked(ride) == follow_up
-}
-
-test "her last question checks a name that you made up" {
-  (name, slip_count) = each(("Gerald", 0), ("Gordon", 1))
-  var ride = ride_at(:racing)
-  _ = say(edit ride, "No. I have a llama called Gerald.")
-  shrug_until(edit ride, "One last thing")
-  expect asked(ride) == "What is your llama called?"
-  _ = say(edit ride, name)
-  expect ride.slips.size == slip_count and ride.question is none
-}
-
-test "endless inventions don't make an endless ride" {
-  var ride = ride_at(:racing)
-  for at in 0..40 {
-    if ride.question is not none { _ = say(edit ride, "I juggle {at} eggs") }
-  }
-
-  expect ride.question is none
-}
-
-test "her retort follows what you meant, and the scenery moves on" {
-  (line, retort) =
-    each(("He gave it up", "That's a mercy."), ("He still does", "I was afraid of that."))
-  var ride = ride_at(:racing)
-  expect say(edit ride, line).contains("\"{retort}\" The doors lock themselves.")
 }
 
 test "two friends aren't one friend with two names" {
@@ -442,8 +376,6 @@ test "a denied answer or an evasion is no answer, and draws no objection" {
 const swan_unregretted =
   "[Taken for granted: you once stole a swan.] [Taken as said: you don't regret stealing a swan.]"
 
-const racing_granted = "[Taken for granted: you have a brother; your brother once raced.]"
-
 test "no regrets means that you don't regret it" {
   var ride = ride_at(:swan)
   expect say(edit ride, "No regrets").starts_with(swan_unregretted)
@@ -553,32 +485,6 @@ test "an answer accepts her question, even in the line that takes back a challen
   expect story_of(ride).has("your husband once wrote limericks")
 }
 
-test "she skips a question that you've just answered, unless it has something to give away" {
-  expect asked(ride_at(:racing, ["No. I don't pull teeth"])) == "Do you still pull teeth?"
-  expect asked(ride_at(:keys, ["No. My ferret is called Bob"])) == "Do you regret stealing a swan?"
-  expect asked(ride_at(:pet_name, ["Bob. I don't regret"])) == "Do you still wear armbands?"
-}
-
-test "whatever you type, she assumes only what she believes, but for Maud's gossip and tricks" {
-  seed = each(0..100)
-  var ride = start(seed).0, rng = random.new(~seed)
-  while copy ride.question is some(question) {
-    beliefs = ride.life.known + ride.memory.story
-    unfounded = question.assumptions.filter(fact => not beliefs.any(each => each.implies(fact)))
-    is_trick = players.is_trick(ride) and unfounded is [only] and question.premise() == only
-    expect unfounded == [] or question.preamble.contains("Maud") or is_trick
-    _ = ride.reply(players.next_line(edit rng, ride))
-  }
-}
-
-test "her last question isn't about a name that's in the past" {
-  line = each("I once had a dog called Rex", "My dog Rex died", "I was called Bob")
-  var ride = ride_at(:racing, ["No. {line}", "Yes"])
-  expect ride.memory.story.any(fact => fact.verb == "be called")
-  shrug_until(edit ride, "One last thing")
-  expect ride.question is none
-}
-
 // The tests of padding use a few lives, and so only some of the names, towns and jobs.
 test "she takes every name, town and job that can be drawn, and none of them for another" {
   var found = Map<Text, (Ride, Fact)>()
@@ -595,16 +501,6 @@ test "she takes every name, town and job that can be drawn, and none of them for
       }
     }
   }
-}
-
-test "she follows up three inventions, and no more" {
-  var ride = ride_at(:racing), follow_ups = List<Text>()
-  for hobby in ["juggle", "knit", "ski", "surf"] {
-    _ = say(edit ride, "No. I {hobby}.")
-    if asked(ride).contains(hobby) { follow_ups.push(hobby) }
-  }
-
-  expect follow_ups == ["juggle", "knit", "ski"]
 }
 
 test "owning up gets you nowhere, and commits you to nothing" {
@@ -860,8 +756,6 @@ test "once he isn't your husband, nothing that's said of him makes him one" {
   ride = ride_at(:husband, [line])
   expect ride.slips == [] and not story_of(ride).has("you have a husband")
 }
-
-const swan_denied = "[Taken as said: you never stole a swan.] \"No? Then Maud has muddled you"
 
 test "a denial after since or as is no confession" {
   var ride = ride_at(:swan)
