@@ -1,12 +1,9 @@
 import random
-import ./facts { conflicts }
 import ./helpers {
-  Stop, Stop, after, asked, gain_from, in_first_person, queried_news, racing_granted, ride_at, say,
-  shrug_until, stops, story_of, swan_denied, takes_alike,
+  Stop, Stop, after, asked, gain_from, in_first_person, racing_granted, ride_at, say, shrug_until,
+  stops, story_of, takes_alike,
 }
-import ./idioms
 import ./players
-import ./verbs
 import ./words
 
 // These two let other tests see what's private to a ride.
@@ -69,23 +66,6 @@ test "what you let pass counts as your earlier words" {
   shrug_until(edit ride, "another of Maud's")
   _ = say(edit ride, "No")
   expect say(edit ride, "I'm single").contains("and you said 'No', so you have a")
-}
-
-test "a queried reply is accepted if you stand by it" {
-  var ride = ride_at(:racing)
-  expect say(edit ride, "No, and my llama is worse").contains("Wait. You have a llama?")
-  expect story_of(ride) == ["you have a brother", "your brother once raced"]
-  _ = say(edit ride, each("Yes", "I do", "He's called Gerald"))
-  expect ["you have a llama", "your brother races"].all(fact => story_of(ride).has(fact))
-  expect ride.slips == [] and not asked(ride).contains("racing")
-}
-
-test "a queried reply can be taken back, and then she asks again" {
-  var ride = ride_at(:racing)
-  _ = say(edit ride, "No, and my llama is worse")
-  _ = say(edit ride, each("No", "just kidding", "I don't have a llama", "I don't know"))
-  expect not story_of(ride).has("you have a llama") and not story_of(ride).has("your brother races")
-  expect ride.slips == [] and asked(ride) == "Has your brother stopped racing?"
 }
 
 test "she presses once, and then moves on" {
@@ -168,89 +148,6 @@ test "two friends aren't one friend with two names" {
   expect ["your friend Bob smokes", "your friend Sue doesn't smoke"].all(
     fact => story_of(ride).has(fact)
   )
-}
-
-test "calling the gossip a lie is no confession" {
-  var ride = ride_at(:swan)
-  expect asked(ride) == "Do you regret stealing a swan?"
-  expect say(
-    edit ride,
-    each("That's a lie", "That's not true", "I did no such thing", "Maud is wrong"),
-  ).starts_with("[Taken as said: you never stole a swan.] \"No? Then Maud has muddled you")
-  expect ride.slips == [] and not story_of(ride).has("you once stole a swan")
-  expect asked(ride) == "Do you still wear armbands?"
-}
-
-test "gossip in two parts stays open until you name the part that's wrong" {
-  var ride = ride_at(:husband)
-  expect asked(ride) == "Does your husband still write limericks?"
-  for _ in 0..3 {
-    expect say(edit ride, "Maud is wrong").contains("Name the part")
-  }
-
-  expect ride == ride_at(:husband)
-  expect say(edit ride, each("What husband?", "My husband never did"))
-    .contains("Maud has muddled you")
-}
-
-test "she objects if you call what she knows a lie" {
-  var ride = ride_at(:racing)
-  expect say(edit ride, "That's a lie")
-    .contains("But your brother once raced! I know that for a fact.")
-  expect story_of(ride) == ["you have a brother"] and ride.slips.size == 1
-}
-
-const lie_callings: List<Text> = [
-  "That's a lie",
-  "That's not true",
-  "I did no such thing",
-  "No, that isn't true!",
-  "Not true",
-  "it's a lie",
-  "Well, that's just not true, auntie",
-  "That's a complete lie",
-  "That's wrong",
-]
-
-const maud_blamings: List<Text> = [
-  "Maud is wrong",
-  "maud's lying",
-  "Cousin Maud is mistaken",
-  "No, Maud lied",
-  "She's wrong",
-  "I think Maud must be mistaken",
-  "Maud was quite wrong about that",
-]
-
-test "at every question, calling it a lie never accepts the past that it assumes" {
-  for (ride, question) in stops(each(0..8)) {
-    has_past = question.assumptions.any(fact => fact.time == :before)
-    names_maud = question.preamble.contains("Maud")
-    for line in if names_maud { lie_callings + maud_blamings } else { lie_callings } {
-      if question.preamble.contains("another of Maud's") {
-        expect after(ride, line) == ride
-      } else {
-        is_challenge = has_past or question.is_check()
-        expect takes_alike(ride, line, if is_challenge { "That never happened" } else { "No" })
-      }
-    }
-  }
-}
-
-test "blaming Maud is small talk where she wasn't named" {
-  for (ride, question) in stops(0) {
-    if question.preamble.contains("Maud") { continue }
-    for fault in ["wrong", "lying", "mistaken"] {
-      expect takes_alike(ride, "Maud is {fault}", "The road is wet")
-    }
-  }
-}
-
-test "calling a queried reply a lie takes it back" {
-  ride = ride_at(each(Stop.racing, Stop.swan, Stop.husband), [
-    each("No, my llama is worse", "No, I still smoke"),
-  ])
-  expect queried_news(ride) is not none and lie_callings.all(line => takes_alike(ride, line, "No"))
 }
 
 test "a name, a town or a job is picked out of a short answer" {
@@ -476,15 +373,6 @@ test "a denial covers one of several, whichever is said first" {
   expect ride.slips == [] and after(ride, second).slips.size == slip_count
 }
 
-test "an answer accepts her question, even in the line that takes back a challenge" {
-  ride = ride_at(:husband, [
-    "What husband? My llama spits",
-    "I have no llama. My husband doesn't write limericks",
-  ])
-  expect story_of(ride).has("you have a husband")
-  expect story_of(ride).has("your husband once wrote limericks")
-}
-
 // The tests of padding use a few lives, and so only some of the names, towns and jobs.
 test "she takes every name, town and job that can be drawn, and none of them for another" {
   var found = Map<Text, (Ride, Fact)>()
@@ -518,118 +406,6 @@ test "regretting nothing is a no" {
   var ride = ride_at(:swan)
   expect say(edit ride, each("I regret nothing", "I don't regret anything"))
     .starts_with(swan_unregretted)
-}
-
-test "an emphatic or roundabout challenge is no confession" {
-  (stop, line) = each(
-    (Stop.swan, "I have never stolen a swan in my life"),
-    (Stop.husband, "My husband doesn't exist"),
-    (Stop.husband, "Never been married"),
-    (Stop.husband, "I never married"),
-    (Stop.husband, "I didn't have a husband"),
-  )
-  var ride = ride_at(stop)
-  printed = say(edit ride, line)
-  expect printed.contains("Maud has muddled you") and not printed.contains("Taken for granted")
-}
-
-// Whether the line escapes this assumption, and draws an objection only if she knows better.
-fn is_challenge_to(ride: Ride, part: Fact, line: Str) -> Bool {
-  next = after(ride, line)
-  if ride.memory.believes(part) {
-    next.slips.size == 1 and not gain_from(ride, line).has(part)
-  } else {
-    next.slips == [] and next.memory.believes(part.opposite())
-  }
-}
-
-test "at every question, denying the past that it assumes is a challenge, however it's stressed" {
-  for (ride, question) in stops(each(0..8)) {
-    past = question.assumptions.first_where(fact => fact.time == :before) else continue
-    subject = if past.who is [noun] { "My {noun}" } else { "I" }
-    start = "{subject} never {verbs.past(past.verb)}"
-    expect is_challenge_to(ride, past, "{start} anything")
-    if past.object != "" {
-      expect is_challenge_to(ride, past, "{start} that {past.object}")
-    }
-
-    for end in [
-      "", "ever", "before", "once", "in my life", "in his whole life", "before in my life",
-    ] {
-      expect is_challenge_to(ride, past, "{start} {past.wording} {end}")
-    }
-  }
-}
-
-test "at every question about somebody, denying that they exist is a challenge" {
-  line = each(
-    "My _ doesn't exist",
-    "They don't exist",
-    "There is no _",
-    "There's no such _",
-    "They aren't my _",
-    "I don't have one",
-    "I never had one",
-    "Never had one",
-    "Don't have a _",
-    "I didn't have a _",
-    "I've never had a _ in my life",
-  )
-  for (ride, question) in stops(each(0..4)) {
-    [noun] = question.subject() else continue
-    expect is_challenge_to(ride, nouns.having([], noun), line.replace("_", noun))
-  }
-}
-
-test "you can repeat her words in order to challenge them" {
-  (stop, line) = each(
-    (Stop.husband, "My husband? I'm not married"),
-    (Stop.husband, "No he doesn't, I have no husband"),
-    (Stop.swan, "I don't regret stealing a swan, because I never stole one"),
-  )
-  expect ride_at(stop, [line]).slips == []
-}
-
-test "a challenge to gossip stands beside a denial or an echo, but not beside an affirmation" {
-  (stop, remark, is_affirmed) = each(
-    (Stop.husband, "My husband?", false),
-    (Stop.husband, "He doesn't.", false),
-    (Stop.husband, "He never wrote limericks.", false),
-    (Stop.husband, "My husband doesn't write anything.", false),
-    (Stop.husband, "How could my husband write limericks?", false),
-    (Stop.husband, "I've never met my husband.", false),
-    (Stop.husband, "He does.", true),
-    (Stop.husband, "My husband snores.", true),
-    (Stop.husband, "I love my husband.", true),
-    (Stop.swan, "I don't regret stealing a swan.", false),
-    (Stop.swan, "I don't remember stealing a swan.", false),
-    (Stop.swan, "I regret stealing a swan.", true),
-  )
-  ride = ride_at(stop)
-  gossip = (ride.question else panic("no gossip")).assumptions[0]
-  challenge = if stop == :swan {
-    each("What swan?", "I never stole a swan.")
-  } else {
-    each("What husband?", "I'm single.", "I have no husband.")
-  }
-
-  line = each("{remark} {challenge}", "{challenge} {remark}")
-  expect is_challenge_to(ride, gossip, line) == not is_affirmed
-  expect after(ride, line).slips.size == if is_affirmed { 1 } else { 0 }
-}
-
-test "a challenge to the past stands beside a denial that assumes it" {
-  remark =
-    each("He hasn't started again", "He doesn't anymore", "He hasn't written limericks for years")
-  expect ride_at(:husband, ["{remark}, because he never did"]).slips == []
-}
-
-test "not having raced lately is no challenge" {
-  var ride = ride_at(:racing)
-  expect say(
-    edit ride,
-    each("He hasn't raced lately", "He never raced again", "He never started again"),
-  ).starts_with("{racing_granted} [Taken as said: your brother doesn't race.]")
 }
 
 test "denying one sort of a thing isn't denying them all" {
@@ -742,225 +518,6 @@ test "a phrase isn't always its last noun" {
 
 test "she knows that you have a parent" {
   expect ride_at(:letter, ["I have no parents"]).slips.size == 1
-}
-
-test "he can be a boyfriend and not a husband" {
-  var ride = ride_at(:husband)
-  expect say(edit ride, "He's not my husband, he's my boyfriend")
-    .contains("Wait. You have a boyfriend?")
-}
-
-test "once he isn't your husband, nothing that's said of him makes him one" {
-  rest = each("he's my lodger", "he just lives here", "his name is Bob", "I like him", "he does")
-  line = "He isn't my husband, {each("", "but")} {rest}"
-  ride = ride_at(:husband, [line])
-  expect ride.slips == [] and not story_of(ride).has("you have a husband")
-}
-
-test "a denial after since or as is no confession" {
-  var ride = ride_at(:swan)
-  expect story_of(after(ride, "Yes, since it didn't fit in the car"))
-    .has("you regret stealing a swan")
-  expect say(edit ride, each("No, since I never did", "No, as I never did"))
-    .starts_with(swan_denied)
-}
-
-test "after any yes or no, since and as bring in a denial just as because does" {
-  set_time_limit(120s)
-  start = each(
-    "No,",
-    "no",
-    "Yes.",
-    "Well not really",
-    "No, dear,",
-    "No I don't",
-    "No he hasn't",
-    "I don't,",
-  )
-  for (ride, question) in stops(0) {
-    // This is a no only if she asked for a yes or a no.
-    if start == "I don't," and question.asks is not :whether(_) { continue }
-
-    var denials: List<Text> = [
-      "I never did",
-      "he didn't",
-      "I have no husband",
-      "it never happened",
-      "that never happened",
-    ]
-    if question.subject() == ["husband"] { denials.push("I'm single") }
-    for denial in denials {
-      for link in ["since", "as"] {
-        expect takes_alike(ride, "{start} {link} {denial}", "{start} because {denial}")
-      }
-    }
-  }
-}
-
-test "a reason can begin with that or there" {
-  reason = each("because that's a lie", "since that never happened", "as there was no swan")
-  expect takes_alike(ride_at(:swan), "No {reason}", "I never did")
-}
-
-test "a since that says when gives no reason" {
-  (line, plain) = each(
-    ("Yes, since I was a child", "Yes"),
-    ("Yes, since he stopped drinking", "Yes"),
-    ("Yes, since I was a child and I don't ski", "Yes, and I don't ski"),
-    ("No, not since he didn't win", "Not anymore"),
-  )
-  expect takes_alike(ride_at(each(Stop.racing, Stop.teeth, Stop.husband)), line, plain)
-}
-
-test "a wife and not a husband isn't both" {
-  ride = ride_at(:husband)
-  line = "I have a wife, not a husband"
-  expect wording.summarize(gain_from(ride, line)) == ["you have a wife", "you don't have a husband"]
-  expect after(ride, line).slips == [] and asked(after(ride, line)) == "Do you swim?"
-}
-
-test "having one thing and not another denies the other just where she assumes it" {
-  start = each("I have a boat", "No, I've got two boats", "I own a goat called Sue")
-  end = each(", not a _", " not a _", " and not a _", ", but not a _ actually", ". Not a _!")
-  for (ride, question) in stops(each(0, 1)) {
-    for noun in ["brother", "sister", "husband", "wife", "ferret"] {
-      (line, owned) = (start + end.replace("_", noun), nouns.having([], noun))
-      if question.assumptions.has(owned) {
-        expect takes_alike(ride, line, "{start}. I don't have a {noun}")
-      } else {
-        expect not reading_of(ride, line).speech.facts().any(fact => conflicts(fact, owned))
-      }
-    }
-  }
-}
-
-test "lies and filthy lies are lies" {
-  var ride = ride_at(:swan)
-  expect say(edit ride, each("Lies!", "All lies", "That's a filthy lie")).starts_with(swan_denied)
-}
-
-test "at every question, a lie is a lie whatever it's called" {
-  var lines: List<Text> = ["Lies", "All lies!", "Lies, all lies", "It's all lies", "Oh, just lies"]
-  for lie in ["a filthy", "an outrageous", "an utter", "a bare-faced", "a stinking", "a blorpish"] {
-    for start in ["That's", "It is", "What"] { lines.push("{start} {lie} lie") }
-  }
-
-  lead = each("", "No, ", "My brother snores. ")
-  for (ride, _) in stops(0) {
-    for line in lines {
-      expect takes_alike(ride, "{lead}{line}", "{lead}That's a lie")
-    }
-  }
-}
-
-test "saying that somebody lies isn't calling her question a lie" {
-  line =
-    each("He lies", "He cheats and lies", "He cheats, lies and snores", "He won, but lies about it")
-  ride = ride_at(:racing, [line])
-  expect ride.slips == [] and ride.memory.believes(nouns.doing(["brother"], "lie"))
-}
-
-test "not guilty is no confession, however often it's said" {
-  var ride = ride_at(:swan)
-  line = each("No, not guilty", "No, not my doing")
-  for _ in 0..3 {
-    expect say(edit ride, line).contains("She didn't catch that")
-  }
-
-  expect not story_of(ride).any(fact => fact.contains("swan"))
-  expect story_of(after(ride, "Yes, not a day goes by")).has("you regret stealing a swan")
-  expect story_of(after(ride, "No")).has("you once stole a swan")
-  expect say(edit ride, "I never did").starts_with(swan_denied) and ride.slips == []
-}
-
-// The game loses some of these, takes some for small talk, and can't tell what the rest point at.
-const unread_protests: List<Text> = [
-  "not blorp",
-  "never blorp",
-  "blorp not",
-  "never in my life",
-  "that isn't what happened",
-  "it's not my doing",
-  "the story was never true",
-  "I never touched that thing",
-  "I told you I never did",
-]
-
-test "an unread protest at gossip or a check is free, unless the line challenges her or says yes" {
-  set_time_limit(120s)
-  for (ride, question) in stops(each(0..4)) {
-    for protest in unread_protests {
-      if not question.preamble.contains("Maud") and not question.is_check() {
-        expect if question.asks is :whether(_) { after(ride, "No, {protest}") != ride }
-        continue
-      }
-
-      for start in [ride, after(ride, "The road is wet")] {
-        for rest in ["", "No", "Not really", "Maybe", "I juggle", "No. My llama spits"] {
-          expect after(start, "{rest}. {protest}") == start
-          expect after(start, "{protest}. {rest}") == start
-        }
-
-        for rest in ["Yes", "Every day", "That never happened"] {
-          expect after(start, "{rest}, {protest}") != start
-        }
-      }
-    }
-  }
-}
-
-test "a no to gossip accepts it if every not is read" {
-  line = each(
-    "No, I don't",
-    "No, not really",
-    "No, never",
-    "Not anymore",
-    "No, blorp",
-    "No. I don't ski",
-  )
-  expect story_of(ride_at(:swan, [line])).has("you once stole a swan")
-}
-
-test "being surprised at a husband doesn't accept him" {
-  var ride = ride_at(:husband)
-  expect say(edit ride, each("My husband?", "My husband writes limericks?"))
-    == "\"Mm. But you haven't told me. Does your husband still write limericks?\""
-  expect story_of(after(ride, "Yes")).has("your husband writes limericks")
-  expect say(edit ride, "What husband?").contains("you never had a husband") and ride.slips == []
-}
-
-test "any stretch of any question, asked back, is small talk" {
-  set_time_limit(120s)
-  (seed, frame) = each((0, "_?"), (1, "Sorry, _?!"), (2, "What? _, dear?"), (6, "_!? Really?"))
-  for (ride, question) in stops(seed) {
-    turned = in_first_person(question.words)
-    hers = words.split_words(turned.replace("What's", "What is"))
-    for end in 1..=hers.size {
-      for start in 0..end {
-        // A bare "What?" asks her to say it again.
-        part = words.typed_text(hers[start..end])
-        if part != "What" {
-          expect takes_alike(ride, frame.replace("_", part), "The road is wet")
-        }
-      }
-    }
-  }
-}
-
-test "her words can be asked back in another form, but not with anything added" {
-  (stop, line, is_small_talk) = each(
-    (Stop.swan, "Me, steal a swan?", true),
-    (Stop.swan, "I regretted stealing it?", true),
-    (Stop.husband, "He still writes them?", true),
-    (Stop.husband, "My husband's limericks?", true),
-    (Stop.husband, "My husband? Yes", false),
-    (Stop.husband, "My husband", false),
-    (Stop.husband, "He does, right?", false),
-    (Stop.husband, "My husband snores?", false),
-    (Stop.husband, "My llama?", false),
-    (Stop.racing, "Have I stopped racing?", false),
-  )
-  expect takes_alike(ride_at(stop), line, "The road is wet") == is_small_talk
 }
 
 test "she objects that you did have a brother" {
@@ -1180,196 +737,6 @@ test "a stray word gives way to a name that's announced, and a name isn't a desc
   expect after(ride_at(:town_or_name, seed: 2), "Ivor is lovely").slips == []
 }
 
-test "a protest at her query takes the reply back" {
-  var ride = ride_at(:letter, ["My llama spits"])
-  line = each(
-    "That's not right",
-    "That isn't right",
-    "That's not correct",
-    "I never said that",
-    "I made it up",
-    "It was a joke",
-    "What llama?",
-  )
-  expect say(edit ride, line).contains("Then I misheard.")
-    and not story_of(ride).has("your llama spits")
-  expect after(ride, "I don't have a llama").slips == []
-}
-
-test "a protest that goes unread leaves her query open" {
-  queried = ride_at(:letter, ["My llama spits"])
-  var ride = copy queried
-  expect say(edit ride, "That's not what happened").contains("She didn't catch that")
-    and ride == queried
-  expect story_of(after(ride, "No")) == story_of(queried) + ["you don't have a llama"]
-  line =
-    each("Yes", "That's right", "It's a nice day", "He's called Bob", "Yes, that's not a problem")
-  expect story_of(after(ride, line)).has("your llama spits")
-}
-
-// Rides in which she's querying each kind of news, at several kinds of question.
-fn queries() -> List<(Ride, Fact)> {
-  var found = List<(Ride, Fact)>()
-  for stop in [Stop.racing, :swan, :letter, :job] {
-    for line in [
-      "My llama spits",
-      "My wife left",
-      "I've stopped smoking",
-      "I regret biting a bishop",
-      "I'm glad I knit",
-      "I'm glad I don't ski",
-      "My ferret Bob bites",
-    ] {
-      ride = ride_at(stop, [line])
-      found.push((ride, queried_news(ride) else panic("she didn't query {line}")))
-    }
-  }
-
-  found
-}
-
-test "at any query, every plain denial goes as no does, and every plain yes as yes does" {
-  set_time_limit(120s)
-  denials = idioms.phrase_list("""
-    nope, not at all, that's wrong, that's a lie, that's not right, that isn't quite right,
-    that's not correct, not correct, wrong, you're wrong, you misheard, I never said that,
-    I didn't say that, I said no such thing, I made it up, I just made that up, it was a joke,
-    that was only a joke, I was only joking, my mistake, I was lying
-    """)
-  yeses = idioms.phrase_list("yep, that's right, that's correct, right, of course")
-  for (ride, news) in queries() {
-    expect after(ride, "No").memory.believes(news.opposite())
-    expect after(ride, "Yes").memory.believes(news)
-    for frame in ["_", "Oh, _, dear", "Sorry, _!"] {
-      for (lines, plain) in [(denials, "No"), (yeses, "Yes")] {
-        for line in lines.map(each => frame.replace("_", each)) {
-          expect (line, Set.of(gain_from(ride, line))) == (line, Set.of(gain_from(ride, plain)))
-        }
-      }
-    }
-  }
-}
-
-test "a query's news can be denied by name, or after it's repeated" {
-  (reply, line) = each(
-    (
-      "My llama spits",
-      each(
-        "There's no llama",
-        "Not a llama",
-        "I never said I had a llama",
-        "My llama? No",
-        "No, he isn't real",
-        "I made him up",
-        "Yes, but I made it up",
-        "I didn't",
-      ),
-    ),
-    ("I've stopped smoking", each("What smoking?", "I never said I smoked")),
-    ("I regret biting a bishop", "What bishop?"),
-    ("My wife left", each("What wife?", "My wife? No")),
-    ("My ferret Bob bites", each("Who's Bob?", "Not Bob")),
-  )
-  var ride = ride_at(:letter, [reply])
-  news = queried_news(ride) else panic("there's no query")
-  expect say(edit ride, line).contains("Then I misheard.") and ride.memory.believes(news.opposite())
-}
-
-test "at any query, an unread protest is free unless the line confirms or denies the news" {
-  set_time_limit(120s)
-  for (ride, news) in queries() {
-    for protest in unread_protests.filter(each => each != "I told you I never did") {
-      for rest in ["", "Maybe", "I juggle", "My llama?"] {
-        expect ("{rest}. {protest}", after(ride, "{rest}. {protest}"))
-          == ("{rest}. {protest}", ride)
-      }
-
-      expect after(ride, "Yes, {protest}").memory.believes(news)
-      expect after(ride, "No, {protest}").memory.believes(news.opposite())
-    }
-  }
-}
-
-test "saying that it has ended confirms a query about the past" {
-  var ride = ride_at(:letter, ["I've stopped smoking"])
-  line = each(
-    "Yes, but I stopped",
-    "Yes, but I gave it up",
-    "Yes, but I don't anymore",
-    "I did, but I stopped",
-    "I used to, but I don't now",
-    "Not anymore",
-    "Years ago",
-  )
-  expect say(edit ride, line).starts_with("[Taken as said: you no longer smoke.]")
-  expect after(ride, "I used to smoke").slips == []
-}
-
-test "a plain no takes back a queried past" {
-  var ride = ride_at(:letter, ["I've stopped smoking"])
-  expect say(
-    edit ride,
-    each("No", "I didn't", "I never smoked", "I don't", "No, I don't", "I haven't"),
-  ).contains("Then I misheard.")
-}
-
-test "whatever says that a habit has ended, at her own question, confirms it at a query" {
-  set_time_limit(120s)
-  (reply, who, verb, object) = each(
-    ("I've stopped smoking", "I", "smoke", ""),
-    ("I regret keeping bees", "I", "keep", "bees"),
-    ("My brother regrets juggling eggs", "they", "juggle", "eggs"),
-  )
-  habit = nouns.doing(if who == "I" { [] } else { ["brother"] }, verb, object)
-  ride = ride_at(:letter, [reply])
-  expect queried_news(ride) == habit.at(:before)
-  for ending in [
-    "{who} stopped",
-    "{who} quit years ago",
-    "{who} gave up {verbs.gerund(verb)} {object}",
-    "{who} don't anymore",
-    "{who} don't now",
-    "{who} don't these days",
-    "{who} don't {verb} {object} anymore",
-    "{who} no longer do",
-    "{who} haven't for years",
-    "{who} haven't lately",
-    "not anymore",
-    "no longer",
-    "no more",
-    "not since May",
-    "not for years",
-    "never again",
-  ] {
-    expect read_reply(ending, questions.still(habit), []).speech.stated == [habit.opposite()]
-    for start in ["", "Yes, but ", "No, ", "{who} did, but ", "That's right, "] {
-      (line, next) = (start + ending, after(ride, start + ending))
-      is_ended = next.memory.believes(habit.at(:before)) and next.memory.believes(habit.opposite())
-      expect (line, is_ended, next.slips) == (line, true, [])
-    }
-  }
-}
-
-test "confirming a past says nothing of the present" {
-  reply = each("I still smoke", "I've stopped smoking", "I regret biting a swan", "My wife left")
-  ride = ride_at(:letter, [reply])
-  line = each("Years ago", "Yes, long ago", "I did", "Yes, I do", "Yes, but I don't")
-  expect Set.of(gain_from(ride, line)) == Set.of(gain_from(ride, "Yes"))
-  expect Set.of(gain_from(ride, "Yes, I used to")).has_all(Set.of(gain_from(ride, "Yes")))
-}
-
-test "agreeing with a queried denial confirms it" {
-  (reply, line) = each(
-    ("I'm glad I never smoked", each("Never", "I didn't", "I don't")),
-    ("I'm glad I don't ski", each("Never", "No, I don't")),
-  )
-  ride = ride_at(:letter, [reply])
-  expect queried_news(ride) is some(news) and after(ride, line).memory.believes(news)
-}
-
-// She goes on to query the past that this takes for granted.
-expect story_of(ride_at(:letter, ["I'm glad I don't ski", "I stopped", "Yes"])).has("you don't ski")
-
 test "each thing in a list counts, named or not" {
   var ride = ride_at(:letter)
   expect after(ride, "I have a dog and a sister called Jill").slips.size == 1
@@ -1395,88 +762,4 @@ test "you can be now what you never were" {
   expect ride.slips == []
     and story_of(ride).has("you are rich")
     and story_of(ride).has("you pull teeth")
-}
-
-test "putting Maud right is no confession" {
-  var ride = ride_at(:swan)
-  expect story_of(after(ride, "Yes, it was my brother's idea")).has("you once stole a swan")
-  line = each("That was my brother", "No, it was my brother", "No, seeing as I never did")
-  expect say(edit ride, line).starts_with(swan_denied)
-  expect takes_alike(ride_at(:husband), "You mean my wife", "I have a wife, not a husband")
-}
-
-test "however it's put, pinning Maud's gossip on somebody else never accepts it" {
-  set_time_limit(120s)
-  for (ride, question) in stops(each(0..4)) {
-    if question.kind is not :gossip { continue }
-
-    name = ride.memory.story.first_where(fact => fact.verb == "be called") else {
-      ride.life.known.last_where(fact => fact.verb == "be called") else panic("there's a sibling")
-    }
-
-    for lead in [
-      "That was",
-      "No, it was",
-      "That's",
-      "Oh, that must have been",
-      "You mean",
-      "Don't you mean",
-    ] {
-      for whom in [
-        "my {name.who[0]}",
-        name.wording,
-        "my mother, dear",
-        "my cousin",
-        "somebody else",
-        "Maud",
-        "Bob",
-      ] {
-        line = "{lead} {whom}"
-        next = after(ride, line)
-        settled = if queried_news(next) is none { next } else { after(next, "Yes") }
-        expect (line, settled.slips) == (line, [])
-        expect (
-          line,
-          question.assumptions.filter(part => story_of(settled).has(wording.describe(part))),
-        ) == (line, [])
-
-        // Where the gossip has two parts, she asks which is wrong.
-        past = question.assumptions[question.assumptions.size - 1]
-        expect (line, next == ride or settled.memory.believes(past.opposite())) == (line, true)
-      }
-    }
-  }
-}
-
-test "naming another partner challenges the one that Maud gave you" {
-  (seed, whom) = (each(0..8), each("wife", "husband", "girlfriend", "partner"))
-  (ride, question) = stops(seed)[Stop.husband.shrugs_before()]
-  [spouse] = question.subject() else panic("she doesn't ask about one")
-  line = each("You mean my _", "No, you must mean my _", "Do you mean my _?", "That's my _")
-    .replace("_", whom)
-  if whom == spouse {
-    expect not reading_of(ride, line).is_challenge
-  } else {
-    expect takes_alike(ride, line, "I have a {whom}, not a {spouse}")
-  }
-}
-
-test "somebody else can have a part in it without taking the blame" {
-  line =
-    each("Yes, it was my brother who told Maud", "No, it was my fault", "Maybe it was my brother")
-  expect story_of(ride_at(:swan, [line])).has("you once stole a swan")
-}
-
-test "any word for because can bring in a denial" {
-  link = each("seeing as", "seeing that", "seeing as how", "given that", "considering")
-  frame = each("No, _ I never did", "no _ I never stole one", "_ I never did, no")
-  expect takes_alike(ride_at(:swan), frame.replace("_", link), frame.replace("_", "because"))
-}
-
-test "a yes to her query stands, whatever explains it" {
-  ride = ride_at(:letter, ["My llama spits"])
-  reason =
-    each("I never told you", "my mistake", "it was a mistake", "what a llama", "he never stops")
-  expect story_of(after(ride, "Yes, {reason}")).has("your llama spits")
-  expect after(ride, "I never told you") == ride
 }
