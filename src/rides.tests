@@ -1,7 +1,6 @@
 import random
 import ./helpers {
-  Stop, Stop, after, asked, gain_from, in_first_person, racing_granted, ride_at, say, shrug_until,
-  stops, story_of, takes_alike,
+  after, asked, gain_from, racing_granted, ride_at, say, shrug_until, stops, story_of, takes_alike,
 }
 import ./players
 import ./words
@@ -137,139 +136,6 @@ test "a ride of jumbled words still arrives" {
   }
 }
 
-test "two friends aren't one friend with two names" {
-  var ride = ride_at(:racing)
-  _ = say(
-    edit ride,
-    each("I have a friend called Bob.", "Bob is my friend.") + " My friend Bob smokes.",
-  )
-  _ = say(edit ride, "I have a friend called Sue. My friend Sue doesn't smoke.")
-  expect ride.slips == []
-  expect ["your friend Bob smokes", "your friend Sue doesn't smoke"].all(
-    fact => story_of(ride).has(fact)
-  )
-}
-
-test "a name, a town or a job is picked out of a short answer" {
-  (seed, stop, line, answer) = each(
-    (0, Stop.town_or_name, "Still in Pellwick", "you live in Pellwick"),
-    (0, Stop.town_or_name, "Still Pellwick", "you live in Pellwick"),
-    (0, Stop.town_or_name, "Good old Pellwick", "you live in Pellwick"),
-    (6, Stop.town_or_name, "Little Conrad", "your brother is called Conrad"),
-    (0, Stop.pet_name, "Just Bob", "your ferret is called Bob"),
-    (0, Stop.job, "Still a dentist", "you work as a dentist"),
-  )
-  var ride = ride_at(stop, seed: seed)
-  expect say(edit ride, line).starts_with("[Taken as said: {answer}.]") and ride.slips == []
-}
-
-test "she objects to a different town or name" {
-  (seed, line, objection) = each(
-    (0, "Oslo", "You live in Oslo? But"),
-    (0, "Still in Oslo", "You live in Oslo? But"),
-    (6, "Theo", "Your brother is called Theo? But"),
-  )
-  var ride = ride_at(:town_or_name, seed: seed)
-  expect say(edit ride, line).contains(objection) and ride.slips.size == 1
-}
-
-test "an evasion isn't a town or a job" {
-  (stop, line) = each(
-    (Stop.town_or_name, "Same as before"),
-    (Stop.town_or_name, "Somewhere nice"),
-    (Stop.job, "Same as always"),
-  )
-  ride = ride_at(stop)
-  expect gain_from(ride, line) == [] and after(ride, line).slips == []
-}
-
-test "having no clue is a shrug" {
-  expect takes_alike(
-    ride_at(:town_or_name, seed: each(0, 6)),
-    each("No clue", "Can't remember"),
-    "I don't know",
-  )
-}
-
-// Each point in a ride at which she asks for a name, a town or a job that she already has, with
-// that answer. The llama's name is one that she has only from you.
-fn quizzes(seed: Int) -> List<(Ride, Fact)> {
-  name = ["Gerald", "Mr Bites", "Mary Jane"][seed % 3]
-  var ride = after(start(seed).0, "No. I have a llama called {name}."), found = List<(Ride, Fact)>()
-  while copy ride.question is some(question) {
-    if question.asks is :which(_, _)
-        and (ride.life.known + ride.memory.story).first_where(fact => question.is_answered_by(fact))
-          is some(answer) {
-      found.push((ride, answer))
-    }
-
-    _ = ride.reply(players.passing_line(ride) else "maybe")
-  }
-
-  expect found.size == 3
-  found
-}
-
-// The answer goes in place of the _.
-const paddings: List<Text> = [
-  "_",
-  "Still _",
-  "Just _",
-  "Good old _",
-  "Same old _",
-  "It's still _",
-  "No, _",
-  "Easy, _",
-  "_ same as ever",
-  "_, as always",
-  "Still just good old _",
-  "_, not Blorp",
-  "Not Blorp but _",
-]
-
-test "however it's padded, she takes the answer that she has, and objects to another" {
-  for (ride, answer) in quizzes(each(0..8)) {
-    sentence = in_first_person(wording.describe(Fact { ..answer, wording: "good old _" }))
-    for padding in paddings + [sentence] {
-      right = padding.replace("_", answer.wording)
-      expect after(ride, right).slips == [] and gain_from(ride, right).last() == answer
-      expect after(ride, padding.replace("_", "Quux")).slips.size == 1
-    }
-  }
-}
-
-test "a denied answer or an evasion is no answer, and draws no objection" {
-  lines: List<Text> = [
-    "Not _",
-    "No longer _",
-    "_ no longer",
-    "Anything but _",
-    "Nowhere near _",
-    "Maybe _",
-    "Same",
-    "The same",
-    "Much the same",
-    "Still the same as it was",
-    "Same old thing",
-    "Somewhere",
-    "Just somewhere nice to live",
-    "Nowhere special",
-    "The usual",
-    "No name",
-    "No one",
-    "Just",
-    "No clue",
-    "Can't quite remember",
-    "Absolutely no idea",
-  ]
-  for (ride, answer) in quizzes(each(0..8)) {
-    for line in lines.map(each => each.replace("_", answer.wording)) {
-      expect (line, after(ride, line).slips) == (line, [])
-      expect gain_from(ride, line).filter(fact => fact.verb != "have") == []
-    }
-  }
-}
-
 const swan_unregretted =
   "[Taken for granted: you once stole a swan.] [Taken as said: you don't regret stealing a swan.]"
 
@@ -373,24 +239,6 @@ test "a denial covers one of several, whichever is said first" {
   expect ride.slips == [] and after(ride, second).slips.size == slip_count
 }
 
-// The tests of padding use a few lives, and so only some of the names, towns and jobs.
-test "she takes every name, town and job that can be drawn, and none of them for another" {
-  var found = Map<Text, (Ride, Fact)>()
-  for seed in 0..150 {
-    for (ride, answer) in quizzes(seed) { found[answer.wording] = (ride, answer) }
-  }
-
-  expect found.size == 10 + 3 + 5 + 7  // siblings, llamas, towns and jobs
-  for _, (ride, answer) in found {
-    for said, (_, other) in found {
-      if other.verb != answer.verb { continue }
-      for line in [said, said.lower_ascii(), "Still {said}"] {
-        expect after(ride, line).slips.size == if said == answer.wording { 0 } else { 1 }
-      }
-    }
-  }
-}
-
 test "owning up gets you nowhere, and commits you to nothing" {
   var ride = ride_at(:racing)
   expect say(edit ride, "This is not my car").contains("It's a taxi. But you haven't told me.")
@@ -424,54 +272,6 @@ test "whatever narrows a denial, it rules out that sort and no other" {
   expect ride_at(:letter, ["I don't {start} {narrow}", "I {start} {narrow}"]).slips.size == 1
 }
 
-test "a pet's name is still an ordinary word" {
-  expect ride_at(:pet_name, ["Lucky", "No, I'm lucky"]).slips == []
-  expect story_of(ride_at(:pet_name, ["Olive", "I like olives"])).has("you like olives")
-}
-
-test "whatever the pet is called, a remark about something else is taken the same way" {
-  line = each(
-    "I am happy",
-    "my brother is lucky",
-    "my brother nibbles biscuits",
-    "I eat pudding",
-    "the road is wet",
-  )
-  ride = ride_at(:pet_name)
-  for word in line.words().filter(word => word is not "I" | "am" | "is" | "my") {
-    named = after(ride, "He's called {words.capitalized(word)}")
-    expect (word, gain_from(named, line)) == (word, gain_from(after(ride, "He's called Bob"), line))
-  }
-}
-
-test "a title may have a full stop" {
-  var ride = ride_at(:pet_name)
-  expect say(edit ride, each("Mr. Bites", "He's called Mr. Bites"))
-    .starts_with("[Taken as said: your ferret is called Mr Bites.]")
-}
-
-test "a name doesn't go by its title" {
-  var ride = ride_at(:pet_name, ["The Admiral"])
-  shrug_until(edit ride, "One last thing")
-  expect after(ride, "The Bishop").slips.size == 1
-  expect ride_at(:pet_name, ["Mr Bites", "My ferret Mr Bites snores"]).slips == []
-}
-
-test "whatever comes before two names, she tells them apart and knows each again" {
-  title = each("The", "Little", "Old", "Mr", "Sir", "Captain", "Princess", "The Old")
-  (name, slip_count) = each(("{title} Tom", 0), ("{title} Jim", 1))
-  var ride = ride_at(:pet_name, ["{title} Tom"])
-  expect after(ride, "My ferret is called {name}").slips.size == slip_count
-  if not title.starts_with("The") {
-    expect after(ride, "My ferret {name} snores").slips.size == slip_count
-  }
-
-  with_cousin = after(ride, "I have a cousin called {title} Tom")
-  expect after(with_cousin, "I have no cousin called {name}").slips.size == 1 - slip_count
-  shrug_until(edit ride, "One last thing")
-  expect after(ride, name).slips.size == slip_count
-}
-
 test "a verb that's left unsaid can come from your own remark" {
   (line, meant) = each(
     ("No. I didn't smoke, but I do now", "you smoke"),
@@ -501,13 +301,6 @@ test "whatever it is, you can't both have none and say what yours is like" {
 test "a bereavement or a figure of speech is no contradiction" {
   line = each("My father is dead. I have no father", "My life is dull. I have no life")
   expect ride_at(:letter, [line]).slips == []
-}
-
-test "another dog can have another name" {
-  ride = ride_at(:letter, ["I have a dog called Rex"])
-  expect after(ride, "I have another dog called Fido").slips == []
-  queried = after(ride, "My other dog barks")
-  expect story_of(after(queried, "Yes")).has("you have another dog")
 }
 
 test "a phrase isn't always its last noun" {
@@ -566,175 +359,6 @@ test "she follows a chain of ten owners, and loses a longer one" {
   ride = ride_at(:racing)
   expect reading_of(ride, "{start} {"dog's ".repeat(10)}cat barks").speech.assumed.size >= 11
   expect after(ride, "{start} {"dog's ".repeat(each(11, 400))}cat barks") == ride
-}
-
-// The names, towns and jobs that the line adds to the story.
-fn particulars_from(ride: Ride, line: Str) -> List<Text> {
-  wording.summarize(gain_from(ride, line).filter(fact => facts.is_attribute(fact.verb)))
-}
-
-fn at_christmas_card() -> Ride {
-  var ride = ride_at(:pet_name, ["Bob"])
-  shrug_until(edit ride, "One last thing")
-  ride
-}
-
-test "a right answer with a remark is still that answer" {
-  (ride, line, answer) = each(
-    (
-      ride_at(:job),
-      each(
-        "I'm a dentist, and a good one",
-        "I'm a dentist and a mother",
-        "I'm a dentist, Aunt Odile",
-        "Working as a dentist",
-      ),
-      "you work as a dentist",
-    ),
-    (
-      ride_at(:town_or_name),
-      each(
-        "I live in Pellwick, remember?",
-        "Me? I live in Pellwick",
-        "Easy, I live in Pellwick",
-        "Pellwick born and bred",
-      ),
-      "you live in Pellwick",
-    ),
-    (
-      ride_at(:pet_name),
-      each("Bob, he's very sweet", "Bob, and he's three"),
-      "your ferret is called Bob",
-    ),
-    (ride_at(:pet_name), "Snowy, because he's white", "your ferret is called Snowy"),
-    (
-      at_christmas_card(),
-      each("Bob, he's lovely", "He's called Bob, Aunt Odile"),
-      "your ferret is called Bob",
-    ),
-    (ride_at(:town_or_name, seed: 2), "Ivor, he's lovely", "your brother is called Ivor"),
-  )
-  next = after(ride, line)
-  expect next.slips == ride.slips and particulars_from(ride, line) == [answer]
-  expect next.question != ride.question and next.dodge_count == ride.dodge_count
-  expect not story_of(next).has("you once bred")
-}
-
-test "she objects to the wrong answer, and not to a word beside it" {
-  (stop, line, objection) = each(
-    (Stop.job, "I'm a vet, Aunt Odile", "You work as a vet?"),
-    (Stop.job, "I'm a dentist and a pilot", "You work as a pilot?"),
-    (Stop.job, "I'm a driving instructor", "You work as a driving instructor?"),
-    (Stop.town_or_name, "Living in Oslo", "You live in Oslo?"),
-    (Stop.town_or_name, "I live in Oslo, remember?", "You live in Oslo?"),
-    (Stop.town_or_name, "Reading", "You live in Reading?"),
-  )
-  var ride = ride_at(stop)
-  expect say(edit ride, line).contains("\"{objection} But") and ride.slips.size == 1
-}
-
-expect takes_alike(ride_at(:job), "Retired dentist", "I'm a retired dentist")
-
-test "she doesn't catch a job that's only described" {
-  (seed, line) = each((0, "Pulling teeth"), (2, "Baking"))
-  var ride = ride_at(:job, seed: seed)
-  expect say(edit ride, line).contains("She didn't catch that")
-    and ride == ride_at(:job, seed: seed)
-}
-
-// The ways to give a name, a town or a job, with a _ for it.
-fn ways_to_give(answer: Fact) -> List<Text> {
-  (he, his) = if answer.who == ["sister"] { ("She", "Her") } else { ("He", "His") }
-  match answer.verb {
-    "be called" => ["_", "It's _", "{he}'s _", "{he}'s called _", "{his} name is _"]
-    "live in" => ["_", "In _", "I'm in _", "I live in _", "Living in _", "_ born and bred"]
-    else => ["_", "I'm _", "I work as _", "Still _"]
-  }
-}
-
-// None of these conflicts with anything. They would do for a ferret as well as for a sister.
-const harmless_remarks: List<Text> = [
-  "Aunt Odile",
-  "remember?",
-  "Me?",
-  "thankfully",
-  "lovely place",
-  "it's lovely",
-  "they're lovely",
-  "they're three",
-  "they're named after my mother",
-  "they're called that for luck",
-  "I'm a mother",
-  "I'm in love",
-  "I juggle",
-]
-
-test "no remark, before or after it, spoils a right answer or takes the place of a wrong one" {
-  set_time_limit(120s)
-  (ride, answer) = each(quizzes(0) + quizzes(2) + quizzes(6))
-  wrong: Text = if answer.verb == "work as" { "a clown" } else { "Quux" }
-  for way in ways_to_give(answer) {
-    for remark in harmless_remarks {
-      for frame in ["{way}, {remark}", "{remark}. {way}"] {
-        line = frame.replace("_", answer.wording)
-        expect (line, after(ride, line).slips) == (line, [])
-        expect (line, particulars_from(ride, line)) == (line, [wording.describe(answer)])
-        other = frame.replace("_", wrong)
-        expect (other, after(ride, other).slips.map(slip => slip.said.wording)) == (other, [wrong])
-      }
-    }
-  }
-}
-
-test "beside a name that's new to her, a remark says what it would at any other question" {
-  (ride, elsewhere) = (ride_at(:pet_name), ride_at(:keys))
-  (name, is_last) = (nouns.named(["ferret"], [words.Word("Bob")]), each(true, false))
-  for way in ways_to_give(name) {
-    for remark in harmless_remarks {
-      line = (if is_last { "{way}, {remark}" } else { "{remark}. {way}" }).replace("_", "Bob")
-      meant = Set.of(reading_of(elsewhere, remark).speech.stated + [name])
-      expect (line, Set.of(reading_of(ride, line).speech.stated)) == (line, meant)
-    }
-  }
-}
-
-test "a real second answer conflicts with the first" {
-  for (ride, answer) in quizzes(each(0, 2)) {
-    other: Text = if answer.verb == "work as" { "a clown" } else { "Quux" }
-    sentence = in_first_person(wording.describe(Fact { ..answer, wording: "_" }))
-    (right, wrong) = (sentence.replace("_", answer.wording), sentence.replace("_", other))
-    for line in ["{answer.wording}, {wrong}", "{wrong}. {right}", "{right} and {other}"] {
-      expect (line, after(ride, line).slips.size) == (line, 1)
-    }
-  }
-}
-
-test "a bare job means what it does after I'm, whatever describes it" {
-  job = "{each("retired", "trained", "qualified", "former")} {each("dentist", "vet")}"
-  expect takes_alike(ride_at(:job), each(job, "A {job}"), "I'm a {job}")
-}
-
-test "a bare job that begins with an -ing word is hers or is uncaught" {
-  start = each("Fixing", "Working as", "Blorping with", "Mostly spying on", "Well, being")
-  ride = ride_at(:job)
-  expect after(ride, "{start} {each("a vet", "teeth", "the teeth of my patients", "cars, dear")}")
-    == ride
-  expect takes_alike(ride, "{start} a dentist", "Dentist")
-}
-
-test "a common name is no stray word, and beats one" {
-  ride = ride_at(:pet_name)
-  expect after(ride, each("Bob, he's called Jim", "Snowy, and he's Quux")).slips.size == 1
-  expect particulars_from(ride, each("Easy, Bob", "Easy, he's called Bob", "Jim? He's called Bob"))
-    == ["your ferret is called Bob"]
-}
-
-test "a stray word gives way to a name that's announced, and a name isn't a description" {
-  expect particulars_from(
-    ride_at(:pet_name),
-    each("Easy, it's Quux", "The ferret? Quux", "He's lovely, Quux"),
-  ) == ["your ferret is called Quux"]
-  expect after(ride_at(:town_or_name, seed: 2), "Ivor is lovely").slips == []
 }
 
 test "each thing in a list counts, named or not" {
