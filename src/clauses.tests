@@ -1,4 +1,4 @@
-import ./helpers { listed }
+import ./helpers { listed, ride_at, story_of }
 
 const racing = questions.stopped(nouns.doing(["brother"], "race"))
 
@@ -67,3 +67,13 @@ expect heard("I hate them", olives) == "=> you don't like olives"
 expect heard(each("I do", "I regret it"), mayor) == "=> you regret biting the mayor"
 expect heard("I didn't", mayor) == "=> you didn't bite the mayor"
 expect heard("he is my brother").ends_with("=>")
+
+test "a verb that's left unsaid can come from your own remark" {
+  (line, meant) = each(
+    ("No. I didn't smoke, but I do now", "you smoke"),
+    ("No. I never smoked, but I do now", "you smoke"),
+    ("No. I used to smoke, but I stopped", "you don't smoke"),
+  )
+  story = story_of(ride_at(:racing, [line]))
+  expect story.has(meant) and not story.has("you race")
+}

@@ -1,3 +1,4 @@
+import ./helpers { after, asked, ride_at, say, story_of }
 import ./wording
 
 const cast = Cast { beliefs: [], recent: [] }
@@ -90,4 +91,23 @@ test "the word for any country's people is a description" {
   for people in peoples.words().map(word => word.replace("_", " ")) {
     expect said("be", people) == "you are {people}"
   }
+}
+
+test "a phrase isn't always its last noun" {
+  ride = ride_at(:letter)
+  expect after(ride, "I'm a terrible cook").slips == []
+  expect after(ride, "I have a fear of children. I have no children").slips == []
+}
+
+test "being Brazilian isn't being called that" {
+  ride = ride_at(:teeth)
+  expect story_of(after(ride, "Yes. I'm Brazilian")).has("you are Brazilian")
+  expect story_of(after(ride, "Yes. My brother is Peruvian")).has("your brother is Peruvian")
+  expect after(ride, "Yes. I'm {each("Brian", "Julian", "Jordan", "Chad", "Finn")}").slips.size == 1
+}
+
+test "being a bit tired isn't a job" {
+  var ride = ride_at(:job)
+  expect say(edit ride, "I'm a bit tired").starts_with("[Taken as said: you are a bit tired.]")
+  expect ride.slips == [] and asked(ride) == "What do you do for a living?"
 }

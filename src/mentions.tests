@@ -1,3 +1,5 @@
+import ./helpers { after, ride_at }
+import ./rides { reading_of }
 import ./wording
 
 const cast = Cast {
@@ -36,3 +38,10 @@ expect subject_of("his dog's owl hoots")
 
 expect subject_of("my dog Rex barks") == "your dog | barks | you have a dog; your dog is called Rex"
 expect subject_of(each("it rains", "the traffic is bad", "my", "")) == "nobody"
+
+test "she follows a chain of ten owners, and loses a longer one" {
+  start = each("My", "His", "I like my")
+  ride = ride_at(:racing)
+  expect reading_of(ride, "{start} {"dog's ".repeat(10)}cat barks").speech.assumed.size >= 11
+  expect after(ride, "{start} {"dog's ".repeat(each(11, 400))}cat barks") == ride
+}
