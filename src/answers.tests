@@ -1,8 +1,8 @@
-import ./helpers { Stop, Stop, after, gain_from, in_first_person, ride_at, say, takes_alike }
+import ./helpers { Stop, after, gain_from, in_first_person, ride_at, say, takes_alike }
 import ./players
 import ./rides { Ride }
-import ./words { split_words }
 import ./wording
+import ./words { split_words }
 
 fn gives_town(text: Str, town: Str = "Pellwick") -> Bool {
   gives(split_words(text), nouns.doing([], "live in", town))

@@ -1,7 +1,7 @@
 // Sentences that deny what her question takes for granted, as they go in a ride.
 import ./facts { Fact, conflicts }
 import ./helpers {
-  Stop, Stop, after, asked, gain_from, racing_granted, ride_at, say, stops, story_of, takes_alike,
+  Stop, after, asked, gain_from, racing_granted, ride_at, say, stops, story_of, takes_alike,
 }
 import ./nouns
 import ./rides { Ride, reading_of }

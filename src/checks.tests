@@ -1,6 +1,6 @@
 import random
 import ./endings { ending }
-import ./helpers { Stop, Stop, asked, in_first_person, ride_at, say }
+import ./helpers { Stop, asked, in_first_person, ride_at, say }
 import ./nouns
 import ./players
 import ./rides { Ride }

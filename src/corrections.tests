@@ -1,6 +1,6 @@
 import ./endings { ending }
 import ./facts
-import ./helpers { Stop, Stop, asked, ride_at, say, unwrapped }
+import ./helpers { Stop, asked, ride_at, say, unwrapped }
 import ./players
 import ./rides { Ride }
 import ./wording

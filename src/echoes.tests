@@ -1,4 +1,4 @@
-import ./helpers { Stop, Stop, after, in_first_person, ride_at, say, stops, story_of, takes_alike }
+import ./helpers { Stop, after, in_first_person, ride_at, say, stops, story_of, takes_alike }
 
 test "being surprised at a husband doesn't accept him" {
   var ride = ride_at(:husband)

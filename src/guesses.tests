@@ -1,5 +1,5 @@
 import ./helpers {
-  Stop, Stop, after, gain_from, in_first_person, ride_at, say, shrug_until, story_of, takes_alike,
+  Stop, after, gain_from, in_first_person, ride_at, say, shrug_until, story_of, takes_alike,
 }
 import ./rides { Ride, reading_of }
 import ./wording

@@ -1,5 +1,5 @@
 import server/scenarios { CommandResult, run_command }
-import ./helpers { Stop, Stop, unwrapped }
+import ./helpers { Stop, unwrapped }
 import ./players
 
 fn output_for(input: Str, arguments: Str = "--seed 0") -> Text {

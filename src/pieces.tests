@@ -1,4 +1,4 @@
-import ./helpers { Stop, Stop, after, ride_at, say, stops, story_of, swan_denied, takes_alike }
+import ./helpers { Stop, after, ride_at, say, stops, story_of, swan_denied, takes_alike }
 
 test "a denial after since or as is no confession" {
   var ride = ride_at(:swan)

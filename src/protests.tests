@@ -1,5 +1,5 @@
 import ./helpers {
-  Stop, Stop, after, asked, queried_news, ride_at, say, stops, story_of, swan_denied, takes_alike,
+  Stop, after, asked, queried_news, ride_at, say, stops, story_of, swan_denied, takes_alike,
 }
 import ./rides { reading_of }
 import ./wording

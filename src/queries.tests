@@ -1,6 +1,6 @@
 // Standing by a reply that she has queried, or taking it back.
 import ./facts { Fact }
-import ./helpers { Stop, Stop, after, asked, gain_from, queried_news, ride_at, say, story_of }
+import ./helpers { Stop, after, asked, gain_from, queried_news, ride_at, say, story_of }
 import ./idioms
 import ./nouns
 import ./protests
