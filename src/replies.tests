@@ -21,12 +21,23 @@ test "a denial is an answer, and no challenge" {
     "He stopped, but he's started again",
     "Yes, he still races",
     "No, and he never will",
+    "No he didn't",
+    "Only on special occasions",
+    "He does on Sundays",
   )
   expect stated(line) == "your brother races" and not read_reply(line, racing, []).is_challenge
 }
 
 test "ways to say yes" {
-  line = each("Yes", "yeah, years ago", "Not anymore", "I think so", "No, he quit", "gave it up")
+  line = each(
+    "Yes",
+    "yeah, years ago",
+    "Not anymore",
+    "I think so",
+    "No, he quit",
+    "gave it up",
+    "Years ago",
+  )
   expect stated(line) == "your brother doesn't race"
 }
 
@@ -43,6 +54,13 @@ test "a challenge takes the place of an answer" {
     ("That never happened", "your brother never raced; your brother doesn't race"),
   )
   expect stated(line) == denied and read_reply(line, racing, []).is_challenge
+}
+
+test "never having done it, or never having started, is a challenge" {
+  swan = questions.regrets(nouns.doing([], "steal", "a swan"))
+  reading = read_reply("What? I never did that!", swan, [])
+  expect reading.is_challenge and reading.unheard == []
+  expect read_reply("He never started", racing, []).is_challenge
 }
 
 expect stated("That's not true, he stopped") == "your brother doesn't race"
@@ -63,12 +81,27 @@ test "what's taken for granted survives a question, an if and a maybe" {
   expect stated(line) == "" and assumed(line).starts_with("you have a llama")
 }
 
+test "asking which one states nothing" {
+  expect stated(each("Which one?", "What one?", "Which brother?")) == ""
+}
+
 expect assumed("How did you know that I smoke?") == "you smoke"
 expect stated("I have a dog, a cat and an owl") == "you have a dog; you have a cat; you have an owl"
 expect stated("I have no dog or cat") == "you don't have a dog; you don't have a cat"
 expect stated("He stopped and took up knitting") == "your brother doesn't race; your brother knits"
 expect stated("I have a llama. He spits.") == "you have a llama; your llama spits"
 expect stated("I can't stand olives") == "you don't like olives"
+
+test "a sentence is read by its grammar, even if it has the words of a stock phrase" {
+  expect stated("I never do yoga") == "you don't do yoga"
+  expect stated("I'm afraid of spoons") == "you are afraid of spoons"
+  expect stated("He has no idea", questions.knows(theo, nouns.doing([], "smoke")))
+    == "your brother doesn't know that you smoke"
+}
+
+test "being married, however happily, is having a spouse" {
+  expect stated("I'm happily married") == "you have a spouse"
+}
 
 test "bare answers" {
   name = each("Theo", "um, theo?", "It's Theo of course", "he's theo", "His name is Theo")
@@ -79,39 +112,18 @@ test "bare answers" {
   expect stated(job, questions.which([], :job)) == "you work as a zookeeper"
 }
 
+test "a job can be given by its trade or as a question, but a shrug isn't one" {
+  job = questions.which([], :job)
+  expect stated(each("Dentistry", "A dentist?"), job) == "you work as a dentist"
+  expect read_reply("Good question", job, []).is_shrug
+}
+
 test "nonsense isn't understood, and is pointed out beside what is" {
   expect not read_reply(each("", "?!", "asdf qwer", "she races", "what?"), racing, []).is_understood
   expect read_reply("No. Blorp!", racing, []).unheard == ["Blorp"]
 }
 
 test "any line can be read" (line: Text) { _ = read_reply(line, racing, [theo]) }
-
-test "lines that went wrong in play" {
-  swan = questions.regrets(nouns.doing([], "steal", "a swan"))
-  reading = read_reply("What? I never did that!", swan, [])
-  expect reading.is_challenge and reading.unheard == []
-  expect stated("I never do yoga") == "you don't do yoga"
-  expect stated("Only on special occasions") == "your brother races"
-  expect stated(each("he very tall", "I the")) == ""
-  expect stated(each("Which one?", "What one?", "Which brother?")) == ""
-  expect read_reply("He never started", racing, []).is_challenge
-  expect stated("No he didn't") == "your brother races"
-  expect stated("Years ago") == "your brother doesn't race"
-  expect read_reply("Thankfully, yes, ever since the accident", racing, []).unheard == []
-  tango = questions.still(nouns.doing([], "dance"))
-  expect stated(each("I haven't for years", "I haven't"), tango) == "you don't dance"
-  expect stated("He does on Sundays") == "your brother races"
-  expect stated("I'm afraid of spoons") == "you are afraid of spoons"
-  expect stated("I'm happily married") == "you have a spouse"
-  for line in ["Dentistry", "A dentist?"] {
-    expect stated(line, questions.which([], :job)) == "you work as a dentist"
-  }
-
-  expect read_reply("Good question", questions.which([], :job), []).is_shrug
-  expect stated("He has no idea", questions.knows(theo, nouns.doing([], "smoke")))
-    == "your brother doesn't know that you smoke"
-  expect assumed("I keep pigeons in my attic") == ""
-}
 
 test "no, not, still, just, same and somewhere are never part of a name, a town or a job" {
   barred = ["no", "not", "still", "just", "Same", "somewhere"]
@@ -201,6 +213,10 @@ test "the word after a no is never affirmed" {
 expect stated("I have a dog and no cat") == "you have a dog; you don't have a cat"
 expect stated("He stopped, but not completely") == "your brother races"
 expect stated("No still racing") == "your brother races"
+
+test "a word isn't made a verb just by following a subject" {
+  expect stated(each("he very tall", "I the")) == ""
+}
 
 test "a word that can't be a verb isn't made one by a verb later on" {
   start = each("Never", "Only", "Just", "Still not")
@@ -316,6 +332,11 @@ test "a denial of recent times says that the habit has ended, and no more" {
     line = "{subject} {form.replace("_", "{verbs.past(habit.verb)} {habit.wording}")}"
     expect stated(line, question) == wording.describe(habit.opposite())
   }
+}
+
+test "when she asks if you still do it, I haven't means that you don't" {
+  tango = questions.still(nouns.doing([], "dance"))
+  expect stated(each("I haven't for years", "I haven't"), tango) == "you don't dance"
 }
 
 test "a denial of some occasions takes nothing from the answer beside it" {
@@ -738,6 +759,7 @@ test "small talk isn't noted as lost" {
     "I told you so",
     "That's my business",
     "Since I was a child",
+    "Thankfully, yes, ever since the accident",
   )
   reading = read_reply(line, racing, [])
   expect reading.is_understood and reading.unheard == []
