@@ -5,9 +5,7 @@ import ./checks
 import ./corrections { Correction, Retry }
 import ./facts { Fact }
 import ./lives { Life }
-import ./memory {
-  Memory, Objection, Reaction, Speech, agree, is_challenged, is_left_standing, settle,
-}
+import ./memory { Memory, Objection, agree, is_left_standing, settle }
 import ./nouns
 import ./questions { Question }
 import ./remarks { Exchange, Line, Outcome }
@@ -284,6 +282,15 @@ fn Ride.react(edit self, heard: Reading, line: Str) -> List<Line> {
   claim (@correction is :pending(_)) == (before.is_corrected_by(heard) and @held is not none)
   claim @correction.is_unused() == before.correction.is_unused()
 
+  // Until you use it, a correction would forgive just what this line cost.
+  claim if before.correction.is_unused() {
+    @correction is :available(last, cost)
+      and before.question == last
+      and cost.is_slip == (@slips.size > before.slips.size)
+      and cost.is_dodge == (@dodge_count > before.dodge_count)
+      and cost.is_catch == (@caught_count > before.caught_count)
+  }
+
   // A question that's waiting is still to be replied to, unless the story now rules it out.
   claim if before.correction.waiting() is some(next) and not before.has_pressed and @can_ask(next) {
     @is_unreplied(next)
@@ -376,6 +383,9 @@ fn Ride.react(edit self, heard: Reading, line: Str) -> List<Line> {
 
   story_size = @memory.story.size
   ruling = @judge(turn)
+  prove if falls or revives { ruling is :objects(_) and @memory == before.memory }
+  prove (ruling is :objects(_)) == not is_allowed
+
   @remember(turn, ruling)
   response = @response(turn, ruling, story_size)
 
@@ -389,8 +399,8 @@ fn Ride.react(edit self, heard: Reading, line: Str) -> List<Line> {
 
 fn Ride.reading_of(self, line: Str) -> Reading {
   prompt = @prompt() else panic("the ride is over")
-  pending = @held.map(held => held.reading.speech.facts()) else []
-  read_reply(line, prompt, @memory.known + @memory.story + pending)
+  queried = @held.map(held => held.reading.speech.facts()) else []
+  read_reply(line, prompt, @memory.known + @memory.story + queried)
 }
 
 // How she takes the rest of a correction, which owes nothing to a reply that she's querying.
