@@ -68,8 +68,9 @@
 - Against gossip in two parts, whatever means "That's a lie" gets a request to name the part, at no cost.
 
 ### Queries
-- A queried reply stands unless your next line denies the news, shrugs or is a correction. Taking it
-  back takes back any challenge in it, so an answer in that line or a later one accepts her question.
+- A queried reply stands unless your next line denies the news, shrugs without confirming it or is a
+  correction. Taking it back takes back any challenge in it, so an answer in that line or a later one accepts
+  her question.
 - "That's not right", "I never said that", "What llama?" and "You misheard" deny the news, unless they
   follow a yes. Owning up ("I made it up", "It was a joke") denies it even then. Repeating the news in a
   question or a denial doesn't confirm it, so "My llama? No" and "No, he isn't real" are a no.
