@@ -81,6 +81,10 @@ test "what's taken for granted survives a question, an if and a maybe" {
   expect stated(line) == "" and assumed(line).starts_with("you have a llama")
 }
 
+test "having something as usual as an attic goes without saying" {
+  expect assumed("I keep pigeons in my attic") == ""
+}
+
 test "asking which one states nothing" {
   expect stated(each("Which one?", "What one?", "Which brother?")) == ""
 }
