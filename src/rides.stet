@@ -91,7 +91,8 @@ fn Ride.begin_turn(edit self, heard: Reading, line: Str) -> Turn {
     @correction = :taken_back(retry)
   }
 
-  Turn { question, trap: @trap(), attempt: @attempt(), stance, reading, typed }
+  said = reading.speech.facts()
+  Turn { question, trap: @trap(), attempt: @attempt(), stance, reading, typed, said }
 }
 
 fn Ride.attempt(self) -> Attempt {
@@ -174,7 +175,7 @@ fn Ride.ask_next(edit self, turn: Turn, ruling: Ruling, sequel: Sequel) -> List<
       @has_pressed = true
       [:speech("But you haven't told me. {turn.question.words}")]
     }
-    :goes_on => @go_on(if ruling is :accepts(_) { turn.said() } else { [] })
+    :goes_on => @go_on(if ruling is :accepts(_) { turn.said } else { [] })
   }
 }
 
@@ -375,11 +376,10 @@ fn Ride.react(edit self, heard: Reading, line: Str) -> List<Line> {
   turn = @begin_turn(heard, line)
 
   // A joined reply has its facts in another order, which makes no difference to her.
-  spec said = turn.reading.speech.assumed + turn.reading.speech.stated
   prove every fact: Fact { turn.reading.speech.says(fact) == meant.has(fact) }
-  prove every fact in said { meant.has(fact) }
-  prove every fact in meant { said.has(fact) }
-  prove @memory.allows(said) == @memory.allows(meant)
+  prove every fact in turn.said { meant.has(fact) }
+  prove every fact in meant { turn.said.has(fact) }
+  prove @memory.allows(turn.said) == @memory.allows(meant)
 
   story_size = @memory.story.size
   ruling = @judge(turn)

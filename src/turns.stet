@@ -63,12 +63,11 @@ pub data Turn {
   stance: Stance,
   reading: Reading,  // which includes a queried reply that the line stands by
   typed: Text,       // and so does this
+  said: List<Fact>,  // all of the reading's facts
 }
 
-pub fn Turn.said(self) -> List<Fact> { @reading.speech.facts() }
-
 pub fn Turn.spots_trick(self) -> Bool {
-  @trap is some(found) and is_challenged(found.said, @question.assumptions, @said())
+  @trap is some(found) and is_challenged(found.said, @question.assumptions, @said)
 }
 
 // Whether it answers her question or challenges it.
@@ -87,7 +86,7 @@ fn Turn.is_last_word(self) -> Bool {
 fn Turn.takes_up_question(self) -> Bool {
   match @stance {
     // Small talk puts her question off, and leaves you free to challenge it.
-    :fresh => @is_last_word() or not @said().is_empty()
+    :fresh => @is_last_word() or not @said.is_empty()
     // The queried reply has taken it up already.
     :stands_by => false
     // Any challenge in the queried reply has gone with it, so an answer takes the question up anew.
@@ -99,8 +98,7 @@ fn Turn.takes_up_question(self) -> Bool {
 pub fn Turn.let_pass(self) -> List<Fact> {
   if not @takes_up_question() { return [] }
 
-  said = @said()
-  @question.assumptions.filter(part => not is_challenged(part, @question.assumptions, said))
+  @question.assumptions.filter(part => not is_challenged(part, @question.assumptions, @said))
 }
 
 pub fn Turn.falls_for_trick(self) -> Bool {

@@ -27,17 +27,16 @@ fn Ride.notes_since(self, size: Int, stated: [Fact]) -> List<Line> {
 // What she says to the turn, before any slip in it is counted. `earlier` is the story as it was.
 fn Ride.remark_on(self, turn: Turn, ruling: Ruling, earlier: [Fact]) -> List<Line> {
   match ruling {
-    :queries(news) => [:speech(remarks.query(news, turn.said(), @exchanges.size))]
+    :queries(news) => [:speech(remarks.query(news, turn.said, @exchanges.size))]
     :accepts(outcome) => [:speech(remarks.acceptance(outcome, turn.reading, @exchanges.size))]
     :objects(found) => {
-      said = turn.said()
       grounds: [Fact] = match found.ground {
         :knowledge => @memory.known
         :earlier_words => earlier
-        :same_reply => said
+        :same_reply => turn.said
       }
 
-      objection = remarks.objection(found, said, grounds, @source_of(found.against))
+      objection = remarks.objection(found, turn.said, grounds, @source_of(found.against))
       [:speech(objection), :narration(remarks.glance(@slips.size))]
     }
   }

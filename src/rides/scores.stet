@@ -32,9 +32,7 @@ fn Ride.keep_score(edit self, turn: Turn, ruling: Ruling, score: Score) {
   if score.is_dodge { @dodge_count += 1 }
   if score.is_catch { @caught_count += 1 }
   if ruling is :objects(found) {
-    if @slips.is_empty() {
-      @first_slip = wording.describe(found.said, among: turn.said())
-    }
+    if @slips.is_empty() { @first_slip = wording.describe(found.said, among: turn.said) }
 
     @slips.push(found)
   }
