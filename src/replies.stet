@@ -151,8 +151,7 @@ fn hear_with_best_guess(line: Str, question: Question, beliefs: [Fact]) -> Reade
 fn read_line(line: Str, question: Question, beliefs: [Fact]) -> Reading {
   var reader = hear_with_best_guess(line, question, beliefs)
 
-  // "That's a lie", and a no to her query, depend on the rest of the line, so they've waited for
-  // it.
+  // "That's a lie", and a no to her query, depend on the rest of the line, so they come now.
   if not reader.settle_dispute() { return Reading { is_vague: true } }
   is_news_settled = question.kind is :query(news) and reader.settle_news(news)
   reading = reader.sum_up()

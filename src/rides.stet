@@ -383,6 +383,8 @@ fn Ride.react(edit self, heard: Reading, line: Str) -> List<Line> {
 
   story_size = @memory.story.size
   ruling = @judge(turn)
+
+  // An objection to an assumption leaves the story alone, and she objects just when the claims say.
   prove if falls or revives { ruling is :objects(_) and @memory == before.memory }
   prove (ruling is :objects(_)) == not is_allowed
 
